@@ -1,0 +1,15 @@
+# Notes
+
+## Open questions
+SPEC.md is a brief, so these were decided without the owner.
+- **Who may open a document?** Anyone who can reach the port and knows its name. A secret key only stops one writer from passing for another, which is what keeps an undo to its owner.
+- **Do documents outlive the server?** Yes. An edit is on disk before anyone hears of it, and no document or revision is ever removed.
+- **What is one undo?** It takes back the writer's latest edit that hasn't been undone, so a client chooses the size of an undo by how it groups keystrokes. There's no redo.
+
+## Rules that must always hold
+1. Once all edits are delivered, everyone has exactly the same text.
+2. What I type inside a passage that someone else is deleting at that moment survives.
+3. Nobody's undo removes my typing.
+4. When I come back after a dropped connection, I get every edit that I missed, once and in order, and an edit that I resend is never applied twice.
+5. An edit that the server has confirmed is never lost, even if the power fails.
+6. My cursor and my selection stay with the text that they were on.
