@@ -1,0 +1,83 @@
+// A change to a text, and how it's shifted past another that was made at the same time. This is the
+// operational transformation, which a client has to do in just the same way.
+
+pub type Count = Int where it >= 1
+pub type Typed = List<Char> where it.size >= 1
+
+// A change reads a text from its start, a part at a time, and keeps whatever follows its last part.
+pub type Part = keep(Count) | insert(Typed) | delete(Count)
+pub type Change = List<Part>
+
+// Which of two changes the server took first. Where both insert at one place, its text goes first.
+pub type Turn = earlier | later
+
+pub fn Part.size(self) -> Count {
+  match self {
+    :keep(count) | :delete(count) => count
+    :insert(typed) => typed.size
+  }
+}
+
+// Adds a part to the end of a change, and joins it to the last one if they're of the same kind.
+// Parts are never reordered, since that would alter how later ties fall.
+pub fn add(edit change: Change, take part: Part) {
+  last = change.pop() else return change.push(part)
+  match take (last, part) {
+    (:keep(first), :keep(second)) => change.push(:keep(first + second))
+    (:delete(first), :delete(second)) => change.push(:delete(first + second))
+    (:insert(first), :insert(second)) => change.push(:insert(first + second))
+    (first, second) => {
+      change.push(first)
+      change.push(second)
+    }
+  }
+}
+
+// How far a change has been read: all the parts before `index`, and `used` characters of that one.
+data Place { index: Size = 0, used: Int = 0 }
+
+fn Place.left(self, change: [Part]) -> Int { change[@index].size() - @used }
+
+fn Place.advance(edit self, change: [Part], count: Count) {
+  if count == @left(change) { self = Place { index: @index + 1 } } else { @used += count }
+}
+
+// Adds the next `count` characters' worth of a change to `out`.
+fn Place.copy_to(edit self, edit out: Change, change: [Part], count: Count) {
+  add(edit out, match change[@index] {
+    :keep(_) => :keep(count)
+    :delete(_) => :delete(count)
+    :insert(typed) => :insert(copy typed[@used..@used + count])
+  })
+
+  @advance(change, count)
+}
+
+// Given two changes to one text, returns what `change` becomes once `other` has been applied.
+// `turn` is that of `change`.
+pub fn shift(change: [Part], other: [Part], turn: Turn) -> Change {
+  var shifted = Change(), mine = Place {}, theirs = Place {}
+  while mine.index < change.size {
+    is_inserting = change[mine.index] is :insert(_)
+    if theirs.index == other.size
+        or (is_inserting and (turn is :earlier or other[theirs.index] is not :insert(_))) {
+      mine.copy_to(edit shifted, change, mine.left(change))
+    } else if other[theirs.index] is :insert(_) {
+      // Step over their typing, even in the middle of a passage that this change deletes.
+      count = theirs.left(other)
+      add(edit shifted, :keep(count))
+      theirs.advance(other, count)
+    } else {
+      count = min(mine.left(change), theirs.left(other))
+      if other[theirs.index] is :delete(_) {
+        mine.advance(change, count)
+      } else {
+        mine.copy_to(edit shifted, change, count)
+      }
+
+      theirs.advance(other, count)
+    }
+  }
+
+  shifted
+}

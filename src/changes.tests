@@ -1,0 +1,47 @@
+import ./model { Stroke, change_for, steps_of, typing }
+
+// Applies both changes in each order, expects the same text, and returns it.
+fn merged(text: Str, earlier: [Part], later: [Part]) -> Text {
+  on_server = after(shift(later, earlier, :later), after(earlier, text))
+  expect after(shift(earlier, later, :earlier), after(later, text)) == on_server
+  on_server
+}
+
+fn after(change: [Part], text: Str) -> Text { model.apply(steps_of(change), text) }
+
+test "of two inserts at one place, the earlier goes first" {
+  expect merged("ab", [:keep(1), typing("11")], [:keep(1), typing("22")]) == "a1122b"
+  expect merged("", [typing("1")], [typing("2")]) == "12"
+}
+
+test "words typed inside a passage that's being deleted survive" {
+  deletion: Change = [:keep(2), :delete(9)]
+  insertion: Change = [:keep(7), typing("brown ")]
+  expect merged("a lazy dog!.", deletion, insertion) == "a brown ."
+  expect merged("a lazy dog!.", insertion, deletion) == "a brown ."
+}
+
+test "what both delete is deleted once" {
+  expect merged("abcdef", [:keep(1), :delete(3)], [:keep(2), :delete(3)]) == "af"
+  expect shift([:delete(2)], [:delete(2)], :later) == []
+}
+
+test "shifting leaves a change in as few parts as it can" {
+  expect shift([:keep(4), :delete(1)], [:keep(2), typing("xy")], :later) == [:keep(6), :delete(1)]
+  expect shift([typing("a"), :keep(1), typing("b")], [:delete(1)], :later) == [typing("ab")]
+}
+
+test "any two changes shift as the model says, and lose no typing" (
+  first: List<Stroke>,
+  second: List<Stroke>,
+) {
+  text = "abcdefghijkl"
+  (earlier, later) = (change_for(first, text.size, '一'), change_for(second, text.size, '가'))
+  expect (steps_of(shift(earlier, later, :earlier)), steps_of(shift(later, earlier, :later)))
+    == model.transform(steps_of(earlier), steps_of(later))
+
+  result = merged(text, earlier, later).char_list()
+  for step in steps_of(earlier + later) {
+    if step is :insert(char) { expect result.has(char) }
+  }
+}

@@ -1,0 +1,81 @@
+// A slow, plain version of changes, a character at a time, written from the protocol's description.
+// The tests' clients use it, so it mustn't call the server's code.
+import ./changes { Change, Part }
+
+pub type Step = keep | insert(Char) | delete
+
+pub fn steps_of(change: [Part]) -> List<Step> {
+  change.flat_map(part => match part {
+    :keep(count) => List.filled(count, Step.keep)
+    :delete(count) => List.filled(count, Step.delete)
+    :insert(typed) => typed.map(char => Step.insert(char))
+  })
+}
+
+pub fn apply(steps: [Step], text: Str) -> Text {
+  chars = text.char_list()
+  var out = "", at = 0
+  for step in steps {
+    match step {
+      :insert(char) => out.push_char(char)
+      :keep => out.push_char(chars[at])
+      :delete => {}
+    }
+
+    if step is not :insert(_) { at += 1 }
+  }
+
+  out + Text.from_chars(chars[at..])
+}
+
+// Returns each change as it is after the other.
+pub fn transform(earlier: [Step], later: [Step]) -> (List<Step>, List<Step>) {
+  var new_earlier = List<Step>(), new_later = List<Step>(), i = 0, j = 0
+  while i < earlier.size and j < later.size {
+    if earlier[i] is :insert(_) {
+      new_earlier.push(earlier[i])
+      new_later.push(:keep)
+      i += 1
+    } else if later[j] is :insert(_) {
+      new_later.push(later[j])
+      new_earlier.push(:keep)
+      j += 1
+    } else {
+      if later[j] is :keep { new_earlier.push(earlier[i]) }
+      if earlier[i] is :keep { new_later.push(later[j]) }
+      i += 1
+      j += 1
+    }
+  }
+
+  new_earlier.extend(earlier[i..])
+  new_later.extend(later[j..])
+  (new_earlier, new_later)
+}
+
+// A generated part, which `change_for` fits to a text.
+pub type Run = Int where 1 <= it <= 4
+pub type Stroke = keep(Run) | insert(Run) | delete(Run)
+
+// Returns a change that fits a text of that length, and types characters from `first_char` on.
+pub fn change_for(strokes: [Stroke], length: Int, first_char: Char) -> Change {
+  var change = Change(), left = length, next_code = Int(first_char)
+  for stroke in strokes {
+    match stroke {
+      :insert(count) => {
+        change.push(:insert(List.filled_by(count, i => char_at(next_code + i))))
+        next_code += count
+      }
+      :keep(count) | :delete(count) => if count <= left {
+        change.push(if stroke is :keep(_) { :keep(count) } else { :delete(count) })
+        left -= count
+      }
+    }
+  }
+
+  change
+}
+
+fn char_at(code: Int) -> Char { Char.of(u32(code)) else panic("there's no character {code}") }
+
+pub fn typing(text: Str) -> Part { :insert(text.char_list()) }
