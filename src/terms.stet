@@ -6,9 +6,13 @@ pub type Name = Text where 1 <= it.size <= 200
 // The secret that a writer chooses on first joining a document.
 pub type Key = Text where 16 <= it.size <= 200
 
+// A document starts empty at revision 0, and each edit or undo makes the next one.
+pub type Revision = u32
+
 // Why a request was refused. The client is sent the case's name, and then disconnected.
 pub type Refusal =
-  | bad_request  // The line isn't a request, or isn't one that can come at this point.
-  | wrong_key    // That writer first joined with another key.
-  | full         // The server has no room.
-  | unavailable  // The server is stopping or its disk failed. The request may have been saved.
+  | bad_request   // The line isn't a request, or isn't one that can come at this point.
+  | wrong_key     // That writer first joined with another key.
+  | out_of_range  // The request reaches past the end of the text.
+  | full          // The server has no room.
+  | unavailable   // The server is stopping or its disk failed. The request may have been saved.

@@ -1,0 +1,69 @@
+import ./model { Stroke, change_for, steps_of, typing }
+
+// The first change makes revision 1.
+fn sheet_after(edits: [Change]) -> Sheet {
+  var sheet = Sheet.new()
+  for change in edits { sheet = sheet.edited(change) }
+  sheet
+}
+
+// Takes an edit back, and returns the text, which the reported change has to lead to as well.
+fn undo(edit sheet: Sheet, revision: Revision) -> Text {
+  (next, change) = sheet.without(revision)
+  expect model.apply(steps_of(change), sheet.text()) == next.text()
+  sheet = next
+  sheet.text()
+}
+
+test "a change counts characters, and skips those that were deleted" {
+  sheet = sheet_after([[typing("é😀cd")], [:keep(1), :delete(2)], [:keep(2), typing("!")]])
+  expect sheet.text() == "éd!" and sheet.length() == 3 and sheet.revision == 3
+}
+
+test "a change can't reach past the end" {
+  sheet = sheet_after([[typing("abc")], [:delete(1)]])
+  expect sheet.edited([:keep(3)]) fails Refusal.out_of_range
+  expect sheet.edited([:keep(1), :delete(2)]) fails Refusal.out_of_range
+}
+
+test "revision numbers never wrap around" {
+  expect Sheet { revision: Revision.max_value() }.edited([]) fails Refusal.full
+}
+
+test "an undo leaves what was typed in the middle of its edit" {
+  var sheet = sheet_after([[typing("one three")], [:keep(4), typing("two ")]])
+  expect undo(edit sheet, 1) == "two "
+}
+
+test "restored text goes back around what was typed inside it, and is still its author's" {
+  var sheet =
+    sheet_after([[typing("ac")], [:keep(1), typing("b")], [:delete(1), :keep(1), :delete(1)]])
+  expect undo(edit sheet, 3) == "abc"
+  expect undo(edit sheet, 1) == "b"
+}
+
+test "an undo doesn't bring back text that its author has taken back" {
+  var sheet = sheet_after([[typing("abc")], [:keep(1), :delete(1)]])
+  expect undo(edit sheet, 1) == ""
+  expect undo(edit sheet, 2) == ""
+}
+
+test "an undo doesn't bring back what another edit deleted inside its passage" {
+  var sheet = sheet_after([[typing("abc")], [:keep(1), :delete(1)], [:delete(2)]])
+  expect undo(edit sheet, 3) == "ac"
+  expect undo(edit sheet, 2) == "abc"
+}
+
+test "edits give the model's text, and undoing them in turn gives each earlier text" (
+  edits: List<List<Stroke>>,
+) {
+  var sheet = Sheet.new(), texts = List<Text>()
+  for index, strokes in edits {
+    texts.push(sheet.text())
+    change = change_for(strokes, sheet.length(), '一')
+    sheet = sheet.edited(change)
+    expect sheet.text() == model.apply(steps_of(change), texts[index])
+  }
+
+  for index, text in reverse texts { expect undo(edit sheet, Revision(index + 1)) == text }
+}
