@@ -1,6 +1,6 @@
 // These tests run the real main on a simulated network, disk and clock.
 import tasks
-import server/scenarios { power_loss, start, write_bytes }
+import server/scenarios { checkpoint, close, power_loss, send_sigterm, start, wait, write_bytes }
 
 with scenarios
 
@@ -10,6 +10,8 @@ fn with_server(scenario: fn()) {
 
 // Sends a line on the named connection, which stays open, and returns the lines that come back.
 fn send(connection: Str, line: Str) -> List<Text> { exchange(connection, "{line}\n") }
+
+fn receive(connection: Str) -> List<Text> { exchange(connection, "") }
 
 fn exchange(connection: Str, text: Str) -> List<Text> {
   write_bytes(connection, text, 2s).bytes().utf8_lossy().lines().map(line => Text(line))
@@ -50,5 +52,42 @@ test "a first line that isn't a join closes the connection" {
     reply = write_bytes("stranger", "{line}\n{join_line("ann")}\n", 1s)
     expect reply.bytes() == "{refusal("bad_request")}\n"
     expect reply.is_closed()
+  })
+}
+
+test "writers hear who comes and goes in their own document" {
+  with_server(() => {
+    expect send("ann", join_line("ann")) == [`{"type":"joined","revision":0,"text":""}`]
+    expect send("bob", join_line("bob"))[1..] == [`{"type":"present","writer":"ann"}`]
+    expect send("cy", join_line("cy", document: "menu")).size == 1
+    expect receive("ann") == [`{"type":"present","writer":"bob"}`]
+
+    wait(5m)
+    close("bob")
+    expect receive("ann") == [`{"type":"left","writer":"bob"}`]
+    expect receive("cy") == []
+  })
+}
+
+test "a writer's new connection replaces the old one, unless it has the wrong key" {
+  with_server(() => {
+    _ = send("old", join_line("ann"))
+    _ = send("thief", join_line("ann", "not the right key"))
+    expect receive("old") == []
+
+    _ = send("new", join_line("ann"))
+    expect receive("old") == [refusal("replaced")]
+    expect send("bob", join_line("bob"))[1..] == [`{"type":"present","writer":"ann"}`]
+  })
+}
+
+test "a shutdown doesn't wait for an idle writer" {
+  with_server(() => {
+    _ = send("ann", join_line("ann"))
+    since = checkpoint()
+    send_sigterm()
+    expect since.exit_codes() == [0]
+    expect checkpoint().at - since.at < 1_000
+    expect receive("ann") == [refusal("unavailable")]
   })
 }

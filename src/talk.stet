@@ -3,7 +3,10 @@ import error
 import net
 import server/listener
 import server/rules
-import ./protocol { Message, Problem }
+import server/store
+import ./feed { Feed }
+import ./protocol { Message, Problem, Welcome }
+import ./room { Seat }
 import ./state { database }
 import ./terms { Refusal }
 
@@ -11,6 +14,7 @@ const max_join_size = 4 << 10
 
 pub const options: listener.Options = listener.Options {
   files_per_connection: 0,
+  read_timeout: 60s,
   shutdown_timeout: 4s,
 }
 
@@ -28,11 +32,42 @@ pub fn handle_connection(edit connection: listener.Connection) {
   }
 }
 
+// However the connection ends, even in a panic, its Visit is dropped, and the writer leaves.
+unique type Visit { seat: Seat } cleanup leave(seat)
+
+fn leave(seat: Seat) {
+  database.change(rules.no_caller(), (state, _) => state.leave(seat)) catch cause {
+    Log.line("couldn't take a writer out of a room: {cause}")
+  }
+}
+
 fn converse(edit connection: listener.Connection) {
   connection.mark_idle()
   :join(join) = protocol.parse(connection.read_line(max_join_size))
-  database.change(rules.no_caller(), (state, _) => state.join(join.document, join.writer, join.key))
-  connection.send(Message.joined.line())
+  visit = Visit {
+    seat: Seat { document: join.document, writer: join.writer, id: Random.bytes(16) },
+  }
+
+  var feed = welcome(edit connection, visit.seat, join)
+
+  // A writer may only be reading. TCP keepalive drops a dead one.
+  connection.idle_timeout = forever
+  loop {
+    (lines, next_feed) = store.read_state(database.state(), state => feed.next(state))
+    feed = next_feed
+    connection.send(lines)
+
+    connection.mark_idle()
+    news = database.watch(state => feed.has_news(state))
+    _ = connection.read_line_or(max_join_size, news.key, () => news.is_due()) else continue
+    fail Refusal.bad_request
+  }
+}
+
+fn welcome(edit connection: listener.Connection, seat: Seat, join: protocol.Join) -> Feed {
+  sheet = database.change(rules.no_caller(), (state, _) => state.join(seat, join.key))
+  connection.send(Message.joined(Welcome { revision: sheet.revision, text: sheet.text() }).line())
+  Feed.new(seat)
 }
 
 fn error_line(reason: Refusal) -> Text { Message.error(Problem { reason }).line() }

@@ -14,5 +14,6 @@ pub type Refusal =
   | bad_request   // The line isn't a request, or isn't one that can come at this point.
   | wrong_key     // That writer first joined with another key.
   | out_of_range  // The request reaches past the end of the text.
+  | replaced      // The writer has joined on another connection.
   | full          // The server has no room.
   | unavailable   // The server is stopping or its disk failed. The request may have been saved.

@@ -1,0 +1,43 @@
+// Works out what a connection has yet to be told. Each connection reads this from the saved state
+// at its own pace, so a slow one holds nobody up, and nobody hears of what isn't saved.
+import ./protocol { Departure, Message, Presence }
+import ./room { Room, Seat }
+import ./state { State }
+import ./terms { Name }
+
+// What a connection has been told.
+pub type Feed {
+  seat: Seat,
+  room_version: Int? = none,
+  announced_in: Map<Name, Int> = Map(),  // For each other visitor.
+}
+
+pub fn Feed.new(take seat: Seat) -> Feed { Feed { seat } }
+
+pub fn Feed.has_news(self, state: State) -> Bool {
+  room = state.room(@seat) catch _ { return true }  // The news is that the seat has been taken.
+  @room_version != room.version
+}
+
+// Returns the lines to send next, and the feed as it is after them.
+pub fn Feed.next(self, state: State) -> (Text, Feed) {
+  room = state.room(@seat)
+  var feed = copy self, lines = ""
+  feed.tell_visitors(room, edit lines)
+  (lines, feed)
+}
+
+fn Feed.tell_visitors(edit self, room: Room, edit lines: Text) {
+  for writer, _ in @announced_in {
+    if not room.visitors.has(writer) { lines.add(Message.left(Departure { writer }).line()) }
+  }
+
+  @announced_in.retain((writer, _) => room.visitors.has(writer))
+  for writer, visitor in room.visitors {
+    if writer == @seat.writer or @announced_in.get(writer) == visitor.announced_in { continue }
+    lines.add(Message.present(Presence { writer }).line())
+    @announced_in[writer] = visitor.announced_in
+  }
+
+  @room_version = room.version
+}
