@@ -1,4 +1,5 @@
 // These tests run the real main on a simulated network, disk and clock.
+import json
 import tasks
 import server/scenarios { checkpoint, close, power_loss, send_sigterm, start, wait, write_bytes }
 
@@ -19,6 +20,28 @@ fn exchange(connection: Str, text: Str) -> List<Text> {
 
 fn join_line(writer: Str, key: Str = "0123456789abcdef", document: Str = "plan") -> Text {
   `{"type":"join","document":"` + "{document}\",\"writer\":\"{writer}\",\"key\":\"{key}\"}"
+}
+
+fn edit_line(seq: Int, revision: Int, change: Str) -> Text {
+  "\{\"type\":\"edit\",\"seq\":{seq},\"revision\":{revision},\"change\":[{change}]}"
+}
+
+fn edited(revision: Int, writer: Str, seq: Int, change: Str) -> Text {
+  "\{\"type\":\"edited\",\"revision\":{revision},\"writer\":\"{writer}\",\"seq\":{seq},"
+    + "\"change\":[{change}]}"
+}
+
+// Joins each writer on a connection of the same name, and reads all that they've been sent.
+fn join_all(writers: [Str]) {
+  for writer in writers { expect is_welcome(send(writer, join_line(writer))) }
+  for writer in writers { _ = receive(writer) }
+}
+
+// The text that someone gets who joins now.
+fn saved_text() -> Text {
+  welcome = send("reader", join_line("reader"))[0]
+  close("reader")
+  json.parse(welcome).at("text").text() catch _ { panic("the reader got {welcome}") }
 }
 
 fn refusal(reason: Str) -> Text { "\{\"type\":\"error\",\"reason\":\"{reason}\"}" }
@@ -57,7 +80,7 @@ test "a first line that isn't a join closes the connection" {
 
 test "writers hear who comes and goes in their own document" {
   with_server(() => {
-    expect send("ann", join_line("ann")) == [`{"type":"joined","revision":0,"text":""}`]
+    expect send("ann", join_line("ann")) == [`{"type":"joined","revision":0,"seq":0,"text":""}`]
     expect send("bob", join_line("bob"))[1..] == [`{"type":"present","writer":"ann"}`]
     expect send("cy", join_line("cy", document: "menu")).size == 1
     expect receive("ann") == [`{"type":"present","writer":"bob"}`]
@@ -89,5 +112,68 @@ test "a shutdown doesn't wait for an idle writer" {
     expect since.exit_codes() == [0]
     expect checkpoint().at - since.at < 1_000
     expect receive("ann") == [refusal("unavailable")]
+  })
+}
+
+// ## Editing
+
+test "an edit goes to everyone in its document, and confirms itself to its writer" {
+  with_server(() => {
+    join_all(["ann", "bob"])
+    _ = send("cy", join_line("cy", document: "plans"))
+    expect send("ann", edit_line(1, 0, `{"insert":"héllo\n"}`))
+      == [edited(1, "ann", 1, `{"insert":"héllo\n"}`)]
+    expect receive("bob") == [edited(1, "ann", 1, `{"insert":"héllo\n"}`)]
+    expect receive("cy") == []
+
+    _ = send("bob", edit_line(1, 1, `{"keep":2},{"delete":3}`))
+    expect receive("ann") == [edited(2, "bob", 1, `{"keep":2},{"delete":3}`)]
+    expect saved_text() == "hé\n"
+  })
+}
+
+test "an edit that's sent twice is applied once" {
+  with_server(() => {
+    join_all(["ann"])
+    _ = send("ann", edit_line(1, 0, `{"insert":"a"}`))
+    expect send("ann", edit_line(1, 0, `{"insert":"a"}`)) == [`{"type":"duplicate","seq":1}`]
+    expect saved_text() == "a"
+  })
+}
+
+test "a refused edit changes nothing, and nor do those behind it" {
+  (line, reason) = each(
+    (edit_line(3, 1, `{"insert":"x"}`), "bad_seq"),
+    (edit_line(2, 2, `{"insert":"x"}`), "bad_revision"),
+    (edit_line(2, 1, `{"insert":"x"},{"delete":4}`), "out_of_range"),
+    (edit_line(2, 1, `{"keep":4294967295},{"keep":4294967295}`), "out_of_range"),
+    (edit_line(2, 1, `{"keep":9223372036854775807},{"keep":1}`), "bad_request"),
+    (edit_line(2, 1, `{"delete":-1}`), "bad_request"),
+    (edit_line(2, 1, `{"insert":""}`), "bad_request"),
+    (edit_line(2, 1, `{"insert":"\ud800"}`), "bad_request"),
+    (edit_line(0, 1, ""), "bad_request"),
+    (join_line("bob"), "bad_request"),
+  )
+  with_server(() => {
+    join_all(["ann"])
+    _ = send("ann", edit_line(1, 0, `{"insert":"abc"}`))
+    expect send("ann", "{line}\n{edit_line(2, 1, `{"delete":1}`)}") == [refusal(reason)]
+    expect saved_text() == "abc"
+  })
+}
+
+test "confirmed edits survive a power failure, before and after a snapshot" {
+  count = each(3, 100, 205)
+  with_server(() => {
+    join_all(["ann"])
+    for i in 0..count {
+      expect send("ann", edit_line(i + 1, i, `{"insert":"a"}`)).size == 1
+    }
+
+    power_loss()
+    start([])
+    expect send("ann again", join_line("ann")) == [
+      "\{\"type\":\"joined\",\"revision\":{count},\"seq\":{count},\"text\":\"{"a".repeat(count)}\"}",
+    ]
   })
 }

@@ -16,7 +16,7 @@ pub type Room {
   pub readonly version: Int = 0,  // This goes up whenever there's news.
 }
 
-pub fn Room.new(take sheet: Sheet) -> Room { Room { sheet: Frozen.of(sheet) } }
+pub fn Room.new(take sheet: Frozen<Sheet>) -> Room { Room { sheet } }
 
 // False once the writer has left, or joined again on another connection.
 pub fn Room.has(self, seat: Seat) -> Bool {
@@ -28,6 +28,11 @@ pub fn Room.enter(edit self, seat: Seat) {
   if @visitors.size >= max_visitors and not @visitors.has(seat.writer) { fail Refusal.full }
   @version += 1
   @visitors[seat.writer] = Visitor { seat_id: seat.id, announced_in: @version }
+}
+
+pub fn Room.advance(edit self, take sheet: Frozen<Sheet>) {
+  @version += 1
+  @sheet = sheet
 }
 
 pub fn Room.leave(edit self, seat: Seat) {

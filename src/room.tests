@@ -1,7 +1,7 @@
 fn seat(writer: Name, id: u8 = 0) -> Seat { Seat { document: "plan", writer, id: [id] } }
 
 test "a full room still lets in a writer whose old connection is there" {
-  var room = Room.new(Sheet.new())
+  var room = Room.new(Frozen.of(Sheet.new()))
   for number in 0..256 { room.enter(seat("writer {number}")) }
   expect room.enter(seat("newcomer")) fails Refusal.full
 

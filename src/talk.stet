@@ -1,21 +1,24 @@
 // Handles one connection.
 import error
 import net
+import tasks
 import server/listener
 import server/rules
 import server/store
 import ./feed { Feed }
-import ./protocol { Message, Problem, Welcome }
+import ./protocol { Duplicate, Message, Problem, Request, Welcome }
 import ./room { Seat }
-import ./state { database }
-import ./terms { Refusal }
+import ./state { database, Outcome }
+import ./terms { Refusal, Seq }
 
 const max_join_size = 4 << 10
+const max_line_size = 16 << 20
 
 pub const options: listener.Options = listener.Options {
   files_per_connection: 0,
   read_timeout: 60s,
   shutdown_timeout: 4s,
+  limits: tasks.Limits { cpu: :per_slice(10s), memory: 512 << 20 },
 }
 
 // A refusal ends the connection, since the requests behind it may depend on the refused one.
@@ -43,7 +46,7 @@ fn leave(seat: Seat) {
 
 fn converse(edit connection: listener.Connection) {
   connection.mark_idle()
-  :join(join) = protocol.parse(connection.read_line(max_join_size))
+  :join(join) = protocol.parse(connection.read_line(max_join_size)) else fail Refusal.bad_request
   visit = Visit {
     seat: Seat { document: join.document, writer: join.writer, id: Random.bytes(16) },
   }
@@ -59,15 +62,38 @@ fn converse(edit connection: listener.Connection) {
 
     connection.mark_idle()
     news = database.watch(state => feed.has_news(state))
-    _ = connection.read_line_or(max_join_size, news.key, () => news.is_due()) else continue
-    fail Refusal.bad_request
+    line = connection.read_line_or(max_line_size, news.key, () => news.is_due()) else continue
+    carry_out(edit connection, visit.seat, protocol.parse(line))
   }
 }
 
 fn welcome(edit connection: listener.Connection, seat: Seat, join: protocol.Join) -> Feed {
-  sheet = database.change(rules.no_caller(), (state, _) => state.join(seat, join.key))
-  connection.send(Message.joined(Welcome { revision: sheet.revision, text: sheet.text() }).line())
-  Feed.new(seat)
+  (sheet, seq) = database.change(rules.no_caller(), (state, _) => state.join(seat, join.key))
+  connection.send(
+    Message.joined(Welcome { revision: sheet.revision, seq, text: sheet.text() }).line()
+  )
+  Feed.new(seat, sheet.revision)
+}
+
+fn carry_out(edit connection: listener.Connection, seat: Seat, request: Request) {
+  match request {
+    :join(_) => fail Refusal.bad_request
+    :make_edit(sent) => {
+      change = protocol.from_wire(sent.change)
+      outcome = database.change(rules.no_caller(), (state, _) => {
+        state.make_edit(seat, sent.seq, sent.revision, change)
+      })
+
+      reply(edit connection, sent.seq, outcome)
+    }
+  }
+}
+
+fn reply(edit connection: listener.Connection, seq: Seq, outcome: Outcome) {
+  match outcome {
+    :applied => {}  // Its confirmation is its revision, which the feed sends in its turn.
+    :duplicate => connection.send(Message.duplicate(Duplicate { seq }).line())
+  }
 }
 
 fn error_line(reason: Refusal) -> Text { Message.error(Problem { reason }).line() }

@@ -9,10 +9,15 @@ pub type Key = Text where 16 <= it.size <= 200
 // A document starts empty at revision 0, and each edit or undo makes the next one.
 pub type Revision = u32
 
+// A writer numbers their own edits and undos in a document from 1, across all their connections.
+pub type Seq = Int where it >= 1
+
 // Why a request was refused. The client is sent the case's name, and then disconnected.
 pub type Refusal =
   | bad_request   // The line isn't a request, or isn't one that can come at this point.
   | wrong_key     // That writer first joined with another key.
+  | bad_seq       // The request skips a number.
+  | bad_revision  // The writer can't have seen that revision last.
   | out_of_range  // The request reaches past the end of the text.
   | replaced      // The writer has joined on another connection.
   | full          // The server has no room.
