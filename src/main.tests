@@ -1,7 +1,9 @@
 // These tests run the real main on a simulated network, disk and clock.
 import json
 import tasks
-import server/scenarios { checkpoint, close, power_loss, send_sigterm, start, wait, write_bytes }
+import server/scenarios {
+  checkpoint, close, power_loss, send_sigterm, set_disk_fault, start, wait, write_bytes,
+}
 
 with scenarios
 
@@ -20,6 +22,10 @@ fn exchange(connection: Str, text: Str) -> List<Text> {
 
 fn join_line(writer: Str, key: Str = "0123456789abcdef", document: Str = "plan") -> Text {
   `{"type":"join","document":"` + "{document}\",\"writer\":\"{writer}\",\"key\":\"{key}\"}"
+}
+
+fn rejoin_line(writer: Str, since: Int) -> Text {
+  join_line(writer).replace("}", ",\"since\":{since}}")
 }
 
 fn edit_line(seq: Int, revision: Int, change: Str) -> Text {
@@ -145,6 +151,7 @@ test "a refused edit changes nothing, and nor do those behind it" {
   (line, reason) = each(
     (edit_line(3, 1, `{"insert":"x"}`), "bad_seq"),
     (edit_line(2, 2, `{"insert":"x"}`), "bad_revision"),
+    (edit_line(2, 0, `{"keep":4},{"insert":"x"}`), "out_of_range"),
     (edit_line(2, 1, `{"insert":"x"},{"delete":4}`), "out_of_range"),
     (edit_line(2, 1, `{"keep":4294967295},{"keep":4294967295}`), "out_of_range"),
     (edit_line(2, 1, `{"keep":9223372036854775807},{"keep":1}`), "bad_request"),
@@ -175,5 +182,98 @@ test "confirmed edits survive a power failure, before and after a snapshot" {
     expect send("ann again", join_line("ann")) == [
       "\{\"type\":\"joined\",\"revision\":{count},\"seq\":{count},\"text\":\"{"a".repeat(count)}\"}",
     ]
+  })
+}
+
+// ## Merging
+
+test "words typed inside a passage that someone else is deleting survive" {
+  with_server(() => {
+    join_all(["ann", "bob"])
+    _ = send("ann", edit_line(1, 0, `{"insert":"keep [cut this] end"}`))
+    simulate(only: [], () => {
+      _ = tasks.all(
+        () => send("ann", edit_line(2, 1, `{"keep":5},{"delete":11}`)),
+        () => send("bob", edit_line(1, 1, `{"keep":10},{"insert":"my words "}`)),
+      )
+    })
+
+    expect saved_text() == "keep my words end"
+  })
+}
+
+test "a writer can keep typing before anything is confirmed" {
+  with_server(() => {
+    join_all(["ann", "bob"])
+    _ = send("ann", edit_line(1, 0, `{"insert":"-"}`))
+    _ = send("bob", edit_line(1, 1, `{"keep":1},{"insert":"B"}`))
+
+    // Ann's copy goes from "-" to "aa-" and "aa-!", and she still hasn't seen Bob's edit.
+    _ = send("ann", edit_line(2, 1, `{"insert":"aa"}`))
+    expect send("ann", edit_line(3, 1, `{"keep":3},{"insert":"!"}`))
+      == [edited(4, "ann", 3, `{"keep":4},{"insert":"!"}`)]
+    expect send("ann", edit_line(4, 0, "")) == [refusal("bad_revision")]
+    expect saved_text() == "aa-B!"
+  })
+}
+
+// ## Coming back
+
+test "a returning writer gets what they missed, and can resend all that's unconfirmed" {
+  with_server(() => {
+    join_all(["ann", "bob"])
+    first = edit_line(1, 0, `{"insert":"ab"}`)
+    second = edit_line(2, 0, `{"keep":2},{"insert":"c"}`)
+    _ = send("bob", edit_line(1, 0, `{"insert":"X"}`))
+    _ = exchange("ann", "{first}\n{second[..20]}")
+    close("ann")
+    close("bob")
+    power_loss()
+    start([])
+
+    expect send("ann", rejoin_line("ann", 0)) == [
+      `{"type":"joined","revision":2,"seq":1}`,
+      edited(1, "bob", 1, `{"insert":"X"}`),
+      edited(2, "ann", 1, `{"keep":1},{"insert":"ab"}`),
+    ]
+    expect send("ann", "{first}\n{second}")
+      == [`{"type":"duplicate","seq":1}`, edited(3, "ann", 2, `{"keep":3},{"insert":"c"}`)]
+    expect saved_text() == "Xabc"
+    expect send("bob", rejoin_line("bob", 4)) == [refusal("bad_revision")]
+  })
+}
+
+test "a writer who stops reading holds nobody up, and later gets every revision in order" {
+  with_server(() => {
+    join_all(["ann", "bob"])
+    change = "\{\"insert\":\"{"a".repeat(20_000)}\"}"
+    for i in 0..12 { expect send("ann", edit_line(i + 1, i, change)).size == 1 }
+    expect receive("bob") == List.filled_by(12, i => edited(i + 1, "ann", i + 1, change))
+  })
+}
+
+test "nobody hears of an edit that couldn't be saved" {
+  with_server(() => {
+    join_all(["ann", "bob"])
+    set_disk_fault(:full)
+    expect send("ann", edit_line(1, 0, `{"insert":"lost"}`)) == [refusal("full")]
+    expect receive("bob") == [`{"type":"left","writer":"ann"}`]
+
+    set_disk_fault(:ok)
+    expect send("bob", edit_line(1, 0, `{"insert":"b"}`)) == [edited(1, "bob", 1, `{"insert":"b"}`)]
+    expect saved_text() == "b"
+  })
+}
+
+// Each run has a different crash, power failure or disk fault inside `simulate`.
+test "whatever fails, an edit that anyone heard of is kept, and resending it applies it once" {
+  with_server(() => {
+    join_all(["ann", "bob"])
+    (line, revision) = (edit_line(1, 0, `{"insert":"a"}`), edited(1, "ann", 1, `{"insert":"a"}`))
+    heard = simulate(() => send("ann", line) + receive("bob"))
+    if heard.has(revision) { expect saved_text() == "a" }
+
+    expect send("ann again", "{rejoin_line("ann", 0)}\n{line}").count(it => it == revision) == 1
+    expect saved_text() == "a"
   })
 }

@@ -10,7 +10,7 @@ pub type WireText = Text where it.size >= 1
 pub WirePart is Json
 
 pub type Request = join(Join) | make_edit(Edit)
-pub data Join { document: Name, writer: Name, key: Key }
+pub data Join { document: Name, writer: Name, key: Key, since: Revision? = none }
 pub data Edit { seq: Seq, revision: Revision, change: List<WirePart> }
 
 pub Request is Json {
@@ -26,7 +26,7 @@ pub type Message =
   | left(Departure)
   | error(Problem)
 
-pub data Welcome { revision: Revision, seq: Int, text: Text }
+pub data Welcome { revision: Revision, seq: Int, text: Text? }
 pub data Revised { revision: Revision, writer: Name, seq: Seq, change: List<WirePart> }
 pub data Duplicate { seq: Seq }
 pub data Presence { writer: Name }

@@ -5,14 +5,23 @@ import server/saved_state
 import server/store
 import ./changes { Change }
 import ./history { Entry, History }
+import ./merging { Backlog, Unseen }
 import ./room { Room, Seat }
 import ./sheet { Sheet }
 import ./terms { Key, Name, Refusal, Revision, Seq }
+
+// Where a writer's copy stood after their latest edit.
+data LastEdit {
+  seen: Revision = 0,         // The last revision that they had received.
+  revision: Revision = 0,     // The revision that the edit became.
+  unseen: List<Unseen> = [],  // Those in between, apart from their own edits.
+}
 
 // What a document remembers of someone who has joined it.
 data Writer {
   key_hash: [u8; 32],
   last_seq: Int = 0,  // How many of their requests have been applied.
+  last_edit: LastEdit = LastEdit {},
 }
 
 pub type State {
@@ -32,15 +41,18 @@ pub const database = saved_state.Database<State>.new()
 
 // ## Joining and leaving
 
-// Returns the document's text, and how many of the writer's requests it has.
-pub fn State.join(edit self, seat: Seat, key: Key) -> (Frozen<Sheet>, Int) {
+// Returns the document's text, and how many of the writer's requests it has. `since` is the last
+// revision that a returning writer received.
+pub fn State.join(edit self, seat: Seat, key: Key, since: Revision?) -> (Frozen<Sheet>, Int) {
   @sign_in(seat, key)
   if not @rooms.has(seat.document) {
     @rooms.insert(seat.document, Frozen.of(Room.new(@history.latest_sheet(seat.document))))
   }
 
   @edit_room(seat, room => room.enter(seat))
-  (@room(seat).sheet, @writer(seat).last_seq)
+  sheet = @room(seat).sheet
+  if since is some(seen) and seen > sheet.revision { fail Refusal.bad_revision }
+  (sheet, @writer(seat).last_seq)
 }
 
 // The first to join a document under a name chooses that name's key.
@@ -89,12 +101,30 @@ fn Writer.has_sent(self, seq: Seq) -> Bool {
 // `seen` is the last revision that the writer had received when they made the change.
 pub fn State.make_edit(edit self, seat: Seat, seq: Seq, seen: Revision, change: Change) -> Outcome {
   sheet = @room(seat).sheet
-  writer = @writer(seat)
+  var writer = @writer(seat)
   if writer.has_sent(seq) { return :duplicate }
-  if seen != sheet.revision { fail Refusal.bad_revision }
 
-  @commit(seat, writer, sheet.edited(change), Entry { writer: seat.writer, seq, change })
+  (shifted, unseen) = merging.merge(change, @backlog(seat, writer, seen).revisions)
+  next = sheet.edited(shifted)
+  writer.last_edit = LastEdit { seen, revision: next.revision, unseen }
+  @commit(seat, writer, next, Entry { writer: seat.writer, seq, change: shifted })
   :applied
+}
+
+// What it takes to bring a writer's copy, which has all of their own edits, up to date.
+fn State.backlog(self, seat: Seat, writer: Writer, seen: Revision) -> Backlog {
+  if seen < writer.last_edit.seen or seen > @room(seat).sheet.revision { fail Refusal.bad_revision }
+
+  var backlog = Backlog.new()
+  for unseen in writer.last_edit.unseen {
+    if unseen.revision > seen { backlog.add(unseen) }
+  }
+
+  for row in @history.after(seat.document, max(seen, writer.last_edit.revision)) {
+    backlog.add(Unseen { revision: row.key().1, change: row.value().change })
+  }
+
+  backlog
 }
 
 // Makes `next` the document's latest revision.

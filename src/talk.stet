@@ -67,12 +67,13 @@ fn converse(edit connection: listener.Connection) {
   }
 }
 
+// A returning writer is sent the revisions that they missed, and anyone else the text.
 fn welcome(edit connection: listener.Connection, seat: Seat, join: protocol.Join) -> Feed {
-  (sheet, seq) = database.change(rules.no_caller(), (state, _) => state.join(seat, join.key))
-  connection.send(
-    Message.joined(Welcome { revision: sheet.revision, seq, text: sheet.text() }).line()
-  )
-  Feed.new(seat, sheet.revision)
+  (sheet, seq) =
+    database.change(rules.no_caller(), (state, _) => { state.join(seat, join.key, join.since) })
+  text: Text? = if join.since is none { sheet.text() } else { none }
+  connection.send(Message.joined(Welcome { revision: sheet.revision, seq, text }).line())
+  Feed.new(seat, join.since else sheet.revision)
 }
 
 fn carry_out(edit connection: listener.Connection, seat: Seat, request: Request) {

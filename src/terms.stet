@@ -14,11 +14,12 @@ pub type Seq = Int where it >= 1
 
 // Why a request was refused. The client is sent the case's name, and then disconnected.
 pub type Refusal =
-  | bad_request   // The line isn't a request, or isn't one that can come at this point.
-  | wrong_key     // That writer first joined with another key.
-  | bad_seq       // The request skips a number.
-  | bad_revision  // The writer can't have seen that revision last.
-  | out_of_range  // The request reaches past the end of the text.
-  | replaced      // The writer has joined on another connection.
-  | full          // The server has no room.
-  | unavailable   // The server is stopping or its disk failed. The request may have been saved.
+  | bad_request     // The line isn't a request, or isn't one that can come at this point.
+  | wrong_key       // That writer first joined with another key.
+  | bad_seq         // The request skips a number.
+  | bad_revision    // The writer can't have seen that revision last.
+  | too_far_behind  // Shifting the request would take too long. Catch up, and resend it.
+  | out_of_range    // The request reaches past the end of the text.
+  | replaced        // The writer has joined on another connection.
+  | full            // The server has no room.
+  | unavailable     // The server is stopping or its disk failed. The request may have been saved.

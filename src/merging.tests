@@ -1,0 +1,23 @@
+import ./model { typing }
+
+fn unseen(change: Change) -> Unseen { Unseen { revision: 1, change } }
+
+test "an edit and the revisions that it missed are each shifted past the other" {
+  (change, arriving) =
+    merge([:keep(1), typing("!")], [unseen([typing("ab")]), unseen([:keep(3), :delete(1)])])
+  expect change == [:keep(3), typing("!")]
+  expect arriving.map(it => it.change) == [[typing("ab")], [:keep(4), :delete(1)]]
+}
+
+test "a backlog has room for 10,000 keystrokes, or a few huge pastes" {
+  (change, room) = each(([typing("a")], 10_000), ([typing("a".repeat(1_000_000))], 4))
+  var backlog = Backlog.new()
+  for _ in 0..room { backlog.add(unseen(copy change[..])) }
+  expect backlog.add(unseen(copy change[..])) fails Refusal.too_far_behind
+}
+
+test "a huge edit can't be shifted as far as a small one" {
+  paste: Change = [typing("a".repeat(1_000_000))]
+  expect merge(paste, List.filled(60, unseen([]))).0 == paste
+  expect merge(paste, List.filled(70, unseen([]))) fails Refusal.too_far_behind
+}
