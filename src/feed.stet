@@ -39,7 +39,11 @@ pub fn Feed.next(self, state: State) -> (Text, Feed) {
 
 fn message_for(revision: Revision, entry: Entry) -> Message {
   change = protocol.to_wire(entry.change)
-  :edited(Revised { revision, writer: entry.writer, seq: entry.seq, change })
+  revised = Revised { revision, writer: entry.writer, seq: entry.seq, change }
+  match entry.action {
+    :edited(_) => :edited(revised)
+    :undone(_) => :undone(revised)
+  }
 }
 
 fn Feed.tell_visitors(edit self, room: Room, edit lines: Text) {

@@ -7,8 +7,12 @@ import ./terms { Name, Revision, Seq }
 
 const revisions_per_snapshot = 100
 
+// Each edit names the one that its writer would undo after it, so a writer's edits form a stack.
+// An undo names the edit that it took back, unless there was none left.
+pub type Action = edited(next_to_undo: Revision?) | undone(target: Revision?)
+
 // `change` turns the revision before into this one.
-pub data Entry { writer: Name, seq: Seq, change: Change }
+pub data Entry { writer: Name, seq: Seq, action: Action, change: Change }
 
 pub type History {
   entries: store.Table<(Name, Revision), Entry, store.OnDisk> = store.Table(),
@@ -25,6 +29,14 @@ pub fn History.add(edit self, document: Name, take entry: Entry, sheet: Frozen<S
   if sheet.revision % revisions_per_snapshot == 0 { @snapshots.put(document, sheet) }
 }
 
+// Returns the edit to undo after this one, which has to be that writer's own.
+pub fn History.next_to_undo(self, document: Name, writer: Name, target: Revision) -> Revision? {
+  entry = @entries.get((document, target)) else panic("entries are never removed")
+  if entry.writer != writer { panic("a writer's stack has another writer's edit") }
+  :edited(next) = entry.action else panic("a writer's stack has an undo")
+  next
+}
+
 pub fn History.after(
   self,
   document: Name,
@@ -36,9 +48,16 @@ pub fn History.after(
 pub fn History.latest_sheet(self, document: Name) -> Frozen<Sheet> {
   var sheet = @snapshots.get(document) else Frozen.of(Sheet.new())
   for row in @after(document, sheet.revision) {
-    next = sheet.edited(row.value().change) catch _ { panic("a saved revision doesn't apply") }
+    next = replay(sheet, row.value()) catch _ { panic("a saved revision doesn't apply") }
     sheet = Frozen.of(next)
   }
 
   sheet
+}
+
+fn replay(sheet: Sheet, entry: Entry) -> Sheet {
+  match entry.action {
+    :undone(some(target)) => sheet.without(target).0
+    :undone(none) | :edited(_) => sheet.edited(entry.change)
+  }
 }

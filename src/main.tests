@@ -277,3 +277,62 @@ test "whatever fails, an edit that anyone heard of is kept, and resending it app
     expect saved_text() == "a"
   })
 }
+
+// ## Undoing
+
+fn undo_line(seq: Int) -> Text { "\{\"type\":\"undo\",\"seq\":{seq}}" }
+
+fn undone(revision: Int, writer: Str, seq: Int, change: Str) -> Text {
+  edited(revision, writer, seq, change).replace("edited", "undone")
+}
+
+test "a writer's undos take back their own edits, latest first, and leave everyone else's" {
+  with_server(() => {
+    join_all(["ann", "bob"])
+    _ = send("ann", edit_line(1, 0, `{"insert":"one three"}`))
+    _ = send("ann", edit_line(2, 1, `{"delete":2}`))
+    _ = send("bob", edit_line(1, 1, `{"keep":4},{"insert":"two "}`))
+    _ = receive("ann")
+
+    expect send("ann", undo_line(3)) == [undone(4, "ann", 3, `{"insert":"on"}`)]
+    expect send("ann", undo_line(3)) == [`{"type":"duplicate","seq":3}`]
+    expect send("ann", undo_line(4))
+      == [undone(5, "ann", 4, `{"delete":4},{"keep":4},{"delete":5}`)]
+    expect send("ann", undo_line(5)) == [undone(6, "ann", 5, "")]
+    expect receive("bob").size == 3
+    expect saved_text() == "two "
+  })
+}
+
+test "typing that crosses an undo survives it" {
+  with_server(() => {
+    join_all(["ann", "bob"])
+    _ = send("ann", edit_line(1, 0, `{"insert":"()"}`))
+    simulate(only: [], () => {
+      _ = tasks.all(
+        () => send("ann", undo_line(2)),
+        () => send("bob", edit_line(1, 1, `{"keep":1},{"insert":"mine"}`)),
+      )
+    })
+
+    expect saved_text() == "mine"
+  })
+}
+
+test "who typed what is remembered after a restart, with or without a snapshot" {
+  filler = each(0, 100)
+  with_server(() => {
+    join_all(["ann", "bob"])
+    _ = send("ann", edit_line(1, 0, `{"insert":"abc"}`))
+    _ = send("bob", edit_line(1, 1, `{"keep":1},{"insert":"X"}`))
+    _ = send("bob", "{edit_line(2, 2, `{"delete":4}`)}\n{undo_line(3)}")
+    for i in 0..filler {
+      _ = send("cy", if i == 0 { join_line("cy") } else { undo_line(i) })
+    }
+
+    power_loss()
+    start([])
+    _ = send("ann again", "{join_line("ann")}\n{undo_line(2)}")
+    expect saved_text() == "X"
+  })
+}

@@ -9,9 +9,11 @@ pub type WireCount = Int where 1 <= it <= u32.max_value()
 pub type WireText = Text where it.size >= 1
 pub WirePart is Json
 
-pub type Request = join(Join) | make_edit(Edit)
+pub type Request = join(Join) | make_edit(Edit) | undo(Undo)
 pub data Join { document: Name, writer: Name, key: Key, since: Revision? = none }
 pub data Edit { seq: Seq, revision: Revision, change: List<WirePart> }
+
+pub data Undo { seq: Seq }
 
 pub Request is Json {
   tag = :member("type")
@@ -21,6 +23,7 @@ pub Request is Json {
 pub type Message =
   | joined(Welcome)
   | edited(Revised)
+  | undone(Revised)
   | duplicate(Duplicate)
   | present(Presence)
   | left(Departure)

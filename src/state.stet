@@ -4,7 +4,7 @@ import sha256
 import server/saved_state
 import server/store
 import ./changes { Change }
-import ./history { Entry, History }
+import ./history { Action, Entry, History }
 import ./merging { Backlog, Unseen }
 import ./room { Room, Seat }
 import ./sheet { Sheet }
@@ -22,6 +22,7 @@ data Writer {
   key_hash: [u8; 32],
   last_seq: Int = 0,  // How many of their requests have been applied.
   last_edit: LastEdit = LastEdit {},
+  next_to_undo: Revision? = none,
 }
 
 pub type State {
@@ -106,8 +107,29 @@ pub fn State.make_edit(edit self, seat: Seat, seq: Seq, seen: Revision, change: 
 
   (shifted, unseen) = merging.merge(change, @backlog(seat, writer, seen).revisions)
   next = sheet.edited(shifted)
+  action = Action.edited(writer.next_to_undo)
   writer.last_edit = LastEdit { seen, revision: next.revision, unseen }
-  @commit(seat, writer, next, Entry { writer: seat.writer, seq, change: shifted })
+  writer.next_to_undo = next.revision
+  @commit(seat, writer, next, Entry { writer: seat.writer, seq, action, change: shifted })
+  :applied
+}
+
+// Takes back the writer's latest edit that still stands. With none left this makes an empty
+// revision, so that every request is confirmed in the same way.
+pub fn State.undo(edit self, seat: Seat, seq: Seq) -> Outcome {
+  sheet = @room(seat).sheet
+  var writer = @writer(seat)
+  if writer.has_sent(seq) { return :duplicate }
+
+  target = writer.next_to_undo
+  (next, change) = if target is some(revision) {
+    writer.next_to_undo = @history.next_to_undo(seat.document, seat.writer, revision)
+    sheet.without(revision)
+  } else {
+    (sheet.edited([]), Change())
+  }
+
+  @commit(seat, writer, next, Entry { writer: seat.writer, seq, action: :undone(target), change })
   :applied
 }
 

@@ -87,6 +87,10 @@ fn carry_out(edit connection: listener.Connection, seat: Seat, request: Request)
 
       reply(edit connection, sent.seq, outcome)
     }
+    :undo(sent) => {
+      outcome = database.change(rules.no_caller(), (state, _) => state.undo(seat, sent.seq))
+      reply(edit connection, sent.seq, outcome)
+    }
   }
 }
 
