@@ -46,6 +46,7 @@ fn message_for(revision: Revision, entry: Entry) -> Message {
   }
 }
 
+// Selections are in the latest text, so this has to come after all the revisions.
 fn Feed.tell_visitors(edit self, room: Room, edit lines: Text) {
   for writer, _ in @announced_in {
     if not room.visitors.has(writer) { lines.add(Message.left(Departure { writer }).line()) }
@@ -54,7 +55,8 @@ fn Feed.tell_visitors(edit self, room: Room, edit lines: Text) {
   @announced_in.retain((writer, _) => room.visitors.has(writer))
   for writer, visitor in room.visitors {
     if writer == @seat.writer or @announced_in.get(writer) == visitor.announced_in { continue }
-    lines.add(Message.present(Presence { writer }).line())
+    presence = Presence { writer, anchor: visitor.selection?.anchor, head: visitor.selection?.head }
+    lines.add(Message.present(presence).line())
     @announced_in[writer] = visitor.announced_in
   }
 

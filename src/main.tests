@@ -336,3 +336,41 @@ test "who typed what is remembered after a restart, with or without a snapshot" 
     expect saved_text() == "X"
   })
 }
+
+// ## Selections
+
+fn select_line(revision: Int, anchor: Int, head: Int) -> Text {
+  "\{\"type\":\"select\",\"revision\":{revision},\"anchor\":{anchor},\"head\":{head}}"
+}
+
+fn present(writer: Str, anchor: Int, head: Int) -> Text {
+  "\{\"type\":\"present\",\"writer\":\"{writer}\",\"anchor\":{anchor},\"head\":{head}}"
+}
+
+test "a selection is shifted past what its writer hadn't seen, and then travels with the text" {
+  with_server(() => {
+    join_all(["ann", "bob"])
+    _ = send("ann", edit_line(1, 0, `{"insert":"a cat"}`))
+    _ = send("ann", edit_line(2, 1, `{"keep":2},{"insert":"big "}`))
+
+    // Bob has seen neither "big " nor the confirmation of his own quote mark.
+    _ = send("bob", edit_line(1, 1, `{"insert":"'"}`))
+    expect send("bob", select_line(1, 6, 3)) == []
+    expect receive("ann")[1..] == [present("bob", 10, 7)]
+
+    _ = send("ann", select_line(3, 3, 3))
+    _ = send("ann", "{edit_line(3, 3, `{"keep":3},{"insert":"very "}`)}\n{undo_line(4)}")
+    _ = send("ann", edit_line(5, 5, `{"keep":3},{"insert":"too "}`))
+    expect send("cy", join_line("cy"))[1..] == [present("ann", 7, 7), present("bob", 14, 11)]
+    expect saved_text() == "'a too big cat"
+  })
+}
+
+test "a selection past the end is refused" {
+  with_server(() => {
+    join_all(["ann"])
+    _ = send("ann", edit_line(1, 0, `{"insert":"abc"}`))
+    expect send("ann", select_line(1, 0, 3)) == []
+    expect send("ann", select_line(1, 4, 0)) == [refusal("out_of_range")]
+  })
+}

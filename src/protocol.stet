@@ -9,11 +9,13 @@ pub type WireCount = Int where 1 <= it <= u32.max_value()
 pub type WireText = Text where it.size >= 1
 pub WirePart is Json
 
-pub type Request = join(Join) | make_edit(Edit) | undo(Undo)
+pub type Request = join(Join) | make_edit(Edit) | undo(Undo) | select(Select)
 pub data Join { document: Name, writer: Name, key: Key, since: Revision? = none }
 pub data Edit { seq: Seq, revision: Revision, change: List<WirePart> }
 
 pub data Undo { seq: Seq }
+
+pub data Select { revision: Revision, anchor: u32, head: u32 }
 
 pub Request is Json {
   tag = :member("type")
@@ -32,7 +34,7 @@ pub type Message =
 pub data Welcome { revision: Revision, seq: Int, text: Text? }
 pub data Revised { revision: Revision, writer: Name, seq: Seq, change: List<WirePart> }
 pub data Duplicate { seq: Seq }
-pub data Presence { writer: Name }
+pub data Presence { writer: Name, anchor: Int?, head: Int? }
 pub data Departure { writer: Name }
 pub data Problem { reason: Refusal }
 pub Message is Json { tag = :member("type") }

@@ -1,4 +1,6 @@
 // A document while anyone is connected to it. None of this is saved.
+import ./changes { Part }
+import ./selections { Selection }
 import ./sheet { Sheet }
 import ./terms { Name, Refusal }
 
@@ -7,8 +9,11 @@ const max_visitors = 256
 // One connection's place in a document. `id` tells it from the same writer's other connections.
 pub data Seat { document: Name, writer: Name, id: List<u8> }
 
-// `announced_in` is the room's version when there was last something to tell about this visitor.
-pub data Visitor { seat_id: List<u8>, announced_in: Int }
+pub data Visitor {
+  seat_id: List<u8>,
+  announced_in: Int,             // The room's version when they last joined or chose a selection.
+  selection: Selection? = none,  // In the room's latest text.
+}
 
 pub type Room {
   pub readonly sheet: Frozen<Sheet>,
@@ -30,9 +35,22 @@ pub fn Room.enter(edit self, seat: Seat) {
   @visitors[seat.writer] = Visitor { seat_id: seat.id, announced_in: @version }
 }
 
-pub fn Room.advance(edit self, take sheet: Frozen<Sheet>) {
+pub fn Room.select(edit self, seat: Seat, selection: Selection) {
+  require @has(seat)
+
+  if selection.end() > @sheet.length() { fail Refusal.out_of_range }
+  @version += 1
+  @visitors[seat.writer] = Visitor { seat_id: seat.id, announced_in: @version, selection }
+}
+
+// Moves on to the next revision. `typist` is its writer, unless it's an undo.
+pub fn Room.advance(edit self, take sheet: Frozen<Sheet>, change: [Part], typist: Name?) {
   @version += 1
   @sheet = sheet
+  for writer, edit visitor in @visitors {
+    selection = visitor.selection else continue
+    visitor.selection = selection.shifted(change, if typist == writer { :owner } else { :other })
+  }
 }
 
 pub fn Room.leave(edit self, seat: Seat) {

@@ -7,6 +7,7 @@ import ./changes { Change }
 import ./history { Action, Entry, History }
 import ./merging { Backlog, Unseen }
 import ./room { Room, Seat }
+import ./selections { Selection }
 import ./sheet { Sheet }
 import ./terms { Key, Name, Refusal, Revision, Seq }
 
@@ -133,9 +134,20 @@ pub fn State.undo(edit self, seat: Seat, seq: Seq) -> Outcome {
   :applied
 }
 
+// The selection is in the writer's own copy, as an edit would be.
+pub fn State.select(edit self, seat: Seat, seen: Revision, chosen: Selection) {
+  var selection = chosen
+  for unseen in @backlog(seat, @writer(seat), seen).revisions {
+    selection = selection.shifted(unseen.change, :other)
+  }
+
+  @edit_room(seat, room => room.select(seat, selection))
+}
+
 // What it takes to bring a writer's copy, which has all of their own edits, up to date.
 fn State.backlog(self, seat: Seat, writer: Writer, seen: Revision) -> Backlog {
-  if seen < writer.last_edit.seen or seen > @room(seat).sheet.revision { fail Refusal.bad_revision }
+  latest = @room(seat).sheet.revision
+  if not (writer.last_edit.seen <= seen <= latest) { fail Refusal.bad_revision }
 
   var backlog = Backlog.new()
   for unseen in writer.last_edit.unseen {
@@ -153,6 +165,7 @@ fn State.backlog(self, seat: Seat, writer: Writer, seen: Revision) -> Backlog {
 fn State.commit(edit self, seat: Seat, writer: Writer, take next: Sheet, take entry: Entry) {
   sheet = Frozen.of(next)
   @writers.put((seat.document, seat.writer), Writer { ..writer, last_seq: entry.seq })
-  @edit_room(seat, room => room.advance(sheet))
+  typist: Name? = if entry.action is :edited(_) { seat.writer } else { none }
+  @edit_room(seat, room => room.advance(sheet, entry.change, typist))
   @history.add(seat.document, entry, sheet)
 }

@@ -8,6 +8,7 @@ import server/store
 import ./feed { Feed }
 import ./protocol { Duplicate, Message, Problem, Request, Welcome }
 import ./room { Seat }
+import ./selections { Selection }
 import ./state { database, Outcome }
 import ./terms { Refusal, Seq }
 
@@ -90,6 +91,10 @@ fn carry_out(edit connection: listener.Connection, seat: Seat, request: Request)
     :undo(sent) => {
       outcome = database.change(rules.no_caller(), (state, _) => state.undo(seat, sent.seq))
       reply(edit connection, sent.seq, outcome)
+    }
+    :select(sent) => {
+      selection = Selection { anchor: sent.anchor, head: sent.head }
+      database.change(rules.no_caller(), (state, _) => state.select(seat, sent.revision, selection))
     }
   }
 }
