@@ -5,11 +5,22 @@ import server/store
 import ./changes { Change, Count, Part }
 import ./terms { Refusal, Revision }
 
+pub const max_length = 1_000_000
+
+// Beyond this many deleted characters, the oldest are forgotten until `max_length` are left. So
+// even deleting the longest text can be undone. Saved revisions replay by these numbers.
+const max_hidden = 1_500_000
+
 data Cell { char: Char, typed_in: Revision, deleted_in: Revision? = none }
 
 fn Cell.is_shown(self) -> Bool { @deleted_in is none }
 
-pub type Sheet { cells: List<Cell> = [], pub readonly revision: Revision = 0 }
+pub type Sheet {
+  cells: List<Cell> = [],
+  pub readonly length: Size = 0,  // How many cells are shown.
+  pub readonly revision: Revision = 0,
+  forgotten_through: Revision = 0,  // What was deleted up to this revision is gone.
+}
 
 pub Sheet is store.Row
 
@@ -24,10 +35,25 @@ pub fn Sheet.text(self) -> Text {
   text
 }
 
-// In characters.
-pub fn Sheet.length(self) -> Size { @cells.count(cell => cell.is_shown()) }
+pub fn Sheet.can_undo(self, revision: Revision) -> Bool { revision > @forgotten_through }
 
 fn Sheet.next_revision(self) -> Revision { Revision.of(Int(@revision) + 1) else fail Refusal.full }
+
+// Returns the revision after this one, which has these cells.
+fn Sheet.followed_by(self, take cells: List<Cell>) -> Sheet {
+  length = cells.count(cell => cell.is_shown())
+  if length > max_length { fail Refusal.too_long }
+  Sheet { cells, length, revision: @next_revision(), forgotten_through: @forgotten_through }
+}
+
+// Forgets whole deletions, oldest first, until at most `kept` characters are hidden.
+fn Sheet.forget_deletions(edit self, kept: Size) {
+  var deletions = @cells.filter_map(cell => cell.deleted_in)
+  deletions.sort_by_int(revision => -Int(revision))
+  last = deletions.get(kept) else return
+  @cells.retain(cell => not (cell.deleted_in is some(revision) and revision <= last))
+  @forgotten_through = last
+}
 
 // Returns the next revision, which has this change.
 pub fn Sheet.edited(self, change: [Part]) -> Sheet {
@@ -39,7 +65,9 @@ pub fn Sheet.edited(self, change: [Part]) -> Sheet {
   for part in change { at += apply_part(edit cells, part, @cells[at..], revision) }
 
   cells.extend(@cells[at..])
-  Sheet { cells, revision }
+  var next = @followed_by(cells)
+  if next.cells.size - next.length > max_hidden { next.forget_deletions(max_length) }
+  next
 }
 
 // Adds to `out` what a part makes of the first cells of `rest`, and returns how many of them it
@@ -81,7 +109,8 @@ fn span(cells: [Cell], count: Count) -> Size {
 // Returns the next revision, in which the edit `undone` is taken back, and the change that gets
 // there. What that edit typed goes for good, so that nobody else's undo can bring it back.
 pub fn Sheet.without(self, undone: Revision) -> (Sheet, Change) {
-  revision = @next_revision()
+  require @can_undo(undone)
+
   var cells = List<Cell>(), change = Change(), kept = 0
   cells.reserve(@cells.size)
   for cell in @cells {
@@ -96,7 +125,7 @@ pub fn Sheet.without(self, undone: Revision) -> (Sheet, Change) {
     }
   }
 
-  (Sheet { cells, revision }, change)
+  (@followed_by(cells), change)
 }
 
 // Adds a part to a change, after the characters that have been kept since its last one.

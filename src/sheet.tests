@@ -17,7 +17,7 @@ fn undo(edit sheet: Sheet, revision: Revision) -> Text {
 
 test "a change counts characters, and skips those that were deleted" {
   sheet = sheet_after([[typing("é😀cd")], [:keep(1), :delete(2)], [:keep(2), typing("!")]])
-  expect sheet.text() == "éd!" and sheet.length() == 3 and sheet.revision == 3
+  expect sheet.text() == "éd!" and sheet.length == 3 and sheet.revision == 3
 }
 
 test "a change can't reach past the end" {
@@ -60,10 +60,36 @@ test "edits give the model's text, and undoing them in turn gives each earlier t
   var sheet = Sheet.new(), texts = List<Text>()
   for index, strokes in edits {
     texts.push(sheet.text())
-    change = change_for(strokes, sheet.length(), '一')
+    change = change_for(strokes, sheet.length, '一')
     sheet = sheet.edited(change)
     expect sheet.text() == model.apply(steps_of(change), texts[index])
   }
 
   for index, text in reverse texts { expect undo(edit sheet, Revision(index + 1)) == text }
+}
+
+test "neither an edit nor an undo can make the text too long" {
+  full = typing("a".repeat(1_000_000))
+  sheet = sheet_after([[full], [:delete(1)], [typing("b")]])
+  expect sheet.edited([typing("c")]) fails Refusal.too_long
+  expect sheet.without(2) fails Refusal.too_long
+  expect sheet.edited([:delete(1_000_000), full]).length == 1_000_000
+}
+
+test "deletions are forgotten whole and oldest first, and then can't be undone" {
+  var sheet = sheet_after([[typing("abcdefg")], [:delete(2)], [:delete(2)], [:delete(2)]])
+  sheet.forget_deletions(3)
+  expect sheet.text() == "g" and sheet.cells.size == 3
+  expect not sheet.can_undo(3) and sheet.can_undo(4)
+  expect undo(edit sheet, 4) == "efg"
+}
+
+test "replacing the longest text again and again takes bounded room, and the last time can be undone" {
+  var sheet = sheet_after([[typing("a".repeat(1_000_000))]])
+  for letter in ["b", "c", "d"] {
+    sheet = sheet.edited([:delete(1_000_000), typing(letter.repeat(1_000_000))])
+  }
+
+  expect sheet.cells.size == 2_000_000 and not sheet.can_undo(3)
+  expect sheet.without(4).0.text() == "c".repeat(1_000_000)
 }

@@ -122,7 +122,12 @@ pub fn State.undo(edit self, seat: Seat, seq: Seq) -> Outcome {
   var writer = @writer(seat)
   if writer.has_sent(seq) { return :duplicate }
 
-  target = writer.next_to_undo
+  target = if writer.next_to_undo is some(last) and sheet.can_undo(last) {
+    writer.next_to_undo
+  } else {
+    none
+  }
+
   (next, change) = if target is some(revision) {
     writer.next_to_undo = @history.next_to_undo(seat.document, seat.writer, revision)
     sheet.without(revision)

@@ -20,6 +20,7 @@ pub type Refusal =
   | bad_revision    // The writer can't have seen that revision last.
   | too_far_behind  // Shifting the request would take too long. Catch up, and resend it.
   | out_of_range    // The request reaches past the end of the text.
+  | too_long        // The text would have too many characters.
   | replaced        // The writer has joined on another connection.
   | full            // The server has no room.
   | unavailable     // The server is stopping or its disk failed. The request may have been saved.
