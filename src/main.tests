@@ -1,9 +1,12 @@
 // These tests run the real main on a simulated network, disk and clock.
 import json
+import random
 import tasks
 import server/scenarios {
   checkpoint, close, power_loss, send_sigterm, set_disk_fault, start, wait, write_bytes,
 }
+import ./client { Client }
+import ./model { Step }
 
 with scenarios
 
@@ -372,5 +375,118 @@ test "a selection past the end is refused" {
     _ = send("ann", edit_line(1, 0, `{"insert":"abc"}`))
     expect send("ann", select_line(1, 0, 3)) == []
     expect send("ann", select_line(1, 4, 0)) == [refusal("out_of_range")]
+  })
+}
+
+// ## A crowd on bad connections
+
+// What one edit meant to do. No character is typed twice, so each can be followed.
+data Intent { writer: Text, typed: List<Char>, deleted: List<Char>, is_undone: Bool = false }
+
+// A client, and the lines that are on their way to and from it.
+type Person {
+  client: Client,
+  connections: Int = 0,
+  outgoing: List<Text> = [],
+  incoming: List<Text> = [],
+}
+
+fn Person.connection(self) -> Text { "{@client.name} {@connections}" }
+
+fn Person.exchange(edit self, count: Int) {
+  var text = ""
+  for _ in 0..count { text.add("{@outgoing.remove(0)}\n") }
+  @incoming.append(exchange(@connection(), text))
+}
+
+fn Person.read(edit self, count: Int) {
+  for _ in 0..count { @client.receive(@incoming.remove(0)) }
+}
+
+// The server isn't told that the old connection is dead.
+fn Person.reconnect(edit self, as_shifted: Bool) {
+  @connections += 1
+  @incoming = send(@connection(), rejoin_line(@client.name, @client.revision))
+  @outgoing = @client.resend(as_shifted)
+}
+
+fn Person.make_edit(edit self, edit rng: random.Rng, edit intents: List<Intent>) {
+  var intent = Intent { writer: @client.name, typed: [], deleted: [] }, steps = List<Step>()
+  chars = @client.text.char_list()
+  for at in 0..=rng.below(chars.size + 1) {
+    while rng.below(chars.size + 2) < 1 {
+      char =
+        Char.of(u32(0x4e00 + 50 * intents.size + intent.typed.size)) else panic("not a character")
+      intent.typed.push(char)
+      steps.push(:insert(char))
+    }
+
+    if at == chars.size { break }
+    is_deleted = rng.below(if steps.last() == :delete { 2 } else { 2 * chars.size + 4 }) == 0
+    if is_deleted { intent.deleted.push(chars[at]) }
+    steps.push(if is_deleted { :delete } else { :keep })
+  }
+
+  intents.push(intent)
+  @outgoing.push(@client.request(steps))
+}
+
+fn Person.undo(edit self, edit intents: List<Intent>) {
+  latest = intents.find_last_where(it => it.writer == @client.name and not it.is_undone)
+  if latest is some(index) { intents[index].is_undone = true }
+  @outgoing.push(@client.request(none))
+}
+
+fn expect_intents_met(text: Str, intents: [Intent]) {
+  for intent in intents {
+    for char in intent.typed {
+      deleters = intents.filter(it => it.deleted.has(char))
+      copies = text.char_list().count(it => it == char)
+      if intent.is_undone {
+        expect copies == 0
+      } else if deleters.all(it => it.is_undone) {
+        expect copies == 1
+      } else {
+        // Of two who deleted it at once, only the one who got there first can bring it back.
+        expect copies <= if deleters.any(it => it.is_undone) { 1 } else { 0 }
+      }
+    }
+  }
+}
+
+test "through delays, drops and power failures, all end with one text, which is what they meant" {
+  set_time_limit(120s)
+  seed = each(0..20)
+  with_server(() => {
+    var rng = random.new(seed), intents = List<Intent>()
+    var people = ["ann", "bob", "cy"].map(name => Person { client: Client.new(name) })
+    for edit person in people { person.reconnect(false) }
+
+    for _ in 0..500 {
+      if rng.below(200) == 0 {
+        power_loss()
+        start([])
+        for edit person in people { person.reconnect(rng.below(2) == 0) }
+      }
+
+      edit person = people[rng.below(people.size)]
+      match rng.below(20) {
+        0..=5 => person.make_edit(edit rng, edit intents)
+        6 | 7 => person.undo(edit intents)
+        8..=13 => person.exchange(rng.below(person.outgoing.size + 1))
+        14..=18 => person.read(rng.below(person.incoming.size + 1))
+        else => person.reconnect(rng.below(2) == 0)
+      }
+    }
+
+    _ = tasks.each(edit people, (_, person) => person.exchange(person.outgoing.size))
+    text = saved_text()
+    for edit person in people {
+      person.exchange(0)
+      person.read(person.incoming.size)
+      expect person.client.is_confirmed() and person.client.text == text
+    }
+
+    expect_intents_met(text, intents)
   })
 }
