@@ -18,6 +18,11 @@ pub fn Part.size(self) -> Count {
   }
 }
 
+// How many characters of a text a change reads.
+pub fn reach(change: [Part]) -> Int {
+  change.sum(part => if part is :insert(_) { 0 } else { part.size() })
+}
+
 // Adds a part to the end of a change, and joins it to the last one if they're of the same kind.
 // Parts are never reordered, since that would alter how later ties fall.
 pub fn add(edit change: Change, take part: Part) {

@@ -1,11 +1,9 @@
-// Every revision of every document, on disk. A keystroke saves only its own entry, and the whole
-// text is saved now and then, so that opening a document doesn't replay all of its past.
+// What's on disk of each document: every revision's change, and the pages of its latest text.
 import server/store
 import ./changes { Change }
-import ./sheet { Sheet }
+import ./pages { Page }
+import ./sheet { Heading, Sheet }
 import ./terms { Name, Revision, Seq }
-
-const revisions_per_snapshot = 100
 
 // Each edit names the one that its writer would undo after it, so a writer's edits form a stack.
 // An undo names the edit that it took back, unless there was none left.
@@ -16,17 +14,23 @@ pub data Entry { writer: Name, seq: Seq, action: Action, change: Change }
 
 pub type History {
   entries: store.Table<(Name, Revision), Entry, store.OnDisk> = store.Table(),
-  snapshots: store.Table<Name, Frozen<Sheet>, store.OnDisk> = store.Table(),
+  headings: store.Table<Name, Heading, store.OnDisk> = store.Table(),
+  pages: store.Table<(Name, Int), Frozen<Page>, store.OnDisk> = store.Table(),
 }
 
 pub History is store.Tables
 
 pub fn History.new() -> History { History {} }
 
-// Records the entry that made `sheet`.
-pub fn History.add(edit self, document: Name, take entry: Entry, sheet: Frozen<Sheet>) {
-  @entries.insert((document, sheet.revision), entry)
-  if sheet.revision % revisions_per_snapshot == 0 { @snapshots.put(document, sheet) }
+// Records the entry that made `next` out of `previous`, and the pages that are new or have moved.
+pub fn History.add(edit self, document: Name, take entry: Entry, previous: Sheet, next: Sheet) {
+  @entries.insert((document, next.revision()), entry)
+  @headings.put(document, next.heading)
+  for index, page in next.pages {
+    if previous.pages.get(index)?.stamp != page.stamp { @pages.put((document, index), page) }
+  }
+
+  for index in next.pages.size..previous.pages.size { @pages.remove((document, index)) }
 }
 
 // Returns the edit to undo after this one, which has to be that writer's own.
@@ -45,19 +49,7 @@ pub fn History.after(
   @entries.all().under(document).after((document, revision))
 }
 
-pub fn History.latest_sheet(self, document: Name) -> Frozen<Sheet> {
-  var sheet = @snapshots.get(document) else Frozen.of(Sheet.new())
-  for row in @after(document, sheet.revision) {
-    next = replay(sheet, row.value()) catch _ { panic("a saved revision doesn't apply") }
-    sheet = Frozen.of(next)
-  }
-
-  sheet
-}
-
-fn replay(sheet: Sheet, entry: Entry) -> Sheet {
-  match entry.action {
-    :undone(some(target)) => sheet.without(target).0
-    :undone(none) | :edited(_) => sheet.edited(entry.change)
-  }
+pub fn History.latest_sheet(self, document: Name) -> Sheet {
+  heading = @headings.get(document) else return Sheet.new()
+  Sheet.new(heading, @pages.all().under(document).values())
 }

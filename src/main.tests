@@ -172,7 +172,7 @@ test "a refused edit changes nothing, and nor do those behind it" {
   })
 }
 
-test "confirmed edits survive a power failure, before and after a snapshot" {
+test "confirmed edits survive a power failure" {
   count = each(3, 100, 205)
   with_server(() => {
     join_all(["ann"])
@@ -322,7 +322,7 @@ test "typing that crosses an undo survives it" {
   })
 }
 
-test "who typed what is remembered after a restart, with or without a snapshot" {
+test "who typed what is remembered after a restart, however much came after" {
   filler = each(0, 100)
   with_server(() => {
     join_all(["ann", "bob"])

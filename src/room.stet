@@ -38,7 +38,7 @@ pub fn Room.enter(edit self, seat: Seat) {
 pub fn Room.select(edit self, seat: Seat, selection: Selection) {
   require @has(seat)
 
-  if selection.end() > @sheet.length { fail Refusal.out_of_range }
+  if selection.end() > @sheet.length() { fail Refusal.out_of_range }
   @version += 1
   @visitors[seat.writer] = Visitor { seat_id: seat.id, announced_in: @version, selection }
 }

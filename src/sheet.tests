@@ -17,7 +17,7 @@ fn undo(edit sheet: Sheet, revision: Revision) -> Text {
 
 test "a change counts characters, and skips those that were deleted" {
   sheet = sheet_after([[typing("é😀cd")], [:keep(1), :delete(2)], [:keep(2), typing("!")]])
-  expect sheet.text() == "éd!" and sheet.length == 3 and sheet.revision == 3
+  expect sheet.text() == "éd!" and sheet.length() == 3 and sheet.revision() == 3
 }
 
 test "a change can't reach past the end" {
@@ -27,7 +27,7 @@ test "a change can't reach past the end" {
 }
 
 test "revision numbers never wrap around" {
-  expect Sheet { revision: Revision.max_value() }.edited([]) fails Refusal.full
+  expect Sheet.new(Heading { revision: Revision.max_value() }).edited([]) fails Refusal.full
 }
 
 test "an undo leaves what was typed in the middle of its edit" {
@@ -57,10 +57,10 @@ test "an undo doesn't bring back what another edit deleted inside its passage" {
 test "edits give the model's text, and undoing them in turn gives each earlier text" (
   edits: List<List<Stroke>>,
 ) {
-  var sheet = Sheet.new(), texts = List<Text>()
+  var sheet = Sheet.new(page_size: each(1, 3, 1_024)), texts = List<Text>()
   for index, strokes in edits {
     texts.push(sheet.text())
-    change = change_for(strokes, sheet.length, '一')
+    change = change_for(strokes, sheet.length(), '一')
     sheet = sheet.edited(change)
     expect sheet.text() == model.apply(steps_of(change), texts[index])
   }
@@ -73,13 +73,13 @@ test "neither an edit nor an undo can make the text too long" {
   sheet = sheet_after([[full], [:delete(1)], [typing("b")]])
   expect sheet.edited([typing("c")]) fails Refusal.too_long
   expect sheet.without(2) fails Refusal.too_long
-  expect sheet.edited([:delete(1_000_000), full]).length == 1_000_000
+  expect sheet.edited([:delete(1_000_000), full]).length() == 1_000_000
 }
 
 test "deletions are forgotten whole and oldest first, and then can't be undone" {
   var sheet = sheet_after([[typing("abcdefg")], [:delete(2)], [:delete(2)], [:delete(2)]])
   sheet.forget_deletions(3)
-  expect sheet.text() == "g" and sheet.cells.size == 3
+  expect sheet.text() == "g" and cells_of(sheet.pages).size == 3
   expect not sheet.can_undo(3) and sheet.can_undo(4)
   expect undo(edit sheet, 4) == "efg"
 }
@@ -90,6 +90,12 @@ test "replacing the longest text again and again takes bounded room, and the las
     sheet = sheet.edited([:delete(1_000_000), typing(letter.repeat(1_000_000))])
   }
 
-  expect sheet.cells.size == 2_000_000 and not sheet.can_undo(3)
+  expect cells_of(sheet.pages).size == 2_000_000 and not sheet.can_undo(3)
   expect sheet.without(4).0.text() == "c".repeat(1_000_000)
+}
+
+test "a keystroke and its undo each rewrite one page" {
+  sheet = sheet_after([[typing("a".repeat(10_000))], [:keep(4_500), typing("b"), :keep(5_500)]])
+  expect sheet.pages.count(page => page.stamp.revision == 2) == 1
+  expect sheet.without(2).0.pages.count(page => page.stamp.revision == 3) == 1
 }

@@ -48,12 +48,15 @@ pub const database = saved_state.Database<State>.new()
 pub fn State.join(edit self, seat: Seat, key: Key, since: Revision?) -> (Frozen<Sheet>, Int) {
   @sign_in(seat, key)
   if not @rooms.has(seat.document) {
-    @rooms.insert(seat.document, Frozen.of(Room.new(@history.latest_sheet(seat.document))))
+    @rooms.insert(
+      seat.document,
+      Frozen.of(Room.new(Frozen.of(@history.latest_sheet(seat.document)))),
+    )
   }
 
   @edit_room(seat, room => room.enter(seat))
   sheet = @room(seat).sheet
-  if since is some(seen) and seen > sheet.revision { fail Refusal.bad_revision }
+  if since is some(seen) and seen > sheet.revision() { fail Refusal.bad_revision }
   (sheet, @writer(seat).last_seq)
 }
 
@@ -109,8 +112,8 @@ pub fn State.make_edit(edit self, seat: Seat, seq: Seq, seen: Revision, change: 
   (shifted, unseen) = merging.merge(change, @backlog(seat, writer, seen).revisions)
   next = sheet.edited(shifted)
   action = Action.edited(writer.next_to_undo)
-  writer.last_edit = LastEdit { seen, revision: next.revision, unseen }
-  writer.next_to_undo = next.revision
+  writer.last_edit = LastEdit { seen, revision: next.revision(), unseen }
+  writer.next_to_undo = next.revision()
   @commit(seat, writer, next, Entry { writer: seat.writer, seq, action, change: shifted })
   :applied
 }
@@ -151,7 +154,7 @@ pub fn State.select(edit self, seat: Seat, seen: Revision, chosen: Selection) {
 
 // What it takes to bring a writer's copy, which has all of their own edits, up to date.
 fn State.backlog(self, seat: Seat, writer: Writer, seen: Revision) -> Backlog {
-  latest = @room(seat).sheet.revision
+  latest = @room(seat).sheet.revision()
   if not (writer.last_edit.seen <= seen <= latest) { fail Refusal.bad_revision }
 
   var backlog = Backlog.new()
@@ -168,9 +171,10 @@ fn State.backlog(self, seat: Seat, writer: Writer, seen: Revision) -> Backlog {
 
 // Makes `next` the document's latest revision.
 fn State.commit(edit self, seat: Seat, writer: Writer, take next: Sheet, take entry: Entry) {
+  previous = @room(seat).sheet
   sheet = Frozen.of(next)
-  @writers.put((seat.document, seat.writer), Writer { ..writer, last_seq: entry.seq })
   typist: Name? = if entry.action is :edited(_) { seat.writer } else { none }
   @edit_room(seat, room => room.advance(sheet, entry.change, typist))
-  @history.add(seat.document, entry, sheet)
+  @writers.put((seat.document, seat.writer), Writer { ..writer, last_seq: entry.seq })
+  @history.add(seat.document, entry, previous, sheet)
 }

@@ -73,8 +73,8 @@ fn welcome(edit connection: listener.Connection, seat: Seat, join: protocol.Join
   (sheet, seq) =
     database.change(rules.no_caller(), (state, _) => { state.join(seat, join.key, join.since) })
   text: Text? = if join.since is none { sheet.text() } else { none }
-  connection.send(Message.joined(Welcome { revision: sheet.revision, seq, text }).line())
-  Feed.new(seat, join.since else sheet.revision)
+  connection.send(Message.joined(Welcome { revision: sheet.revision(), seq, text }).line())
+  Feed.new(seat, join.since else sheet.revision())
 }
 
 fn carry_out(edit connection: listener.Connection, seat: Seat, request: Request) {

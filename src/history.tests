@@ -1,0 +1,27 @@
+import ./model { Stroke, change_for }
+
+type Move = type_in(List<Stroke>) | undo
+
+test "what's saved is always the latest sheet" (moves: List<Move>) {
+  var history = History.new(), sheet = Sheet.new(page_size: 2), standing = List<Revision>()
+  for move in moves {
+    next = match move {
+      :type_in(strokes) => {
+        standing.push(sheet.revision() + 1)
+        sheet.edited(change_for(strokes, sheet.length(), '一'))
+      }
+      :undo => sheet.without(standing.pop() else continue).0
+    }
+
+    history.add(
+      "plan",
+      Entry { writer: "ann", seq: 1, action: :undone(none), change: [] },
+      sheet,
+      next,
+    )
+    sheet = next
+    saved = history.latest_sheet("plan")
+    expect saved.heading == sheet.heading
+    expect pages.cells_of(saved.pages) == pages.cells_of(sheet.pages)
+  }
+}

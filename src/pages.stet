@@ -1,0 +1,58 @@
+// A text's cells are kept in pages, so that a keystroke copies and saves only the page that it's
+// on.
+import server/store
+import ./cells { Cell }
+import ./terms { Revision }
+
+// A page never changes. An edit replaces it with one or more new ones, each with a new stamp.
+pub data Stamp { revision: Revision, number: Size }
+
+pub type Page {
+  pub readonly stamp: Stamp,
+  pub readonly cells: List<Cell>,
+  pub readonly length: Size,  // How many of its cells are shown.
+}
+
+pub Page is store.Row
+
+pub type Pages = List<Frozen<Page>>
+pub type PageSize = Int where 1 <= it <= 1 << 20
+
+// Shares cells evenly among as few pages as will hold them, so a split leaves room on both sides.
+pub fn paginate(cells: [Cell], revision: Revision, page_size: PageSize) -> Pages {
+  var pages = Pages(), at = 0
+  while at < cells.size {
+    left = cells.size - at
+    end = at + left.ceil_div(left.ceil_div(page_size))
+    stamp = Stamp { revision, number: pages.size }
+    length = cells[at..end].count(cell => cell.is_shown())
+    pages.push(Frozen.of(Page { stamp, cells: copy cells[at..end], length }))
+    at = end
+  }
+
+  pages
+}
+
+pub fn cells_of(pages: [Frozen<Page>]) -> List<Cell> {
+  var all = List<Cell>()
+  all.reserve(pages.sum(page => page.cells.size))
+  for page in pages { all.extend(page.cells) }
+  all
+}
+
+pub fn length_of(pages: [Frozen<Page>]) -> Size { pages.sum(page => page.length) }
+
+pub fn Page.was_touched_in(self, revision: Revision) -> Bool {
+  @stamp.revision >= revision and @cells.any(cell => cell.was_touched_in(revision))
+}
+
+// Returns how many pages it takes to show `count` characters. That's at least one, if there is one.
+pub fn span(pages: [Frozen<Page>], count: Int) -> Size {
+  var shown = 0
+  for at, page in pages {
+    shown += page.length
+    if shown >= count { return at + 1 }
+  }
+
+  pages.size
+}
