@@ -255,6 +255,16 @@ test "a writer who stops reading holds nobody up, and later gets every revision 
   })
 }
 
+test "a returning writer may send a lot before reading the lot that they missed" {
+  with_server(() => {
+    join_all(["ann"])
+    change = "\{\"insert\":\"{"a".repeat(300_000)}\"}"
+    _ = send("ann", edit_line(1, 0, change))
+    expect send("bob", "{rejoin_line("bob", 0)}\n{edit_line(1, 0, change)}").size == 4
+    expect saved_text().size == 600_000
+  })
+}
+
 test "nobody hears of an edit that couldn't be saved" {
   with_server(() => {
     join_all(["ann", "bob"])

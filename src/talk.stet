@@ -27,10 +27,10 @@ pub fn handle_connection(edit connection: listener.Connection) {
   converse(edit connection) catch failure {
     match failure {
       listener.EndReason(reason) => fail reason
-      Refusal(reason) => connection.send(error_line(reason))
+      Refusal(reason) => send(edit connection, error_line(reason))
       error.Error(cause) => {
         Log.line("the store failed: {cause}")
-        connection.send(error_line(if cause.status == 507 { :full } else { :unavailable }))
+        send(edit connection, error_line(if cause.status == 507 { :full } else { :unavailable }))
       }
     }
   }
@@ -59,7 +59,7 @@ fn converse(edit connection: listener.Connection) {
   loop {
     (lines, next_feed) = store.read_state(database.state(), state => feed.next(state))
     feed = next_feed
-    connection.send(lines)
+    send(edit connection, lines)
 
     connection.mark_idle()
     news = database.watch(state => feed.has_news(state))
@@ -73,7 +73,7 @@ fn welcome(edit connection: listener.Connection, seat: Seat, join: protocol.Join
   (sheet, seq) =
     database.change(rules.no_caller(), (state, _) => { state.join(seat, join.key, join.since) })
   text: Text? = if join.since is none { sheet.text() } else { none }
-  connection.send(Message.joined(Welcome { revision: sheet.revision(), seq, text }).line())
+  send(edit connection, Message.joined(Welcome { revision: sheet.revision(), seq, text }).line())
   Feed.new(seat, join.since else sheet.revision())
 }
 
@@ -102,8 +102,13 @@ fn carry_out(edit connection: listener.Connection, seat: Seat, request: Request)
 fn reply(edit connection: listener.Connection, seq: Seq, outcome: Outcome) {
   match outcome {
     :applied => {}  // Its confirmation is its revision, which the feed sends in its turn.
-    :duplicate => connection.send(Message.duplicate(Duplicate { seq }).line())
+    :duplicate => send(edit connection, Message.duplicate(Duplicate { seq }).line())
   }
+}
+
+// A returning client may send all that it has before it reads anything, so this goes on reading.
+fn send(edit connection: listener.Connection, lines: Str) {
+  connection.send_while_reading(lines, max_line_size)
 }
 
 fn error_line(reason: Refusal) -> Text { Message.error(Problem { reason }).line() }

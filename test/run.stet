@@ -1,20 +1,165 @@
-// Runs the built server on real sockets. PROGRAM is its path, and PORT is a free port.
+// Runs the built server on real sockets, with the largest requests and the fullest room that it
+// allows. PROGRAM is its path, and PORT is a free port.
 import exec
+import json
 import net
 import settings
+import tasks
+import server/listener
 
-fn main() {
+const max_length = 1_000_000
+const max_line_size = 16 << 20
+const max_visitors = 256
+
+type Writer { socket: net.Conn, connection: listener.Connection, seq: Int = 0, revision: Int = 0 }
+
+// Returns the writer and the document's text.
+fn join(port: net.Port, document: Str, name: Str) -> (Writer, Text) {
+  socket = net.connect("127.0.0.1", port)
+  connection = listener.wrap_outgoing(socket.id(), 60s)
+  var writer = Writer { socket, connection }
+  request = json.object().put("type", "join").put("document", document).put("writer", name)
+  writer.send(request.put("key", "0123456789abcdef").finish())
+  welcome = json.parse(writer.wait_for("joined"))
+  writer.seq = welcome.at("seq").int()
+  writer.revision = welcome.at("revision").int()
+  text = welcome.at("text").text()
+  (writer, text)
+}
+
+fn Writer.send(edit self, line: Str) {
+  @connection.send("{line}\n")
+  @connection.flush()
+}
+
+// Skips news of who is present, and returns the next message, which has to be of that type.
+fn Writer.wait_for(edit self, kind: Str) -> Text {
+  loop {
+    line = @connection.read_line(64 << 20).utf8_lossy()
+    if line.starts_with("\{\"type\":\"{kind}\"") { return line }
+    if not line.starts_with(`{"type":"present"`) and not line.starts_with(`{"type":"left"`) {
+      panic("expected {kind}, and got {line.first_bytes(100)}")
+    }
+  }
+}
+
+fn Writer.send_edit(edit self, change: Str) {
+  @seq += 1
+  @send("\{\"type\":\"edit\",\"seq\":{@seq},\"revision\":{@revision},\"change\":[{change}]}")
+}
+
+fn Writer.make_edit(edit self, change: Str) {
+  @send_edit(change)
+  @revision = json.parse(@wait_for("edited")).at("revision").int()
+}
+
+fn Writer.undo(edit self) {
+  @seq += 1
+  @send("\{\"type\":\"undo\",\"seq\":{@seq}}")
+  @revision = json.parse(@wait_for("undone")).at("revision").int()
+}
+
+fn Writer.expect_refusal(edit self, reason: Str) {
+  if not @wait_for("error").contains(reason) { panic("the reason wasn't {reason}") }
+}
+
+fn insert(text: Str) -> Text { "\{\"insert\":\"{text}\"}" }
+
+fn expect_text(port: net.Port, document: Str, expected: Str) {
+  if join(port, document, "reader").1 != expected { panic("{document} has the wrong text") }
+}
+
+// Fills a document with the longest text, and with as much deleted text as it keeps.
+fn write_longest(port: net.Port) {
+  var ann = join(port, "longest", "ann").0
+  ann.make_edit(insert(`\ud83d\ude00`.repeat(max_length)))
+  ann.make_edit(`{"delete":1},{"keep":1},`.repeat(max_length / 2).trim_suffix(","))
+  ann.make_edit("\{\"delete\":{max_length / 2}},{insert("a".repeat(max_length))}")
+  ann.undo()
+  ann.undo()
+  expect_text(port, "longest", "😀".repeat(max_length))
+
+  ann.make_edit("\{\"delete\":{max_length}},{insert("b".repeat(max_length))}")
+  ann.make_edit("\{\"delete\":{max_length / 2}},{insert("c".repeat(max_length / 2 - 200))}")
+  while ann.revision < 199 { ann.make_edit(insert("c")) }
+  ann.send_edit(insert("d".repeat(9)))
+  ann.expect_refusal("too_long")
+}
+
+fn reopen_longest(port: net.Port) {
+  expect_text(port, "longest", "c".repeat(max_length / 2 - 8) + "b".repeat(max_length / 2))
+}
+
+fn send_longest_line(port: net.Port) {
+  var ann = join(port, "line", "ann").0
+  ann.send_edit(`{"keep":1},{"delete":1},`.repeat(max_line_size / 24 - 3).trim_suffix(","))
+  ann.expect_refusal("out_of_range")
+}
+
+// Bob and Cy each delete a passage, unaware that Ann has typed all through it. Cy's would be cut
+// into so many pieces that it meets the limit on work.
+fn merge_from_furthest_behind(port: net.Port) {
+  var ann = join(port, "behind", "ann").0
+  ann.make_edit(insert("-".repeat(2_000)))
+  var bob = join(port, "behind", "bob").0, cy = join(port, "behind", "cy").0
+  for count in 0..10_000 {
+    ann.make_edit("\{\"keep\":{1 + count % 200 * 5}},{insert("a")}")
+    _ = (bob.wait_for("edited"), cy.wait_for("edited"))  // Their revisions stay where they were.
+  }
+
+  cy.send_edit(`{"delete":2000}`)
+  cy.expect_refusal("too_far_behind")
+  bob.make_edit(`{"delete":300}`)
+  (_, text) = join(port, "behind", "reader")
+  if text.count("a") != 10_000 or text.count("-") != 1_700 { panic("the merge went wrong") }
+}
+
+// Everyone types four keystrokes at once, and has to be sent the same revisions.
+fn fill_a_room(port: net.Port) {
+  var writers = List<Writer>()
+  for number in 0..max_visitors { writers.push(join(port, "crowd", "writer {number}").0) }
+  for edit writer in writers {
+    for _ in 0..4 { writer.send_edit(insert("x")) }
+  }
+
+  var transcripts = Set<Text>()
+  for edit writer in writers {
+    var transcript = ""
+    for _ in 0..4 * max_visitors { transcript.add(writer.wait_for("edited")) }
+    transcripts.add(transcript)
+  }
+
+  if transcripts.size != 1 { panic("the writers were sent different revisions") }
+  if join(port, "crowd", "writer 0").1 != "x".repeat(4 * max_visitors) {
+    panic("keystrokes were lost")
+  }
+}
+
+fn start_server(port: net.Port) -> exec.Child {
   program = Env.get("PROGRAM") else panic("PROGRAM isn't set")
-  port = settings.port("PORT") else panic("PORT isn't set")
   command = exec.any_program(program, ["--listen", "127.0.0.1:{port}", "--data", "data"])
   :started(server) = exec.start(command, exec.Start { output: :pipe, error: :inherit })
     else panic("the server didn't start")
   if Exec.stream(server, :output)?.next() is none { panic("the server didn't start") }
+  server
+}
 
-  client = net.connect("127.0.0.1", port)
-  client.add(`{"type":"join","document":"plan","writer":"ann","key":"0123456789abcdef"}`.bytes)
-  client.add("\n".bytes)
-  if not (client.next() else []).starts_with(`{"type":"joined"`) { panic("couldn't join") }
+fn timed<E>(name: Str, check: fn() fails E) {
+  start = Clock.monotonic()
+  check()
+  Console.print("{name}: {(Clock.monotonic() - start).ms()} ms")
+}
 
-  if exec.stop(server, :term, 10s) is not :exited(0) { panic("the server didn't stop cleanly") }
+fn main() {
+  port = settings.port("PORT") else panic("PORT isn't set")
+  first = start_server(port)
+  timed("the longest text", () => write_longest(port))
+  timed("the longest line", () => send_longest_line(port))
+  timed("the furthest behind", () => merge_from_furthest_behind(port))
+  timed("the fullest room", () => fill_a_room(port))
+  _ = exec.stop(first, :kill, 10s)
+
+  second = start_server(port)
+  timed("reopening after a kill", () => reopen_longest(port))
+  if exec.stop(second, :term, 10s) is not :exited(0) { panic("the server didn't stop cleanly") }
 }
