@@ -1,5 +1,6 @@
 // A change to a text, and how it's shifted past another that was made at the same time. This is the
 // operational transformation, which a client has to do in just the same way.
+import ./steps { Step, repeated }
 
 pub type Count = Int where it >= 1
 pub type Typed = List<Char> where it.size >= 1
@@ -10,6 +11,16 @@ pub type Change = List<Part>
 
 // Which of two changes the server took first. Where both insert at one place, its text goes first.
 pub type Turn = earlier | later
+
+pub spec fn Part.steps(self) -> [Step] {
+  match self {
+    :keep(count) => repeated(:keep, count)
+    :delete(count) => repeated(:delete, count)
+    :insert(typed) => typed.map(char => Step.insert(char))
+  }
+}
+
+pub spec fn steps_of(change: [Part]) -> [Step] { change.flat_map(part => part.steps()) }
 
 pub fn Part.size(self) -> Count {
   match self {
@@ -26,6 +37,8 @@ pub fn reach(change: [Part]) -> Int {
 // Adds a part to the end of a change, and joins it to the last one if they're of the same kind.
 // Parts are never reordered, since that would alter how later ties fall.
 pub fn add(edit change: Change, take part: Part) {
+  claim steps_of(change) == steps_of(old change) + (old part).steps()
+
   last = change.pop() else return change.push(part)
   match take (last, part) {
     (:keep(first), :keep(second)) => change.push(:keep(first + second))
@@ -41,14 +54,35 @@ pub fn add(edit change: Change, take part: Part) {
 // How far a change has been read: all the parts before `index`, and `used` characters of that one.
 data Place { index: Size = 0, used: Int = 0 }
 
+spec fn Place.is_in(self, change: [Part]) -> Bool {
+  if @index < change.size {
+    0 <= @used < change[@index].size()
+  } else {
+    @index == change.size and @used == 0
+  }
+}
+
+// The steps that haven't been read.
+spec fn Place.rest(self, change: [Part]) -> [Step] {
+  if @index >= change.size or not @is_in(change) { return [] }
+  change[@index].steps()[@used..] + steps_of(change[@index + 1..])
+}
+
 fn Place.left(self, change: [Part]) -> Int { change[@index].size() - @used }
 
 fn Place.advance(edit self, change: [Part], count: Count) {
+  proved require @is_in(change) and @index < change.size and count <= @left(change)
+  claim @is_in(change) and @rest(change) == (old self).rest(change)[count..]
+
   if count == @left(change) { self = Place { index: @index + 1 } } else { @used += count }
 }
 
 // Adds the next `count` characters' worth of a change to `out`.
 fn Place.copy_to(edit self, edit out: Change, change: [Part], count: Count) {
+  proved require @is_in(change) and @index < change.size and count <= @left(change)
+  claim @is_in(change) and @rest(change) == (old self).rest(change)[count..]
+  claim steps_of(out) == steps_of(old out) + (old self).rest(change)[..count]
+
   add(edit out, match change[@index] {
     :keep(_) => :keep(count)
     :delete(_) => :delete(count)
@@ -61,19 +95,30 @@ fn Place.copy_to(edit self, edit out: Change, change: [Part], count: Count) {
 // Given two changes to one text, returns what `change` becomes once `other` has been applied.
 // `turn` is that of `change`.
 pub fn shift(change: [Part], other: [Part], turn: Turn) -> Change {
+  claim steps_of(result) == steps.shifted(steps_of(change), steps_of(other), turn)
+
   var shifted = Change(), mine = Place {}, theirs = Place {}
   while mine.index < change.size {
+    invariant mine.is_in(change) and theirs.is_in(other)
+    invariant steps_of(shifted) + steps.shifted(mine.rest(change), theirs.rest(other), turn)
+      == steps.shifted(steps_of(change), steps_of(other), turn)
+
+    spec my_rest = mine.rest(change)
+    spec their_rest = theirs.rest(other)
     is_inserting = change[mine.index] is :insert(_)
     if theirs.index == other.size
         or (is_inserting and (turn is :earlier or other[theirs.index] is not :insert(_))) {
+      proof steps.shift_own_typing(my_rest, their_rest, turn, mine.left(change))
       mine.copy_to(edit shifted, change, mine.left(change))
     } else if other[theirs.index] is :insert(_) {
       // Step over their typing, even in the middle of a passage that this change deletes.
       count = theirs.left(other)
+      proof steps.shift_past_typing(my_rest, their_rest, turn, count)
       add(edit shifted, :keep(count))
       theirs.advance(other, count)
     } else {
       count = min(mine.left(change), theirs.left(other))
+      proof steps.shift_past_text(my_rest, their_rest, turn, count, their_rest[0])
       if other[theirs.index] is :delete(_) {
         mine.advance(change, count)
       } else {

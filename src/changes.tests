@@ -1,4 +1,4 @@
-import ./model { Stroke, change_for, steps_of, typing }
+import ./model { Stroke, change_for, typing }
 
 // Applies both changes in each order, expects the same text, and returns it.
 fn merged(text: Str, earlier: [Part], later: [Part]) -> Text {
@@ -7,7 +7,7 @@ fn merged(text: Str, earlier: [Part], later: [Part]) -> Text {
   on_server
 }
 
-fn after(change: [Part], text: Str) -> Text { model.apply(steps_of(change), text) }
+fn after(change: [Part], text: Str) -> Text { model.apply(model.steps_of(change), text) }
 
 test "of two inserts at one place, the earlier goes first" {
   expect merged("ab", [:keep(1), typing("11")], [:keep(1), typing("22")]) == "a1122b"
@@ -37,11 +37,13 @@ test "any two changes shift as the model says, and lose no typing" (
 ) {
   text = "abcdefghijkl"
   (earlier, later) = (change_for(first, text.size, '一'), change_for(second, text.size, '가'))
-  expect (steps_of(shift(earlier, later, :earlier)), steps_of(shift(later, earlier, :later)))
-    == model.transform(steps_of(earlier), steps_of(later))
+  expect (
+    model.steps_of(shift(earlier, later, :earlier)),
+    model.steps_of(shift(later, earlier, :later)),
+  ) == model.transform(model.steps_of(earlier), model.steps_of(later))
 
   result = merged(text, earlier, later).char_list()
-  for step in steps_of(earlier + later) {
+  for step in model.steps_of(earlier + later) {
     if step is :insert(char) { expect result.has(char) }
   }
 }
