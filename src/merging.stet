@@ -3,7 +3,8 @@
 // A writer needn't wait for one edit to be confirmed before sending the next. So the revisions that
 // are still on their way to a writer are kept as they'll look on arrival, which is shifted past
 // that writer's own edits. The next edit is then shifted past those.
-import ./changes { Change, Part, shift }
+import ./changes { Change, Part, shift, steps_of }
+import ./steps { Step, applied, reach }
 import ./terms { Refusal, Revision }
 
 // These keep one request from holding up the server. A writer who meets them catches up and
@@ -34,16 +35,96 @@ pub fn Backlog.add(edit self, take unseen: Unseen) {
   @revisions.push(unseen)
 }
 
+// The text after each of these revisions in turn.
+pub spec fn replayed(revisions: [Unseen], text: [Char]) -> [Char] {
+  last = revisions.last() else return text
+  applied(steps_of(last.change), replayed(revisions[..revisions.size - 1], text))
+}
+
+// Whether each revision fits the text that those before it leave.
+pub spec fn all_fit(revisions: [Unseen], text: [Char]) -> Bool {
+  last = revisions.last() else return true
+  before = revisions[..revisions.size - 1]
+  all_fit(before, text) and reach(steps_of(last.change)) <= replayed(before, text).size
+}
+
+// The server applies `unseen` and then `shifted`, and the writer applies `change` and then
+// `arriving`. Each of those fits, and both end with the same text.
+pub spec fn agree(
+  text: [Char],
+  change: [Part],
+  unseen: [Unseen],
+  shifted: [Part],
+  arriving: [Unseen],
+) -> Bool {
+  (on_server, on_client) = (replayed(unseen, text), applied(steps_of(change), text))
+  reach(steps_of(shifted)) <= on_server.size
+    and all_fit(arriving, on_client)
+    and applied(steps_of(shifted), on_server) == replayed(arriving, on_client)
+}
+
 // Returns the change as it applies after those revisions, and those as they apply after the change.
 pub fn merge(change: [Part], unseen: [Unseen]) -> (Change, List<Unseen>) {
+  claim if succeeds {
+    every text: [Char] {
+      if reach(steps_of(change)) <= text.size and all_fit(unseen, text) {
+        agree(text, change, unseen, result.0, result.1)
+      }
+    }
+  }
+
   var shifted = copy change, arriving = List<Unseen>(), weight_shifted = 0
-  for other in unseen {
+  for at, other in unseen {
+    invariant every text: [Char] {
+      if reach(steps_of(change)) <= text.size and all_fit(unseen[..at], text) {
+        agree(text, change, unseen[..at], shifted, arriving)
+      }
+    }
+
     weight_shifted += weight(shifted)
     if weight_shifted > max_weight_shifted { fail Refusal.too_far_behind }
 
-    arriving.push(Unseen { ..other, change: shift(other.change, shifted, :earlier) })
-    shifted = shift(shifted, other.change, :later)
+    on_arrival = Unseen { ..other, change: shift(other.change, shifted, :earlier) }
+    further = shift(shifted, other.change, :later)
+    prove every text: [Char] {
+      if reach(steps_of(change)) <= text.size and all_fit(unseen[..at + 1], text) {
+        agree(text, change, unseen[..at + 1], further, arriving + [on_arrival])
+      }
+    } by {
+      agree_one_further(text, change, unseen[..at + 1], shifted, arriving, further, on_arrival)
+    }
+
+    arriving.push(on_arrival)
+    shifted = further
   }
 
   (shifted, arriving)
+}
+
+proof fn agree_one_further(
+  text: [Char],
+  change: [Part],
+  unseen: [Unseen],
+  shifted: [Part],
+  arriving: [Unseen],
+  further: [Part],
+  on_arrival: Unseen,
+) {
+  require unseen.size > 0
+
+  spec earlier = steps_of(unseen[unseen.size - 1].change)
+  spec before = unseen[..unseen.size - 1]
+
+  require steps_of(further) == steps.shifted(steps_of(shifted), earlier, :later)
+  require steps_of(on_arrival.change) == steps.shifted(earlier, steps_of(shifted), :earlier)
+
+  claim if all_fit(unseen, text) and agree(text, change, before, shifted, arriving) {
+    agree(text, change, unseen, further, arriving + [on_arrival])
+  }
+
+  if all_fit(unseen, text) and agree(text, change, before, shifted, arriving) {
+    steps.converge(earlier, steps_of(shifted), replayed(before, text))
+    steps.still_fits(earlier, steps_of(shifted), :earlier, replayed(before, text))
+    steps.still_fits(steps_of(shifted), earlier, :later, replayed(before, text))
+  }
 }
