@@ -1,7 +1,8 @@
 // A stretch of text in which each character remembers which revision typed it, and a deleted one
 // stays in its place, hidden. So an undo finds exactly the characters that its edit touched,
 // whatever has happened around them since.
-import ./changes { Change, Count, Part }
+import ./changes { Change, Count, Part, steps_of }
+import ./steps { Step, applied, reach, repeated }
 import ./terms { Revision }
 
 pub data Cell { char: Char, typed_in: Revision, deleted_in: Revision? = none }
@@ -12,17 +13,72 @@ pub fn Cell.was_touched_in(self, revision: Revision) -> Bool {
   @typed_in == revision or @deleted_in == revision
 }
 
-// The change mustn't reach past the cells that are shown.
+pub spec fn text_of(cells: [Cell]) -> [Char] {
+  cells.filter(cell => cell.is_shown()).map(cell => cell.char)
+}
+
+// The characters that other revisions typed, deleted or not, each with the revision that typed it.
+pub spec fn typed_by_others(cells: [Cell], revision: Revision) -> [(Char, Revision)] {
+  cells.filter(cell => cell.typed_in != revision).map(cell => (cell.char, cell.typed_in))
+}
+
+// ## Editing
+
 pub fn edited(cells: [Cell], change: [Part], revision: Revision) -> List<Cell> {
+  proved require reach(steps_of(change)) <= text_of(cells).size
+  claim text_of(result) == applied(steps_of(change), text_of(cells))
+
+  // An edit never takes the credit for an earlier character, or gives away the credit for its own.
+  claim typed_by_others(result, revision) == typed_by_others(cells, revision)
+
   var out = List<Cell>(), at = 0
-  for part in change { at += apply_part(edit out, part, cells[at..], revision) }
+  for index, part in change {
+    invariant 0 <= at <= cells.size
+    invariant reach(steps_of(change[index..])) <= text_of(cells[at..]).size
+    invariant text_of(out) + applied(steps_of(change[index..]), text_of(cells[at..]))
+      == applied(steps_of(change), text_of(cells))
+    invariant typed_by_others(out, revision) == typed_by_others(cells[..at], revision)
+
+    spec later_steps = steps_of(change[index + 1..])
+    prove steps_of(change[index..]) == part.steps() + later_steps
+    proof apply_first_part(part, later_steps, text_of(cells[at..]))
+    at += apply_part(edit out, part, cells[at..], revision)
+  }
 
   out.extend(cells[at..])
   out
 }
 
+// What a part leaves of the characters that it reads.
+spec fn output_of(part: Part, text: [Char]) -> [Char] {
+  match part {
+    :insert(typed) => typed
+    :keep(count) => text[..min(count, text.size)]
+    :delete(_) => []
+  }
+}
+
+proof fn apply_first_part(part: Part, later_steps: [Step], text: [Char]) {
+  require reach(part.steps()) <= text.size
+
+  claim applied(part.steps() + later_steps, text)
+    == output_of(part, text) + applied(later_steps, text[reach(part.steps())..])
+
+  match part {
+    :insert(typed) => steps.apply_inserts(typed, later_steps, text)
+    :keep(count) => steps.apply_keeps(count, later_steps, text)
+    :delete(count) => steps.apply_deletes(count, later_steps, text)
+  }
+}
+
 // Adds to `out` what a part makes of the first cells of `rest`, and returns how many it read.
 fn apply_part(edit out: List<Cell>, part: Part, rest: [Cell], revision: Revision) -> Size {
+  proved require reach(part.steps()) <= text_of(rest).size
+  claim result <= rest.size and text_of(rest[result..]) == text_of(rest)[reach(part.steps())..]
+  claim text_of(out) == text_of(old out) + output_of(part, text_of(rest))
+  claim typed_by_others(out, revision)
+    == typed_by_others(old out, revision) + typed_by_others(rest[..result], revision)
+
   match part {
     :insert(typed) => {
       out.append(typed.map(char => Cell { char, typed_in: revision }))
@@ -47,8 +103,14 @@ fn apply_part(edit out: List<Cell>, part: Part, rest: [Cell], revision: Revision
 
 // Returns how many cells it takes to show `count` characters.
 fn span(cells: [Cell], count: Count) -> Size {
+  proved require count <= text_of(cells).size
+  claim result <= cells.size and text_of(cells[..result]) == text_of(cells)[..count]
+  claim text_of(cells[result..]) == text_of(cells)[count..]
+
   var shown = 0
   for at, cell in cells {
+    invariant shown == text_of(cells[..at]).size and shown < count
+
     if cell.is_shown() { shown += 1 }
     if shown == count { return at + 1 }
   }
@@ -56,11 +118,67 @@ fn span(cells: [Cell], count: Count) -> Size {
   panic("the change reaches past the end")
 }
 
+// ## Undoing
+
+// The cells once the edit `undone` is taken back. What it typed goes for good, so that nobody
+// else's undo can bring it back.
+pub spec fn after_undo(cells: [Cell], undone: Revision) -> [Cell] {
+  cells
+    .filter(cell => cell.typed_in != undone)
+    .map(cell => if cell.deleted_in == undone { Cell { ..cell, deleted_in: none } } else { cell })
+}
+
+spec fn undo_step(cell: Cell, undone: Revision) -> [Step] {
+  if cell.is_shown() {
+    return [if cell.typed_in == undone { Step.delete } else { Step.keep }]
+  }
+
+  if cell.typed_in != undone and cell.deleted_in == undone { [Step.insert(cell.char)] } else { [] }
+}
+
+pub spec fn undo_steps(cells: [Cell], undone: Revision) -> [Step] {
+  cells.flat_map(cell => undo_step(cell, undone))
+}
+
+pub proof fn undo_steps_undo(cells: [Cell], undone: Revision) {
+  claim reach(undo_steps(cells, undone)) == text_of(cells).size
+  claim applied(undo_steps(cells, undone), text_of(cells)) == text_of(after_undo(cells, undone))
+
+  if cells.size > 0 {
+    undo_steps_undo(cells[1..], undone)
+    prove undo_steps(cells, undone) == undo_step(cells[0], undone) + undo_steps(cells[1..], undone)
+    prove text_of(cells) == text_of([cells[0]]) + text_of(cells[1..])
+    prove after_undo(cells, undone)
+      == after_undo([cells[0]], undone) + after_undo(cells[1..], undone)
+  }
+}
+
+pub proof fn undo_spares(cells: [Cell], undone: Revision, cell: Cell) {
+  claim if cell.is_shown() and cell.typed_in != undone {
+    after_undo(cells, undone).count_of(cell) >= cells.count_of(cell)
+  }
+
+  if cells.size > 0 {
+    undo_spares(cells[1..], undone, cell)
+    prove after_undo(cells, undone)
+      == after_undo([cells[0]], undone) + after_undo(cells[1..], undone)
+  }
+}
+
 // Takes back the edit `undone`, and returns the change that does so too, which starts by keeping
-// `before` characters. What that edit typed goes for good, so nobody else's undo can bring it back.
+// `before` characters.
 pub fn without(cells: [Cell], undone: Revision, before: Size) -> (List<Cell>, Change) {
+  claim result.0 == after_undo(cells, undone)
+  spec all_steps = repeated(:keep, before) + undo_steps(cells, undone)
+  claim steps_of(result.1) + repeated(:keep, all_steps.size - steps_of(result.1).size) == all_steps
+
   var out = List<Cell>(), change = Change(), kept: Int = before
-  for cell in cells {
+  for at, cell in cells {
+    invariant out == after_undo(cells[..at], undone)
+    invariant kept >= 0
+    invariant steps_of(change) + repeated(:keep, kept)
+      == repeated(:keep, before) + undo_steps(cells[..at], undone)
+
     if cell.typed_in == undone {
       if cell.is_shown() { add_after(edit change, edit kept, :delete(1)) }
     } else if cell.deleted_in == undone {
@@ -77,6 +195,9 @@ pub fn without(cells: [Cell], undone: Revision, before: Size) -> (List<Cell>, Ch
 
 // Adds a part to a change, after the characters that have been kept since its last one.
 fn add_after(edit change: Change, edit kept: Int, take part: Part) {
+  claim kept == 0
+  claim steps_of(change) == steps_of(old change) + repeated(:keep, old kept) + (old part).steps()
+
   if kept > 0 { changes.add(edit change, :keep(kept)) }
   kept = 0
   changes.add(edit change, part)

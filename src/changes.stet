@@ -13,6 +13,8 @@ pub type Change = List<Part>
 pub type Turn = earlier | later
 
 pub spec fn Part.steps(self) -> [Step] {
+  claim steps.reach(result) == if self is :keep(count) | :delete(count) { count } else { 0 }
+
   match self {
     :keep(count) => repeated(:keep, count)
     :delete(count) => repeated(:delete, count)
@@ -31,6 +33,8 @@ pub fn Part.size(self) -> Count {
 
 // How many characters of a text a change reads.
 pub fn reach(change: [Part]) -> Int {
+  claim result == steps.reach(steps_of(change))
+
   change.sum(part => if part is :insert(_) { 0 } else { part.size() })
 }
 

@@ -1,7 +1,7 @@
 // A text's cells are kept in pages, so that a keystroke copies and saves only the page that it's
 // on.
 import server/store
-import ./cells { Cell }
+import ./cells { Cell, text_of }
 import ./terms { Revision }
 
 // A page never changes. An edit replaces it with one or more new ones, each with a new stamp.
@@ -10,18 +10,25 @@ pub data Stamp { revision: Revision, number: Size }
 pub type Page {
   pub readonly stamp: Stamp,
   pub readonly cells: List<Cell>,
-  pub readonly length: Size,  // How many of its cells are shown.
+  pub readonly length: Size,
 }
+  claim @length == @cells.count(cell => cell.is_shown())
 
 pub Page is store.Row
 
 pub type Pages = List<Frozen<Page>>
 pub type PageSize = Int where 1 <= it <= 1 << 20
 
+pub spec fn joined(pages: [Frozen<Page>]) -> [Cell] { pages.flat_map(page => page.cells) }
+
 // Shares cells evenly among as few pages as will hold them, so a split leaves room on both sides.
 pub fn paginate(cells: [Cell], revision: Revision, page_size: PageSize) -> Pages {
+  claim joined(result) == cells
+
   var pages = Pages(), at = 0
   while at < cells.size {
+    invariant 0 <= at <= cells.size and joined(pages) == cells[..at]
+
     left = cells.size - at
     end = at + left.ceil_div(left.ceil_div(page_size))
     stamp = Stamp { revision, number: pages.size }
@@ -34,13 +41,29 @@ pub fn paginate(cells: [Cell], revision: Revision, page_size: PageSize) -> Pages
 }
 
 pub fn cells_of(pages: [Frozen<Page>]) -> List<Cell> {
+  claim result == joined(pages)
+
   var all = List<Cell>()
   all.reserve(pages.sum(page => page.cells.size))
   for page in pages { all.extend(page.cells) }
   all
 }
 
-pub fn length_of(pages: [Frozen<Page>]) -> Size { pages.sum(page => page.length) }
+pub fn length_of(pages: [Frozen<Page>]) -> Size {
+  claim result == text_of(joined(pages)).size
+
+  proof lengths_add_up(pages)
+  pages.sum(page => page.length)
+}
+
+proof fn lengths_add_up(pages: [Frozen<Page>]) {
+  claim pages.sum(page => page.length) == text_of(joined(pages)).size
+
+  if pages.size > 0 {
+    lengths_add_up(pages[1..])
+    prove joined(pages) == pages[0].cells + joined(pages[1..])
+  }
+}
 
 pub fn Page.was_touched_in(self, revision: Revision) -> Bool {
   @stamp.revision >= revision and @cells.any(cell => cell.was_touched_in(revision))
@@ -48,8 +71,14 @@ pub fn Page.was_touched_in(self, revision: Revision) -> Bool {
 
 // Returns how many pages it takes to show `count` characters. That's at least one, if there is one.
 pub fn span(pages: [Frozen<Page>], count: Int) -> Size {
+  claim min(1, pages.size) <= result <= pages.size
+  claim if count <= text_of(joined(pages)).size { count <= text_of(joined(pages[..result])).size }
+  claim if result > 1 { text_of(joined(pages[..result - 1])).size < count }
+
   var shown = 0
   for at, page in pages {
+    invariant shown == text_of(joined(pages[..at])).size and (at == 0 or shown < count)
+
     shown += page.length
     if shown >= count { return at + 1 }
   }

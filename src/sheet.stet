@@ -1,7 +1,8 @@
 // A document's text at one revision.
-import ./cells { Cell }
-import ./changes { Change, Part }
-import ./pages { PageSize, Pages, cells_of, length_of, paginate }
+import ./cells { Cell, after_undo, text_of, undo_steps }
+import ./changes { Change, Part, steps_of }
+import ./pages { PageSize, Pages, cells_of, joined, length_of, paginate }
+import ./steps { applied, reach, repeated }
 import ./terms { Refusal, Revision }
 
 const max_length = 1_000_000
@@ -27,6 +28,8 @@ pub fn Sheet.new(
 
 pub fn Sheet.revision(self) -> Revision { @heading.revision }
 
+pub spec fn Sheet.characters(self) -> [Char] { text_of(joined(@pages)) }
+
 // In characters.
 pub fn Sheet.length(self) -> Size { length_of(@pages) }
 
@@ -47,6 +50,11 @@ fn Sheet.next_revision(self) -> Revision {
 
 // Returns the next revision, in which `rewritten` takes the place of the pages from `from` to `to`.
 fn Sheet.spliced(self, from: Size, to: Size, rewritten: [Cell]) -> Sheet {
+  proved require from <= to <= @pages.size
+  claim if succeeds {
+    joined(result.pages) == joined(@pages[..from]) + rewritten + joined(@pages[to..])
+  }
+
   revision = @next_revision()
   var all = copy @pages[..from]
   all.append(paginate(rewritten, revision, @page_size))
@@ -59,25 +67,73 @@ fn Sheet.spliced(self, from: Size, to: Size, rewritten: [Cell]) -> Sheet {
 
 // Returns the next revision, which has this change.
 pub fn Sheet.edited(self, change: [Part]) -> Sheet {
+  claim if succeeds {
+    result.characters() == applied(steps_of(change), @characters())
+  }
+
   if changes.reach(change) > @length() { fail Refusal.out_of_range }
 
   // A last part that keeps has no effect, and would make every page up to its end be rewritten.
-  var next =
-    @rewritten_by(if change.last() is some(:keep(_)) { change[..change.size - 1] } else { change })
+  var end = change.size
+  if change.last() is some(:keep(count)) {
+    end -= 1
+    prove steps_of(change) == steps_of(change[..end]) + repeated(:keep, count)
+    proof steps.apply_last_keeps(steps_of(change[..end]), count, @characters())
+  }
+
+  var next = @rewritten_by(change[..end])
   hidden = next.pages.sum(page => page.cells.size - page.length)
   if hidden > max_hidden { next.forget_deletions(max_length) }
   next
 }
 
 fn Sheet.rewritten_by(self, change: [Part]) -> Sheet {
-  var from = 0, local = copy change
-  if change.first() is some(:keep(count)) {
-    from = pages.span(@pages, count) - 1
-    local[0] = :keep(count - length_of(@pages[..from]))
+  proved require reach(steps_of(change)) <= @characters().size
+  claim if succeeds {
+    result.characters() == applied(steps_of(change), @characters())
   }
 
+  (from, local) = skip_kept_pages(@pages, change)
+  spec before = text_of(joined(@pages[..from]))
+  proof split_at(@pages, from, from)
   to = from + pages.span(@pages[from..], changes.reach(local))
+  proof split_at(@pages, from, to)
+  prove @pages[from..][..to - from] == @pages[from..to]
+  proof steps.apply_within(
+    steps_of(local),
+    before,
+    text_of(joined(@pages[from..to])),
+    text_of(joined(@pages[to..])),
+  )
   @spliced(from, to, cells.edited(cells_of(@pages[from..to]), local, @next_revision()))
+}
+
+// Returns how many pages a change starts by keeping, and the change to the text after those.
+fn skip_kept_pages(all: Pages, change: [Part]) -> (Size, Change) {
+  proved require reach(steps_of(change)) <= text_of(joined(all)).size
+  claim result.0 <= all.size
+  claim steps_of(change)
+    == repeated(:keep, text_of(joined(all[..result.0])).size) + steps_of(result.1)
+
+  some(:keep(count)) = change.first() else return (0, copy change)
+  prove steps_of(change) == repeated(:keep, count) + steps_of(change[1..])
+  from = pages.span(all, count) - 1
+  skipped = length_of(all[..from])
+  var local: Change = [:keep(count - skipped)]
+  local.extend(change[1..])
+  prove steps_of(local) == repeated(:keep, count - skipped) + steps_of(change[1..])
+  prove repeated(:keep, count) == repeated(:keep, skipped) + repeated(:keep, count - skipped)
+  (from, local)
+}
+
+proof fn split_at(all: Pages, from: Int, to: Int) {
+  require 0 <= from <= to <= all.size
+
+  claim joined(all) == joined(all[..from]) + joined(all[from..to]) + joined(all[to..])
+  claim text_of(joined(all))
+    == text_of(joined(all[..from])) + text_of(joined(all[from..to])) + text_of(joined(all[to..]))
+
+  prove all == all[..from] + all[from..to] + all[to..]
 }
 
 // ## Undoing
@@ -89,20 +145,77 @@ pub fn Sheet.can_undo(self, revision: Revision) -> Bool { revision > @heading.fo
 pub fn Sheet.without(self, undone: Revision) -> (Sheet, Change) {
   require @can_undo(undone)
 
+  // The change that everyone is sent gives them the server's new text.
+  claim if succeeds {
+    result.0.characters() == applied(steps_of(result.1), @characters())
+  }
+
+  claim if succeeds { reach(steps_of(result.1)) <= @characters().size }
+
+  // Every character in the text that another revision typed is still there.
+  claim if succeeds {
+    every cell: Cell {
+      if cell.is_shown() and cell.typed_in != undone {
+        joined(result.0.pages).count_of(cell) >= joined(@pages).count_of(cell)
+      }
+    }
+  }
+
   last = @pages.find_last_where(page => page.was_touched_in(undone))
   to = if last is some(index) { index + 1 } else { 0 }
   from = @pages[..to].find_where(page => page.was_touched_in(undone)) else to
   (rewritten, change) = cells.without(cells_of(@pages[from..to]), undone, length_of(@pages[..from]))
+  proof split_at(@pages, from, to)
+  proof undo_within(
+    joined(@pages[..from]),
+    joined(@pages[from..to]),
+    joined(@pages[to..]),
+    undone,
+    steps_of(change),
+  )
+  prove every cell: Cell {
+    if cell.is_shown() and cell.typed_in != undone {
+      rewritten.count_of(cell) >= joined(@pages[from..to]).count_of(cell)
+    }
+  } by {
+    cells.undo_spares(joined(@pages[from..to]), undone, cell)
+  }
+
   (@spliced(from, to, rewritten), change)
+}
+
+proof fn undo_within(
+  before: [Cell],
+  stretch: [Cell],
+  after: [Cell],
+  undone: Revision,
+  sent: [steps.Step],
+) {
+  spec all_steps = repeated(:keep, text_of(before).size) + undo_steps(stretch, undone)
+
+  require sent + repeated(:keep, all_steps.size - sent.size) == all_steps
+
+  spec text = text_of(before) + text_of(stretch) + text_of(after)
+  claim applied(sent, text) == text_of(before + after_undo(stretch, undone) + after)
+  claim reach(sent) <= text.size
+
+  cells.undo_steps_undo(stretch, undone)
+  steps.apply_within(undo_steps(stretch, undone), text_of(before), text_of(stretch), text_of(after))
+  prove reach(all_steps) == text_of(before).size + text_of(stretch).size
+  prove reach(all_steps) == reach(sent) + reach(repeated(:keep, all_steps.size - sent.size))
+  steps.apply_last_keeps(sent, all_steps.size - sent.size, text)
 }
 
 // Forgets whole deletions, oldest first, until at most `kept` characters are hidden.
 fn Sheet.forget_deletions(edit self, kept: Size) {
+  claim @characters() == (old self).characters()
+
   all = cells_of(@pages)
   var deletions = all.filter_map(cell => cell.deleted_in)
   deletions.sort_by_int(revision => -Int(revision))
   last = deletions.get(kept) else return
   left = all.filter(cell => not (cell.deleted_in is some(revision) and revision <= last))
+  prove left.filter(cell => cell.is_shown()) == all.filter(cell => cell.is_shown())
   @pages = paginate(left, @revision(), @page_size)
   @heading.forgotten_through = last
 }

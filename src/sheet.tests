@@ -1,4 +1,4 @@
-import ./model { Stroke, change_for, steps_of, typing }
+import ./model { Stroke, change_for, typing }
 
 // The first change makes revision 1.
 fn sheet_after(edits: [Change]) -> Sheet {
@@ -10,7 +10,7 @@ fn sheet_after(edits: [Change]) -> Sheet {
 // Takes an edit back, and returns the text, which the reported change has to lead to as well.
 fn undo(edit sheet: Sheet, revision: Revision) -> Text {
   (next, change) = sheet.without(revision)
-  expect model.apply(steps_of(change), sheet.text()) == next.text()
+  expect model.apply(model.steps_of(change), sheet.text()) == next.text()
   sheet = next
   sheet.text()
 }
@@ -62,7 +62,7 @@ test "edits give the model's text, and undoing them in turn gives each earlier t
     texts.push(sheet.text())
     change = change_for(strokes, sheet.length(), '一')
     sheet = sheet.edited(change)
-    expect sheet.text() == model.apply(steps_of(change), texts[index])
+    expect sheet.text() == model.apply(model.steps_of(change), texts[index])
   }
 
   for index, text in reverse texts { expect undo(edit sheet, Revision(index + 1)) == text }

@@ -7,6 +7,7 @@ pub spec type Step = keep | insert(Char) | delete
 pub spec fn repeated(step: Step, count: Int) -> [Step] {
   claim result.size == max(count, 0)
   claim every i in 0..result.size { result[i] == step }
+  claim reach(result) == if step is :insert(_) { 0 } else { result.size }
 
   if count <= 0 { [] } else { [step] + repeated(step, count - 1) }
 }
@@ -147,5 +148,63 @@ pub proof fn shift_past_text(mine: [Step], theirs: [Step], turn: Turn, count: In
 
   if count > 0 {
     shift_past_text(mine[1..], theirs[1..], turn, count - 1, step)
+  }
+}
+
+// ## Applying a whole run at once
+
+pub proof fn apply_keeps(count: Int, rest: [Step], text: [Char]) {
+  require 0 <= count <= text.size
+
+  claim applied(repeated(:keep, count) + rest, text) == text[..count] + applied(rest, text[count..])
+
+  if count > 0 { apply_keeps(count - 1, rest, text[1..]) }
+}
+
+pub proof fn apply_deletes(count: Int, rest: [Step], text: [Char]) {
+  require 0 <= count <= text.size
+
+  claim applied(repeated(:delete, count) + rest, text) == applied(rest, text[count..])
+
+  if count > 0 { apply_deletes(count - 1, rest, text[1..]) }
+}
+
+pub proof fn apply_inserts(typed: [Char], rest: [Step], text: [Char]) {
+  claim applied(typed.map(char => Step.insert(char)) + rest, text) == typed + applied(rest, text)
+
+  if typed.size > 0 { apply_inserts(typed[1..], rest, text) }
+}
+
+// Keeping at the end of a change has no effect.
+pub proof fn apply_last_keeps(steps: [Step], count: Int, text: [Char]) {
+  require 0 <= count and reach(steps) + count <= text.size
+
+  claim applied(steps + repeated(:keep, count), text) == applied(steps, text)
+
+  if steps.size == 0 {
+    apply_keeps(count, [], text)
+  } else {
+    apply_last_keeps(steps[1..], count, if steps[0] is :insert(_) { text } else { text[1..] })
+  }
+}
+
+// A change can be applied to just the stretch of a text that it reaches.
+pub proof fn apply_within(steps: [Step], before: [Char], stretch: [Char], after: [Char]) {
+  require reach(steps) <= stretch.size
+
+  claim applied(repeated(:keep, before.size) + steps, before + stretch + after)
+    == before + applied(steps, stretch) + after
+
+  apply_keeps(before.size, steps, before + stretch + after)
+  apply_at_start(steps, stretch, after)
+}
+
+proof fn apply_at_start(steps: [Step], stretch: [Char], after: [Char]) {
+  require reach(steps) <= stretch.size
+
+  claim applied(steps, stretch + after) == applied(steps, stretch) + after
+
+  if steps.size > 0 {
+    apply_at_start(steps[1..], if steps[0] is :insert(_) { stretch } else { stretch[1..] }, after)
   }
 }
