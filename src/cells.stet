@@ -33,7 +33,6 @@ pub fn edited(cells: [Cell], change: [Part], revision: Revision) -> List<Cell> {
 
   var out = List<Cell>(), at = 0
   for index, part in change {
-    invariant 0 <= at <= cells.size
     invariant reach(steps_of(change[index..])) <= text_of(cells[at..]).size
     invariant text_of(out) + applied(steps_of(change[index..]), text_of(cells[at..]))
       == applied(steps_of(change), text_of(cells))
@@ -158,11 +157,7 @@ pub proof fn undo_spares(cells: [Cell], undone: Revision, cell: Cell) {
     after_undo(cells, undone).count_of(cell) >= cells.count_of(cell)
   }
 
-  if cells.size > 0 {
-    undo_spares(cells[1..], undone, cell)
-    prove after_undo(cells, undone)
-      == after_undo([cells[0]], undone) + after_undo(cells[1..], undone)
-  }
+  if cells.size > 0 { undo_spares(cells[1..], undone, cell) }
 }
 
 // Takes back the edit `undone`, and returns the change that does so too, which starts by keeping

@@ -27,8 +27,6 @@ pub fn paginate(cells: [Cell], revision: Revision, page_size: PageSize) -> Pages
 
   var pages = Pages(), at = 0
   while at < cells.size {
-    invariant 0 <= at <= cells.size and joined(pages) == cells[..at]
-
     left = cells.size - at
     end = at + left.ceil_div(left.ceil_div(page_size))
     stamp = Stamp { revision, number: pages.size }

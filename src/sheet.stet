@@ -77,7 +77,6 @@ pub fn Sheet.edited(self, change: [Part]) -> Sheet {
   var end = change.size
   if change.last() is some(:keep(count)) {
     end -= 1
-    prove steps_of(change) == steps_of(change[..end]) + repeated(:keep, count)
     proof steps.apply_last_keeps(steps_of(change[..end]), count, @characters())
   }
 
@@ -121,8 +120,6 @@ fn skip_kept_pages(all: Pages, change: [Part]) -> (Size, Change) {
   skipped = length_of(all[..from])
   var local: Change = [:keep(count - skipped)]
   local.extend(change[1..])
-  prove steps_of(local) == repeated(:keep, count - skipped) + steps_of(change[1..])
-  prove repeated(:keep, count) == repeated(:keep, skipped) + repeated(:keep, count - skipped)
   (from, local)
 }
 
@@ -132,8 +129,6 @@ proof fn split_at(all: Pages, from: Int, to: Int) {
   claim joined(all) == joined(all[..from]) + joined(all[from..to]) + joined(all[to..])
   claim text_of(joined(all))
     == text_of(joined(all[..from])) + text_of(joined(all[from..to])) + text_of(joined(all[to..]))
-
-  prove all == all[..from] + all[from..to] + all[to..]
 }
 
 // ## Undoing

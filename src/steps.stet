@@ -97,7 +97,7 @@ pub proof fn typing_survives(mine: [Step], theirs: [Step], turn: Turn, text: [Ch
   if mine.size == 0 {
     typing_is_applied(theirs, text, char)
   } else if theirs.size == 0 {
-    typing_is_applied(mine, text, char)
+    typing_is_applied(mine, text, char)  // With nothing left of one change, the other just applies.
   } else if mine[0] is :insert(_) and (turn is :earlier or theirs[0] is not :insert(_)) {
     typing_survives(mine[1..], theirs, turn, text, char)
   } else if theirs[0] is :insert(_) {
