@@ -19,8 +19,8 @@ fn send(connection: Str, line: Str) -> List<Text> { exchange(connection, "{line}
 
 fn receive(connection: Str) -> List<Text> { exchange(connection, "") }
 
-fn exchange(connection: Str, text: Str) -> List<Text> {
-  write_bytes(connection, text, 2s).bytes().utf8_lossy().lines().map(line => Text(line))
+fn exchange(connection: Str, text: Str, patience: Duration = 2s) -> List<Text> {
+  write_bytes(connection, text, patience).bytes().utf8_lossy().lines().map(line => Text(line))
 }
 
 fn join_line(writer: Str, key: Str = "0123456789abcdef", document: Str = "plan") -> Text {
@@ -347,6 +347,27 @@ test "who typed what is remembered after a restart, however much came after" {
     start([])
     _ = send("ann again", "{join_line("ann")}\n{undo_line(2)}")
     expect saved_text() == "X"
+  })
+}
+
+// For a request that rewrites so many pages that the simulated disk takes seconds.
+fn send_and_wait(connection: Str, line: Str) -> List<Text> { exchange(connection, "{line}\n", 30s) }
+
+test "an edit whose deleted text has been forgotten isn't half undone" {
+  set_time_limit(120s)
+  with_server(() => {
+    join_all(["ann"])
+    for i, letter in ["a", "b", "c"] {
+      deletion = if i == 0 { "" } else { `{"delete":800000},` }
+      _ = send_and_wait(
+        "ann",
+        edit_line(i + 1, i, "{deletion}\{\"insert\":\"{letter.repeat(800_000)}\"}"),
+      )
+    }
+
+    expect send_and_wait("ann", undo_line(4)).size == 1
+    expect send_and_wait("ann", undo_line(5)) == [undone(5, "ann", 5, "")]
+    expect saved_text() == "b".repeat(800_000)
   })
 }
 

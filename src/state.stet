@@ -78,7 +78,7 @@ pub fn State.leave(edit self, seat: Seat) {
   }
 }
 
-// Every request after a join starts here, so a connection that has been replaced can do nothing.
+// Every request after a join calls this, so a connection that has been replaced can do nothing.
 pub fn State.room(self, seat: Seat) -> Frozen<Room> {
   room = @rooms.get(seat.document) else fail Refusal.replaced
   if not room.has(seat) { fail Refusal.replaced }

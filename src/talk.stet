@@ -13,7 +13,8 @@ import ./state { database, Outcome }
 import ./terms { Refusal, Seq }
 
 const max_join_size = 4 << 10
-const max_line_size = 16 << 20
+const max_line_size = 16 << 20     // The longest text fits, even with every character escaped.
+const welcome_bytes_per_char = 16  // For the text, its JSON, and the line made of that.
 
 pub const options: listener.Options = listener.Options {
   files_per_connection: 0,
@@ -72,6 +73,10 @@ fn converse(edit connection: listener.Connection) {
 fn welcome(edit connection: listener.Connection, seat: Seat, join: protocol.Join) -> Feed {
   (sheet, seq) =
     database.change(rules.no_caller(), (state, _) => { state.join(seat, join.key, join.since) })
+  if join.since is none {
+    connection.reserve_memory(welcome_bytes_per_char * sheet.length())
+  }
+
   text: Text? = if join.since is none { sheet.text() } else { none }
   send(edit connection, Message.joined(Welcome { revision: sheet.revision(), seq, text }).line())
   Feed.new(seat, join.since else sheet.revision())
