@@ -13,3 +13,13 @@ SPEC.md is a brief, so these were decided without the owner.
 4. When I come back after a dropped connection, I get every edit that I missed, once and in order, and an edit that I resend is never applied twice.
 5. An edit that the server has confirmed is never lost, even if the power fails.
 6. My cursor and my selection stay with the text that they were on.
+
+## Other rules
+- An undo with nothing left to take back still makes a revision, whose change is empty. So does an edit whose work someone else had already done.
+- Text that an undo restores is still its first author's, and their undo can remove it. Once they have undone typing it, nobody's undo brings it back.
+- If two writers delete the same text at once, only the one whose edit arrived first can restore it.
+- Restored text goes back around what was typed inside it before the deletion arrived. What arrived after the deletion ends up in front of it.
+- When more than 1,500,000 deleted characters are kept, the oldest deletions are forgotten. Neither they nor any earlier edit can then be undone.
+- A selection lasts as long as its connection, and an undo moves it as someone else's edit would.
+- Names are compared byte for byte.
+- A connection has 60 seconds to join, and is dropped if it stalls for that long in the middle of a line, or in reading what it's sent. Otherwise it may be silent forever.

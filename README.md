@@ -1,5 +1,77 @@
 # Joint Text Editor
-A TCP server that merges simultaneous edits to plain text, and lets each writer undo only their own work.
+A TCP server that lets several people type into one plain-text document at once. It merges their edits by operational transformation, moves cursors and selections with the text, catches up a writer whose connection dropped, and lets each writer undo only their own work.
 
     stet build
     tmp/main --listen 127.0.0.1:7000 --data data
+
+Anyone who can reach the port can open any document, and nothing is encrypted, so keep it on a network that you trust.
+
+## Try it
+In bash, with a new data folder:
+
+    exec 3<>/dev/tcp/127.0.0.1/7000 4<>/dev/tcp/127.0.0.1/7000
+    ask() { echo "$2" >&$1; timeout 0.3 cat <&$1; }
+    ask 3 '{"type":"join","document":"plan","writer":"ann","key":"a secret of at least 16 bytes"}'
+    ask 3 '{"type":"edit","seq":1,"revision":0,"change":[{"insert":"one three"}]}'
+    ask 4 '{"type":"join","document":"plan","writer":"bob","key":"and another secret for bob"}'
+    ask 4 '{"type":"edit","seq":1,"revision":1,"change":[{"keep":4},{"insert":"two "}]}'
+    ask 3 '{"type":"edit","seq":2,"revision":1,"change":[{"delete":9}]}'
+    ask 3 '{"type":"undo","seq":3}'
+    ask 3 '{"type":"undo","seq":4}'
+
+Bob types inside the passage that Ann is deleting, so the text becomes `two `. Her first undo makes it `one two three`. Her second takes back her own words and leaves his, so it's `two ` again.
+
+## The protocol
+Each message is a line of UTF-8 JSON, whose `type` is in the first column. Counts and positions are in Unicode code points.
+
+| A client sends | With | To |
+|-|-|-|
+| `join` | `document`, `writer`, `key`, and perhaps `since` | Open a document, which starts empty at revision 0. This is the first line. The first `key` used with a name in a document is that name's from then on, so make it random. A returning writer gives the last revision they received as `since`. |
+| `edit` | `seq`, `revision`, `change` | Change the text. |
+| `undo` | `seq` | Take back this writer's latest edit that still stands. |
+| `select` | `revision`, `anchor`, `head` | Show a selection, or a cursor if both ends are equal. |
+
+- A **change** is a list of `{"keep":n}`, `{"insert":"text"}` and `{"delete":n}`, none of them empty. It reads the text from the start, and keeps what's left over.
+- **`revision`** is the last one that the client has received, and is never less than in its previous edit. A change or a selection refers to the client's own copy, which is that revision and all the edits that it has sent. It needn't wait for confirmations.
+- **`seq`** numbers a writer's edits and undos in a document from 1, across connections. Each becomes exactly one revision.
+
+| The server sends | With | Meaning |
+|-|-|-|
+| `joined` | `revision`, `seq`, `text` | The latest revision, and this writer's last applied `seq`. After a `since` there's no `text`, and every revision after `since` follows. |
+| `edited`, `undone` | `revision`, `writer`, `seq`, `change` | The next revision, which is on disk. Everyone gets it, and for its writer it's the confirmation. |
+| `duplicate` | `seq` | That request was applied before, so this copy was ignored. |
+| `present` | `writer`, and perhaps `anchor` and `head` | Another writer is here, or chose a selection. It's in the text of the last revision sent. |
+| `left` | `writer` | They've gone. |
+| `error` | `reason` | The connection closes, and no later request on it is carried out. |
+
+After `too_far_behind`, `full` or `unavailable`, come back as after a dropped connection, since after the last of those the request may have been saved. `replaced` means that the writer joined on another connection. `too_long` means that the text would pass its limit, so join afresh and do without that request. `bad_request`, `wrong_key`, `bad_seq`, `bad_revision` and `out_of_range` are the client's mistakes.
+
+### What a client does
+Apply each of your own edits at once, send it, and keep it in a list until it's confirmed. Your own `edited` only takes the first request off that list, and your own `undone` takes it off too. Shift every other revision, and your own `undone`, past each edit in the list in turn, while you shift that edit past it. Then apply it. src/client.tests is such a client.
+
+To **shift** an incoming change and an edit of yours past each other, walk both a character at a time, and never reorder their parts:
+1. If the incoming one inserts, it still does, and yours keeps that character.
+2. Otherwise if yours inserts, it still does, and the incoming one keeps that character.
+3. Otherwise both are at the same character. Each does what it did, unless the other deletes it, and then does nothing.
+4. When one ends, the rest of the other stays as it is.
+
+After a **dropped connection**, join with `since`, and resend what's unconfirmed, in order. Send it as it was last sent, or as it's been shifted since, with the revision that you have now. After `too_far_behind`, catch up first and do the second.
+
+A **selection** is sent when it's chosen and to whoever joins, and the client moves it with each later revision. An end inside deleted text goes to where that text was. Text inserted exactly at an end goes before it if it's an edit by the selection's owner, or if that's the start of a selection that isn't empty. Otherwise it goes after.
+
+### Limits
+A text has up to 1,000,000 characters, a document 256 connected writers, a line 16 MiB (4 KiB for a join), a name 200 bytes, and a key 16 to 200 bytes. An edit or a selection can be up to 10,000 revisions behind, or fewer if the changes are huge. Catching up has no limit. An edit can be undone at least until it and those after it have deleted 1,000,000 characters.
+
+## What's proved
+These are about the functions that merge, apply and undo changes. That the server hands them the right changes, and saves and sends what they return, is only tested.
+- **Copies agree.** Given an edit and any list of revisions that it missed, all of which fit their texts, the server's merge gives the server and the writer the same text, and every shifted change still fits. This doesn't cover a merge that's refused as too far behind.
+- **Typing survives.** When two changes cross, the merged text has each character at least as often as the two of them typed it, whatever either deleted.
+- **The text follows the changes.** After an edit or an undo that's accepted, the server's text is the old one with that revision's change applied.
+- **An undo spares other typing.** Each character is marked with the edit that typed it, and taking back an edit removes none from the text that has another's mark. That the edit is the writer's own is checked on every undo. That the marks are right is only tested.
+
+## What's only tested
+- Finding the revisions that a writer missed, delivering each once and in order, and ignoring a resent request. Three independent clients go through random delays, drops and power failures, and have to end with the text that they meant.
+- That an undo finds the writer's latest edit, and takes back all of it.
+- That a confirmed edit survives a crash, a power failure or a disk fault.
+- That a valid request is accepted.
+- Cursors and selections, keys, the JSON, and the limits, which test/run.stet tries on the built server.
