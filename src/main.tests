@@ -3,7 +3,7 @@ import json
 import random
 import tasks
 import server/scenarios {
-  checkpoint, close, power_loss, send_sigterm, set_disk_fault, start, wait, write_bytes,
+  checkpoint, close, kill, power_loss, send_sigterm, set_disk_fault, start, wait, write_bytes,
 }
 import ./client { Client }
 import ./model { Step }
@@ -217,6 +217,69 @@ test "a writer can keep typing before anything is confirmed" {
       == [edited(4, "ann", 3, `{"keep":4},{"insert":"!"}`)]
     expect send("ann", edit_line(4, 0, "")) == [refusal("bad_revision")]
     expect saved_text() == "aa-B!"
+  })
+}
+
+// ## Runs of typing
+
+// An edit for each key of a word that's typed from `at` on.
+fn keystrokes(word: Str, at: Int, revision: Int, first_seq: Int = 1) -> List<Text> {
+  List.filled_by(word.size, i => {
+    keep = if at + i > 0 { "\{\"keep\":{at + i}}," } else { "" }
+    edit_line(first_seq + i, revision, "{keep}\{\"insert\":\"{word[i..i + 1]}\"}")
+  })
+}
+
+// Types at the end of the client's copy, and returns the line to send.
+fn press(edit client: Client, key: Char) -> Text {
+  client.request(List.filled(client.text.size, Step.keep) + [Step.insert(key)])
+}
+
+test "two words that are typed at one place at once each stay whole" {
+  with_server(() => {
+    join_all(["ann", "bob"])
+    var ann = Client.new("ann"), bob = Client.new("bob")
+    var for_ann = List<Text>(), for_bob = List<Text>()
+    for i in 0..5 {
+      for_ann += send("ann", press(edit ann, Char("hello"[i])))
+      for_bob += send("bob", press(edit bob, Char("WORLD"[i])))
+    }
+
+    for line in for_ann + receive("ann") { ann.receive(line) }
+    for line in for_bob { bob.receive(line) }
+    expect [ann.text, bob.text, saved_text()].all(text => text == "WORLDhello")
+  })
+}
+
+test "words stay whole when they're resent after a restart, shifted or not" {
+  with_server(() => {
+    join_all(["ann", "bob"])
+    var bob = Client.new("bob")
+    hello = keystrokes("hello", 0, 0)
+    world = "WORLD".char_list().map(key => press(edit bob, key))
+    for i in 0..2 { _ = (send("ann", hello[i]), send("bob", world[i])) }
+    kill()
+    start([])
+
+    _ = send("ann again", rejoin_line("ann", 0))
+    for line in send("bob again", rejoin_line("bob", 0)) { bob.receive(line) }
+    rest = bob.resend(true)
+    expect rest.size == 3
+    for i, line in hello {
+      _ = send("ann again", line)
+      if i >= 2 { _ = send("bob again", rest[i - 2]) }
+    }
+
+    expect saved_text() == "WORLDhello"
+  })
+}
+
+test "someone who has received a word can type inside it" {
+  with_server(() => {
+    join_all(["ann", "bob"])
+    for line in keystrokes("helo", 0, 0) { _ = send("ann", line) }
+    _ = send("bob", keystrokes("L", 3, 4)[0])
+    expect saved_text() == "helLo"
   })
 }
 
