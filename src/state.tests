@@ -1,0 +1,157 @@
+// These tests try many orders of arrival, so their clients use the state without a network or disk.
+import random
+import ./client { Client }
+import ./feed { Feed }
+import ./model { Step }
+import ./protocol
+
+// A client, and the lines that are on their way to and from it.
+type Peer {
+  client: Client,
+  seat: Seat,
+  feed: Feed,
+  outgoing: List<Text> = [],
+  incoming: List<Text> = [],
+}
+
+type Session { state: State = State {}, peers: List<Peer> = [], characters_typed: Int = 0 }
+
+fn Session.new(names: [Name]) -> Session {
+  var session = Session {}
+  for name in names {
+    seat = Seat { document: "plan", writer: name, id: [] }
+    _ = session.state.join(seat, "0123456789abcdef", none)
+    session.peers.push(Peer { client: Client.new(name), seat, feed: Feed.new(seat, 0) })
+  }
+
+  session
+}
+
+// A character that nobody has typed before, so that it can be followed.
+fn Session.new_char(edit self) -> Char {
+  @characters_typed += 1
+  Char.of(u32(0x4e00 + @characters_typed)) else panic("not a character")
+}
+
+fn Session.copy_of(self, who: Int) -> List<Char> { @peers[who].client.text.char_list() }
+
+// With no steps it's an undo.
+fn Session.request(edit self, who: Int, take steps: List<Step>?) {
+  edit peer = @peers[who]
+  peer.outgoing.push(peer.client.request(steps))
+}
+
+fn Session.insert(edit self, who: Int, at: Int, text: Str) {
+  @request(who, List.filled(at, Step.keep) + text.char_list().map(char => Step.insert(char)))
+}
+
+// The writer's oldest request that's on its way reaches the server, if there is one.
+fn Session.deliver(edit self, who: Int) {
+  if @peers[who].outgoing.is_empty() { return }
+  seat = @peers[who].seat
+  _ = match protocol.parse(@peers[who].outgoing.remove(0)) {
+    :make_edit(it) => @state.make_edit(seat, it.seq, it.revision, protocol.from_wire(it.change))
+    :undo(it) => @state.undo(seat, it.seq)
+    :join(_) | :select(_) => panic("these clients only edit and undo")
+  }
+}
+
+// The writer receives their next line, if there is one, and this says whether there was.
+fn Session.read(edit self, who: Int) -> Bool {
+  edit peer = @peers[who]
+  (lines, feed) = peer.feed.next(@state)
+  peer.feed = feed
+  for line in lines.lines() { peer.incoming.push(line) }
+  if peer.incoming.is_empty() { return false }
+  peer.client.receive(peer.incoming.remove(0))
+  true
+}
+
+// The writer loses the requests that are on their way, catches up, and resends them as shifted.
+fn Session.resend(edit self, who: Int) {
+  while @read(who) {}
+  @peers[who].outgoing = @peers[who].client.resend(true)
+}
+
+// Delivers everything, and returns the text, which every copy has to hold.
+fn Session.settle(edit self) -> Text {
+  for who in 0..@peers.size {
+    while not @peers[who].outgoing.is_empty() { @deliver(who) }
+  }
+
+  text = @state.history.latest_sheet("plan").text()
+  for who in 0..@peers.size {
+    while @read(who) {}
+    expect @peers[who].client.is_confirmed() and @peers[who].client.text == text
+  }
+
+  text
+}
+
+// ## Runs of typing
+
+// Every order in which writers' requests can arrive, given how many each one has.
+fn orders_of(counts: [Int]) -> List<List<Int>> {
+  if counts.sum() == 0 { return [[]] }
+  var orders = List<List<Int>>()
+  for who, count in counts {
+    if count == 0 { continue }
+    var fewer = copy counts
+    fewer[who] -= 1
+    for order in orders_of(fewer) { orders.push(order + [who]) }
+  }
+
+  orders
+}
+
+test "three runs at one place stay whole in every order of arrival" {
+  set_time_limit(120s)
+  runs: List<Text> = ["abc", "XYZ", "123"]
+  var start = Session.new(["ann", "bob", "cy"])
+  start.insert(0, 0, "[]")
+  _ = start.settle()
+  for who, run in runs {
+    for i in 0..3 { start.insert(who, 1 + i, run[i..i + 1]) }
+  }
+
+  for order in orders_of([3, 3, 3]) {
+    var session = copy start
+    for who in order { session.deliver(who) }
+    text = session.settle()
+    expect text.size == 11 and text.starts_with("[") and text.ends_with("]")
+    expect runs.all(run => text.contains(run))
+  }
+}
+
+// One key of a run, the key before it, and the writer's copy when they pressed it.
+data Keystroke { char: Char, after: Char?, seen: List<Char> }
+
+test "only someone who has seen a key of a run can come between it and the next" (seed: u32) {
+  var rng = random.new(seed), session = Session.new(["bob", "ann", "dee", "cy"])
+  var keystrokes = List<Keystroke>(), last_keys = Map<Int, Char>()
+  for _ in 0..80 {
+    who = rng.below(4)
+    match rng.below(20) {
+      0..=7 => {
+        (seen, char) = (session.copy_of(who), session.new_char())
+        previous = if rng.below(4) == 0 { none } else { last_keys.get(who) }
+        run_end = seen.find_where(it => it == previous).map(index => index + 1)
+        session.insert(who, run_end else rng.below(seen.size + 1), "{char}")
+        keystrokes.push(Keystroke { char, after: previous, seen })
+        last_keys[who] = char
+      }
+      8..=13 => session.deliver(who)
+      14..=18 => _ = session.read(who)
+      else => session.resend(who)
+    }
+  }
+
+  text = session.settle().char_list()
+  for key in keystrokes {
+    previous = key.after else continue
+    (some(from), some(to)) = (text.find(previous), text.find(key.char)) else continue
+    expect from < to
+    between = text[from + 1..to]
+    expect keystrokes.all(other => not between.has(other.char) or other.seen.has(previous))
+  }
+}
