@@ -13,6 +13,7 @@ SPEC.md is a brief, so these were decided without the owner.
 4. When I come back after a dropped connection, I get every edit that I missed, once and in order, and an edit that I resend is never applied twice.
 5. An edit that the server has confirmed is never lost, even if the power fails.
 6. My cursor and my selection stay with the text that they were on.
+7. Someone who hasn't seen my run of typing never splits it by typing at the same place, so long as nothing is being deleted there.
 
 ## Other rules
 - An undo with nothing left to take back still makes a revision, whose change is empty. So does an edit whose work someone else had already done.

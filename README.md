@@ -50,8 +50,8 @@ After `too_far_behind`, `full` or `unavailable`, come back as after a dropped co
 Apply each of your own edits at once, send it, and keep it in a list until it's confirmed. Your own `edited` only takes the first request off that list, and your own `undone` takes it off too. Shift every other revision, and your own `undone`, past each edit in the list in turn, while you shift that edit past it. Then apply it. src/client.tests is such a client.
 
 To **shift** an incoming change and an edit of yours past each other, walk both a character at a time, and never reorder their parts:
-1. If the incoming one inserts, it still does, and yours keeps that character.
-2. Otherwise if yours inserts, it still does, and the incoming one keeps that character.
+1. If yours inserts, it still does, and the incoming one keeps that character.
+2. Otherwise if the incoming one inserts, it still does, and yours keeps that character.
 3. Otherwise both are at the same character. Each does what it did, unless the other deletes it, and then does nothing.
 4. When one ends, the rest of the other stays as it is.
 

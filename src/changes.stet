@@ -9,7 +9,8 @@ pub type Typed = List<Char> where it.size >= 1
 pub type Part = keep(Count) | insert(Typed) | delete(Count)
 pub type Change = List<Part>
 
-// Which of two changes the server took first. Where both insert at one place, its text goes first.
+// Which of two changes the server took first. Where both insert at one place, the later one's text
+// goes first, so that each key lands straight after the character that it was typed after.
 pub type Turn = earlier | later
 
 pub spec fn Part.steps(self) -> [Step] {
@@ -111,7 +112,7 @@ pub fn shift(change: [Part], other: [Part], turn: Turn) -> Change {
     spec their_rest = theirs.rest(other)
     is_inserting = change[mine.index] is :insert(_)
     if theirs.index == other.size
-        or (is_inserting and (turn is :earlier or other[theirs.index] is not :insert(_))) {
+        or (is_inserting and (turn is :later or other[theirs.index] is not :insert(_))) {
       proof steps.shift_own_typing(my_rest, their_rest, turn, mine.left(change))
       mine.copy_to(edit shifted, change, mine.left(change))
     } else if other[theirs.index] is :insert(_) {

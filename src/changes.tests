@@ -9,9 +9,9 @@ fn merged(text: Str, earlier: [Part], later: [Part]) -> Text {
 
 fn after(change: [Part], text: Str) -> Text { model.apply(model.steps_of(change), text) }
 
-test "of two inserts at one place, the earlier goes first" {
-  expect merged("ab", [:keep(1), typing("11")], [:keep(1), typing("22")]) == "a1122b"
-  expect merged("", [typing("1")], [typing("2")]) == "12"
+test "of two inserts at one place, the later goes first" {
+  expect merged("ab", [:keep(1), typing("11")], [:keep(1), typing("22")]) == "a2211b"
+  expect merged("", [typing("1")], [typing("2")]) == "21"
 }
 
 test "words typed inside a passage that's being deleted survive" {

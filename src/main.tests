@@ -209,14 +209,14 @@ test "a writer can keep typing before anything is confirmed" {
   with_server(() => {
     join_all(["ann", "bob"])
     _ = send("ann", edit_line(1, 0, `{"insert":"-"}`))
-    _ = send("bob", edit_line(1, 1, `{"keep":1},{"insert":"B"}`))
+    _ = send("bob", edit_line(1, 1, `{"insert":"B"}`))
 
     // Ann's copy goes from "-" to "aa-" and "aa-!", and she still hasn't seen Bob's edit.
     _ = send("ann", edit_line(2, 1, `{"insert":"aa"}`))
     expect send("ann", edit_line(3, 1, `{"keep":3},{"insert":"!"}`))
       == [edited(4, "ann", 3, `{"keep":4},{"insert":"!"}`)]
     expect send("ann", edit_line(4, 0, "")) == [refusal("bad_revision")]
-    expect saved_text() == "aa-B!"
+    expect saved_text() == "aaB-!"
   })
 }
 
@@ -300,11 +300,11 @@ test "a returning writer gets what they missed, and can resend all that's unconf
     expect send("ann", rejoin_line("ann", 0)) == [
       `{"type":"joined","revision":2,"seq":1}`,
       edited(1, "bob", 1, `{"insert":"X"}`),
-      edited(2, "ann", 1, `{"keep":1},{"insert":"ab"}`),
+      edited(2, "ann", 1, `{"insert":"ab"}`),
     ]
     expect send("ann", "{first}\n{second}")
-      == [`{"type":"duplicate","seq":1}`, edited(3, "ann", 2, `{"keep":3},{"insert":"c"}`)]
-    expect saved_text() == "Xabc"
+      == [`{"type":"duplicate","seq":1}`, edited(3, "ann", 2, `{"keep":2},{"insert":"c"}`)]
+    expect saved_text() == "abcX"
     expect send("bob", rejoin_line("bob", 4)) == [refusal("bad_revision")]
   })
 }
@@ -323,7 +323,8 @@ test "a returning writer may send a lot before reading the lot that they missed"
     join_all(["ann"])
     change = "\{\"insert\":\"{"a".repeat(300_000)}\"}"
     _ = send("ann", edit_line(1, 0, change))
-    expect send("bob", "{rejoin_line("bob", 0)}\n{edit_line(1, 0, change)}").size == 4
+    missed = send("bob", "{rejoin_line("bob", 0)}\n{edit_line(1, 0, change)}")
+    expect (missed + receive("bob")).size == 4
     expect saved_text().size == 600_000
   })
 }

@@ -32,14 +32,14 @@ pub fn apply(steps: [Step], text: Str) -> Text {
 pub fn transform(earlier: [Step], later: [Step]) -> (List<Step>, List<Step>) {
   var new_earlier = List<Step>(), new_later = List<Step>(), i = 0, j = 0
   while i < earlier.size and j < later.size {
-    if earlier[i] is :insert(_) {
-      new_earlier.push(earlier[i])
-      new_later.push(:keep)
-      i += 1
-    } else if later[j] is :insert(_) {
+    if later[j] is :insert(_) {
       new_later.push(later[j])
       new_earlier.push(:keep)
       j += 1
+    } else if earlier[i] is :insert(_) {
+      new_earlier.push(earlier[i])
+      new_later.push(:keep)
+      i += 1
     } else {
       if later[j] is :keep { new_earlier.push(earlier[i]) }
       if earlier[i] is :keep { new_later.push(later[j]) }

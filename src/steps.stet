@@ -31,7 +31,7 @@ pub spec fn shifted(mine: [Step], theirs: [Step], turn: Turn) -> [Step] {
   decreases mine.size + theirs.size
 
   if mine.size == 0 or theirs.size == 0 { return mine }
-  if mine[0] is :insert(_) and (turn is :earlier or theirs[0] is not :insert(_)) {
+  if mine[0] is :insert(_) and (turn is :later or theirs[0] is not :insert(_)) {
     return [mine[0]] + shifted(mine[1..], theirs, turn)
   }
 
@@ -53,10 +53,10 @@ pub proof fn converge(earlier: [Step], later: [Step], text: [Char]) {
     == applied(shifted(earlier, later, :earlier), applied(later, text))
 
   if earlier.size > 0 and later.size > 0 {
-    if earlier[0] is :insert(_) {
-      converge(earlier[1..], later, text)
-    } else if later[0] is :insert(_) {
+    if later[0] is :insert(_) {
       converge(earlier, later[1..], text)
+    } else if earlier[0] is :insert(_) {
+      converge(earlier[1..], later, text)
     } else {
       converge(earlier[1..], later[1..], text[1..])
     }
@@ -72,7 +72,7 @@ pub proof fn still_fits(mine: [Step], theirs: [Step], turn: Turn, text: [Char]) 
   claim reach(shifted(mine, theirs, turn)) <= applied(theirs, text).size
 
   if mine.size > 0 and theirs.size > 0 {
-    if mine[0] is :insert(_) and (turn is :earlier or theirs[0] is not :insert(_)) {
+    if mine[0] is :insert(_) and (turn is :later or theirs[0] is not :insert(_)) {
       still_fits(mine[1..], theirs, turn, text)
     } else if theirs[0] is :insert(_) {
       still_fits(mine, theirs[1..], turn, text)
@@ -98,7 +98,7 @@ pub proof fn typing_survives(mine: [Step], theirs: [Step], turn: Turn, text: [Ch
     typing_is_applied(theirs, text, char)
   } else if theirs.size == 0 {
     typing_is_applied(mine, text, char)  // With nothing left of one change, the other just applies.
-  } else if mine[0] is :insert(_) and (turn is :earlier or theirs[0] is not :insert(_)) {
+  } else if mine[0] is :insert(_) and (turn is :later or theirs[0] is not :insert(_)) {
     typing_survives(mine[1..], theirs, turn, text, char)
   } else if theirs[0] is :insert(_) {
     typing_survives(mine, theirs[1..], turn, text, char)
@@ -122,7 +122,7 @@ proof fn typing_is_applied(steps: [Step], text: [Char], char: Char) {
 pub proof fn shift_own_typing(mine: [Step], theirs: [Step], turn: Turn, count: Int) {
   require 0 <= count <= mine.size
   require theirs.size == 0
-    or ((turn is :earlier or theirs[0] is not :insert(_))
+    or ((turn is :later or theirs[0] is not :insert(_))
       and every i in 0..count { mine[i] is :insert(_) })
 
   claim shifted(mine, theirs, turn) == mine[..count] + shifted(mine[count..], theirs, turn)
@@ -132,7 +132,7 @@ pub proof fn shift_own_typing(mine: [Step], theirs: [Step], turn: Turn, count: I
 
 pub proof fn shift_past_typing(mine: [Step], theirs: [Step], turn: Turn, count: Int) {
   require 0 <= count <= theirs.size and every i in 0..count { theirs[i] is :insert(_) }
-  require mine.size > 0 and (turn is :later or mine[0] is not :insert(_))
+  require mine.size > 0 and (turn is :earlier or mine[0] is not :insert(_))
 
   claim shifted(mine, theirs, turn) == repeated(:keep, count) + shifted(mine, theirs[count..], turn)
 
