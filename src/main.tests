@@ -414,6 +414,65 @@ test "who typed what is remembered after a restart, however much came after" {
   })
 }
 
+// Restarts the server, and has Ann and Bob join again.
+fn restart() {
+  kill()
+  start([])
+  for writer in ["ann", "bob"] { close(writer) }
+  join_all(["ann", "bob"])
+}
+
+test "an undo puts a passage back around words that crossed its deletion" {
+  is_deletion_first = each(true, false)
+  with_server(() => {
+    join_all(["ann", "bob"])
+    _ = send("ann", edit_line(1, 0, `{"insert":"one three"}`))
+    if is_deletion_first { _ = send("ann", edit_line(2, 1, `{"delete":9}`)) }
+    _ = send("bob", edit_line(1, 1, `{"keep":4},{"insert":"two "}`))
+    if not is_deletion_first { _ = send("ann", edit_line(2, 1, `{"delete":9}`)) }
+    expect saved_text() == "two "
+
+    _ = send("ann", undo_line(3))
+    expect saved_text() == "one two three"
+    _ = send("ann", undo_line(4))
+    expect saved_text() == "two "
+  })
+}
+
+test "keys that crossed a deletion keep their place in it through restarts" {
+  with_server(() => {
+    join_all(["ann", "bob"])
+    _ = send("ann", edit_line(1, 0, `{"insert":"one three"}`))
+    _ = send("ann", edit_line(2, 1, `{"delete":9}`))
+    restart()
+    for line in keystrokes("two ", 4, 1) { _ = send("bob", line) }
+    expect saved_text() == "two "
+
+    restart()
+    _ = send("ann", undo_line(3))
+    expect saved_text() == "one two three"
+    _ = send("ann", undo_line(4))
+    expect saved_text() == "two "
+  })
+}
+
+test "each insert goes back where it was typed, or in front if its writer knew of the deletion" {
+  (lines, deleted, restored) = each(
+    (keystrokes("X", 3, 1) + keystrokes("Y", 6, 1, 2), "aXYf", "abcXdeYf"),
+    (keystrokes("Z", 1, 2), "aZf", "aZbcdef"),
+  )
+  with_server(() => {
+    join_all(["ann", "bob"])
+    _ = send("ann", edit_line(1, 0, `{"insert":"abcdef"}`))
+    _ = send("ann", edit_line(2, 1, `{"keep":1},{"delete":4}`))
+    for line in lines { _ = send("bob", line) }
+    expect saved_text() == deleted
+
+    _ = send("ann", undo_line(3))
+    expect saved_text() == restored
+  })
+}
+
 // For a request that rewrites so many pages that the simulated disk takes seconds.
 fn send_and_wait(connection: Str, line: Str) -> List<Text> { exchange(connection, "{line}\n", 30s) }
 
