@@ -155,3 +155,58 @@ test "only someone who has seen a key of a run can come between it and the next"
     expect keystrokes.all(other => not between.has(other.char) or other.seen.has(previous))
   }
 }
+
+// ## Undoing a deletion
+
+// Draws a change to the writer's copy. Of every 10 places, about `inserts` get new characters, and
+// about `deletes` start a deletion.
+fn Session.draw_edit(edit self, edit rng: random.Rng, who: Int, inserts: Int, deletes: Int) {
+  var steps = List<Step>()
+  size = @copy_of(who).size
+  for at in 0..=size {
+    while rng.below(10) < inserts { steps.push(:insert(@new_char())) }
+    if at == size { break }
+    is_deleted = rng.below(10) < if steps.last() == :delete { 2 * deletes } else { deletes }
+    steps.push(if is_deleted { :delete } else { :keep })
+  }
+
+  @request(who, steps)
+}
+
+// The characters that both texts have, in the first one's order.
+fn in_common(text: [Char], other: [Char]) -> Text {
+  Text.from_chars(text.filter(char => other.has(char)))
+}
+
+const ann = 0
+const bob = 1
+const cy = 2
+const dee = 3
+
+// Bob edits a text that Dee wrote, while Ann and Cy delete from it and Dee takes some of it back.
+test "once deletions are undone, everything stands in the order that its typist saw" (seed: u32) {
+  var rng = random.new(seed), session = Session.new(["ann", "bob", "cy", "dee"])
+  for _ in 0..6 { session.draw_edit(edit rng, dee, inserts: 3, deletes: 0) }
+  _ = session.settle()
+
+  var copies = List<List<Char>>()
+  for _ in 0..30 {
+    match rng.below(20) {
+      0..=3 => session.draw_edit(edit rng, bob, inserts: 1, deletes: rng.below(2))
+      4..=6 => session.draw_edit(edit rng, [ann, cy][rng.below(2)], inserts: 0, deletes: 4)
+      7 => session.request(dee, none)
+      8..=16 => session.deliver(rng.below(4))
+      else => _ = session.read(rng.below(4))
+    }
+
+    copies.push(session.copy_of(bob))
+  }
+
+  _ = session.settle()
+  for who in [ann, cy] {
+    for _ in 0..session.peers[who].client.last_seq { session.request(who, none) }
+  }
+
+  text = session.settle().char_list()
+  for seen in copies { expect in_common(text, seen) == in_common(seen, text) }
+}
