@@ -14,12 +14,13 @@ SPEC.md is a brief, so these were decided without the owner.
 5. An edit that the server has confirmed is never lost, even if the power fails.
 6. My cursor and my selection stay with the text that they were on.
 7. Someone who hasn't seen my run of typing never splits it by typing at the same place, so long as nothing is being deleted there.
+8. When I undo a deletion, what another writer was typing inside it is back in its place, whichever of us reached the server first.
 
 ## Other rules
 - An undo with nothing left to take back still makes a revision, whose change is empty. So does an edit whose work someone else had already done.
 - Text that an undo restores is still its first author's, and their undo can remove it. Once they have undone typing it, nobody's undo brings it back.
 - If two writers delete the same text at once, only the one whose edit arrived first can restore it.
-- Restored text goes back around what was typed inside it before the deletion arrived. What arrived after the deletion ends up in front of it.
+- Text typed at a deleted passage by someone who had already received the deletion stays in front of it when it's restored.
 - When more than 1,500,000 deleted characters are kept, the oldest deletions are forgotten. Neither they nor any earlier edit can then be undone.
 - A selection lasts as long as its connection, and an undo moves it as someone else's edit would.
 - Names are compared byte for byte.

@@ -7,6 +7,10 @@ import ./terms { Revision }
 
 pub data Cell { char: Char, typed_in: Revision, deleted_in: Revision? = none }
 
+// The `typed_in` of a deleted character whose typing has since been undone. It's never shown again,
+// and is only kept so that the rest of its deletion can still be found by counting.
+const withdrawn: Revision = 0
+
 pub fn Cell.is_shown(self) -> Bool { @deleted_in is none }
 
 pub fn Cell.was_touched_in(self, revision: Revision) -> Bool {
@@ -117,14 +121,61 @@ fn span(cells: [Cell], count: Count) -> Size {
   panic("the change reaches past the end")
 }
 
+// `edited` leaves typing in front of the hidden cells at its place. This moves it along until, for
+// each character that `revision` typed, the number of older cells before it has reached the one
+// that `places` gives. That counts the `skipped` cells that come before these. It never passes a
+// cell that's shown, or its own earlier characters.
+pub fn placed(
+  cells: [Cell],
+  revision: Revision,
+  places: Map<Int, Int>,
+  skipped: Size,
+) -> List<Cell> {
+  claim text_of(result) == text_of(cells)
+  claim typed_by_others(result, revision) == typed_by_others(cells, revision)
+
+  var out = List<Cell>(), typed = List<Cell>(), done = 0
+  for at, cell in cells {
+    invariant done <= typed.size and every it in typed { it.typed_in == revision }
+    invariant text_of(out) + text_of(typed[done..]) == text_of(cells[..at])
+    invariant typed_by_others(out, revision) == typed_by_others(cells[..at], revision)
+
+    if cell.typed_in == revision {
+      typed.push(cell)
+      continue
+    }
+
+    older = skipped + at - typed.size
+    var ready = done
+    while ready < typed.size
+        and (cell.is_shown() or not (places.get(ready) is some(place) and older < place)) {
+      ready += 1
+    }
+
+    out.extend(typed[done..ready])
+    out.push(cell)
+    done = ready
+  }
+
+  out.extend(typed[done..])
+  out
+}
+
 // ## Undoing
 
 // The cells once the edit `undone` is taken back. What it typed goes for good, so that nobody
 // else's undo can bring it back.
 pub spec fn after_undo(cells: [Cell], undone: Revision) -> [Cell] {
-  cells
-    .filter(cell => cell.typed_in != undone)
-    .map(cell => if cell.deleted_in == undone { Cell { ..cell, deleted_in: none } } else { cell })
+  cells.flat_map(cell => undo_cell(cell, undone))
+}
+
+spec fn undo_cell(cell: Cell, undone: Revision) -> [Cell] {
+  if cell.typed_in == undone {
+    return if cell.is_shown() { [] } else { [Cell { ..cell, typed_in: withdrawn }] }
+  }
+
+  if cell.deleted_in != undone { return [cell] }
+  if cell.typed_in == withdrawn { [] } else { [Cell { ..cell, deleted_in: none }] }
 }
 
 spec fn undo_step(cell: Cell, undone: Revision) -> [Step] {
@@ -132,7 +183,11 @@ spec fn undo_step(cell: Cell, undone: Revision) -> [Step] {
     return [if cell.typed_in == undone { Step.delete } else { Step.keep }]
   }
 
-  if cell.typed_in != undone and cell.deleted_in == undone { [Step.insert(cell.char)] } else { [] }
+  if cell.deleted_in == undone and cell.typed_in != undone and cell.typed_in != withdrawn {
+    [Step.insert(cell.char)]
+  } else {
+    []
+  }
 }
 
 pub spec fn undo_steps(cells: [Cell], undone: Revision) -> [Step] {
@@ -175,8 +230,13 @@ pub fn without(cells: [Cell], undone: Revision, before: Size) -> (List<Cell>, Ch
       == repeated(:keep, before) + undo_steps(cells[..at], undone)
 
     if cell.typed_in == undone {
-      if cell.is_shown() { add_after(edit change, edit kept, :delete(1)) }
+      if cell.is_shown() {
+        add_after(edit change, edit kept, :delete(1))
+      } else {
+        out.push(Cell { ..cell, typed_in: withdrawn })
+      }
     } else if cell.deleted_in == undone {
+      if cell.typed_in == withdrawn { continue }
       out.push(Cell { ..cell, deleted_in: none })
       add_after(edit change, edit kept, :insert([cell.char]))
     } else {

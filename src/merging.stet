@@ -3,6 +3,7 @@
 // A writer needn't wait for one edit to be confirmed before sending the next. So the revisions that
 // are still on their way to a writer are kept as they'll look on arrival, which is shifted past
 // that writer's own edits. The next edit is then shifted past those.
+import ./anchors { Anchors, Span }
 import ./changes { Change, Part, shift, steps_of }
 import ./steps { Step, applied, reach }
 import ./terms { Refusal, Revision }
@@ -14,7 +15,11 @@ const max_unseen_weight = 16 << 20
 const max_weight_shifted = 256 << 20
 
 // A revision that a writer hasn't seen, as a change to that writer's copy.
-pub data Unseen { revision: Revision, change: Change }
+pub data Unseen {
+  revision: Revision,
+  change: Change,
+  also_deleted: List<Span> = [],  // What it deleted that the writer's own edits delete too.
+}
 
 // Roughly the bytes that a change takes, and so the work of shifting it.
 fn weight(change: [Part]) -> Int {
@@ -27,7 +32,7 @@ pub type Backlog { pub readonly revisions: List<Unseen> = [], weight: Int = 0 }
 pub fn Backlog.new() -> Backlog { Backlog {} }
 
 pub fn Backlog.add(edit self, take unseen: Unseen) {
-  @weight += weight(unseen.change)
+  @weight += weight(unseen.change) + 16 * unseen.also_deleted.size
   if @revisions.size >= max_unseen_revisions or @weight > max_unseen_weight {
     fail Refusal.too_far_behind
   }
@@ -63,8 +68,9 @@ pub spec fn agree(
     and applied(steps_of(shifted), on_server) == replayed(arriving, on_client)
 }
 
-// Returns the change as it applies after those revisions, and those as they apply after the change.
-pub fn merge(change: [Part], unseen: [Unseen]) -> (Change, List<Unseen>) {
+// Returns the change as it applies after those revisions, those as they apply after the change, and
+// where its inserts were made among what they deleted.
+pub fn merge(change: [Part], unseen: [Unseen]) -> (Change, List<Unseen>, Anchors) {
   claim if succeeds {
     every text: [Char] {
       if reach(steps_of(change)) <= text.size and all_fit(unseen, text) {
@@ -73,7 +79,7 @@ pub fn merge(change: [Part], unseen: [Unseen]) -> (Change, List<Unseen>) {
     }
   }
 
-  var shifted = copy change, arriving = List<Unseen>(), weight_shifted = 0
+  var shifted = copy change, arriving = List<Unseen>(), noted = Anchors.new(), weight_shifted = 0
   for at, other in unseen {
     invariant every text: [Char] {
       if reach(steps_of(change)) <= text.size and all_fit(unseen[..at], text) {
@@ -84,7 +90,14 @@ pub fn merge(change: [Part], unseen: [Unseen]) -> (Change, List<Unseen>) {
     weight_shifted += weight(shifted)
     if weight_shifted > max_weight_shifted { fail Refusal.too_far_behind }
 
-    on_arrival = Unseen { ..other, change: shift(other.change, shifted, :earlier) }
+    cuts = anchors.cuts_of(other.change, other.also_deleted)
+    noted.note(shifted, other.revision, cuts)
+    on_arrival = Unseen {
+      ..other,
+      change: shift(other.change, shifted, :earlier),
+      also_deleted: anchors.with_overlap(other.also_deleted, shifted, cuts),
+    }
+
     further = shift(shifted, other.change, :later)
     prove every text: [Char] {
       if reach(steps_of(change)) <= text.size and all_fit(unseen[..at + 1], text) {
@@ -98,7 +111,7 @@ pub fn merge(change: [Part], unseen: [Unseen]) -> (Change, List<Unseen>) {
     shifted = further
   }
 
-  (shifted, arriving)
+  (shifted, arriving, noted)
 }
 
 proof fn agree_one_further(

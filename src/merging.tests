@@ -3,7 +3,7 @@ import ./model { typing }
 fn unseen(change: Change) -> Unseen { Unseen { revision: 1, change } }
 
 test "an edit and the revisions that it missed are each shifted past the other" {
-  (change, arriving) =
+  (change, arriving, _) =
     merge([:keep(1), typing("!")], [unseen([typing("ab")]), unseen([:keep(3), :delete(1)])])
   expect change == [:keep(3), typing("!")]
   expect arriving.map(it => it.change) == [[typing("ab")], [:keep(4), :delete(1)]]

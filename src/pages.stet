@@ -83,3 +83,35 @@ pub fn span(pages: [Frozen<Page>], count: Int) -> Size {
 
   pages.size
 }
+
+// Returns how many pages it takes to hold `count` cells, hidden or not.
+pub fn holding(pages: [Frozen<Page>], count: Int) -> Size {
+  claim result <= pages.size
+
+  var held = 0
+  for at, page in pages {
+    if held >= count { return at }
+    held += page.cells.size
+  }
+
+  pages.size
+}
+
+// For each of these revisions that still hides any cells, their indexes among all the cells.
+pub fn find_deleted(pages: [Frozen<Page>], revisions: [Revision]) -> Map<Revision, List<Int>> {
+  var found = Map<Revision, List<Int>>(), before = 0
+  (wanted, oldest) = (Set.of(revisions), revisions.min() else return found)
+  for page in pages {
+    if page.stamp.revision >= oldest {
+      for at, cell in page.cells {
+        if cell.deleted_in is some(revision) and wanted.has(revision) {
+          found.get_or_insert(revision, []).push(before + at)
+        }
+      }
+    }
+
+    before += page.cells.size
+  }
+
+  found
+}

@@ -1,4 +1,5 @@
 // A document's text at one revision.
+import ./anchors { Anchors }
 import ./cells { Cell, after_undo, text_of, undo_steps }
 import ./changes { Change, Part, steps_of }
 import ./pages { PageSize, Pages, cells_of, joined, length_of, paginate }
@@ -65,8 +66,9 @@ fn Sheet.spliced(self, from: Size, to: Size, rewritten: [Cell]) -> Sheet {
 
 // ## Editing
 
-// Returns the next revision, which has this change.
-pub fn Sheet.edited(self, change: [Part]) -> Sheet {
+// Returns the next revision, which has this change. Its inserts go in front of any deleted text at
+// their places, except as far as `anchors` says that they were made inside it.
+pub fn Sheet.edited(self, change: [Part], anchors: Anchors = Anchors.new()) -> Sheet {
   claim if succeeds {
     result.characters() == applied(steps_of(change), @characters())
   }
@@ -80,13 +82,31 @@ pub fn Sheet.edited(self, change: [Part]) -> Sheet {
     proof steps.apply_last_keeps(steps_of(change[..end]), count, @characters())
   }
 
-  var next = @rewritten_by(change[..end])
+  var next = @rewritten_by(change[..end], @places_of(anchors))
   hidden = next.pages.sum(page => page.cells.size - page.length)
   if hidden > max_hidden { next.forget_deletions(max_length) }
   next
 }
 
-fn Sheet.rewritten_by(self, change: [Part]) -> Sheet {
+// For each displaced insert, by its `typed`, how many of the cells belong before it.
+fn Sheet.places_of(self, anchors: Anchors) -> Map<Int, Int> {
+  var places = Map<Int, Int>()
+  if anchors.displaced.is_empty() { return places }
+  for revision, deleted in pages.find_deleted(@pages, anchors.by_revision.keys()) {
+    for anchor in anchors.by_revision.get(revision) else panic("only these were looked for") {
+      if not anchors.displaced.has(anchor.typed) { continue }
+
+      // Earlier versions didn't keep withdrawn cells, so a deletion of theirs may have too few.
+      index = deleted[min(anchor.deleted, deleted.size) - 1]
+      edit place = places.get_or_insert(anchor.typed, 0)
+      place = max(place, index + 1)
+    }
+  }
+
+  places
+}
+
+fn Sheet.rewritten_by(self, change: [Part], places: Map<Int, Int>) -> Sheet {
   proved require reach(steps_of(change)) <= @characters().size
   claim if succeeds {
     result.characters() == applied(steps_of(change), @characters())
@@ -95,16 +115,24 @@ fn Sheet.rewritten_by(self, change: [Part]) -> Sheet {
   (from, local) = skip_kept_pages(@pages, change)
   spec before = text_of(joined(@pages[..from]))
   proof split_at(@pages, from, from)
-  to = from + pages.span(@pages[from..], changes.reach(local))
+  reached = from + pages.span(@pages[from..], changes.reach(local))
+  to = max(reached, pages.holding(@pages, places.values().max() else 0))
   proof split_at(@pages, from, to)
-  prove @pages[from..][..to - from] == @pages[from..to]
+  prove @pages[from..][..reached - from] == @pages[from..to][..reached - from]
+  proof split_at(@pages[from..to], 0, reached - from)
   proof steps.apply_within(
     steps_of(local),
     before,
     text_of(joined(@pages[from..to])),
     text_of(joined(@pages[to..])),
   )
-  @spliced(from, to, cells.edited(cells_of(@pages[from..to]), local, @next_revision()))
+  var rewritten = cells.edited(cells_of(@pages[from..to]), local, @next_revision())
+  if not places.is_empty() {
+    skipped = @pages[..from].sum(page => page.cells.size)
+    rewritten = cells.placed(rewritten, @next_revision(), places, skipped)
+  }
+
+  @spliced(from, to, rewritten)
 }
 
 // Returns how many pages a change starts by keeping, and the change to the text after those.

@@ -1,3 +1,4 @@
+import ./merging { Unseen }
 import ./model { Stroke, change_for, typing }
 
 // The first change makes revision 1.
@@ -66,6 +67,19 @@ test "edits give the model's text, and undoing them in turn gives each earlier t
   }
 
   for index, text in reverse texts { expect undo(edit sheet, Revision(index + 1)) == text }
+}
+
+test "undoing a deletion leaves just the typing that crossed it, wherever the pages break" (
+  deleting: List<Stroke>,
+  inserting: List<Stroke>,
+) {
+  text = "abcdefghijklmnop"
+  deletion = change_for(deleting.filter(it => it is not :insert(_)), text.size, '一')
+  insertion = change_for(inserting.filter(it => it is not :delete(_)), text.size, '가')
+  (shifted, _, anchors) = merging.merge(insertion, [Unseen { revision: 2, change: deletion }])
+  var sheet = Sheet.new(page_size: each(1, 3, 1_024))
+  sheet = sheet.edited([typing(text)]).edited(deletion).edited(shifted, anchors)
+  expect undo(edit sheet, 2) == model.apply(model.steps_of(insertion), text)
 }
 
 test "neither an edit nor an undo can make the text too long" {

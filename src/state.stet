@@ -109,8 +109,8 @@ pub fn State.make_edit(edit self, seat: Seat, seq: Seq, seen: Revision, change: 
   var writer = @writer(seat)
   if writer.has_sent(seq) { return :duplicate }
 
-  (shifted, unseen) = merging.merge(change, @backlog(seat, writer, seen).revisions)
-  next = sheet.edited(shifted)
+  (shifted, unseen, anchors) = merging.merge(change, @backlog(seat, writer, seen).revisions)
+  next = sheet.edited(shifted, anchors)
   action = Action.edited(writer.next_to_undo)
   writer.last_edit = LastEdit { seen, revision: next.revision(), unseen }
   writer.next_to_undo = next.revision()
