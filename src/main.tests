@@ -473,6 +473,46 @@ test "each insert goes back where it was typed, or in front if its writer knew o
   })
 }
 
+test "typing is back in its place even if the deletion and its undo both arrive first" {
+  keys_before_undo = each(0..=4)
+  with_server(() => {
+    join_all(["ann", "bob"])
+    _ = send("ann", edit_line(1, 0, `{"insert":"one three"}`))
+    _ = send("ann", edit_line(2, 1, `{"delete":9}`))
+    keys = keystrokes("two ", 4, 1)
+    for line in keys[..keys_before_undo] { _ = send("bob", line) }
+    _ = send("ann", undo_line(3))
+    restart()
+    for line in keys[keys_before_undo..] { _ = send("bob", line) }
+    expect saved_text() == "one two three"
+  })
+}
+
+test "typing from inside a deleted passage goes behind what's been typed in front of it" {
+  (unaware, aware) = (keystrokes("X", 3, 1)[0], keystrokes("Z", 1, 2)[0])
+  requests = each([("bob", unaware), ("cy", aware)], [("cy", aware), ("bob", unaware)])
+  with_server(() => {
+    join_all(["ann", "bob", "cy"])
+    _ = send("ann", edit_line(1, 0, `{"insert":"abcdef"}`))
+    _ = send("ann", edit_line(2, 1, `{"keep":1},{"delete":4}`))
+    for (writer, line) in requests { _ = send(writer, line) }
+    _ = send("ann", undo_line(3))
+    expect saved_text() == "aZbcXdef"
+  })
+}
+
+test "a deletion next to a run doesn't let typing from beyond it split the run" {
+  with_server(() => {
+    join_all(["ann", "bob", "cy"])
+    _ = send("cy", edit_line(1, 0, `{"insert":"-"}`))
+    for line in keystrokes("he", 0, 1) { _ = send("ann", line) }
+    _ = send("cy", edit_line(2, 3, `{"keep":2},{"delete":1}`))
+    for line in keystrokes("llo", 2, 1, 3) { _ = send("ann", line) }
+    _ = send("bob", keystrokes("X", 1, 1)[0])
+    expect saved_text() == "helloX"
+  })
+}
+
 // For a request that rewrites so many pages that the simulated disk takes seconds.
 fn send_and_wait(connection: Str, line: Str) -> List<Text> { exchange(connection, "{line}\n", 30s) }
 
