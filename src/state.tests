@@ -45,6 +45,21 @@ fn Session.insert(edit self, who: Int, at: Int, text: Str) {
   @request(who, List.filled(at, Step.keep) + text.char_list().map(char => Step.insert(char)))
 }
 
+// Draws a change to the writer's copy. Of every 10 places, about `inserts` get new characters, and
+// about `deletes` start a deletion.
+fn Session.draw_edit(edit self, edit rng: random.Rng, who: Int, inserts: Int, deletes: Int) {
+  var steps = List<Step>()
+  size = @copy_of(who).size
+  for at in 0..=size {
+    while rng.below(10) < inserts { steps.push(:insert(@new_char())) }
+    if at == size { break }
+    is_deleted = rng.below(10) < if steps.last() == :delete { 2 * deletes } else { deletes }
+    steps.push(if is_deleted { :delete } else { :keep })
+  }
+
+  @request(who, steps)
+}
+
 // The writer's oldest request that's on its way reaches the server, if there is one.
 fn Session.deliver(edit self, who: Int) {
   if @peers[who].outgoing.is_empty() { return }
@@ -127,11 +142,12 @@ test "three runs at one place stay whole in every order of arrival" {
 data Keystroke { char: Char, after: Char?, seen: List<Char> }
 
 test "only someone who has seen a key of a run can come between it and the next" (seed: u32) {
+  kinds_of_move = each(20, 24)
   var rng = random.new(seed), session = Session.new(["bob", "ann", "dee", "cy"])
-  var keystrokes = List<Keystroke>(), last_keys = Map<Int, Char>()
+  var keystrokes = List<Keystroke>(), last_keys = Map<Int, Char>(), deleted = Set<Char>()
   for _ in 0..80 {
     who = rng.below(4)
-    match rng.below(20) {
+    match rng.below(kinds_of_move) {
       0..=7 => {
         (seen, char) = (session.copy_of(who), session.new_char())
         previous = if rng.below(4) == 0 { none } else { last_keys.get(who) }
@@ -142,13 +158,21 @@ test "only someone who has seen a key of a run can come between it and the next"
       }
       8..=13 => session.deliver(who)
       14..=18 => _ = session.read(who)
-      else => session.resend(who)
+      19 => session.resend(who)
+      20 => session.request(who, none)
+      else => {
+        before = session.copy_of(who)
+        session.draw_edit(edit rng, who, inserts: 0, deletes: 2)
+        after = session.copy_of(who)
+        deleted.extend(before.filter(char => not after.has(char)))
+      }
     }
   }
 
   text = session.settle().char_list()
   for key in keystrokes {
     previous = key.after else continue
+    if deleted.has(previous) { continue }
     (some(from), some(to)) = (text.find(previous), text.find(key.char)) else continue
     expect from < to
     between = text[from + 1..to]
@@ -157,21 +181,6 @@ test "only someone who has seen a key of a run can come between it and the next"
 }
 
 // ## Undoing a deletion
-
-// Draws a change to the writer's copy. Of every 10 places, about `inserts` get new characters, and
-// about `deletes` start a deletion.
-fn Session.draw_edit(edit self, edit rng: random.Rng, who: Int, inserts: Int, deletes: Int) {
-  var steps = List<Step>()
-  size = @copy_of(who).size
-  for at in 0..=size {
-    while rng.below(10) < inserts { steps.push(:insert(@new_char())) }
-    if at == size { break }
-    is_deleted = rng.below(10) < if steps.last() == :delete { 2 * deletes } else { deletes }
-    steps.push(if is_deleted { :delete } else { :keep })
-  }
-
-  @request(who, steps)
-}
 
 // The characters that both texts have, in the first one's order.
 fn in_common(text: [Char], other: [Char]) -> Text {
@@ -183,13 +192,30 @@ const bob = 1
 const cy = 2
 const dee = 3
 
-// Bob edits a text that Dee wrote, while Ann and Cy delete from it and Dee takes some of it back.
-test "once deletions are undone, everything stands in the order that its typist saw" (seed: u32) {
-  var rng = random.new(seed), session = Session.new(["ann", "bob", "cy", "dee"])
+// Four writers, and a text that Dee wrote.
+fn draw_session(edit rng: random.Rng) -> Session {
+  var session = Session.new(["ann", "bob", "cy", "dee"])
   for _ in 0..6 { session.draw_edit(edit rng, dee, inserts: 3, deletes: 0) }
   _ = session.settle()
+  session
+}
 
-  var copies = List<List<Char>>()
+// Ann and Cy undo all that they did. Then no two characters may have swapped places since any of
+// these copies.
+fn Session.expect_order_after_undoing(edit self, copies: [List<Char>]) {
+  _ = @settle()
+  for who in [ann, cy] {
+    for _ in 0..@peers[who].client.last_seq { @request(who, none) }
+  }
+
+  text = @settle().char_list()
+  for seen in copies { expect in_common(text, seen) == in_common(seen, text) }
+}
+
+// Bob edits the text, while Ann and Cy delete from it and Dee takes some of it back.
+test "once deletions are undone, everything stands in the order that its typist saw" (seed: u32) {
+  var rng = random.new(seed), copies = List<List<Char>>()
+  var session = draw_session(edit rng)
   for _ in 0..30 {
     match rng.below(20) {
       0..=3 => session.draw_edit(edit rng, bob, inserts: 1, deletes: rng.below(2))
@@ -202,11 +228,25 @@ test "once deletions are undone, everything stands in the order that its typist 
     copies.push(session.copy_of(bob))
   }
 
-  _ = session.settle()
-  for who in [ann, cy] {
-    for _ in 0..session.peers[who].client.last_seq { session.request(who, none) }
+  session.expect_order_after_undoing(copies)
+}
+
+// Bob types and hears nothing, while Ann and Cy delete and undo.
+test "typing keeps its place, however many deletions and undos arrive before it" (seed: u32) {
+  var rng = random.new(seed)
+  var session = draw_session(edit rng)
+  for _ in 0..4 { session.draw_edit(edit rng, bob, inserts: 1, deletes: 0) }
+  seen = session.copy_of(bob)
+  for _ in 0..40 {
+    who = [ann, cy][rng.below(2)]
+    match rng.below(20) {
+      0..=3 => session.draw_edit(edit rng, who, inserts: 0, deletes: 1 + rng.below(4))
+      4..=6 => session.request(who, none)
+      7..=13 => session.deliver(who)
+      14..=18 => _ = session.read(who)
+      else => session.deliver(bob)
+    }
   }
 
-  text = session.settle().char_list()
-  for seen in copies { expect in_common(text, seen) == in_common(seen, text) }
+  session.expect_order_after_undoing([seen])
 }
