@@ -49,15 +49,30 @@ After `too_far_behind`, `full` or `unavailable`, come back as after a dropped co
 ### What a client does
 Apply each of your own edits at once, send it, and keep it in a list until it's confirmed. Your own `edited` only takes the first request off that list, and your own `undone` takes it off too. Shift every other revision, and your own `undone`, past each edit in the list in turn, while you shift that edit past it. Then apply it. src/client.tests is such a client.
 
-To **shift** an incoming change and an edit of yours past each other, walk both a character at a time, and never reorder their parts:
-1. If yours inserts, it still does, and the incoming one keeps that character.
+To **shift** an incoming change and an edit of yours past each other, first take the notes below. Then walk both a character at a time, and never reorder their parts:
+1. If yours inserts, it still does, and the incoming one keeps that character. But skip this rule if the incoming one inserts too, and your character has to wait.
 2. Otherwise if the incoming one inserts, it still does, and yours keeps that character.
 3. Otherwise both are at the same character. Each does what it did, unless the other deletes it, and then does nothing.
 4. When one ends, the rest of the other stays as it is.
 
-After a **dropped connection**, join with `since`, and resend what's unconfirmed, in order. Send it as it was last sent, or as it's been shifted since, with the revision that you have now. After `too_far_behind`, catch up first and do the second.
+**Notes** remember where you typed in text that's since been deleted. When a revision arrives, number the characters that it deletes from 1. They keep those numbers as it's shifted, even if some drop out. Then, for each unbroken insert in your edit, find the last character before it that the incoming change deletes. If there is one, note the revision and that character's number on the insert's first character. If it's the very character before the insert, also note that your character is *displaced*. Keep an edit's notes until it's confirmed.
+
+A character of yours has to **wait**:
+- for an `edited`, if it's displaced.
+- for an `undone`, if it has a note for the revision that's being taken back, and the walk has passed fewer of the undo's inserted characters than that note's number. An `undone` takes back its writer's latest `edited` that no other has, so keep a stack of revisions for each writer. If that's empty, nothing waits.
+
+After a **dropped connection**, join with `since`, and resend what's unconfirmed, in order. It's best to send it as it was last sent. You can also send it as it's been shifted since, with the revision that you have now, and after `too_far_behind` you have to catch up and do that. Such an edit counts as newly typed, so wait for `joined`, and drop the notes of each edit whose `seq` is above the one given there.
 
 A **selection** is sent when it's chosen and to whoever joins, and the client moves it with each later revision. An end inside deleted text goes to where that text was. Text inserted exactly at an end goes before it if it's an edit by the selection's owner, or if that's the start of a selection that isn't empty. Otherwise it goes after.
+
+### Where typing ends up
+A **run** is one writer's inserts, each straight after the one before. Of runs that are typed at one place at once, the one whose first key arrives last goes first, and each stays whole. Someone who has received part of a run can type inside that part or at its end, and so split it.
+
+When a deletion that crosses an insert takes the character just before it, the insert goes behind whatever has already arrived at that place. So another writer's text can come into a run where one of its keys was deleted. It can also come in if it was typed beside the run, was moved there by such a deletion, and is resent as shifted.
+
+An **undo** puts a deleted passage back around what was typed inside it, whichever of the typing, the deletion and the undo arrived first. What was typed there by someone who had received the deletion stays in front, and so does an edit that was resent as shifted past it. There are two limits:
+- If an insert stands in an order with another writer's text that the passage doesn't allow, the order stays. The one that arrived first goes back in its place, and the other stays next to it. Text that another undo restored counts as such text.
+- If an insert arrives after the undo, and the passage came back shorter because some of its typing had been undone, the insert lands up to that many characters further on.
 
 ### Limits
 A text has up to 1,000,000 characters, a document 256 connected writers, a line 16 MiB (4 KiB for a join), a name 200 bytes, and a key 16 to 200 bytes. An edit or a selection can be up to 10,000 revisions behind, or fewer if the changes are huge. Catching up has no limit. An edit can be undone at least until it and those after it have deleted 1,000,000 characters.

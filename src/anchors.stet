@@ -1,6 +1,6 @@
 // Shifting an insert past a deletion loses its place in the deleted passage. This remembers that
 // place, as a count of the characters that the revision deleted before it.
-import ./changes { Part }
+import ./changes { Part, Waits }
 import ./terms { Revision }
 
 // The characters that a revision deleted are numbered from 0, in the order of the text. This is
@@ -73,8 +73,10 @@ pub data Anchor { typed: Int, deleted: Int }
 pub type Anchors {
   pub readonly by_revision: Map<Revision, List<Anchor>> = Map(),
 
-  // The `typed` of each insert that has lost the character just before it.
-  pub readonly displaced: Set<Int> = Set(),
+  // The inserts that have lost the character just before them. Such an insert was made beyond the
+  // start of some deleted text, and new typing belongs in front of that. So these are the waits for
+  // shifting past an edit, and they let all of it past.
+  pub readonly displaced: Waits = Map(),
 }
 
 pub fn Anchors.new() -> Anchors { Anchors {} }
@@ -91,9 +93,16 @@ pub fn Anchors.note(edit self, change: [Part], revision: Revision, cuts: [Cut]) 
     if cuts[..cuts.partition_point(it => it.at < at)].last() is some(cut) {
       deleted = cut.number + min(at - cut.at, cut.size)
       @by_revision.get_or_insert(revision, []).push(Anchor { typed, deleted })
-      if at <= cut.at + cut.size { @displaced.add(typed) }
+      if at <= cut.at + cut.size { @displaced[typed] = Int.max_value() }
     }
 
     typed += part.size()
   }
+}
+
+// The waits for shifting past the undo of a revision, which restores what that deleted, in order.
+// Each insert lets past the characters that it was made after.
+pub fn Anchors.waits_for_undo(self, undone: Revision) -> Waits {
+  anchors = @by_revision.get(undone) else return Map()
+  Map.of(anchors, anchor => (anchor.typed, anchor.deleted))
 }

@@ -1,6 +1,6 @@
 // A change to a text, and how it's shifted past another that was made at the same time. This is the
 // operational transformation, which a client has to do in just the same way.
-import ./steps { Step, repeated }
+import ./steps { Step, Tie, repeated }
 
 pub type Count = Int where it >= 1
 pub type Typed = List<Char> where it.size >= 1
@@ -12,6 +12,10 @@ pub type Change = List<Part>
 // Which of two changes the server took first. Where both insert at one place, the later one's text
 // goes first, so that each key lands straight after the character that it was typed after.
 pub type Turn = earlier | later
+
+// The exceptions to that. The characters that each change types are numbered from 0. For some of
+// the later one's, this is how many of the earlier one's it has to let past where they meet.
+pub type Waits = Map<Int, Int>
 
 pub spec fn Part.steps(self) -> [Step] {
   claim steps.reach(result) == if self is :keep(count) | :delete(count) { count } else { 0 }
@@ -57,7 +61,8 @@ pub fn add(edit change: Change, take part: Part) {
 }
 
 // How far a change has been read: all the parts before `index`, and `used` characters of that one.
-data Place { index: Size = 0, used: Int = 0 }
+// Those inserted `typed` characters.
+data Place { index: Size = 0, used: Int = 0, typed: Int = 0 }
 
 spec fn Place.is_in(self, change: [Part]) -> Bool {
   if @index < change.size {
@@ -78,14 +83,21 @@ fn Place.left(self, change: [Part]) -> Int { change[@index].size() - @used }
 fn Place.advance(edit self, change: [Part], count: Count) {
   proved require @is_in(change) and @index < change.size and count <= @left(change)
   claim @is_in(change) and @rest(change) == (old self).rest(change)[count..]
+  claim @typed == old @typed + if change[old @index] is :insert(_) { count } else { 0 }
 
-  if count == @left(change) { self = Place { index: @index + 1 } } else { @used += count }
+  if change[@index] is :insert(_) { @typed += count }
+  if count == @left(change) {
+    self = Place { index: @index + 1, typed: @typed }
+  } else {
+    @used += count
+  }
 }
 
 // Adds the next `count` characters' worth of a change to `out`.
 fn Place.copy_to(edit self, edit out: Change, change: [Part], count: Count) {
   proved require @is_in(change) and @index < change.size and count <= @left(change)
   claim @is_in(change) and @rest(change) == (old self).rest(change)[count..]
+  claim @typed == old @typed + if change[old @index] is :insert(_) { count } else { 0 }
   claim steps_of(out) == steps_of(old out) + (old self).rest(change)[..count]
 
   add(edit out, match change[@index] {
@@ -97,33 +109,71 @@ fn Place.copy_to(edit self, edit out: Change, change: [Part], count: Count) {
   @advance(change, count)
 }
 
+// Two changes are inserting at one place, and have typed `mine` and `theirs` characters before it.
+// Returns how many of my next `count` go ahead of their next one.
+fn lead(turn: Turn, waits: Waits, mine: Int, theirs: Int, count: Count) -> Int {
+  spec tie = Tie { turn, waits, mine, theirs }
+  claim 0 <= result <= count and (result > 0) == tie.is_mine()
+  claim every i in 0..result { tie.after(i, 0).is_mine() }
+
+  for ahead in 0..count {
+    invariant every i in 0..ahead { tie.after(i, 0).is_mine() }
+
+    is_mine = match turn {
+      :later => (waits.get(mine + ahead) else 0) <= theirs
+      :earlier => mine + ahead < (waits.get(theirs) else 0)
+    }
+
+    if not is_mine { return ahead }
+  }
+
+  count
+}
+
 // Given two changes to one text, returns what `change` becomes once `other` has been applied.
 // `turn` is that of `change`.
-pub fn shift(change: [Part], other: [Part], turn: Turn) -> Change {
-  claim steps_of(result) == steps.shifted(steps_of(change), steps_of(other), turn)
+pub fn shift(change: [Part], other: [Part], turn: Turn, waits: Waits = Map()) -> Change {
+  spec whole = steps.shifted(steps_of(change), steps_of(other), Tie { turn, waits })
+  claim steps_of(result) == whole
 
+  other_turn: Turn = if turn is :earlier { :later } else { :earlier }
   var shifted = Change(), mine = Place {}, theirs = Place {}
   while mine.index < change.size {
     invariant mine.is_in(change) and theirs.is_in(other)
-    invariant steps_of(shifted) + steps.shifted(mine.rest(change), theirs.rest(other), turn)
-      == steps.shifted(steps_of(change), steps_of(other), turn)
+    invariant steps_of(shifted) + steps.shifted(mine.rest(change), theirs.rest(other), Tie {
+      turn,
+      waits,
+      mine: mine.typed,
+      theirs: theirs.typed,
+    }) == whole
 
     spec my_rest = mine.rest(change)
     spec their_rest = theirs.rest(other)
+    spec tie = Tie { turn, waits, mine: mine.typed, theirs: theirs.typed }
     is_inserting = change[mine.index] is :insert(_)
-    if theirs.index == other.size
-        or (is_inserting and (turn is :later or other[theirs.index] is not :insert(_))) {
-      proof steps.shift_own_typing(my_rest, their_rest, turn, mine.left(change))
+    if theirs.index == other.size or (is_inserting and other[theirs.index] is not :insert(_)) {
+      proof steps.shift_own_typing(my_rest, their_rest, tie, mine.left(change))
       mine.copy_to(edit shifted, change, mine.left(change))
     } else if other[theirs.index] is :insert(_) {
-      // Step over their typing, even in the middle of a passage that this change deletes.
-      count = theirs.left(other)
-      proof steps.shift_past_typing(my_rest, their_rest, turn, count)
-      add(edit shifted, :keep(count))
-      theirs.advance(other, count)
+      count = if is_inserting {
+        lead(other_turn, waits, theirs.typed, mine.typed, theirs.left(other))
+      } else {
+        theirs.left(other)
+      }
+
+      if count > 0 {
+        // Step over their typing, even in the middle of a passage that this change deletes.
+        proof steps.shift_past_typing(my_rest, their_rest, tie, count)
+        add(edit shifted, :keep(count))
+        theirs.advance(other, count)
+      } else {
+        ahead = lead(turn, waits, mine.typed, theirs.typed, mine.left(change))
+        proof steps.shift_own_typing(my_rest, their_rest, tie, ahead)
+        mine.copy_to(edit shifted, change, ahead)
+      }
     } else {
       count = min(mine.left(change), theirs.left(other))
-      proof steps.shift_past_text(my_rest, their_rest, turn, count, their_rest[0])
+      proof steps.shift_past_text(my_rest, their_rest, tie, count, their_rest[0])
       if other[theirs.index] is :delete(_) {
         mine.advance(change, count)
       } else {

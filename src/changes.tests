@@ -1,9 +1,9 @@
-import ./model { Stroke, change_for, typing }
+import ./model { Run, Stroke, change_for, typing }
 
 // Applies both changes in each order, expects the same text, and returns it.
-fn merged(text: Str, earlier: [Part], later: [Part]) -> Text {
-  on_server = after(shift(later, earlier, :later), after(earlier, text))
-  expect after(shift(earlier, later, :earlier), after(later, text)) == on_server
+fn merged(text: Str, earlier: [Part], later: [Part], waits: Waits = Map()) -> Text {
+  on_server = after(shift(later, earlier, :later, waits), after(earlier, text))
+  expect after(shift(earlier, later, :earlier, waits), after(later, text)) == on_server
   on_server
 }
 
@@ -12,6 +12,12 @@ fn after(change: [Part], text: Str) -> Text { model.apply(model.steps_of(change)
 test "of two inserts at one place, the later goes first" {
   expect merged("ab", [:keep(1), typing("11")], [:keep(1), typing("22")]) == "a2211b"
   expect merged("", [typing("1")], [typing("2")]) == "21"
+}
+
+test "a character that waits goes behind that many of the earlier change's" {
+  waits = Map.of_pairs([(0, 1), (2, 3)])
+  expect merged("", [typing("abcd")], [typing("123")], waits) == "a12bc3d"
+  expect merged("-", [:keep(1), typing("abcd")], [typing("123")], waits) == "123-abcd"
 }
 
 test "words typed inside a passage that's being deleted survive" {
@@ -34,15 +40,17 @@ test "shifting leaves a change in as few parts as it can" {
 test "any two changes shift as the model says, and lose no typing" (
   first: List<Stroke>,
   second: List<Stroke>,
+  pairs: List<(Run, Run)>,
 ) {
+  waits = Map.of(pairs, ((typed, count)) => (typed - 1, Int(count)))
   text = "abcdefghijkl"
   (earlier, later) = (change_for(first, text.size, '一'), change_for(second, text.size, '가'))
   expect (
-    model.steps_of(shift(earlier, later, :earlier)),
-    model.steps_of(shift(later, earlier, :later)),
-  ) == model.transform(model.steps_of(earlier), model.steps_of(later))
+    model.steps_of(shift(earlier, later, :earlier, waits)),
+    model.steps_of(shift(later, earlier, :later, waits)),
+  ) == model.transform(model.steps_of(earlier), model.steps_of(later), waits)
 
-  result = merged(text, earlier, later).char_list()
+  result = merged(text, earlier, later, waits).char_list()
   for step in model.steps_of(earlier + later) {
     if step is :insert(char) { expect result.has(char) }
   }

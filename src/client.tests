@@ -4,7 +4,11 @@ import json
 import ./model { Step }
 
 // A request that hasn't been confirmed. An undo has no steps.
-data Pending { seq: Int, steps: List<Step>?, last_sent_as: Text = "" }
+data Pending { seq: Int, steps: List<Step>?, last_sent_as: Text = "", notes: List<Note> = [] }
+
+// A note on an edit's inserted character number `typed`. `count` is the number of the last
+// character that `revision` deleted before it, which `is_adjacent` if it was just before.
+data Note { typed: Int, revision: Int, count: Int, is_adjacent: Bool }
 
 pub type Client {
   pub readonly name: Text,
@@ -12,6 +16,8 @@ pub type Client {
   pub readonly revision: Int = 0,
   pub readonly last_seq: Int = 0,
   pending: List<Pending> = [],
+  seq_at_join: Int = 0,
+  standing: Map<Text, List<Int>> = Map(),  // The revisions of each writer's edits that stand.
 }
 
 pub fn Client.new(name: Str) -> Client { Client { name } }
@@ -28,11 +34,13 @@ pub fn Client.request(edit self, take steps: List<Step>?) -> Text {
   line
 }
 
-// The unconfirmed requests, either as they were last sent or as they've been shifted since.
+// The unconfirmed requests, either as they were last sent or as they've been shifted since. For the
+// second, `joined` has to have been received.
 pub fn Client.resend(edit self, as_shifted: Bool) -> List<Text> {
   var lines = List<Text>()
-  revision = @revision
+  (revision, applied) = (@revision, @seq_at_join)
   for edit pending in @pending {
+    if as_shifted and pending.seq > applied { pending.notes.clear() }
     lines.push(if as_shifted { pending.line_at(revision) } else { pending.last_sent_as })
   }
 
@@ -59,23 +67,68 @@ pub fn Client.receive(edit self, line: Str) {
   message = json.parse(line)
   kind = message.at("type").text()
   expect kind != "error"
+  if kind == "joined" { @seq_at_join = message.at("seq").int() }
   if kind is not "edited" | "undone" { return }
 
   expect message.at("revision").int() == @revision + 1
   @revision += 1
-  if message.at("writer").text() == @name {
+  (writer, revision) = (message.at("writer").text(), @revision)
+  edit standing = @standing.get_or_insert(writer, [])
+  if kind == "edited" { standing.push(revision) }
+  taken_back = if kind == "undone" { standing.pop() } else { none }
+  if writer == @name {
     expect @pending.remove(0).seq == message.at("seq").int()
     if kind == "edited" { return }
   }
 
   var incoming = read_steps(message.at("change"))
+  var numbers = List.filled_by(incoming.count(step => step is :delete), i => i + 1)
   for edit pending in @pending {
-    (theirs, mine) = model.transform(incoming, pending.steps else continue)
+    steps = pending.steps else continue
+    pending.notes += take_notes(steps, incoming, revision, edit numbers)
+    var waits = Map<Int, Int>()
+    for note in pending.notes {
+      if kind == "edited" and note.is_adjacent { waits[note.typed] = incoming.size }
+      if note.revision == taken_back { waits[note.typed] = note.count }
+    }
+
+    (theirs, mine) = model.transform(incoming, steps, waits)
     incoming = theirs
     pending.steps = mine
   }
 
   @text = model.apply(incoming, @text)
+}
+
+// `numbers` has one for each character that `incoming` deletes, and loses those that both delete.
+fn take_notes(
+  steps: [Step],
+  incoming: [Step],
+  revision: Int,
+  edit numbers: List<Int>,
+) -> List<Note> {
+  theirs = incoming.filter(step => step is not :insert(_))
+  var notes = List<Note>(), shared = List<Int>(), at = 0, typed = 0, passed = 0
+  for index, step in steps {
+    if step is :insert(_) {
+      if passed > 0 and steps[index - 1] is not :insert(_) {
+        is_adjacent = theirs.get(at - 1) == :delete
+        notes.push(Note { typed, revision, count: numbers[passed - 1], is_adjacent })
+      }
+
+      typed += 1
+    } else {
+      if theirs.get(at) == :delete {
+        if step is :delete { shared.push(numbers[passed]) }
+        passed += 1
+      }
+
+      at += 1
+    }
+  }
+
+  numbers.retain(number => not shared.has(number))
+  notes
 }
 
 fn read_steps(change: json.Node) -> List<Step> {

@@ -601,6 +601,7 @@ fn Person.read(edit self, count: Int) {
 fn Person.reconnect(edit self, as_shifted: Bool) {
   @connections += 1
   @incoming = send(@connection(), rejoin_line(@client.name, @client.revision))
+  if as_shifted { @read(1) }
   @outgoing = @client.resend(as_shifted)
 }
 

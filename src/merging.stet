@@ -4,8 +4,8 @@
 // are still on their way to a writer are kept as they'll look on arrival, which is shifted past
 // that writer's own edits. The next edit is then shifted past those.
 import ./anchors { Anchors, Span }
-import ./changes { Change, Part, shift, steps_of }
-import ./steps { Step, applied, reach }
+import ./changes { Change, Part, Waits, shift, steps_of }
+import ./steps { Step, Tie, applied, reach }
 import ./terms { Refusal, Revision }
 
 // These keep one request from holding up the server. A writer who meets them catches up and
@@ -18,6 +18,7 @@ const max_weight_shifted = 256 << 20
 pub data Unseen {
   revision: Revision,
   change: Change,
+  undoes: Revision? = none,
   also_deleted: List<Span> = [],  // What it deleted that the writer's own edits delete too.
 }
 
@@ -92,19 +93,30 @@ pub fn merge(change: [Part], unseen: [Unseen]) -> (Change, List<Unseen>, Anchors
 
     cuts = anchors.cuts_of(other.change, other.also_deleted)
     noted.note(shifted, other.revision, cuts)
+    for_undo = other.undoes.map(undone => noted.waits_for_undo(undone))
+    waits = for_undo else noted.displaced
     on_arrival = Unseen {
       ..other,
-      change: shift(other.change, shifted, :earlier),
+      change: shift(other.change, shifted, :earlier, waits),
       also_deleted: anchors.with_overlap(other.also_deleted, shifted, cuts),
     }
 
-    further = shift(shifted, other.change, :later)
+    further = shift(shifted, other.change, :later, waits)
     prove every text: [Char] {
       if reach(steps_of(change)) <= text.size and all_fit(unseen[..at + 1], text) {
         agree(text, change, unseen[..at + 1], further, arriving + [on_arrival])
       }
     } by {
-      agree_one_further(text, change, unseen[..at + 1], shifted, arriving, further, on_arrival)
+      agree_one_further(
+        text,
+        change,
+        unseen[..at + 1],
+        shifted,
+        arriving,
+        further,
+        on_arrival,
+        waits,
+      )
     }
 
     arriving.push(on_arrival)
@@ -122,22 +134,24 @@ proof fn agree_one_further(
   arriving: [Unseen],
   further: [Part],
   on_arrival: Unseen,
+  waits: Waits,
 ) {
   require unseen.size > 0
 
   spec earlier = steps_of(unseen[unseen.size - 1].change)
   spec before = unseen[..unseen.size - 1]
+  spec tie = Tie { turn: :later, waits }
 
-  require steps_of(further) == steps.shifted(steps_of(shifted), earlier, :later)
-  require steps_of(on_arrival.change) == steps.shifted(earlier, steps_of(shifted), :earlier)
+  require steps_of(further) == steps.shifted(steps_of(shifted), earlier, tie)
+  require steps_of(on_arrival.change) == steps.shifted(earlier, steps_of(shifted), tie.flipped())
 
   claim if all_fit(unseen, text) and agree(text, change, before, shifted, arriving) {
     agree(text, change, unseen, further, arriving + [on_arrival])
   }
 
   if all_fit(unseen, text) and agree(text, change, before, shifted, arriving) {
-    steps.converge(earlier, steps_of(shifted), replayed(before, text))
-    steps.still_fits(earlier, steps_of(shifted), :earlier, replayed(before, text))
-    steps.still_fits(steps_of(shifted), earlier, :later, replayed(before, text))
+    steps.converge(steps_of(shifted), earlier, tie, replayed(before, text))
+    steps.still_fits(earlier, steps_of(shifted), tie.flipped(), replayed(before, text))
+    steps.still_fits(steps_of(shifted), earlier, tie, replayed(before, text))
   }
 }

@@ -28,15 +28,20 @@ pub fn apply(steps: [Step], text: Str) -> Text {
   out + Text.from_chars(chars[at..])
 }
 
-// Returns each change as it is after the other.
-pub fn transform(earlier: [Step], later: [Step]) -> (List<Step>, List<Step>) {
+// Returns each change as it is after the other. For some of the characters that `later` types,
+// `waits` has how many of those that `earlier` types go first.
+pub fn transform(earlier: [Step], later: [Step], waits: Map<Int, Int>) -> (List<Step>, List<Step>) {
   var new_earlier = List<Step>(), new_later = List<Step>(), i = 0, j = 0
+  var earlier_typed = 0, later_typed = 0
   while i < earlier.size and j < later.size {
-    if later[j] is :insert(_) {
+    is_waiting = earlier[i] is :insert(_) and earlier_typed < (waits.get(later_typed) else 0)
+    if later[j] is :insert(_) and not is_waiting {
+      later_typed += 1
       new_later.push(later[j])
       new_earlier.push(:keep)
       j += 1
     } else if earlier[i] is :insert(_) {
+      earlier_typed += 1
       new_earlier.push(earlier[i])
       new_later.push(:keep)
       i += 1

@@ -163,7 +163,9 @@ fn State.backlog(self, seat: Seat, writer: Writer, seen: Revision) -> Backlog {
   }
 
   for row in @history.after(seat.document, max(seen, writer.last_edit.revision)) {
-    backlog.add(Unseen { revision: row.key().1, change: row.value().change })
+    entry = row.value()
+    undoes = if entry.action is :undone(target) { target } else { none }
+    backlog.add(Unseen { revision: row.key().1, change: entry.change, undoes })
   }
 
   backlog

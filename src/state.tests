@@ -3,7 +3,9 @@ import random
 import ./client { Client }
 import ./feed { Feed }
 import ./model { Step }
-import ./protocol
+import ./protocol { Message, Welcome }
+
+const secret = "0123456789abcdef"
 
 // A client, and the lines that are on their way to and from it.
 type Peer {
@@ -20,7 +22,7 @@ fn Session.new(names: [Name]) -> Session {
   var session = Session {}
   for name in names {
     seat = Seat { document: "plan", writer: name, id: [] }
-    _ = session.state.join(seat, "0123456789abcdef", none)
+    _ = session.state.join(seat, secret, none)
     session.peers.push(Peer { client: Client.new(name), seat, feed: Feed.new(seat, 0) })
   }
 
@@ -82,10 +84,20 @@ fn Session.read(edit self, who: Int) -> Bool {
   true
 }
 
-// The writer loses the requests that are on their way, catches up, and resends them as shifted.
-fn Session.resend(edit self, who: Int) {
-  while @read(who) {}
-  @peers[who].outgoing = @peers[who].client.resend(true)
+// The writer loses the lines that are on their way, joins again, reads some, and resends.
+// Returns how many of their requests the server already had.
+fn Session.reconnect(edit self, who: Int, lines_read: Int, as_shifted: Bool) -> Int {
+  (seat, since) = (@peers[who].seat, Revision(@peers[who].client.revision))
+  (sheet, seq) = @state.join(seat, secret, since)
+  edit peer = @peers[who]
+  peer.client.receive(
+    Message.joined(Welcome { revision: sheet.revision(), seq, text: none }).line()
+  )
+  peer.feed = Feed.new(seat, since)
+  peer.incoming.clear()
+  for _ in 0..lines_read { _ = @read(who) }
+  @peers[who].outgoing = @peers[who].client.resend(as_shifted)
+  seq
 }
 
 // Delivers everything, and returns the text, which every copy has to hold.
@@ -101,6 +113,22 @@ fn Session.settle(edit self) -> Text {
   }
 
   text
+}
+
+test "whatever crosses, and however it's resent, every copy ends with the same text" (seed: u32) {
+  var rng = random.new(seed), session = Session.new(["ann", "bob", "cy"])
+  for _ in 0..100 {
+    who = rng.below(3)
+    match rng.below(20) {
+      0..=3 => session.draw_edit(edit rng, who, inserts: rng.below(3), deletes: rng.below(5))
+      4 | 5 => session.request(who, none)
+      6..=12 => session.deliver(who)
+      13..=18 => _ = session.read(who)
+      else => _ = session.reconnect(who, rng.below(8), as_shifted: rng.below(2) == 0)
+    }
+  }
+
+  _ = session.settle()
 }
 
 // ## Runs of typing
@@ -139,26 +167,37 @@ test "three runs at one place stay whole in every order of arrival" {
 }
 
 // One key of a run, the key before it, and the writer's copy when they pressed it.
-data Keystroke { char: Char, after: Char?, seen: List<Char> }
+data Keystroke { who: Int, seq: Int, char: Char, after: Char?, seen: List<Char> }
 
 test "only someone who has seen a key of a run can come between it and the next" (seed: u32) {
-  kinds_of_move = each(20, 24)
+  is_deleting = each(false, true)
   var rng = random.new(seed), session = Session.new(["bob", "ann", "dee", "cy"])
   var keystrokes = List<Keystroke>(), last_keys = Map<Int, Char>(), deleted = Set<Char>()
   for _ in 0..80 {
     who = rng.below(4)
-    match rng.below(kinds_of_move) {
+    match rng.below(if is_deleting { 24 } else { 20 }) {
       0..=7 => {
         (seen, char) = (session.copy_of(who), session.new_char())
         previous = if rng.below(4) == 0 { none } else { last_keys.get(who) }
         run_end = seen.find_where(it => it == previous).map(index => index + 1)
         session.insert(who, run_end else rng.below(seen.size + 1), "{char}")
-        keystrokes.push(Keystroke { char, after: previous, seen })
+        seq = session.peers[who].client.last_seq
+        keystrokes.push(Keystroke { who, seq, char, after: previous, seen })
         last_keys[who] = char
       }
       8..=13 => session.deliver(who)
       14..=18 => _ = session.read(who)
-      19 => session.resend(who)
+      19 => {
+        as_shifted = rng.below(4) > 0
+        applied = session.reconnect(who, rng.below(20), as_shifted)
+
+        // The server can't tell a key that was shifted past a deletion from one typed after it.
+        if as_shifted and is_deleting {
+          for edit key in keystrokes {
+            if key.who == who and key.seq > applied { key.seen += session.copy_of(who) }
+          }
+        }
+      }
       20 => session.request(who, none)
       else => {
         before = session.copy_of(who)

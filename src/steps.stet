@@ -1,6 +1,6 @@
 // What a change means, a character at a time, and why shifting makes every copy agree. This is only
 // for proofs. changes.stet proves that its code, which works on whole runs, does just this.
-import ./changes { Turn }
+import ./changes { Turn, Waits }
 
 pub spec type Step = keep | insert(Char) | delete
 
@@ -26,58 +26,79 @@ pub spec fn applied(steps: [Step], text: [Char]) -> [Char] {
   }
 }
 
-// What `mine` becomes after `theirs`. `turn` is that of `mine`.
-pub spec fn shifted(mine: [Step], theirs: [Step], turn: Turn) -> [Step] {
+// What settles the order of two inserts at one place, as one of the two changes sees it. They have
+// typed `mine` and `theirs` characters so far.
+pub spec data Tie { turn: Turn, waits: Waits, mine: Int = 0, theirs: Int = 0 }
+
+pub spec fn Tie.is_mine(self) -> Bool {
+  match @turn {
+    :later => (@waits.get(@mine) else 0) <= @theirs
+    :earlier => @mine < (@waits.get(@theirs) else 0)
+  }
+}
+
+pub spec fn Tie.after(self, mine: Int, theirs: Int) -> Tie {
+  Tie { ..self, mine: @mine + mine, theirs: @theirs + theirs }
+}
+
+// As the other change sees it.
+pub spec fn Tie.flipped(self) -> Tie {
+  turn: Turn = if @turn is :earlier { :later } else { :earlier }
+  Tie { turn, waits: @waits, mine: @theirs, theirs: @mine }
+}
+
+// What `mine` becomes after `theirs`.
+pub spec fn shifted(mine: [Step], theirs: [Step], tie: Tie) -> [Step] {
   decreases mine.size + theirs.size
 
   if mine.size == 0 or theirs.size == 0 { return mine }
-  if mine[0] is :insert(_) and (turn is :later or theirs[0] is not :insert(_)) {
-    return [mine[0]] + shifted(mine[1..], theirs, turn)
+  if mine[0] is :insert(_) and (tie.is_mine() or theirs[0] is not :insert(_)) {
+    return [mine[0]] + shifted(mine[1..], theirs, tie.after(1, 0))
   }
 
   match theirs[0] {
-    :insert(_) => [Step.keep] + shifted(mine, theirs[1..], turn)
-    :keep => [mine[0]] + shifted(mine[1..], theirs[1..], turn)
-    :delete => shifted(mine[1..], theirs[1..], turn)
+    :insert(_) => [Step.keep] + shifted(mine, theirs[1..], tie.after(0, 1))
+    :keep => [mine[0]] + shifted(mine[1..], theirs[1..], tie)
+    :delete => shifted(mine[1..], theirs[1..], tie)
   }
 }
 
 // ## The rules
 
 // Whichever of two changes a copy gets first, it ends with the same text.
-pub proof fn converge(earlier: [Step], later: [Step], text: [Char]) {
-  require reach(earlier) <= text.size and reach(later) <= text.size
-  decreases earlier.size + later.size
+pub proof fn converge(mine: [Step], theirs: [Step], tie: Tie, text: [Char]) {
+  require reach(mine) <= text.size and reach(theirs) <= text.size
+  decreases mine.size + theirs.size
 
-  claim applied(shifted(later, earlier, :later), applied(earlier, text))
-    == applied(shifted(earlier, later, :earlier), applied(later, text))
+  claim applied(shifted(mine, theirs, tie), applied(theirs, text))
+    == applied(shifted(theirs, mine, tie.flipped()), applied(mine, text))
 
-  if earlier.size > 0 and later.size > 0 {
-    if later[0] is :insert(_) {
-      converge(earlier, later[1..], text)
-    } else if earlier[0] is :insert(_) {
-      converge(earlier[1..], later, text)
+  if mine.size > 0 and theirs.size > 0 {
+    if mine[0] is :insert(_) and (tie.is_mine() or theirs[0] is not :insert(_)) {
+      converge(mine[1..], theirs, tie.after(1, 0), text)
+    } else if theirs[0] is :insert(_) {
+      converge(mine, theirs[1..], tie.after(0, 1), text)
     } else {
-      converge(earlier[1..], later[1..], text[1..])
+      converge(mine[1..], theirs[1..], tie, text[1..])
     }
   }
 }
 
 // A change that fitted the text still fits once it has been shifted, so it's never refused for
 // that.
-pub proof fn still_fits(mine: [Step], theirs: [Step], turn: Turn, text: [Char]) {
+pub proof fn still_fits(mine: [Step], theirs: [Step], tie: Tie, text: [Char]) {
   require reach(mine) <= text.size and reach(theirs) <= text.size
   decreases mine.size + theirs.size
 
-  claim reach(shifted(mine, theirs, turn)) <= applied(theirs, text).size
+  claim reach(shifted(mine, theirs, tie)) <= applied(theirs, text).size
 
   if mine.size > 0 and theirs.size > 0 {
-    if mine[0] is :insert(_) and (turn is :later or theirs[0] is not :insert(_)) {
-      still_fits(mine[1..], theirs, turn, text)
+    if mine[0] is :insert(_) and (tie.is_mine() or theirs[0] is not :insert(_)) {
+      still_fits(mine[1..], theirs, tie.after(1, 0), text)
     } else if theirs[0] is :insert(_) {
-      still_fits(mine, theirs[1..], turn, text)
+      still_fits(mine, theirs[1..], tie.after(0, 1), text)
     } else {
-      still_fits(mine[1..], theirs[1..], turn, text[1..])
+      still_fits(mine[1..], theirs[1..], tie, text[1..])
     }
   }
 }
@@ -87,23 +108,23 @@ pub spec fn times_typed(steps: [Step], char: Char) -> Int {
 }
 
 // All that either change typed is in the merged text, whatever the other deleted around it.
-pub proof fn typing_survives(mine: [Step], theirs: [Step], turn: Turn, text: [Char], char: Char) {
+pub proof fn typing_survives(mine: [Step], theirs: [Step], tie: Tie, text: [Char], char: Char) {
   require reach(mine) <= text.size and reach(theirs) <= text.size
   decreases mine.size + theirs.size
 
-  claim applied(shifted(mine, theirs, turn), applied(theirs, text)).count_of(char)
+  claim applied(shifted(mine, theirs, tie), applied(theirs, text)).count_of(char)
     >= times_typed(mine, char) + times_typed(theirs, char)
 
   if mine.size == 0 {
     typing_is_applied(theirs, text, char)
   } else if theirs.size == 0 {
     typing_is_applied(mine, text, char)  // With nothing left of one change, the other just applies.
-  } else if mine[0] is :insert(_) and (turn is :later or theirs[0] is not :insert(_)) {
-    typing_survives(mine[1..], theirs, turn, text, char)
+  } else if mine[0] is :insert(_) and (tie.is_mine() or theirs[0] is not :insert(_)) {
+    typing_survives(mine[1..], theirs, tie.after(1, 0), text, char)
   } else if theirs[0] is :insert(_) {
-    typing_survives(mine, theirs[1..], turn, text, char)
+    typing_survives(mine, theirs[1..], tie.after(0, 1), text, char)
   } else {
-    typing_survives(mine[1..], theirs[1..], turn, text[1..], char)
+    typing_survives(mine[1..], theirs[1..], tie, text[1..], char)
   }
 }
 
@@ -119,35 +140,42 @@ proof fn typing_is_applied(steps: [Step], text: [Char], char: Char) {
 
 // ## Shifting a whole run at once
 
-pub proof fn shift_own_typing(mine: [Step], theirs: [Step], turn: Turn, count: Int) {
+pub proof fn shift_own_typing(mine: [Step], theirs: [Step], tie: Tie, count: Int) {
   require 0 <= count <= mine.size
-  require theirs.size == 0
-    or ((turn is :later or theirs[0] is not :insert(_))
-      and every i in 0..count { mine[i] is :insert(_) })
+  require theirs.size == 0 or every i in 0..count {
+    mine[i] is :insert(_) and (tie.after(i, 0).is_mine() or theirs[0] is not :insert(_))
+  }
 
-  claim shifted(mine, theirs, turn) == mine[..count] + shifted(mine[count..], theirs, turn)
+  claim shifted(mine, theirs, tie)
+    == mine[..count] + shifted(mine[count..], theirs, tie.after(count, 0))
 
-  if count > 0 { shift_own_typing(mine[1..], theirs, turn, count - 1) }
+  if count > 0 {
+    shift_own_typing(mine[1..], theirs, tie.after(1, 0), count - 1)
+  }
 }
 
-pub proof fn shift_past_typing(mine: [Step], theirs: [Step], turn: Turn, count: Int) {
+pub proof fn shift_past_typing(mine: [Step], theirs: [Step], tie: Tie, count: Int) {
   require 0 <= count <= theirs.size and every i in 0..count { theirs[i] is :insert(_) }
-  require mine.size > 0 and (turn is :earlier or mine[0] is not :insert(_))
+  require mine.size > 0
+  require mine[0] is not :insert(_) or every i in 0..count { tie.flipped().after(i, 0).is_mine() }
 
-  claim shifted(mine, theirs, turn) == repeated(:keep, count) + shifted(mine, theirs[count..], turn)
+  claim shifted(mine, theirs, tie)
+    == repeated(:keep, count) + shifted(mine, theirs[count..], tie.after(0, count))
 
-  if count > 0 { shift_past_typing(mine, theirs[1..], turn, count - 1) }
+  if count > 0 {
+    shift_past_typing(mine, theirs[1..], tie.after(0, 1), count - 1)
+  }
 }
 
-pub proof fn shift_past_text(mine: [Step], theirs: [Step], turn: Turn, count: Int, step: Step) {
+pub proof fn shift_past_text(mine: [Step], theirs: [Step], tie: Tie, count: Int, step: Step) {
   require 0 <= count <= mine.size and count <= theirs.size and step is not :insert(_)
   require every i in 0..count { mine[i] is not :insert(_) and theirs[i] == step }
 
-  claim shifted(mine, theirs, turn)
-    == mine[..if step is :keep { count } else { 0 }] + shifted(mine[count..], theirs[count..], turn)
+  claim shifted(mine, theirs, tie)
+    == mine[..if step is :keep { count } else { 0 }] + shifted(mine[count..], theirs[count..], tie)
 
   if count > 0 {
-    shift_past_text(mine[1..], theirs[1..], turn, count - 1, step)
+    shift_past_text(mine[1..], theirs[1..], tie, count - 1, step)
   }
 }
 
