@@ -488,6 +488,21 @@ test "typing is back in its place even if the deletion and its undo both arrive 
   })
 }
 
+test "typing keeps its place in a passage that its writer deleted some of too" {
+  is_undo_first = each(true, false)
+  with_server(() => {
+    join_all(["ann", "bob"])
+    _ = send("ann", edit_line(1, 0, `{"insert":"abcdef"}`))
+    _ = send("ann", edit_line(2, 1, `{"keep":1},{"delete":4}`))
+    if is_undo_first { _ = send("ann", undo_line(3)) }
+    _ = send("bob", edit_line(1, 1, `{"keep":2},{"delete":1}`))
+    restart()
+    _ = send("bob", keystrokes("X", 3, 1, 2)[0])
+    if not is_undo_first { _ = send("ann", undo_line(3)) }
+    expect saved_text() == "abcdXef"
+  })
+}
+
 test "typing from inside a deleted passage goes behind what's been typed in front of it" {
   (unaware, aware) = (keystrokes("X", 3, 1)[0], keystrokes("Z", 1, 2)[0])
   requests = each([("bob", unaware), ("cy", aware)], [("cy", aware), ("bob", unaware)])
@@ -498,6 +513,20 @@ test "typing from inside a deleted passage goes behind what's been typed in fron
     for (writer, line) in requests { _ = send(writer, line) }
     _ = send("ann", undo_line(3))
     expect saved_text() == "aZbcXdef"
+  })
+}
+
+test "inserts in an order that the passage doesn't allow stay so, with the first in its place" {
+  with_server(() => {
+    join_all(["ann", "bob", "cy"])
+    _ = send("ann", edit_line(1, 0, `{"insert":"abcdef"}`))
+    _ = send("ann", edit_line(2, 1, `{"keep":1},{"delete":4}`))
+    _ = send("cy", keystrokes("Y", 4, 1)[0])
+    _ = send("bob", keystrokes("X", 2, 1)[0])
+    expect saved_text() == "aYXf"
+
+    _ = send("ann", undo_line(3))
+    expect saved_text() == "abcdYXef"
   })
 }
 

@@ -114,6 +114,20 @@ fn merge_from_furthest_behind(port: net.Port) {
   if text.count("a") != 10_000 or text.count("-") != 1_700 { panic("the merge went wrong") }
 }
 
+// Bob types between all the characters of a text that Ann has just deleted, as much as will fit.
+fn type_all_through_a_deletion(port: net.Port) {
+  size = max_length / 2
+  var ann = join(port, "crossed", "ann").0
+  ann.make_edit(insert("a".repeat(size)))
+  var bob = join(port, "crossed", "bob").0
+  ann.make_edit("\{\"delete\":{size}}")
+  _ = bob.wait_for("edited")
+  bob.make_edit(`{"keep":1},{"insert":"b"},`.repeat(size).trim_suffix(","))
+  _ = ann.wait_for("edited")
+  ann.undo()
+  expect_text(port, "crossed", "ab".repeat(size))
+}
+
 // Everyone types four keystrokes at once, and has to be sent the same revisions.
 fn fill_a_room(port: net.Port) {
   var writers = List<Writer>()
@@ -156,6 +170,7 @@ fn main() {
   timed("the longest text", () => write_longest(port))
   timed("the longest line", () => send_longest_line(port))
   timed("the furthest behind", () => merge_from_furthest_behind(port))
+  timed("the most typing in a deletion", () => type_all_through_a_deletion(port))
   timed("the fullest room", () => fill_a_room(port))
   _ = exec.stop(first, :kill, 10s)
 
