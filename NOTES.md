@@ -1,10 +1,8 @@
 # Notes
 
 ## Open questions
-SPEC.md is a brief, so these were decided without the owner.
-- **Who may open a document?** Anyone who can reach the port and knows its name. A secret key only stops one writer from passing for another, which is what keeps an undo to its owner.
-- **Do documents outlive the server?** Yes. An edit is on disk before anyone hears of it, and no document or revision is ever removed.
-- **What is one undo?** It takes back the writer's latest edit that hasn't been undone, so a client chooses the size of an undo by how it groups keystrokes. There's no redo.
+- **May someone who has received the start of a run split it by typing at the end of that part?** They may, as if they had typed inside it. It happens only if the run's next key reaches the server first. To prevent it, a client would have to know who typed each character, and `joined` doesn't say.
+- **Where does an edit go that's resent as shifted past a deletion?** In front of the restored passage, since its message is the same as that of an edit typed after the deletion. README.md has this and the other limits on rule 8, under "Where typing ends up".
 
 ## Rules that must always hold
 1. Once all edits are delivered, everyone has exactly the same text.
@@ -17,10 +15,11 @@ SPEC.md is a brief, so these were decided without the owner.
 8. When I undo a deletion, what another writer was typing inside it is back in its place, whichever of us reached the server first.
 
 ## Other rules
+- An undo takes back one edit, so a client chooses its size by how it groups keystrokes. There's no redo.
+- No document or revision is ever removed.
 - An undo with nothing left to take back still makes a revision, whose change is empty. So does an edit whose work someone else had already done.
 - Text that an undo restores is still its first author's, and their undo can remove it. Once they have undone typing it, nobody's undo brings it back.
 - If two writers delete the same text at once, only the one whose edit arrived first can restore it.
-- Text typed at a deleted passage by someone who had already received the deletion stays in front of it when it's restored.
 - When more than 1,500,000 deleted characters are kept, the oldest deletions are forgotten. Neither they nor any earlier edit can then be undone.
 - A selection lasts as long as its connection, and an undo moves it as someone else's edit would.
 - Names are compared byte for byte.

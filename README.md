@@ -70,22 +70,23 @@ A **run** is one writer's inserts, each straight after the one before. Of runs t
 
 When a deletion that crosses an insert takes the character just before it, the insert goes behind whatever has already arrived at that place. So another writer's text can come into a run where one of its keys was deleted. It can also come in if it was typed beside the run, was moved there by such a deletion, and is resent as shifted.
 
-An **undo** puts a deleted passage back around what was typed inside it, whichever of the typing, the deletion and the undo arrived first. What was typed there by someone who had received the deletion stays in front, and so does an edit that was resent as shifted past it. There are two limits:
+An **undo** puts a deleted passage back around what was typed inside it, whichever of the typing, the deletion and the undo arrived first. What was typed there by someone who had received the deletion stays in front, and so does an edit that was resent as shifted past it. The limits are:
 - If an insert stands in an order with another writer's text that the passage doesn't allow, the order stays. The one that arrived first goes back in its place, and the other stays next to it. Text that another undo restored counts as such text.
-- If an insert arrives after the undo, and the passage came back shorter because some of its typing had been undone, the insert lands up to that many characters further on.
+- An insert that arrives after the undo is placed by counting characters, which can miss in two cases. It lands too far on if the passage came back shorter, because some of its typing had been undone. It can land too early if the passage was deleted in several edits, and the insert's writer had deleted some of it too.
 
 ### Limits
 A text has up to 1,000,000 characters, a document 256 connected writers, a line 16 MiB (4 KiB for a join), a name 200 bytes, and a key 16 to 200 bytes. An edit or a selection can be up to 10,000 revisions behind, or fewer if the changes are huge. Catching up has no limit. An edit can be undone at least until it and those after it have deleted 1,000,000 characters.
 
 ## What's proved
 These are about the functions that merge, apply and undo changes. That the server hands them the right changes, and saves and sends what they return, is only tested.
-- **Copies agree.** Given an edit and any list of revisions that it missed, all of which fit their texts, the server's merge gives the server and the writer the same text, and every shifted change still fits. This doesn't cover a merge that's refused as too far behind.
+- **Copies agree.** Given an edit and any list of revisions that it missed, all of which fit their texts, the server's merge gives the server and the writer the same text, and every shifted change still fits. This doesn't cover a merge that's refused as too far behind. That a client which follows the rules above shifts as the server's merge does is only tested.
 - **Typing survives.** When two changes cross, the merged text has each character at least as often as the two of them typed it, whatever either deleted.
 - **The text follows the changes.** After an edit or an undo that's accepted, the server's text is the old one with that revision's change applied.
 - **An undo spares other typing.** Each character is marked with the edit that typed it, and taking back an edit removes none from the text that has another's mark. That the edit is the writer's own is checked on every undo. That the marks are right is only tested.
 
 ## What's only tested
 - Finding the revisions that a writer missed, delivering each once and in order, and ignoring a resent request. Three independent clients go through random delays, drops and power failures, and have to end with the text that they meant.
+- That runs stay whole, and that an undo puts a passage back around what was typed inside it. Drawn sessions of four writers try both.
 - That an undo finds the writer's latest edit, and takes back all of it.
 - That a confirmed edit survives a crash, a power failure or a disk fault.
 - That a valid request is accepted.
