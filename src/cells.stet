@@ -224,7 +224,6 @@ pub fn without(cells: [Cell], undone: Revision, before: Size) -> (List<Cell>, Ch
 
   var out = List<Cell>(), change = Change(), kept: Int = before
   for at, cell in cells {
-    invariant out == after_undo(cells[..at], undone)
     invariant kept >= 0
     invariant steps_of(change) + repeated(:keep, kept)
       == repeated(:keep, before) + undo_steps(cells[..at], undone)

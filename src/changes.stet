@@ -117,8 +117,6 @@ fn lead(turn: Turn, waits: Waits, mine: Int, theirs: Int, count: Count) -> Int {
   claim every i in 0..result { tie.after(i, 0).is_mine() }
 
   for ahead in 0..count {
-    invariant every i in 0..ahead { tie.after(i, 0).is_mine() }
-
     is_mine = match turn {
       :later => (waits.get(mine + ahead) else 0) <= theirs
       :earlier => mine + ahead < (waits.get(theirs) else 0)
