@@ -68,7 +68,7 @@ A **selection** is sent when it's chosen and to whoever joins, and the client mo
 ### Where typing ends up
 A **run** is one writer's inserts, each straight after the one before. Of runs that are typed at one place at once, the one whose first key arrives last goes first, and each stays whole. Someone who has received part of a run can type inside that part or at its end, and so split it.
 
-When a deletion that crosses an insert takes the character just before it, the insert goes behind whatever has already arrived at that place. So another writer's text can come into a run where one of its keys was deleted. It can also come in if it was typed beside the run, was moved there by such a deletion, and is resent as shifted.
+When a deletion that crosses an insert takes the character just before it, the insert goes behind whatever earlier edits have typed at that place. So another writer's text can come into a run where one of its keys was deleted. It can also come in if it was typed beside the run, was moved there by such a deletion, and is resent as shifted.
 
 An **undo** puts a deleted passage back around what was typed inside it, whichever of the typing, the deletion and the undo arrived first. What was typed there by someone who had received the deletion stays in front, and so does an edit that was resent as shifted past it. The limits are:
 - If an insert stands in an order with another writer's text that the passage doesn't allow, the order stays. The one that arrived first goes back in its place, and the other stays next to it. Text that another undo restored counts as such text.

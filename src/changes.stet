@@ -61,7 +61,7 @@ pub fn add(edit change: Change, take part: Part) {
 }
 
 // How far a change has been read: all the parts before `index`, and `used` characters of that one.
-// Those inserted `typed` characters.
+// Of all that, `typed` characters were inserts.
 data Place { index: Size = 0, used: Int = 0, typed: Int = 0 }
 
 spec fn Place.is_in(self, change: [Part]) -> Bool {

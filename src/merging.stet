@@ -18,7 +18,7 @@ const max_weight_shifted = 256 << 20
 pub data Unseen {
   revision: Revision,
   change: Change,
-  undoes: Revision? = none,
+  undoes: Revision? = none,       // The edit that it takes back, if it's an undo.
   also_deleted: List<Span> = [],  // What it deleted that the writer's own edits delete too.
 }
 
