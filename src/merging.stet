@@ -5,6 +5,7 @@
 // that writer's own edits. The next edit is then shifted past those.
 import ./anchors { Anchors, Span }
 import ./changes { Change, Part, Waits, shift, steps_of }
+import ./letters { Letter, apart_from, chars_of, is_within, marked, traced, typed_by }
 import ./steps { Step, Tie, applied, reach }
 import ./terms { Refusal, Revision }
 
@@ -69,6 +70,73 @@ pub spec fn agree(
     and applied(steps_of(shifted), on_server) == replayed(arriving, on_client)
 }
 
+// `replayed`, with what each revision types marked by its number.
+pub spec fn retraced(revisions: [Unseen], text: [Letter]) -> [Letter] {
+  claim chars_of(result) == replayed(revisions, chars_of(text))
+
+  last = revisions.last() else return text
+  before = retraced(revisions[..revisions.size - 1], text)
+  letters.tracing_applies(steps_of(last.change), before, last.revision)
+  traced(steps_of(last.change), before, last.revision)
+}
+
+pub spec fn numbers_of(revisions: [Unseen]) -> [Revision] { revisions.map(it => it.revision) }
+
+// They're the same revisions, and each types the same.
+pub spec fn is_shifted_from(arriving: [Unseen], unseen: [Unseen]) -> Bool {
+  arriving.size == unseen.size and every i, other in unseen {
+    arriving[i].revision == other.revision
+      and arriving[i].undoes == other.undoes
+      and typed_by(steps_of(arriving[i].change)) == typed_by(steps_of(other.change))
+  }
+}
+
+// Both copies end with the very same letters, and those include any that one side typed or both
+// kept. The writer's typing is marked `me`.
+pub spec fn loses_nothing(
+  text: [Letter],
+  me: Revision,
+  change: [Part],
+  unseen: [Unseen],
+  shifted: [Part],
+  arriving: [Unseen],
+) -> Bool {
+  (on_server, on_client) = (retraced(unseen, text), traced(steps_of(change), text, me))
+  merged = traced(steps_of(shifted), on_server, me)
+  merged == retraced(arriving, on_client) and every letter: Letter {
+    merged.count_of(letter)
+      >= on_server.count_of(letter) + on_client.count_of(letter) - text.count_of(letter)
+  }
+}
+
+// What that means for each side's typing.
+pub spec fn typing_survives(
+  text: [Letter],
+  me: Revision,
+  change: [Part],
+  unseen: [Unseen],
+  shifted: [Part],
+) -> Bool {
+  (on_server, on_client) = (retraced(unseen, text), traced(steps_of(change), text, me))
+  (merged, theirs) = (traced(steps_of(shifted), on_server, me), numbers_of(unseen))
+
+  // All that the writer typed is there, in order, whatever was deleted around it.
+  mine_is_whole =
+    on_server.any(letter => letter.mark == me) or marked(merged, me) == typed_by(steps_of(change))
+
+  // The writer deletes nothing that they hadn't seen.
+  theirs_is_whole = every letter: Letter {
+    text.has(letter) or merged.count_of(letter) >= on_server.count_of(letter)
+  }
+
+  // Each side's typing stands where it did among the old letters that are left, and those don't
+  // include any that either side deleted.
+  is_in_order = is_within(apart_from(merged, theirs), apart_from(on_client, theirs))
+    and is_within(apart_from(merged, [me]), apart_from(on_server, [me]))
+
+  mine_is_whole and theirs_is_whole and is_in_order
+}
+
 // Returns the change as it applies after those revisions, those as they apply after the change, and
 // where its inserts were made among what they deleted.
 pub fn merge(change: [Part], unseen: [Unseen]) -> (Change, List<Unseen>, Anchors) {
@@ -80,11 +148,36 @@ pub fn merge(change: [Part], unseen: [Unseen]) -> (Change, List<Unseen>, Anchors
     }
   }
 
+  // Each side types just what it did before, in the same order.
+  claim if succeeds { typed_by(steps_of(result.0)) == typed_by(steps_of(change)) }
+  claim if succeeds { is_shifted_from(result.1, unseen) }
+
+  claim if succeeds {
+    every text: [Letter] {
+      every me: Revision {
+        if reach(steps_of(change)) <= text.size and all_fit(unseen, chars_of(text)) {
+          loses_nothing(text, me, change, unseen, result.0, result.1)
+            and typing_survives(text, me, change, unseen, result.0)
+        }
+      }
+    }
+  }
+
   var shifted = copy change, arriving = List<Unseen>(), noted = Anchors.new(), weight_shifted = 0
   for at, other in unseen {
     invariant every text: [Char] {
       if reach(steps_of(change)) <= text.size and all_fit(unseen[..at], text) {
         agree(text, change, unseen[..at], shifted, arriving)
+      }
+    }
+
+    invariant typed_by(steps_of(shifted)) == typed_by(steps_of(change))
+    invariant is_shifted_from(arriving, unseen[..at])
+    invariant every text: [Letter] {
+      every me: Revision {
+        if reach(steps_of(change)) <= text.size and all_fit(unseen[..at], chars_of(text)) {
+          loses_nothing(text, me, change, unseen[..at], shifted, arriving)
+        }
       }
     }
 
@@ -119,11 +212,88 @@ pub fn merge(change: [Part], unseen: [Unseen]) -> (Change, List<Unseen>, Anchors
       )
     }
 
+    spec tie = Tie { turn: :later, waits }
+    proof letters.shifting_keeps_typing(steps_of(shifted), steps_of(other.change), tie)
+    proof letters.shifting_keeps_typing(steps_of(other.change), steps_of(shifted), tie.flipped())
+    prove every text: [Letter] {
+      every me: Revision {
+        if reach(steps_of(change)) <= text.size and all_fit(unseen[..at + 1], chars_of(text)) {
+          loses_nothing(text, me, change, unseen[..at + 1], further, arriving + [on_arrival])
+        }
+      }
+    } by {
+      letters_one_further(
+        text,
+        me,
+        change,
+        unseen[..at + 1],
+        shifted,
+        arriving,
+        further,
+        on_arrival,
+        waits,
+      )
+    }
+
     arriving.push(on_arrival)
     shifted = further
   }
 
+  prove every text: [Letter] {
+    every me: Revision {
+      if reach(steps_of(change)) <= text.size and all_fit(unseen, chars_of(text)) {
+        typing_survives(text, me, change, unseen, shifted)
+      }
+    }
+  } by {
+    typing_follows(text, me, change, unseen, shifted, arriving)
+  }
+
   (shifted, arriving, noted)
+}
+
+proof fn typing_follows(
+  text: [Letter],
+  me: Revision,
+  change: [Part],
+  unseen: [Unseen],
+  shifted: [Part],
+  arriving: [Unseen],
+) {
+  spec (on_server, on_client) = (retraced(unseen, text), traced(steps_of(change), text, me))
+
+  require reach(steps_of(shifted)) <= on_server.size
+  require typed_by(steps_of(shifted)) == typed_by(steps_of(change))
+  require is_shifted_from(arriving, unseen)
+  require loses_nothing(text, me, change, unseen, shifted, arriving)
+
+  claim typing_survives(text, me, change, unseen, shifted)
+
+  if every letter in on_server { letter.mark != me } {
+    letters.typing_is_marked(steps_of(shifted), on_server, me)
+  }
+
+  letters.order_is_kept(steps_of(shifted), on_server, me, [me])
+  revisions_keep_order(arriving, on_client, numbers_of(unseen))
+}
+
+proof fn revisions_keep_order(revisions: [Unseen], text: [Letter], marks: [Revision]) {
+  require every it in revisions { marks.has(it.revision) }
+
+  claim is_within(apart_from(retraced(revisions, text), marks), apart_from(text, marks))
+
+  if revisions.last() is some(last) {
+    before = retraced(revisions[..revisions.size - 1], text)
+    revisions_keep_order(revisions[..revisions.size - 1], text, marks)
+    letters.order_is_kept(steps_of(last.change), before, last.revision, marks)
+    letters.within_both(
+      apart_from(retraced(revisions, text), marks),
+      apart_from(before, marks),
+      apart_from(text, marks),
+    )
+  } else {
+    letters.within_itself(apart_from(text, marks))
+  }
 }
 
 proof fn agree_one_further(
@@ -153,5 +323,43 @@ proof fn agree_one_further(
     steps.converge(steps_of(shifted), earlier, tie, replayed(before, text))
     steps.still_fits(earlier, steps_of(shifted), tie.flipped(), replayed(before, text))
     steps.still_fits(steps_of(shifted), earlier, tie, replayed(before, text))
+  }
+}
+
+proof fn letters_one_further(
+  text: [Letter],
+  me: Revision,
+  change: [Part],
+  unseen: [Unseen],
+  shifted: [Part],
+  arriving: [Unseen],
+  further: [Part],
+  on_arrival: Unseen,
+  waits: Waits,
+) {
+  require unseen.size > 0
+
+  spec other = unseen[unseen.size - 1]
+  spec earlier = steps_of(other.change)
+  spec before = unseen[..unseen.size - 1]
+  spec tie = Tie { turn: :later, waits }
+  spec base = retraced(before, text)
+
+  require steps_of(further) == steps.shifted(steps_of(shifted), earlier, tie)
+  require steps_of(on_arrival.change) == steps.shifted(earlier, steps_of(shifted), tie.flipped())
+  require on_arrival.revision == other.revision
+  require all_fit(unseen, chars_of(text)) and reach(steps_of(shifted)) <= base.size
+  require loses_nothing(text, me, change, before, shifted, arriving)
+
+  claim loses_nothing(text, me, change, unseen, further, arriving + [on_arrival])
+
+  letters.letters_converge(steps_of(shifted), earlier, tie, base, me, other.revision)
+  prove every letter: Letter {
+    traced(steps_of(further), retraced(unseen, text), me).count_of(letter)
+      >= traced(steps_of(shifted), base, me).count_of(letter)
+        + retraced(unseen, text).count_of(letter)
+        - base.count_of(letter)
+  } by {
+    letters.nothing_is_lost(steps_of(shifted), earlier, tie, base, me, other.revision, letter)
   }
 }

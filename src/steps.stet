@@ -103,41 +103,6 @@ pub proof fn still_fits(mine: [Step], theirs: [Step], tie: Tie, text: [Char]) {
   }
 }
 
-pub spec fn times_typed(steps: [Step], char: Char) -> Int {
-  steps.count(step => step == :insert(char))
-}
-
-// All that either change typed is in the merged text, whatever the other deleted around it.
-pub proof fn typing_survives(mine: [Step], theirs: [Step], tie: Tie, text: [Char], char: Char) {
-  require reach(mine) <= text.size and reach(theirs) <= text.size
-  decreases mine.size + theirs.size
-
-  claim applied(shifted(mine, theirs, tie), applied(theirs, text)).count_of(char)
-    >= times_typed(mine, char) + times_typed(theirs, char)
-
-  if mine.size == 0 {
-    typing_is_applied(theirs, text, char)
-  } else if theirs.size == 0 {
-    typing_is_applied(mine, text, char)  // With nothing left of one change, the other just applies.
-  } else if mine[0] is :insert(_) and (tie.is_mine() or theirs[0] is not :insert(_)) {
-    typing_survives(mine[1..], theirs, tie.after(1, 0), text, char)
-  } else if theirs[0] is :insert(_) {
-    typing_survives(mine, theirs[1..], tie.after(0, 1), text, char)
-  } else {
-    typing_survives(mine[1..], theirs[1..], tie, text[1..], char)
-  }
-}
-
-proof fn typing_is_applied(steps: [Step], text: [Char], char: Char) {
-  require reach(steps) <= text.size
-
-  claim applied(steps, text).count_of(char) >= times_typed(steps, char)
-
-  if steps.size > 0 {
-    typing_is_applied(steps[1..], if steps[0] is :insert(_) { text } else { text[1..] }, char)
-  }
-}
-
 // ## Shifting a whole run at once
 
 pub proof fn shift_own_typing(mine: [Step], theirs: [Step], tie: Tie, count: Int) {

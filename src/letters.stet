@@ -1,0 +1,184 @@
+// Follows each character through changes, so that a claim can tell it from another that looks the
+// same. This is only for proofs.
+import ./steps { Step, Tie, applied, reach, shifted }
+import ./terms { Revision }
+
+// A character, marked with the revision that typed it. A claim about every text also covers those
+// in which no two marks are alike, so it's about each single character.
+pub data Letter { char: Char, mark: Revision }
+
+pub spec fn chars_of(text: [Letter]) -> [Char] { text.map(letter => letter.char) }
+
+// What the steps type, in order.
+pub spec fn typed_by(steps: [Step]) -> [Char] {
+  steps.flat_map(step => if step is :insert(char) { [char] } else { [] })
+}
+
+// What a revision typed of a text, in order.
+pub spec fn marked(text: [Letter], mark: Revision) -> [Char] {
+  chars_of(text.filter(letter => letter.mark == mark))
+}
+
+// `applied`, for steps whose typing gets that mark.
+pub spec fn traced(steps: [Step], text: [Letter], mark: Revision) -> [Letter] {
+  if steps.size == 0 { return text }
+  if steps[0] is :insert(char) {
+    return [Letter { char, mark }] + traced(steps[1..], text, mark)
+  }
+
+  if text.size == 0 { return [] }
+  if steps[0] is :keep {
+    [text[0]] + traced(steps[1..], text[1..], mark)
+  } else {
+    traced(steps[1..], text[1..], mark)
+  }
+}
+
+// ## One change
+
+pub proof fn tracing_applies(steps: [Step], text: [Letter], mark: Revision) {
+  claim chars_of(traced(steps, text, mark)) == applied(steps, chars_of(text))
+
+  if steps.size > 0 and steps[0] is :insert(_) {
+    tracing_applies(steps[1..], text, mark)
+  } else if steps.size > 0 and text.size > 0 {
+    tracing_applies(steps[1..], text[1..], mark)
+  }
+}
+
+// A new mark is on just what the steps typed.
+pub proof fn typing_is_marked(steps: [Step], text: [Letter], mark: Revision) {
+  require reach(steps) <= text.size and every letter in text { letter.mark != mark }
+
+  claim marked(traced(steps, text, mark), mark) == typed_by(steps)
+
+  if steps.size == 0 {
+    prove marked(text, mark) == []
+  } else if steps[0] is :insert(_) {
+    typing_is_marked(steps[1..], text, mark)
+  } else {
+    prove text.size > 0 and reach(steps[1..]) == reach(steps) - 1
+    typing_is_marked(steps[1..], text[1..], mark)
+    prove typed_by(steps) == typed_by(steps[1..])
+  }
+}
+
+// ## Two changes that cross
+
+// Shifting never adds to a change's typing, drops any or reorders it.
+pub proof fn shifting_keeps_typing(mine: [Step], theirs: [Step], tie: Tie) {
+  decreases mine.size + theirs.size
+
+  claim typed_by(shifted(mine, theirs, tie)) == typed_by(mine)
+
+  if mine.size > 0 and theirs.size > 0 {
+    if mine[0] is :insert(_) and (tie.is_mine() or theirs[0] is not :insert(_)) {
+      shifting_keeps_typing(mine[1..], theirs, tie.after(1, 0))
+    } else if theirs[0] is :insert(_) {
+      shifting_keeps_typing(mine, theirs[1..], tie.after(0, 1))
+    } else {
+      shifting_keeps_typing(mine[1..], theirs[1..], tie)
+    }
+  }
+}
+
+// The two copies have the very same characters, and not just ones that look alike.
+pub proof fn letters_converge(
+  mine: [Step],
+  theirs: [Step],
+  tie: Tie,
+  text: [Letter],
+  me: Revision,
+  them: Revision,
+) {
+  require reach(mine) <= text.size and reach(theirs) <= text.size
+  decreases mine.size + theirs.size
+
+  claim traced(shifted(mine, theirs, tie), traced(theirs, text, them), me)
+    == traced(shifted(theirs, mine, tie.flipped()), traced(mine, text, me), them)
+
+  if mine.size > 0 and theirs.size > 0 {
+    if mine[0] is :insert(_) and (tie.is_mine() or theirs[0] is not :insert(_)) {
+      letters_converge(mine[1..], theirs, tie.after(1, 0), text, me, them)
+    } else if theirs[0] is :insert(_) {
+      letters_converge(mine, theirs[1..], tie.after(0, 1), text, me, them)
+    } else {
+      letters_converge(mine[1..], theirs[1..], tie, text[1..], me, them)
+    }
+  }
+}
+
+// The merged text has a letter that either change typed, and one that both kept.
+pub proof fn nothing_is_lost(
+  mine: [Step],
+  theirs: [Step],
+  tie: Tie,
+  text: [Letter],
+  me: Revision,
+  them: Revision,
+  letter: Letter,
+) {
+  require reach(mine) <= text.size and reach(theirs) <= text.size
+  decreases mine.size + theirs.size
+
+  claim traced(shifted(mine, theirs, tie), traced(theirs, text, them), me).count_of(letter)
+    >= traced(mine, text, me).count_of(letter)
+      + traced(theirs, text, them).count_of(letter)
+      - text.count_of(letter)
+
+  if mine.size > 0 and theirs.size > 0 {
+    if mine[0] is :insert(_) and (tie.is_mine() or theirs[0] is not :insert(_)) {
+      nothing_is_lost(mine[1..], theirs, tie.after(1, 0), text, me, them, letter)
+    } else if theirs[0] is :insert(_) {
+      nothing_is_lost(mine, theirs[1..], tie.after(0, 1), text, me, them, letter)
+    } else {
+      nothing_is_lost(mine[1..], theirs[1..], tie, text[1..], me, them, letter)
+    }
+  }
+}
+
+// ## Order
+
+// Whether `whole` becomes `part` when some letters are left out.
+pub spec fn is_within(part: [Letter], whole: [Letter]) -> Bool {
+  if part.size == 0 { return true }
+  if whole.size == 0 { return false }
+  (part[0] == whole[0] and is_within(part[1..], whole[1..])) or is_within(part, whole[1..])
+}
+
+pub spec fn apart_from(text: [Letter], marks: [Revision]) -> [Letter] {
+  text.filter(letter => not marks.has(letter.mark))
+}
+
+pub proof fn within_itself(text: [Letter]) { claim is_within(text, text) }
+
+pub proof fn within_both(part: [Letter], middle: [Letter], whole: [Letter]) {
+  require is_within(part, middle) and is_within(middle, whole)
+
+  claim is_within(part, whole)
+
+  if part.size > 0 {
+    if is_within(middle, whole[1..]) {
+      within_both(part, middle, whole[1..])
+    } else if is_within(part, middle[1..]) {
+      within_both(part, middle[1..], whole[1..])
+    } else {
+      within_both(part[1..], middle[1..], whole[1..])
+    }
+  }
+}
+
+// Apart from its own typing, a change only leaves letters out.
+pub proof fn order_is_kept(steps: [Step], text: [Letter], mark: Revision, marks: [Revision]) {
+  require marks.has(mark)
+
+  claim is_within(apart_from(traced(steps, text, mark), marks), apart_from(text, marks))
+
+  if steps.size == 0 {
+    within_itself(apart_from(text, marks))
+  } else if steps[0] is :insert(_) {
+    order_is_kept(steps[1..], text, mark, marks)
+  } else if text.size > 0 {
+    order_is_kept(steps[1..], text[1..], mark, marks)
+  }
+}
