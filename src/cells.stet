@@ -2,6 +2,7 @@
 // stays in its place, hidden. So an undo finds exactly the characters that its edit touched,
 // whatever has happened around them since.
 import ./changes { Change, Count, Part, steps_of }
+import ./letters { Letter, chars_of, traced }
 import ./steps { Step, applied, reach, repeated }
 import ./terms { Revision }
 
@@ -21,6 +22,13 @@ pub spec fn text_of(cells: [Cell]) -> [Char] {
   cells.filter(cell => cell.is_shown()).map(cell => cell.char)
 }
 
+// The same, with the revision that typed each character.
+pub spec fn letters_of(cells: [Cell]) -> [Letter] {
+  claim chars_of(result) == text_of(cells)
+
+  cells.filter(cell => cell.is_shown()).map(cell => Letter { char: cell.char, mark: cell.typed_in })
+}
+
 // The characters that other revisions typed, deleted or not, each with the revision that typed it.
 pub spec fn typed_by_others(cells: [Cell], revision: Revision) -> [(Char, Revision)] {
   cells.filter(cell => cell.typed_in != revision).map(cell => (cell.char, cell.typed_in))
@@ -29,22 +37,22 @@ pub spec fn typed_by_others(cells: [Cell], revision: Revision) -> [(Char, Revisi
 // ## Editing
 
 pub fn edited(cells: [Cell], change: [Part], revision: Revision) -> List<Cell> {
-  proved require reach(steps_of(change)) <= text_of(cells).size
-  claim text_of(result) == applied(steps_of(change), text_of(cells))
+  proved require reach(steps_of(change)) <= letters_of(cells).size
+  claim letters_of(result) == traced(steps_of(change), letters_of(cells), revision)
 
   // An edit never takes the credit for an earlier character, or gives away the credit for its own.
   claim typed_by_others(result, revision) == typed_by_others(cells, revision)
 
   var out = List<Cell>(), at = 0
   for index, part in change {
-    invariant reach(steps_of(change[index..])) <= text_of(cells[at..]).size
-    invariant text_of(out) + applied(steps_of(change[index..]), text_of(cells[at..]))
-      == applied(steps_of(change), text_of(cells))
+    invariant reach(steps_of(change[index..])) <= letters_of(cells[at..]).size
+    invariant letters_of(out) + traced(steps_of(change[index..]), letters_of(cells[at..]), revision)
+      == traced(steps_of(change), letters_of(cells), revision)
     invariant typed_by_others(out, revision) == typed_by_others(cells[..at], revision)
 
     spec later_steps = steps_of(change[index + 1..])
     prove steps_of(change[index..]) == part.steps() + later_steps
-    proof apply_first_part(part, later_steps, text_of(cells[at..]))
+    proof apply_first_part(part, later_steps, letters_of(cells[at..]), revision)
     at += apply_part(edit out, part, cells[at..], revision)
   }
 
@@ -53,32 +61,33 @@ pub fn edited(cells: [Cell], change: [Part], revision: Revision) -> List<Cell> {
 }
 
 // What a part leaves of the characters that it reads.
-spec fn output_of(part: Part, text: [Char]) -> [Char] {
+spec fn output_of(part: Part, text: [Letter], mark: Revision) -> [Letter] {
   match part {
-    :insert(typed) => typed
+    :insert(typed) => typed.map(char => Letter { char, mark })
     :keep(count) => text[..min(count, text.size)]
     :delete(_) => []
   }
 }
 
-proof fn apply_first_part(part: Part, later_steps: [Step], text: [Char]) {
+proof fn apply_first_part(part: Part, later_steps: [Step], text: [Letter], mark: Revision) {
   require reach(part.steps()) <= text.size
 
-  claim applied(part.steps() + later_steps, text)
-    == output_of(part, text) + applied(later_steps, text[reach(part.steps())..])
+  claim traced(part.steps() + later_steps, text, mark)
+    == output_of(part, text, mark) + traced(later_steps, text[reach(part.steps())..], mark)
 
   match part {
-    :insert(typed) => steps.apply_inserts(typed, later_steps, text)
-    :keep(count) => steps.apply_keeps(count, later_steps, text)
-    :delete(count) => steps.apply_deletes(count, later_steps, text)
+    :insert(typed) => letters.trace_inserts(typed, later_steps, text, mark)
+    :keep(count) => letters.trace_keeps(count, later_steps, text, mark)
+    :delete(count) => letters.trace_deletes(count, later_steps, text, mark)
   }
 }
 
 // Adds to `out` what a part makes of the first cells of `rest`, and returns how many it read.
 fn apply_part(edit out: List<Cell>, part: Part, rest: [Cell], revision: Revision) -> Size {
-  proved require reach(part.steps()) <= text_of(rest).size
-  claim result <= rest.size and text_of(rest[result..]) == text_of(rest)[reach(part.steps())..]
-  claim text_of(out) == text_of(old out) + output_of(part, text_of(rest))
+  proved require reach(part.steps()) <= letters_of(rest).size
+  claim result <= rest.size
+    and letters_of(rest[result..]) == letters_of(rest)[reach(part.steps())..]
+  claim letters_of(out) == letters_of(old out) + output_of(part, letters_of(rest), revision)
   claim typed_by_others(out, revision)
     == typed_by_others(old out, revision) + typed_by_others(rest[..result], revision)
 
@@ -106,13 +115,13 @@ fn apply_part(edit out: List<Cell>, part: Part, rest: [Cell], revision: Revision
 
 // Returns how many cells it takes to show `count` characters.
 fn span(cells: [Cell], count: Count) -> Size {
-  proved require count <= text_of(cells).size
-  claim result <= cells.size and text_of(cells[..result]) == text_of(cells)[..count]
-  claim text_of(cells[result..]) == text_of(cells)[count..]
+  proved require count <= letters_of(cells).size
+  claim result <= cells.size and letters_of(cells[..result]) == letters_of(cells)[..count]
+  claim letters_of(cells[result..]) == letters_of(cells)[count..]
 
   var shown = 0
   for at, cell in cells {
-    invariant shown == text_of(cells[..at]).size and shown < count
+    invariant shown == letters_of(cells[..at]).size and shown < count
 
     if cell.is_shown() { shown += 1 }
     if shown == count { return at + 1 }
@@ -131,13 +140,13 @@ pub fn placed(
   places: Map<Int, Int>,
   skipped: Size,
 ) -> List<Cell> {
-  claim text_of(result) == text_of(cells)
+  claim letters_of(result) == letters_of(cells)
   claim typed_by_others(result, revision) == typed_by_others(cells, revision)
 
   var out = List<Cell>(), typed = List<Cell>(), done = 0
   for at, cell in cells {
     invariant done <= typed.size and every it in typed { it.typed_in == revision }
-    invariant text_of(out) + text_of(typed[done..]) == text_of(cells[..at])
+    invariant letters_of(out) + letters_of(typed[done..]) == letters_of(cells[..at])
     invariant typed_by_others(out, revision) == typed_by_others(cells[..at], revision)
 
     if cell.typed_in == revision {

@@ -1,6 +1,6 @@
 // Follows each character through changes, so that a claim can tell it from another that looks the
 // same. This is only for proofs.
-import ./steps { Step, Tie, applied, reach, shifted }
+import ./steps { Step, Tie, applied, reach, repeated, shifted }
 import ./terms { Revision }
 
 // A character, marked with the revision that typed it. A claim about every text also covers those
@@ -60,6 +60,77 @@ pub proof fn typing_is_marked(steps: [Step], text: [Letter], mark: Revision) {
     prove text.size > 0 and reach(steps[1..]) == reach(steps) - 1
     typing_is_marked(steps[1..], text[1..], mark)
     prove typed_by(steps) == typed_by(steps[1..])
+  }
+}
+
+// ## Tracing a whole run at once
+
+pub proof fn trace_keeps(count: Int, rest: [Step], text: [Letter], mark: Revision) {
+  require 0 <= count <= text.size
+
+  claim traced(repeated(:keep, count) + rest, text, mark)
+    == text[..count] + traced(rest, text[count..], mark)
+
+  if count > 0 { trace_keeps(count - 1, rest, text[1..], mark) }
+}
+
+pub proof fn trace_deletes(count: Int, rest: [Step], text: [Letter], mark: Revision) {
+  require 0 <= count <= text.size
+
+  claim traced(repeated(:delete, count) + rest, text, mark) == traced(rest, text[count..], mark)
+
+  if count > 0 { trace_deletes(count - 1, rest, text[1..], mark) }
+}
+
+pub proof fn trace_inserts(typed: [Char], rest: [Step], text: [Letter], mark: Revision) {
+  claim traced(typed.map(char => Step.insert(char)) + rest, text, mark)
+    == typed.map(char => Letter { char, mark }) + traced(rest, text, mark)
+
+  if typed.size > 0 { trace_inserts(typed[1..], rest, text, mark) }
+}
+
+// Keeping at the end of a change has no effect.
+pub proof fn trace_last_keeps(steps: [Step], count: Int, text: [Letter], mark: Revision) {
+  require 0 <= count and reach(steps) + count <= text.size
+
+  claim traced(steps + repeated(:keep, count), text, mark) == traced(steps, text, mark)
+
+  if steps.size == 0 {
+    trace_keeps(count, [], text, mark)
+  } else {
+    trace_last_keeps(steps[1..], count, if steps[0] is :insert(_) { text } else { text[1..] }, mark)
+  }
+}
+
+// A change can be traced through just the stretch of a text that it reaches.
+pub proof fn trace_within(
+  steps: [Step],
+  before: [Letter],
+  stretch: [Letter],
+  after: [Letter],
+  mark: Revision,
+) {
+  require reach(steps) <= stretch.size
+
+  claim traced(repeated(:keep, before.size) + steps, before + stretch + after, mark)
+    == before + traced(steps, stretch, mark) + after
+
+  trace_keeps(before.size, steps, before + stretch + after, mark)
+  trace_at_start(steps, stretch, after, mark)
+}
+
+proof fn trace_at_start(steps: [Step], stretch: [Letter], after: [Letter], mark: Revision) {
+  require reach(steps) <= stretch.size
+
+  claim traced(steps, stretch + after, mark) == traced(steps, stretch, mark) + after
+
+  if steps.size > 0 {
+    trace_at_start(
+      steps[1..],
+      if steps[0] is :insert(_) { stretch } else { stretch[1..] },
+      after,
+      mark,
+    )
   }
 }
 

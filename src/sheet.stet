@@ -1,7 +1,8 @@
 // A document's text at one revision.
 import ./anchors { Anchors }
-import ./cells { Cell, after_undo, text_of, undo_steps }
+import ./cells { Cell, after_undo, letters_of, text_of, undo_steps }
 import ./changes { Change, Part, steps_of }
+import ./letters { Letter, traced }
 import ./pages { PageSize, Pages, cells_of, joined, length_of, paginate }
 import ./steps { applied, reach, repeated }
 import ./terms { Refusal, Revision }
@@ -31,6 +32,9 @@ pub fn Sheet.revision(self) -> Revision { @heading.revision }
 
 pub spec fn Sheet.characters(self) -> [Char] { text_of(joined(@pages)) }
 
+// Each character with the revision that typed it.
+pub spec fn Sheet.letters(self) -> [Letter] { letters_of(joined(@pages)) }
+
 // In characters.
 pub fn Sheet.length(self) -> Size { length_of(@pages) }
 
@@ -56,6 +60,8 @@ fn Sheet.spliced(self, from: Size, to: Size, rewritten: [Cell]) -> Sheet {
     joined(result.pages) == joined(@pages[..from]) + rewritten + joined(@pages[to..])
   }
 
+  claim if succeeds { result.revision() == @revision() + 1 }
+
   revision = @next_revision()
   var all = copy @pages[..from]
   all.append(paginate(rewritten, revision, @page_size))
@@ -73,18 +79,31 @@ pub fn Sheet.edited(self, change: [Part], anchors: Anchors = Anchors.new()) -> S
     result.characters() == applied(steps_of(change), @characters())
   }
 
+  // What it types is marked with the new revision, and all that it keeps has the mark that it had.
+  claim if succeeds {
+    result.revision() == @revision() + 1
+      and reach(steps_of(change)) <= @letters().size
+      and result.letters() == traced(steps_of(change), @letters(), result.revision())
+  }
+
   if changes.reach(change) > @length() { fail Refusal.out_of_range }
 
   // A last part that keeps has no effect, and would make every page up to its end be rewritten.
   var end = change.size
   if change.last() is some(:keep(count)) {
     end -= 1
-    proof steps.apply_last_keeps(steps_of(change[..end]), count, @characters())
+    proof letters.trace_last_keeps(
+      steps_of(change[..end]),
+      count,
+      @letters(),
+      Revision.wrap(@revision() + 1),
+    )
   }
 
   var next = @rewritten_by(change[..end], @places_of(anchors))
   hidden = next.pages.sum(page => page.cells.size - page.length)
   if hidden > max_hidden { next.forget_deletions(max_length) }
+  proof letters.tracing_applies(steps_of(change), @letters(), next.revision())
   next
 }
 
@@ -109,27 +128,29 @@ fn Sheet.places_of(self, anchors: Anchors) -> Map<Int, Int> {
 fn Sheet.rewritten_by(self, change: [Part], places: Map<Int, Int>) -> Sheet {
   proved require reach(steps_of(change)) <= @characters().size
   claim if succeeds {
-    result.characters() == applied(steps_of(change), @characters())
+    result.revision() == @revision() + 1
+      and result.letters() == traced(steps_of(change), @letters(), result.revision())
   }
 
+  revision = @next_revision()
   (from, local) = skip_kept_pages(@pages, change)
-  spec before = text_of(joined(@pages[..from]))
   proof split_at(@pages, from, from)
   reached = from + pages.span(@pages[from..], changes.reach(local))
   to = max(reached, pages.holding(@pages, places.values().max() else 0))
   proof split_at(@pages, from, to)
   prove @pages[from..][..reached - from] == @pages[from..to][..reached - from]
   proof split_at(@pages[from..to], 0, reached - from)
-  proof steps.apply_within(
+  proof letters.trace_within(
     steps_of(local),
-    before,
-    text_of(joined(@pages[from..to])),
-    text_of(joined(@pages[to..])),
+    letters_of(joined(@pages[..from])),
+    letters_of(joined(@pages[from..to])),
+    letters_of(joined(@pages[to..])),
+    revision,
   )
-  var rewritten = cells.edited(cells_of(@pages[from..to]), local, @next_revision())
+  var rewritten = cells.edited(cells_of(@pages[from..to]), local, revision)
   if not places.is_empty() {
     skipped = @pages[..from].sum(page => page.cells.size)
-    rewritten = cells.placed(rewritten, @next_revision(), places, skipped)
+    rewritten = cells.placed(rewritten, revision, places, skipped)
   }
 
   @spliced(from, to, rewritten)
@@ -157,6 +178,10 @@ proof fn split_at(all: Pages, from: Int, to: Int) {
   claim joined(all) == joined(all[..from]) + joined(all[from..to]) + joined(all[to..])
   claim text_of(joined(all))
     == text_of(joined(all[..from])) + text_of(joined(all[from..to])) + text_of(joined(all[to..]))
+  claim letters_of(joined(all))
+    == letters_of(joined(all[..from]))
+      + letters_of(joined(all[from..to]))
+      + letters_of(joined(all[to..]))
 }
 
 // ## Undoing
@@ -231,7 +256,7 @@ proof fn undo_within(
 
 // Forgets whole deletions, oldest first, until at most `kept` characters are hidden.
 fn Sheet.forget_deletions(edit self, kept: Size) {
-  claim @characters() == (old self).characters()
+  claim @letters() == (old self).letters() and @revision() == (old self).revision()
 
   all = cells_of(@pages)
   var deletions = all.filter_map(cell => cell.deleted_in)

@@ -146,26 +146,12 @@ pub proof fn shift_past_text(mine: [Step], theirs: [Step], tie: Tie, count: Int,
 
 // ## Applying a whole run at once
 
-pub proof fn apply_keeps(count: Int, rest: [Step], text: [Char]) {
+proof fn apply_keeps(count: Int, rest: [Step], text: [Char]) {
   require 0 <= count <= text.size
 
   claim applied(repeated(:keep, count) + rest, text) == text[..count] + applied(rest, text[count..])
 
   if count > 0 { apply_keeps(count - 1, rest, text[1..]) }
-}
-
-pub proof fn apply_deletes(count: Int, rest: [Step], text: [Char]) {
-  require 0 <= count <= text.size
-
-  claim applied(repeated(:delete, count) + rest, text) == applied(rest, text[count..])
-
-  if count > 0 { apply_deletes(count - 1, rest, text[1..]) }
-}
-
-pub proof fn apply_inserts(typed: [Char], rest: [Step], text: [Char]) {
-  claim applied(typed.map(char => Step.insert(char)) + rest, text) == typed + applied(rest, text)
-
-  if typed.size > 0 { apply_inserts(typed[1..], rest, text) }
 }
 
 // Keeping at the end of a change has no effect.
