@@ -2,7 +2,7 @@
 // stays in its place, hidden. So an undo finds exactly the characters that its edit touched,
 // whatever has happened around them since.
 import ./changes { Change, Count, Part, steps_of }
-import ./letters { Letter, chars_of, traced }
+import ./letters { Letter, apart_from, chars_of, is_within, traced }
 import ./steps { Step, applied, reach, repeated }
 import ./terms { Revision }
 
@@ -16,6 +16,32 @@ pub fn Cell.is_shown(self) -> Bool { @deleted_in is none }
 
 pub fn Cell.was_touched_in(self, revision: Revision) -> Bool {
   @typed_in == revision or @deleted_in == revision
+}
+
+// Whether a revision could have this cell: nothing later has touched it.
+pub fn Cell.is_as_of(self, revision: Revision) -> Bool {
+  @typed_in <= revision
+    and if @deleted_in is some(deleted_in) {
+      deleted_in <= revision
+    } else {
+      @typed_in != withdrawn
+    }
+}
+
+pub spec fn all_as_of(cells: [Cell], revision: Revision) -> Bool {
+  every cell in cells { cell.is_as_of(revision) }
+}
+
+// Whether that's later than any revision that has touched the cells.
+pub spec fn all_before(cells: [Cell], revision: Revision) -> Bool {
+  revision > 0 and all_as_of(cells, revision - 1)
+}
+
+// Whether that's the latest revision to have touched them, and all that it typed is shown.
+pub spec fn is_just_edited(cells: [Cell], revision: Revision) -> Bool {
+  every cell in cells {
+    cell.is_as_of(revision) and (cell.typed_in != revision or cell.is_shown())
+  }
 }
 
 pub spec fn text_of(cells: [Cell]) -> [Char] {
@@ -34,6 +60,11 @@ pub spec fn typed_by_others(cells: [Cell], revision: Revision) -> [(Char, Revisi
   cells.filter(cell => cell.typed_in != revision).map(cell => (cell.char, cell.typed_in))
 }
 
+// The cells apart from what was deleted up to that revision.
+pub spec fn remembered(cells: [Cell], forgotten_through: Revision) -> [Cell] {
+  cells.filter(cell => not (cell.deleted_in is some(revision) and revision <= forgotten_through))
+}
+
 // ## Editing
 
 pub fn edited(cells: [Cell], change: [Part], revision: Revision) -> List<Cell> {
@@ -43,8 +74,17 @@ pub fn edited(cells: [Cell], change: [Part], revision: Revision) -> List<Cell> {
   // An edit never takes the credit for an earlier character, or gives away the credit for its own.
   claim typed_by_others(result, revision) == typed_by_others(cells, revision)
 
+  // Taking it straight back would leave every cell as it was.
+  claim if all_before(cells, revision) {
+    after_undo(result, revision) == cells and is_just_edited(result, revision)
+  }
+
   var out = List<Cell>(), at = 0
   for index, part in change {
+    invariant if all_before(cells, revision) {
+      after_undo(out, revision) == cells[..at] and is_just_edited(out, revision)
+    }
+
     invariant reach(steps_of(change[index..])) <= letters_of(cells[at..]).size
     invariant letters_of(out) + traced(steps_of(change[index..]), letters_of(cells[at..]), revision)
       == traced(steps_of(change), letters_of(cells), revision)
@@ -56,6 +96,7 @@ pub fn edited(cells: [Cell], change: [Part], revision: Revision) -> List<Cell> {
     at += apply_part(edit out, part, cells[at..], revision)
   }
 
+  proof undo_passes_by(cells[at..], revision)
   out.extend(cells[at..])
   out
 }
@@ -90,27 +131,37 @@ fn apply_part(edit out: List<Cell>, part: Part, rest: [Cell], revision: Revision
   claim letters_of(out) == letters_of(old out) + output_of(part, letters_of(rest), revision)
   claim typed_by_others(out, revision)
     == typed_by_others(old out, revision) + typed_by_others(rest[..result], revision)
+  claim if all_before(rest, revision) {
+    after_undo(out, revision) == after_undo(old out, revision) + rest[..result]
+  }
+
+  claim if all_before(rest, revision) and is_just_edited(old out, revision) {
+    is_just_edited(out, revision)
+  }
 
   match part {
     :insert(typed) => {
+      proof undo_removes(typed.map(char => Cell { char, typed_in: revision }), revision)
       out.append(typed.map(char => Cell { char, typed_in: revision }))
       0
     }
     :keep(count) => {
       end = span(rest, count)
+      proof undo_passes_by(rest[..end], revision)
       out.extend(rest[..end])
       end
     }
     :delete(count) => {
       end = span(rest, count)
-      out.append(rest[..end].map(cell => Cell {
-        ..cell,
-        deleted_in: cell.deleted_in else revision,
-      }))
-
+      proof undo_restores(rest[..end], revision)
+      out.append(rest[..end].map(cell => cell.hidden_by(revision)))
       end
     }
   }
+}
+
+fn Cell.hidden_by(self, revision: Revision) -> Cell {
+  Cell { ..self, deleted_in: @deleted_in else revision }
 }
 
 // Returns how many cells it takes to show `count` characters.
@@ -142,12 +193,20 @@ pub fn placed(
 ) -> List<Cell> {
   claim letters_of(result) == letters_of(cells)
   claim typed_by_others(result, revision) == typed_by_others(cells, revision)
+  claim if is_just_edited(cells, revision) {
+    is_just_edited(result, revision) and after_undo(result, revision) == after_undo(cells, revision)
+  }
 
   var out = List<Cell>(), typed = List<Cell>(), done = 0
   for at, cell in cells {
     invariant done <= typed.size and every it in typed { it.typed_in == revision }
     invariant letters_of(out) + letters_of(typed[done..]) == letters_of(cells[..at])
     invariant typed_by_others(out, revision) == typed_by_others(cells[..at], revision)
+    invariant if is_just_edited(cells, revision) {
+      is_just_edited(out, revision)
+        and is_just_edited(typed, revision)
+        and after_undo(out, revision) == after_undo(cells[..at], revision)
+    }
 
     if cell.typed_in == revision {
       typed.push(cell)
@@ -161,11 +220,13 @@ pub fn placed(
       ready += 1
     }
 
+    proof undo_removes(typed[done..ready], revision)
     out.extend(typed[done..ready])
     out.push(cell)
     done = ready
   }
 
+  proof undo_removes(typed[done..], revision)
   out.extend(typed[done..])
   out
 }
@@ -216,12 +277,63 @@ pub proof fn undo_steps_undo(cells: [Cell], undone: Revision) {
   }
 }
 
-pub proof fn undo_spares(cells: [Cell], undone: Revision, cell: Cell) {
-  claim if cell.is_shown() and cell.typed_in != undone {
-    after_undo(cells, undone).count_of(cell) >= cells.count_of(cell)
+// An undo leaves in the text every letter that another revision typed, in the same order, and none
+// that its own edit did.
+pub proof fn undo_spares(cells: [Cell], undone: Revision) {
+  claim is_within(apart_from(letters_of(cells), [undone]), letters_of(after_undo(cells, undone)))
+  claim every letter in letters_of(after_undo(cells, undone)) { letter.mark != undone }
+
+  if cells.size > 0 {
+    undo_spares(cells[1..], undone)
+    prove letters_of(cells) == letters_of([cells[0]]) + letters_of(cells[1..])
+    prove after_undo(cells, undone) == undo_cell(cells[0], undone) + after_undo(cells[1..], undone)
+  }
+}
+
+pub proof fn undo_passes_by(cells: [Cell], undone: Revision) {
+  claim if all_before(cells, undone) or every cell in cells { not cell.was_touched_in(undone) } {
+    after_undo(cells, undone) == cells
   }
 
-  if cells.size > 0 { undo_spares(cells[1..], undone, cell) }
+  if cells.size > 0 { undo_passes_by(cells[1..], undone) }
+}
+
+proof fn undo_removes(cells: [Cell], undone: Revision) {
+  claim if every cell in cells { cell.typed_in == undone and cell.is_shown() } {
+    after_undo(cells, undone) == []
+  }
+
+  if cells.size > 0 { undo_removes(cells[1..], undone) }
+}
+
+proof fn undo_restores(cells: [Cell], undone: Revision) {
+  claim if all_before(cells, undone) {
+    after_undo(cells.map(cell => cell.hidden_by(undone)), undone) == cells
+  }
+
+  if cells.size > 0 { undo_restores(cells[1..], undone) }
+}
+
+// Forgetting earlier deletions doesn't get in the way of an undo.
+pub proof fn undo_after_forgetting(cells: [Cell], undone: Revision, through: Revision) {
+  claim if through < undone {
+    after_undo(remembered(cells, through), undone) == remembered(after_undo(cells, undone), through)
+  }
+
+  if cells.size > 0 {
+    undo_after_forgetting(cells[1..], undone, through)
+    prove remembered(cells, through)
+      == remembered([cells[0]], through) + remembered(cells[1..], through)
+    prove after_undo(cells, undone) == undo_cell(cells[0], undone) + after_undo(cells[1..], undone)
+  }
+}
+
+pub proof fn undo_keeps_dates(cells: [Cell], undone: Revision, revision: Revision) {
+  require all_as_of(cells, revision)
+
+  claim all_as_of(after_undo(cells, undone), revision)
+
+  if cells.size > 0 { undo_keeps_dates(cells[1..], undone, revision) }
 }
 
 // Takes back the edit `undone`, and returns the change that does so too, which starts by keeping

@@ -1,7 +1,7 @@
 // A text's cells are kept in pages, so that a keystroke copies and saves only the page that it's
 // on.
 import server/store
-import ./cells { Cell, text_of }
+import ./cells { Cell, all_as_of, text_of }
 import ./terms { Revision }
 
 // A page never changes. An edit replaces it with one or more new ones, each with a new stamp.
@@ -21,9 +21,24 @@ pub type PageSize = Int where 1 <= it <= 1 << 20
 
 pub spec fn joined(pages: [Frozen<Page>]) -> [Cell] { pages.flat_map(page => page.cells) }
 
+// Whether a revision could have these pages: none is later, and no cell is later than its page. The
+// searches that skip older pages rely on this.
+pub fn are_as_of(pages: [Frozen<Page>], revision: Revision) -> Bool {
+  pages.all(page => {
+    page.stamp.revision <= revision and page.cells.all(cell => cell.is_as_of(page.stamp.revision))
+  })
+}
+
+pub proof fn cells_are_as_of(pages: [Frozen<Page>], revision: Revision) {
+  require are_as_of(pages, revision)
+
+  claim all_as_of(joined(pages), revision)
+}
+
 // Shares cells evenly among as few pages as will hold them, so a split leaves room on both sides.
 pub fn paginate(cells: [Cell], revision: Revision, page_size: PageSize) -> Pages {
   claim joined(result) == cells
+  claim if all_as_of(cells, revision) { are_as_of(result, revision) }
 
   var pages = Pages(), at = 0
   while at < cells.size {
@@ -64,6 +79,10 @@ proof fn lengths_add_up(pages: [Frozen<Page>]) {
 }
 
 pub fn Page.was_touched_in(self, revision: Revision) -> Bool {
+  claim if all_as_of(@cells, @stamp.revision) {
+    result == any cell in @cells { cell.was_touched_in(revision) }
+  }
+
   @stamp.revision >= revision and @cells.any(cell => cell.was_touched_in(revision))
 }
 

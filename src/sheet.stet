@@ -1,9 +1,9 @@
 // A document's text at one revision.
 import ./anchors { Anchors }
-import ./cells { Cell, after_undo, letters_of, text_of, undo_steps }
+import ./cells { Cell, after_undo, all_as_of, letters_of, remembered, text_of, undo_steps }
 import ./changes { Change, Part, steps_of }
-import ./letters { Letter, traced }
-import ./pages { PageSize, Pages, cells_of, joined, length_of, paginate }
+import ./letters { Letter, apart_from, is_within, marked, traced, typed_by }
+import ./pages { PageSize, Pages, are_as_of, cells_of, joined, length_of, paginate }
 import ./steps { applied, reach, repeated }
 import ./terms { Refusal, Revision }
 
@@ -19,16 +19,21 @@ pub data Heading {
 }
 
 pub type Sheet { pub readonly heading: Heading, pub readonly pages: Pages, page_size: PageSize }
+  claim are_as_of(@pages, @heading.revision)
 
 pub fn Sheet.new(
   heading: Heading = Heading {},
   take pages: Pages = [],
   page_size: PageSize = 1_024,
 ) -> Sheet {
+  require are_as_of(pages, heading.revision)
+
   Sheet { heading, pages, page_size }
 }
 
 pub fn Sheet.revision(self) -> Revision { @heading.revision }
+
+pub spec fn Sheet.cells(self) -> [Cell] { joined(@pages) }
 
 pub spec fn Sheet.characters(self) -> [Char] { text_of(joined(@pages)) }
 
@@ -56,6 +61,10 @@ fn Sheet.next_revision(self) -> Revision {
 // Returns the next revision, in which `rewritten` takes the place of the pages from `from` to `to`.
 fn Sheet.spliced(self, from: Size, to: Size, rewritten: [Cell]) -> Sheet {
   proved require from <= to <= @pages.size
+  proved require every cell in rewritten {
+    @revision() == Revision.max_value() or cell.is_as_of(@revision() + 1)
+  }
+
   claim if succeeds {
     joined(result.pages) == joined(@pages[..from]) + rewritten + joined(@pages[to..])
   }
@@ -86,6 +95,17 @@ pub fn Sheet.edited(self, change: [Part], anchors: Anchors = Anchors.new()) -> S
       and result.letters() == traced(steps_of(change), @letters(), result.revision())
   }
 
+  claim if succeeds {
+    marked(result.letters(), result.revision()) == typed_by(steps_of(change))
+  }
+
+  // Taking it straight back would leave every cell as it was, apart from forgotten deletions.
+  claim if succeeds and result.can_undo(result.revision()) {
+    through = result.heading.forgotten_through
+    remembered(after_undo(result.cells(), result.revision()), through)
+      == remembered(@cells(), through)
+  }
+
   if changes.reach(change) > @length() { fail Refusal.out_of_range }
 
   // A last part that keeps has no effect, and would make every page up to its end be rewritten.
@@ -102,7 +122,12 @@ pub fn Sheet.edited(self, change: [Part], anchors: Anchors = Anchors.new()) -> S
 
   var next = @rewritten_by(change[..end], @places_of(anchors))
   hidden = next.pages.sum(page => page.cells.size - page.length)
+  spec whole = next.cells()
   if hidden > max_hidden { next.forget_deletions(max_length) }
+  proof cells.undo_after_forgetting(whole, next.revision(), next.heading.forgotten_through)
+  proof cells.undo_after_forgetting(next.cells(), next.revision(), next.heading.forgotten_through)
+  proof pages.cells_are_as_of(@pages, @revision())
+  proof letters.typing_is_marked(steps_of(change), @letters(), next.revision())
   proof letters.tracing_applies(steps_of(change), @letters(), next.revision())
   next
 }
@@ -132,6 +157,8 @@ fn Sheet.rewritten_by(self, change: [Part], places: Map<Int, Int>) -> Sheet {
       and result.letters() == traced(steps_of(change), @letters(), result.revision())
   }
 
+  claim if succeeds { after_undo(result.cells(), result.revision()) == @cells() }
+
   revision = @next_revision()
   (from, local) = skip_kept_pages(@pages, change)
   proof split_at(@pages, from, from)
@@ -147,6 +174,11 @@ fn Sheet.rewritten_by(self, change: [Part], places: Map<Int, Int>) -> Sheet {
     letters_of(joined(@pages[to..])),
     revision,
   )
+  proof pages.cells_are_as_of(@pages[..from], @revision())
+  proof pages.cells_are_as_of(@pages[from..to], @revision())
+  proof pages.cells_are_as_of(@pages[to..], @revision())
+  proof cells.undo_passes_by(joined(@pages[..from]), revision)
+  proof cells.undo_passes_by(joined(@pages[to..]), revision)
   var rewritten = cells.edited(cells_of(@pages[from..to]), local, revision)
   if not places.is_empty() {
     skipped = @pages[..from].sum(page => page.cells.size)
@@ -200,13 +232,15 @@ pub fn Sheet.without(self, undone: Revision) -> (Sheet, Change) {
 
   claim if succeeds { reach(steps_of(result.1)) <= @characters().size }
 
-  // Every character in the text that another revision typed is still there.
+  // The whole edit is taken back, on every page.
   claim if succeeds {
-    every cell: Cell {
-      if cell.is_shown() and cell.typed_in != undone {
-        joined(result.0.pages).count_of(cell) >= joined(@pages).count_of(cell)
-      }
-    }
+    result.0.revision() == @revision() + 1 and result.0.cells() == after_undo(@cells(), undone)
+  }
+
+  // Every letter that another revision typed is still there, in order, and none that the edit did.
+  claim if succeeds {
+    is_within(apart_from(@letters(), [undone]), result.0.letters())
+      and every letter in result.0.letters() { letter.mark != undone }
   }
 
   last = @pages.find_last_where(page => page.was_touched_in(undone))
@@ -221,15 +255,22 @@ pub fn Sheet.without(self, undone: Revision) -> (Sheet, Change) {
     undone,
     steps_of(change),
   )
-  prove every cell: Cell {
-    if cell.is_shown() and cell.typed_in != undone {
-      rewritten.count_of(cell) >= joined(@pages[from..to]).count_of(cell)
-    }
-  } by {
-    cells.undo_spares(joined(@pages[from..to]), undone, cell)
+  proof untouched(@pages[..from], undone)
+  proof untouched(@pages[to..], undone)
+  proof pages.cells_are_as_of(@pages[from..to], @revision())
+  proof cells.undo_keeps_dates(joined(@pages[from..to]), undone, @revision())
+  proof cells.undo_spares(@cells(), undone)
+  (@spliced(from, to, rewritten), change)
+}
+
+proof fn untouched(all: Pages, undone: Revision) {
+  require every page in all {
+    all_as_of(page.cells, page.stamp.revision) and not page.was_touched_in(undone)
   }
 
-  (@spliced(from, to, rewritten), change)
+  claim after_undo(joined(all), undone) == joined(all)
+
+  cells.undo_passes_by(joined(all), undone)
 }
 
 proof fn undo_within(
@@ -257,6 +298,8 @@ proof fn undo_within(
 // Forgets whole deletions, oldest first, until at most `kept` characters are hidden.
 fn Sheet.forget_deletions(edit self, kept: Size) {
   claim @letters() == (old self).letters() and @revision() == (old self).revision()
+  claim remembered(@cells(), @heading.forgotten_through)
+    == remembered((old self).cells(), @heading.forgotten_through)
 
   all = cells_of(@pages)
   var deletions = all.filter_map(cell => cell.deleted_in)
@@ -264,6 +307,8 @@ fn Sheet.forget_deletions(edit self, kept: Size) {
   last = deletions.get(kept) else return
   left = all.filter(cell => not (cell.deleted_in is some(revision) and revision <= last))
   prove left.filter(cell => cell.is_shown()) == all.filter(cell => cell.is_shown())
+  proof pages.cells_are_as_of(@pages, @revision())
+  prove all_as_of(left, @revision())
   @pages = paginate(left, @revision(), @page_size)
   @heading.forgotten_through = last
 }

@@ -1,3 +1,5 @@
+import sim
+import tasks
 import ./merging { Unseen }
 import ./model { Stroke, change_for, typing }
 
@@ -112,4 +114,13 @@ test "a keystroke and its undo each rewrite one page" {
   sheet = sheet_after([[typing("a".repeat(10_000))], [:keep(4_500), typing("b"), :keep(5_500)]])
   expect sheet.pages.count(page => page.stamp.revision == 2) == 1
   expect sheet.without(2).0.pages.count(page => page.stamp.revision == 3) == 1
+}
+
+test "pages that are later than their heading, or than their own stamp says, aren't opened" {
+  sim.allow_panics(2)
+  sheet = sheet_after([[typing("ab")], [:delete(1)]])
+  expect Sheet.new(sheet.heading, sheet.pages).text() == "b"
+  expect tasks.isolated(() => Sheet.new(Heading { revision: 1 }, sheet.pages)) fails
+  stamped_early = paginate(cells_of(sheet.pages), 1, 1_024)
+  expect tasks.isolated(() => Sheet.new(sheet.heading, stamped_early)) fails
 }
