@@ -22,8 +22,102 @@ pub History is store.Tables
 
 pub fn History.new() -> History { History {} }
 
+pub spec fn History.entry(self, document: Name, revision: Revision) -> Entry? {
+  @entries.row((document, revision))
+}
+
+pub spec fn History.latest(self, document: Name) -> Revision {
+  @headings.row(document)?.revision else 0
+}
+
+// No revision is removed or changed.
+pub spec fn History.keeps_all_of(self, before: History) -> Bool {
+  every document: Name {
+    every revision: Revision {
+      before.entry(document, revision) is none
+        or @entry(document, revision) == before.entry(document, revision)
+    }
+  }
+}
+
+pub spec fn History.has_no_gaps(self, document: Name) -> Bool {
+  every revision: Revision {
+    (@entry(document, revision) is not none) == (1 <= revision <= @latest(document))
+  }
+}
+
+// Which of that writer's requests a revision is, if it's theirs.
+pub spec fn History.seq_of(self, document: Name, writer: Name, revision: Revision) -> Int? {
+  entry = @entry(document, revision) else return none
+  if entry.writer == writer { entry.seq } else { none }
+}
+
+// The writer's revisions are their requests from 1 to `last_seq`, each once and in order.
+pub spec fn History.has_each_once(self, document: Name, writer: Name, last_seq: Int) -> Bool {
+  has_each = every seq in 1..=last_seq {
+    any revision: Revision { @seq_of(document, writer, revision) == seq }
+  }
+
+  is_in_order = every revision: Revision {
+    if @seq_of(document, writer, revision) is some(seq) {
+      seq <= last_seq and every earlier: Revision {
+        earlier >= revision or (@seq_of(document, writer, earlier) else 0) < seq
+      }
+    }
+  }
+
+  last_seq >= 0 and has_each and is_in_order
+}
+
+// Whether this is `before` with one more entry, which is the document's latest, and no other change
+// to any entry.
+pub spec fn History.adds_one(self, before: History, document: Name) -> Bool {
+  before.entry(document, @latest(document)) is none
+    and @entry(document, @latest(document)) is not none
+    and every other: Name {
+      (other == document or @latest(other) == before.latest(other)) and every revision: Revision {
+        (other == document and revision == @latest(document))
+          or @entry(other, revision) == before.entry(other, revision)
+      }
+    }
+}
+
+pub proof fn one_more_request(
+  before: History,
+  after: History,
+  edited: Name,
+  document: Name,
+  writer: Name,
+  was: Int,
+  now: Int,
+) {
+  spec latest = after.latest(edited)
+
+  require after.adds_one(before, edited)
+    and before.has_no_gaps(edited)
+    and latest == before.latest(edited) + 1
+  require before.has_each_once(document, writer, was)
+  require if document == edited and after.seq_of(edited, writer, latest) is some(seq) {
+    now == was + 1 and seq == now
+  } else {
+    now == was
+  }
+
+  claim after.has_each_once(document, writer, now)
+
+  prove every revision: Revision {
+    (document == edited and revision == latest)
+      or after.seq_of(document, writer, revision) == before.seq_of(document, writer, revision)
+  }
+
+  prove before.seq_of(edited, writer, latest) is none
+}
+
 // Records the entry that made `next` out of `previous`, and the pages that are new or have moved.
 pub fn History.add(edit self, document: Name, take entry: Entry, previous: Sheet, next: Sheet) {
+  claim @adds_one(old self, document) and @latest(document) == next.revision()
+  claim @entry(document, next.revision()) == old entry
+
   @entries.insert((document, next.revision()), entry)
   @headings.put(document, next.heading)
   for index, page in next.pages {
@@ -35,6 +129,10 @@ pub fn History.add(edit self, document: Name, take entry: Entry, previous: Sheet
 
 // Returns the edit to undo after this one, which has to be that writer's own.
 pub fn History.next_to_undo(self, document: Name, writer: Name, target: Revision) -> Revision? {
+  claim @entry(document, target) is some(entry)
+    and entry.writer == writer
+    and entry.action == :edited(result)
+
   entry = @entries.get((document, target)) else panic("entries are never removed")
   if entry.writer != writer { panic("a writer's stack has another writer's edit") }
   :edited(next) = entry.action else panic("a writer's stack has an undo")
@@ -50,6 +148,8 @@ pub fn History.after(
 }
 
 pub fn History.latest_sheet(self, document: Name) -> Sheet {
+  claim result.revision() == @latest(document)
+
   heading = @headings.get(document) else return Sheet.new()
   Sheet.new(heading, @pages.all().under(document).values())
 }

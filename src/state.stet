@@ -1,5 +1,7 @@
 // The stored data, and what each request does to it. A request runs on a draft, which is dropped if
 // the request is refused.
+part promises
+
 import sha256
 import server/saved_state
 import server/store
@@ -36,7 +38,12 @@ pub type State {
 pub State is store.Tables
 
 pub State is saved_state.Stored {
-  fn rules(_before: State, _after: State, edit _tx: saved_state.Tx) {}
+  // This is proved of every change, so it costs nothing as the server runs.
+  fn rules(before: State, after: State, edit tx: saved_state.Tx) {
+    if not tx.skips_proof {
+      proved require after.may_follow(before)
+    }
+  }
 }
 
 pub const database = saved_state.Database<State>.new()
@@ -46,6 +53,11 @@ pub const database = saved_state.Database<State>.new()
 // Returns the document's text, and how many of the writer's requests it has. `since` is the last
 // revision that a returning writer received.
 pub fn State.join(edit self, seat: Seat, key: Key, since: Revision?) -> (Frozen<Sheet>, Int) {
+  claim if succeeds { @has_texts_of(old self) and @may_follow(old self) }
+  claim if succeeds {
+    @is_seated(seat) and result.1 == (old self).last_seq(seat.document, seat.writer)
+  }
+
   @sign_in(seat, key)
   if not @rooms.has(seat.document) {
     @rooms.insert(
@@ -54,9 +66,14 @@ pub fn State.join(edit self, seat: Seat, key: Key, since: Revision?) -> (Frozen<
     )
   }
 
+  spec opened = self
+  prove opened.has_texts_of(old self)
   @edit_room(seat, room => room.enter(seat))
+  prove @rooms.differs_only_at(opened.rooms, seat.document)
+  prove identical(@sheet(seat.document), opened.sheet(seat.document))
   sheet = @room(seat).sheet
   if since is some(seen) and seen > sheet.revision() { fail Refusal.bad_revision }
+  proof without_an_edit(old self, self)
   (sheet, @writer(seat).last_seq)
 }
 
@@ -69,6 +86,9 @@ fn State.sign_in(edit self, seat: Seat, key: Key) {
 }
 
 pub fn State.leave(edit self, seat: Seat) {
+  claim @has_texts_of(old self) and @may_follow(old self)
+
+  proof without_an_edit(self, self)
   var room = @rooms.get(seat.document) else return
   room.edit_value(it => it.leave(seat))
   if room.visitors.is_empty() {
@@ -76,6 +96,8 @@ pub fn State.leave(edit self, seat: Seat) {
   } else {
     @rooms.put(seat.document, room)
   }
+
+  proof without_an_edit(old self, self)
 }
 
 // Every request after a join calls this, so a connection that has been replaced can do nothing.
@@ -105,8 +127,17 @@ fn Writer.has_sent(self, seq: Seq) -> Bool {
 
 // `seen` is the last revision that the writer had received when they made the change.
 pub fn State.make_edit(edit self, seat: Seat, seq: Seq, seen: Revision, change: Change) -> Outcome {
+  claim if succeeds {
+    @answers(old self, seat, seq, result) and @may_follow(old self)
+  }
+
+  claim if (old self).is_seated(seat) and seq <= (old self).last_seq(seat.document, seat.writer) {
+    never fails
+  }
+
   sheet = @room(seat).sheet
   var writer = @writer(seat)
+  proof without_an_edit(self, self)
   if writer.has_sent(seq) { return :duplicate }
 
   (shifted, unseen, anchors) = merging.merge(change, @backlog(seat, writer, seen).revisions)
@@ -115,14 +146,24 @@ pub fn State.make_edit(edit self, seat: Seat, seq: Seq, seen: Revision, change: 
   writer.last_edit = LastEdit { seen, revision: next.revision(), unseen }
   writer.next_to_undo = next.revision()
   @commit(seat, writer, next, Entry { writer: seat.writer, seq, action, change: shifted })
+  proof with_a_revision(old self, self, seat, seq)
   :applied
 }
 
 // Takes back the writer's latest edit that still stands. With none left this makes an empty
 // revision, so that every request is confirmed in the same way.
 pub fn State.undo(edit self, seat: Seat, seq: Seq) -> Outcome {
+  claim if succeeds {
+    @answers(old self, seat, seq, result) and @may_follow(old self)
+  }
+
+  claim if (old self).is_seated(seat) and seq <= (old self).last_seq(seat.document, seat.writer) {
+    never fails
+  }
+
   sheet = @room(seat).sheet
   var writer = @writer(seat)
+  proof without_an_edit(self, self)
   if writer.has_sent(seq) { return :duplicate }
 
   target = if writer.next_to_undo is some(last) and sheet.can_undo(last) {
@@ -139,17 +180,23 @@ pub fn State.undo(edit self, seat: Seat, seq: Seq) -> Outcome {
   }
 
   @commit(seat, writer, next, Entry { writer: seat.writer, seq, action: :undone(target), change })
+  proof with_a_revision(old self, self, seat, seq)
   :applied
 }
 
 // The selection is in the writer's own copy, as an edit would be.
 pub fn State.select(edit self, seat: Seat, seen: Revision, chosen: Selection) {
+  claim if succeeds { @has_texts_of(old self) and @may_follow(old self) }
+
   var selection = chosen
   for unseen in @backlog(seat, @writer(seat), seen).revisions {
     selection = selection.shifted(unseen.change, :other)
   }
 
   @edit_room(seat, room => room.select(seat, selection))
+  prove @rooms.differs_only_at(old @rooms, seat.document)
+  prove identical(@sheet(seat.document), (old self).sheet(seat.document))
+  proof without_an_edit(old self, self)
 }
 
 // What it takes to bring a writer's copy, which has all of their own edits, up to date.
@@ -173,6 +220,19 @@ fn State.backlog(self, seat: Seat, writer: Writer, seen: Revision) -> Backlog {
 
 // Makes `next` the document's latest revision.
 fn State.commit(edit self, seat: Seat, writer: Writer, take next: Sheet, take entry: Entry) {
+  proved require entry.writer == seat.writer
+  proved require @writers.row((seat.document, seat.writer))?.key_hash == writer.key_hash
+  proved require @sheet(seat.document) is some(previous)
+    and next.revision() == previous.revision() + 1
+  claim if succeeds { @confirms(old self, seat, (old entry).seq) }
+  claim if succeeds {
+    @history.entry(seat.document, @history.latest(seat.document)) == old entry
+      and @sheet(seat.document) is some(sheet)
+      and identical(sheet.value, old next)
+      and @writers.row((seat.document, seat.writer))
+        == Writer { ..writer, last_seq: (old entry).seq }
+  }
+
   previous = @room(seat).sheet
   sheet = Frozen.of(next)
   typist: Name? = if entry.action is :edited(_) { seat.writer } else { none }

@@ -1,0 +1,140 @@
+// What's proved of the stored data, and of how a request may change it. This is only for proofs.
+part of state
+
+// How many of a writer's requests have been applied.
+spec fn State.last_seq(self, document: Name, writer: Name) -> Int {
+  @writers.row((document, writer))?.last_seq else 0
+}
+
+// The text of an open document.
+spec fn State.sheet(self, document: Name) -> Frozen<Sheet>? { @rooms.row(document)?.sheet }
+
+spec fn State.is_seated(self, seat: Seat) -> Bool {
+  @rooms.row(seat.document) is some(room) and room.has(seat)
+}
+
+// What every change has to keep to.
+spec fn State.may_follow(self, before: State) -> Bool {
+  opaque
+
+  @history.keeps_all_of(before.history)
+    and @keeps_keys_of(before)
+    and (not before.is_numbered() or @is_numbered())
+}
+
+// A name's key never changes.
+spec fn State.keeps_keys_of(self, before: State) -> Bool {
+  every id: (Name, Name) {
+    if before.writers.row(id) is some(writer) { @writers.row(id)?.key_hash == writer.key_hash }
+  }
+}
+
+// Revisions have no gaps, an open document is at the latest, and each writer's requests up to
+// `last_seq` are each one revision, in order.
+spec fn State.is_numbered(self) -> Bool {
+  every document: Name {
+    @history.has_no_gaps(document)
+      and (@sheet(document) is none
+        or @sheet(document)?.heading.revision == @history.latest(document))
+      and every writer: Name {
+        @history.has_each_once(document, writer, @last_seq(document, writer))
+      }
+  }
+}
+
+pub proof fn new_state_is_sound() { claim State {}.is_numbered() }
+
+// Whether this is `before` with no edit made: at most, writers have signed in, and documents have
+// been opened or closed.
+spec fn State.has_texts_of(self, before: State) -> Bool {
+  writers_stay = every id: (Name, Name) {
+    @writers.row(id) == before.writers.row(id)
+      or (before.writers.row(id) is none
+        and @writers.row(id) is some(writer)
+        and writer.last_seq == 0
+        and writer.next_to_undo is none)
+  }
+
+  sheets_stay = every document: Name {
+    if @sheet(document) is some(sheet) {
+      if before.sheet(document) is some(previous) {
+        identical(sheet, previous)
+      } else {
+        sheet.revision() == @history.latest(document)
+      }
+    }
+  }
+
+  identical(@history, before.history) and writers_stay and sheets_stay
+}
+
+// Whether this is `before` with that request made the document's next revision, and no other.
+spec fn State.confirms(self, before: State, seat: Seat, seq: Seq) -> Bool {
+  (id, revision) = ((seat.document, seat.writer), @history.latest(seat.document))
+  @history.adds_one(before.history, seat.document)
+    and before.sheet(seat.document) is some(previous)
+    and revision == previous.revision() + 1
+    and @sheet(seat.document) is some(next)
+    and next.revision() == revision
+    and @history.seq_of(seat.document, seat.writer, revision) == seq
+    and @last_seq(seat.document, seat.writer) == seq
+    and @writers.row(id)?.key_hash == before.writers.row(id)?.key_hash
+    and @writers.differs_only_at(before.writers, id)
+    and @rooms.differs_only_at(before.rooms, seat.document)
+}
+
+// Only a writer's next request is applied, and any earlier one changes nothing.
+spec fn State.answers(self, before: State, seat: Seat, seq: Seq, outcome: Outcome) -> Bool {
+  last_seq = before.last_seq(seat.document, seat.writer)
+  before.is_seated(seat) and match outcome {
+    :applied => seq == last_seq + 1 and @confirms(before, seat, seq)
+    :duplicate => seq <= last_seq and identical(self, before)
+  }
+}
+
+proof fn without_an_edit(before: State, after: State) {
+  require after.has_texts_of(before)
+
+  claim after.may_follow(before)
+
+  prove every document: Name {
+    every writer: Name {
+      after.last_seq(document, writer) == before.last_seq(document, writer)
+    }
+  }
+
+  prove after.keeps_keys_of(before)
+  prove if before.is_numbered() { after.is_numbered() }
+}
+
+proof fn with_a_revision(before: State, after: State, seat: Seat, seq: Seq) {
+  require after.confirms(before, seat, seq)
+    and seq == before.last_seq(seat.document, seat.writer) + 1
+
+  claim after.may_follow(before)
+
+  prove after.history.keeps_all_of(before.history)
+  prove after.keeps_keys_of(before)
+
+  if before.is_numbered() {
+    prove after.history.latest(seat.document) == before.history.latest(seat.document) + 1
+    prove every document: Name { after.history.has_no_gaps(document) }
+    prove every document: Name {
+      every writer: Name {
+        after.history.has_each_once(document, writer, after.last_seq(document, writer))
+      }
+    } by {
+      history.one_more_request(
+        before.history,
+        after.history,
+        seat.document,
+        document,
+        writer,
+        before.last_seq(document, writer),
+        after.last_seq(document, writer),
+      )
+    }
+
+    prove after.is_numbered()
+  }
+}
