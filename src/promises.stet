@@ -9,6 +9,15 @@ spec fn State.last_seq(self, document: Name, writer: Name) -> Int {
 // The text of an open document.
 spec fn State.sheet(self, document: Name) -> Frozen<Sheet>? { @rooms.row(document)?.sheet }
 
+spec fn State.work(self, document: Name, writer: Name) -> Work {
+  Work { history: @history, document, writer }
+}
+
+spec fn State.next_to_undo(self, document: Name, writer: Name) -> Revision? {
+  row = @writers.row((document, writer)) else return none
+  row.next_to_undo
+}
+
 spec fn State.is_seated(self, seat: Seat) -> Bool {
   @rooms.row(seat.document) is some(room) and room.has(seat)
 }
@@ -20,6 +29,7 @@ spec fn State.may_follow(self, before: State) -> Bool {
   @history.keeps_all_of(before.history)
     and @keeps_keys_of(before)
     and (not before.is_numbered() or @is_numbered())
+    and (not (before.is_numbered() and before.is_stacked()) or @is_stacked())
 }
 
 // A name's key never changes.
@@ -42,7 +52,17 @@ spec fn State.is_numbered(self) -> Bool {
   }
 }
 
-pub proof fn new_state_is_sound() { claim State {}.is_numbered() }
+// Every undo so far took back an edit of its writer's own, and each writer's next will take back
+// their latest that stands.
+spec fn State.is_stacked(self) -> Bool {
+  every document: Name {
+    every writer: Name {
+      @work(document, writer).is_stacked(@next_to_undo(document, writer))
+    }
+  }
+}
+
+pub proof fn new_state_is_sound() { claim State {}.is_numbered() and State {}.is_stacked() }
 
 // Whether this is `before` with no edit made: at most, writers have signed in, and documents have
 // been opened or closed.
@@ -92,6 +112,41 @@ spec fn State.answers(self, before: State, seat: Seat, seq: Seq, outcome: Outcom
   }
 }
 
+spec fn State.latest_entry(self, document: Name) -> Entry? {
+  @history.entry(document, @history.latest(document))
+}
+
+// Whether the latest revision is an edit that types just that, in order, and marks it as its own.
+// All else keeps its mark, and the change that everyone is sent leads to the server's text.
+spec fn State.has_typed(self, before: State, document: Name, typed: [Char]) -> Bool {
+  (some(previous), some(next), some(entry)) =
+    (before.sheet(document), @sheet(document), @latest_entry(document)) else return false
+  entry.action is :edited(_)
+    and marked(next.letters(), next.revision()) == typed
+    and next.letters() == traced(steps_of(entry.change), previous.letters(), next.revision())
+    and next.characters() == applied(steps_of(entry.change), previous.characters())
+}
+
+// Whether the latest revision is an undo that takes back all of one edit of that writer's own, and
+// spares all other typing, or else leaves the text alone.
+spec fn State.has_undone(self, before: State, seat: Seat) -> Bool {
+  (some(previous), some(next), some(entry)) = (
+    before.sheet(seat.document),
+    @sheet(seat.document),
+    @latest_entry(seat.document),
+  ) else return false
+  :undone(target) = entry.action else return false
+  top = before.next_to_undo(seat.document, seat.writer)
+  next.characters() == applied(steps_of(entry.change), previous.characters()) and match target {
+    some(undone) => top == undone
+      and before.work(seat.document, seat.writer).has_edit(undone)
+      and next.cells() == after_undo(previous.cells(), undone)
+      and is_within(apart_from(previous.letters(), [undone]), next.letters())
+    none => not (top is some(latest) and previous.can_undo(latest))
+      and next.letters() == previous.letters()
+  }
+}
+
 proof fn without_an_edit(before: State, after: State) {
   require after.has_texts_of(before)
 
@@ -105,11 +160,23 @@ proof fn without_an_edit(before: State, after: State) {
 
   prove after.keeps_keys_of(before)
   prove if before.is_numbered() { after.is_numbered() }
+  prove every document: Name {
+    every writer: Name {
+      after.next_to_undo(document, writer) == before.next_to_undo(document, writer)
+    }
+  }
+
+  prove if before.is_stacked() { after.is_stacked() }
 }
 
 proof fn with_a_revision(before: State, after: State, seat: Seat, seq: Seq) {
   require after.confirms(before, seat, seq)
     and seq == before.last_seq(seat.document, seat.writer) + 1
+  require after.work(seat.document, seat.writer).moves(
+    seat.document,
+    before.next_to_undo(seat.document, seat.writer),
+    after.next_to_undo(seat.document, seat.writer),
+  )
 
   claim after.may_follow(before)
 
@@ -136,5 +203,33 @@ proof fn with_a_revision(before: State, after: State, seat: Seat, seq: Seq) {
     }
 
     prove after.is_numbered()
+    if before.is_stacked() { stacks_move(before, after, seat, seq) }
+  }
+}
+
+proof fn stacks_move(before: State, after: State, seat: Seat, seq: Seq) {
+  require after.confirms(before, seat, seq) and before.is_stacked()
+  require before.history.has_no_gaps(seat.document)
+    and after.history.latest(seat.document) > before.history.latest(seat.document)
+  require after.work(seat.document, seat.writer).moves(
+    seat.document,
+    before.next_to_undo(seat.document, seat.writer),
+    after.next_to_undo(seat.document, seat.writer),
+  )
+
+  claim after.is_stacked()
+
+  prove every document: Name {
+    every writer: Name {
+      after.work(document, writer).is_stacked(after.next_to_undo(document, writer))
+    }
+  } by {
+    stacks.stays_stacked(
+      before.history,
+      after.work(document, writer),
+      seat.document,
+      before.next_to_undo(document, writer),
+      after.next_to_undo(document, writer),
+    )
   }
 }

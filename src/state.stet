@@ -5,12 +5,16 @@ part promises
 import sha256
 import server/saved_state
 import server/store
-import ./changes { Change }
+import ./cells { after_undo }
+import ./changes { Change, steps_of }
 import ./history { Action, Entry, History }
+import ./letters { apart_from, is_within, marked, traced, typed_by }
 import ./merging { Backlog, Unseen }
 import ./room { Room, Seat }
 import ./selections { Selection }
 import ./sheet { Sheet }
+import ./stacks { Work }
+import ./steps { applied }
 import ./terms { Key, Name, Refusal, Revision, Seq }
 
 // Where a writer's copy stood after their latest edit.
@@ -135,6 +139,10 @@ pub fn State.make_edit(edit self, seat: Seat, seq: Seq, seen: Revision, change: 
     never fails
   }
 
+  claim if succeeds and result is :applied {
+    @has_typed(old self, seat.document, typed_by(steps_of(change)))
+  }
+
   sheet = @room(seat).sheet
   var writer = @writer(seat)
   proof without_an_edit(self, self)
@@ -160,6 +168,8 @@ pub fn State.undo(edit self, seat: Seat, seq: Seq) -> Outcome {
   claim if (old self).is_seated(seat) and seq <= (old self).last_seq(seat.document, seat.writer) {
     never fails
   }
+
+  claim if succeeds and result is :applied { @has_undone(old self, seat) }
 
   sheet = @room(seat).sheet
   var writer = @writer(seat)
