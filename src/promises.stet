@@ -107,7 +107,8 @@ spec fn State.confirms(self, before: State, seat: Seat, seq: Seq) -> Bool {
 spec fn State.answers(self, before: State, seat: Seat, seq: Seq, outcome: Outcome) -> Bool {
   last_seq = before.last_seq(seat.document, seat.writer)
   before.is_seated(seat) and match outcome {
-    :applied => seq == last_seq + 1 and @confirms(before, seat, seq)
+    :applied =>
+      seq == last_seq + 1 and @confirms(before, seat, seq) and @has_carried(before, seat.document)
     :duplicate => seq <= last_seq and identical(self, before)
   }
 }
@@ -145,6 +146,17 @@ spec fn State.has_undone(self, before: State, seat: Seat) -> Bool {
     none => not (top is some(latest) and previous.can_undo(latest))
       and next.letters() == previous.letters()
   }
+}
+
+// Whether every selection in the document has stayed with its text through the latest revision.
+spec fn State.has_carried(self, before: State, document: Name) -> Bool {
+  (some(previous), some(next), some(entry)) =
+    (before.rooms.row(document), @rooms.row(document), @latest_entry(document)) else return false
+  next.carries(
+    previous,
+    steps_of(entry.change),
+    if entry.action is :edited(_) { entry.writer } else { none },
+  )
 }
 
 proof fn without_an_edit(before: State, after: State) {

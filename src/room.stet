@@ -1,7 +1,8 @@
 // A document while anyone is connected to it. None of this is saved.
-import ./changes { Part }
-import ./selections { Selection }
+import ./changes { Part, steps_of }
+import ./selections { Author, Selection }
 import ./sheet { Sheet }
+import ./steps { Step }
 import ./terms { Name, Refusal }
 
 const max_visitors = 256
@@ -37,14 +38,41 @@ pub fn Room.enter(edit self, seat: Seat) {
 
 pub fn Room.select(edit self, seat: Seat, selection: Selection) {
   require @has(seat)
+  claim if succeeds {
+    @selection_of(seat.writer) == selection and selection.end() <= @sheet.characters().size
+  }
+
+  claim every other: Name {
+    other == seat.writer or @selection_of(other) == (old self).selection_of(other)
+  }
 
   if selection.end() > @sheet.length() { fail Refusal.out_of_range }
   @version += 1
   @visitors[seat.writer] = Visitor { seat_id: seat.id, announced_in: @version, selection }
 }
 
+// Whether the same writers are here as before those steps, and every selection has stayed with its
+// text.
+pub spec fn Room.carries(self, before: Room, steps: [Step], typist: Name?) -> Bool {
+  every writer: Name {
+    @visitors.has(writer) == before.visitors.has(writer)
+      and match (before.selection_of(writer), @selection_of(writer)) {
+        (some(was), some(now)) =>
+          was.stays(now, steps, if typist == writer { Author.owner } else { :other })
+        (was, now) => was == now
+      }
+  }
+}
+
+pub spec fn Room.selection_of(self, writer: Name) -> Selection? {
+  visitor = @visitors.get(writer) else return none
+  visitor.selection
+}
+
 // Moves on to the next revision. `typist` is its writer, unless it's an undo.
 pub fn Room.advance(edit self, take sheet: Frozen<Sheet>, change: [Part], typist: Name?) {
+  claim identical(@sheet, old sheet) and @carries(old self, steps_of(change), typist)
+
   @version += 1
   @sheet = sheet
   for writer, edit visitor in @visitors {

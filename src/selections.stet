@@ -1,23 +1,62 @@
 // Cursors and selections, and how they travel with the text.
-import ./changes { Part }
+import ./changes { Part, steps_of }
+import ./positions { source, written }
+import ./steps { Step, reach }
 
 // Each end is the number of characters before it. A cursor has both ends at one place.
-pub data Selection { anchor: Int, head: Int }
+pub data Selection { anchor: Size, head: Size }
 
 // Whether a change is an edit by the selection's owner.
 pub type Author = owner | other
 
 pub fn Selection.end(self) -> Int { max(@anchor, @head) }
 
+// Whether the character at `at` of the new text is on the same side of an end as it was, and still
+// touches it if the end clings to it. That end has gone from `was` to `now`.
+pub spec fn side_stays(was: Int, now: Int, steps: [Step], clings_to_next: Bool, at: Int) -> Bool {
+  from = source(steps, at) else return true
+  (at < now) == (from < was)
+    and if clings_to_next { from != was or now == at } else { from != was - 1 or now == at + 1 }
+}
+
+// Whether an end has stayed with its text. Beyond the steps, it moves as all the characters do.
+pub spec fn end_stays(was: Int, now: Int, steps: [Step], clings_to_next: Bool) -> Bool {
+  beyond = was - reach(steps)
+  is_inside = if beyond > 0 { now == written(steps) + beyond } else { 0 <= now <= written(steps) }
+  is_inside
+    and (clings_to_next or was > 0 or now == 0)
+    and every at in 0..=written(steps) { side_stays(was, now, steps, clings_to_next, at) }
+}
+
+// An end clings to the character after it if it starts a selection, or if the change is its
+// owner's.
+pub spec fn Selection.stays(self, now: Selection, steps: [Step], author: Author) -> Bool {
+  end_stays(@anchor, now.anchor, steps, author is :owner or @anchor < @head)
+    and end_stays(@head, now.head, steps, author is :owner or @head < @anchor)
+    and (@anchor > @head or now.anchor <= now.head)
+    and (@anchor < @head or now.anchor >= now.head)
+}
+
 pub fn Selection.shifted(self, change: [Part], author: Author) -> Selection {
+  claim @stays(result, steps_of(change), author)
+
   var selection = self, at = 0
-  for part in change {
+  for index, part in change {
+    spec done = steps_of(change[..index])
+
+    invariant at == written(done)
+    invariant @stays(selection, done, author)
+
+    prove steps_of(change[..index + 1]) == done + part.steps()
+    proof part_acts_at_end(done, part, 0)
     Selection { anchor, head } = selection
     selection = Selection {
       anchor: shift_end(anchor, head, part, at, author),
       head: shift_end(head, anchor, part, at, author),
     }
 
+    proof end_moves(@anchor, anchor, @head, head, done, part, author, selection.anchor)
+    proof end_moves(@head, head, @anchor, anchor, done, part, author, selection.head)
     if part is not :delete(_) { at += part.size() }
   }
 
@@ -35,4 +74,67 @@ fn shift_end(end: Int, other_end: Int, part: Part, at: Int, author: Author) -> I
       if is_pushed { end + typed.size } else { end }
     }
   }
+}
+
+proof fn end_moves(
+  was: Int,
+  now: Int,
+  other_was: Int,
+  other_now: Int,
+  done: [Step],
+  part: Part,
+  author: Author,
+  next: Int,
+) {
+  spec (start, size) = (written(done), part.size())
+  spec clings = author is :owner or was < other_was
+  spec is_pushed = now > start or (now == start and (author is :owner or now < other_now))
+
+  require next == match part {
+    :keep(_) => now
+    :delete(_) => if now > start { max(now - size, start) } else { now }
+    :insert(_) => if is_pushed { now + size } else { now }
+  }
+
+  spec held = was >= 0
+    and other_was >= 0
+    and end_stays(was, now, done, clings)
+    and end_stays(other_was, other_now, done, author is :owner or other_was < was)
+    and (was < other_was or now >= other_now)
+
+  claim if held { end_stays(was, next, done + part.steps(), clings) }
+
+  if held {
+    part_acts_at_end(done, part, 0)
+    prove every at in 0..=written(done + part.steps()) {
+      side_stays(was, next, done + part.steps(), clings, at)
+    } by {
+      part_acts_at_end(done, part, at)
+      prove side_stays(was, now, done, clings, min(at, start))
+      prove side_stays(was, now, done, clings, start)
+      prove side_stays(other_was, other_now, done, author is :owner or other_was < was, start)
+    }
+  }
+}
+
+// A part changes the text that those before it leave, just after what they've written.
+proof fn part_acts_at_end(done: [Step], part: Part, at: Int) {
+  spec (steps, start, size) = (done + part.steps(), written(done), part.size())
+
+  require at >= 0
+
+  claim written(steps) == start + if part is :delete(_) { 0 } else { size }
+  claim source(steps, at)
+    == if at < start or part is :keep(_) {
+      source(done, at)
+    } else if part is :delete(_) {
+      source(done, at + size)
+    } else if at < start + size {
+      none
+    } else {
+      source(done, at - size)
+    }
+
+  positions.source_of_both(done, part.steps(), at)
+  if 0 <= at - start < size { positions.source_in_run(part.steps(), at - start) }
 }

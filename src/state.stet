@@ -234,7 +234,10 @@ fn State.commit(edit self, seat: Seat, writer: Writer, take next: Sheet, take en
   proved require @writers.row((seat.document, seat.writer))?.key_hash == writer.key_hash
   proved require @sheet(seat.document) is some(previous)
     and next.revision() == previous.revision() + 1
-  claim if succeeds { @confirms(old self, seat, (old entry).seq) }
+  claim if succeeds {
+    @confirms(old self, seat, (old entry).seq) and @has_carried(old self, seat.document)
+  }
+
   claim if succeeds {
     @history.entry(seat.document, @history.latest(seat.document)) == old entry
       and @sheet(seat.document) is some(sheet)
