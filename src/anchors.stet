@@ -1,31 +1,148 @@
 // Shifting an insert past a deletion loses its place in the deleted passage. This remembers that
 // place, as a count of the characters that the revision deleted before it.
-import ./changes { Part, Waits }
+import ./changes { Count, Part, Waits, steps_of }
+import ./landing { deleted_before, deletes, spot }
+import ./letters { typed_by }
+import ./steps { reach }
 import ./terms { Revision }
 
 // The characters that a revision deleted are numbered from 0, in the order of the text. This is
 // those from `start` up to `end`.
 pub data Span { start: Int, end: Int }
 
+pub spec fn are_apart(spans: [Span]) -> Bool {
+  every later, span in spans {
+    0 <= span.start < span.end and every earlier in 0..later { spans[earlier].end <= span.start }
+  }
+}
+
+// Whether `number` is outside the spans, and has `count` such numbers below it.
+pub spec fn is_counted(number: Int, count: Int, spans: [Span]) -> Bool {
+  number == count + spans.sum(span => if span.end <= number { span.end - span.start } else { 0 })
+    and every span in spans { number < span.start or span.end <= number }
+}
+
 // `size` characters that a revision deletes from a writer's copy. The first is at the position
 // `at`, and has that `number`.
-pub data Cut { at: Int, size: Int, number: Int }
+pub data Cut { at: Size, size: Count, number: Int }
+
+pub spec fn are_in_order(cuts: [Cut]) -> Bool {
+  every later in 0..cuts.size {
+    every earlier in 0..later { cuts[earlier].at + cuts[earlier].size <= cuts[later].at }
+  }
+}
+
+// The number of the character at that position, if it's in one of the cuts.
+pub spec fn number_at(cuts: [Cut], at: Int) -> Int? {
+  cut = cuts.last() else return none
+  if cut.at <= at < cut.at + cut.size {
+    cut.number + at - cut.at
+  } else {
+    number_at(cuts[..cuts.size - 1], at)
+  }
+}
+
+// The number of the last such character before that position.
+pub spec fn number_before(cuts: [Cut], at: Int) -> Int? {
+  if at <= 0 { return none }
+  number_at(cuts, at - 1) else number_before(cuts, at - 1)
+}
 
 // `change` is a revision as it reaches a writer, so it no longer deletes what their own edits did.
 // Those characters are `also_deleted`, and their numbers are skipped.
 pub fn cuts_of(change: [Part], also_deleted: [Span]) -> List<Cut> {
+  claim are_in_order(result)
+  claim every position: Int {
+    (number_at(result, position) is not none) == deletes(steps_of(change), position)
+  }
+
+  claim if are_apart(also_deleted) {
+    every position: Int {
+      if number_at(result, position) is some(number) {
+        is_counted(number, deleted_before(steps_of(change), position), also_deleted)
+      }
+    }
+  }
+
   var cuts = List<Cut>(), at = 0, number = 0, skipped = 0
-  for part in change {
+  for index, part in change {
+    spec done = steps_of(change[..index])
+
+    invariant at == reach(done)
+      and are_in_order(cuts)
+      and every cut in cuts { cut.at + cut.size <= at }
+    invariant every position: Int {
+      (number_at(cuts, position) is not none) == deletes(done, position)
+    }
+
+    invariant if are_apart(also_deleted) {
+      has_skipped(also_deleted, skipped, number, done.count_of(:delete))
+    }
+
+    invariant if are_apart(also_deleted) {
+      every position: Int {
+        if number_at(cuts, position) is some(it) {
+          is_counted(it, deleted_before(steps_of(change), position), also_deleted)
+        }
+      }
+    }
+
+    prove steps_of(change[..index + 1]) == done + part.steps()
+    prove every position: Int {
+      deletes(done + part.steps(), position)
+        == (deletes(done, position) or (part is :delete(_) and at <= position < at + part.size()))
+    } by {
+      landing.deletes_in_both(done, part.steps(), position)
+      landing.in_one_run(part.steps(), position - at)
+    }
+
     if part is :keep(count) { at += count }
     :delete(count) = part else continue
     end = at + count
     while at < end {
+      invariant reach(done) <= at <= end
+        and are_in_order(cuts)
+        and every cut in cuts { cut.at + cut.size <= at }
+      invariant every position: Int {
+        (number_at(cuts, position) is not none)
+          == (deletes(done, position) or reach(done) <= position < at)
+      }
+
+      invariant if are_apart(also_deleted) {
+        has_skipped(also_deleted, skipped, number, done.count_of(:delete) + at - reach(done))
+      }
+
+      invariant if are_apart(also_deleted) {
+        every position: Int {
+          if number_at(cuts, position) is some(it) {
+            is_counted(it, deleted_before(steps_of(change), position), also_deleted)
+          }
+        }
+      }
+
       next = also_deleted.get(skipped)
       if next is some(span) and span.start == number {
         number = span.end
         skipped += 1
       } else {
         size = if next is some(span) { min(end - at, span.start - number) } else { end - at }
+        prove every position in at..at + size {
+          not are_apart(also_deleted)
+            or is_counted(
+              number + position - at,
+              deleted_before(steps_of(change), position),
+              also_deleted,
+            )
+        } by {
+          deleted_in_part(change, index, position)
+          counted_after_skipping(
+            also_deleted,
+            skipped,
+            number + position - at,
+            deleted_before(steps_of(change), position),
+          )
+        }
+
         cuts.push(Cut { at, size, number })
         at += size
         number += size
@@ -34,6 +151,45 @@ pub fn cuts_of(change: [Part], also_deleted: [Span]) -> List<Cut> {
   }
 
   cuts
+}
+
+// Counting has reached `number`, by passing `count` characters and the first `skipped` spans.
+spec fn has_skipped(spans: [Span], skipped: Int, number: Int, count: Int) -> Bool {
+  0 <= skipped <= spans.size
+    and number == count + spans[..skipped].sum(span => span.end - span.start)
+    and every i, span in spans {
+      if i < skipped { span.end <= number } else { number <= span.start }
+    }
+}
+
+proof fn counted_after_skipping(spans: [Span], skipped: Int, number: Int, count: Int) {
+  claim if are_apart(spans)
+      and has_skipped(spans, skipped, number, count)
+      and (skipped == spans.size or number < spans[skipped].start) {
+    is_counted(number, count, spans)
+  }
+
+  if are_apart(spans) and has_skipped(spans, skipped, number, count) {
+    prove spans[..skipped].sum(span => if span.end <= number { span.end - span.start } else { 0 })
+      == spans[..skipped].sum(span => span.end - span.start)
+    prove spans[skipped..].sum(span => if span.end <= number { span.end - span.start } else { 0 })
+      == 0
+  }
+}
+
+proof fn deleted_in_part(change: [Part], index: Int, at: Int) {
+  require 0 <= index < change.size and change[index] is :delete(_)
+
+  spec (done, run) = (steps_of(change[..index]), change[index].steps())
+
+  require reach(done) <= at < reach(done) + run.size
+
+  claim deleted_before(steps_of(change), at) == done.count_of(:delete) + at - reach(done)
+
+  prove steps_of(change) == done + run + steps_of(change[index + 1..])
+  landing.deletes_in_both(done + run, steps_of(change[index + 1..]), at)
+  landing.deletes_in_both(done, run, at)
+  landing.in_one_run(run, at - reach(done))
 }
 
 // Returns `also_deleted` with whatever `change` deletes of the cuts, in order and in as few spans
@@ -81,16 +237,86 @@ pub type Anchors {
 
 pub fn Anchors.new() -> Anchors { Anchors {} }
 
+// One insert of a change: the number of its first character, and its position in the old text.
+pub spec data Insert { typed: Int, at: Int }
+
+pub spec fn inserts_of(change: [Part]) -> [Insert] {
+  last = change.last() else return []
+  before = change[..change.size - 1]
+  insert = Insert { typed: typed_by(steps_of(before)).size, at: reach(steps_of(before)) }
+  inserts_of(before) + if last is :insert(_) { [insert] } else { [] }
+}
+
+// For each insert that has any of the cuts before it, its first character, and one more than the
+// number of the last character that's cut before it.
+pub spec fn anchors_of(inserts: [Insert], cuts: [Cut]) -> [(Int, Int)] {
+  inserts.flat_map(insert => if number_before(cuts, insert.at) is some(number) {
+    [(insert.typed, number + 1)]
+  } else {
+    []
+  })
+}
+
+pub spec fn Anchors.noted_for(self, revision: Revision) -> [(Int, Int)] {
+  anchors = @by_revision.get(revision) else return []
+  anchors.map(anchor => (anchor.typed, anchor.deleted))
+}
+
+// Whether one of the inserts starts with that character, straight after one that's cut.
+pub spec fn is_displaced(inserts: [Insert], cuts: [Cut], typed: Int) -> Bool {
+  inserts.any(insert => insert.typed == typed and number_at(cuts, insert.at - 1) is not none)
+}
+
 // Notes where the inserts of a change are among a revision's cuts in the same text.
 pub fn Anchors.note(edit self, change: [Part], revision: Revision, cuts: [Cut]) {
+  proved require are_in_order(cuts)
+  claim @noted_for(revision)
+    == (old self).noted_for(revision) + anchors_of(inserts_of(change), cuts)
+  claim every other: Revision {
+    other == revision or @noted_for(other) == (old self).noted_for(other)
+  }
+
+  claim every first: Int {
+    @displaced.get(first)
+      == if is_displaced(inserts_of(change), cuts, first) {
+        Int.max_value()
+      } else {
+        (old @displaced).get(first)
+      }
+  }
+
   var at = 0, typed = 0
-  for part in change {
+  for index, part in change {
+    spec done = change[..index]
+
+    invariant at == reach(steps_of(done)) and typed == typed_by(steps_of(done)).size
+    invariant @noted_for(revision)
+      == (old self).noted_for(revision) + anchors_of(inserts_of(done), cuts)
+    invariant every other: Revision {
+      other == revision or @noted_for(other) == (old self).noted_for(other)
+    }
+
+    invariant every first: Int {
+      @displaced.get(first)
+        == if is_displaced(inserts_of(done), cuts, first) {
+          Int.max_value()
+        } else {
+          (old @displaced).get(first)
+        }
+    }
+
+    prove steps_of(change[..index + 1]) == steps_of(done) + part.steps()
+    prove inserts_of(change[..index + 1])
+      == inserts_of(done) + if part is :insert(_) { [Insert { typed, at }] } else { [] }
+    proof landing.in_one_run(part.steps(), 0)
     if part is not :insert(_) {
       at += part.size()
       continue
     }
 
-    if cuts[..cuts.partition_point(it => it.at < at)].last() is some(cut) {
+    before = cuts.partition_point(it => it.at < at)
+    proof last_cut_before(cuts, before, at)
+    if cuts[..before].last() is some(cut) {
       deleted = cut.number + min(at - cut.at, cut.size)
       @by_revision.get_or_insert(revision, []).push(Anchor { typed, deleted })
       if at <= cut.at + cut.size { @displaced[typed] = Int.max_value() }
@@ -103,6 +329,45 @@ pub fn Anchors.note(edit self, change: [Part], revision: Revision, cuts: [Cut]) 
 // The waits for shifting past the undo of a revision, which restores what that deleted, in order.
 // Each insert lets past the characters that it was made after.
 pub fn Anchors.waits_for_undo(self, undone: Revision) -> Waits {
+  claim every typed, count in result { @noted_for(undone).has((typed, count)) }
+  claim every noted in @noted_for(undone) { result.has(noted.0) }
+
   anchors = @by_revision.get(undone) else return Map()
   Map.of(anchors, anchor => (anchor.typed, anchor.deleted))
+}
+
+// `count` cuts start before that position.
+proof fn last_cut_before(cuts: [Cut], count: Int, at: Int) {
+  require are_in_order(cuts) and 0 <= count <= cuts.size
+  require every i, cut in cuts { (cut.at < at) == (i < count) }
+  decreases max(at, 0)
+
+  claim number_before(cuts, at)
+    == if count > 0 {
+      cuts[count - 1].number + min(at - cuts[count - 1].at, cuts[count - 1].size) - 1
+    } else {
+      none
+    }
+
+  claim (number_at(cuts, at - 1) is not none)
+    == (count > 0 and at <= cuts[count - 1].at + cuts[count - 1].size)
+
+  number_in_cut(cuts, count, at - 1)
+  if at > 0 and number_at(cuts, at - 1) is none { last_cut_before(cuts, count, at - 1) }
+}
+
+proof fn number_in_cut(cuts: [Cut], count: Int, at: Int) {
+  require are_in_order(cuts) and 0 <= count <= cuts.size
+  require every i, cut in cuts { (cut.at <= at) == (i < count) }
+
+  claim number_at(cuts, at)
+    == if count > 0 and at < cuts[count - 1].at + cuts[count - 1].size {
+      cuts[count - 1].number + at - cuts[count - 1].at
+    } else {
+      none
+    }
+
+  if cuts.size > 0 {
+    number_in_cut(cuts[..cuts.size - 1], min(count, cuts.size - 1), at)
+  }
 }

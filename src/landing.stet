@@ -1,0 +1,217 @@
+// Where an insert lands when it's shifted past another change. The characters that a change types
+// are numbered from 0. This is only for proofs.
+import ./changes { Waits }
+import ./letters { typed_by }
+import ./positions { source }
+import ./steps { Step, Tie, reach, shifted }
+
+// The position in the old text at which the steps type that character.
+pub spec fn spot(steps: [Step], typed: Int) -> Int {
+  claim result >= 0
+
+  if steps.size == 0 { return 0 }
+  if steps[0] is not :insert(_) { return 1 + spot(steps[1..], typed) }
+  if typed <= 0 { 0 } else { spot(steps[1..], typed - 1) }
+}
+
+// Whether the steps delete the character at that position.
+pub spec fn deletes(steps: [Step], at: Int) -> Bool {
+  claim if result { 0 <= at < reach(steps) }
+
+  if steps.size == 0 or at < 0 { return false }
+  if steps[0] is :insert(_) { return deletes(steps[1..], at) }
+  if at == 0 { steps[0] is :delete } else { deletes(steps[1..], at - 1) }
+}
+
+// How many characters they delete before it.
+pub spec fn deleted_before(steps: [Step], at: Int) -> Int {
+  claim 0 <= result <= max(at, 0)
+
+  if steps.size == 0 or at <= 0 { return 0 }
+  if steps[0] is :insert(_) { return deleted_before(steps[1..], at) }
+  deleted_before(steps[1..], at - 1) + if steps[0] is :delete { 1 } else { 0 }
+}
+
+// The position in the new text that's straight after what's left of the first `count` characters,
+// and in front of anything that the steps type there.
+pub spec fn just_after(steps: [Step], count: Int) -> Int {
+  claim result >= 0
+
+  if count <= 0 { return 0 }
+  if steps.size == 0 { return count }
+  if steps[0] is :insert(_) { return 1 + just_after(steps[1..], count) }
+  just_after(steps[1..], count - 1) + if steps[0] is :keep { 1 } else { 0 }
+}
+
+// How many characters the steps type before that position of the old text.
+pub spec fn typed_before(steps: [Step], at: Int) -> Int {
+  claim result >= 0
+
+  if steps.size == 0 or at <= 0 { return 0 }
+  if steps[0] is :insert(_) {
+    1 + typed_before(steps[1..], at)
+  } else {
+    typed_before(steps[1..], at - 1)
+  }
+}
+
+// How many they type at it.
+pub spec fn typed_at(steps: [Step], at: Int) -> Int {
+  claim result >= 0
+
+  if steps.size == 0 or at < 0 { return 0 }
+  if steps[0] is not :insert(_) { return typed_at(steps[1..], at - 1) }
+  typed_at(steps[1..], at) + if at == 0 { 1 } else { 0 }
+}
+
+// A character waits as long as any that's before it in the same unbroken insert. The steps' first
+// character has the number `first` in `waits`.
+pub spec fn wait_of(steps: [Step], typed: Int, waits: Waits, first: Int) -> Int {
+  if steps.size == 0 { return 0 }
+  if steps[0] is not :insert(_) { return wait_of(steps[1..], typed, waits, first) }
+  own = waits.get(first) else 0
+  if typed <= 0 { return own }
+  later = wait_of(steps[1..], typed - 1, waits, first + 1)
+  if spot(steps, typed) == 0 { max(own, later) } else { later }
+}
+
+// A character of the later change lands straight after the one that it was typed after, or where
+// that was. If the earlier change types there too, it goes behind just as much as it has to wait
+// for.
+pub proof fn lands(mine: [Step], theirs: [Step], tie: Tie, typed: Int) {
+  require tie.turn is :later and 0 <= typed < typed_by(mine).size
+  decreases mine.size + theirs.size
+
+  spec at = spot(mine, typed)
+  spec owed = wait_of(mine, typed, tie.waits, tie.mine) - tie.theirs - typed_before(theirs, at)
+  claim spot(shifted(mine, theirs, tie), typed)
+    == just_after(theirs, at) + min(max(owed, 0), typed_at(theirs, at))
+
+  prove mine.size > 0
+  prove typed_by(mine).size == typed_by(mine[1..]).size + if mine[0] is :insert(_) { 1 } else { 0 }
+  if theirs.size > 0 {
+    if mine[0] is :insert(_) and (tie.is_mine() or theirs[0] is not :insert(_)) {
+      if typed > 0 { lands(mine[1..], theirs, tie.after(1, 0), typed - 1) }
+    } else if theirs[0] is :insert(_) {
+      lands(mine, theirs[1..], tie.after(0, 1), typed)
+    } else {
+      lands(mine[1..], theirs[1..], tie, typed)
+    }
+  }
+}
+
+// `just_after` really is just after that character, unless it was deleted.
+pub proof fn just_after_is_right(steps: [Step], count: Int) {
+  claim if count > 0 and not deletes(steps, count - 1) {
+    just_after(steps, count) > 0 and source(steps, just_after(steps, count) - 1) == count - 1
+  }
+
+  if count > 0 and steps.size > 0 {
+    just_after_is_right(steps[1..], if steps[0] is :insert(_) { count } else { count - 1 })
+  }
+}
+
+// Typing from before a character that's kept stays before it.
+pub proof fn kept_character_divides(steps: [Step], earlier: Int, later: Int) {
+  require 0 <= earlier < later and not deletes(steps, later - 1)
+
+  claim just_after(steps, earlier) + typed_at(steps, earlier) < just_after(steps, later)
+
+  if steps.size > 0 and steps[0] is :insert(_) {
+    kept_character_divides(steps[1..], earlier, later)
+  } else if steps.size > 0 and earlier > 0 {
+    kept_character_divides(steps[1..], earlier - 1, later - 1)
+  } else if steps.size > 0 {
+    just_after_is_right(steps[1..], later - 1)
+  }
+}
+
+pub proof fn spots_are_in_order(steps: [Step], earlier: Int, later: Int) {
+  require earlier <= later
+
+  claim spot(steps, earlier) <= spot(steps, later)
+
+  if steps.size > 0 and steps[0] is :insert(_) {
+    spots_are_in_order(steps[1..], earlier - 1, later - 1)
+  } else if steps.size > 0 {
+    spots_are_in_order(steps[1..], earlier, later)
+  }
+}
+
+// Returns the character whose wait `wait_of` gives.
+pub spec fn longest_waiting(steps: [Step], typed: Int, waits: Waits, first: Int) -> Int {
+  claim if 0 <= typed < typed_by(steps).size {
+    0 <= result <= typed
+      and spot(steps, result) == spot(steps, typed)
+      and wait_of(steps, typed, waits, first) == (waits.get(first + result) else 0)
+  }
+
+  if steps.size == 0 { return 0 }
+  prove typed_by(steps).size
+    == typed_by(steps[1..]).size + if steps[0] is :insert(_) { 1 } else { 0 }
+  if steps[0] is not :insert(_) { return longest_waiting(steps[1..], typed, waits, first) }
+  if typed <= 0 { return 0 }
+  later = 1 + longest_waiting(steps[1..], typed - 1, waits, first + 1)
+  if spot(steps, typed) == 0 and wait_of(steps, typed, waits, first) == (waits.get(first) else 0) {
+    0
+  } else {
+    later
+  }
+}
+
+// ## Joining steps
+
+pub proof fn spot_in_both(first: [Step], second: [Step], typed: Int) {
+  require typed >= 0
+
+  claim spot(first + second, typed)
+    == if typed < typed_by(first).size {
+      spot(first, typed)
+    } else {
+      reach(first) + spot(second, typed - typed_by(first).size)
+    }
+
+  if first.size > 0 {
+    prove (first + second)[1..] == first[1..] + second
+    prove typed_by(first).size
+      == typed_by(first[1..]).size + if first[0] is :insert(_) { 1 } else { 0 }
+    if first[0] is not :insert(_) {
+      spot_in_both(first[1..], second, typed)
+    } else if typed > 0 {
+      spot_in_both(first[1..], second, typed - 1)
+    }
+  }
+}
+
+pub proof fn deletes_in_both(first: [Step], second: [Step], at: Int) {
+  claim deletes(first + second, at) == (deletes(first, at) or deletes(second, at - reach(first)))
+  claim deleted_before(first + second, at)
+    == deleted_before(first, at) + deleted_before(second, at - reach(first))
+  claim if at >= reach(first) { deleted_before(first, at) == first.count_of(:delete) }
+
+  if first.size > 0 {
+    prove (first + second)[1..] == first[1..] + second
+    deletes_in_both(first[1..], second, if first[0] is :insert(_) { at } else { at - 1 })
+  }
+}
+
+// For steps that are all of one kind.
+pub proof fn in_one_run(run: [Step], at: Int) {
+  claim if every step in run { step is :delete } {
+    deletes(run, at) == (0 <= at < run.size)
+      and deleted_before(run, at) == min(max(at, 0), run.size)
+  }
+
+  claim if every step in run { step is not :delete } { not deletes(run, at) }
+  claim if every step in run { step is :insert(_) } {
+    spot(run, at) == 0 and typed_by(run).size == run.size
+  }
+
+  claim if every step in run { step is not :insert(_) } { typed_by(run).size == 0 }
+
+  if run.size > 0 {
+    in_one_run(run[1..], at)
+    in_one_run(run[1..], at - 1)
+    prove typed_by(run).size == typed_by(run[1..]).size + if run[0] is :insert(_) { 1 } else { 0 }
+  }
+}
