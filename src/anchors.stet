@@ -270,6 +270,8 @@ pub spec fn is_displaced(inserts: [Insert], cuts: [Cut], typed: Int) -> Bool {
 // Notes where the inserts of a change are among a revision's cuts in the same text.
 pub fn Anchors.note(edit self, change: [Part], revision: Revision, cuts: [Cut]) {
   proved require are_in_order(cuts)
+  claim reach(steps_of(change)) <= Int.max_value()
+    and typed_by(steps_of(change)).size <= Int.max_value()
   claim @noted_for(revision)
     == (old self).noted_for(revision) + anchors_of(inserts_of(change), cuts)
   claim every other: Revision {
@@ -334,6 +336,43 @@ pub fn Anchors.waits_for_undo(self, undone: Revision) -> Waits {
 
   anchors = @by_revision.get(undone) else return Map()
   Map.of(anchors, anchor => (anchor.typed, anchor.deleted))
+}
+
+pub proof fn inserts_are_spots(change: [Part]) {
+  claim every insert in inserts_of(change) {
+    0 <= insert.typed < typed_by(steps_of(change)).size
+      and spot(steps_of(change), insert.typed) == insert.at
+      and insert.at <= reach(steps_of(change))
+  }
+
+  if change.last() is some(last) {
+    before = change[..change.size - 1]
+    inserts_are_spots(before)
+    prove steps_of(change) == steps_of(before) + last.steps()
+    landing.in_one_run(last.steps(), 0)
+    prove every insert in inserts_of(change) {
+      spot(steps_of(change), insert.typed) == insert.at
+    } by {
+      landing.spot_in_both(steps_of(before), last.steps(), insert.typed)
+    }
+  }
+}
+
+// The insert that types that character.
+pub spec fn insert_holding(change: [Part], typed: Int) -> Insert {
+  claim if 0 <= typed < typed_by(steps_of(change)).size {
+    inserts_of(change).has(result)
+      and result.typed <= typed
+      and result.at == spot(steps_of(change), typed)
+  }
+
+  last = change.last() else return Insert { typed, at: 0 }
+  before = steps_of(change[..change.size - 1])
+  prove steps_of(change) == before + last.steps()
+  landing.spot_in_both(before, last.steps(), max(typed, 0))
+  landing.in_one_run(last.steps(), typed - typed_by(before).size)
+  if typed < typed_by(before).size { return insert_holding(change[..change.size - 1], typed) }
+  Insert { typed: typed_by(before).size, at: reach(before) }
 }
 
 // `count` cuts start before that position.

@@ -159,6 +159,87 @@ pub spec fn longest_waiting(steps: [Step], typed: Int, waits: Waits, first: Int)
   }
 }
 
+pub proof fn waits_for_earlier(steps: [Step], earlier: Int, typed: Int, waits: Waits, first: Int) {
+  require 0 <= earlier <= typed < typed_by(steps).size
+    and spot(steps, earlier) == spot(steps, typed)
+
+  claim wait_of(steps, typed, waits, first) >= (waits.get(first + earlier) else 0)
+
+  prove steps.size > 0
+  prove typed_by(steps).size
+    == typed_by(steps[1..]).size + if steps[0] is :insert(_) { 1 } else { 0 }
+
+  if steps[0] is not :insert(_) {
+    waits_for_earlier(steps[1..], earlier, typed, waits, first)
+  } else if earlier > 0 {
+    waits_for_earlier(steps[1..], earlier - 1, typed - 1, waits, first + 1)
+  }
+}
+
+// ## Deletions and their undos
+
+// Whether `deletion` only deletes, and `undo` only types a character in place of each of those.
+pub spec fn restores(undo: [Step], deletion: [Step]) -> Bool {
+  claim if result {
+    every step in deletion { step is not :insert(_) }
+  }
+
+  if deletion.size == 0 or undo.size == 0 {
+    return every step in undo + deletion { step is :keep }
+  }
+
+  (undo[0], deletion[0]) is (:keep, :keep) | (:insert(_), :delete)
+    and restores(undo[1..], deletion[1..])
+}
+
+pub proof fn only_deleting(steps: [Step], at: Int) {
+  require at >= 0 and every step in steps { step is not :insert(_) }
+
+  claim just_after(steps, at) == at - deleted_before(steps, at)
+  claim typed_at(steps, at) == 0 and typed_before(steps, at) == 0
+  claim if every step in steps { step is :keep } { deleted_before(steps, at) == 0 }
+
+  if steps.size > 0 and at > 0 { only_deleting(steps[1..], at - 1) }
+}
+
+// Whatever position of the old text is taken, the undo types its way back past it.
+pub proof fn restoring_makes_room(undo: [Step], deletion: [Step], at: Int) {
+  require at >= 0 and restores(undo, deletion)
+
+  spec deleted = deleted_before(deletion, at)
+  spec before = typed_before(undo, at - deleted)
+  claim before <= deleted <= before + typed_at(undo, at - deleted)
+  claim just_after(undo, at - deleted) == at - deleted + before
+
+  if deletion.size == 0 or undo.size == 0 {
+    only_deleting(deletion, at)
+    only_deleting(undo, at)
+  } else if at > 0 {
+    restoring_makes_room(undo[1..], deletion[1..], at - 1)
+  }
+}
+
+pub proof fn one_more_deleted(steps: [Step], at: Int) {
+  claim deleted_before(steps, at + 1)
+    == deleted_before(steps, at) + if deletes(steps, at) { 1 } else { 0 }
+
+  if steps.size > 0 {
+    one_more_deleted(steps[1..], if steps[0] is :insert(_) { at } else { at - 1 })
+  }
+}
+
+pub proof fn deleted_is_in_order(steps: [Step], earlier: Int, later: Int) {
+  require earlier <= later
+  decreases later - earlier
+
+  claim deleted_before(steps, earlier) <= deleted_before(steps, later)
+
+  if earlier < later {
+    one_more_deleted(steps, earlier)
+    deleted_is_in_order(steps, earlier + 1, later)
+  }
+}
+
 // ## Joining steps
 
 pub proof fn spot_in_both(first: [Step], second: [Step], typed: Int) {

@@ -3,8 +3,11 @@
 // A writer needn't wait for one edit to be confirmed before sending the next. So the revisions that
 // are still on their way to a writer are kept as they'll look on arrival, which is shifted past
 // that writer's own edits. The next edit is then shifted past those.
-import ./anchors { Anchors, Span }
+part proofs/merging
+
+import ./anchors { Anchors, Cut, Span, inserts_of, number_at }
 import ./changes { Change, Part, Waits, shift, steps_of }
+import ./landing { deleted_before, deletes, just_after, spot }
 import ./letters { Letter, apart_from, chars_of, is_within, marked, traced, typed_by }
 import ./steps { Step, Tie, applied, reach }
 import ./terms { Refusal, Revision }
@@ -137,6 +140,25 @@ pub spec fn typing_survives(
   mine_is_whole and theirs_is_whole and is_in_order
 }
 
+// Follows the position straight after a character through the revisions. It's none if one of them
+// deletes that character, or is an undo of one of them.
+pub spec fn followed(revisions: [Unseen], start: Int) -> Int? {
+  last = revisions.last() else return start
+  at = followed(revisions[..revisions.size - 1], start) else return none
+  if last.undoes is some(undone) and numbers_of(revisions).has(undone) { return none }
+  if deletes(steps_of(last.change), at - 1) { none } else { just_after(steps_of(last.change), at) }
+}
+
+// Whether they're just a deletion that the writer hasn't overlapped, and an undo that restores it.
+pub spec fn cancel_out(revisions: [Unseen]) -> Bool {
+  [deletion, undo] = revisions else return false
+  deletion.undoes is none
+    and deletion.also_deleted.size == 0
+    and undo.revision != deletion.revision
+    and undo.undoes == deletion.revision
+    and landing.restores(steps_of(undo.change), steps_of(deletion.change))
+}
+
 // Returns the change as it applies after those revisions, those as they apply after the change, and
 // where its inserts were made among what they deleted.
 pub fn merge(change: [Part], unseen: [Unseen]) -> (Change, List<Unseen>, Anchors) {
@@ -163,6 +185,23 @@ pub fn merge(change: [Part], unseen: [Unseen]) -> (Change, List<Unseen>, Anchors
     }
   }
 
+  // Each insert lands straight after the character that it was typed after, so long as that's
+  // there. So it's in front of all that its writer hadn't seen, and never in the middle of it.
+  claim if succeeds {
+    every typed in 0..typed_by(steps_of(change)).size {
+      if followed(unseen, spot(steps_of(change), typed)) is some(at) {
+        spot(steps_of(result.0), typed) == at
+      }
+    }
+  }
+
+  // Typing that arrives after a deletion and its undo lands just where it was typed.
+  claim if succeeds and cancel_out(unseen) {
+    every typed in 0..typed_by(steps_of(change)).size {
+      spot(steps_of(result.0), typed) == spot(steps_of(change), typed)
+    }
+  }
+
   var shifted = copy change, arriving = List<Unseen>(), noted = Anchors.new(), weight_shifted = 0
   for at, other in unseen {
     invariant every text: [Char] {
@@ -181,10 +220,23 @@ pub fn merge(change: [Part], unseen: [Unseen]) -> (Change, List<Unseen>, Anchors
       }
     }
 
+    invariant every revision: Revision {
+      numbers_of(unseen[..at]).has(revision) or noted.noted_for(revision).size == 0
+    }
+
+    invariant every typed in 0..typed_by(steps_of(change)).size {
+      if followed(unseen[..at], spot(steps_of(change), typed)) is some(position) {
+        goes_first(steps_of(shifted), typed, position, noted.displaced)
+      }
+    }
+
+    invariant if cancel_out(unseen) { is_on_way_back(change, unseen, at, shifted, noted) }
+
     weight_shifted += weight(shifted)
     if weight_shifted > max_weight_shifted { fail Refusal.too_far_behind }
 
     cuts = anchors.cuts_of(other.change, other.also_deleted)
+    spec had_noted = noted
     noted.note(shifted, other.revision, cuts)
     for_undo = other.undoes.map(undone => noted.waits_for_undo(undone))
     waits = for_undo else noted.displaced
@@ -235,6 +287,39 @@ pub fn merge(change: [Part], unseen: [Unseen]) -> (Change, List<Unseen>, Anchors
       )
     }
 
+    proof only_cuts_displace(shifted, other.change, cuts, had_noted.displaced, noted.displaced)
+    prove every typed in 0..typed_by(steps_of(change)).size {
+      if followed(unseen[..at + 1], spot(steps_of(change), typed)) is some(position) {
+        goes_first(steps_of(further), typed, position, noted.displaced)
+      }
+    } by {
+      prove unseen[..at + 1][..at] == unseen[..at]
+      prove followed(unseen[..at], spot(steps_of(change), typed)) == spot(steps_of(shifted), typed)
+      goes_first_again(
+        steps_of(shifted),
+        steps_of(other.change),
+        typed,
+        had_noted.displaced,
+        noted.displaced,
+        waits,
+      )
+    }
+
+    prove if cancel_out(unseen) { is_on_way_back(change, unseen, at + 1, further, noted) } by {
+      if at == 0 {
+        past_the_deletion(change, other.change, cuts, waits)
+      } else {
+        past_the_undo(
+          steps_of(change),
+          steps_of(unseen[0].change),
+          steps_of(other.change),
+          steps_of(shifted),
+          noted.noted_for(unseen[0].revision),
+          waits,
+        )
+      }
+    }
+
     arriving.push(on_arrival)
     shifted = further
   }
@@ -250,116 +335,4 @@ pub fn merge(change: [Part], unseen: [Unseen]) -> (Change, List<Unseen>, Anchors
   }
 
   (shifted, arriving, noted)
-}
-
-proof fn typing_follows(
-  text: [Letter],
-  me: Revision,
-  change: [Part],
-  unseen: [Unseen],
-  shifted: [Part],
-  arriving: [Unseen],
-) {
-  spec (on_server, on_client) = (retraced(unseen, text), traced(steps_of(change), text, me))
-
-  require reach(steps_of(shifted)) <= on_server.size
-  require typed_by(steps_of(shifted)) == typed_by(steps_of(change))
-  require is_shifted_from(arriving, unseen)
-  require loses_nothing(text, me, change, unseen, shifted, arriving)
-
-  claim typing_survives(text, me, change, unseen, shifted)
-
-  if every letter in on_server { letter.mark != me } {
-    letters.typing_is_marked(steps_of(shifted), on_server, me)
-  }
-
-  letters.order_is_kept(steps_of(shifted), on_server, me, [me])
-  revisions_keep_order(arriving, on_client, numbers_of(unseen))
-}
-
-proof fn revisions_keep_order(revisions: [Unseen], text: [Letter], marks: [Revision]) {
-  require every it in revisions { marks.has(it.revision) }
-
-  claim is_within(apart_from(retraced(revisions, text), marks), apart_from(text, marks))
-
-  if revisions.last() is some(last) {
-    before = retraced(revisions[..revisions.size - 1], text)
-    revisions_keep_order(revisions[..revisions.size - 1], text, marks)
-    letters.order_is_kept(steps_of(last.change), before, last.revision, marks)
-    letters.within_both(
-      apart_from(retraced(revisions, text), marks),
-      apart_from(before, marks),
-      apart_from(text, marks),
-    )
-  } else {
-    letters.within_itself(apart_from(text, marks))
-  }
-}
-
-proof fn agree_one_further(
-  text: [Char],
-  change: [Part],
-  unseen: [Unseen],
-  shifted: [Part],
-  arriving: [Unseen],
-  further: [Part],
-  on_arrival: Unseen,
-  waits: Waits,
-) {
-  require unseen.size > 0
-
-  spec earlier = steps_of(unseen[unseen.size - 1].change)
-  spec before = unseen[..unseen.size - 1]
-  spec tie = Tie { turn: :later, waits }
-
-  require steps_of(further) == steps.shifted(steps_of(shifted), earlier, tie)
-  require steps_of(on_arrival.change) == steps.shifted(earlier, steps_of(shifted), tie.flipped())
-
-  claim if all_fit(unseen, text) and agree(text, change, before, shifted, arriving) {
-    agree(text, change, unseen, further, arriving + [on_arrival])
-  }
-
-  if all_fit(unseen, text) and agree(text, change, before, shifted, arriving) {
-    steps.converge(steps_of(shifted), earlier, tie, replayed(before, text))
-    steps.still_fits(earlier, steps_of(shifted), tie.flipped(), replayed(before, text))
-    steps.still_fits(steps_of(shifted), earlier, tie, replayed(before, text))
-  }
-}
-
-proof fn letters_one_further(
-  text: [Letter],
-  me: Revision,
-  change: [Part],
-  unseen: [Unseen],
-  shifted: [Part],
-  arriving: [Unseen],
-  further: [Part],
-  on_arrival: Unseen,
-  waits: Waits,
-) {
-  require unseen.size > 0
-
-  spec other = unseen[unseen.size - 1]
-  spec earlier = steps_of(other.change)
-  spec before = unseen[..unseen.size - 1]
-  spec tie = Tie { turn: :later, waits }
-  spec base = retraced(before, text)
-
-  require steps_of(further) == steps.shifted(steps_of(shifted), earlier, tie)
-  require steps_of(on_arrival.change) == steps.shifted(earlier, steps_of(shifted), tie.flipped())
-  require on_arrival.revision == other.revision
-  require all_fit(unseen, chars_of(text)) and reach(steps_of(shifted)) <= base.size
-  require loses_nothing(text, me, change, before, shifted, arriving)
-
-  claim loses_nothing(text, me, change, unseen, further, arriving + [on_arrival])
-
-  letters.letters_converge(steps_of(shifted), earlier, tie, base, me, other.revision)
-  prove every letter: Letter {
-    traced(steps_of(further), retraced(unseen, text), me).count_of(letter)
-      >= traced(steps_of(shifted), base, me).count_of(letter)
-        + retraced(unseen, text).count_of(letter)
-        - base.count_of(letter)
-  } by {
-    letters.nothing_is_lost(steps_of(shifted), earlier, tie, base, me, other.revision, letter)
-  }
 }

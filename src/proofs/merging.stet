@@ -1,0 +1,305 @@
+// Why `merge` keeps its claims, one revision at a time.
+part of merging
+
+// ## Copies agree, and typing survives
+
+proof fn typing_follows(
+  text: [Letter],
+  me: Revision,
+  change: [Part],
+  unseen: [Unseen],
+  shifted: [Part],
+  arriving: [Unseen],
+) {
+  spec (on_server, on_client) = (retraced(unseen, text), traced(steps_of(change), text, me))
+
+  require reach(steps_of(shifted)) <= on_server.size
+  require typed_by(steps_of(shifted)) == typed_by(steps_of(change))
+  require is_shifted_from(arriving, unseen)
+  require loses_nothing(text, me, change, unseen, shifted, arriving)
+
+  claim typing_survives(text, me, change, unseen, shifted)
+
+  if every letter in on_server { letter.mark != me } {
+    letters.typing_is_marked(steps_of(shifted), on_server, me)
+  }
+
+  letters.order_is_kept(steps_of(shifted), on_server, me, [me])
+  revisions_keep_order(arriving, on_client, numbers_of(unseen))
+}
+
+proof fn revisions_keep_order(revisions: [Unseen], text: [Letter], marks: [Revision]) {
+  require every it in revisions { marks.has(it.revision) }
+
+  claim is_within(apart_from(retraced(revisions, text), marks), apart_from(text, marks))
+
+  if revisions.last() is some(last) {
+    before = retraced(revisions[..revisions.size - 1], text)
+    revisions_keep_order(revisions[..revisions.size - 1], text, marks)
+    letters.order_is_kept(steps_of(last.change), before, last.revision, marks)
+    letters.within_both(
+      apart_from(retraced(revisions, text), marks),
+      apart_from(before, marks),
+      apart_from(text, marks),
+    )
+  } else {
+    letters.within_itself(apart_from(text, marks))
+  }
+}
+
+proof fn agree_one_further(
+  text: [Char],
+  change: [Part],
+  unseen: [Unseen],
+  shifted: [Part],
+  arriving: [Unseen],
+  further: [Part],
+  on_arrival: Unseen,
+  waits: Waits,
+) {
+  require unseen.size > 0
+
+  spec earlier = steps_of(unseen[unseen.size - 1].change)
+  spec before = unseen[..unseen.size - 1]
+  spec tie = Tie { turn: :later, waits }
+
+  require steps_of(further) == steps.shifted(steps_of(shifted), earlier, tie)
+  require steps_of(on_arrival.change) == steps.shifted(earlier, steps_of(shifted), tie.flipped())
+
+  claim if all_fit(unseen, text) and agree(text, change, before, shifted, arriving) {
+    agree(text, change, unseen, further, arriving + [on_arrival])
+  }
+
+  if all_fit(unseen, text) and agree(text, change, before, shifted, arriving) {
+    steps.converge(steps_of(shifted), earlier, tie, replayed(before, text))
+    steps.still_fits(earlier, steps_of(shifted), tie.flipped(), replayed(before, text))
+    steps.still_fits(steps_of(shifted), earlier, tie, replayed(before, text))
+  }
+}
+
+proof fn letters_one_further(
+  text: [Letter],
+  me: Revision,
+  change: [Part],
+  unseen: [Unseen],
+  shifted: [Part],
+  arriving: [Unseen],
+  further: [Part],
+  on_arrival: Unseen,
+  waits: Waits,
+) {
+  require unseen.size > 0
+
+  spec other = unseen[unseen.size - 1]
+  spec earlier = steps_of(other.change)
+  spec before = unseen[..unseen.size - 1]
+  spec tie = Tie { turn: :later, waits }
+  spec base = retraced(before, text)
+
+  require steps_of(further) == steps.shifted(steps_of(shifted), earlier, tie)
+  require steps_of(on_arrival.change) == steps.shifted(earlier, steps_of(shifted), tie.flipped())
+  require on_arrival.revision == other.revision
+  require all_fit(unseen, chars_of(text)) and reach(steps_of(shifted)) <= base.size
+  require loses_nothing(text, me, change, before, shifted, arriving)
+
+  claim loses_nothing(text, me, change, unseen, further, arriving + [on_arrival])
+
+  letters.letters_converge(steps_of(shifted), earlier, tie, base, me, other.revision)
+  prove every letter: Letter {
+    traced(steps_of(further), retraced(unseen, text), me).count_of(letter)
+      >= traced(steps_of(shifted), base, me).count_of(letter)
+        + retraced(unseen, text).count_of(letter)
+        - base.count_of(letter)
+  } by {
+    letters.nothing_is_lost(steps_of(shifted), earlier, tie, base, me, other.revision, letter)
+  }
+}
+
+// ## Runs of typing
+
+// Whether that character is at that position, and its insert wouldn't wait for an edit there.
+spec fn goes_first(steps: [Step], typed: Int, at: Int, displaced: Waits) -> Bool {
+  spot(steps, typed) == at
+    and every earlier in 0..=typed { spot(steps, earlier) != at or displaced.get(earlier) is none }
+}
+
+spec fn displaces_fairly(mine: [Step], theirs: [Step], was: Waits, now: Waits) -> Bool {
+  every typed: Int {
+    now.get(typed) == was.get(typed) or deletes(theirs, spot(mine, typed) - 1)
+  }
+}
+
+proof fn only_cuts_displace(change: [Part], other: [Part], cuts: [Cut], was: Waits, now: Waits) {
+  require every at: Int {
+    (number_at(cuts, at) is not none) == deletes(steps_of(other), at)
+  }
+
+  require reach(steps_of(change)) <= Int.max_value()
+  require every typed: Int {
+    anchors.is_displaced(inserts_of(change), cuts, typed) or now.get(typed) == was.get(typed)
+  }
+
+  claim displaces_fairly(steps_of(change), steps_of(other), was, now)
+
+  anchors.inserts_are_spots(change)
+}
+
+proof fn goes_first_again(
+  mine: [Step],
+  theirs: [Step],
+  typed: Int,
+  was: Waits,
+  now: Waits,
+  waits: Waits,
+) {
+  spec (at, tie) = (spot(mine, typed), Tie { turn: :later, waits })
+  spec further = steps.shifted(mine, theirs, tie)
+
+  require 0 <= typed < typed_by(mine).size and typed <= Int.max_value()
+  require goes_first(mine, typed, at, was) and not deletes(theirs, at - 1)
+  require displaces_fairly(mine, theirs, was, now)
+  require every key: Int { waits.get(key) is none or now.get(key) is not none }
+
+  claim goes_first(further, typed, just_after(theirs, at), now)
+
+  prove goes_first(mine, typed, at, now)
+  spec waiting = landing.longest_waiting(mine, typed, waits, 0)
+  prove now.get(waiting) is none
+  landing.lands(mine, theirs, tie, typed)
+  prove every earlier in 0..=typed {
+    spot(mine, earlier) == at or spot(further, earlier) < just_after(theirs, at)
+  } by {
+    landing.spots_are_in_order(mine, earlier, typed)
+    landing.lands(mine, theirs, tie, earlier)
+    if spot(mine, earlier) < at {
+      landing.kept_character_divides(theirs, spot(mine, earlier), at)
+    }
+  }
+}
+
+// ## A deletion and its undo
+
+// Where a change stands once it has passed `count` of the two.
+spec fn is_on_way_back(
+  change: [Part],
+  unseen: [Unseen],
+  count: Int,
+  shifted: [Part],
+  noted: Anchors,
+) -> Bool {
+  deletion = unseen.first() else return false
+  (mine, now) = (steps_of(change), steps_of(shifted))
+  if count == 0 { return shifted == change }
+  if count == 1 {
+    return knows_its_place(mine, steps_of(deletion.change), now, noted.noted_for(deletion.revision))
+  }
+
+  every typed in 0..typed_by(mine).size { spot(now, typed) == spot(mine, typed) }
+}
+
+// Each character has moved back by what was deleted before it, and the notes say how much that was.
+spec fn knows_its_place(mine: [Step], deletion: [Step], now: [Step], notes: [(Int, Int)]) -> Bool {
+  notes_are_right = every note in notes { note.1 == deleted_before(deletion, spot(mine, note.0)) }
+  notes_are_right and every typed in 0..typed_by(mine).size {
+    (at, deleted) = (spot(mine, typed), deleted_before(deletion, spot(mine, typed)))
+    spot(now, typed) == at - deleted
+      and (deleted == 0 or any note in notes { 0 <= note.0 <= typed and spot(mine, note.0) == at })
+  }
+}
+
+proof fn past_the_deletion(change: [Part], deletion: [Part], cuts: [Cut], waits: Waits) {
+  spec (mine, theirs, tie) = (steps_of(change), steps_of(deletion), Tie { turn: :later, waits })
+  spec notes = anchors.anchors_of(inserts_of(change), cuts)
+
+  require every step in theirs { step is not :insert(_) }
+  require reach(mine) <= Int.max_value()
+  require every at: Int {
+    number_at(cuts, at) == if deletes(theirs, at) { deleted_before(theirs, at) } else { none }
+  }
+
+  claim knows_its_place(mine, theirs, steps.shifted(mine, theirs, tie), notes)
+
+  anchors.inserts_are_spots(change)
+  prove every insert in inserts_of(change) {
+    anchors.number_before(cuts, insert.at)
+      == if deleted_before(theirs, insert.at) > 0 {
+        deleted_before(theirs, insert.at) - 1
+      } else {
+        none
+      }
+  } by {
+    numbers_count(cuts, theirs, insert.at)
+  }
+
+  prove every note in notes { note.1 == deleted_before(theirs, spot(mine, note.0)) }
+  prove every typed in 0..typed_by(mine).size {
+    spot(steps.shifted(mine, theirs, tie), typed)
+      == spot(mine, typed) - deleted_before(theirs, spot(mine, typed))
+  } by {
+    landing.lands(mine, theirs, tie, typed)
+    landing.only_deleting(theirs, spot(mine, typed))
+  }
+
+  prove every typed in 0..typed_by(mine).size {
+    deleted_before(theirs, spot(mine, typed)) == 0 or any note in notes {
+      0 <= note.0 <= typed and spot(mine, note.0) == spot(mine, typed)
+    }
+  } by {
+    spec insert = anchors.insert_holding(change, typed)
+    prove deleted_before(theirs, insert.at) == 0
+      or notes.has((insert.typed, deleted_before(theirs, insert.at)))
+  }
+}
+
+proof fn numbers_count(cuts: [Cut], theirs: [Step], at: Int) {
+  require at <= Int.max_value()
+  require every position: Int {
+    number_at(cuts, position)
+      == if deletes(theirs, position) { deleted_before(theirs, position) } else { none }
+  }
+
+  decreases max(at, 0)
+
+  claim anchors.number_before(cuts, at)
+    == if deleted_before(theirs, at) > 0 { deleted_before(theirs, at) - 1 } else { none }
+
+  if at > 0 {
+    numbers_count(cuts, theirs, at - 1)
+    landing.one_more_deleted(theirs, at - 1)
+  }
+}
+
+proof fn past_the_undo(
+  mine: [Step],
+  deletion: [Step],
+  undo: [Step],
+  now: [Step],
+  notes: [(Int, Int)],
+  waits: Waits,
+) {
+  spec tie = Tie { turn: :later, waits }
+
+  require landing.restores(undo, deletion) and knows_its_place(mine, deletion, now, notes)
+  require typed_by(now).size == typed_by(mine).size <= Int.max_value()
+  require every typed, count in waits { notes.has((typed, count)) }
+  require every note in notes { waits.has(note.0) }
+
+  claim every typed in 0..typed_by(mine).size {
+    spot(steps.shifted(now, undo, tie), typed) == spot(mine, typed)
+  } by {
+    spec deleted = deleted_before(deletion, spot(mine, typed))
+    spec waiting = landing.longest_waiting(now, typed, waits, 0)
+    landing.spots_are_in_order(mine, waiting, typed)
+    landing.deleted_is_in_order(deletion, spot(mine, waiting), spot(mine, typed))
+    prove 0 <= landing.wait_of(now, typed, waits, 0) <= deleted
+    if notes.first_where(note => 0 <= note.0 <= typed and spot(mine, note.0) == spot(mine, typed))
+        is some(note) {
+      prove waits.get(note.0) == deleted
+      landing.waits_for_earlier(now, note.0, typed, waits, 0)
+    }
+
+    prove landing.wait_of(now, typed, waits, 0) == deleted
+    landing.restoring_makes_room(undo, deletion, spot(mine, typed))
+    landing.lands(now, undo, tie, typed)
+  }
+}
