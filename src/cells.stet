@@ -181,56 +181,6 @@ fn span(cells: [Cell], count: Count) -> Size {
   panic("the change reaches past the end")
 }
 
-// `edited` leaves typing in front of the hidden cells at its place. This moves it along until, for
-// each character that `revision` typed, the number of older cells before it has reached the one
-// that `places` gives. That counts the `skipped` cells that come before these. It never passes a
-// cell that's shown, or its own earlier characters.
-pub fn placed(
-  cells: [Cell],
-  revision: Revision,
-  places: Map<Int, Int>,
-  skipped: Size,
-) -> List<Cell> {
-  claim letters_of(result) == letters_of(cells)
-  claim typed_by_others(result, revision) == typed_by_others(cells, revision)
-  claim if is_just_edited(cells, revision) {
-    is_just_edited(result, revision) and after_undo(result, revision) == after_undo(cells, revision)
-  }
-
-  var out = List<Cell>(), typed = List<Cell>(), done = 0
-  for at, cell in cells {
-    invariant done <= typed.size and every it in typed { it.typed_in == revision }
-    invariant letters_of(out) + letters_of(typed[done..]) == letters_of(cells[..at])
-    invariant typed_by_others(out, revision) == typed_by_others(cells[..at], revision)
-    invariant if is_just_edited(cells, revision) {
-      is_just_edited(out, revision)
-        and is_just_edited(typed, revision)
-        and after_undo(out, revision) == after_undo(cells[..at], revision)
-    }
-
-    if cell.typed_in == revision {
-      typed.push(cell)
-      continue
-    }
-
-    older = skipped + at - typed.size
-    var ready = done
-    while ready < typed.size
-        and (cell.is_shown() or not (places.get(ready) is some(place) and older < place)) {
-      ready += 1
-    }
-
-    proof undo_removes(typed[done..ready], revision)
-    out.extend(typed[done..ready])
-    out.push(cell)
-    done = ready
-  }
-
-  proof undo_removes(typed[done..], revision)
-  out.extend(typed[done..])
-  out
-}
-
 // ## Undoing
 
 // The cells once the edit `undone` is taken back. What it typed goes for good, so that nobody
@@ -298,7 +248,7 @@ pub proof fn undo_passes_by(cells: [Cell], undone: Revision) {
   if cells.size > 0 { undo_passes_by(cells[1..], undone) }
 }
 
-proof fn undo_removes(cells: [Cell], undone: Revision) {
+pub proof fn undo_removes(cells: [Cell], undone: Revision) {
   claim if every cell in cells { cell.typed_in == undone and cell.is_shown() } {
     after_undo(cells, undone) == []
   }

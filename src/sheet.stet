@@ -4,6 +4,7 @@ import ./cells { Cell, after_undo, all_as_of, letters_of, remembered, text_of, u
 import ./changes { Change, Part, steps_of }
 import ./letters { Letter, apart_from, is_within, marked, traced, typed_by }
 import ./pages { PageSize, Pages, are_as_of, cells_of, joined, length_of, paginate }
+import ./placing
 import ./steps { applied, reach, repeated }
 import ./terms { Refusal, Revision }
 
@@ -182,7 +183,7 @@ fn Sheet.rewritten_by(self, change: [Part], places: Map<Int, Int>) -> Sheet {
   var rewritten = cells.edited(cells_of(@pages[from..to]), local, revision)
   if not places.is_empty() {
     skipped = @pages[..from].sum(page => page.cells.size)
-    rewritten = cells.placed(rewritten, revision, places, skipped)
+    rewritten = placing.placed(rewritten, revision, places, skipped)
   }
 
   @spliced(from, to, rewritten)

@@ -1,0 +1,208 @@
+// Moves typing that crossed a deletion to its place among the hidden cells.
+import ./cells { Cell, after_undo, is_just_edited, letters_of, typed_by_others, undo_removes }
+import ./terms { Revision }
+
+pub spec fn older_than(cells: [Cell], revision: Revision) -> [Cell] {
+  cells.filter(cell => cell.typed_in != revision)
+}
+
+// For each cell that the revision typed, how many older ones come before it.
+pub spec fn depths(cells: [Cell], revision: Revision) -> [Int] {
+  claim result.size + older_than(cells, revision).size == cells.size
+  claim every depth in result { 0 <= depth <= older_than(cells, revision).size }
+
+  last = cells.last() else return []
+  before = cells[..cells.size - 1]
+  depths(before, revision)
+    + if last.typed_in == revision { [older_than(before, revision).size] } else { [] }
+}
+
+// Whether the older cell at that index is hidden, and belongs before a character with that place.
+pub spec fn goes_ahead(older: [Cell], index: Int, place: Int?, skipped: Int) -> Bool {
+  older.get(index) is some(cell)
+    and not cell.is_shown()
+    and place is some(it)
+    and skipped + index < it
+}
+
+// Whether a typed character has moved on past all the cells that go ahead of it, and no further. It
+// starts from where it was, or from the character before it, whichever is later.
+pub spec fn is_placed(
+  typed: Int,
+  was: [Int],
+  now: [Int],
+  older: [Cell],
+  place: Int?,
+  skipped: Int,
+) -> Bool {
+  (some(from), some(to)) = (was.get(typed), now.get(typed)) else return false
+  start = max(from, now.get(typed - 1) else 0)
+  start <= to
+    and not goes_ahead(older, to, place, skipped)
+    and every index in start..to { goes_ahead(older, index, place, skipped) }
+}
+
+// `cells.edited` leaves typing in front of the hidden cells at its place. This moves it along
+// until, for each character that `revision` typed, the number of older cells before it has reached
+// the one that `places` gives. That counts the `skipped` cells that come before these. It never
+// passes a cell that's shown, or its own earlier characters.
+pub fn placed(
+  cells: [Cell],
+  revision: Revision,
+  places: Map<Int, Int>,
+  skipped: Size,
+) -> List<Cell> {
+  claim letters_of(result) == letters_of(cells)
+  claim typed_by_others(result, revision) == typed_by_others(cells, revision)
+  claim if is_just_edited(cells, revision) {
+    is_just_edited(result, revision) and after_undo(result, revision) == after_undo(cells, revision)
+  }
+
+  spec all_older = older_than(cells, revision)
+  spec was = depths(cells, revision)
+  claim older_than(result, revision) == all_older and result.size == cells.size
+  claim every number in 0..was.size {
+    is_placed(number, was, depths(result, revision), all_older, places.get(number), skipped)
+  }
+
+  var out = List<Cell>(), typed = List<Cell>(), done = 0
+  for at, cell in cells {
+    spec now = depths(out, revision)
+    spec passed = at - typed.size
+
+    invariant older_than(out, revision) == older_than(cells[..at], revision)
+    invariant now.size == done and depths(cells[..at], revision).size == typed.size
+    invariant every number in 0..done {
+      is_placed(number, was, now, all_older, places.get(number), skipped)
+    }
+
+    invariant done == typed.size
+      or every index in max(was.get(done) else 0, now.last() else 0)..passed {
+        goes_ahead(all_older, index, places.get(done), skipped)
+      }
+
+    invariant done <= typed.size and every it in typed { it.typed_in == revision }
+    invariant letters_of(out) + letters_of(typed[done..]) == letters_of(cells[..at])
+    invariant typed_by_others(out, revision) == typed_by_others(cells[..at], revision)
+    invariant if is_just_edited(cells, revision) {
+      is_just_edited(out, revision)
+        and is_just_edited(typed, revision)
+        and after_undo(out, revision) == after_undo(cells[..at], revision)
+    }
+
+    proof depths_of_start(cells, at, revision)
+    prove cells[..at + 1][..at] == cells[..at]
+    proof one_more_cell(cells, at, revision)
+    if cell.typed_in == revision {
+      proof depths_of_start(cells, at + 1, revision)
+      prove letters_of((typed + [cell])[done..]) == letters_of(typed[done..]) + letters_of([cell])
+      proof undo_removes([cell], revision)
+      typed.push(cell)
+      continue
+    }
+
+    older = skipped + at - typed.size
+    prove all_older.get(passed) == cell
+    var ready = done
+    while ready < typed.size
+        and (cell.is_shown() or not (places.get(ready) is some(place) and older < place)) {
+      invariant done <= ready <= typed.size and every number in done..ready {
+        not goes_ahead(all_older, passed, places.get(number), skipped)
+      }
+
+      ready += 1
+    }
+
+    proof pass_one(out, typed[done..ready], typed[ready..], cell, revision)
+    prove typed[done..] == typed[done..ready] + typed[ready..]
+    proof place_some(out, typed[done..ready], revision, was, all_older, places, skipped)
+    out.extend(typed[done..ready])
+    out.push(cell)
+    done = ready
+  }
+
+  proof undo_removes(typed[done..], revision)
+  proof place_some(out, typed[done..], revision, was, all_older, places, skipped)
+  out.extend(typed[done..])
+  out
+}
+
+proof fn depths_of_start(cells: [Cell], count: Int, revision: Revision) {
+  require 0 <= count <= cells.size
+
+  claim depths(cells[..count], revision).is_prefix_of(depths(cells, revision))
+
+  if count < cells.size { depths_of_start(cells[..cells.size - 1], count, revision) }
+}
+
+proof fn depths_after_typing(out: [Cell], typed: [Cell], revision: Revision) {
+  require every cell in typed { cell.typed_in == revision }
+
+  claim depths(out + typed, revision)
+    == depths(out, revision) + typed.map(_ => older_than(out, revision).size)
+
+  if typed.size > 0 {
+    depths_after_typing(out, typed[..typed.size - 1], revision)
+    prove (out + typed)[..(out + typed).size - 1] == out + typed[..typed.size - 1]
+    prove older_than(typed[..typed.size - 1], revision).size == 0
+  }
+}
+
+// Adds the next typed cells to `out`, where none of them has any more to let past.
+proof fn place_some(
+  out: [Cell],
+  typed: [Cell],
+  revision: Revision,
+  was: [Int],
+  older: [Cell],
+  places: Map<Int, Int>,
+  skipped: Int,
+) {
+  spec (now, passed) = (depths(out, revision), older_than(out, revision).size)
+  spec (done, ready) = (now.size, now.size + typed.size)
+
+  require every cell in typed { cell.typed_in == revision }
+  require ready <= was.size <= Int.max_value()
+  require every number in 0..done {
+    is_placed(number, was, now, older, places.get(number), skipped)
+  }
+
+  require every number in done..ready {
+    was[number] <= passed and not goes_ahead(older, passed, places.get(number), skipped)
+  }
+
+  require done == ready or every index in max(was[done], now.last() else 0)..passed {
+    goes_ahead(older, index, places.get(done), skipped)
+  }
+
+  spec next = depths(out + typed, revision)
+  claim next == now + typed.map(_ => passed)
+    and older_than(out + typed, revision) == older_than(out, revision)
+  claim every number in 0..ready {
+    is_placed(number, was, next, older, places.get(number), skipped)
+  }
+
+  depths_after_typing(out, typed, revision)
+}
+
+proof fn one_more_cell(cells: [Cell], at: Int, revision: Revision) {
+  require 0 <= at < cells.size
+
+  claim letters_of(cells[..at + 1]) == letters_of(cells[..at]) + letters_of([cells[at]])
+  claim after_undo(cells[..at + 1], revision)
+    == after_undo(cells[..at], revision) + after_undo([cells[at]], revision)
+}
+
+// Typed cells only stay behind a hidden one, so the text is the same, and so is what an undo gives.
+proof fn pass_one(out: [Cell], ahead: [Cell], behind: [Cell], cell: Cell, revision: Revision) {
+  require behind.size == 0 or not cell.is_shown()
+
+  claim letters_of(out + ahead + [cell]) + letters_of(behind)
+    == letters_of(out) + letters_of(ahead + behind) + letters_of([cell])
+  claim if every it in ahead { it.typed_in == revision and it.is_shown() } {
+    after_undo(out + ahead + [cell], revision)
+      == after_undo(out, revision) + after_undo([cell], revision)
+  }
+
+  undo_removes(ahead, revision)
+}
