@@ -25,9 +25,46 @@ pub fn Feed.has_news(self, state: State) -> Bool {
 
 // Returns the lines to send next, and the feed as it is after them.
 pub fn Feed.next(self, state: State) -> (Text, Feed) {
+  // It tells of each revision after the last that it told of, once and in order, as that was saved.
+  claim before message_for(revision, entry) {
+    state.history.entry(@seat.document, revision) == entry
+      and (not state.history.has_no_gaps(@seat.document)
+        or revision == @revision + message_for.calls.size + 1)
+  }
+
+  claim if succeeds and state.history.has_no_gaps(@seat.document) {
+    result.1.revision == @revision + message_for.calls.size
+  }
+
+  // It only stops short of the latest for a full batch, and then still has its news.
+  claim if succeeds and state.history.has_no_gaps(@seat.document) {
+    result.1.revision >= state.history.latest(@seat.document)
+      or (result.0.size >= batch_size and result.1.room_version == @room_version)
+  }
+
   room = state.room(@seat)
   var feed = copy self, lines = ""
   for row in state.history.after(@seat.document, @revision) {
+    invariant feed.room_version == @room_version
+    invariant every key: (Name, Revision) {
+      _rest.rows_left().get(key)
+        == if key.0 == @seat.document and key.1 > feed.revision {
+          state.history.entry(key.0, key.1)
+        } else {
+          none
+        }
+    }
+
+    invariant if state.history.has_no_gaps(@seat.document) {
+      feed.revision == @revision + message_for.calls.size
+    }
+
+    spec next = (@seat.document, Revision.wrap(feed.revision + 1))
+    prove state.history.entry(@seat.document, row.key().1) == row.value()
+      and row.key().1 > feed.revision
+    prove not state.history.has_no_gaps(@seat.document)
+      or state.history.entry(next.0, next.1) is not none
+    prove row.key() == next or _rest.rows_left().get(next) is none
     if lines.size >= batch_size { return (lines, feed) }
     feed.revision = row.key().1
     lines.add(message_for(feed.revision, row.value()).line())

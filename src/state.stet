@@ -62,6 +62,11 @@ pub fn State.join(edit self, seat: Seat, key: Key, since: Revision?) -> (Frozen<
     @is_seated(seat) and result.1 == (old self).last_seq(seat.document, seat.writer)
   }
 
+  // Nobody joins under a name without its key.
+  claim if succeeds {
+    @writers.row((seat.document, seat.writer))?.key_hash == sha256.sha256(key)
+  }
+
   @sign_in(seat, key)
   if not @rooms.has(seat.document) {
     @rooms.insert(
