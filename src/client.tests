@@ -131,7 +131,7 @@ fn take_notes(
   notes
 }
 
-fn read_steps(change: json.Node) -> List<Step> {
+pub fn read_steps(change: json.Node) -> List<Step> {
   var steps = List<Step>()
   for part in change.items() {
     if part.at("keep").opt_int() is some(count) { steps.grow_by(count, :keep) }

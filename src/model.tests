@@ -58,6 +58,27 @@ pub fn transform(earlier: [Step], later: [Step], waits: Map<Int, Int>) -> (List<
   (new_earlier, new_later)
 }
 
+// Moves a selection's anchor and head. `is_own` if the steps are an edit by its owner.
+pub fn move_ends(ends: (Int, Int), steps: [Step], is_own: Bool) -> (Int, Int) {
+  var low = min(ends.0, ends.1), high = max(ends.0, ends.1), at = 0
+  for step in steps {
+    if step is :delete {
+      if low > at { low -= 1 }
+      if high > at { high -= 1 }
+      continue
+    }
+
+    if step is :insert(_) {
+      if low > at or (low == at and (is_own or low < high)) { low += 1 }
+      if high > at or (high == at and is_own) { high += 1 }
+    }
+
+    at += 1
+  }
+
+  if ends.0 <= ends.1 { (low, high) } else { (high, low) }
+}
+
 // A generated part, which `change_for` fits to a text.
 pub type Run = Int where 1 <= it <= 4
 pub type Stroke = keep(Run) | insert(Run) | delete(Run)

@@ -1,4 +1,5 @@
 // These tests try many orders of arrival, so their clients use the state without a network or disk.
+import json
 import random
 import ./client { Client }
 import ./feed { Feed }
@@ -69,7 +70,9 @@ fn Session.deliver(edit self, who: Int) {
   _ = match protocol.parse(@peers[who].outgoing.remove(0)) {
     :make_edit(it) => @state.make_edit(seat, it.seq, it.revision, protocol.from_wire(it.change))
     :undo(it) => @state.undo(seat, it.seq)
-    :join(_) | :select(_) => panic("these clients only edit and undo")
+    :select(it) =>
+      return @state.select(seat, it.revision, Selection { anchor: it.anchor, head: it.head })
+    :join(_) => panic("these clients have joined")
   }
 }
 
@@ -288,4 +291,96 @@ test "typing keeps its place, however many deletions and undos arrive before it"
   }
 
   session.expect_order_after_undoing([seen])
+}
+
+// ## Selections
+
+// The writer selects that in their own copy.
+fn Session.select(edit self, who: Int, anchor: Int, head: Int) {
+  edit peer = @peers[who]
+  request = json.object().put("type", "select").put("revision", peer.client.revision)
+  peer.outgoing.push(request.put("anchor", anchor).put("head", head).finish())
+}
+
+// Someone who only reads, and follows Ann's selection as README.md says.
+type Watcher { feed: Feed, ends: (Int, Int)? = none }
+
+fn Session.add_watcher(edit self, name: Name) -> Watcher {
+  seat = Seat { document: "plan", writer: name, id: [] }
+  (sheet, _) = @state.join(seat, secret, none)
+  Watcher { feed: Feed.new(seat, sheet.revision()) }
+}
+
+fn Watcher.read(edit self, state: State) {
+  (lines, feed) = @feed.next(state)
+  @feed = feed
+  for line in lines.lines() {
+    message = json.parse(line)
+    (kind, is_ann) = (message.at("type").text(), message.at("writer").text() == "ann")
+    if kind == "present" and is_ann and message.at("anchor").opt_int() is some(anchor) {
+      @ends = (anchor, message.at("head").int())
+    } else if kind is "edited" | "undone" and @ends is some(ends) {
+      @ends =
+        model.move_ends(ends, client.read_steps(message.at("change")), is_ann and kind == "edited")
+    }
+  }
+}
+
+test "a cursor stays in front of unseen typing at its place, and moves with an unseen undo" {
+  var session = Session.new(["ann", "bob"])
+  session.insert(bob, 0, "abcd")
+  session.insert(bob, 0, "--")
+  _ = session.settle()
+  session.request(bob, none)
+  session.insert(bob, 4, "XY")
+  for _ in 0..2 { session.deliver(bob) }
+  session.select(ann, 4, 4)
+  expect session.settle() == "abXYcd"
+
+  var watcher = session.add_watcher("eve")
+  watcher.read(session.state)
+  expect watcher.ends == (2, 2)
+}
+
+test "a selection stays with its text whatever crosses it, and everyone has it in one place" (
+  seed: u32,
+) {
+  var rng = random.new(seed)
+  var session = draw_session(edit rng)
+  var watcher = session.add_watcher("eve"), deleted = Set<Char>()
+  var seen = List<Char>(), anchor = 0, head = 0
+  for turn in 0..60 {
+    if turn % 20 == 10 {
+      seen = session.copy_of(ann)
+      (anchor, head) = (rng.below(seen.size + 1), rng.below(seen.size + 1))
+      session.select(ann, anchor, head)
+    }
+
+    who = rng.below(4)
+    match rng.below(20) {
+      0..=4 => {
+        before = session.copy_of(who)
+        session.draw_edit(edit rng, who, inserts: rng.below(3), deletes: rng.below(2))
+        after = session.copy_of(who)
+        deleted.extend(before.filter(char => not after.has(char)))
+      }
+      5 | 6 => session.request(who, none)
+      7..=12 => session.deliver(who)
+      13..=17 => _ = session.read(who)
+      else => watcher.read(session.state)
+    }
+  }
+
+  text = session.settle().char_list()
+  var newcomer = session.add_watcher("flo")
+  watcher.read(session.state)
+  newcomer.read(session.state)
+  expect watcher.ends == newcomer.ends
+  ends = newcomer.ends else panic("Ann has a selection")
+  expect max(ends.0, ends.1) <= text.size
+  for was, char in seen {
+    if deleted.has(char) { continue }
+    now = text.find(char) else continue
+    expect (now < ends.0) == (was < anchor) and (now < ends.1) == (was < head)
+  }
 }
