@@ -159,6 +159,89 @@ spec fn State.has_carried(self, before: State, document: Name) -> Bool {
   )
 }
 
+// The revisions after `from`, up to `through`, as they were saved.
+spec fn between(history: History, document: Name, from: Revision, through: Revision) -> [Unseen] {
+  decreases through
+  claim every unseen in result { unseen.revision > from }
+
+  if through <= from { return [] }
+  entry = history.entry(document, through) else return []
+  undoes = if entry.action is :undone(target) { target } else { none }
+  between(history, document, from, through - 1)
+    + [Unseen { revision: through, change: entry.change, undoes }]
+}
+
+// What has yet to reach a writer who has received `seen`, apart from their own edits: the revisions
+// that their last edit crossed, as shifted past it, and then every later one.
+spec fn missed(history: History, document: Name, last: LastEdit, seen: Revision) -> [Unseen] {
+  claim every unseen in result { unseen.revision > seen }
+
+  last.unseen.filter(it => it.revision > seen)
+    + between(history, document, max(seen, last.revision), history.latest(document))
+}
+
+spec fn State.missed_by(self, seat: Seat, seen: Revision) -> [Unseen] {
+  writer = @writers.row((seat.document, seat.writer)) else return []
+  missed(@history, seat.document, writer.last_edit, seen)
+}
+
+// Whether a writer's copy will be the server's text once they've received all that they missed.
+spec fn State.is_in_step(self, seat: Seat, seen: Revision, text: [Char]) -> Bool {
+  all_fit(@missed_by(seat, seen), text)
+    and @sheet(seat.document) is some(sheet)
+    and replayed(@missed_by(seat, seen), text) == sheet.characters()
+}
+
+// Whether a copy that was in step before still is, once that change has been made to it.
+spec fn State.keeps_in_step(
+  self,
+  before: State,
+  seat: Seat,
+  seen: Revision,
+  change: [Part],
+) -> Bool {
+  every text: [Char] {
+    if before.is_in_step(seat, seen, text) and reach(steps_of(change)) <= text.size {
+      @is_in_step(seat, seen, applied(steps_of(change), text))
+    }
+  }
+}
+
+proof fn stays_in_step(
+  before: State,
+  after: State,
+  seat: Seat,
+  seen: Revision,
+  change: [Part],
+  shifted: [Part],
+  arriving: [Unseen],
+) {
+  spec unseen = before.missed_by(seat, seen)
+  spec is_merged = merging.is_shifted_from(arriving, unseen) and every text: [Char] {
+    if reach(steps_of(change)) <= text.size and all_fit(unseen, text) {
+      merging.agree(text, change, unseen, shifted, arriving)
+    }
+  }
+
+  require not before.is_numbered() or is_merged
+  require after.writers.row((seat.document, seat.writer)) is some(writer)
+    and writer.last_edit.unseen == arriving
+    and writer.last_edit.revision == after.history.latest(seat.document)
+  require before.sheet(seat.document) is some(previous)
+    and after.sheet(seat.document) is some(next)
+    and next.characters() == applied(steps_of(shifted), previous.characters())
+
+  claim if before.is_numbered() { after.keeps_in_step(before, seat, seen, change) }
+
+  if before.is_numbered() {
+    prove every it in unseen { it.revision > seen }
+    prove every i in 0..arriving.size { arriving[i].revision == unseen[i].revision }
+    prove every it in arriving { it.revision > seen }
+    prove arriving.filter(it => it.revision > seen) == arriving
+    prove after.missed_by(seat, seen) == arriving
+  }
+}
+
 proof fn without_an_edit(before: State, after: State) {
   require after.has_texts_of(before)
 

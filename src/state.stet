@@ -6,15 +6,15 @@ import sha256
 import server/saved_state
 import server/store
 import ./cells { after_undo }
-import ./changes { Change, steps_of }
+import ./changes { Change, Part, steps_of }
 import ./history { Action, Entry, History }
 import ./letters { apart_from, is_within, marked, traced, typed_by }
-import ./merging { Backlog, Unseen }
+import ./merging { Backlog, Unseen, all_fit, replayed }
 import ./room { Room, Seat }
 import ./selections { Selection }
 import ./sheet { Sheet }
 import ./stacks { Work }
-import ./steps { applied }
+import ./steps { applied, reach }
 import ./terms { Key, Name, Refusal, Revision, Seq }
 
 // Where a writer's copy stood after their latest edit.
@@ -148,18 +148,34 @@ pub fn State.make_edit(edit self, seat: Seat, seq: Seq, seen: Revision, change: 
     @has_typed(old self, seat.document, typed_by(steps_of(change)))
   }
 
+  // It's merged with just the revisions that its writer had missed, and saved as that gave it.
+  claim before merging.merge(sent, unseen) {
+    sent == change and (not (old self).is_numbered() or unseen == (old self).missed_by(seat, seen))
+  }
+
+  claim if succeeds and result is :applied {
+    any merging.merge(_, _) returned merged { @latest_entry(seat.document)?.change == merged.0 }
+  }
+
+  // A copy that was in step with the server still is, with this edit made to it.
+  claim if succeeds and result is :applied and (old self).is_numbered() {
+    @keeps_in_step(old self, seat, seen, change)
+  }
+
   sheet = @room(seat).sheet
   var writer = @writer(seat)
   proof without_an_edit(self, self)
   if writer.has_sent(seq) { return :duplicate }
 
   (shifted, unseen, anchors) = merging.merge(change, @backlog(seat, writer, seen).revisions)
+  spec (saved, arriving) = (shifted, unseen)
   next = sheet.edited(shifted, anchors)
   action = Action.edited(writer.next_to_undo)
   writer.last_edit = LastEdit { seen, revision: next.revision(), unseen }
   writer.next_to_undo = next.revision()
   @commit(seat, writer, next, Entry { writer: seat.writer, seq, action, change: shifted })
   proof with_a_revision(old self, self, seat, seq)
+  proof stays_in_step(old self, self, seat, seen, change, saved, arriving)
   :applied
 }
 
@@ -216,15 +232,43 @@ pub fn State.select(edit self, seat: Seat, seen: Revision, chosen: Selection) {
 
 // What it takes to bring a writer's copy, which has all of their own edits, up to date.
 fn State.backlog(self, seat: Seat, writer: Writer, seen: Revision) -> Backlog {
+  claim if succeeds and @history.has_no_gaps(seat.document) {
+    result.revisions == missed(@history, seat.document, writer.last_edit, seen)
+  }
+
   latest = @room(seat).sheet.revision()
   if not (writer.last_edit.seen <= seen <= latest) { fail Refusal.bad_revision }
 
   var backlog = Backlog.new()
-  for unseen in writer.last_edit.unseen {
+  for at, unseen in writer.last_edit.unseen {
+    invariant backlog.revisions == writer.last_edit.unseen[..at].filter(it => it.revision > seen)
+
     if unseen.revision > seen { backlog.add(unseen) }
   }
 
-  for row in @history.after(seat.document, max(seen, writer.last_edit.revision)) {
+  from = max(seen, writer.last_edit.revision)
+  spec held = backlog.revisions
+  spec var reached = from
+  for row in @history.after(seat.document, from) {
+    invariant reached >= from and every key: (Name, Revision) {
+      _rest.rows_left().get(key)
+        == if key.0 == seat.document and key.1 > reached {
+          @history.entry(key.0, key.1)
+        } else {
+          none
+        }
+    }
+
+    invariant if @history.has_no_gaps(seat.document) {
+      reached <= max(from, @history.latest(seat.document))
+        and backlog.revisions == held + between(@history, seat.document, from, reached)
+    }
+
+    spec next = (seat.document, Revision.wrap(reached + 1))
+    prove @history.entry(seat.document, row.key().1) == row.value() and row.key().1 > reached
+    prove not @history.has_no_gaps(seat.document) or @history.entry(next.0, next.1) is not none
+    prove row.key() == next or _rest.rows_left().get(next) is none
+    spec reached = row.key().1
     entry = row.value()
     undoes = if entry.action is :undone(target) { target } else { none }
     backlog.add(Unseen { revision: row.key().1, change: entry.change, undoes })
