@@ -113,6 +113,36 @@ test "a writer's new connection replaces the old one, unless it has the wrong ke
   })
 }
 
+test "a connection has 60 seconds to join, or to go on with a line that it has begun" {
+  sent = each(Text(""), Text(`{"type":`), "{join_line("ann")}\n\{")
+  with_server(() => {
+    _ = exchange("ann", sent, 1s)
+    wait(55s)
+    expect not write_bytes("ann", "", 1s).is_closed()
+    wait(5s)
+    expect write_bytes("ann", "", 1s).is_closed()
+  })
+}
+
+test "a writer who has joined may be silent for a year" {
+  with_server(() => {
+    join_all(["ann"])
+    wait(24h * 365, jumps: 10)
+    expect send("ann", edit_line(1, 0, "")) == [edited(1, "ann", 1, "")]
+  })
+}
+
+test "a writer who stalls for 60 seconds in reading is dropped" {
+  with_server(() => {
+    join_all(["ann", "bob"])
+    _ = send("ann", edit_line(1, 0, "\{\"insert\":\"{"a".repeat(200_000)}\"}"))
+    wait(50s)
+    expect receive("ann") == []
+    wait(15s)
+    expect receive("ann") == [`{"type":"left","writer":"bob"}`]
+  })
+}
+
 test "a shutdown doesn't wait for an idle writer" {
   with_server(() => {
     _ = send("ann", join_line("ann"))
@@ -381,6 +411,16 @@ test "a writer's undos take back their own edits, latest first, and leave everyo
   })
 }
 
+test "a writer who is only listening hears at once of a revision that changes nothing" {
+  (line, revision) =
+    each((undo_line(1), undone(1, "ann", 1, "")), (edit_line(1, 0, ""), edited(1, "ann", 1, "")))
+  with_server(() => {
+    join_all(["ann", "bob"])
+    expect send("ann", line) == [revision]
+    expect receive("bob") == [revision]
+  })
+}
+
 test "typing that crosses an undo survives it" {
   with_server(() => {
     join_all(["ann", "bob"])
@@ -589,6 +629,19 @@ test "a selection is shifted past what its writer hadn't seen, and then travels 
     _ = send("ann", edit_line(5, 5, `{"keep":3},{"insert":"too "}`))
     expect send("cy", join_line("cy"))[1..] == [present("ann", 7, 7), present("bob", 14, 11)]
     expect saved_text() == "'a too big cat"
+  })
+}
+
+test "a selection lasts as long as its connection, and each new connection is announced" {
+  with_server(() => {
+    join_all(["ann", "bob"])
+    _ = send("ann", "{edit_line(1, 0, `{"insert":"abc"}`)}\n{select_line(0, 1, 2)}")
+    expect receive("bob")[1..] == [present("ann", 1, 2)]
+
+    for connection in ["ann again", "ann once more"] {
+      _ = send(connection, join_line("ann"))
+      expect receive("bob") == [`{"type":"present","writer":"ann"}`]
+    }
   })
 }
 

@@ -148,15 +148,17 @@ spec fn State.has_undone(self, before: State, seat: Seat) -> Bool {
   }
 }
 
-// Whether every selection in the document has stayed with its text through the latest revision.
+// Whether the latest revision is news in the document's room, and every selection there has stayed
+// with its text through it.
 spec fn State.has_carried(self, before: State, document: Name) -> Bool {
   (some(previous), some(next), some(entry)) =
     (before.rooms.row(document), @rooms.row(document), @latest_entry(document)) else return false
-  next.carries(
-    previous,
-    steps_of(entry.change),
-    if entry.action is :edited(_) { entry.writer } else { none },
-  )
+  next.version > previous.version
+    and next.carries(
+      previous,
+      steps_of(entry.change),
+      if entry.action is :edited(_) { entry.writer } else { none },
+    )
 }
 
 // The revisions after `from`, up to `through`, as they were saved.
