@@ -30,6 +30,8 @@ pub spec fn History.latest(self, document: Name) -> Revision {
   @headings.row(document)?.revision else 0
 }
 
+spec fn History.heading(self, document: Name) -> Heading { @headings.row(document) else Heading {} }
+
 // No revision is removed or changed.
 pub spec fn History.keeps_all_of(self, before: History) -> Bool {
   every document: Name {
@@ -116,7 +118,7 @@ pub proof fn one_more_request(
 // Records the entry that made `next` out of `previous`, and the pages that are new or have moved.
 pub fn History.add(edit self, document: Name, take entry: Entry, previous: Sheet, next: Sheet) {
   claim @adds_one(old self, document) and @latest(document) == next.revision()
-  claim @entry(document, next.revision()) == old entry
+  claim @entry(document, next.revision()) == old entry and @heading(document) == next.heading
 
   @entries.insert((document, next.revision()), entry)
   @headings.put(document, next.heading)
@@ -148,7 +150,7 @@ pub fn History.after(
 }
 
 pub fn History.latest_sheet(self, document: Name) -> Sheet {
-  claim result.revision() == @latest(document)
+  claim result.revision() == @latest(document) and result.heading == @heading(document)
 
   heading = @headings.get(document) else return Sheet.new()
   Sheet.new(heading, @pages.all().under(document).values())

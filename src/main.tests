@@ -587,6 +587,7 @@ fn send_and_wait(connection: Str, line: Str) -> List<Text> { exchange(connection
 
 test "an edit whose deleted text has been forgotten isn't half undone" {
   set_time_limit(120s)
+  is_restarted = each(false, true)
   with_server(() => {
     join_all(["ann"])
     for i, letter in ["a", "b", "c"] {
@@ -595,6 +596,13 @@ test "an edit whose deleted text has been forgotten isn't half undone" {
         "ann",
         edit_line(i + 1, i, "{deletion}\{\"insert\":\"{letter.repeat(800_000)}\"}"),
       )
+    }
+
+    if is_restarted {
+      power_loss()
+      start([])
+      close("ann")
+      expect is_welcome(send_and_wait("ann", rejoin_line("ann", 3)))
     }
 
     expect send_and_wait("ann", undo_line(4)).size == 1

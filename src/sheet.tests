@@ -84,6 +84,14 @@ test "undoing a deletion leaves just the typing that crossed it, wherever the pa
   expect undo(edit sheet, 2) == model.apply(model.steps_of(insertion), text)
 }
 
+// Earlier versions dropped a deleted cell when its typing was undone.
+test "typing still finds a place in a deletion that was saved with too few cells" {
+  deletion = Unseen { revision: 2, change: [:keep(1), :delete(4)] }
+  (shifted, _, anchors) = merging.merge([:keep(4), typing("X")], [deletion])
+  var sheet = sheet_after([[typing("abcf")], [:keep(1), :delete(2)]]).edited(shifted, anchors)
+  expect undo(edit sheet, 2) == "abcXf"
+}
+
 test "neither an edit nor an undo can make the text too long" {
   full = typing("a".repeat(1_000_000))
   sheet = sheet_after([[full], [:delete(1)], [typing("b")]])

@@ -1,6 +1,8 @@
 // Runs the built server on real sockets, with the largest requests and the fullest room that it
 // allows. PROGRAM is its path, and PORT is a free port.
 import exec
+import file_details
+import io
 import json
 import net
 import settings
@@ -149,6 +151,14 @@ fn fill_a_room(port: net.Port) {
   }
 }
 
+// The machine's other users can't read the documents.
+fn expect_private(path: Path) {
+  details = file_details.metadata(path, follow: false) else panic("{path} is missing")
+  if (details.mode & 0o077) != 0 { panic("{path} isn't private") }
+  if details.kind is not :folder { return }
+  for name in io.list_names(path) { expect_private("{path}/{name}") }
+}
+
 fn start_server(port: net.Port) -> exec.Child {
   program = Env.get("PROGRAM") else panic("PROGRAM isn't set")
   command = exec.any_program(program, ["--listen", "127.0.0.1:{port}", "--data", "data"])
@@ -177,4 +187,5 @@ fn main() {
   second = start_server(port)
   timed("reopening after a kill", () => reopen_longest(port))
   if exec.stop(second, :term, 10s) is not :exited(0) { panic("the server didn't stop cleanly") }
+  expect_private("data")
 }
