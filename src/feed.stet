@@ -1,5 +1,6 @@
 // Works out what a connection has yet to be told. Each connection reads this from the saved state
 // at its own pace, so a slow one holds nobody up, and nobody hears of what isn't saved.
+import ./changes { steps_of }
 import ./history { Entry }
 import ./protocol { Departure, Message, Presence, Revised }
 import ./room { Room, Seat }
@@ -75,6 +76,11 @@ pub fn Feed.next(self, state: State) -> (Text, Feed) {
 }
 
 fn message_for(revision: Revision, entry: Entry) -> Message {
+  claim result is :edited(sent) | :undone(sent)
+    and (result is :edited(_)) == (entry.action is :edited(_))
+    and (sent.revision, sent.writer, sent.seq) == (revision, entry.writer, entry.seq)
+    and protocol.meaning(sent.change) == steps_of(entry.change)
+
   change = protocol.to_wire(entry.change)
   revised = Revised { revision, writer: entry.writer, seq: entry.seq, change }
   match entry.action {

@@ -1,6 +1,7 @@
 // What goes over the wire: one JSON object on each line, whose "type" says what it is.
 import json { Json }
-import ./changes { Change, Part }
+import ./changes { Change, Part, steps_of }
+import ./steps { Step, repeated }
 import ./terms { Key, Name, Refusal, Revision, Seq }
 
 // A part of a change as it's written, such as {"keep":3} or {"insert":"abc"}.
@@ -45,9 +46,22 @@ pub fn parse(line: [u8]) -> Request {
 
 pub fn Message.line(self) -> Text { "{json.encode(self)}\n" }
 
+// What a written change means, a character at a time.
+pub spec fn meaning(parts: [WirePart]) -> [Step] {
+  parts.flat_map(part => match part {
+    :keep(count) => repeated(:keep, count)
+    :insert(text) => text.chars.remaining().map(char => Step.insert(char))
+    :delete(count) => repeated(:delete, count)
+  })
+}
+
 pub fn from_wire(parts: [WirePart]) -> Change {
+  claim steps_of(result) == meaning(parts)
+
   var change = Change()
-  for part in parts {
+  for at, part in parts {
+    invariant steps_of(change) == meaning(parts[..at])
+
     changes.add(edit change, match part {
       :keep(count) => :keep(count)
       :insert(text) => :insert(text.char_list())
@@ -59,9 +73,36 @@ pub fn from_wire(parts: [WirePart]) -> Change {
 }
 
 pub fn to_wire(change: [Part]) -> List<WirePart> {
-  change.map(part => match part {
-    :keep(count) => WirePart.keep(count)
-    :insert(typed) => WirePart.insert(Text.from_chars(typed))
-    :delete(count) => WirePart.delete(count)
-  })
+  claim meaning(result) == steps_of(change)
+
+  change.map(part => wire_part(part))
+}
+
+fn wire_part(part: Part) -> WirePart {
+  claim meaning([result]) == part.steps()
+
+  match part {
+    :keep(count) => :keep(count)
+    :insert(typed) => {
+      text = Text.from_chars(typed)
+      proof same_characters(text, typed)
+      :insert(text)
+    }
+    :delete(count) => :delete(count)
+  }
+}
+
+proof fn same_characters(text: Str, typed: [Char]) {
+  require utf8_chars(text) == typed.map(char => Int(u32(char)))
+
+  claim text.chars.remaining() == typed
+
+  chars = text.char_list()
+  prove chars.map(char => Int(u32(char))) == utf8_chars(text)
+  prove chars.size == typed.size
+  prove every i in 0..typed.size {
+    Int(u32(chars[i])) == utf8_chars(text)[i] and Int(u32(typed[i])) == utf8_chars(text)[i]
+  }
+
+  prove every i in 0..typed.size { chars[i] == typed[i] }
 }

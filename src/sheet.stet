@@ -45,9 +45,16 @@ pub spec fn Sheet.letters(self) -> [Letter] { letters_of(joined(@pages)) }
 pub fn Sheet.length(self) -> Size { length_of(@pages) }
 
 pub fn Sheet.text(self) -> Text {
+  claim result.chars.remaining() == @characters()
+
   var text = ""
-  for page in @pages {
-    for cell in page.cells {
+  for index, page in @pages {
+    invariant text.chars.remaining() == text_of(joined(@pages[..index]))
+
+    for at, cell in page.cells {
+      invariant text.chars.remaining()
+        == text_of(joined(@pages[..index])) + text_of(page.cells[..at])
+
       if cell.is_shown() { text.push_char(cell.char) }
     }
   }
