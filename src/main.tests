@@ -78,6 +78,36 @@ test "when several ask for a name at once, one gets it" {
   })
 }
 
+// All that Bob and a thief are sent in a document where Ann has that key.
+fn overheard(document: Str, key: Str) -> List<Text> {
+  (ann, bob) = ("ann in {document}", "bob in {document}")
+  _ = send(ann, "{join_line("ann", key, document)}\n{edit_line(1, 0, `{"insert":"abc"}`)}")
+  var heard = send(bob, join_line("bob", document: document))
+  for i, guess in [
+    "a secret of Ann'", "a secret of Ann's!", "a secret of Ann'S", "0123456789abcdef",
+  ] {
+    heard += send("thief {i} in {document}", join_line("ann", guess, document))
+    heard += send(
+      "returning thief {i} in {document}",
+      join_line("ann", guess, document).replace("}", `,"since":9}`),
+    )
+  }
+
+  _ = send(ann, "{select_line(1, 0, 2)}\n{undo_line(2)}")
+  heard += send(bob, "{edit_line(1, 1, `{"delete":1}`)}\n{undo_line(2)}\n{undo_line(2)}")
+  close(ann)
+  heard + receive(bob) + send(bob, undo_line(9))
+}
+
+test "nothing that others are sent depends on a writer's key, however near a guess comes" {
+  with_server(() => {
+    heard = overheard("plan", "a secret of Ann's")
+    expect heard == overheard("menu", "z".repeat(200))
+    expect heard.count(line => line == refusal("wrong_key")) == 8
+    expect heard.last_items(2) == [`{"type":"left","writer":"ann"}`, refusal("bad_seq")]
+  })
+}
+
 test "a first line that isn't a join closes the connection" {
   line = each("", "hello", "\{}", join_line(""), join_line("ann", "short"), "x".repeat(5_000))
   with_server(() => {

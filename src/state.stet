@@ -67,6 +67,14 @@ pub fn State.join(edit self, seat: Seat, key: Key, since: Revision?) -> (Frozen<
     @writers.row((seat.document, seat.writer))?.key_hash == sha256.sha256(key)
   }
 
+  // All that a wrong guess learns is that it's wrong. The right key, or a new name's, never is.
+  claim if (old @writers).row((seat.document, seat.writer)) is some(writer)
+      and writer.key_hash != sha256.sha256(key) {
+    fails Refusal.wrong_key and identical(self, old self)
+  } else {
+    never fails Refusal.wrong_key
+  }
+
   @sign_in(seat, key)
   if not @rooms.has(seat.document) {
     @rooms.insert(

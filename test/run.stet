@@ -12,6 +12,7 @@ import server/listener
 const max_length = 1_000_000
 const max_line_size = 16 << 20
 const max_visitors = 256
+const key = "a secret that no file has"
 
 type Writer { socket: net.Conn, connection: listener.Connection, seq: Int = 0, revision: Int = 0 }
 
@@ -21,7 +22,7 @@ fn join(port: net.Port, document: Str, name: Str) -> (Writer, Text) {
   connection = listener.wrap_outgoing(socket.id(), 60s)
   var writer = Writer { socket, connection }
   request = json.object().put("type", "join").put("document", document).put("writer", name)
-  writer.send(request.put("key", "0123456789abcdef").finish())
+  writer.send(request.put("key", key).finish())
   welcome = json.parse(writer.wait_for("joined"))
   writer.seq = welcome.at("seq").int()
   writer.revision = welcome.at("revision").int()
@@ -151,12 +152,15 @@ fn fill_a_room(port: net.Port) {
   }
 }
 
-// The machine's other users can't read the documents.
+// The machine's other users can't read the documents, and no file has a writer's key.
 fn expect_private(path: Path) {
   details = file_details.metadata(path, follow: false) else panic("{path} is missing")
   if (details.mode & 0o077) != 0 { panic("{path} isn't private") }
-  if details.kind is not :folder { return }
-  for name in io.list_names(path) { expect_private("{path}/{name}") }
+  if details.kind is :folder {
+    for name in io.list_names(path) { expect_private("{path}/{name}") }
+  } else if io.read(path).contains(key) {
+    panic("{path} has a key")
+  }
 }
 
 fn start_server(port: net.Port) -> exec.Child {
