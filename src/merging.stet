@@ -170,6 +170,8 @@ pub fn merge(change: [Part], unseen: [Unseen]) -> (Change, List<Unseen>, Anchors
     }
   }
 
+  claim succeeds or fails Refusal.too_far_behind
+
   // Each side types just what it did before, in the same order.
   claim if succeeds { typed_by(steps_of(result.0)) == typed_by(steps_of(change)) }
   claim if succeeds { is_shifted_from(result.1, unseen) }

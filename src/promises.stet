@@ -194,6 +194,27 @@ spec fn State.is_in_step(self, seat: Seat, seen: Revision, text: [Char]) -> Bool
     and replayed(@missed_by(seat, seen), text) == sheet.characters()
 }
 
+spec fn State.is_next(self, seat: Seat, seq: Seq) -> Bool {
+  @is_seated(seat) and seq == @last_seq(seat.document, seat.writer) + 1
+}
+
+// Whether a writer whose copy is `text` may send that edit.
+spec fn State.is_valid_edit(
+  self,
+  seat: Seat,
+  seq: Seq,
+  seen: Revision,
+  change: [Part],
+  text: [Char],
+) -> Bool {
+  @is_numbered()
+    and @is_next(seat, seq)
+    and @writers.row((seat.document, seat.writer)) is some(writer)
+    and writer.last_edit.seen <= seen <= @history.latest(seat.document)
+    and @is_in_step(seat, seen, text)
+    and reach(steps_of(change)) <= text.size
+}
+
 // Whether a copy that was in step before still is, once that change has been made to it.
 spec fn State.keeps_in_step(
   self,

@@ -79,6 +79,15 @@ fn Sheet.spliced(self, from: Size, to: Size, rewritten: [Cell]) -> Sheet {
 
   claim if succeeds { result.revision() == @revision() + 1 }
 
+  // It's only refused at a limit.
+  claim if @revision() == Revision.max_value() {
+    fails Refusal.full
+  } else if text_of(joined(@pages[..from]) + rewritten + joined(@pages[to..])).size > max_length {
+    fails Refusal.too_long
+  } else {
+    succeeds
+  }
+
   revision = @next_revision()
   var all = copy @pages[..from]
   all.append(paginate(rewritten, revision, @page_size))
@@ -94,6 +103,10 @@ fn Sheet.spliced(self, from: Size, to: Size, rewritten: [Cell]) -> Sheet {
 pub fn Sheet.edited(self, change: [Part], anchors: Anchors = Anchors.new()) -> Sheet {
   claim if succeeds {
     result.characters() == applied(steps_of(change), @characters())
+  }
+
+  claim if reach(steps_of(change)) <= @characters().size {
+    succeeds or fails Refusal.too_long or fails Refusal.full
   }
 
   // What it types is marked with the new revision, and all that it keeps has the mark that it had.
@@ -166,6 +179,7 @@ fn Sheet.rewritten_by(self, change: [Part], places: Map<Int, Int>) -> Sheet {
   }
 
   claim if succeeds { after_undo(result.cells(), result.revision()) == @cells() }
+  claim succeeds or fails Refusal.too_long or fails Refusal.full
 
   revision = @next_revision()
   (from, local) = skip_kept_pages(@pages, change)
@@ -239,6 +253,7 @@ pub fn Sheet.without(self, undone: Revision) -> (Sheet, Change) {
   }
 
   claim if succeeds { reach(steps_of(result.1)) <= @characters().size }
+  claim succeeds or fails Refusal.too_long or fails Refusal.full
 
   // The whole edit is taken back, on every page.
   claim if succeeds {

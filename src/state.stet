@@ -156,6 +156,13 @@ pub fn State.make_edit(edit self, seat: Seat, seq: Seq, seen: Revision, change: 
     @has_typed(old self, seat.document, typed_by(steps_of(change)))
   }
 
+  // An edit that follows the protocol is only ever refused for a limit.
+  claim every text: [Char] {
+    if (old self).is_valid_edit(seat, seq, seen, change, text) {
+      succeeds or fails Refusal.too_far_behind or fails Refusal.too_long or fails Refusal.full
+    }
+  }
+
   // It's merged with just the revisions that its writer had missed, and saved as that gave it.
   claim before merging.merge(sent, unseen) {
     sent == change and (not (old self).is_numbered() or unseen == (old self).missed_by(seat, seen))
@@ -199,6 +206,9 @@ pub fn State.undo(edit self, seat: Seat, seq: Seq) -> Outcome {
   }
 
   claim if succeeds and result is :applied { @has_undone(old self, seat) }
+  claim if (old self).is_next(seat, seq) {
+    succeeds or fails Refusal.too_long or fails Refusal.full
+  }
 
   sheet = @room(seat).sheet
   var writer = @writer(seat)
@@ -242,6 +252,13 @@ pub fn State.select(edit self, seat: Seat, seen: Revision, chosen: Selection) {
 fn State.backlog(self, seat: Seat, writer: Writer, seen: Revision) -> Backlog {
   claim if succeeds and @history.has_no_gaps(seat.document) {
     result.revisions == missed(@history, seat.document, writer.last_edit, seen)
+  }
+
+  claim if @is_seated(seat)
+      and writer.last_edit.seen <= seen
+      and @sheet(seat.document) is some(sheet)
+      and seen <= sheet.revision() {
+    succeeds or fails Refusal.too_far_behind
   }
 
   latest = @room(seat).sheet.revision()
@@ -291,6 +308,7 @@ fn State.commit(edit self, seat: Seat, writer: Writer, take next: Sheet, take en
   proved require @writers.row((seat.document, seat.writer))?.key_hash == writer.key_hash
   proved require @sheet(seat.document) is some(previous)
     and next.revision() == previous.revision() + 1
+  claim if (old self).is_seated(seat) { succeeds }
   claim if succeeds {
     @confirms(old self, seat, (old entry).seq) and @has_carried(old self, seat.document)
   }
