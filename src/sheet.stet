@@ -207,6 +207,11 @@ fn Sheet.rewritten_by(self, change: [Part], places: Map<Int, Int>) -> Sheet {
     rewritten = placing.placed(rewritten, revision, places, skipped)
   }
 
+  // These two steps keep the search for the first claim short.
+  prove letters_of(rewritten)
+    == traced(steps_of(local), letters_of(joined(@pages[from..to])), revision)
+  prove letters_of(joined(@pages[..from]) + rewritten + joined(@pages[to..]))
+    == traced(steps_of(change), @letters(), revision)
   @spliced(from, to, rewritten)
 }
 
