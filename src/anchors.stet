@@ -71,20 +71,14 @@ pub fn cuts_of(change: [Part], also_deleted: [Span]) -> List<Cut> {
     invariant at == reach(done)
       and are_in_order(cuts)
       and every cut in cuts { cut.at + cut.size <= at }
+
+    // The cuts so far are just what the parts so far delete.
     invariant every position: Int {
       (number_at(cuts, position) is not none) == deletes(done, position)
     }
 
     invariant if are_apart(also_deleted) {
       has_skipped(also_deleted, skipped, number, done.count_of(:delete))
-    }
-
-    invariant if are_apart(also_deleted) {
-      every position: Int {
-        if number_at(cuts, position) is some(it) {
-          is_counted(it, deleted_before(steps_of(change), position), also_deleted)
-        }
-      }
     }
 
     prove steps_of(change[..index + 1]) == done + part.steps()
@@ -167,13 +161,6 @@ proof fn counted_after_skipping(spans: [Span], skipped: Int, number: Int, count:
       and has_skipped(spans, skipped, number, count)
       and (skipped == spans.size or number < spans[skipped].start) {
     is_counted(number, count, spans)
-  }
-
-  if are_apart(spans) and has_skipped(spans, skipped, number, count) {
-    prove spans[..skipped].sum(span => if span.end <= number { span.end - span.start } else { 0 })
-      == spans[..skipped].sum(span => span.end - span.start)
-    prove spans[skipped..].sum(span => if span.end <= number { span.end - span.start } else { 0 })
-      == 0
   }
 }
 
@@ -348,7 +335,6 @@ pub proof fn inserts_are_spots(change: [Part]) {
   if change.last() is some(last) {
     before = change[..change.size - 1]
     inserts_are_spots(before)
-    prove steps_of(change) == steps_of(before) + last.steps()
     landing.in_one_run(last.steps(), 0)
     prove every insert in inserts_of(change) {
       spot(steps_of(change), insert.typed) == insert.at
@@ -391,22 +377,5 @@ proof fn last_cut_before(cuts: [Cut], count: Int, at: Int) {
   claim (number_at(cuts, at - 1) is not none)
     == (count > 0 and at <= cuts[count - 1].at + cuts[count - 1].size)
 
-  number_in_cut(cuts, count, at - 1)
   if at > 0 and number_at(cuts, at - 1) is none { last_cut_before(cuts, count, at - 1) }
-}
-
-proof fn number_in_cut(cuts: [Cut], count: Int, at: Int) {
-  require are_in_order(cuts) and 0 <= count <= cuts.size
-  require every i, cut in cuts { (cut.at <= at) == (i < count) }
-
-  claim number_at(cuts, at)
-    == if count > 0 and at < cuts[count - 1].at + cuts[count - 1].size {
-      cuts[count - 1].number + at - cuts[count - 1].at
-    } else {
-      none
-    }
-
-  if cuts.size > 0 {
-    number_in_cut(cuts[..cuts.size - 1], min(count, cuts.size - 1), at)
-  }
 }

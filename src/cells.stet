@@ -141,7 +141,6 @@ fn apply_part(edit out: List<Cell>, part: Part, rest: [Cell], revision: Revision
 
   match part {
     :insert(typed) => {
-      proof undo_removes(typed.map(char => Cell { char, typed_in: revision }), revision)
       out.append(typed.map(char => Cell { char, typed_in: revision }))
       0
     }
@@ -270,12 +269,7 @@ pub proof fn undo_after_forgetting(cells: [Cell], undone: Revision, through: Rev
     after_undo(remembered(cells, through), undone) == remembered(after_undo(cells, undone), through)
   }
 
-  if cells.size > 0 {
-    undo_after_forgetting(cells[1..], undone, through)
-    prove remembered(cells, through)
-      == remembered([cells[0]], through) + remembered(cells[1..], through)
-    prove after_undo(cells, undone) == undo_cell(cells[0], undone) + after_undo(cells[1..], undone)
-  }
+  if cells.size > 0 { undo_after_forgetting(cells[1..], undone, through) }
 }
 
 pub proof fn undo_keeps_dates(cells: [Cell], undone: Revision, revision: Revision) {

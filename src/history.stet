@@ -106,13 +106,6 @@ pub proof fn one_more_request(
   }
 
   claim after.has_each_once(document, writer, now)
-
-  prove every revision: Revision {
-    (document == edited and revision == latest)
-      or after.seq_of(document, writer, revision) == before.seq_of(document, writer, revision)
-  }
-
-  prove before.seq_of(edited, writer, latest) is none
 }
 
 // Records the entry that made `next` out of `previous`, and the pages that are new or have moved.

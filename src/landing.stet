@@ -87,8 +87,6 @@ pub proof fn lands(mine: [Step], theirs: [Step], tie: Tie, typed: Int) {
   claim spot(shifted(mine, theirs, tie), typed)
     == just_after(theirs, at) + min(max(owed, 0), typed_at(theirs, at))
 
-  prove mine.size > 0
-  prove typed_by(mine).size == typed_by(mine[1..]).size + if mine[0] is :insert(_) { 1 } else { 0 }
   if theirs.size > 0 {
     if mine[0] is :insert(_) and (tie.is_mine() or theirs[0] is not :insert(_)) {
       if typed > 0 { lands(mine[1..], theirs, tie.after(1, 0), typed - 1) }
@@ -121,8 +119,6 @@ pub proof fn kept_character_divides(steps: [Step], earlier: Int, later: Int) {
     kept_character_divides(steps[1..], earlier, later)
   } else if steps.size > 0 and earlier > 0 {
     kept_character_divides(steps[1..], earlier - 1, later - 1)
-  } else if steps.size > 0 {
-    just_after_is_right(steps[1..], later - 1)
   }
 }
 
@@ -164,10 +160,6 @@ pub proof fn waits_for_earlier(steps: [Step], earlier: Int, typed: Int, waits: W
     and spot(steps, earlier) == spot(steps, typed)
 
   claim wait_of(steps, typed, waits, first) >= (waits.get(first + earlier) else 0)
-
-  prove steps.size > 0
-  prove typed_by(steps).size
-    == typed_by(steps[1..]).size + if steps[0] is :insert(_) { 1 } else { 0 }
 
   if steps[0] is not :insert(_) {
     waits_for_earlier(steps[1..], earlier, typed, waits, first)
@@ -211,10 +203,7 @@ pub proof fn restoring_makes_room(undo: [Step], deletion: [Step], at: Int) {
   claim before <= deleted <= before + typed_at(undo, at - deleted)
   claim just_after(undo, at - deleted) == at - deleted + before
 
-  if deletion.size == 0 or undo.size == 0 {
-    only_deleting(deletion, at)
-    only_deleting(undo, at)
-  } else if at > 0 {
+  if deletion.size > 0 and undo.size > 0 and at > 0 {
     restoring_makes_room(undo[1..], deletion[1..], at - 1)
   }
 }
@@ -253,7 +242,6 @@ pub proof fn spot_in_both(first: [Step], second: [Step], typed: Int) {
     }
 
   if first.size > 0 {
-    prove (first + second)[1..] == first[1..] + second
     prove typed_by(first).size
       == typed_by(first[1..]).size + if first[0] is :insert(_) { 1 } else { 0 }
     if first[0] is not :insert(_) {
@@ -271,7 +259,6 @@ pub proof fn deletes_in_both(first: [Step], second: [Step], at: Int) {
   claim if at >= reach(first) { deleted_before(first, at) == first.count_of(:delete) }
 
   if first.size > 0 {
-    prove (first + second)[1..] == first[1..] + second
     deletes_in_both(first[1..], second, if first[0] is :insert(_) { at } else { at - 1 })
   }
 }
@@ -293,6 +280,5 @@ pub proof fn in_one_run(run: [Step], at: Int) {
   if run.size > 0 {
     in_one_run(run[1..], at)
     in_one_run(run[1..], at - 1)
-    prove typed_by(run).size == typed_by(run[1..]).size + if run[0] is :insert(_) { 1 } else { 0 }
   }
 }

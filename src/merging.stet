@@ -295,7 +295,6 @@ pub fn merge(change: [Part], unseen: [Unseen]) -> (Change, List<Unseen>, Anchors
         goes_first(steps_of(further), typed, position, noted.displaced)
       }
     } by {
-      prove unseen[..at + 1][..at] == unseen[..at]
       prove followed(unseen[..at], spot(steps_of(change), typed)) == spot(steps_of(shifted), typed)
       goes_first_again(
         steps_of(shifted),

@@ -135,19 +135,6 @@ proof fn depths_of_start(cells: [Cell], count: Int, revision: Revision) {
   if count < cells.size { depths_of_start(cells[..cells.size - 1], count, revision) }
 }
 
-proof fn depths_after_typing(out: [Cell], typed: [Cell], revision: Revision) {
-  require every cell in typed { cell.typed_in == revision }
-
-  claim depths(out + typed, revision)
-    == depths(out, revision) + typed.map(_ => older_than(out, revision).size)
-
-  if typed.size > 0 {
-    depths_after_typing(out, typed[..typed.size - 1], revision)
-    prove (out + typed)[..(out + typed).size - 1] == out + typed[..typed.size - 1]
-    prove older_than(typed[..typed.size - 1], revision).size == 0
-  }
-}
-
 // Adds the next typed cells to `out`, where none of them has any more to let past.
 proof fn place_some(
   out: [Cell],
@@ -181,8 +168,6 @@ proof fn place_some(
   claim every number in 0..ready {
     is_placed(number, was, next, older, places.get(number), skipped)
   }
-
-  depths_after_typing(out, typed, revision)
 }
 
 proof fn one_more_cell(cells: [Cell], at: Int, revision: Revision) {

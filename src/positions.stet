@@ -43,7 +43,6 @@ pub proof fn source_is_right(steps: [Step], text: [Letter], mark: Revision, at: 
   if steps.size > 0 and steps[0] is :insert(_) {
     source_is_right(steps[1..], text, mark, at - 1)
   } else if steps.size > 0 {
-    prove text.size > 0 and reach(steps[1..]) == reach(steps) - 1
     source_is_right(steps[1..], text[1..], mark, if steps[0] is :keep { at - 1 } else { at })
   }
 }
@@ -61,7 +60,6 @@ pub proof fn source_of_both(first: [Step], second: [Step], at: Int) {
     }
 
   if first.size > 0 and (first[0] is :delete or at > 0) {
-    prove (first + second)[1..] == first[1..] + second
     source_of_both(first[1..], second, if first[0] is :delete { at } else { at - 1 })
   }
 }

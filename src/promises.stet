@@ -256,35 +256,13 @@ proof fn stays_in_step(
 
   claim if before.is_numbered() { after.keeps_in_step(before, seat, seen, change) }
 
-  if before.is_numbered() {
-    prove every it in unseen { it.revision > seen }
-    prove every i in 0..arriving.size { arriving[i].revision == unseen[i].revision }
-    prove every it in arriving { it.revision > seen }
-    prove arriving.filter(it => it.revision > seen) == arriving
-    prove after.missed_by(seat, seen) == arriving
-  }
+  if before.is_numbered() { prove arriving.filter(it => it.revision > seen) == arriving }
 }
 
 proof fn without_an_edit(before: State, after: State) {
   require after.has_texts_of(before)
 
   claim after.may_follow(before)
-
-  prove every document: Name {
-    every writer: Name {
-      after.last_seq(document, writer) == before.last_seq(document, writer)
-    }
-  }
-
-  prove after.keeps_keys_of(before)
-  prove if before.is_numbered() { after.is_numbered() }
-  prove every document: Name {
-    every writer: Name {
-      after.next_to_undo(document, writer) == before.next_to_undo(document, writer)
-    }
-  }
-
-  prove if before.is_stacked() { after.is_stacked() }
 }
 
 proof fn with_a_revision(before: State, after: State, seat: Seat, seq: Seq) {
@@ -299,10 +277,8 @@ proof fn with_a_revision(before: State, after: State, seat: Seat, seq: Seq) {
   claim after.may_follow(before)
 
   prove after.history.keeps_all_of(before.history)
-  prove after.keeps_keys_of(before)
 
   if before.is_numbered() {
-    prove after.history.latest(seat.document) == before.history.latest(seat.document) + 1
     prove every document: Name { after.history.has_no_gaps(document) }
     prove every document: Name {
       every writer: Name {
@@ -320,7 +296,6 @@ proof fn with_a_revision(before: State, after: State, seat: Seat, seq: Seq) {
       )
     }
 
-    prove after.is_numbered()
     if before.is_stacked() { stacks_move(before, after, seat, seq) }
   }
 }

@@ -59,9 +59,7 @@ pub fn from_wire(parts: [WirePart]) -> Change {
   claim steps_of(result) == meaning(parts)
 
   var change = Change()
-  for at, part in parts {
-    invariant steps_of(change) == meaning(parts[..at])
-
+  for part in parts {
     changes.add(edit change, match part {
       :keep(count) => :keep(count)
       :insert(text) => :insert(text.char_list())

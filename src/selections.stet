@@ -105,14 +105,10 @@ proof fn end_moves(
   claim if held { end_stays(was, next, done + part.steps(), clings) }
 
   if held {
-    part_acts_at_end(done, part, 0)
     prove every at in 0..=written(done + part.steps()) {
       side_stays(was, next, done + part.steps(), clings, at)
     } by {
       part_acts_at_end(done, part, at)
-      prove side_stays(was, now, done, clings, min(at, start))
-      prove side_stays(was, now, done, clings, start)
-      prove side_stays(other_was, other_now, done, author is :owner or other_was < was, start)
     }
   }
 }

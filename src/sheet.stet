@@ -207,7 +207,7 @@ fn Sheet.rewritten_by(self, change: [Part], places: Map<Int, Int>) -> Sheet {
     rewritten = placing.placed(rewritten, revision, places, skipped)
   }
 
-  // These two steps keep the search for the first claim short.
+  // The stretch has the change's letters, and so the whole text does.
   prove letters_of(rewritten)
     == traced(steps_of(local), letters_of(joined(@pages[from..to])), revision)
   prove letters_of(joined(@pages[..from]) + rewritten + joined(@pages[to..]))
@@ -297,8 +297,6 @@ proof fn untouched(all: Pages, undone: Revision) {
   }
 
   claim after_undo(joined(all), undone) == joined(all)
-
-  cells.undo_passes_by(joined(all), undone)
 }
 
 proof fn undo_within(

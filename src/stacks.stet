@@ -82,24 +82,16 @@ pub proof fn stays_stacked(
   }
 
   if work.document == edited and work.has_edit(latest) {
-    prove every revision: Revision { work.target_of(revision) == before.target_of(revision) }
+    // An edit of theirs is one more that stands.
     prove every revision: Revision {
       work.stands(revision) == (revision == latest or before.stands(revision))
     }
-
-    prove work.is_stacked(now)
   } else if work.document == edited and work.target_of(latest) is some(target) {
-    prove before.target_of(latest) is none
-    prove every revision: Revision { work.has_edit(revision) == before.has_edit(revision) }
+    // An undo of theirs leaves one fewer.
     prove every revision: Revision {
       work.stands(revision) == (revision != target and before.stands(revision))
     }
-
-    prove work.is_stacked(now)
   } else {
-    prove every revision: Revision { work.target_of(revision) == before.target_of(revision) }
-    prove every revision: Revision { work.has_edit(revision) == before.has_edit(revision) }
     prove every revision: Revision { work.stands(revision) == before.stands(revision) }
-    prove work.is_stacked(now)
   }
 }

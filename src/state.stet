@@ -84,7 +84,6 @@ pub fn State.join(edit self, seat: Seat, key: Key, since: Revision?) -> (Frozen<
   }
 
   spec opened = self
-  prove opened.has_texts_of(old self)
   @edit_room(seat, room => room.enter(seat))
   prove @rooms.differs_only_at(opened.rooms, seat.document)
   prove identical(@sheet(seat.document), opened.sheet(seat.document))
@@ -105,7 +104,6 @@ fn State.sign_in(edit self, seat: Seat, key: Key) {
 pub fn State.leave(edit self, seat: Seat) {
   claim @has_texts_of(old self) and @may_follow(old self)
 
-  proof without_an_edit(self, self)
   var room = @rooms.get(seat.document) else return
   room.edit_value(it => it.leave(seat))
   if room.visitors.is_empty() {
@@ -113,8 +111,6 @@ pub fn State.leave(edit self, seat: Seat) {
   } else {
     @rooms.put(seat.document, room)
   }
-
-  proof without_an_edit(old self, self)
 }
 
 // Every request after a join calls this, so a connection that has been replaced can do nothing.
@@ -179,7 +175,6 @@ pub fn State.make_edit(edit self, seat: Seat, seq: Seq, seen: Revision, change: 
 
   sheet = @room(seat).sheet
   var writer = @writer(seat)
-  proof without_an_edit(self, self)
   if writer.has_sent(seq) { return :duplicate }
 
   (shifted, unseen, anchors) = merging.merge(change, @backlog(seat, writer, seen).revisions)
@@ -212,7 +207,6 @@ pub fn State.undo(edit self, seat: Seat, seq: Seq) -> Outcome {
 
   sheet = @room(seat).sheet
   var writer = @writer(seat)
-  proof without_an_edit(self, self)
   if writer.has_sent(seq) { return :duplicate }
 
   target = if writer.next_to_undo is some(last) and sheet.can_undo(last) {
@@ -245,7 +239,6 @@ pub fn State.select(edit self, seat: Seat, seen: Revision, chosen: Selection) {
   @edit_room(seat, room => room.select(seat, selection))
   prove @rooms.differs_only_at(old @rooms, seat.document)
   prove identical(@sheet(seat.document), (old self).sheet(seat.document))
-  proof without_an_edit(old self, self)
 }
 
 // What it takes to bring a writer's copy, which has all of their own edits, up to date.

@@ -287,18 +287,13 @@ proof fn past_the_undo(
   claim every typed in 0..typed_by(mine).size {
     spot(steps.shifted(now, undo, tie), typed) == spot(mine, typed)
   } by {
-    spec deleted = deleted_before(deletion, spot(mine, typed))
     spec waiting = landing.longest_waiting(now, typed, waits, 0)
     landing.spots_are_in_order(mine, waiting, typed)
-    landing.deleted_is_in_order(deletion, spot(mine, waiting), spot(mine, typed))
-    prove 0 <= landing.wait_of(now, typed, waits, 0) <= deleted
     if notes.first_where(note => 0 <= note.0 <= typed and spot(mine, note.0) == spot(mine, typed))
         is some(note) {
-      prove waits.get(note.0) == deleted
       landing.waits_for_earlier(now, note.0, typed, waits, 0)
     }
 
-    prove landing.wait_of(now, typed, waits, 0) == deleted
     landing.restoring_makes_room(undo, deletion, spot(mine, typed))
     landing.lands(now, undo, tie, typed)
   }
