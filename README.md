@@ -78,16 +78,26 @@ An **undo** puts a deleted passage back around what was typed inside it, whichev
 A text has up to 1,000,000 characters, a document 256 connected writers, a line 16 MiB (4 KiB for a join), a name 200 bytes, and a key 16 to 200 bytes. An edit or a selection can be up to 10,000 revisions behind, or fewer if the changes are huge. Catching up has no limit. An edit can be undone at least until it and those after it have deleted 1,000,000 characters.
 
 ## What's proved
-These are about the functions that merge, apply and undo changes. That the server hands them the right changes, and saves and sends what they return, is only tested.
-- **Copies agree.** Given an edit and any list of revisions that it missed, all of which fit their texts, the server's merge gives the server and the writer the same text, and every shifted change still fits. This doesn't cover a merge that's refused as too far behind. That a client which follows the rules above shifts as the server's merge does is only tested.
-- **Typing survives.** When two changes cross, the merged text has each character at least as often as the two of them typed it, whatever either deleted.
-- **The text follows the changes.** After an edit or an undo that's accepted, the server's text is the old one with that revision's change applied.
-- **An undo spares other typing.** Each character is marked with the edit that typed it, and taking back an edit removes none from the text that has another's mark. That the edit is the writer's own is checked on every undo. That the marks are right is only tested.
+The proofs are about the functions that carry out a request on the stored data, and that choose what to send. They take the store's word for how its tables behave, and say nothing of a call that panics. Several rely on a *sound history*: revisions have no gaps, each request is one of them, and each writer's edits form their undo stack. A new data folder has one, and every change to the store is proved to keep it. Nothing checks that of data from an earlier version.
+
+- **Copies agree.** If the revisions that have yet to reach a writer turn their copy into the server's text, they still do after any edit that fits that copy, once they're shifted past it. An edit is merged with just the revisions that its writer missed, and each revision's change leads from the server's last text to its next. That a client shifts as the server does is only tested.
+- **Typing survives.** All that an edit types is in the text after it, in order, whatever was deleted around it. The edit removes nothing that its writer hadn't seen. This follows each single character, and not just ones that look alike.
+- **An undo spares other typing.** Each character is marked with the edit that typed it. An undo takes back all of its writer's latest edit that stands, and every character that another edit typed stays, in order. It takes nothing back only if no edit of theirs stands, or that one has been forgotten. When that happens is only tested.
+- **A request is applied once.** A writer's next request makes exactly one revision, unless it's refused, and a resent one changes nothing. No revision is ever changed or removed.
+- **Nothing is missed.** A connection's next messages are made from the revisions after the last that it was told of, once each, in order and as they were saved. Each revision is marked as news, even an empty one. Waking the connections and sending the messages are only tested.
+- **A valid request is only refused for a limit.** That's `too_long` or `full`, and for an edit `too_far_behind`. This is about edits and undos. That a request within the limits is accepted is only tested.
+- **Where an insert lands.** It goes straight after the character that it was typed after, in front of any typing there that its writer missed. That leaves out an insert whose character was deleted by a missed revision, or that missed both an edit and its undo. If all that it missed is a plain deletion and the undo that restores it whole, and its writer's earlier edits deleted none of that, it lands just where it was typed. It's also proved what's noted of an insert's place in a deletion, and how far a given place moves it among the deleted characters. Turning those notes into places is only tested.
+- **Selections stay with their text.** Through each revision, every character that's left stays on its side of both ends, and typing at an end goes to the side that the protocol gives, unless the character on the other side is deleted. Shifting a new selection past what its writer had missed, and announcing it, are only tested.
+- **A name needs its key.** A join under a known name succeeds only if its key has the hash that was saved, which never changes. Any other key gets `wrong_key` and changes nothing.
+- **The wire has the same changes.** A request's parts and a message's parts mean just what the server's own form of them does, and the text that's made for a newcomer is the server's. Reading and writing the JSON is only tested.
+
+## What's checked as it runs
+- When a document is opened, none of its saved characters may be from a later revision than its page, and no page later than the document. The proof of undo relies on that.
+- On every undo, the edit has to be the writer's own, which also covers data from an earlier version.
 
 ## What's only tested
-- Finding the revisions that a writer missed, delivering each once and in order, and ignoring a resent request. Three independent clients go through random delays, drops and power failures, and have to end with the text that they meant.
-- That runs stay whole, and that an undo puts a passage back around what was typed inside it. Drawn sessions of four writers try both.
-- That an undo finds the writer's latest edit, and takes back all of it.
-- That a confirmed edit survives a crash, a power failure or a disk fault.
-- That a valid request is accepted.
-- Cursors and selections, keys, the JSON, and the limits, which test/run.stet tries on the built server.
+- The whole round trip, from a line that's read to the lines that are sent. Three independent clients go through random delays, drops and power failures, and have to end with the text that they meant.
+- That runs stay whole over many keystrokes, and that an undo puts a passage back around what was typed inside it. Drawn sessions of four writers try both.
+- That a confirmed edit survives a crash, a power failure or a disk fault, and that a document reopens with the same text and the same marks.
+- That nothing anyone else is sent depends on a writer's key, apart from whether a guess is right. How long a reply takes isn't compared.
+- Who is present, the timeouts, and the limits. test/run.stet tries the largest sizes on the built server, and checks that its files are private and hold no key.
