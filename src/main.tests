@@ -451,6 +451,15 @@ test "a writer who is only listening hears at once of a revision that changes no
   })
 }
 
+test "an empty revision reaches a writer who was still being sent the one before" {
+  with_server(() => {
+    join_all(["ann", "bob"])
+    _ = send("ann", edit_line(1, 0, "\{\"insert\":\"{"a".repeat(200_000)}\"}"))
+    _ = send("ann", edit_line(2, 1, ""))
+    expect receive("bob")[1..] == [edited(2, "ann", 2, "")]
+  })
+}
+
 test "typing that crosses an undo survives it" {
   with_server(() => {
     join_all(["ann", "bob"])
