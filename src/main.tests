@@ -402,6 +402,19 @@ test "nobody hears of an edit that couldn't be saved" {
   })
 }
 
+test "a writer who leaves while the disk is failing has left once it works again" {
+  with_server(() => {
+    join_all(["ann", "bob"])
+    set_disk_fault(:error)
+    expect send("ann", edit_line(1, 0, `{"insert":"lost"}`)) == [refusal("unavailable")]
+    wait(1m)
+
+    set_disk_fault(:ok)
+    wait(2m)
+    expect receive("bob") == [`{"type":"left","writer":"ann"}`]
+  })
+}
+
 // Each run has a different crash, power failure or disk fault inside `simulate`.
 test "whatever fails, an edit that anyone heard of is kept, and resending it applies it once" {
   with_server(() => {
