@@ -415,6 +415,34 @@ test "a writer who leaves while the disk is failing has left once it works again
   })
 }
 
+// Has the disk fail at a drawn moment. `simulate` won't do, since it follows a failed sync with a
+// power cut, which empties every room.
+test "whenever the disk fails, just the writers who are connected end up present" {
+  set_time_limit(120s)
+  (fault, seed) = (each(scenarios.DiskFault.full, :error, :slow(20s)), each(0..6))
+  with_server(() => {
+    var rng = random.new(seed), connected = List<Text>()
+    failing_from = rng.below(8)
+    for turn in 0..12 {
+      if turn == failing_from { set_disk_fault(fault, optional: true) }
+      if rng.below(3) == 0 and rng.choice(connected) is some(writer) {
+        close(writer)
+        connected.retain(other => other != writer)
+      } else {
+        writer = "writer {turn}"
+        lines = "{join_line(writer)}\n{edit_line(1, 0, `{"insert":"a"}`)}\n"
+        if not write_bytes(writer, lines, 2s).is_closed() { connected.push(writer) }
+      }
+    }
+
+    set_disk_fault(:ok)
+    wait(2m)
+    connected.retain(writer => not write_bytes(writer, "", 2s).is_closed())
+    present = send("eve", join_line("eve"))[1..].map(line => json.parse(line).at("writer").text())
+    expect present.sorted() == connected.sorted()
+  })
+}
+
 // Each run has a different crash, power failure or disk fault inside `simulate`.
 test "whatever fails, an edit that anyone heard of is kept, and resending it applies it once" {
   with_server(() => {
