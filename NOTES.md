@@ -22,5 +22,6 @@
 - If two writers delete the same text at once, only the one whose edit arrived first can restore it.
 - When more than 1,500,000 deleted characters are kept, the oldest deletions are forgotten. Neither they nor any earlier edit can then be undone.
 - A selection lasts as long as its connection, and an undo moves it as someone else's edit would.
+- A writer whose connection ends while the disk is failing stays present until up to 10 seconds after the server can save again.
 - Names are compared byte for byte.
 - A connection has 60 seconds to join, and is dropped if it stalls for that long in the middle of a line, or in reading what it's sent. Otherwise it may be silent forever.

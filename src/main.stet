@@ -10,6 +10,7 @@ import server/saved_state
 import server/saved_state_disk
 import ./state { database }
 import ./talk
+import ./visits
 
 data Options is cli.Cli {
   listen: net.Address,  // where writers connect
@@ -24,6 +25,7 @@ fn run_listener(address: net.Address) {
     port => Console.line("listening on {address.line_with_port(port)}"),
     connection => talk.handle_connection(edit connection),
     talk.send_goodbye,
+    background: visits.sweep_rooms,
   )
   if not has_listened { tasks.quit(1) }
 }
@@ -32,6 +34,8 @@ fn main() {
   system.private_file_modes()  // so that this machine's other users can't read the documents
   options = cli.read<Options>("editor")
   with saved_state.Store = saved_state_disk.open_in(database, options.data.path()) {
-    database.upkeep().run(() => run_listener(options.listen))
+    with visits.OpenSeats = visits.SeatIds.new() {
+      database.upkeep().run(() => run_listener(options.listen))
+    }
   }
 }

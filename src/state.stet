@@ -113,6 +113,18 @@ pub fn State.leave(edit self, seat: Seat) {
   }
 }
 
+// Everyone's place in every open document.
+pub fn State.seats(self) -> List<Seat> {
+  var seats = List<Seat>()
+  for row in @rooms.all() {
+    for writer, visitor in row.value().visitors {
+      seats.push(Seat { document: row.key(), writer, id: visitor.seat_id })
+    }
+  }
+
+  seats
+}
+
 // Every request after a join calls this, so a connection that has been replaced can do nothing.
 pub fn State.room(self, seat: Seat) -> Frozen<Room> {
   room = @rooms.get(seat.document) else fail Refusal.replaced

@@ -11,6 +11,7 @@ import ./room { Seat }
 import ./selections { Selection }
 import ./state { database, Outcome }
 import ./terms { Refusal, Seq }
+import ./visits { Visit }
 
 const max_join_size = 4 << 10
 const max_line_size = 16 << 20     // The longest text fits, even with every character escaped.
@@ -37,22 +38,10 @@ pub fn handle_connection(edit connection: listener.Connection) {
   }
 }
 
-// However the connection ends, even in a panic, its Visit is dropped, and the writer leaves.
-unique type Visit { seat: Seat } cleanup leave(seat)
-
-fn leave(seat: Seat) {
-  database.change(rules.no_caller(), (state, _) => state.leave(seat)) catch cause {
-    Log.line("couldn't take a writer out of a room: {cause}")
-  }
-}
-
 fn converse(edit connection: listener.Connection) {
   connection.mark_idle()
   :join(join) = protocol.parse(connection.read_line(max_join_size)) else fail Refusal.bad_request
-  visit = Visit {
-    seat: Seat { document: join.document, writer: join.writer, id: Random.bytes(16) },
-  }
-
+  visit = Visit(join.document, join.writer)
   var feed = welcome(edit connection, visit.seat, join)
 
   // A writer may only be reading. TCP keepalive drops a dead one.
