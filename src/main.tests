@@ -154,6 +154,26 @@ test "a connection has 60 seconds to join, or to go on with a line that it has b
   })
 }
 
+test "a join has 60 seconds in all, however it trickles in" {
+  pause = each(4s, 29s, 58s)
+  with_server(() => {
+    since = checkpoint()
+    while not write_bytes("ann", " ", pause).is_closed() {
+      expect checkpoint().at - since.at < 61_000
+    }
+
+    expect checkpoint().at - since.at >= 60_000
+  })
+}
+
+test "any later line may take as long as it needs, if it keeps coming" {
+  with_server(() => {
+    join_all(["ann"])
+    for _ in 0..5 { expect exchange("ann", " ", 50s) == [] }
+    expect send("ann", edit_line(1, 0, "")) == [edited(1, "ann", 1, "")]
+  })
+}
+
 test "a writer who has joined may be silent for a year" {
   with_server(() => {
     join_all(["ann"])
