@@ -13,6 +13,7 @@ import ./state { database, Outcome }
 import ./terms { Refusal, Seq }
 import ./visits { Visit }
 
+const join_timeout = 60s
 const max_join_size = 4 << 10
 const max_line_size = 16 << 20     // The longest text fits, even with every character escaped.
 const welcome_bytes_per_char = 16  // For the text, its JSON, and the line made of that.
@@ -40,7 +41,8 @@ pub fn handle_connection(edit connection: listener.Connection) {
 
 fn converse(edit connection: listener.Connection) {
   connection.mark_idle()
-  :join(join) = protocol.parse(connection.read_line(max_join_size)) else fail Refusal.bad_request
+  first_line = tasks.limit_waits(join_timeout, () => connection.read_line(max_join_size))
+  :join(join) = protocol.parse(first_line) else fail Refusal.bad_request
   visit = Visit(join.document, join.writer)
   var feed = welcome(edit connection, visit.seat, join)
 
