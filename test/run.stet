@@ -99,6 +99,20 @@ fn send_longest_line(port: net.Port) {
   ann.expect_refusal("out_of_range")
 }
 
+// Bob pastes as much as a line holds, unaware of a few revisions or of none.
+fn paste_longest_line(port: net.Port) {
+  for missed in [0, 3] {
+    var ann = join(port, "paste", "ann").0, bob = join(port, "paste", "bob").0
+    for _ in 0..missed {
+      ann.make_edit(insert("a"))
+      _ = bob.wait_for("edited")
+    }
+
+    bob.send_edit(insert("b".repeat(max_line_size - 100)))
+    bob.expect_refusal("too_long")
+  }
+}
+
 // Bob and Cy each delete a passage, unaware that Ann has typed all through it. Cy's would be cut
 // into so many pieces that it meets the limit on work.
 fn merge_from_furthest_behind(port: net.Port) {
@@ -183,6 +197,7 @@ fn main() {
   first = start_server(port)
   timed("the longest text", () => write_longest(port))
   timed("the longest line", () => send_longest_line(port))
+  timed("the longest paste", () => paste_longest_line(port))
   timed("the furthest behind", () => merge_from_furthest_behind(port))
   timed("the most typing in a deletion", () => type_all_through_a_deletion(port))
   timed("the fullest room", () => fill_a_room(port))
