@@ -2,9 +2,9 @@
 // stays in its place, hidden. So an undo finds exactly the characters that its edit touched,
 // whatever has happened around them since.
 import ./changes { Change, Count, Part, steps_of }
-import ./letters { Letter, apart_from, chars_of, is_within, traced }
+import ./letters { Letter, apart_from, chars_of, is_within, traced, typed_by }
 import ./steps { Step, applied, reach, repeated }
-import ./terms { Revision }
+import ./terms { Revision, max_length }
 
 pub data Cell { char: Char, typed_in: Revision, deleted_in: Revision? = none }
 
@@ -69,6 +69,9 @@ pub spec fn remembered(cells: [Cell], forgotten_through: Revision) -> [Cell] {
 
 pub fn edited(cells: [Cell], change: [Part], revision: Revision) -> List<Cell> {
   proved require reach(steps_of(change)) <= letters_of(cells).size
+
+  // A line can hold far more typing than a request has the memory to make cells for.
+  proved require typed_by(steps_of(change)).size <= max_length
   claim letters_of(result) == traced(steps_of(change), letters_of(cells), revision)
 
   // An edit never takes the credit for an earlier character, or gives away the credit for its own.

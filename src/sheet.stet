@@ -6,9 +6,7 @@ import ./letters { Letter, apart_from, is_within, marked, traced, typed_by }
 import ./pages { PageSize, Pages, are_as_of, cells_of, joined, length_of, paginate }
 import ./placing
 import ./steps { applied, reach, repeated }
-import ./terms { Refusal, Revision }
-
-const max_length = 1_000_000
+import ./terms { Refusal, Revision, max_length }
 
 // Beyond this many deleted characters, the oldest are forgotten until `max_length` are left. So
 // even deleting the longest text can be undone.

@@ -6,6 +6,9 @@ pub type Name = Text where 1 <= it.size <= 200
 // The secret that a writer chooses on first joining a document.
 pub type Key = Text where 16 <= it.size <= 200
 
+// The most characters that a text may have.
+pub const max_length = 1_000_000
+
 // A document starts empty at revision 0, and each edit or undo makes the next one.
 pub type Revision = u32
 
