@@ -1,5 +1,7 @@
 // A change to a text, and how it's shifted past another that was made at the same time. This is the
 // operational transformation, which a client has to do in just the same way.
+import ./landing
+import ./letters { typed_by }
 import ./steps { Step, Tie, repeated }
 
 pub type Count = Int where it >= 1
@@ -41,6 +43,22 @@ pub fn reach(change: [Part]) -> Int {
   claim result == steps.reach(steps_of(change))
 
   change.sum(part => if part is :insert(_) { 0 } else { part.size() })
+}
+
+// How many characters a change types.
+pub fn count_typed(change: [Part]) -> Int {
+  claim result == typed_by(steps_of(change)).size
+
+  var count = 0
+  for index, part in change {
+    invariant count == typed_by(steps_of(change[..index])).size
+
+    prove steps_of(change[..index + 1]) == steps_of(change[..index]) + part.steps()
+    proof landing.in_one_run(part.steps(), 0)
+    if part is :insert(typed) { count += typed.size }
+  }
+
+  count
 }
 
 // Adds a part to the end of a change, and joins it to the last one if they're of the same kind.

@@ -179,6 +179,7 @@ fn Sheet.rewritten_by(self, change: [Part], places: Map<Int, Int>) -> Sheet {
   claim if succeeds { after_undo(result.cells(), result.revision()) == @cells() }
   claim succeeds or fails Refusal.too_long or fails Refusal.full
 
+  if changes.count_typed(change) > max_length { fail Refusal.too_long }
   revision = @next_revision()
   (from, local) = skip_kept_pages(@pages, change)
   proof split_at(@pages, from, from)
@@ -219,6 +220,7 @@ fn skip_kept_pages(all: Pages, change: [Part]) -> (Size, Change) {
   claim result.0 <= all.size
   claim steps_of(change)
     == repeated(:keep, text_of(joined(all[..result.0])).size) + steps_of(result.1)
+  claim typed_by(steps_of(result.1)) == typed_by(steps_of(change))
 
   some(:keep(count)) = change.first() else return (0, copy change)
   prove steps_of(change) == repeated(:keep, count) + steps_of(change[1..])
