@@ -145,6 +145,28 @@ fn type_all_through_a_deletion(port: net.Port) {
   expect_text(port, "crossed", "ab".repeat(size))
 }
 
+// The same, but Ann has deleted it and undone that many times, and Bob's typing would cut each of
+// those revisions into pieces. He has to catch up, and then it's accepted.
+fn type_all_through_many_deletions(port: net.Port) {
+  size = 300_000
+  var ann = join(port, "recrossed", "ann").0
+  ann.make_edit(insert("a".repeat(size)))
+  for _ in 0..11 {
+    ann.make_edit("\{\"delete\":{size}}")
+    ann.undo()
+  }
+
+  change = `{"keep":1},{"insert":"b"},`.repeat(size).trim_suffix(",")
+  var bob = join(port, "recrossed", "bob").0
+  bob.revision = 1
+  bob.send_edit(change)
+  bob.expect_refusal("too_far_behind")
+
+  bob = join(port, "recrossed", "bob").0
+  bob.make_edit(change)
+  expect_text(port, "recrossed", "ab".repeat(size))
+}
+
 // Everyone types four keystrokes at once, and has to be sent the same revisions.
 fn fill_a_room(port: net.Port) {
   var writers = List<Writer>()
@@ -200,6 +222,7 @@ fn main() {
   timed("the longest paste", () => paste_longest_line(port))
   timed("the furthest behind", () => merge_from_furthest_behind(port))
   timed("the most typing in a deletion", () => type_all_through_a_deletion(port))
+  timed("the most typing in many deletions", () => type_all_through_many_deletions(port))
   timed("the fullest room", () => fill_a_room(port))
   _ = exec.stop(first, :kill, 10s)
 
