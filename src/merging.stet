@@ -18,6 +18,10 @@ const max_unseen_revisions = 10_000
 const max_unseen_weight = 16 << 20
 const max_weight_shifted = 256 << 20
 
+// An edit can cut the unseen revisions into many more parts. This has room for a deletion of the
+// longest text with typing all through it.
+pub const max_arriving_weight = 64 << 20
+
 // A revision that a writer hasn't seen, as a change to that writer's copy.
 pub data Unseen {
   revision: Revision,
@@ -31,13 +35,17 @@ fn weight(change: [Part]) -> Int {
   change.sum(part => if part is :insert(typed) { 32 + 4 * typed.size } else { 32 })
 }
 
+fn Unseen.weight(self) -> Int { weight(@change) + 16 * @also_deleted.size }
+
+pub spec fn total_weight(revisions: [Unseen]) -> Int { revisions.sum(it => it.weight()) }
+
 // The unseen revisions, oldest first, while they're being collected.
 pub type Backlog { pub readonly revisions: List<Unseen> = [], weight: Int = 0 }
 
 pub fn Backlog.new() -> Backlog { Backlog {} }
 
 pub fn Backlog.add(edit self, take unseen: Unseen) {
-  @weight += weight(unseen.change) + 16 * unseen.also_deleted.size
+  @weight += unseen.weight()
   if @revisions.size >= max_unseen_revisions or @weight > max_unseen_weight {
     fail Refusal.too_far_behind
   }
@@ -171,6 +179,7 @@ pub fn merge(change: [Part], unseen: [Unseen]) -> (Change, List<Unseen>, Anchors
   }
 
   claim succeeds or fails Refusal.too_far_behind
+  claim if succeeds { total_weight(result.1) <= max_arriving_weight }
 
   // Each side types just what it did before, in the same order.
   claim if succeeds { typed_by(steps_of(result.0)) == typed_by(steps_of(change)) }

@@ -18,6 +18,10 @@ spec fn State.next_to_undo(self, document: Name, writer: Name) -> Revision? {
   row.next_to_undo
 }
 
+spec fn State.last_edit(self, seat: Seat) -> LastEdit {
+  @writers.row((seat.document, seat.writer))?.last_edit else LastEdit {}
+}
+
 spec fn State.is_seated(self, seat: Seat) -> Bool {
   @rooms.row(seat.document) is some(room) and room.has(seat)
 }

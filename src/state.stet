@@ -180,6 +180,11 @@ pub fn State.make_edit(edit self, seat: Seat, seq: Seq, seen: Revision, change: 
     any merging.merge(_, _) returned merged { @latest_entry(seat.document)?.change == merged.0 }
   }
 
+  // However it cut up those revisions, what's kept of them for the writer has a limit.
+  claim if succeeds and result is :applied {
+    merging.total_weight(@last_edit(seat).unseen) <= merging.max_arriving_weight
+  }
+
   // A copy that was in step with the server still is, with this edit made to it.
   claim if succeeds and result is :applied and (old self).is_numbered() {
     @keeps_in_step(old self, seat, seen, change)
