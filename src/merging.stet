@@ -213,8 +213,10 @@ pub fn merge(change: [Part], unseen: [Unseen]) -> (Change, List<Unseen>, Anchors
     }
   }
 
-  var shifted = copy change, arriving = List<Unseen>(), noted = Anchors.new(), weight_shifted = 0
+  var shifted = copy change, arriving = List<Unseen>(), noted = Anchors.new()
+  var weight_shifted = 0, arriving_weight = 0
   for at, other in unseen {
+    invariant arriving_weight == total_weight(arriving) and arriving_weight <= max_arriving_weight
     invariant every text: [Char] {
       if reach(steps_of(change)) <= text.size and all_fit(unseen[..at], text) {
         agree(text, change, unseen[..at], shifted, arriving)
@@ -256,6 +258,9 @@ pub fn merge(change: [Part], unseen: [Unseen]) -> (Change, List<Unseen>, Anchors
       change: shift(other.change, shifted, :earlier, waits),
       also_deleted: anchors.with_overlap(other.also_deleted, shifted, cuts),
     }
+
+    arriving_weight += on_arrival.weight()
+    if arriving_weight > max_arriving_weight { fail Refusal.too_far_behind }
 
     further = shift(shifted, other.change, :later, waits)
     prove every text: [Char] {

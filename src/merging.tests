@@ -21,3 +21,12 @@ test "a huge edit can't be shifted as far as a small one" {
   expect merge(paste, List.filled(60, unseen([]))).0 == paste
   expect merge(paste, List.filled(70, unseen([]))) fails Refusal.too_far_behind
 }
+
+test "an edit may cut up a deletion of the longest text, but not its undo as well" {
+  set_time_limit(120s)
+  typed = List.filled_by(2_000_000, i => if i % 2 == 0 { Part.keep(1) } else { typing("b") })
+  deletion = unseen([:delete(1_000_000)])
+  undo = Unseen { revision: 2, change: [typing("a".repeat(1_000_000))], undoes: 1 }
+  expect merge(typed, [deletion]).0 == [typing("b".repeat(1_000_000))]
+  expect merge(typed, [deletion, undo]) fails Refusal.too_far_behind
+}
