@@ -76,6 +76,7 @@ spec fn State.has_texts_of(self, before: State) -> Bool {
       or (before.writers.row(id) is none
         and @writers.row(id) is some(writer)
         and writer.last_seq == 0
+        and writer.last_edit == LastEdit {}
         and writer.next_to_undo is none)
   }
 

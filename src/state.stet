@@ -180,6 +180,11 @@ pub fn State.make_edit(edit self, seat: Seat, seq: Seq, seen: Revision, change: 
     any merging.merge(_, _) returned merged { @latest_entry(seat.document)?.change == merged.0 }
   }
 
+  // The writer's next edit is judged by where this one stood.
+  claim if succeeds and result is :applied {
+    @last_edit(seat).seen == seen and @last_edit(seat).revision == @history.latest(seat.document)
+  }
+
   // However it cut up those revisions, what's kept of them for the writer has a limit.
   claim if succeeds and result is :applied {
     merging.total_weight(@last_edit(seat).unseen) <= merging.max_arriving_weight
@@ -221,6 +226,9 @@ pub fn State.undo(edit self, seat: Seat, seq: Seq) -> Outcome {
   claim if (old self).is_next(seat, seq) {
     succeeds or fails Refusal.too_long or fails Refusal.full
   }
+
+  // The writer's copy is as it was until this reaches them, so they've missed it as anyone has.
+  claim if succeeds { @last_edit(seat) == (old self).last_edit(seat) }
 
   sheet = @room(seat).sheet
   var writer = @writer(seat)
