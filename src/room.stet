@@ -83,6 +83,10 @@ pub fn Room.advance(edit self, take sheet: Frozen<Sheet>, change: [Part], typist
 }
 
 pub fn Room.leave(edit self, seat: Seat) {
+  claim every other: Seat {
+    @has(other) == ((old self).has(other) and (other.writer, other.id) != (seat.writer, seat.id))
+  }
+
   if not @has(seat) { return }
   @version += 1
   @visitors.swap_remove(seat.writer)

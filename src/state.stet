@@ -104,6 +104,13 @@ fn State.sign_in(edit self, seat: Seat, key: Key) {
 pub fn State.leave(edit self, seat: Seat) {
   claim @has_texts_of(old self) and @may_follow(old self)
 
+  // It frees that seat and no other, and a document doesn't stay open with nobody in it.
+  claim every other: Seat {
+    @is_seated(other) == (other != seat and (old self).is_seated(other))
+  }
+
+  claim if @rooms.row(seat.document) is some(room) { not room.visitors.is_empty() }
+
   var room = @rooms.get(seat.document) else return
   room.edit_value(it => it.leave(seat))
   if room.visitors.is_empty() {
