@@ -3,6 +3,8 @@
 ## Open questions
 - **May someone who has received the start of a run split it by typing at the end of that part?** They may, as if they had typed inside it. It happens only if the run's next key reaches the server first. To prevent it, a client would have to know who typed each character, and `joined` doesn't say.
 - **Where does an edit go that's resent as shifted past a deletion?** In front of the restored passage, since its message is the same as that of an edit typed after the deletion. README.md has this and the other limits on rule 8, under "Where typing ends up".
+- **Should rule 8 have no exceptions?** It misses in README.md's two cases of counting. In "abcdef", if Ann deletes "bc" and then "de" and undoes both, while Bob unawares deletes "d" and types X there, the text is "abcXdef" and not "abcdXef". An exact place needs an `undone` to say more, which would change every client.
+- **Should writers have accounts or quotas?** They have none, so anyone can take a document's 256 places, or fill memory by holding large documents open. Deleting and restoring the longest text saves 4 MB for 100 bytes sent, and an edit from far behind under a new name about 20 MB for 200. A quota would also refuse some honest writers.
 
 ## Rules that must always hold
 1. Once all edits are delivered, everyone has exactly the same text.

@@ -75,10 +75,10 @@ An **undo** puts a deleted passage back around what was typed inside it, whichev
 - An insert that arrives after the undo is placed by counting characters, which can miss in two cases. It lands too far on if the passage came back shorter, because some of its typing had been undone. It can land too early if the passage was deleted in several edits, and the insert's writer had deleted some of it too.
 
 ### Limits
-A text has up to 1,000,000 characters, a document 256 connected writers, a line 16 MiB (4 KiB for a join), a name 200 bytes, and a key 16 to 200 bytes. An edit or a selection can be up to 10,000 revisions behind, or fewer if the changes are huge. Catching up has no limit. An edit can be undone at least until it and those after it have deleted 1,000,000 characters.
+A text has up to 1,000,000 characters, a document 256 connected writers, a client's line 16 MiB (4 KiB for a join), a name 200 bytes, and a key 16 to 200 bytes. The server's own lines can be longer. An edit or a selection can be up to 10,000 revisions behind, or fewer if the changes are huge or the edit cuts them into very many pieces. Catching up has no limit. An edit can be undone at least until it and those after it have deleted 1,000,000 characters.
 
 ## What's proved
-The proofs are about the functions that carry out a request on the stored data, and that choose what to send. They take the store's word for how its tables behave, and say nothing of a call that panics. Several rely on a *sound history*: revisions have no gaps, each request is one of them, and each writer's edits form their undo stack. A new data folder has one, and every change to the store is proved to keep it. Nothing checks that of data from an earlier version.
+The proofs are about the functions that carry out a request on the stored data, and that choose what to send. They take the store's word for how its tables behave, and say nothing of a call that panics or runs out of memory. Several rely on a *sound history*: revisions have no gaps, each request is one of them, and each writer's edits form their undo stack. A new data folder has one, and every change to the store is proved to keep it. Nothing checks that of data from an earlier version.
 
 - **Copies agree.** If the revisions that have yet to reach a writer turn their copy into the server's text, they still do after any edit that fits that copy, once they're shifted past it. An edit is merged with just the revisions that its writer missed, and each revision's change leads from the server's last text to its next. That a client shifts as the server does is only tested.
 - **Typing survives.** All that an edit types is in the text after it, in order, whatever was deleted around it. The edit removes nothing that its writer hadn't seen. This follows each single character, and not just ones that look alike.
@@ -89,6 +89,7 @@ The proofs are about the functions that carry out a request on the stored data, 
 - **Where an insert lands.** It goes straight after the character that it was typed after, in front of any typing there that its writer missed. That leaves out an insert whose character was deleted by a missed revision, or that missed both an edit and its undo. If all that it missed is a plain deletion and the undo that restores it whole, and its writer's earlier edits deleted none of that, it lands just where it was typed. It's also proved what's noted of an insert's place in a deletion, and how far a given place moves it among the deleted characters. Turning those notes into places is only tested.
 - **Selections stay with their text.** Through each revision, every character that's left stays on its side of both ends, and typing at an end goes to the side that the protocol gives, unless the character on the other side is deleted. Shifting a new selection past what its writer had missed, and announcing it, are only tested.
 - **A name needs its key.** A join under a known name succeeds only if its key has the hash that was saved, which never changes. Any other key gets `wrong_key` and changes nothing.
+- **Leaving frees one seat.** It takes out that connection and no other, and closes a document that has nobody left. That it's carried out for every connection that ends is only tested.
 - **The wire has the same changes.** A request's parts and a message's parts mean just what the server's own form of them does, and the text that's made for a newcomer is the server's. Reading and writing the JSON is only tested.
 
 ## What's checked as it runs
