@@ -1,31 +1,111 @@
-// A stretch of text in which each character remembers which revision typed it, and a deleted one
-// stays in its place, hidden. So an undo finds exactly the characters that its edit touched,
-// whatever has happened around them since.
-import ./changes { Change, Count, Part, steps_of }
-import ./letters { Letter, apart_from, chars_of, is_within, traced, typed_by }
-import ./steps { Step, applied, reach, repeated }
+// A stretch of text in which each character remembers which step typed it, and one that's taken out
+// stays in its place, hidden. So an undo or a redo finds exactly the characters that its step
+// touched, whatever has happened around them since.
+import ./changes { Count, Part, steps_of }
+import ./letters { Letter, chars_of, traced, typed_by }
+import ./steps { Step, reach }
 import ./terms { Revision, max_length }
 
-pub data Cell { char: Char, typed_in: Revision, deleted_in: Revision? = none }
+// A step is known by the revision of its first edit, or once it has been redone, by that redo's.
+pub data Cell {
+  char: Char,
+  typed_in: Revision,            // The step that typed it.
+  deleted_in: Revision? = none,  // The edit, undo or redo that took it out of the text.
+  past: Frozen<Past>? = none,    // Most cells have none, which keeps them small.
+}
 
-// The `typed_in` of a deleted character whose typing has since been undone. It's never shown again,
-// and is only kept so that the rest of its deletion can still be found by counting.
+pub data Past {
+  undone_in: Revision? = none,     // The undo that has taken back its typing.
+  deletions: List<Deletion> = [],  // Apart from a plain one.
+  number: Int? = none,             // Among the characters that `deleted_in` took out, from 1.
+}
+
+// A step that deleted a character, or the undo that has taken that step back.
+pub type Deletion = stands(Revision) | undone(Revision)
+
+// Before there was a redo, this was the `typed_in` of a deleted character whose typing was undone.
 const withdrawn: Revision = 0
 
 pub fn Cell.is_shown(self) -> Bool { @deleted_in is none }
 
-pub fn Cell.was_touched_in(self, revision: Revision) -> Bool {
-  @typed_in == revision or @deleted_in == revision
+pub fn Cell.undone_in(self) -> Revision? {
+  if @typed_in == withdrawn { return withdrawn }
+  past = @past else return none
+  past.undone_in
 }
 
-// Whether a revision could have this cell: nothing later has touched it.
+pub fn Cell.number(self) -> Int? {
+  past = @past else return none
+  past.number
+}
+
+// An edit that starts a step sets nothing but `deleted_in`. That's a plain deletion. It hides all
+// its cells until it's undone, so their numbers can be found by counting.
+pub fn Cell.plain_deletion(self) -> Revision? {
+  if @number() is none { @deleted_in } else { none }
+}
+
+// Whether it has that deletion, plain or not.
+pub fn Cell.has(self, deletion: Deletion) -> Bool {
+  (deletion is :stands(step) and @plain_deletion() == step)
+    or (@past is some(past) and past.deletions.has(deletion))
+}
+
+// The earliest step that has deleted it and stands.
+pub fn Cell.deleted_by(self) -> Revision? {
+  claim if result is some(step) { @has(:stands(step)) }
+  claim every step: Revision {
+    if @has(:stands(step)) { result is some(earliest) and earliest <= step }
+  }
+
+  var earliest = @plain_deletion()
+  past = @past else return earliest
+  for deletion in past.deletions {
+    if deletion is :stands(step) { earliest = min(step, earliest else step) }
+  }
+
+  earliest
+}
+
+// A character is there just when the step that typed it stands, and no step that deleted it does.
+pub fn Cell.belongs_in_text(self) -> Bool { @undone_in() is none and @deleted_by() is none }
+
+// The same cell, with its plain deletion listed as that step's.
+pub fn Cell.numbered(self, step: Revision, number: Int) -> Cell {
+  var past = @past?.value else Past {}
+  past.deletions.push(:stands(step))
+  past.number = number
+  Cell { ..self, past: Frozen.of(past) }
+}
+
+pub fn Cell.shown_again(self) -> Cell {
+  past: Frozen<Past>? = if @past is some(past) and not past.deletions.is_empty() {
+    Frozen.of(Past { deletions: past.deletions })
+  } else {
+    none
+  }
+
+  Cell { ..self, deleted_in: none, past }
+}
+
+// Whether a revision could have this cell: nothing later has touched it, and it's shown just if it
+// should be.
 pub fn Cell.is_as_of(self, revision: Revision) -> Bool {
   @typed_in <= revision
-    and if @deleted_in is some(deleted_in) {
-      deleted_in <= revision
-    } else {
-      @typed_in != withdrawn
-    }
+    and (@deleted_in else 0) <= revision
+    and (if @past is some(past) { past.is_as_of(revision) } else { true })
+    and @is_shown() == @belongs_in_text()
+    and not (@is_shown() and @number() is not none)
+}
+
+fn Past.is_as_of(self, revision: Revision) -> Bool {
+  (@undone_in else 0) <= revision and @deletions.all(deletion => deletion.revision() <= revision)
+}
+
+pub fn Deletion.revision(self) -> Revision {
+  match self {
+    :stands(revision) | :undone(revision) => revision
+  }
 }
 
 pub spec fn all_as_of(cells: [Cell], revision: Revision) -> Bool {
@@ -60,11 +140,6 @@ pub spec fn typed_by_others(cells: [Cell], revision: Revision) -> [(Char, Revisi
   cells.filter(cell => cell.typed_in != revision).map(cell => (cell.char, cell.typed_in))
 }
 
-// The cells apart from what was deleted up to that revision.
-pub spec fn remembered(cells: [Cell], forgotten_through: Revision) -> [Cell] {
-  cells.filter(cell => not (cell.deleted_in is some(revision) and revision <= forgotten_through))
-}
-
 // ## Editing
 
 pub fn edited(cells: [Cell], change: [Part], revision: Revision) -> List<Cell> {
@@ -79,13 +154,13 @@ pub fn edited(cells: [Cell], change: [Part], revision: Revision) -> List<Cell> {
 
   // Taking it straight back would leave every cell as it was.
   claim if all_before(cells, revision) {
-    after_undo(result, revision) == cells and is_just_edited(result, revision)
+    before_edit(result, revision) == cells and is_just_edited(result, revision)
   }
 
   var out = List<Cell>(), at = 0
   for index, part in change {
     invariant if all_before(cells, revision) {
-      after_undo(out, revision) == cells[..at] and is_just_edited(out, revision)
+      before_edit(out, revision) == cells[..at] and is_just_edited(out, revision)
     }
 
     invariant reach(steps_of(change[index..])) <= letters_of(cells[at..]).size
@@ -135,7 +210,7 @@ fn apply_part(edit out: List<Cell>, part: Part, rest: [Cell], revision: Revision
   claim typed_by_others(out, revision)
     == typed_by_others(old out, revision) + typed_by_others(rest[..result], revision)
   claim if all_before(rest, revision) {
-    after_undo(out, revision) == after_undo(old out, revision) + rest[..result]
+    before_edit(out, revision) == before_edit(old out, revision) + rest[..result]
   }
 
   claim if all_before(rest, revision) and is_just_edited(old out, revision) {
@@ -183,144 +258,32 @@ fn span(cells: [Cell], count: Count) -> Size {
   panic("the change reaches past the end")
 }
 
-// ## Undoing
-
-// The cells once the edit `undone` is taken back. What it typed goes for good, so that nobody
-// else's undo can bring it back.
-pub spec fn after_undo(cells: [Cell], undone: Revision) -> [Cell] {
-  cells.flat_map(cell => undo_cell(cell, undone))
+// The cells as they were before the edit that has just been made to them.
+pub spec fn before_edit(cells: [Cell], revision: Revision) -> [Cell] {
+  cells.flat_map(cell => cell_before_edit(cell, revision))
 }
 
-spec fn undo_cell(cell: Cell, undone: Revision) -> [Cell] {
-  if cell.typed_in == undone {
-    return if cell.is_shown() { [] } else { [Cell { ..cell, typed_in: withdrawn }] }
+spec fn cell_before_edit(cell: Cell, revision: Revision) -> [Cell] {
+  if cell.typed_in == revision { return [] }
+  if cell.deleted_in == revision { [Cell { ..cell, deleted_in: none }] } else { [cell] }
+}
+
+pub proof fn undo_passes_by(cells: [Cell], revision: Revision) {
+  claim if all_before(cells, revision) { before_edit(cells, revision) == cells }
+
+  if cells.size > 0 { undo_passes_by(cells[1..], revision) }
+}
+
+pub proof fn undo_removes(cells: [Cell], revision: Revision) {
+  claim if every cell in cells { cell.typed_in == revision } { before_edit(cells, revision) == [] }
+
+  if cells.size > 0 { undo_removes(cells[1..], revision) }
+}
+
+proof fn undo_restores(cells: [Cell], revision: Revision) {
+  claim if all_before(cells, revision) {
+    before_edit(cells.map(cell => cell.hidden_by(revision)), revision) == cells
   }
 
-  if cell.deleted_in != undone { return [cell] }
-  if cell.typed_in == withdrawn { [] } else { [Cell { ..cell, deleted_in: none }] }
-}
-
-spec fn undo_step(cell: Cell, undone: Revision) -> [Step] {
-  if cell.is_shown() {
-    return [if cell.typed_in == undone { Step.delete } else { Step.keep }]
-  }
-
-  if cell.deleted_in == undone and cell.typed_in != undone and cell.typed_in != withdrawn {
-    [Step.insert(cell.char)]
-  } else {
-    []
-  }
-}
-
-pub spec fn undo_steps(cells: [Cell], undone: Revision) -> [Step] {
-  cells.flat_map(cell => undo_step(cell, undone))
-}
-
-pub proof fn undo_steps_undo(cells: [Cell], undone: Revision) {
-  claim reach(undo_steps(cells, undone)) == text_of(cells).size
-  claim applied(undo_steps(cells, undone), text_of(cells)) == text_of(after_undo(cells, undone))
-
-  if cells.size > 0 {
-    undo_steps_undo(cells[1..], undone)
-    prove undo_steps(cells, undone) == undo_step(cells[0], undone) + undo_steps(cells[1..], undone)
-    prove text_of(cells) == text_of([cells[0]]) + text_of(cells[1..])
-    prove after_undo(cells, undone)
-      == after_undo([cells[0]], undone) + after_undo(cells[1..], undone)
-  }
-}
-
-// An undo leaves in the text every letter that another revision typed, in the same order, and none
-// that its own edit did.
-pub proof fn undo_spares(cells: [Cell], undone: Revision) {
-  claim is_within(apart_from(letters_of(cells), [undone]), letters_of(after_undo(cells, undone)))
-  claim every letter in letters_of(after_undo(cells, undone)) { letter.mark != undone }
-
-  if cells.size > 0 {
-    undo_spares(cells[1..], undone)
-    prove letters_of(cells) == letters_of([cells[0]]) + letters_of(cells[1..])
-    prove after_undo(cells, undone) == undo_cell(cells[0], undone) + after_undo(cells[1..], undone)
-  }
-}
-
-pub proof fn undo_passes_by(cells: [Cell], undone: Revision) {
-  claim if all_before(cells, undone) or every cell in cells { not cell.was_touched_in(undone) } {
-    after_undo(cells, undone) == cells
-  }
-
-  if cells.size > 0 { undo_passes_by(cells[1..], undone) }
-}
-
-pub proof fn undo_removes(cells: [Cell], undone: Revision) {
-  claim if every cell in cells { cell.typed_in == undone and cell.is_shown() } {
-    after_undo(cells, undone) == []
-  }
-
-  if cells.size > 0 { undo_removes(cells[1..], undone) }
-}
-
-proof fn undo_restores(cells: [Cell], undone: Revision) {
-  claim if all_before(cells, undone) {
-    after_undo(cells.map(cell => cell.hidden_by(undone)), undone) == cells
-  }
-
-  if cells.size > 0 { undo_restores(cells[1..], undone) }
-}
-
-// Forgetting earlier deletions doesn't get in the way of an undo.
-pub proof fn undo_after_forgetting(cells: [Cell], undone: Revision, through: Revision) {
-  claim if through < undone {
-    after_undo(remembered(cells, through), undone) == remembered(after_undo(cells, undone), through)
-  }
-
-  if cells.size > 0 { undo_after_forgetting(cells[1..], undone, through) }
-}
-
-pub proof fn undo_keeps_dates(cells: [Cell], undone: Revision, revision: Revision) {
-  require all_as_of(cells, revision)
-
-  claim all_as_of(after_undo(cells, undone), revision)
-
-  if cells.size > 0 { undo_keeps_dates(cells[1..], undone, revision) }
-}
-
-// Takes back the edit `undone`, and returns the change that does so too, which starts by keeping
-// `before` characters.
-pub fn without(cells: [Cell], undone: Revision, before: Size) -> (List<Cell>, Change) {
-  claim result.0 == after_undo(cells, undone)
-  spec all_steps = repeated(:keep, before) + undo_steps(cells, undone)
-  claim steps_of(result.1) + repeated(:keep, all_steps.size - steps_of(result.1).size) == all_steps
-
-  var out = List<Cell>(), change = Change(), kept: Int = before
-  for at, cell in cells {
-    invariant kept >= 0
-    invariant steps_of(change) + repeated(:keep, kept)
-      == repeated(:keep, before) + undo_steps(cells[..at], undone)
-
-    if cell.typed_in == undone {
-      if cell.is_shown() {
-        add_after(edit change, edit kept, :delete(1))
-      } else {
-        out.push(Cell { ..cell, typed_in: withdrawn })
-      }
-    } else if cell.deleted_in == undone {
-      if cell.typed_in == withdrawn { continue }
-      out.push(Cell { ..cell, deleted_in: none })
-      add_after(edit change, edit kept, :insert([cell.char]))
-    } else {
-      out.push(cell)
-      if cell.is_shown() { kept += 1 }
-    }
-  }
-
-  (out, change)
-}
-
-// Adds a part to a change, after the characters that have been kept since its last one.
-fn add_after(edit change: Change, edit kept: Int, take part: Part) {
-  claim kept == 0
-  claim steps_of(change) == steps_of(old change) + repeated(:keep, old kept) + (old part).steps()
-
-  if kept > 0 { changes.add(edit change, :keep(kept)) }
-  kept = 0
-  changes.add(edit change, part)
+  if cells.size > 0 { undo_restores(cells[1..], revision) }
 }

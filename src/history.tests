@@ -10,7 +10,7 @@ test "what's saved is always the latest sheet" (moves: List<Move>) {
         standing.push(sheet.revision() + 1)
         sheet.edited(change_for(strokes, sheet.length(), '一'))
       }
-      :undo => sheet.without(standing.pop() else continue).0
+      :undo => sheet.reversed(:undo(standing.pop() else continue)).0
     }
 
     history.add(

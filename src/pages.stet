@@ -2,6 +2,7 @@
 // on.
 import server/store
 import ./cells { Cell, all_as_of, text_of }
+import ./reversing { Reversal }
 import ./terms { Revision }
 
 // A page never changes. An edit replaces it with one or more new ones, each with a new stamp.
@@ -11,6 +12,7 @@ pub type Page {
   pub readonly stamp: Stamp,
   pub readonly cells: List<Cell>,
   pub readonly length: Size,
+  pub readonly undone: Size = 0,  // How many cells are hidden by an undo, and by no deletion.
 }
   claim @length == @cells.count(cell => cell.is_shown())
 
@@ -46,7 +48,8 @@ pub fn paginate(cells: [Cell], revision: Revision, page_size: PageSize) -> Pages
     end = at + left.ceil_div(left.ceil_div(page_size))
     stamp = Stamp { revision, number: pages.size }
     length = cells[at..end].count(cell => cell.is_shown())
-    pages.push(Frozen.of(Page { stamp, cells: copy cells[at..end], length }))
+    undone = cells[at..end].count(cell => not cell.is_shown() and cell.deleted_by() is none)
+    pages.push(Frozen.of(Page { stamp, cells: copy cells[at..end], length, undone }))
     at = end
   }
 
@@ -78,12 +81,12 @@ proof fn lengths_add_up(pages: [Frozen<Page>]) {
   }
 }
 
-pub fn Page.was_touched_in(self, revision: Revision) -> Bool {
+pub fn Page.is_touched_by(self, reversal: Reversal) -> Bool {
   claim if all_as_of(@cells, @stamp.revision) {
-    result == any cell in @cells { cell.was_touched_in(revision) }
+    result == any cell in @cells { reversal.touches(cell) }
   }
 
-  @stamp.revision >= revision and @cells.any(cell => cell.was_touched_in(revision))
+  @stamp.revision >= reversal.target() and @cells.any(cell => reversal.touches(cell))
 }
 
 // Returns how many pages it takes to show `count` characters. That's at least one, if there is one.
@@ -123,7 +126,7 @@ pub fn find_deleted(pages: [Frozen<Page>], revisions: [Revision]) -> Map<Revisio
   for page in pages {
     if page.stamp.revision >= oldest {
       for at, cell in page.cells {
-        if cell.deleted_in is some(revision) and wanted.has(revision) {
+        if cell.plain_deletion() is some(revision) and wanted.has(revision) {
           found.get_or_insert(revision, []).push(before + at)
         }
       }

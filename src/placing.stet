@@ -1,5 +1,5 @@
 // Moves typing that crossed a deletion to its place among the hidden cells.
-import ./cells { Cell, after_undo, is_just_edited, letters_of, typed_by_others, undo_removes }
+import ./cells { Cell, before_edit, is_just_edited, letters_of, typed_by_others, undo_removes }
 import ./terms { Revision }
 
 pub spec fn older_than(cells: [Cell], revision: Revision) -> [Cell] {
@@ -55,7 +55,8 @@ pub fn placed(
   claim letters_of(result) == letters_of(cells)
   claim typed_by_others(result, revision) == typed_by_others(cells, revision)
   claim if is_just_edited(cells, revision) {
-    is_just_edited(result, revision) and after_undo(result, revision) == after_undo(cells, revision)
+    is_just_edited(result, revision)
+      and before_edit(result, revision) == before_edit(cells, revision)
   }
 
   spec all_older = older_than(cells, revision)
@@ -87,7 +88,7 @@ pub fn placed(
     invariant if is_just_edited(cells, revision) {
       is_just_edited(out, revision)
         and is_just_edited(typed, revision)
-        and after_undo(out, revision) == after_undo(cells[..at], revision)
+        and before_edit(out, revision) == before_edit(cells[..at], revision)
     }
 
     proof depths_of_start(cells, at, revision)
@@ -174,8 +175,8 @@ proof fn one_more_cell(cells: [Cell], at: Int, revision: Revision) {
   require 0 <= at < cells.size
 
   claim letters_of(cells[..at + 1]) == letters_of(cells[..at]) + letters_of([cells[at]])
-  claim after_undo(cells[..at + 1], revision)
-    == after_undo(cells[..at], revision) + after_undo([cells[at]], revision)
+  claim before_edit(cells[..at + 1], revision)
+    == before_edit(cells[..at], revision) + before_edit([cells[at]], revision)
 }
 
 // Typed cells only stay behind a hidden one, so the text is the same, and so is what an undo gives.
@@ -185,8 +186,8 @@ proof fn pass_one(out: [Cell], ahead: [Cell], behind: [Cell], cell: Cell, revisi
   claim letters_of(out + ahead + [cell]) + letters_of(behind)
     == letters_of(out) + letters_of(ahead + behind) + letters_of([cell])
   claim if every it in ahead { it.typed_in == revision and it.is_shown() } {
-    after_undo(out + ahead + [cell], revision)
-      == after_undo(out, revision) + after_undo([cell], revision)
+    before_edit(out + ahead + [cell], revision)
+      == before_edit(out, revision) + before_edit([cell], revision)
   }
 
   undo_removes(ahead, revision)

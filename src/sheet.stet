@@ -1,11 +1,13 @@
 // A document's text at one revision.
 import ./anchors { Anchors }
-import ./cells { Cell, after_undo, all_as_of, letters_of, remembered, text_of, undo_steps }
+import ./cells { Cell, all_as_of, before_edit, letters_of, text_of }
 import ./changes { Change, Part, steps_of }
 import ./letters { Letter, apart_from, is_within, marked, traced, typed_by }
 import ./pages { PageSize, Pages, are_as_of, cells_of, joined, length_of, paginate }
 import ./placing
+import ./reversing { Reversal }
 import ./steps { applied, reach, repeated }
+import ./stories { Story, erased, letters_in, remembered, steps_for, stories_of }
 import ./terms { Refusal, Revision, max_length }
 
 // Beyond this many deleted characters, the oldest are forgotten until `max_length` are left. So
@@ -38,6 +40,8 @@ pub spec fn Sheet.characters(self) -> [Char] { text_of(joined(@pages)) }
 
 // Each character with the revision that typed it.
 pub spec fn Sheet.letters(self) -> [Letter] { letters_of(joined(@pages)) }
+
+pub spec fn Sheet.stories(self) -> [Story] { stories_of(joined(@pages)) }
 
 // In characters.
 pub fn Sheet.length(self) -> Size { length_of(@pages) }
@@ -118,11 +122,11 @@ pub fn Sheet.edited(self, change: [Part], anchors: Anchors = Anchors.new()) -> S
     marked(result.letters(), result.revision()) == typed_by(steps_of(change))
   }
 
-  // Taking it straight back would leave every cell as it was, apart from forgotten deletions.
+  // Apart from what it did itself, every character has the story that it had, unless forgotten.
   claim if succeeds and result.can_undo(result.revision()) {
     through = result.heading.forgotten_through
-    remembered(after_undo(result.cells(), result.revision()), through)
-      == remembered(@cells(), through)
+    remembered(erased(result.stories(), result.revision()), through)
+      == remembered(@stories(), through)
   }
 
   if changes.reach(change) > @length() { fail Refusal.out_of_range }
@@ -140,11 +144,8 @@ pub fn Sheet.edited(self, change: [Part], anchors: Anchors = Anchors.new()) -> S
   }
 
   var next = @rewritten_by(change[..end], @places_of(anchors))
-  hidden = next.pages.sum(page => page.cells.size - page.length)
-  spec whole = next.cells()
+  hidden = next.pages.sum(page => page.cells.size - page.length - page.undone)
   if hidden > max_hidden { next.forget_deletions(max_length) }
-  proof cells.undo_after_forgetting(whole, next.revision(), next.heading.forgotten_through)
-  proof cells.undo_after_forgetting(next.cells(), next.revision(), next.heading.forgotten_through)
   proof pages.cells_are_as_of(@pages, @revision())
   proof letters.typing_is_marked(steps_of(change), @letters(), next.revision())
   proof letters.tracing_applies(steps_of(change), @letters(), next.revision())
@@ -176,7 +177,7 @@ fn Sheet.rewritten_by(self, change: [Part], places: Map<Int, Int>) -> Sheet {
       and result.letters() == traced(steps_of(change), @letters(), result.revision())
   }
 
-  claim if succeeds { after_undo(result.cells(), result.revision()) == @cells() }
+  claim if succeeds { before_edit(result.cells(), result.revision()) == @cells() }
   claim succeeds or fails Refusal.too_long or fails Refusal.full
 
   if changes.count_typed(change) > max_length { fail Refusal.too_long }
@@ -243,14 +244,20 @@ proof fn split_at(all: Pages, from: Int, to: Int) {
       + letters_of(joined(all[to..]))
 }
 
-// ## Undoing
+// ## Undoing and redoing
 
-pub fn Sheet.can_undo(self, revision: Revision) -> Bool { revision > @heading.forgotten_through }
+pub fn Sheet.can_undo(self, step: Revision) -> Bool { step > @heading.forgotten_through }
 
-// Returns the next revision, in which the edit `undone` is taken back, and the change that gets
-// there.
-pub fn Sheet.without(self, undone: Revision) -> (Sheet, Change) {
-  require @can_undo(undone)
+pub fn Sheet.can_reverse(self, reversal: Reversal) -> Bool {
+  match reversal {
+    :undo(step) => @can_undo(step)
+    :redo(undo) => undo > 0
+  }
+}
+
+// Returns the next revision, which is that undo or redo, and the change that gets there.
+pub fn Sheet.reversed(self, reversal: Reversal) -> (Sheet, Change) {
+  require @can_reverse(reversal)
 
   // The change that everyone is sent gives them the server's new text.
   claim if succeeds {
@@ -260,78 +267,41 @@ pub fn Sheet.without(self, undone: Revision) -> (Sheet, Change) {
   claim if succeeds { reach(steps_of(result.1)) <= @characters().size }
   claim succeeds or fails Refusal.too_long or fails Refusal.full
 
-  // The whole edit is taken back, on every page.
+  // The whole step is reversed, on every page.
   claim if succeeds {
-    result.0.revision() == @revision() + 1 and result.0.cells() == after_undo(@cells(), undone)
+    result.0.revision() == @revision() + 1
+      and result.0.stories() == stories.after(@stories(), reversal, result.0.revision())
   }
 
-  // Every letter that another revision typed is still there, in order, and none that the edit did.
-  claim if succeeds {
-    is_within(apart_from(@letters(), [undone]), result.0.letters())
-      and every letter in result.0.letters() { letter.mark != undone }
+  // An undo leaves every letter that another step typed, in order, and none that its step did.
+  claim if succeeds and reversal is :undo(step) {
+    is_within(apart_from(@letters(), [step]), result.0.letters())
+      and every letter in result.0.letters() { letter.mark != step }
   }
 
-  last = @pages.find_last_where(page => page.was_touched_in(undone))
+  last = @pages.find_last_where(page => page.is_touched_by(reversal))
   to = if last is some(index) { index + 1 } else { 0 }
-  from = @pages[..to].find_where(page => page.was_touched_in(undone)) else to
-  (rewritten, change) = cells.without(cells_of(@pages[from..to]), undone, length_of(@pages[..from]))
-  proof split_at(@pages, from, to)
-  proof undo_within(
-    joined(@pages[..from]),
-    joined(@pages[from..to]),
-    joined(@pages[to..]),
-    undone,
-    steps_of(change),
+  from = @pages[..to].find_where(page => page.is_touched_by(reversal)) else to
+  (rewritten, change) = reversing.reversed(
+    cells_of(@pages[from..to]),
+    reversal,
+    @next_revision(),
+    length_of(@pages[..from]),
   )
-  proof untouched(@pages[..from], undone)
-  proof untouched(@pages[to..], undone)
-  proof pages.cells_are_as_of(@pages[from..to], @revision())
-  proof cells.undo_keeps_dates(joined(@pages[from..to]), undone, @revision())
-  proof cells.undo_spares(@cells(), undone)
   (@spliced(from, to, rewritten), change)
-}
-
-proof fn untouched(all: Pages, undone: Revision) {
-  require every page in all {
-    all_as_of(page.cells, page.stamp.revision) and not page.was_touched_in(undone)
-  }
-
-  claim after_undo(joined(all), undone) == joined(all)
-}
-
-proof fn undo_within(
-  before: [Cell],
-  stretch: [Cell],
-  after: [Cell],
-  undone: Revision,
-  sent: [steps.Step],
-) {
-  spec all_steps = repeated(:keep, text_of(before).size) + undo_steps(stretch, undone)
-
-  require sent + repeated(:keep, all_steps.size - sent.size) == all_steps
-
-  spec text = text_of(before) + text_of(stretch) + text_of(after)
-  claim applied(sent, text) == text_of(before + after_undo(stretch, undone) + after)
-  claim reach(sent) <= text.size
-
-  cells.undo_steps_undo(stretch, undone)
-  steps.apply_within(undo_steps(stretch, undone), text_of(before), text_of(stretch), text_of(after))
-  prove reach(all_steps) == text_of(before).size + text_of(stretch).size
-  prove reach(all_steps) == reach(sent) + reach(repeated(:keep, all_steps.size - sent.size))
-  steps.apply_last_keeps(sent, all_steps.size - sent.size, text)
 }
 
 // Forgets whole deletions, oldest first, until at most `kept` characters are hidden.
 fn Sheet.forget_deletions(edit self, kept: Size) {
   claim @letters() == (old self).letters() and @revision() == (old self).revision()
-  claim remembered(@cells(), @heading.forgotten_through)
-    == remembered((old self).cells(), @heading.forgotten_through)
+  claim remembered(@stories(), @heading.forgotten_through)
+    == remembered((old self).stories(), @heading.forgotten_through)
 
   all = cells_of(@pages)
-  var deletions = all.filter_map(cell => cell.deleted_in)
+  var deletions = all.filter_map(cell => cell.deleted_by())
   deletions.sort_by_int(revision => -Int(revision))
   last = deletions.get(kept) else return
-  left = all.filter(cell => not (cell.deleted_in is some(revision) and revision <= last))
+  left = all.filter(cell => not (cell.deleted_by() is some(step) and step <= last))
   prove left.filter(cell => cell.is_shown()) == all.filter(cell => cell.is_shown())
   proof pages.cells_are_as_of(@pages, @revision())
   prove all_as_of(left, @revision())

@@ -10,13 +10,17 @@ fn sheet_after(edits: [Change]) -> Sheet {
   sheet
 }
 
-// Takes an edit back, and returns the text, which the reported change has to lead to as well.
-fn undo(edit sheet: Sheet, revision: Revision) -> Text {
-  (next, change) = sheet.without(revision)
+// Returns the text, which the reported change has to lead to as well.
+fn reverse_step(edit sheet: Sheet, reversal: Reversal) -> Text {
+  (next, change) = sheet.reversed(reversal)
   expect model.apply(model.steps_of(change), sheet.text()) == next.text()
   sheet = next
   sheet.text()
 }
+
+fn undo(edit sheet: Sheet, step: Revision) -> Text { reverse_step(edit sheet, :undo(step)) }
+
+fn redo(edit sheet: Sheet, undone: Revision) -> Text { reverse_step(edit sheet, :redo(undone)) }
 
 test "a change counts characters, and skips those that were deleted" {
   sheet = sheet_after([[typing("é😀cd")], [:keep(1), :delete(2)], [:keep(2), typing("!")]])
@@ -57,7 +61,24 @@ test "an undo doesn't bring back what another edit deleted inside its passage" {
   expect undo(edit sheet, 2) == "abc"
 }
 
-test "edits give the model's text, and undoing them in turn gives each earlier text" (
+test "a redo leaves out what another step has deleted, until that's undone too" {
+  var sheet = sheet_after([[typing("abc")], [:keep(1), :delete(1)]])
+  expect undo(edit sheet, 1) == ""
+  expect redo(edit sheet, 3) == "ac"
+  expect undo(edit sheet, 2) == "abc"
+}
+
+test "a character that two steps have deleted is only back once both are undone" {
+  var sheet = sheet_after([[typing("abc")], [:keep(1), :delete(1)]])
+  expect undo(edit sheet, 2) == "abc"
+  sheet = sheet.edited([:keep(1), :delete(1)])
+  expect redo(edit sheet, 3) == "ac"
+  (first, second) = each((4, 5), (5, 4))
+  expect undo(edit sheet, Revision(first)) == "ac"
+  expect undo(edit sheet, Revision(second)) == "abc"
+}
+
+test "edits give the model's text, and undoing and redoing them in turn gives each text again" (
   edits: List<List<Stroke>>,
 ) {
   var sheet = Sheet.new(page_size: each(1, 3, 1_024)), texts = List<Text>()
@@ -68,7 +89,14 @@ test "edits give the model's text, and undoing them in turn gives each earlier t
     expect sheet.text() == model.apply(model.steps_of(change), texts[index])
   }
 
+  last = sheet.text()
   for index, text in reverse texts { expect undo(edit sheet, Revision(index + 1)) == text }
+  for index, text in texts {
+    expect sheet.text() == text
+    _ = redo(edit sheet, Revision(2 * texts.size - index))
+  }
+
+  expect sheet.text() == last
 }
 
 test "undoing a deletion leaves just the typing that crossed it, wherever the pages break" (
@@ -96,7 +124,7 @@ test "neither an edit nor an undo can make the text too long" {
   full = typing("a".repeat(1_000_000))
   sheet = sheet_after([[full], [:delete(1)], [typing("b")]])
   expect sheet.edited([typing("c")]) fails Refusal.too_long
-  expect sheet.without(2) fails Refusal.too_long
+  expect sheet.reversed(:undo(2)) fails Refusal.too_long
   expect sheet.edited([:delete(1_000_000), full]).length() == 1_000_000
 }
 
@@ -115,13 +143,13 @@ test "replacing the longest text again and again takes bounded room, and the las
   }
 
   expect cells_of(sheet.pages).size == 2_000_000 and not sheet.can_undo(3)
-  expect sheet.without(4).0.text() == "c".repeat(1_000_000)
+  expect sheet.reversed(:undo(4)).0.text() == "c".repeat(1_000_000)
 }
 
 test "a keystroke and its undo each rewrite one page" {
   sheet = sheet_after([[typing("a".repeat(10_000))], [:keep(4_500), typing("b"), :keep(5_500)]])
   expect sheet.pages.count(page => page.stamp.revision == 2) == 1
-  expect sheet.without(2).0.pages.count(page => page.stamp.revision == 3) == 1
+  expect sheet.reversed(:undo(2)).0.pages.count(page => page.stamp.revision == 3) == 1
 }
 
 test "pages that are later than their heading, or than their own stamp says, aren't opened" {

@@ -5,7 +5,6 @@ part promises
 import sha256
 import server/saved_state
 import server/store
-import ./cells { after_undo }
 import ./changes { Change, Part, steps_of }
 import ./history { Action, Entry, History }
 import ./letters { apart_from, is_within, marked, traced, typed_by }
@@ -15,6 +14,7 @@ import ./selections { Selection }
 import ./sheet { Sheet }
 import ./stacks { Work }
 import ./steps { applied, reach }
+import ./stories
 import ./terms { Key, Name, Refusal, Revision, Seq }
 
 // Where a writer's copy stood after their latest edit.
@@ -249,7 +249,7 @@ pub fn State.undo(edit self, seat: Seat, seq: Seq) -> Outcome {
 
   (next, change) = if target is some(revision) {
     writer.next_to_undo = @history.next_to_undo(seat.document, seat.writer, revision)
-    sheet.without(revision)
+    sheet.reversed(:undo(revision))
   } else {
     (sheet.edited([]), Change())
   }

@@ -1,0 +1,113 @@
+// What has happened to each character, however its cell stores that, and what an undo or a redo
+// does to it. This is only for proofs.
+import ./cells { Cell, Deletion, all_as_of, letters_of }
+import ./letters { Letter, apart_from, chars_of, is_within }
+import ./reversing { Reversal }
+import ./steps { Step, applied, reach }
+import ./terms { Revision }
+
+pub spec data Story {
+  char: Char,
+  typed_in: Revision,
+  undone_in: Revision?,  // The undo that has taken back the step that typed it.
+  deletions: List<Deletion>,
+}
+
+pub spec fn story_of(cell: Cell) -> Story {
+  listed = if cell.past is some(past) { past.deletions } else { [] }
+  plain = if cell.plain_deletion() is some(step) { [Deletion.stands(step)] } else { [] }
+  Story {
+    char: cell.char,
+    typed_in: cell.typed_in,
+    undone_in: cell.undone_in(),
+    deletions: listed + plain,
+  }
+}
+
+pub spec fn stories_of(cells: [Cell]) -> [Story] { cells.map(cell => story_of(cell)) }
+
+// The step that typed it stands, and no step that deleted it stands.
+pub spec fn Story.is_there(self) -> Bool {
+  @undone_in is none and every deletion in @deletions { deletion is not :stands(_) }
+}
+
+pub spec fn letters_in(stories: [Story]) -> [Letter] {
+  stories.filter(it => it.is_there()).map(it => Letter { char: it.char, mark: it.typed_in })
+}
+
+// The cells that are shown are just the characters that should be there.
+pub proof fn shown_are_there(cells: [Cell], revision: Revision) {
+  require all_as_of(cells, revision)
+
+  claim letters_of(cells) == letters_in(stories_of(cells))
+
+  if cells.size > 0 { shown_are_there(cells[1..], revision) }
+}
+
+// ## Undoing and redoing
+
+// An undo takes back all that its step did. A redo makes all that stand again, as its own step.
+pub spec fn Story.after(self, reversal: Reversal, revision: Revision) -> Story {
+  match reversal {
+    :undo(step) => Story {
+      ..self,
+      undone_in: if @typed_in == step and @undone_in is none { revision } else { @undone_in },
+      deletions: @deletions.map(it => if it == :stands(step) { :undone(revision) } else { it }),
+    }
+    :redo(undo) => Story {
+      char: @char,
+      typed_in: if @undone_in == undo { revision } else { @typed_in },
+      undone_in: if @undone_in == undo { none } else { @undone_in },
+      deletions: @deletions.map(it => if it == :undone(undo) { :stands(revision) } else { it }),
+    }
+  }
+}
+
+pub spec fn after(stories: [Story], reversal: Reversal, revision: Revision) -> [Story] {
+  stories.map(story => story.after(reversal, revision))
+}
+
+pub spec fn step_between(was: Story, now: Story) -> [Step] {
+  if was.is_there() {
+    return [if now.is_there() { Step.keep } else { Step.delete }]
+  }
+
+  if now.is_there() { [Step.insert(now.char)] } else { [] }
+}
+
+// What it does to the text.
+pub spec fn steps_for(stories: [Story], reversal: Reversal, revision: Revision) -> [Step] {
+  stories.flat_map(story => step_between(story, story.after(reversal, revision)))
+}
+
+pub proof fn steps_reverse(stories: [Story], reversal: Reversal, revision: Revision) {
+  spec (steps, text) = (steps_for(stories, reversal, revision), chars_of(letters_in(stories)))
+  claim reach(steps) == text.size
+  claim applied(steps, text) == chars_of(letters_in(after(stories, reversal, revision)))
+
+  if stories.size > 0 { steps_reverse(stories[1..], reversal, revision) }
+}
+
+// An undo leaves in the text every letter that another step typed, in the same order, and none
+// that its own step did.
+pub proof fn undo_spares(stories: [Story], step: Revision, revision: Revision) {
+  spec left = letters_in(after(stories, :undo(step), revision))
+  claim is_within(apart_from(letters_in(stories), [step]), left)
+  claim every letter in left { letter.mark != step }
+
+  if stories.size > 0 { undo_spares(stories[1..], step, revision) }
+}
+
+// ## Editing and forgetting
+
+// The stories as if that step had never been made.
+pub spec fn erased(stories: [Story], step: Revision) -> [Story] {
+  stories.filter(story => story.typed_in != step).map(story => {
+    Story { ..story, deletions: story.deletions.filter(it => it != :stands(step)) }
+  })
+}
+
+// The stories apart from what was deleted up to that revision.
+pub spec fn remembered(stories: [Story], through: Revision) -> [Story] {
+  stories.filter(story => not story.deletions.any(it => it is :stands(step) and step <= through))
+}
