@@ -61,6 +61,10 @@ pub fn count_typed(change: [Part]) -> Int {
   count
 }
 
+pub fn count_deleted(change: [Part]) -> Int {
+  change.sum(part => if part is :delete(count) { count } else { 0 })
+}
+
 // Adds a part to the end of a change, and joins it to the last one if they're of the same kind.
 // Parts are never reordered, since that would alter how later ties fall.
 pub fn add(edit change: Change, take part: Part) {

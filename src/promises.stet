@@ -146,7 +146,7 @@ spec fn State.has_undone(self, before: State, seat: Seat) -> Bool {
   next.characters() == applied(steps_of(entry.change), previous.characters()) and match target {
     some(undone) => top == undone
       and before.work(seat.document, seat.writer).has_edit(undone)
-      and next.stories() == stories.after(previous.stories(), :undo(undone), next.revision())
+      and next.is_after(previous, :undo(undone))
       and is_within(apart_from(previous.letters(), [undone]), next.letters())
     none => not (top is some(latest) and previous.can_undo(latest))
       and next.letters() == previous.letters()

@@ -2,6 +2,7 @@
 import ./anchors { Anchors }
 import ./cells { Cell, all_as_of, before_edit, letters_of, text_of }
 import ./changes { Change, Part, steps_of }
+import ./forgetting { Horizon }
 import ./letters { Letter, apart_from, is_within, marked, traced, typed_by }
 import ./pages { PageSize, Pages, are_as_of, cells_of, joined, length_of, paginate }
 import ./placing
@@ -10,26 +11,36 @@ import ./steps { applied, reach, repeated }
 import ./stories { Story, erased, letters_in, remembered, steps_for, stories_of }
 import ./terms { Refusal, Revision, max_length }
 
-// Beyond this many deleted characters, the oldest are forgotten until `max_length` are left. So
-// even deleting the longest text can be undone.
-const max_hidden = 1_500_000
-
 pub data Heading {
   revision: Revision = 0,
-  forgotten_through: Revision = 0,  // What was deleted up to this revision is gone.
+  forgotten_through: Revision = 0,        // What steps up to this one deleted is gone.
+  undos_forgotten_through: Revision = 0,  // So is what undos up to this one took back.
+  counted_from: Revision = 0,
+  removed: Int = 0,  // How many characters `counted_from` and the later revisions have removed.
 }
 
-pub type Sheet { pub readonly heading: Heading, pub readonly pages: Pages, page_size: PageSize }
+pub fn Heading.horizon(self) -> Horizon {
+  Horizon { steps: @forgotten_through, undos: @undos_forgotten_through }
+}
+
+pub type Sheet {
+  pub readonly heading: Heading,
+  pub readonly pages: Pages,
+  page_size: PageSize,
+  kept: Size,  // How many characters can be removed before anything is forgotten.
+}
   claim are_as_of(@pages, @heading.revision)
 
+// By default, even deleting the longest text can be undone, and undoing it can be redone.
 pub fn Sheet.new(
   heading: Heading = Heading {},
   take pages: Pages = [],
   page_size: PageSize = 1_024,
+  kept: Size = max_length,
 ) -> Sheet {
   require are_as_of(pages, heading.revision)
 
-  Sheet { heading, pages, page_size }
+  Sheet { heading, pages, page_size, kept }
 }
 
 pub fn Sheet.revision(self) -> Revision { @heading.revision }
@@ -95,7 +106,12 @@ fn Sheet.spliced(self, from: Size, to: Size, rewritten: [Cell]) -> Sheet {
   all.append(paginate(rewritten, revision, @page_size))
   all.extend(@pages[to..])
   if length_of(all) > max_length { fail Refusal.too_long }
-  Sheet { heading: Heading { ..@heading, revision }, pages: all, page_size: @page_size }
+  Sheet {
+    heading: Heading { ..@heading, revision },
+    pages: all,
+    page_size: @page_size,
+    kept: @kept,
+  }
 }
 
 // ## Editing
@@ -124,9 +140,9 @@ pub fn Sheet.edited(self, change: [Part], anchors: Anchors = Anchors.new()) -> S
 
   // Apart from what it did itself, every character has the story that it had, unless forgotten.
   claim if succeeds and result.can_undo(result.revision()) {
-    through = result.heading.forgotten_through
-    remembered(erased(result.stories(), result.revision()), through)
-      == remembered(@stories(), through)
+    horizon = result.heading.horizon()
+    remembered(erased(result.stories(), result.revision()), horizon)
+      == remembered(@stories(), horizon)
   }
 
   if changes.reach(change) > @length() { fail Refusal.out_of_range }
@@ -144,8 +160,7 @@ pub fn Sheet.edited(self, change: [Part], anchors: Anchors = Anchors.new()) -> S
   }
 
   var next = @rewritten_by(change[..end], @places_of(anchors))
-  hidden = next.pages.sum(page => page.cells.size - page.length - page.undone)
-  if hidden > max_hidden { next.forget_deletions(max_length) }
+  next.forget_oldest(changes.count_deleted(change))
   proof pages.cells_are_as_of(@pages, @revision())
   proof letters.typing_is_marked(steps_of(change), @letters(), next.revision())
   proof letters.tracing_applies(steps_of(change), @letters(), next.revision())
@@ -251,8 +266,15 @@ pub fn Sheet.can_undo(self, step: Revision) -> Bool { step > @heading.forgotten_
 pub fn Sheet.can_reverse(self, reversal: Reversal) -> Bool {
   match reversal {
     :undo(step) => @can_undo(step)
-    :redo(undo) => undo > 0
+    :redo(undo) => undo > @heading.undos_forgotten_through
   }
+}
+
+// Whether this is `before` with that reversal made to every character that's remembered.
+pub spec fn Sheet.is_after(self, before: Sheet, reversal: Reversal) -> Bool {
+  reversed = stories.after(before.stories(), reversal, @revision())
+  @letters() == letters_in(reversed)
+    and remembered(@stories(), @heading.horizon()) == remembered(reversed, @heading.horizon())
 }
 
 // Returns the next revision, which is that undo or redo, and the change that gets there.
@@ -269,8 +291,7 @@ pub fn Sheet.reversed(self, reversal: Reversal) -> (Sheet, Change) {
 
   // The whole step is reversed, on every page.
   claim if succeeds {
-    result.0.revision() == @revision() + 1
-      and result.0.stories() == stories.after(@stories(), reversal, result.0.revision())
+    result.0.revision() == @revision() + 1 and result.0.is_after(self, reversal)
   }
 
   // An undo leaves every letter that another step typed, in order, and none that its step did.
@@ -288,23 +309,44 @@ pub fn Sheet.reversed(self, reversal: Reversal) -> (Sheet, Change) {
     @next_revision(),
     length_of(@pages[..from]),
   )
-  (@spliced(from, to, rewritten), change)
+  var next = @spliced(from, to, rewritten)
+  next.forget_oldest(changes.count_deleted(change))
+  (next, change)
 }
 
-// Forgets whole deletions, oldest first, until at most `kept` characters are hidden.
-fn Sheet.forget_deletions(edit self, kept: Size) {
-  claim @letters() == (old self).letters() and @revision() == (old self).revision()
-  claim remembered(@stories(), @heading.forgotten_through)
-    == remembered((old self).stories(), @heading.forgotten_through)
+// ## Forgetting
 
-  all = cells_of(@pages)
-  var deletions = all.filter_map(cell => cell.deleted_by())
-  deletions.sort_by_int(revision => -Int(revision))
-  last = deletions.get(kept) else return
-  left = all.filter(cell => not (cell.deleted_by() is some(step) and step <= last))
-  prove left.filter(cell => cell.is_shown()) == all.filter(cell => cell.is_shown())
-  proof pages.cells_are_as_of(@pages, @revision())
-  prove all_as_of(left, @revision())
-  @pages = paginate(left, @revision(), @page_size)
-  @heading.forgotten_through = last
+// Forgets what need no longer be kept, now that this revision has removed that many characters.
+fn Sheet.forget_oldest(edit self, removed: Int) {
+  claim @letters() == (old self).letters() and @revision() == (old self).revision()
+  claim remembered(@stories(), @heading.horizon())
+    == remembered((old self).stories(), @heading.horizon())
+
+  was = @heading.horizon()
+  @heading.count(removed, @kept)
+  @heading.forgotten_through = max(was.steps, @last_step_to_forget())
+  horizon = @heading.horizon()
+  if horizon != was and @pages.any(page => page.cells.any(cell => horizon.changes(cell))) {
+    @pages = paginate(horizon.left_of(cells_of(@pages)), @revision(), @page_size)
+  }
+}
+
+// Once the count passes `kept`, the undos up to where it began are forgotten, and it begins again.
+// So the undos that are remembered have removed no more than twice that.
+fn Heading.count(edit self, removed: Int, kept: Size) {
+  @removed += removed
+  if @removed <= kept { return }
+  @undos_forgotten_through = @counted_from
+  @counted_from = @revision
+  @removed = removed
+}
+
+// Once half as many again as `kept` characters are deleted, whole steps' deletions are forgotten,
+// oldest first, until at most `kept` are left.
+fn Sheet.last_step_to_forget(self) -> Revision {
+  deleted = @pages.sum(page => page.cells.size - page.length - page.undone)
+  if deleted <= @kept + @kept / 2 { return 0 }
+  var deleters = @pages.flat_map(page => page.cells.filter_map(cell => cell.deleted_by()))
+  deleters.sort_by_int(step => -Int(step))
+  deleters[@kept]
 }

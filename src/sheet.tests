@@ -4,8 +4,8 @@ import ./merging { Unseen }
 import ./model { Stroke, change_for, typing }
 
 // The first change makes revision 1.
-fn sheet_after(edits: [Change]) -> Sheet {
-  var sheet = Sheet.new()
+fn sheet_after(edits: [Change], kept: Size = 1_000_000) -> Sheet {
+  var sheet = Sheet.new(kept: kept)
   for change in edits { sheet = sheet.edited(change) }
   sheet
 }
@@ -129,11 +129,42 @@ test "neither an edit nor an undo can make the text too long" {
 }
 
 test "deletions are forgotten whole and oldest first, and then can't be undone" {
-  var sheet = sheet_after([[typing("abcdefg")], [:delete(2)], [:delete(2)], [:delete(2)]])
-  sheet.forget_deletions(3)
+  var sheet = sheet_after([[typing("abcdefg")], [:delete(2)], [:delete(2)], [:delete(2)]], kept: 3)
   expect sheet.text() == "g" and cells_of(sheet.pages).size == 3
   expect not sheet.can_undo(3) and sheet.can_undo(4)
   expect undo(edit sheet, 4) == "efg"
+}
+
+test "an undo can be redone until it and later revisions have removed more than is kept" {
+  (before, after) = (each(0..=6), each(0..=10))
+  var sheet = sheet_after([[typing("-".repeat(20))], [typing("ab")]], kept: 6)
+  for _ in 0..before { sheet = sheet.edited([:keep(2), :delete(1)]) }
+  _ = undo(edit sheet, 2)
+  undone = sheet.revision()
+  for _ in 0..after { sheet = sheet.edited([:delete(1)]) }
+  expect sheet.can_reverse(:redo(undone)) or 2 + after > 6
+  if sheet.can_reverse(:redo(undone)) { expect redo(edit sheet, undone).starts_with("ab") }
+}
+
+test "undoing again and again takes bounded room, and the last time can be redone" {
+  change: Change = each([typing("1234")], [:delete(4)], [:delete(4), typing("1234")])
+  var sheet = sheet_after([[typing("abcd")]], kept: 4)
+  for _ in 0..20 {
+    sheet = sheet.edited(change)
+    expect undo(edit sheet, sheet.revision()) == "abcd"
+    all = cells_of(sheet.pages)
+    expect all.size <= 12 and all.all(cell => (cell.past?.deletions.size else 0) <= 2)
+  }
+
+  expect not sheet.can_reverse(:redo(3))
+  expect redo(edit sheet, sheet.revision()) == model.apply(model.steps_of(change), "abcd")
+}
+
+test "what has been undone doesn't shorten how far back an undo reaches" {
+  var sheet = sheet_after([[typing("abcdef")], [:delete(6)], [typing("1234")]], kept: 4)
+  _ = undo(edit sheet, 3)
+  sheet = sheet.edited([typing("!")])
+  expect sheet.can_undo(1) and undo(edit sheet, 2) == "!abcdef"
 }
 
 test "replacing the longest text again and again takes bounded room, and the last time can be undone" {

@@ -14,7 +14,6 @@ import ./selections { Selection }
 import ./sheet { Sheet }
 import ./stacks { Work }
 import ./steps { applied, reach }
-import ./stories
 import ./terms { Key, Name, Refusal, Revision, Seq }
 
 // Where a writer's copy stood after their latest edit.

@@ -1,6 +1,7 @@
 // What has happened to each character, however its cell stores that, and what an undo or a redo
 // does to it. This is only for proofs.
 import ./cells { Cell, Deletion, all_as_of, letters_of }
+import ./forgetting { Horizon }
 import ./letters { Letter, apart_from, chars_of, is_within }
 import ./reversing { Reversal }
 import ./steps { Step, applied, reach }
@@ -107,7 +108,17 @@ pub spec fn erased(stories: [Story], step: Revision) -> [Story] {
   })
 }
 
-// The stories apart from what was deleted up to that revision.
-pub spec fn remembered(stories: [Story], through: Revision) -> [Story] {
-  stories.filter(story => not story.deletions.any(it => it is :stands(step) and step <= through))
+pub spec fn Story.is_gone_for_good(self, horizon: Horizon) -> Bool {
+  (@undone_in is some(undo) and undo <= horizon.undos)
+    or any deletion in @deletions { deletion is :stands(step) and step <= horizon.steps }
+}
+
+pub spec fn Story.since(self, horizon: Horizon) -> Story {
+  deletions = @deletions.filter(it => not (it is :undone(undo) and undo <= horizon.undos))
+  Story { ..self, deletions }
+}
+
+// The stories apart from what can no longer be undone or redone.
+pub spec fn remembered(stories: [Story], horizon: Horizon) -> [Story] {
+  stories.filter(story => not story.is_gone_for_good(horizon)).map(story => story.since(horizon))
 }
