@@ -76,8 +76,9 @@ pub fn Feed.next(self, state: State) -> (Text, Feed) {
 }
 
 fn message_for(revision: Revision, entry: Entry) -> Message {
-  claim result is :edited(sent) | :undone(sent)
-    and (result is :edited(_)) == (entry.action is :edited(_))
+  claim result is :edited(sent) | :undone(sent) | :redone(sent)
+    and (result is :undone(_)) == (entry.action is :undone(_))
+    and (result is :redone(_)) == (entry.action is :redone(_, _))
     and (sent.revision, sent.writer, sent.seq) == (revision, entry.writer, entry.seq)
     and protocol.meaning(sent.change) == steps_of(entry.change)
 
@@ -86,6 +87,7 @@ fn message_for(revision: Revision, entry: Entry) -> Message {
   match entry.action {
     :edited(_) => :edited(revised)
     :undone(_) => :undone(revised)
+    :redone(_, _) => :redone(revised)
   }
 }
 

@@ -5,12 +5,21 @@ import ./pages { Page }
 import ./sheet { Heading, Sheet }
 import ./terms { Name, Revision, Seq }
 
-// Each edit names the one that its writer would undo after it, so a writer's edits form a stack.
-// An undo names the edit that it took back, unless there was none left.
-pub type Action = edited(next_to_undo: Revision?) | undone(target: Revision?)
+// An edit or a redo names the step that its writer would undo after it, so their steps form a
+// stack. An undo names the step that it took back, and a redo that step's undo, unless there was
+// none.
+pub type Action =
+  | edited(next_to_undo: Revision?)
+  | undone(target: Revision?)
+  | redone(target: Revision?, next_to_undo: Revision?)
 
-// `change` turns the revision before into this one.
-pub data Entry { writer: Name, seq: Seq, action: Action, change: Change }
+pub data Entry {
+  writer: Name,
+  seq: Seq,
+  action: Action,
+  change: Change,                  // It turns the revision before into this one.
+  next_to_redo: Revision? = none,  // For an undo, the one that would be redone after it.
+}
 
 pub type History {
   entries: store.Table<(Name, Revision), Entry, store.OnDisk> = store.Table(),
@@ -122,16 +131,35 @@ pub fn History.add(edit self, document: Name, take entry: Entry, previous: Sheet
   for index in next.pages.size..previous.pages.size { @pages.remove((document, index)) }
 }
 
-// Returns the edit to undo after this one, which has to be that writer's own.
-pub fn History.next_to_undo(self, document: Name, writer: Name, target: Revision) -> Revision? {
-  claim @entry(document, target) is some(entry)
+// Returns the step to undo after this one, which has to be that writer's own.
+pub fn History.next_to_undo(self, document: Name, writer: Name, step: Revision) -> Revision? {
+  claim @entry(document, step) is some(entry)
     and entry.writer == writer
-    and entry.action == :edited(result)
+    and entry.action is :edited(next) | :redone(some(_), next)
+    and result == next
 
-  entry = @entries.get((document, target)) else panic("entries are never removed")
-  if entry.writer != writer { panic("a writer's stack has another writer's edit") }
-  :edited(next) = entry.action else panic("a writer's stack has an undo")
-  next
+  match @own_entry(document, writer, step).action {
+    :edited(next) | :redone(some(_), next) => next
+    else => panic("a writer's undo stack has something other than a step")
+  }
+}
+
+// Returns the undo to redo after this one, which has to be that writer's own.
+pub fn History.next_to_redo(self, document: Name, writer: Name, undo: Revision) -> Revision? {
+  claim @entry(document, undo) is some(entry)
+    and entry.writer == writer
+    and entry.action is :undone(some(_))
+    and result == entry.next_to_redo
+
+  entry = @own_entry(document, writer, undo)
+  if entry.action is not :undone(some(_)) { panic("a writer's redo stack has something else") }
+  entry.next_to_redo
+}
+
+fn History.own_entry(self, document: Name, writer: Name, revision: Revision) -> Entry {
+  entry = @entries.get((document, revision)) else panic("entries are never removed")
+  if entry.writer != writer { panic("a writer's stack has another writer's revision") }
+  entry
 }
 
 pub fn History.after(

@@ -711,6 +711,107 @@ test "an edit whose deleted text has been forgotten isn't half undone" {
   })
 }
 
+// ## Redoing
+
+fn redo_line(seq: Int) -> Text { undo_line(seq).replace("undo", "redo") }
+
+fn redone(revision: Int, writer: Str, seq: Int, change: Str) -> Text {
+  edited(revision, writer, seq, change).replace("edited", "redone")
+}
+
+// Sends each line on its writer's connection, and expects that text after it.
+fn expect_texts(requests: [(Str, Text, Str)]) {
+  for (writer, line, text) in requests {
+    _ = send(writer, line)
+    expect saved_text() == text
+  }
+}
+
+test "a character is there when the step that typed it stands, and none that deleted it does" {
+  with_server(() => {
+    join_all(["ann", "bob"])
+    expect_texts([
+      ("ann", edit_line(1, 0, `{"insert":"abcdef"}`), "abcdef"),
+      ("bob", edit_line(1, 1, `{"keep":2},{"delete":2}`), "abef"),
+      ("ann", undo_line(2), ""),
+      ("ann", redo_line(3), "abef"),
+      ("ann", undo_line(4), ""),
+      ("bob", undo_line(2), ""),
+      ("ann", redo_line(5), "abcdef"),
+      ("bob", redo_line(3), "abef"),
+    ])
+  })
+}
+
+test "a redo deletes again what someone else has deleted since, and has to be undone too" {
+  with_server(() => {
+    join_all(["ann", "bob"])
+    _ = send("bob", edit_line(1, 0, `{"insert":"abc"}`))
+    _ = send("ann", "{edit_line(1, 1, `{"keep":1},{"delete":1}`)}\n{undo_line(2)}")
+    _ = send("bob", edit_line(2, 3, `{"keep":1},{"delete":1}`))
+    expect send("ann", redo_line(3)).last() == redone(5, "ann", 3, "")
+    restart()
+    expect_texts([("bob", undo_line(3), "ac"), ("ann", undo_line(4), "abc")])
+  })
+}
+
+test "only a writer's own edit discards what they could redo" {
+  (writer, line, seq, text) = each(
+    ("ann", edit_line(3, 2, ""), 4, ""),
+    ("ann", edit_line(1, 0, `{"insert":"a"}`), 3, "a"),
+    ("ann", edit_line(3, 2, `{"delete":1}`), 3, "a"),
+    ("ann", undo_line(3), 4, "a"),
+    ("ann", select_line(2, 0, 0), 3, "a"),
+    ("bob", edit_line(1, 2, `{"insert":"b"}`), 3, "ba"),
+    ("bob", redo_line(1), 3, "a"),
+  )
+  with_server(() => {
+    join_all(["ann", "bob"])
+    _ = send("ann", "{edit_line(1, 0, `{"insert":"a"}`)}\n{undo_line(2)}")
+    _ = send(writer, line)
+    restart()
+    expect_texts([("ann", redo_line(seq), text)])
+  })
+}
+
+test "a redo moves its writer's cursor as someone else's edit would" {
+  with_server(() => {
+    join_all(["ann"])
+    _ = send("ann", "{edit_line(1, 0, `{"insert":"abc"}`)}\n{undo_line(2)}")
+    _ = send("ann", "{select_line(2, 0, 0)}\n{redo_line(3)}")
+    expect send("bob", join_line("bob"))[1..] == [present("ann", 0, 0)]
+  })
+}
+
+test "a redo that would make the text too long can still be made later" {
+  set_time_limit(120s)
+  with_server(() => {
+    join_all(["ann"])
+    (a, b) = ("a".repeat(600_000), "b".repeat(500_000))
+    _ = send_and_wait("ann", edit_line(1, 0, "\{\"insert\":\"{a}\"}"))
+    _ = send_and_wait("ann", undo_line(2))
+    _ = send_and_wait("bob", "{join_line("bob")}\n{edit_line(1, 2, "\{\"insert\":\"{b}\"}")}")
+    expect send_and_wait("ann", redo_line(3)).last() == refusal("too_long")
+
+    _ = send_and_wait("bob", edit_line(2, 3, `{"delete":100000}`))
+    _ = send_and_wait("ann again", "{join_line("ann")}\n{redo_line(3)}")
+    expect saved_text() == b[..400_000] + a
+  })
+}
+
+test "whatever fails, a redo that anyone heard of is kept, and resending it applies it once" {
+  with_server(() => {
+    join_all(["ann"])
+    _ = send("ann", "{edit_line(1, 0, `{"insert":"a"}`)}\n{edit_line(2, 1, `{"insert":"b"}`)}")
+    _ = send("ann", "{undo_line(3)}\n{undo_line(4)}")
+    heard = simulate(() => send("ann", redo_line(5)))
+    if heard.any(line => line.contains("redone")) { expect saved_text() == "a" }
+
+    expect_texts([("ann again", "{rejoin_line("ann", 4)}\n{redo_line(5)}", "a")])
+    expect_texts([("ann again", redo_line(6), "ba")])
+  })
+}
+
 // ## Selections
 
 fn select_line(revision: Int, anchor: Int, head: Int) -> Text {

@@ -18,6 +18,11 @@ spec fn State.next_to_undo(self, document: Name, writer: Name) -> Revision? {
   row.next_to_undo
 }
 
+spec fn State.next_to_redo(self, document: Name, writer: Name) -> Revision? {
+  row = @writers.row((document, writer)) else return none
+  row.next_to_redo
+}
+
 spec fn State.last_edit(self, seat: Seat) -> LastEdit {
   @writers.row((seat.document, seat.writer))?.last_edit else LastEdit {}
 }
@@ -149,6 +154,25 @@ spec fn State.has_undone(self, before: State, seat: Seat) -> Bool {
       and next.is_after(previous, :undo(undone))
       and is_within(apart_from(previous.letters(), [undone]), next.letters())
     none => not (top is some(latest) and previous.can_undo(latest))
+      and next.letters() == previous.letters()
+  }
+}
+
+// Whether the latest revision is a redo of all that one undo of that writer's own took back, or
+// else leaves the text alone.
+spec fn State.has_redone(self, before: State, seat: Seat) -> Bool {
+  (some(previous), some(next), some(entry)) = (
+    before.sheet(seat.document),
+    @sheet(seat.document),
+    @latest_entry(seat.document),
+  ) else return false
+  :redone(target, _) = entry.action else return false
+  top = before.next_to_redo(seat.document, seat.writer)
+  next.characters() == applied(steps_of(entry.change), previous.characters()) and match target {
+    some(undo) => top == undo
+      and before.work(seat.document, seat.writer).target_of(undo) is not none
+      and next.is_after(previous, :redo(undo))
+    none => not (top is some(latest) and previous.can_redo(latest))
       and next.letters() == previous.letters()
   }
 }

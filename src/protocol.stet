@@ -10,11 +10,11 @@ pub type WireCount = Int where 1 <= it <= u32.max_value()
 pub type WireText = Text where it.size >= 1
 pub WirePart is Json
 
-pub type Request = join(Join) | make_edit(Edit) | undo(Undo) | select(Select)
+pub type Request = join(Join) | make_edit(Edit) | undo(Numbered) | redo(Numbered) | select(Select)
 pub data Join { document: Name, writer: Name, key: Key, since: Revision? = none }
 pub data Edit { seq: Seq, revision: Revision, change: List<WirePart> }
 
-pub data Undo { seq: Seq }
+pub data Numbered { seq: Seq }
 
 pub data Select { revision: Revision, anchor: u32, head: u32 }
 
@@ -27,6 +27,7 @@ pub type Message =
   | joined(Welcome)
   | edited(Revised)
   | undone(Revised)
+  | redone(Revised)
   | duplicate(Duplicate)
   | present(Presence)
   | left(Departure)

@@ -69,7 +69,7 @@ pub spec fn Room.selection_of(self, writer: Name) -> Selection? {
   visitor.selection
 }
 
-// Moves on to the next revision. `typist` is its writer, unless it's an undo.
+// Moves on to the next revision. `typist` is its writer, if it's an edit.
 pub fn Room.advance(edit self, take sheet: Frozen<Sheet>, change: [Part], typist: Name?) {
   claim identical(@sheet, old sheet) and @carries(old self, steps_of(change), typist)
   claim @version > old @version

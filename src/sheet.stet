@@ -263,10 +263,12 @@ proof fn split_at(all: Pages, from: Int, to: Int) {
 
 pub fn Sheet.can_undo(self, step: Revision) -> Bool { step > @heading.forgotten_through }
 
+pub fn Sheet.can_redo(self, undo: Revision) -> Bool { undo > @heading.undos_forgotten_through }
+
 pub fn Sheet.can_reverse(self, reversal: Reversal) -> Bool {
   match reversal {
     :undo(step) => @can_undo(step)
-    :redo(undo) => undo > @heading.undos_forgotten_through
+    :redo(undo) => @can_redo(undo)
   }
 }
 

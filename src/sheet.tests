@@ -142,8 +142,8 @@ test "an undo can be redone until it and later revisions have removed more than 
   _ = undo(edit sheet, 2)
   undone = sheet.revision()
   for _ in 0..after { sheet = sheet.edited([:delete(1)]) }
-  expect sheet.can_reverse(:redo(undone)) or 2 + after > 6
-  if sheet.can_reverse(:redo(undone)) { expect redo(edit sheet, undone).starts_with("ab") }
+  expect sheet.can_redo(undone) or 2 + after > 6
+  if sheet.can_redo(undone) { expect redo(edit sheet, undone).starts_with("ab") }
 }
 
 test "undoing again and again takes bounded room, and the last time can be redone" {
@@ -156,7 +156,7 @@ test "undoing again and again takes bounded room, and the last time can be redon
     expect all.size <= 12 and all.all(cell => (cell.past?.deletions.size else 0) <= 2)
   }
 
-  expect not sheet.can_reverse(:redo(3))
+  expect not sheet.can_redo(3)
   expect redo(edit sheet, sheet.revision()) == model.apply(model.steps_of(change), "abcd")
 }
 

@@ -9,6 +9,7 @@ import ./changes { Change, Part, steps_of }
 import ./history { Action, Entry, History }
 import ./letters { apart_from, is_within, marked, traced, typed_by }
 import ./merging { Backlog, Unseen, all_fit, replayed }
+import ./reversing { Reversal }
 import ./room { Room, Seat }
 import ./selections { Selection }
 import ./sheet { Sheet }
@@ -29,6 +30,7 @@ data Writer {
   last_seq: Int = 0,  // How many of their requests have been applied.
   last_edit: LastEdit = LastEdit {},
   next_to_undo: Revision? = none,
+  next_to_redo: Revision? = none,  // An undo of theirs.
 }
 
 pub type State {
@@ -211,13 +213,14 @@ pub fn State.make_edit(edit self, seat: Seat, seq: Seq, seen: Revision, change: 
   action = Action.edited(writer.next_to_undo)
   writer.last_edit = LastEdit { seen, revision: next.revision(), unseen }
   writer.next_to_undo = next.revision()
+  writer.next_to_redo = none
   @commit(seat, writer, next, Entry { writer: seat.writer, seq, action, change: shifted })
   proof with_a_revision(old self, self, seat, seq)
   proof stays_in_step(old self, self, seat, seen, change, saved, arriving)
   :applied
 }
 
-// Takes back the writer's latest edit that still stands. With none left this makes an empty
+// Takes back the writer's latest step that stands. With none left this makes an empty
 // revision, so that every request is confirmed in the same way.
 pub fn State.undo(edit self, seat: Seat, seq: Seq) -> Outcome {
   claim if succeeds {
@@ -240,22 +243,65 @@ pub fn State.undo(edit self, seat: Seat, seq: Seq) -> Outcome {
   var writer = @writer(seat)
   if writer.has_sent(seq) { return :duplicate }
 
-  target = if writer.next_to_undo is some(last) and sheet.can_undo(last) {
-    writer.next_to_undo
+  var entry = Entry { writer: seat.writer, seq, action: :undone(none), change: [] }
+  next = if writer.next_to_undo is some(step) and sheet.can_undo(step) {
+    entry.action = :undone(step)
+    entry.next_to_redo = writer.next_to_redo
+    undone = reverse_step(edit entry, sheet, :undo(step))
+    writer.next_to_undo = @history.next_to_undo(seat.document, seat.writer, step)
+    writer.next_to_redo = undone.revision()
+    undone
   } else {
-    none
+    sheet.edited([])
   }
 
-  (next, change) = if target is some(revision) {
-    writer.next_to_undo = @history.next_to_undo(seat.document, seat.writer, revision)
-    sheet.reversed(:undo(revision))
-  } else {
-    (sheet.edited([]), Change())
-  }
-
-  @commit(seat, writer, next, Entry { writer: seat.writer, seq, action: :undone(target), change })
+  @commit(seat, writer, next, entry)
   proof with_a_revision(old self, self, seat, seq)
   :applied
+}
+
+// Makes the step that the writer last undid stand again, or else makes an empty revision.
+pub fn State.redo(edit self, seat: Seat, seq: Seq) -> Outcome {
+  claim if succeeds {
+    @answers(old self, seat, seq, result) and @may_follow(old self)
+  }
+
+  claim if (old self).is_seated(seat) and seq <= (old self).last_seq(seat.document, seat.writer) {
+    never fails
+  }
+
+  claim if succeeds and result is :applied { @has_redone(old self, seat) }
+  claim if (old self).is_next(seat, seq) {
+    succeeds or fails Refusal.too_long or fails Refusal.full
+  }
+
+  claim if succeeds { @last_edit(seat) == (old self).last_edit(seat) }
+
+  sheet = @room(seat).sheet
+  var writer = @writer(seat)
+  if writer.has_sent(seq) { return :duplicate }
+
+  var entry = Entry { writer: seat.writer, seq, action: :redone(none, none), change: [] }
+  next = if writer.next_to_redo is some(undo) and sheet.can_redo(undo) {
+    entry.action = :redone(undo, writer.next_to_undo)
+    redone = reverse_step(edit entry, sheet, :redo(undo))
+    writer.next_to_redo = @history.next_to_redo(seat.document, seat.writer, undo)
+    writer.next_to_undo = redone.revision()
+    redone
+  } else {
+    sheet.edited([])
+  }
+
+  @commit(seat, writer, next, entry)
+  proof with_a_revision(old self, self, seat, seq)
+  :applied
+}
+
+// Returns the next revision, and puts in its entry what everyone has to be told.
+fn reverse_step(edit entry: Entry, sheet: Sheet, reversal: Reversal) -> Sheet {
+  (next, change) = sheet.reversed(reversal)
+  entry.change = change
+  next
 }
 
 // The selection is in the writer's own copy, as an edit would be.

@@ -70,6 +70,7 @@ fn Session.deliver(edit self, who: Int) {
   _ = match protocol.parse(@peers[who].outgoing.remove(0)) {
     :make_edit(it) => @state.make_edit(seat, it.seq, it.revision, protocol.from_wire(it.change))
     :undo(it) => @state.undo(seat, it.seq)
+    :redo(it) => @state.redo(seat, it.seq)
     :select(it) =>
       return @state.select(seat, it.revision, Selection { anchor: it.anchor, head: it.head })
     :join(_) => panic("these clients have joined")

@@ -88,6 +88,10 @@ fn carry_out(edit connection: listener.Connection, seat: Seat, request: Request)
       outcome = database.change(rules.no_caller(), (state, _) => state.undo(seat, sent.seq))
       reply(edit connection, sent.seq, outcome)
     }
+    :redo(sent) => {
+      outcome = database.change(rules.no_caller(), (state, _) => state.redo(seat, sent.seq))
+      reply(edit connection, sent.seq, outcome)
+    }
     :select(sent) => {
       selection = Selection { anchor: sent.anchor, head: sent.head }
       database.change(rules.no_caller(), (state, _) => state.select(seat, sent.revision, selection))

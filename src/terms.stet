@@ -9,10 +9,10 @@ pub type Key = Text where 16 <= it.size <= 200
 // The most characters that a text may have.
 pub const max_length = 1_000_000
 
-// A document starts empty at revision 0, and each edit or undo makes the next one.
+// A document starts empty at revision 0, and each edit, undo or redo makes the next one.
 pub type Revision = u32
 
-// A writer numbers their own edits and undos in a document from 1, across all their connections.
+// A writer numbers their edits, undos and redos in a document from 1, across their connections.
 pub type Seq = Int where it >= 1
 
 // Why a request was refused. The client is sent the case's name, and then disconnected.
