@@ -2,7 +2,7 @@
 // stays in its place, hidden. So an undo or a redo finds exactly the characters that its step
 // touched, whatever has happened around them since.
 import ./changes { Count, Part, steps_of }
-import ./letters { Letter, chars_of, traced, typed_by }
+import ./letters { Letter, chars_of, remarked, traced, typed_by }
 import ./steps { Step, reach }
 import ./terms { Revision, max_length }
 
@@ -70,12 +70,12 @@ pub fn Cell.deleted_by(self) -> Revision? {
 // A character is there just when the step that typed it stands, and no step that deleted it does.
 pub fn Cell.belongs_in_text(self) -> Bool { @undone_in() is none and @deleted_by() is none }
 
-// The same cell, with its plain deletion listed as that step's.
-pub fn Cell.numbered(self, step: Revision, number: Int) -> Cell {
+// Lists its plain deletion as that step's.
+pub fn Cell.list_deletion(edit self, step: Revision, number: Int) {
   var past = @past?.value else Past {}
   past.deletions.push(:stands(step))
   past.number = number
-  Cell { ..self, past: Frozen.of(past) }
+  @past = Frozen.of(past)
 }
 
 pub fn Cell.shown_again(self) -> Cell {
@@ -256,6 +256,23 @@ fn span(cells: [Cell], count: Count) -> Size {
   }
 
   panic("the change reaches past the end")
+}
+
+// Makes all that the edit `revision` has just done part of an earlier step.
+pub fn join_step(edit cells: List<Cell>, revision: Revision, step: Revision) {
+  proved require 0 < step < revision and is_just_edited(cells, revision)
+  claim all_as_of(cells, revision)
+  claim letters_of(cells) == remarked(letters_of(old cells), revision, step)
+
+  var deleted = 0
+  for edit cell in cells {
+    if cell.typed_in == revision {
+      cell.typed_in = step
+    } else if cell.deleted_in == revision {
+      deleted += 1
+      cell.list_deletion(step, deleted)
+    }
+  }
 }
 
 // The cells as they were before the edit that has just been made to them.

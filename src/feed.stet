@@ -85,7 +85,7 @@ fn message_for(revision: Revision, entry: Entry) -> Message {
   change = protocol.to_wire(entry.change)
   revised = Revised { revision, writer: entry.writer, seq: entry.seq, change }
   match entry.action {
-    :edited(_) => :edited(revised)
+    :edited(_) | :continued(_) => :edited(revised)
     :undone(_) => :undone(revised)
     :redone(_, _) => :redone(revised)
   }

@@ -5,13 +5,16 @@ import ./pages { Page }
 import ./sheet { Heading, Sheet }
 import ./terms { Name, Revision, Seq }
 
-// An edit or a redo names the step that its writer would undo after it, so their steps form a
-// stack. An undo names the step that it took back, and a redo that step's undo, unless there was
-// none.
+// A step's first edit, or its redo, names the step that its writer would undo after it, so their
+// steps form a stack. An undo names the step that it took back, and a redo that step's undo, unless
+// there was none.
 pub type Action =
   | edited(next_to_undo: Revision?)
   | undone(target: Revision?)
   | redone(target: Revision?, next_to_undo: Revision?)
+  | continued(step: Revision)
+
+pub fn Action.is_edit(self) -> Bool { self is :edited(_) | :continued(_) }
 
 pub data Entry {
   writer: Name,
@@ -154,6 +157,19 @@ pub fn History.next_to_redo(self, document: Name, writer: Name, undo: Revision) 
   entry = @own_entry(document, writer, undo)
   if entry.action is not :undone(some(_)) { panic("a writer's redo stack has something else") }
   entry.next_to_redo
+}
+
+// Whether that revision is the writer's request with that number.
+pub fn History.is_request(
+  self,
+  document: Name,
+  writer: Name,
+  revision: Revision,
+  seq: Int,
+) -> Bool {
+  claim result == (@seq_of(document, writer, revision) == seq)
+
+  @entries.get((document, revision)) is some(entry) and entry.writer == writer and entry.seq == seq
 }
 
 fn History.own_entry(self, document: Name, writer: Name, revision: Revision) -> Entry {

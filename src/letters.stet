@@ -19,6 +19,11 @@ pub spec fn marked(text: [Letter], mark: Revision) -> [Char] {
   chars_of(text.filter(letter => letter.mark == mark))
 }
 
+// The same letters, with one mark changed for another.
+pub spec fn remarked(text: [Letter], was: Revision, now: Revision) -> [Letter] {
+  text.map(letter => if letter.mark == was { Letter { ..letter, mark: now } } else { letter })
+}
+
 // `applied`, for steps whose typing gets that mark.
 pub spec fn traced(steps: [Step], text: [Letter], mark: Revision) -> [Letter] {
   if steps.size == 0 { return text }

@@ -242,6 +242,10 @@ test "a refused edit changes nothing, and nor do those behind it" {
     (edit_line(2, 1, `{"insert":""}`), "bad_request"),
     (edit_line(2, 1, `{"insert":"\ud800"}`), "bad_request"),
     (edit_line(0, 1, ""), "bad_request"),
+    (continuing(edit_line(2, 1, ""), "1"), "bad_request"),
+    (continuing(edit_line(2, 1, ""), "null"), "bad_request"),
+    (continuing(edit_line(2, 1, ""), `"true"`), "bad_request"),
+    (continuing(undo_line(2)), "bad_request"),
     (join_line("bob"), "bad_request"),
   )
   with_server(() => {
@@ -809,6 +813,79 @@ test "whatever fails, a redo that anyone heard of is kept, and resending it appl
 
     expect_texts([("ann again", "{rejoin_line("ann", 4)}\n{redo_line(5)}", "a")])
     expect_texts([("ann again", redo_line(6), "ba")])
+  })
+}
+
+// ## Steps
+
+fn continuing(line: Str, value: Str = "true") -> Text {
+  "{line[..line.size - 1]},\"continues\":{value}}"
+}
+
+test "an undo takes back a whole step, and redos go on through the undone steps" {
+  with_server(() => {
+    join_all(["ann"])
+    _ = send("ann", edit_line(1, 0, `{"insert":"t"}`))
+    for i, change in [
+      `{"keep":1},{"insert":"e"}`,
+      `{"keep":1},{"delete":1}`,
+      `{"keep":1},{"insert":"h"}`,
+      `{"keep":2},{"insert":"e"}`,
+    ] {
+      expect send("ann", continuing(edit_line(i + 2, i + 1, change)))
+        == [edited(i + 2, "ann", i + 2, change)]
+    }
+
+    _ = send("ann", continuing(edit_line(6, 5, `{"keep":3},{"insert":" end"}`), "false"))
+    expect send("ann", undo_line(7)) == [undone(7, "ann", 7, `{"keep":3},{"delete":4}`)]
+    expect send("ann", undo_line(8)) == [undone(8, "ann", 8, `{"delete":3}`)]
+    expect send("ann", undo_line(9)) == [undone(9, "ann", 9, "")]
+    expect_texts([("ann", redo_line(10), "the"), ("ann", redo_line(11), "the end")])
+    expect send("ann", redo_line(12)).last() == redone(12, "ann", 12, "")
+  })
+}
+
+test "neither another writer's revision nor a restart ends a step, or discards a redo" {
+  with_server(() => {
+    join_all(["ann", "bob"])
+    _ = send("ann", edit_line(1, 0, `{"insert":"one "}`))
+    _ = send("bob", continuing(edit_line(1, 1, `{"keep":4},{"insert":"two "}`)))
+    restart()
+    _ = send("ann", select_line(2, 8, 8))
+    _ = send("ann", continuing(edit_line(2, 2, `{"keep":8},{"insert":"three"}`)))
+    expect_texts([("ann", undo_line(3), "two ")])
+    restart()
+    expect_texts([("ann", redo_line(4), "one two three"), ("bob", undo_line(2), "one three")])
+  })
+}
+
+test "an edit after an undo starts a step and discards the redo, and a redo is applied once" {
+  with_server(() => {
+    join_all(["ann"])
+    expect_texts([
+      ("ann", edit_line(1, 0, `{"insert":"a"}`), "a"),
+      ("ann", edit_line(2, 1, `{"keep":1},{"insert":"b"}`), "ab"),
+      ("ann", undo_line(3), "a"),
+      ("ann", continuing(edit_line(4, 3, `{"keep":1},{"insert":"c"}`)), "ac"),
+    ])
+    expect send("ann", redo_line(5)).last() == redone(5, "ann", 5, "")
+    expect_texts([("ann", undo_line(6), "a")])
+    line = send("ann", redo_line(7)).last() else panic("there was no reply")
+    expect line.starts_with(redone(7, "ann", 7, `{"keep":1},{"insert":"c"}`).trim_suffix("}"))
+
+    expect send("ann again", rejoin_line("ann", 6))[1..] == [line]
+    expect send("ann again", redo_line(7)) == [`{"type":"duplicate","seq":7}`]
+    expect saved_text() == "ac"
+  })
+}
+
+test "a redo ends a step even with nothing to redo, but a duplicate doesn't" {
+  (line, seq, text) = each((redo_line(2), 3, "a"), (redo_line(1), 2, ""))
+  with_server(() => {
+    join_all(["ann"])
+    _ = send("ann", "{edit_line(1, 0, `{"insert":"a"}`)}\n{line}")
+    _ = send("ann", continuing(edit_line(seq, 1, `{"insert":"b"}`)))
+    expect_texts([("ann", undo_line(seq + 1), text)])
   })
 }
 

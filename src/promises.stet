@@ -127,14 +127,17 @@ spec fn State.latest_entry(self, document: Name) -> Entry? {
   @history.entry(document, @history.latest(document))
 }
 
-// Whether the latest revision is an edit that types just that, in order, and marks it as its own.
-// All else keeps its mark, and the change that everyone is sent leads to the server's text.
+// Whether the latest revision is an edit that types just that, in order, and marks it as its
+// step's. All else keeps its mark, and the change that everyone is sent leads to the server's text.
 spec fn State.has_typed(self, before: State, document: Name, typed: [Char]) -> Bool {
   (some(previous), some(next), some(entry)) =
     (before.sheet(document), @sheet(document), @latest_entry(document)) else return false
-  entry.action is :edited(_)
-    and marked(next.letters(), next.revision()) == typed
-    and next.letters() == traced(steps_of(entry.change), previous.letters(), next.revision())
+  step = if entry.action is :continued(first) { first } else { next.revision() }
+  (entry.action is :continued(_)
+      or (entry.action is :edited(_) and marked(next.letters(), step) == typed))
+    and typed_by(steps_of(entry.change)) == typed
+    and reach(steps_of(entry.change)) <= previous.letters().size
+    and next.letters() == traced(steps_of(entry.change), previous.letters(), step)
     and next.characters() == applied(steps_of(entry.change), previous.characters())
 }
 
@@ -186,7 +189,7 @@ spec fn State.has_carried(self, before: State, document: Name) -> Bool {
     and next.carries(
       previous,
       steps_of(entry.change),
-      if entry.action is :edited(_) { entry.writer } else { none },
+      if entry.action is :edited(_) | :continued(_) { entry.writer } else { none },
     )
 }
 

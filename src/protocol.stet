@@ -12,7 +12,7 @@ pub WirePart is Json
 
 pub type Request = join(Join) | make_edit(Edit) | undo(Numbered) | redo(Numbered) | select(Select)
 pub data Join { document: Name, writer: Name, key: Key, since: Revision? = none }
-pub data Edit { seq: Seq, revision: Revision, change: List<WirePart> }
+pub data Edit { seq: Seq, revision: Revision, change: List<WirePart>, continues: Bool = false }
 
 pub data Numbered { seq: Seq }
 

@@ -86,7 +86,7 @@ pub fn reversed(
     var next = cell
     if reversal is :undo(step) and cell.plain_deletion() == step {
       plain += 1
-      next = cell.numbered(step, plain)
+      next.list_deletion(step, plain)
     }
 
     if reversal.touches(next) { next = reversal.applied_to(next, revision, removed + 1) }

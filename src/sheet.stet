@@ -117,8 +117,15 @@ fn Sheet.spliced(self, from: Size, to: Size, rewritten: [Cell]) -> Sheet {
 // ## Editing
 
 // Returns the next revision, which has this change. Its inserts go in front of any deleted text at
-// their places, except as far as `anchors` says that they were made inside it.
-pub fn Sheet.edited(self, change: [Part], anchors: Anchors = Anchors.new()) -> Sheet {
+// their places, except as far as `anchors` says that they were made inside it. It starts a step,
+// unless one is `continued`.
+pub fn Sheet.edited(
+  self,
+  change: [Part],
+  anchors: Anchors = Anchors.new(),
+  continued: Revision? = none,
+) -> Sheet {
+  require 0 < (continued else 1) and (continued else 0) <= @revision()
   claim if succeeds {
     result.characters() == applied(steps_of(change), @characters())
   }
@@ -127,22 +134,22 @@ pub fn Sheet.edited(self, change: [Part], anchors: Anchors = Anchors.new()) -> S
     succeeds or fails Refusal.too_long or fails Refusal.full
   }
 
-  // What it types is marked with the new revision, and all that it keeps has the mark that it had.
+  // What it types is marked with its step, and all that it keeps has the mark that it had.
   claim if succeeds {
     result.revision() == @revision() + 1
       and reach(steps_of(change)) <= @letters().size
-      and result.letters() == traced(steps_of(change), @letters(), result.revision())
+      and result.letters() == traced(steps_of(change), @letters(), continued else result.revision())
   }
 
-  claim if succeeds {
+  claim if succeeds and continued is none {
     marked(result.letters(), result.revision()) == typed_by(steps_of(change))
   }
 
-  // Apart from what it did itself, every character has the story that it had, unless forgotten.
-  claim if succeeds and result.can_undo(result.revision()) {
-    horizon = result.heading.horizon()
-    remembered(erased(result.stories(), result.revision()), horizon)
-      == remembered(@stories(), horizon)
+  // Apart from what its step has done, each character has the story that it had, unless forgotten.
+  claim if succeeds and result.can_undo(continued else result.revision()) {
+    (step, horizon) = (continued else result.revision(), result.heading.horizon())
+    remembered(erased(result.stories(), step), horizon)
+      == remembered(erased(@stories(), step), horizon)
   }
 
   if changes.reach(change) > @length() { fail Refusal.out_of_range }
@@ -159,7 +166,7 @@ pub fn Sheet.edited(self, change: [Part], anchors: Anchors = Anchors.new()) -> S
     )
   }
 
-  var next = @rewritten_by(change[..end], @places_of(anchors))
+  var next = @rewritten_by(change[..end], @places_of(anchors), continued)
   next.forget_oldest(changes.count_deleted(change))
   proof pages.cells_are_as_of(@pages, @revision())
   proof letters.typing_is_marked(steps_of(change), @letters(), next.revision())
@@ -185,14 +192,16 @@ fn Sheet.places_of(self, anchors: Anchors) -> Map<Int, Int> {
   places
 }
 
-fn Sheet.rewritten_by(self, change: [Part], places: Map<Int, Int>) -> Sheet {
+fn Sheet.rewritten_by(self, change: [Part], places: Map<Int, Int>, continued: Revision?) -> Sheet {
+  proved require 0 < (continued else 1) and (continued else 0) <= @revision()
   proved require reach(steps_of(change)) <= @characters().size
   claim if succeeds {
+    step = continued else result.revision()
     result.revision() == @revision() + 1
-      and result.letters() == traced(steps_of(change), @letters(), result.revision())
+      and result.letters() == traced(steps_of(change), @letters(), step)
+      and erased(result.stories(), step) == erased(@stories(), step)
   }
 
-  claim if succeeds { before_edit(result.cells(), result.revision()) == @cells() }
   claim succeeds or fails Refusal.too_long or fails Refusal.full
 
   if changes.count_typed(change) > max_length { fail Refusal.too_long }
@@ -221,6 +230,8 @@ fn Sheet.rewritten_by(self, change: [Part], places: Map<Int, Int>) -> Sheet {
     skipped = @pages[..from].sum(page => page.cells.size)
     rewritten = placing.placed(rewritten, revision, places, skipped)
   }
+
+  if continued is some(step) { cells.join_step(edit rewritten, revision, step) }
 
   // The stretch has the change's letters, and so the whole text does.
   prove letters_of(rewritten)

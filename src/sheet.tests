@@ -135,6 +135,22 @@ test "deletions are forgotten whole and oldest first, and then can't be undone" 
   expect undo(edit sheet, 4) == "efg"
 }
 
+test "a step that has had any of its deletions forgotten can't be undone" {
+  var sheet = sheet_after([[typing("abcdefgh")], [:delete(1)], [:delete(2)]], kept: 3)
+  sheet = sheet.edited([:delete(2)], continued: 2)
+  expect not sheet.can_undo(2) and undo(edit sheet, 3) == "bcfgh"
+}
+
+test "a step can be redone and undone again, even if older ones are forgotten meanwhile" {
+  var sheet = sheet_after([[typing("abcdef")], [typing("X"), :delete(1)]], kept: 4)
+  sheet = sheet.edited([:keep(1), :delete(5)])
+  _ = undo(edit sheet, 2)
+  undone = sheet.revision()
+  sheet = sheet.edited([typing("!!")]).edited([:delete(2)])
+  expect not sheet.can_undo(2) and redo(edit sheet, undone) == "X"
+  expect undo(edit sheet, sheet.revision()) == "a"
+}
+
 test "an undo can be redone until it and later revisions have removed more than is kept" {
   (before, after) = (each(0..=6), each(0..=10))
   var sheet = sheet_after([[typing("-".repeat(20))], [typing("ab")]], kept: 6)

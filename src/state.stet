@@ -159,7 +159,14 @@ fn Writer.has_sent(self, seq: Seq) -> Bool {
 }
 
 // `seen` is the last revision that the writer had received when they made the change.
-pub fn State.make_edit(edit self, seat: Seat, seq: Seq, seen: Revision, change: Change) -> Outcome {
+pub fn State.make_edit(
+  edit self,
+  seat: Seat,
+  seq: Seq,
+  seen: Revision,
+  change: Change,
+  continues: Bool,
+) -> Outcome {
   claim if succeeds {
     @answers(old self, seat, seq, result) and @may_follow(old self)
   }
@@ -209,15 +216,28 @@ pub fn State.make_edit(edit self, seat: Seat, seq: Seq, seen: Revision, change: 
 
   (shifted, unseen, anchors) = merging.merge(change, @backlog(seat, writer, seen).revisions)
   spec (saved, arriving) = (shifted, unseen)
-  next = sheet.edited(shifted, anchors)
-  action = Action.edited(writer.next_to_undo)
+  continued = if continues { @open_step(seat, writer) } else { none }
+  next = sheet.edited(shifted, anchors, continued)
+  action: Action = if continued is some(step) {
+    :continued(step)
+  } else {
+    :edited(writer.next_to_undo)
+  }
+
   writer.last_edit = LastEdit { seen, revision: next.revision(), unseen }
-  writer.next_to_undo = next.revision()
+  writer.next_to_undo = continued else next.revision()
   writer.next_to_redo = none
   @commit(seat, writer, next, Entry { writer: seat.writer, seq, action, change: shifted })
   proof with_a_revision(old self, self, seat, seq)
   proof stays_in_step(old self, self, seat, seen, change, saved, arriving)
   :applied
+}
+
+// The step of the writer's latest request, if that was an edit.
+fn State.open_step(self, seat: Seat, writer: Writer) -> Revision? {
+  is_open =
+    @history.is_request(seat.document, seat.writer, writer.last_edit.revision, writer.last_seq)
+  if is_open { writer.next_to_undo } else { none }
 }
 
 // Takes back the writer's latest step that stands. With none left this makes an empty
@@ -393,7 +413,7 @@ fn State.commit(edit self, seat: Seat, writer: Writer, take next: Sheet, take en
 
   previous = @room(seat).sheet
   sheet = Frozen.of(next)
-  typist: Name? = if entry.action is :edited(_) { seat.writer } else { none }
+  typist: Name? = if entry.action.is_edit() { seat.writer } else { none }
   @edit_room(seat, room => room.advance(sheet, entry.change, typist))
   @writers.put((seat.document, seat.writer), Writer { ..writer, last_seq: entry.seq })
   @history.add(seat.document, entry, previous, sheet)

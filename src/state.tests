@@ -68,7 +68,8 @@ fn Session.deliver(edit self, who: Int) {
   if @peers[who].outgoing.is_empty() { return }
   seat = @peers[who].seat
   _ = match protocol.parse(@peers[who].outgoing.remove(0)) {
-    :make_edit(it) => @state.make_edit(seat, it.seq, it.revision, protocol.from_wire(it.change))
+    :make_edit(it) =>
+      @state.make_edit(seat, it.seq, it.revision, protocol.from_wire(it.change), it.continues)
     :undo(it) => @state.undo(seat, it.seq)
     :redo(it) => @state.redo(seat, it.seq)
     :select(it) =>

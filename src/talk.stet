@@ -79,7 +79,7 @@ fn carry_out(edit connection: listener.Connection, seat: Seat, request: Request)
     :make_edit(sent) => {
       change = protocol.from_wire(sent.change)
       outcome = database.change(rules.no_caller(), (state, _) => {
-        state.make_edit(seat, sent.seq, sent.revision, change)
+        state.make_edit(seat, sent.seq, sent.revision, change, sent.continues)
       })
 
       reply(edit connection, sent.seq, outcome)
