@@ -889,6 +889,77 @@ test "a redo ends a step even with nothing to redo, but a duplicate doesn't" {
   })
 }
 
+// ## Where undone and redone text goes
+
+// Sends Ann's lines, with Bob's after that many of them.
+fn send_crossing(anns: [Text], count: Int, bobs: Str) {
+  for line in anns[..count] { _ = send("ann", line) }
+  _ = send("bob", bobs)
+  for line in anns[count..] { _ = send("ann", line) }
+}
+
+test "undoing a step puts a passage back around what was typed inside it, and its redo spares that" {
+  arrival = each(0..=4)
+  with_server(() => {
+    join_all(["ann", "bob"])
+    _ = send("bob", edit_line(1, 0, `{"insert":"abcdef"}`))
+    backspaces = List.filled_by(4, i => {
+      continuing(edit_line(i + 1, 1, "\{\"keep\":{4 - i}},\{\"delete\":1}"))
+    })
+
+    send_crossing(backspaces + [undo_line(5)], arrival, keystrokes("X", 3, 1, 2)[0])
+    expect saved_text() == "abcXdef"
+    expect_texts([("ann", redo_line(6), "aXf")])
+  })
+}
+
+test "a redo puts a passage back around what was typed inside it" {
+  arrival = each(0..=1)
+  with_server(() => {
+    join_all(["ann", "bob"])
+    _ = send("ann", edit_line(1, 0, `{"insert":"one three"}`))
+    typed = edit_line(1, 1, `{"keep":4},{"insert":"two "}`)
+    send_crossing([undo_line(2), redo_line(3)], arrival, typed)
+    expect saved_text() == "one two three"
+    expect_texts([("ann", undo_line(4), "two ")])
+  })
+}
+
+test "what's typed after seeing an undo stays in front of the redone text" {
+  arrival = each(0..=1)
+  with_server(() => {
+    join_all(["ann", "bob"])
+    _ = send("ann", "{edit_line(1, 0, `{"insert":"abc"}`)}\n{undo_line(2)}")
+    send_crossing([redo_line(3)], arrival, keystrokes("X", 0, 2)[0])
+    expect saved_text() == "Xabc"
+  })
+}
+
+test "typing that crossed an undo only passes deleted text once the document has had a step" {
+  (continues, text) = each(("false", "X-"), ("true", "-X"))
+  with_server(() => {
+    join_all(["ann", "bob", "cy"])
+    _ = send("ann", edit_line(1, 0, `{"insert":"ab"}`))
+    _ = send(
+      "cy",
+      "{edit_line(1, 1, `{"insert":"-"}`)}\n{continuing(edit_line(2, 2, ""), continues)}",
+    )
+    _ = send("cy", edit_line(3, 3, `{"delete":1}`))
+    send_crossing([undo_line(2)], 1, keystrokes("X", 1, 4)[0])
+    expect_texts([("cy", undo_line(4), text)])
+  })
+}
+
+test "typing that crossed an undo keeps its place in a passage that had some of it deleted" {
+  with_server(() => {
+    join_all(["ann", "bob"])
+    _ = send("ann", edit_line(1, 0, `{"insert":"abcd"}`))
+    _ = send("bob", edit_line(1, 1, `{"keep":1},{"delete":1}`))
+    send_crossing([undo_line(2), redo_line(3)], 1, keystrokes("X", 2, 2, 2)[0])
+    expect saved_text() == "acXd"
+  })
+}
+
 // ## Selections
 
 fn select_line(revision: Int, anchor: Int, head: Int) -> Text {

@@ -119,21 +119,36 @@ pub fn holding(pages: [Frozen<Page>], count: Int) -> Size {
   pages.size
 }
 
-// For each of these revisions that still hides any cells, their indexes among all the cells.
-pub fn find_deleted(pages: [Frozen<Page>], revisions: [Revision]) -> Map<Revision, List<Int>> {
-  var found = Map<Revision, List<Int>>(), before = 0
-  (wanted, oldest) = (Set.of(revisions), revisions.min() else return found)
+// Where a hidden cell is, and how it came to be hidden.
+pub data Hidden {
+  index: Int,          // Among all the cells.
+  position: Int,       // In the text.
+  revision: Revision,  // The one that took it out.
+  number: Int,         // Among the characters that that took out, from 1.
+}
+
+// Visits, in order, the hidden cells that were taken out by the revision `oldest` or a later one.
+pub fn each_hidden(pages: [Frozen<Page>], oldest: Revision, visit: fn(Cell, Hidden)) {
+  var counts = Map<Revision, Int>(), before = 0, position = 0
   for page in pages {
-    if page.stamp.revision >= oldest {
+    if page.stamp.revision < oldest or page.length == page.cells.size {
+      position += page.length
+    } else {
       for at, cell in page.cells {
-        if cell.plain_deletion() is some(revision) and wanted.has(revision) {
-          found.get_or_insert(revision, []).push(before + at)
+        if cell.is_shown() { position += 1 }
+        if cell.deleted_in is some(revision) and revision >= oldest {
+          number = cell.number() else count_one(edit counts, revision)
+          visit(cell, Hidden { index: before + at, position, revision, number })
         }
       }
     }
 
     before += page.cells.size
   }
+}
 
-  found
+fn count_one(edit counts: Map<Revision, Int>, revision: Revision) -> Int {
+  edit count = counts.get_or_insert(revision, 0)
+  count += 1
+  count
 }

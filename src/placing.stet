@@ -1,6 +1,57 @@
-// Moves typing that crossed a deletion to its place among the hidden cells.
+// Moves typing that crossed a deletion, an undo or a redo to its place among the hidden cells.
 import ./cells { Cell, before_edit, is_just_edited, letters_of, typed_by_others, undo_removes }
 import ./terms { Revision }
+
+// For each displaced insert, by the number of its first character, how many cells belong before it.
+pub data Places {
+  past_any: Map<Int, Int> = Map(),
+
+  // The same, for an insert that may only pass text whose typing is undone. If it passed deleted
+  // text too, an undo of that would give another result than it did before there was a redo.
+  past_undone: Map<Int, Int> = Map(),
+  furthest: Int = 0,
+}
+
+pub fn Places.add(edit self, typed: Int, place: Int, passes_deleted: Bool) {
+  edit places = if passes_deleted { @past_any } else { @past_undone }
+  places[typed] = max(place, places.get(typed) else 0)
+  @furthest = max(@furthest, place)
+}
+
+pub fn Places.applied_to(self, cells: [Cell], revision: Revision, skipped: Size) -> List<Cell> {
+  claim letters_of(result) == letters_of(cells)
+  claim if is_just_edited(cells, revision) {
+    is_just_edited(result, revision)
+      and before_edit(result, revision) == before_edit(cells, revision)
+  }
+
+  moved = placed(cells, revision, @past_any, skipped)
+  if @past_undone.is_empty() { return moved }
+  placed(moved, revision, within_undone(moved, revision, @past_undone, skipped), skipped)
+}
+
+// Cuts each place short at the first older cell after its character whose typing stands.
+fn within_undone(
+  cells: [Cell],
+  revision: Revision,
+  take places: Map<Int, Int>,
+  skipped: Size,
+) -> Map<Int, Int> {
+  var typed = 0, done = 0
+  for at, cell in cells {
+    if cell.typed_in == revision {
+      typed += 1
+    } else if cell.undone_in() is none {
+      for number in done..typed {
+        if edit places.get(number) is some(place) { place = min(place, skipped + at - typed) }
+      }
+
+      done = typed
+    }
+  }
+
+  places
+}
 
 pub spec fn older_than(cells: [Cell], revision: Revision) -> [Cell] {
   cells.filter(cell => cell.typed_in != revision)

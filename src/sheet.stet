@@ -4,8 +4,8 @@ import ./cells { Cell, all_as_of, before_edit, letters_of, text_of }
 import ./changes { Change, Part, steps_of }
 import ./forgetting { Horizon }
 import ./letters { Letter, apart_from, is_within, marked, traced, typed_by }
-import ./pages { PageSize, Pages, are_as_of, cells_of, joined, length_of, paginate }
-import ./placing
+import ./pages { Hidden, PageSize, Pages, are_as_of, cells_of, joined, length_of, paginate }
+import ./placing { Places }
 import ./reversing { Reversal }
 import ./steps { applied, reach, repeated }
 import ./stories { Story, erased, letters_in, remembered, steps_for, stories_of }
@@ -17,6 +17,10 @@ pub data Heading {
   undos_forgotten_through: Revision = 0,  // So is what undos up to this one took back.
   counted_from: Revision = 0,
   removed: Int = 0,  // How many characters `counted_from` and the later revisions have removed.
+
+  // Whether there has been a redo, or a step of several edits. Until then, the document has to
+  // behave just as it did before there were any.
+  has_steps: Bool = false,
 }
 
 pub fn Heading.horizon(self) -> Horizon {
@@ -167,6 +171,7 @@ pub fn Sheet.edited(
   }
 
   var next = @rewritten_by(change[..end], @places_of(anchors), continued)
+  if continued is not none { next.heading.has_steps = true }
   next.forget_oldest(changes.count_deleted(change))
   proof pages.cells_are_as_of(@pages, @revision())
   proof letters.typing_is_marked(steps_of(change), @letters(), next.revision())
@@ -174,25 +179,33 @@ pub fn Sheet.edited(
   next
 }
 
-// For each displaced insert, by its `typed`, how many of the cells belong before it.
-fn Sheet.places_of(self, anchors: Anchors) -> Map<Int, Int> {
-  var places = Map<Int, Int>()
+fn Sheet.places_of(self, anchors: Anchors) -> Places {
+  var places = Places {}
   if anchors.displaced.is_empty() { return places }
-  for revision, deleted in pages.find_deleted(@pages, anchors.by_revision.keys()) {
+  oldest = anchors.by_revision.keys().min() else return places
+  var found = Map<Revision, List<(Hidden, Bool)>>()
+  pages.each_hidden(@pages, oldest, (cell, hidden) => {
+    if anchors.by_revision.has(hidden.revision) {
+      passes_deleted = @heading.has_steps or cell.deleted_by() is not none
+      found.get_or_insert(hidden.revision, []).push((hidden, passes_deleted))
+    }
+  })
+
+  for revision, removed in found {
     for anchor in anchors.by_revision.get(revision) else panic("only these were looked for") {
       if not anchors.displaced.has(anchor.typed) { continue }
 
-      // Earlier versions didn't keep withdrawn cells, so a deletion of theirs may have too few.
-      index = deleted[min(anchor.deleted, deleted.size) - 1]
-      edit place = places.get_or_insert(anchor.typed, 0)
-      place = max(place, index + 1)
+      // The character that it was typed after may be back in the text, or have been forgotten.
+      count = removed.partition_point(it => it.0.number <= anchor.deleted)
+      (hidden, passes_deleted) = removed[..count].last() else continue
+      places.add(anchor.typed, hidden.index + 1, passes_deleted)
     }
   }
 
   places
 }
 
-fn Sheet.rewritten_by(self, change: [Part], places: Map<Int, Int>, continued: Revision?) -> Sheet {
+fn Sheet.rewritten_by(self, change: [Part], places: Places, continued: Revision?) -> Sheet {
   proved require 0 < (continued else 1) and (continued else 0) <= @revision()
   proved require reach(steps_of(change)) <= @characters().size
   claim if succeeds {
@@ -209,7 +222,7 @@ fn Sheet.rewritten_by(self, change: [Part], places: Map<Int, Int>, continued: Re
   (from, local) = skip_kept_pages(@pages, change)
   proof split_at(@pages, from, from)
   reached = from + pages.span(@pages[from..], changes.reach(local))
-  to = max(reached, pages.holding(@pages, places.values().max() else 0))
+  to = max(reached, pages.holding(@pages, places.furthest))
   proof split_at(@pages, from, to)
   prove @pages[from..][..reached - from] == @pages[from..to][..reached - from]
   proof split_at(@pages[from..to], 0, reached - from)
@@ -226,9 +239,9 @@ fn Sheet.rewritten_by(self, change: [Part], places: Map<Int, Int>, continued: Re
   proof cells.undo_passes_by(joined(@pages[..from]), revision)
   proof cells.undo_passes_by(joined(@pages[to..]), revision)
   var rewritten = cells.edited(cells_of(@pages[from..to]), local, revision)
-  if not places.is_empty() {
+  if places.furthest > 0 {
     skipped = @pages[..from].sum(page => page.cells.size)
-    rewritten = placing.placed(rewritten, revision, places, skipped)
+    rewritten = places.applied_to(rewritten, revision, skipped)
   }
 
   if continued is some(step) { cells.join_step(edit rewritten, revision, step) }
@@ -323,6 +336,7 @@ pub fn Sheet.reversed(self, reversal: Reversal) -> (Sheet, Change) {
     length_of(@pages[..from]),
   )
   var next = @spliced(from, to, rewritten)
+  if reversal is :redo(_) { next.heading.has_steps = true }
   next.forget_oldest(changes.count_deleted(change))
   (next, change)
 }
