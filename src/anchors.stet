@@ -3,6 +3,7 @@
 import ./changes { Count, Part, Waits, steps_of }
 import ./landing { deleted_before, deletes, spot }
 import ./letters { typed_by }
+import ./origins { Origin }
 import ./steps { reach }
 import ./terms { Revision }
 
@@ -323,6 +324,29 @@ pub fn Anchors.waits_for_undo(self, undone: Revision) -> Waits {
 
   anchors = @by_revision.get(undone) else return Map()
   Map.of(anchors, anchor => (anchor.typed, anchor.deleted))
+}
+
+// The same, for a revision that says where its inserts came from. Only a displaced insert waits,
+// since any other is still straight after the character that it was typed after.
+pub fn Anchors.waits_for_origins(self, origins: [Origin]) -> Waits {
+  claim every typed: Int {
+    result.get(typed) is none or @displaced.get(typed) is not none
+  }
+
+  var waits = Waits(), before = 0
+  for origin in origins {
+    if @by_revision.get(origin.revision) is some(anchors) {
+      for anchor in anchors {
+        if anchor.deleted >= origin.first and @displaced.has(anchor.typed) {
+          waits[anchor.typed] = before + min(anchor.deleted - origin.first + 1, origin.count)
+        }
+      }
+    }
+
+    before += origin.count
+  }
+
+  waits
 }
 
 pub proof fn inserts_are_spots(change: [Part]) {

@@ -1,14 +1,23 @@
 // A client for the tests. It follows the protocol's description, and uses none of the server's
 // code.
-import json
+import json { Json }
 import ./model { Step }
 
-// A request that hasn't been confirmed. An undo has no steps.
-data Pending { seq: Int, steps: List<Step>?, last_sent_as: Text = "", notes: List<Note> = [] }
+// A request that hasn't been confirmed. An undo or a redo has no steps.
+data Pending {
+  seq: Int,
+  kind: Text,
+  steps: List<Step>? = none,
+  continues: Bool = false,
+  last_sent_as: Text = "",
+  notes: List<Note> = [],
+}
 
 // A note on an edit's inserted character number `typed`. `count` is the number of the last
 // character that `revision` deleted before it, which `is_adjacent` if it was just before.
 data Note { typed: Int, revision: Int, count: Int, is_adjacent: Bool }
+
+data Restoring is Json { restores: List<(Int, Int, Int)>? }
 
 pub type Client {
   pub readonly name: Text,
@@ -25,10 +34,16 @@ pub fn Client.new(name: Str) -> Client { Client { name } }
 pub fn Client.is_confirmed(self) -> Bool { @pending.is_empty() }
 
 // Applies an edit at once, or with no steps asks for an undo. Returns the line to send.
-pub fn Client.request(edit self, take steps: List<Step>?) -> Text {
+pub fn Client.request(edit self, take steps: List<Step>?, continues: Bool = false) -> Text {
   if steps is some(own) { @text = model.apply(own, @text) }
-  @last_seq += 1
-  var pending = Pending { seq: @last_seq, steps }
+  kind = if steps is none { "undo" } else { "edit" }
+  @add(Pending { seq: @last_seq + 1, kind, steps, continues })
+}
+
+pub fn Client.redo(edit self) -> Text { @add(Pending { seq: @last_seq + 1, kind: "redo" }) }
+
+fn Client.add(edit self, take pending: Pending) -> Text {
+  @last_seq = pending.seq
   line = pending.line_at(@revision)
   @pending.push(pending)
   line
@@ -55,9 +70,10 @@ fn Pending.line_at(edit self, revision: Int) -> Text {
       :insert(char) => "\{\"insert\":\"{char}\"}"
     })
 
-    "\{\"type\":\"edit\",\"seq\":{@seq},\"revision\":{revision},\"change\":[{parts.join(",")}]}"
+    "\{\"type\":\"edit\",\"seq\":{@seq},\"revision\":{revision},\"change\":[{parts.join(",")}]"
+      + if @continues { `,"continues":true}` } else { "}" }
   } else {
-    "\{\"type\":\"undo\",\"seq\":{@seq}}"
+    "\{\"type\":\"{@kind}\",\"seq\":{@seq}}"
   }
 
   @last_sent_as
@@ -68,7 +84,7 @@ pub fn Client.receive(edit self, line: Str) {
   kind = message.at("type").text()
   expect kind != "error"
   if kind == "joined" { @seq_at_join = message.at("seq").int() }
-  if kind is not "edited" | "undone" { return }
+  if kind is not "edited" | "undone" | "redone" { return }
 
   expect message.at("revision").int() == @revision + 1
   @revision += 1
@@ -82,14 +98,22 @@ pub fn Client.receive(edit self, line: Str) {
   }
 
   var incoming = read_steps(message.at("change"))
+  restores = message.root().decode<Restoring>().restores
   var numbers = List.filled_by(incoming.count(step => step is :delete), i => i + 1)
   for edit pending in @pending {
     steps = pending.steps else continue
     pending.notes += take_notes(steps, incoming, revision, edit numbers)
     var waits = Map<Int, Int>()
     for note in pending.notes {
-      if kind == "edited" and note.is_adjacent { waits[note.typed] = incoming.size }
-      if note.revision == taken_back { waits[note.typed] = note.count }
+      if restores is some(triples) {
+        if note.is_adjacent {
+          waits[note.typed] = wait_by(triples, pending.notes, note.typed)
+        }
+      } else if kind == "edited" {
+        if note.is_adjacent { waits[note.typed] = incoming.size }
+      } else if note.revision == taken_back {
+        waits[note.typed] = note.count
+      }
     }
 
     (theirs, mine) = model.transform(incoming, steps, waits)
@@ -98,6 +122,18 @@ pub fn Client.receive(edit self, line: Str) {
   }
 
   @text = model.apply(incoming, @text)
+}
+
+// How many restored characters a displaced one waits for.
+fn wait_by(triples: [(Int, Int, Int)], notes: [Note], typed: Int) -> Int {
+  for index, (revision, first, count) in reverse triples {
+    note = notes.first_where(it => it.typed == typed and it.revision == revision) else continue
+    if note.count >= first {
+      return triples[..index].sum(it => it.2) + min(note.count - first + 1, count)
+    }
+  }
+
+  0
 }
 
 // `numbers` has one for each character that `incoming` deletes, and loses those that both delete.

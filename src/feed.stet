@@ -81,9 +81,12 @@ fn message_for(revision: Revision, entry: Entry) -> Message {
     and (result is :redone(_)) == (entry.action is :redone(_, _))
     and (sent.revision, sent.writer, sent.seq) == (revision, entry.writer, entry.seq)
     and protocol.meaning(sent.change) == steps_of(entry.change)
+    and (sent.restores else []) == entry.restores.map(it => (it.revision, it.first, it.count))
 
   change = protocol.to_wire(entry.change)
-  revised = Revised { revision, writer: entry.writer, seq: entry.seq, change }
+  origins = entry.restores.map(it => (it.revision, it.first, it.count))
+  restores: List<(Revision, Int, Int)>? = if origins.is_empty() { none } else { origins }
+  revised = Revised { revision, writer: entry.writer, seq: entry.seq, change, restores }
   match entry.action {
     :edited(_) | :continued(_) => :edited(revised)
     :undone(_) => :undone(revised)

@@ -1,6 +1,7 @@
 // What's on disk of each document: every revision's change, and the pages of its latest text.
 import server/store
 import ./changes { Change }
+import ./origins { Origin }
 import ./pages { Page }
 import ./sheet { Heading, Sheet }
 import ./terms { Name, Revision, Seq }
@@ -22,6 +23,12 @@ pub data Entry {
   action: Action,
   change: Change,                  // It turns the revision before into this one.
   next_to_redo: Revision? = none,  // For an undo, the one that would be redone after it.
+  restores: List<Origin> = [],     // Where an undo's or a redo's inserts came from.
+}
+
+// The edit whose deletion it restores, if it's an undo that doesn't say more.
+pub fn Entry.undoes(self) -> Revision? {
+  if @action is :undone(target) and @restores.is_empty() { target } else { none }
 }
 
 pub type History {

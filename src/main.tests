@@ -723,6 +723,10 @@ fn redone(revision: Int, writer: Str, seq: Int, change: Str) -> Text {
   edited(revision, writer, seq, change).replace("edited", "redone")
 }
 
+fn restoring(line: Str, origins: Str) -> Text {
+  "{line[..line.size - 1]},\"restores\":[{origins}]}"
+}
+
 // Sends each line on its writer's connection, and expects that text after it.
 fn expect_texts(requests: [(Str, Text, Str)]) {
   for (writer, line, text) in requests {
@@ -870,8 +874,8 @@ test "an edit after an undo starts a step and discards the redo, and a redo is a
     ])
     expect send("ann", redo_line(5)).last() == redone(5, "ann", 5, "")
     expect_texts([("ann", undo_line(6), "a")])
-    line = send("ann", redo_line(7)).last() else panic("there was no reply")
-    expect line.starts_with(redone(7, "ann", 7, `{"keep":1},{"insert":"c"}`).trim_suffix("}"))
+    line = restoring(redone(7, "ann", 7, `{"keep":1},{"insert":"c"}`), "[6,1,1]")
+    expect send("ann", redo_line(7)).last() == line
 
     expect send("ann again", rejoin_line("ann", 6))[1..] == [line]
     expect send("ann again", redo_line(7)) == [`{"type":"duplicate","seq":7}`]
@@ -899,7 +903,7 @@ fn send_crossing(anns: [Text], count: Int, bobs: Str) {
 }
 
 test "undoing a step puts a passage back around what was typed inside it, and its redo spares that" {
-  arrival = each(0..=4)
+  arrival = each(0..=5)
   with_server(() => {
     join_all(["ann", "bob"])
     _ = send("bob", edit_line(1, 0, `{"insert":"abcdef"}`))
@@ -914,7 +918,7 @@ test "undoing a step puts a passage back around what was typed inside it, and it
 }
 
 test "a redo puts a passage back around what was typed inside it" {
-  arrival = each(0..=1)
+  arrival = each(0..=2)
   with_server(() => {
     join_all(["ann", "bob"])
     _ = send("ann", edit_line(1, 0, `{"insert":"one three"}`))
@@ -922,6 +926,31 @@ test "a redo puts a passage back around what was typed inside it" {
     send_crossing([undo_line(2), redo_line(3)], arrival, typed)
     expect saved_text() == "one two three"
     expect_texts([("ann", undo_line(4), "two ")])
+  })
+}
+
+test "an undo says which revisions had taken out its characters, and what's still out after them" {
+  with_server(() => {
+    join_all(["ann", "bob"])
+    _ = send("bob", edit_line(1, 0, `{"insert":"abcdef"}`))
+    _ = send("ann", edit_line(1, 1, `{"keep":2},{"delete":2}`))
+    _ = send("ann", continuing(edit_line(2, 2, `{"keep":1},{"delete":1}`)))
+    _ = send("bob", edit_line(2, 3, `{"keep":1},{"delete":2}`))
+    expect send("ann", undo_line(3)).last()
+      == restoring(undone(5, "ann", 3, `{"keep":1},{"insert":"bcd"}`), "[3,1,1],[2,1,2],[4,1,0]")
+  })
+}
+
+test "typing keeps its place in a passage that's replaced and then brought back" {
+  arrival = each(0..=4)
+  with_server(() => {
+    join_all(["ann", "bob"])
+    _ = send("bob", edit_line(1, 0, `{"insert":"ab"}`))
+    _ = send("ann", "{edit_line(1, 1, `{"delete":2}`)}\n{edit_line(2, 2, `{"insert":"Z"}`)}")
+    _ = send("ann", "{undo_line(3)}\n{undo_line(4)}")
+    anns = [redo_line(5), redo_line(6), undo_line(7), undo_line(8)]
+    send_crossing(anns, arrival, keystrokes("X", 1, 5, 2)[0])
+    expect saved_text() == "aXb"
   })
 }
 

@@ -9,6 +9,7 @@ import ./anchors { Anchors, Cut, Span, inserts_of, number_at }
 import ./changes { Change, Part, Waits, shift, steps_of }
 import ./landing { deleted_before, deletes, just_after, spot }
 import ./letters { Letter, apart_from, chars_of, is_within, marked, traced, typed_by }
+import ./origins { Origin }
 import ./steps { Step, Tie, applied, reach }
 import ./terms { Refusal, Revision }
 
@@ -26,8 +27,9 @@ pub const max_arriving_weight = 64 << 20
 pub data Unseen {
   revision: Revision,
   change: Change,
-  undoes: Revision? = none,       // The edit that it takes back, if it's an undo.
+  undoes: Revision? = none,       // The edit that it takes back, unless it has `restores`.
   also_deleted: List<Span> = [],  // What it deleted that the writer's own edits delete too.
+  restores: List<Origin> = [],    // Where its inserts came from, if it says.
 }
 
 // Roughly the bytes that a change takes, and so the work of shifting it.
@@ -35,7 +37,9 @@ fn weight(change: [Part]) -> Int {
   change.sum(part => if part is :insert(typed) { 32 + 4 * typed.size } else { 32 })
 }
 
-fn Unseen.weight(self) -> Int { weight(@change) + 16 * @also_deleted.size }
+fn Unseen.weight(self) -> Int {
+  weight(@change) + 16 * @also_deleted.size + 24 * @restores.size
+}
 
 pub spec fn total_weight(revisions: [Unseen]) -> Int { revisions.sum(it => it.weight()) }
 
@@ -167,6 +171,12 @@ pub spec fn cancel_out(revisions: [Unseen]) -> Bool {
     and landing.restores(steps_of(undo.change), steps_of(deletion.change))
 }
 
+// An insert waits for all of an edit or for none, but only for some of the text that's put back.
+fn Unseen.waits_if_restoring(self, noted: Anchors) -> Waits? {
+  if @undoes is some(undone) { return noted.waits_for_undo(undone) }
+  if @restores.is_empty() { none } else { noted.waits_for_origins(@restores) }
+}
+
 // Returns the change as it applies after those revisions, those as they apply after the change, and
 // where its inserts were made among what they deleted.
 pub fn merge(change: [Part], unseen: [Unseen]) -> (Change, List<Unseen>, Anchors) {
@@ -245,14 +255,14 @@ pub fn merge(change: [Part], unseen: [Unseen]) -> (Change, List<Unseen>, Anchors
 
     invariant if cancel_out(unseen) { is_on_way_back(change, unseen, at, shifted, noted) }
 
-    weight_shifted += weight(shifted)
+    weight_shifted += weight(shifted) + 8 * shifted.size * other.restores.size
     if weight_shifted > max_weight_shifted { fail Refusal.too_far_behind }
 
     cuts = anchors.cuts_of(other.change, other.also_deleted)
     spec had_noted = noted
     noted.note(shifted, other.revision, cuts)
-    for_undo = other.undoes.map(undone => noted.waits_for_undo(undone))
-    waits = for_undo else noted.displaced
+    restoring = other.waits_if_restoring(noted)
+    waits = restoring else noted.displaced
     on_arrival = Unseen {
       ..other,
       change: shift(other.change, shifted, :earlier, waits),

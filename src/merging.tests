@@ -22,6 +22,14 @@ test "a huge edit can't be shifted as far as a small one" {
   expect merge(paste, List.filled(70, unseen([]))) fails Refusal.too_far_behind
 }
 
+test "an edit of many parts can't be shifted past as many origins as a small one" {
+  origins = List.filled_by(10_000, i => Origin { revision: Revision(i + 1), first: 1, count: 1 })
+  undo = Unseen { revision: 10_001, change: [typing("a".repeat(10_000))], restores: origins }
+  typed = List.filled_by(4_000, i => if i % 2 == 0 { Part.keep(1) } else { typing("b") })
+  expect merge(typed[..3_000], [undo]).0.size == 3_000
+  expect merge(typed, [undo]) fails Refusal.too_far_behind
+}
+
 test "an edit may cut up a deletion of the longest text, but not its undo as well" {
   set_time_limit(120s)
   typed = List.filled_by(2_000_000, i => if i % 2 == 0 { Part.keep(1) } else { typing("b") })

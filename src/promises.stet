@@ -200,9 +200,9 @@ spec fn between(history: History, document: Name, from: Revision, through: Revis
 
   if through <= from { return [] }
   entry = history.entry(document, through) else return []
-  undoes = if entry.action is :undone(target) { target } else { none }
+  undoes = if entry.action is :undone(target) and entry.restores.size == 0 { target } else { none }
   between(history, document, from, through - 1)
-    + [Unseen { revision: through, change: entry.change, undoes }]
+    + [Unseen { revision: through, change: entry.change, undoes, restores: entry.restores }]
 }
 
 // What has yet to reach a writer who has received `seen`, apart from their own edits: the revisions

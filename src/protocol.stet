@@ -34,7 +34,15 @@ pub type Message =
   | error(Problem)
 
 pub data Welcome { revision: Revision, seq: Int, text: Text? }
-pub data Revised { revision: Revision, writer: Name, seq: Seq, change: List<WirePart> }
+
+pub data Revised {
+  revision: Revision,
+  writer: Name,
+  seq: Seq,
+  change: List<WirePart>,
+  restores: List<(Revision, Int, Int)>?,  // Each is an Origin, as short as JSON allows.
+}
+
 pub data Duplicate { seq: Seq }
 pub data Presence { writer: Name, anchor: Int?, head: Int? }
 pub data Departure { writer: Name }

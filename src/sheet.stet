@@ -4,6 +4,7 @@ import ./cells { Cell, all_as_of, before_edit, letters_of, text_of }
 import ./changes { Change, Part, steps_of }
 import ./forgetting { Horizon }
 import ./letters { Letter, apart_from, is_within, marked, traced, typed_by }
+import ./origins { Origin }
 import ./pages { Hidden, PageSize, Pages, are_as_of, cells_of, joined, length_of, paginate }
 import ./placing { Places }
 import ./reversing { Reversal }
@@ -303,8 +304,9 @@ pub spec fn Sheet.is_after(self, before: Sheet, reversal: Reversal) -> Bool {
     and remembered(@stories(), @heading.horizon()) == remembered(reversed, @heading.horizon())
 }
 
-// Returns the next revision, which is that undo or redo, and the change that gets there.
-pub fn Sheet.reversed(self, reversal: Reversal) -> (Sheet, Change) {
+// Returns the next revision, which is that undo or redo, the change that gets there, and where its
+// inserts came from if the document has steps.
+pub fn Sheet.reversed(self, reversal: Reversal) -> (Sheet, Change, List<Origin>) {
   require @can_reverse(reversal)
 
   // The change that everyone is sent gives them the server's new text.
@@ -329,16 +331,16 @@ pub fn Sheet.reversed(self, reversal: Reversal) -> (Sheet, Change) {
   last = @pages.find_last_where(page => page.is_touched_by(reversal))
   to = if last is some(index) { index + 1 } else { 0 }
   from = @pages[..to].find_where(page => page.is_touched_by(reversal)) else to
-  (rewritten, change) = reversing.reversed(
-    cells_of(@pages[from..to]),
-    reversal,
-    @next_revision(),
-    length_of(@pages[..from]),
-  )
+  stretch = cells_of(@pages[from..to])
+  (rewritten, change) =
+    reversing.reversed(stretch, reversal, @next_revision(), length_of(@pages[..from]))
+  has_steps = @heading.has_steps or reversal is :redo(_)
+  skipped = @pages[..from].sum(page => page.cells.size)
+  restores = if has_steps { origins.origins_of(@pages, stretch, rewritten, skipped) } else { [] }
   var next = @spliced(from, to, rewritten)
-  if reversal is :redo(_) { next.heading.has_steps = true }
+  next.heading.has_steps = has_steps
   next.forget_oldest(changes.count_deleted(change))
-  (next, change)
+  (next, change, restores)
 }
 
 // ## Forgetting

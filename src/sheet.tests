@@ -12,7 +12,7 @@ fn sheet_after(edits: [Change], kept: Size = 1_000_000) -> Sheet {
 
 // Returns the text, which the reported change has to lead to as well.
 fn reverse_step(edit sheet: Sheet, reversal: Reversal) -> Text {
-  (next, change) = sheet.reversed(reversal)
+  (next, change, _) = sheet.reversed(reversal)
   expect model.apply(model.steps_of(change), sheet.text()) == next.text()
   sheet = next
   sheet.text()

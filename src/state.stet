@@ -319,8 +319,9 @@ pub fn State.redo(edit self, seat: Seat, seq: Seq) -> Outcome {
 
 // Returns the next revision, and puts in its entry what everyone has to be told.
 fn reverse_step(edit entry: Entry, sheet: Sheet, reversal: Reversal) -> Sheet {
-  (next, change) = sheet.reversed(reversal)
+  (next, change, restores) = sheet.reversed(reversal)
   entry.change = change
+  entry.restores = restores
   next
 }
 
@@ -385,8 +386,12 @@ fn State.backlog(self, seat: Seat, writer: Writer, seen: Revision) -> Backlog {
     prove row.key() == next or _rest.rows_left().get(next) is none
     spec reached = row.key().1
     entry = row.value()
-    undoes = if entry.action is :undone(target) { target } else { none }
-    backlog.add(Unseen { revision: row.key().1, change: entry.change, undoes })
+    backlog.add(Unseen {
+      revision: row.key().1,
+      change: entry.change,
+      undoes: entry.undoes(),
+      restores: entry.restores,
+    })
   }
 
   backlog

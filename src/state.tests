@@ -17,7 +17,12 @@ type Peer {
   incoming: List<Text> = [],
 }
 
-type Session { state: State = State {}, peers: List<Peer> = [], characters_typed: Int = 0 }
+type Session {
+  state: State = State {},
+  peers: List<Peer> = [],
+  characters_typed: Int = 0,
+  is_continuing: Bool = false,  // Whether the next edits are sent with `continues`.
+}
 
 fn Session.new(names: [Name]) -> Session {
   var session = Session {}
@@ -41,7 +46,12 @@ fn Session.copy_of(self, who: Int) -> List<Char> { @peers[who].client.text.char_
 // With no steps it's an undo.
 fn Session.request(edit self, who: Int, take steps: List<Step>?) {
   edit peer = @peers[who]
-  peer.outgoing.push(peer.client.request(steps))
+  peer.outgoing.push(peer.client.request(steps, continues: @is_continuing))
+}
+
+fn Session.redo(edit self, who: Int) {
+  edit peer = @peers[who]
+  peer.outgoing.push(peer.client.redo())
 }
 
 fn Session.insert(edit self, who: Int, at: Int, text: Str) {
@@ -121,12 +131,15 @@ fn Session.settle(edit self) -> Text {
 }
 
 test "whatever crosses, and however it's resent, every copy ends with the same text" (seed: u32) {
+  has_steps = each(false, true)
   var rng = random.new(seed), session = Session.new(["ann", "bob", "cy"])
   for _ in 0..100 {
     who = rng.below(3)
-    match rng.below(20) {
+    session.is_continuing = has_steps and rng.below(2) == 0
+    match rng.below(if has_steps { 24 } else { 20 }) {
       0..=3 => session.draw_edit(edit rng, who, inserts: rng.below(3), deletes: rng.below(5))
-      4 | 5 => session.request(who, none)
+      4 | 5 | 20 => session.request(who, none)
+      21..=23 => session.redo(who)
       6..=12 => session.deliver(who)
       13..=18 => _ = session.read(who)
       else => _ = session.reconnect(who, rng.below(8), as_shifted: rng.below(2) == 0)
