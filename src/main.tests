@@ -1073,7 +1073,12 @@ fn Person.reconnect(edit self, as_shifted: Bool) {
   @outgoing = @client.resend(as_shifted)
 }
 
-fn Person.make_edit(edit self, edit rng: random.Rng, edit intents: List<Intent>) {
+fn Person.make_edit(
+  edit self,
+  edit rng: random.Rng,
+  edit intents: List<Intent>,
+  continues: Bool = false,
+) {
   var intent = Intent { writer: @client.name, typed: [], deleted: [] }, steps = List<Step>()
   chars = @client.text.char_list()
   for at in 0..=rng.below(chars.size + 1) {
@@ -1091,7 +1096,7 @@ fn Person.make_edit(edit self, edit rng: random.Rng, edit intents: List<Intent>)
   }
 
   intents.push(intent)
-  @outgoing.push(@client.request(steps))
+  @outgoing.push(@client.request(steps, continues))
 }
 
 fn Person.undo(edit self, edit intents: List<Intent>) {
@@ -1119,7 +1124,8 @@ fn expect_intents_met(text: Str, intents: [Intent]) {
 
 test "through delays, drops and power failures, all end with one text, which is what they meant" {
   set_time_limit(120s)
-  seed = each(0..20)
+  seed = each(0..26)
+  has_steps = seed >= 20
   with_server(() => {
     var rng = random.new(seed), intents = List<Intent>()
     var people = ["ann", "bob", "cy"].map(name => Person { client: Client.new(name) })
@@ -1133,8 +1139,10 @@ test "through delays, drops and power failures, all end with one text, which is 
       }
 
       edit person = people[rng.below(people.size)]
-      match rng.below(20) {
+      match rng.below(if has_steps { 26 } else { 20 }) {
         0..=5 => person.make_edit(edit rng, edit intents)
+        20..=22 => person.make_edit(edit rng, edit intents, continues: true)
+        23..=25 => person.outgoing.push(person.client.redo())
         6 | 7 => person.undo(edit intents)
         8..=13 => person.exchange(rng.below(person.outgoing.size + 1))
         14..=18 => person.read(rng.below(person.incoming.size + 1))
@@ -1150,6 +1158,7 @@ test "through delays, drops and power failures, all end with one text, which is 
       expect person.client.is_confirmed() and person.client.text == text
     }
 
-    expect_intents_met(text, intents)
+    // With steps, the text depends on the order of arrival, so state.tests has that model.
+    if not has_steps { expect_intents_met(text, intents) }
   })
 }

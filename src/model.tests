@@ -105,3 +105,48 @@ pub fn change_for(strokes: [Stroke], length: Int, first_char: Char) -> Change {
 fn char_at(code: Int) -> Char { Char.of(u32(code)) else panic("there's no character {code}") }
 
 pub fn typing(text: Str) -> Part { :insert(text.char_list()) }
+
+// ## Steps
+
+// What one step typed and deleted. No character is typed twice, so each can be followed.
+data Deed { writer: Int, typed: List<Char> = [], deleted: List<Char> = [], stands: Bool = true }
+
+// Which characters belong in a text, by the rules for steps, undo and redo. Nothing is forgotten.
+pub type Ledger {
+  deeds: List<Deed> = [],
+  open: Set<Int> = Set(),               // The writers whose last request was an edit.
+  undone: Map<Int, List<Int>> = Map(),  // For each writer, the deeds that they could redo.
+}
+
+pub fn Ledger.new() -> Ledger { Ledger {} }
+
+// Records an edit that turned one text into the other.
+pub fn Ledger.make_edit(edit self, writer: Int, continues: Bool, before: Str, after: Str) {
+  if not (continues and @open.has(writer)) { @deeds.push(Deed { writer }) }
+  edit deed = @deeds.last_where(it => it.writer == writer) else panic("there's a step")
+  (was, now) = (before.char_list(), after.char_list())
+  deed.typed += now.filter(char => not was.has(char))
+  deed.deleted += was.filter(char => not now.has(char))
+  @open.add(writer)
+  @undone[writer] = []
+}
+
+pub fn Ledger.undo(edit self, writer: Int) {
+  @open.swap_remove(writer)
+  index = @deeds.find_last_where(it => it.writer == writer and it.stands) else return
+  @deeds[index].stands = false
+  @undone.get_or_insert(writer, []).push(index)
+}
+
+pub fn Ledger.redo(edit self, writer: Int) {
+  @open.swap_remove(writer)
+  index = @undone.get_or_insert(writer, []).pop() else return
+  @deeds[index].stands = true
+}
+
+// In the order of their codes.
+pub fn Ledger.characters(self) -> List<Char> {
+  standing = @deeds.filter(deed => deed.stands)
+  typed = standing.flat_map(deed => deed.typed)
+  typed.filter(char => not standing.any(deed => deed.deleted.has(char))).sorted()
+}

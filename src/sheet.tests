@@ -1,3 +1,4 @@
+import random
 import sim
 import tasks
 import ./merging { Unseen }
@@ -181,6 +182,30 @@ test "what has been undone doesn't shorten how far back an undo reaches" {
   _ = undo(edit sheet, 3)
   sheet = sheet.edited([typing("!")])
   expect sheet.can_undo(1) and undo(edit sheet, 2) == "!abcdef"
+}
+
+test "a sheet that forgets gives the same text as one that doesn't, for all that it still allows" (
+  seed: u32,
+) {
+  var rng = random.new(seed), reversals = List<Reversal>()
+  var whole = Sheet.new(), forgetful = Sheet.new(page_size: 3, kept: 8)
+  for _ in 0..80 {
+    reversals.retain(reversal => forgetful.can_reverse(reversal))
+    if rng.below(2) == 0 and not reversals.is_empty() {
+      reversal = reversals.remove(rng.below(reversals.size))
+      expect reverse_step(edit forgetful, reversal) == reverse_step(edit whole, reversal)
+      made = whole.revision()
+      reversals.push(if reversal is :undo(_) { :redo(made) } else { :undo(made) })
+      continue
+    }
+
+    strokes: List<Stroke> = [:keep(1 + rng.below(4)), :delete(1 + rng.below(4)), :insert(3)]
+    change = change_for(strokes, whole.length(), Char(u8(33 + whole.revision())))
+    continued: Revision? = if rng.choice(reversals) is some(:undo(step)) { step } else { none }
+    whole = whole.edited(change, continued: continued)
+    forgetful = forgetful.edited(change, continued: continued)
+    if continued is none { reversals.push(:undo(whole.revision())) }
+  }
 }
 
 test "replacing the longest text again and again takes bounded room, and the last time can be undone" {

@@ -3,7 +3,7 @@ import json
 import random
 import ./client { Client }
 import ./feed { Feed }
-import ./model { Step }
+import ./model { Ledger, Step }
 import ./protocol { Message, Welcome }
 
 const secret = "0123456789abcdef"
@@ -115,13 +115,28 @@ fn Session.reconnect(edit self, who: Int, lines_read: Int, as_shifted: Bool) -> 
   seq
 }
 
+fn Session.server_text(self) -> Text { @state.history.latest_sheet("plan").text() }
+
+// Those that have been out of the text, and were put back by a redo.
+fn Session.redone_characters(self) -> List<Char> {
+  var chars = List<Char>()
+  for row in @state.history.after("plan", 0) {
+    if row.value().action is not :redone(_, _) { continue }
+    for part in row.value().change {
+      if part is :insert(typed) { chars.extend(typed) }
+    }
+  }
+
+  chars
+}
+
 // Delivers everything, and returns the text, which every copy has to hold.
 fn Session.settle(edit self) -> Text {
   for who in 0..@peers.size {
     while not @peers[who].outgoing.is_empty() { @deliver(who) }
   }
 
-  text = @state.history.latest_sheet("plan").text()
+  text = @server_text()
   for who in 0..@peers.size {
     while @read(who) {}
     expect @peers[who].client.is_confirmed() and @peers[who].client.text == text
@@ -188,19 +203,21 @@ test "three runs at one place stay whole in every order of arrival" {
 data Keystroke { who: Int, seq: Int, char: Char, after: Char?, seen: List<Char> }
 
 test "only someone who has seen a key of a run can come between it and the next" (seed: u32) {
-  is_deleting = each(false, true)
+  (is_deleting, has_steps) = each((false, false), (true, false), (true, true))
   var rng = random.new(seed), session = Session.new(["bob", "ann", "dee", "cy"])
   var keystrokes = List<Keystroke>(), last_keys = Map<Int, Char>(), deleted = Set<Char>()
   for _ in 0..80 {
     who = rng.below(4)
-    match rng.below(if is_deleting { 24 } else { 20 }) {
+    session.is_continuing = has_steps and rng.below(2) == 0
+    match rng.below(if has_steps { 26 } else if is_deleting { 24 } else { 20 }) {
       0..=7 => {
         (seen, char) = (session.copy_of(who), session.new_char())
         previous = if rng.below(4) == 0 { none } else { last_keys.get(who) }
         run_end = seen.find_where(it => it == previous).map(index => index + 1)
         session.insert(who, run_end else rng.below(seen.size + 1), "{char}")
         seq = session.peers[who].client.last_seq
-        keystrokes.push(Keystroke { who, seq, char, after: previous, seen })
+        after: Char? = if run_end is none { none } else { previous }
+        keystrokes.push(Keystroke { who, seq, char, after, seen })
         last_keys[who] = char
       }
       8..=13 => session.deliver(who)
@@ -216,7 +233,8 @@ test "only someone who has seen a key of a run can come between it and the next"
           }
         }
       }
-      20 => session.request(who, none)
+      20 | 24 => session.request(who, none)
+      25 => session.redo(who)
       else => {
         before = session.copy_of(who)
         session.draw_edit(edit rng, who, inserts: 0, deletes: 2)
@@ -227,6 +245,7 @@ test "only someone who has seen a key of a run can come between it and the next"
   }
 
   text = session.settle().char_list()
+  deleted.extend(session.redone_characters())
   for key in keystrokes {
     previous = key.after else continue
     if deleted.has(previous) { continue }
@@ -242,6 +261,10 @@ test "only someone who has seen a key of a run can come between it and the next"
 // The characters that both texts have, in the first one's order.
 fn in_common(text: [Char], other: [Char]) -> Text {
   Text.from_chars(text.filter(char => other.has(char)))
+}
+
+fn expect_same_order(text: [Char], other: [Char]) {
+  expect in_common(text, other) == in_common(other, text)
 }
 
 const ann = 0
@@ -266,13 +289,14 @@ fn Session.expect_order_after_undoing(edit self, copies: [List<Char>]) {
   }
 
   text = @settle().char_list()
-  for seen in copies { expect in_common(text, seen) == in_common(seen, text) }
+  for seen in copies { expect_same_order(text, seen) }
 }
 
 // Bob edits the text, while Ann and Cy delete from it and Dee takes some of it back.
 test "once deletions are undone, everything stands in the order that its typist saw" (seed: u32) {
   var rng = random.new(seed), copies = List<List<Char>>()
   var session = draw_session(edit rng)
+  session.is_continuing = each(false, true)
   for _ in 0..30 {
     match rng.below(20) {
       0..=3 => session.draw_edit(edit rng, bob, inserts: 1, deletes: rng.below(2))
@@ -292,6 +316,7 @@ test "once deletions are undone, everything stands in the order that its typist 
 test "typing keeps its place, however many deletions and undos arrive before it" (seed: u32) {
   var rng = random.new(seed)
   var session = draw_session(edit rng)
+  session.is_continuing = each(false, true)
   for _ in 0..4 { session.draw_edit(edit rng, bob, inserts: 1, deletes: 0) }
   seen = session.copy_of(bob)
   for _ in 0..40 {
@@ -303,6 +328,75 @@ test "typing keeps its place, however many deletions and undos arrive before it"
       14..=18 => _ = session.read(who)
       else => session.deliver(bob)
     }
+  }
+
+  session.expect_order_after_undoing([seen])
+}
+
+// ## Steps and redos
+
+// Draws an edit that may continue a step, an undo or a redo.
+fn Session.draw_request(edit self, edit rng: random.Rng, who: Int) {
+  @is_continuing = rng.below(2) == 0
+  match rng.below(10) {
+    0..=3 => @draw_edit(edit rng, who, inserts: rng.below(3), deletes: rng.below(5))
+    4..=6 => @request(who, none)
+    else => @redo(who)
+  }
+}
+
+test "whatever crosses, the text has just the characters that the steps leave, in one order" (
+  seed: u32,
+) {
+  var rng = random.new(seed), session = Session.new(["ann", "bob", "cy"])
+  var ledger = Ledger.new(), texts = List<List<Char>>()
+  for _ in 0..120 {
+    who = rng.below(3)
+    for _ in 0..rng.below(6) { _ = session.read(who) }
+    if rng.below(2) == 0 { session.draw_request(edit rng, who) }
+    request = protocol.parse(session.peers[who].outgoing.first() else continue)
+    if rng.below(3) == 0 { continue }
+
+    before = session.server_text()
+    session.deliver(who)
+    after = session.server_text()
+    match request {
+      :make_edit(sent) => ledger.make_edit(who, sent.continues, before, after)
+      :undo(_) => ledger.undo(who)
+      else => ledger.redo(who)
+    }
+
+    expect after.char_list().sorted() == ledger.characters()
+    for earlier in texts { expect_same_order(after.char_list(), earlier) }
+    texts.push(after.char_list())
+  }
+
+  _ = session.settle()
+}
+
+// Ann and Cy each see all that's been done before they act. Bob stops reading at some point.
+test "typing keeps its place, however many steps, undos and redos arrive before and after it" (
+  seed: u32,
+) {
+  var rng = random.new(seed)
+  var session = draw_session(edit rng)
+  session.is_continuing = true
+  for _ in 0..2 { session.draw_edit(edit rng, ann, inserts: 2, deletes: 0) }
+  var seen = List<Char>()
+  for turn in 0..40 {
+    if turn == 10 {
+      _ = session.settle()
+      for _ in 0..3 { session.draw_edit(edit rng, bob, inserts: 2, deletes: 0) }
+      seen = session.copy_of(bob)
+    }
+
+    who = [ann, cy][rng.below(2)]
+    while not session.peers[who].outgoing.is_empty() { session.deliver(who) }
+    while session.read(who) {}
+    session.draw_request(edit rng, who)
+    session.deliver(who)
+    if rng.below(8) == 0 { session.deliver(bob) }
+    expect_same_order(session.server_text().char_list(), seen)
   }
 
   session.expect_order_after_undoing([seen])
@@ -334,7 +428,7 @@ fn Watcher.read(edit self, state: State) {
     (kind, is_ann) = (message.at("type").text(), message.at("writer").text() == "ann")
     if kind == "present" and is_ann and message.at("anchor").opt_int() is some(anchor) {
       @ends = (anchor, message.at("head").int())
-    } else if kind is "edited" | "undone" and @ends is some(ends) {
+    } else if kind is "edited" | "undone" | "redone" and @ends is some(ends) {
       @ends =
         model.move_ends(ends, client.read_steps(message.at("change")), is_ann and kind == "edited")
     }
@@ -364,6 +458,7 @@ test "a selection stays with its text whatever crosses it, and everyone has it i
   var session = draw_session(edit rng)
   var watcher = session.add_watcher("eve"), deleted = Set<Char>()
   var seen = List<Char>(), anchor = 0, head = 0
+  has_steps = each(false, true)
   for turn in 0..60 {
     if turn % 20 == 10 {
       seen = session.copy_of(ann)
@@ -372,7 +467,8 @@ test "a selection stays with its text whatever crosses it, and everyone has it i
     }
 
     who = rng.below(4)
-    match rng.below(20) {
+    session.is_continuing = has_steps and rng.below(2) == 0
+    match rng.below(if has_steps { 22 } else { 20 }) {
       0..=4 => {
         before = session.copy_of(who)
         session.draw_edit(edit rng, who, inserts: rng.below(3), deletes: rng.below(2))
@@ -380,6 +476,7 @@ test "a selection stays with its text whatever crosses it, and everyone has it i
         deleted.extend(before.filter(char => not after.has(char)))
       }
       5 | 6 => session.request(who, none)
+      20 | 21 => session.redo(who)
       7..=12 => session.deliver(who)
       13..=17 => _ = session.read(who)
       else => watcher.read(session.state)
@@ -393,6 +490,7 @@ test "a selection stays with its text whatever crosses it, and everyone has it i
   expect watcher.ends == newcomer.ends
   ends = newcomer.ends else panic("Ann has a selection")
   expect max(ends.0, ends.1) <= text.size
+  deleted.extend(session.redone_characters())
   for was, char in seen {
     if deleted.has(char) { continue }
     now = text.find(char) else continue
