@@ -3,6 +3,7 @@
 // touched, whatever has happened around them since.
 import ./changes { Count, Part, steps_of }
 import ./letters { Letter, chars_of, remarked, traced, typed_by }
+import ./runs { Runs }
 import ./steps { Step, reach }
 import ./terms { Revision, max_length }
 
@@ -17,7 +18,7 @@ pub data Cell {
 pub data Past {
   undone_in: Revision? = none,     // The undo that has taken back its typing.
   deletions: List<Deletion> = [],  // Apart from a plain one.
-  number: Int? = none,             // Among the characters that `deleted_in` took out, from 1.
+  number: Int? = none,             // Its run's first, among those that `deleted_in` took out.
 }
 
 // A step that deleted a character, or the undo that has taken that step back.
@@ -70,12 +71,12 @@ pub fn Cell.deleted_by(self) -> Revision? {
 // A character is there just when the step that typed it stands, and no step that deleted it does.
 pub fn Cell.belongs_in_text(self) -> Bool { @undone_in() is none and @deleted_by() is none }
 
-// Lists its plain deletion as that step's.
-pub fn Cell.list_deletion(edit self, step: Revision, number: Int) {
+// The cell with its plain deletion listed as that step's.
+pub fn Cell.listing(self, step: Revision, number: Int) -> Cell {
   var past = @past?.value else Past {}
   past.deletions.push(:stands(step))
   past.number = number
-  @past = Frozen.of(past)
+  Cell { ..self, past: Frozen.of(past) }
 }
 
 pub fn Cell.shown_again(self) -> Cell {
@@ -264,13 +265,13 @@ pub fn join_step(edit cells: List<Cell>, revision: Revision, step: Revision) {
   claim all_as_of(cells, revision)
   claim letters_of(cells) == remarked(letters_of(old cells), revision, step)
 
-  var deleted = 0
+  var deleted = 0, runs = Runs.new()
   for edit cell in cells {
     if cell.typed_in == revision {
       cell.typed_in = step
     } else if cell.deleted_in == revision {
       deleted += 1
-      cell.list_deletion(step, deleted)
+      cell = runs.rewritten(cell, () => cell.listing(step, deleted))
     }
   }
 }

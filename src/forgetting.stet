@@ -1,6 +1,7 @@
 // Hidden cells and old deletions can't be kept forever. This drops those that no undo or redo will
 // need, and sheet.stet chooses when.
 import ./cells { Cell, Deletion, Past, all_as_of, letters_of }
+import ./runs { Runs }
 import ./stories { remembered, stories_of }
 import ./terms { Revision }
 
@@ -32,11 +33,11 @@ pub fn Horizon.left_of(self, cells: [Cell]) -> List<Cell> {
 
   claim remembered(stories_of(result), self) == remembered(stories_of(cells), self)
 
-  var left = List<Cell>()
+  var left = List<Cell>(), runs = Runs.new()
   left.reserve(cells.size)
   for cell in cells {
     if not @drops(cell) {
-      left.push(if @changes(cell) { @trimmed(cell) } else { cell })
+      left.push(if @changes(cell) { runs.rewritten(cell, () => @trimmed(cell)) } else { cell })
     }
   }
 

@@ -2,7 +2,7 @@
 import server/store
 import ./changes { Change }
 import ./origins { Origin }
-import ./pages { Page }
+import ./pages { Page, Pages }
 import ./sheet { Heading, Sheet }
 import ./terms { Name, Revision, Seq }
 
@@ -197,5 +197,7 @@ pub fn History.latest_sheet(self, document: Name) -> Sheet {
   claim result.revision() == @latest(document) and result.heading == @heading(document)
 
   heading = @headings.get(document) else return Sheet.new()
-  Sheet.new(heading, @pages.all().under(document).values())
+  var all = Pages()
+  for row in @pages.all().under(document) { all.push(Frozen.of(row.value().sharing_pasts())) }
+  Sheet.new(heading, all)
 }

@@ -3,6 +3,7 @@
 import server/store
 import ./cells { Cell, all_as_of, text_of }
 import ./reversing { Reversal }
+import ./runs
 import ./terms { Revision }
 
 // A page never changes. An edit replaces it with one or more new ones, each with a new stamp.
@@ -54,6 +55,13 @@ pub fn paginate(cells: [Cell], revision: Revision, page_size: PageSize) -> Pages
   }
 
   pages
+}
+
+// The same page, in less memory.
+pub fn Page.sharing_pasts(self) -> Page {
+  claim result == self
+
+  Page { ..self, cells: runs.sharing_pasts(@cells) }
 }
 
 pub fn cells_of(pages: [Frozen<Page>]) -> List<Cell> {
@@ -129,7 +137,7 @@ pub data Hidden {
 
 // Visits, in order, the hidden cells that were taken out by the revision `oldest` or a later one.
 pub fn each_hidden(pages: [Frozen<Page>], oldest: Revision, visit: fn(Cell, Hidden)) {
-  var counts = Map<Revision, Int>(), before = 0, position = 0
+  var numbers = Map<Revision, Int>(), before = 0, position = 0
   for page in pages {
     if page.stamp.revision < oldest or page.length == page.cells.size {
       position += page.length
@@ -137,7 +145,8 @@ pub fn each_hidden(pages: [Frozen<Page>], oldest: Revision, visit: fn(Cell, Hidd
       for at, cell in page.cells {
         if cell.is_shown() { position += 1 }
         if cell.deleted_in is some(revision) and revision >= oldest {
-          number = cell.number() else count_one(edit counts, revision)
+          number = max((numbers.get(revision) else 0) + 1, cell.number() else 1)
+          numbers[revision] = number
           visit(cell, Hidden { index: before + at, position, revision, number })
         }
       }
@@ -145,10 +154,4 @@ pub fn each_hidden(pages: [Frozen<Page>], oldest: Revision, visit: fn(Cell, Hidd
 
     before += page.cells.size
   }
-}
-
-fn count_one(edit counts: Map<Revision, Int>, revision: Revision) -> Int {
-  edit count = counts.get_or_insert(revision, 0)
-  count += 1
-  count
 }

@@ -1,6 +1,7 @@
 // What an undo or a redo does to the cells.
 import ./cells { Cell, Deletion, Past, all_as_of, all_before }
 import ./changes { Change, Part, steps_of }
+import ./runs { Runs }
 import ./steps { repeated }
 import ./stories { steps_for, stories_of, story_of }
 import ./terms { Revision }
@@ -76,6 +77,7 @@ pub fn reversed(
   claim steps_of(result.1) + repeated(:keep, all_steps.size - steps_of(result.1).size) == all_steps
 
   var out = List<Cell>(), change = Change(), kept: Int = before, plain = 0, removed = 0
+  var runs = Runs.new()
   out.reserve(cells.size)
   for at, cell in cells {
     invariant kept >= 0 and all_as_of(out, revision)
@@ -83,13 +85,17 @@ pub fn reversed(
     invariant steps_of(change) + repeated(:keep, kept)
       == repeated(:keep, before) + steps_for(stories_of(cells[..at]), reversal, revision)
 
+    is_plain = reversal is :undo(step) and cell.plain_deletion() == step
+    if is_plain { plain += 1 }
+
     var next = cell
-    if reversal is :undo(step) and cell.plain_deletion() == step {
-      plain += 1
-      next.list_deletion(step, plain)
+    if reversal.touches(cell) {
+      next = runs.rewritten(cell, () => {
+        listed = if is_plain { cell.listing(reversal.target(), plain) } else { cell }
+        reversal.applied_to(listed, revision, removed + 1)
+      })
     }
 
-    if reversal.touches(next) { next = reversal.applied_to(next, revision, removed + 1) }
     match (cell.is_shown(), next.is_shown()) {
       (true, true) => kept += 1
       (true, false) => {

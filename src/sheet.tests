@@ -79,6 +79,13 @@ test "a character that two steps have deleted is only back once both are undone"
   expect undo(edit sheet, Revision(second)) == "abc"
 }
 
+test "a character keeps its number when those that went before it are back" {
+  var sheet = Sheet.new(page_size: each(1, 3, 1_024))
+  sheet = sheet.edited([typing("ab")]).edited([:keep(2), typing("cde")]).edited([:delete(5)])
+  expect undo(edit sheet, 2) == "" and undo(edit sheet, 3) == "ab"
+  expect sheet.reversed(:redo(4)).2 == [Origin { revision: 3, first: 3, count: 3 }]
+}
+
 test "edits give the model's text, and undoing and redoing them in turn gives each text again" (
   edits: List<List<Stroke>>,
 ) {
