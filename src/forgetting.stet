@@ -1,30 +1,70 @@
 // Hidden cells and old deletions can't be kept forever. This drops those that no undo or redo will
 // need, and sheet.stet chooses when.
 import ./cells { Cell, Deletion, Past, all_as_of, letters_of }
+import ./pages { PageSize, Pages, are_as_of, cells_of, joined, paginate }
 import ./runs { Runs }
 import ./stories { remembered, stories_of }
 import ./terms { Revision }
 
 // No step that began up to `steps` can be undone, and no undo up to `undos` can be redone.
-pub data Horizon { steps: Revision, undos: Revision }
+pub data Horizon {
+  steps: Revision = 0,
+  undos: Revision = 0,
+  discarded: Set<Revision> = Set(),  // Later undos that can't be redone either.
+}
+
+fn Horizon.is_final(self, undo: Revision) -> Bool { undo <= @undos or @discarded.has(undo) }
 
 // Whether a cell can never be shown again. One that's deleted stays as long as its deletion does,
 // since the rest of that is found by counting.
 fn Horizon.drops(self, cell: Cell) -> Bool {
   if cell.deleted_by() is some(step) { return step <= @steps }
-  cell.undone_in() is some(undo) and undo <= @undos
+  cell.undone_in() is some(undo) and @is_final(undo)
 }
 
 // Whether a deletion has been undone for good.
 fn Horizon.cancels(self, deletion: Deletion) -> Bool {
-  deletion is :undone(undo) and undo <= @undos
+  deletion is :undone(undo) and @is_final(undo)
 }
 
-pub fn Horizon.changes(self, cell: Cell) -> Bool {
+fn Horizon.changes(self, cell: Cell) -> Bool {
   @drops(cell) or (cell.past is some(past) and past.deletions.any(it => @cancels(it)))
 }
 
-pub fn Horizon.left_of(self, cells: [Cell]) -> List<Cell> {
+// Returns a revision's pages with those dropped. Any from before `oldest` are left as they are.
+pub fn Horizon.applied_to(
+  self,
+  all: Pages,
+  oldest: Revision,
+  revision: Revision,
+  page_size: PageSize,
+) -> Pages {
+  proved require are_as_of(all, revision)
+  claim are_as_of(result, revision) and letters_of(joined(result)) == letters_of(joined(all))
+  claim remembered(stories_of(joined(result)), self) == remembered(stories_of(joined(all)), self)
+
+  first_number = pages.unused_number(all, revision)
+  var left = Pages(), at = 0
+  left.reserve(all.size)
+  while at < all.size {
+    count = all[at..].find_where(page => {
+      page.stamp.revision < oldest or not page.cells.any(cell => @changes(cell))
+    }) else (all.size - at)
+
+    if count == 0 {
+      left.push(all[at])
+      at += 1
+    } else {
+      stretch = @left_of(cells_of(all[at..at + count]))
+      left.append(paginate(stretch, revision, page_size, first_number + left.size))
+      at += count
+    }
+  }
+
+  left
+}
+
+fn Horizon.left_of(self, cells: [Cell]) -> List<Cell> {
   claim every revision: Revision {
     if all_as_of(cells, revision) {
       all_as_of(result, revision) and letters_of(result) == letters_of(cells)

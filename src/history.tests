@@ -4,13 +4,20 @@ type Move = type_in(List<Stroke>) | undo
 
 test "what's saved is always the latest sheet" (moves: List<Move>) {
   var history = History.new(), sheet = Sheet.new(page_size: 2), standing = List<Revision>()
+  var undos = Set<Revision>()
   for move in moves {
     next = match move {
       :type_in(strokes) => {
         standing.push(sheet.revision() + 1)
-        sheet.edited(change_for(strokes, sheet.length(), '一'))
+        var edited = sheet.edited(change_for(strokes, sheet.length(), '一'))
+        edited.discard(undos)
+        edited
       }
-      :undo => sheet.reversed(:undo(standing.pop() else continue)).0
+      :undo => {
+        undone = sheet.reversed(:undo(standing.pop() else continue)).0
+        undos.add(undone.revision())
+        undone
+      }
     }
 
     history.add(

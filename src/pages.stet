@@ -38,8 +38,23 @@ pub proof fn cells_are_as_of(pages: [Frozen<Page>], revision: Revision) {
   claim all_as_of(joined(pages), revision)
 }
 
+// No page from that revision has this number, or a higher one.
+pub fn unused_number(pages: [Frozen<Page>], revision: Revision) -> Size {
+  var unused = 0
+  for page in pages {
+    if page.stamp.revision == revision { unused = max(unused, page.stamp.number + 1) }
+  }
+
+  unused
+}
+
 // Shares cells evenly among as few pages as will hold them, so a split leaves room on both sides.
-pub fn paginate(cells: [Cell], revision: Revision, page_size: PageSize) -> Pages {
+pub fn paginate(
+  cells: [Cell],
+  revision: Revision,
+  page_size: PageSize,
+  first_number: Size = 0,
+) -> Pages {
   claim joined(result) == cells
   claim if all_as_of(cells, revision) { are_as_of(result, revision) }
 
@@ -47,7 +62,7 @@ pub fn paginate(cells: [Cell], revision: Revision, page_size: PageSize) -> Pages
   while at < cells.size {
     left = cells.size - at
     end = at + left.ceil_div(left.ceil_div(page_size))
-    stamp = Stamp { revision, number: pages.size }
+    stamp = Stamp { revision, number: first_number + pages.size }
     length = cells[at..end].count(cell => cell.is_shown())
     undone = cells[at..end].count(cell => not cell.is_shown() and cell.deleted_by() is none)
     pages.push(Frozen.of(Page { stamp, cells: copy cells[at..end], length, undone }))

@@ -351,13 +351,23 @@ fn Sheet.forget_oldest(edit self, removed: Int) {
   claim remembered(@stories(), @heading.horizon())
     == remembered((old self).stories(), @heading.horizon())
 
-  was = @heading.horizon()
+  was = @heading.undos_forgotten_through
+  last_step = @last_step_to_forget()
   @heading.count(removed, @kept)
-  @heading.forgotten_through = max(was.steps, @last_step_to_forget())
-  horizon = @heading.horizon()
-  if horizon != was and @pages.any(page => page.cells.any(cell => horizon.changes(cell))) {
-    @pages = paginate(horizon.left_of(cells_of(@pages)), @revision(), @page_size)
+  @heading.forgotten_through = max(@heading.forgotten_through, last_step)
+  if last_step > 0 or @heading.undos_forgotten_through != was {
+    @pages = @heading.horizon().applied_to(@pages, 0, @revision(), @page_size)
   }
+}
+
+// Drops what was only kept for redoing those undos.
+pub fn Sheet.discard(edit self, undos: Set<Revision>) {
+  spec horizon = Horizon { discarded: undos }
+  claim @letters() == (old self).letters() and @heading == old @heading
+  claim remembered(@stories(), horizon) == remembered((old self).stories(), horizon)
+
+  oldest = undos.keys().min() else return
+  @pages = Horizon { discarded: undos }.applied_to(@pages, oldest, @revision(), @page_size)
 }
 
 // Once the count passes `kept`, the undos up to where it began are forgotten, and it begins again.

@@ -184,6 +184,16 @@ test "undoing again and again takes bounded room, and the last time can be redon
   expect redo(edit sheet, sheet.revision()) == model.apply(model.steps_of(change), "abcd")
 }
 
+test "discarding an undo only rewrites its own pages, and no two have the same stamp" {
+  var sheet = Sheet.new(page_size: 3).edited([typing("abcdefghi")])
+  sheet = sheet.edited([:keep(8), :delete(1)])
+  _ = undo(edit sheet, 2)
+  sheet = sheet.edited([typing("!")])
+  sheet.discard(Set.of([Revision(3)]))
+  expect sheet.pages.map(page => (Int(page.stamp.revision), page.stamp.number))
+    == [(4, 0), (4, 1), (1, 1), (4, 5)]
+}
+
 test "what has been undone doesn't shorten how far back an undo reaches" {
   var sheet = sheet_after([[typing("abcdef")], [:delete(6)], [typing("1234")]], kept: 4)
   _ = undo(edit sheet, 3)

@@ -17,6 +17,8 @@ import ./stacks { Work }
 import ./steps { applied, reach }
 import ./terms { Key, Name, Refusal, Revision, Seq }
 
+const max_discarded = 10_000  // Each is read from the disk, so one edit only looks for this many.
+
 // Where a writer's copy stood after their latest edit.
 data LastEdit {
   seen: Revision = 0,         // The last revision that they had received.
@@ -217,7 +219,8 @@ pub fn State.make_edit(
   (shifted, unseen, anchors) = merging.merge(change, @backlog(seat, writer, seen).revisions)
   spec (saved, arriving) = (shifted, unseen)
   continued = if continues { @open_step(seat, writer) } else { none }
-  next = sheet.edited(shifted, anchors, continued)
+  var next = sheet.edited(shifted, anchors, continued)
+  next.discard(@latest_undos(seat, writer))
   action: Action = if continued is some(step) {
     :continued(step)
   } else {
@@ -238,6 +241,24 @@ fn State.open_step(self, seat: Seat, writer: Writer) -> Revision? {
   is_open =
     @history.is_request(seat.document, seat.writer, writer.last_edit.revision, writer.last_seq)
   if is_open { writer.next_to_undo } else { none }
+}
+
+// The undos that the writer could redo next. Any more than these are left to be forgotten in time.
+fn State.latest_undos(self, seat: Seat, writer: Writer) -> Set<Revision> {
+  claim every undo: Revision {
+    if result.has(undo) {
+      @work(seat.document, seat.writer).target_of(undo) is not none
+    }
+  }
+
+  var undos = Set<Revision>(), next = writer.next_to_redo
+  while undos.size < max_discarded {
+    undo = next else break
+    next = @history.next_to_redo(seat.document, seat.writer, undo)
+    undos.add(undo)
+  }
+
+  undos
 }
 
 // Takes back the writer's latest step that stands. With none left this makes an empty

@@ -4,6 +4,7 @@ import random
 import ./client { Client }
 import ./feed { Feed }
 import ./model { Ledger, Step }
+import ./pages
 import ./protocol { Message, Welcome }
 
 const secret = "0123456789abcdef"
@@ -372,6 +373,26 @@ test "whatever crosses, the text has just the characters that the steps leave, i
   }
 
   _ = session.settle()
+}
+
+test "once an edit discards a writer's redos, nothing is kept for them, and others' stay" {
+  var session = Session.new(["ann", "bob"])
+  session.insert(bob, 0, "abc")
+  session.insert(bob, 3, "d")
+  session.request(bob, none)
+  for _ in 0..20 {
+    _ = session.settle()
+    session.request(ann, List.filled(3, Step.delete))
+    session.insert(ann, 0, "xyz")
+    for _ in 0..2 { session.request(ann, none) }
+  }
+
+  session.insert(ann, 0, "")
+  expect session.settle() == "abc"
+  all = pages.cells_of(session.state.history.latest_sheet("plan").pages)
+  expect all.size == 4 and all[..3].all(cell => cell.past is none)
+  session.redo(bob)
+  expect session.settle() == "abcd"
 }
 
 // Ann and Cy each see all that's been done before they act. Bob stops reading at some point.

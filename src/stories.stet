@@ -108,13 +108,17 @@ pub spec fn erased(stories: [Story], step: Revision) -> [Story] {
   })
 }
 
+spec fn is_final(undo: Revision, horizon: Horizon) -> Bool {
+  undo <= horizon.undos or horizon.discarded.has(undo)
+}
+
 pub spec fn Story.is_gone_for_good(self, horizon: Horizon) -> Bool {
-  (@undone_in is some(undo) and undo <= horizon.undos)
+  (@undone_in is some(undo) and is_final(undo, horizon))
     or any deletion in @deletions { deletion is :stands(step) and step <= horizon.steps }
 }
 
 pub spec fn Story.since(self, horizon: Horizon) -> Story {
-  deletions = @deletions.filter(it => not (it is :undone(undo) and undo <= horizon.undos))
+  deletions = @deletions.filter(it => not (it is :undone(undo) and is_final(undo, horizon)))
   Story { ..self, deletions }
 }
 
