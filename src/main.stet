@@ -17,6 +17,9 @@ data Options is cli.Cli {
   data: cli.File,       // the folder that holds the documents
 }
 
+// One revision may save all of a document's pages, with the text that's kept for undo and redo.
+const store_options: saved_state.Options = saved_state.Options { max_change_bytes: 256 << 20 }
+
 fn run_listener(address: net.Address) {
   has_listened = listener.serve(
     address.host,
@@ -33,7 +36,7 @@ fn run_listener(address: net.Address) {
 fn main() {
   system.private_file_modes()  // so that this machine's other users can't read the documents
   options = cli.read<Options>("editor")
-  with saved_state.Store = saved_state_disk.open_in(database, options.data.path()) {
+  with saved_state.Store = saved_state_disk.open_in(database, options.data.path(), store_options) {
     with visits.OpenSeats = visits.SeatIds.new() {
       database.upkeep().run(() => run_listener(options.listen))
     }

@@ -46,13 +46,14 @@ fn Writer.wait_for(edit self, kind: Str) -> Text {
   }
 }
 
-fn Writer.send_edit(edit self, change: Str) {
+fn Writer.send_edit(edit self, change: Str, continues: Bool = false) {
   @seq += 1
-  @send("\{\"type\":\"edit\",\"seq\":{@seq},\"revision\":{@revision},\"change\":[{change}]}")
+  more = if continues { `,"continues":true` } else { "" }
+  @send("\{\"type\":\"edit\",\"seq\":{@seq},\"revision\":{@revision},\"change\":[{change}]{more}}")
 }
 
-fn Writer.make_edit(edit self, change: Str) {
-  @send_edit(change)
+fn Writer.make_edit(edit self, change: Str, continues: Bool = false) {
+  @send_edit(change, continues)
   @revision = json.parse(@wait_for("edited")).at("revision").int()
 }
 
@@ -62,11 +63,19 @@ fn Writer.undo(edit self) {
   @revision = json.parse(@wait_for("undone")).at("revision").int()
 }
 
+fn Writer.redo(edit self) {
+  @seq += 1
+  @send("\{\"type\":\"redo\",\"seq\":{@seq}}")
+  @revision = json.parse(@wait_for("redone")).at("revision").int()
+}
+
 fn Writer.expect_refusal(edit self, reason: Str) {
   if not @wait_for("error").contains(reason) { panic("the reason wasn't {reason}") }
 }
 
 fn insert(text: Str) -> Text { "\{\"insert\":\"{text}\"}" }
+
+fn delete(count: Int) -> Text { "\{\"delete\":{count}}" }
 
 fn expect_text(port: net.Port, document: Str, expected: Str) {
   if join(port, document, "reader").1 != expected { panic("{document} has the wrong text") }
@@ -91,6 +100,50 @@ fn write_longest(port: net.Port) {
 
 fn reopen_longest(port: net.Port) {
   expect_text(port, "longest", "c".repeat(max_length / 2 - 8) + "b".repeat(max_length / 2))
+}
+
+// Ann undoes a step that typed and deleted as much as is kept, and Bob a smaller one. Cy's step
+// then replaces the longest text, in front of all that, so that every page is saved again.
+fn write_largest_steps(port: net.Port) {
+  half = max_length / 2
+  var ann = join(port, "steps", "ann").0
+  ann.make_edit(insert("😀".repeat(max_length)))
+  ann.make_edit("{delete(max_length)},{insert("😁".repeat(half))}", continues: true)
+  ann.make_edit(delete(half), continues: true)
+  ann.undo()
+
+  var bob = join(port, "steps", "bob").0
+  bob.make_edit(insert("😂".repeat(half)))
+  bob.make_edit(delete(half), continues: true)
+  bob.undo()
+
+  var cy = join(port, "steps", "cy").0
+  cy.make_edit(insert("😃".repeat(max_length)))
+  cy.make_edit("{insert("😄".repeat(max_length))},{delete(max_length)}", continues: true)
+}
+
+fn redo_largest_step(port: net.Port) {
+  var cy = join(port, "steps", "cy").0
+  cy.undo()
+  expect_text(port, "steps", "")
+  cy.redo()
+  expect_text(port, "steps", "😄".repeat(max_length))
+}
+
+// Ann backspaces over a passage in one step and undoes it, before Bob's typing arrives.
+fn type_inside_long_step(port: net.Port) {
+  size = 2_000
+  var ann = join(port, "backspaced", "ann").0
+  ann.make_edit(insert("a".repeat(size)))
+  for left in reverse 1..size {
+    ann.make_edit("\{\"keep\":{left}},{delete(1)}", continues: left < size - 1)
+  }
+
+  ann.undo()
+  var bob = join(port, "backspaced", "bob").0
+  bob.revision = 1
+  bob.make_edit("\{\"keep\":{size / 2}},{insert("b")}")
+  expect_text(port, "backspaced", "a".repeat(size / 2) + "b" + "a".repeat(size / 2))
 }
 
 fn send_longest_line(port: net.Port) {
@@ -143,6 +196,8 @@ fn type_all_through_a_deletion(port: net.Port) {
   _ = ann.wait_for("edited")
   ann.undo()
   expect_text(port, "crossed", "ab".repeat(size))
+  ann.redo()
+  expect_text(port, "crossed", "b".repeat(size))
 }
 
 // The same, but Ann has deleted it and undone that many times, and Bob's typing would cut each of
@@ -223,11 +278,14 @@ fn main() {
   timed("the furthest behind", () => merge_from_furthest_behind(port))
   timed("the most typing in a deletion", () => type_all_through_a_deletion(port))
   timed("the most typing in many deletions", () => type_all_through_many_deletions(port))
+  timed("the largest steps", () => write_largest_steps(port))
+  timed("typing inside a long step", () => type_inside_long_step(port))
   timed("the fullest room", () => fill_a_room(port))
   _ = exec.stop(first, :kill, 10s)
 
   second = start_server(port)
   timed("reopening after a kill", () => reopen_longest(port))
+  timed("redoing the largest step", () => redo_largest_step(port))
   if exec.stop(second, :term, 10s) is not :exited(0) { panic("the server didn't stop cleanly") }
   expect_private("data")
 }
