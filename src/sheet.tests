@@ -128,6 +128,17 @@ test "typing still finds a place in a deletion that was saved with too few cells
   expect undo(edit sheet, 2) == "abcXf"
 }
 
+test "a deletion from before there was a redo can be undone and redone, without its withdrawn text" {
+  saved = [
+    Cell { char: 'a', typed_in: 1, deleted_in: 3 },
+    Cell { char: 'b', typed_in: 0, deleted_in: 3 },
+    Cell { char: 'c', typed_in: 1 },
+  ]
+  var sheet = Sheet.new(Heading { revision: 4 }, paginate(saved, 4, 1_024))
+  expect undo(edit sheet, 3) == "ac"
+  expect redo(edit sheet, 5) == "c"
+}
+
 test "neither an edit nor an undo can make the text too long" {
   full = typing("a".repeat(1_000_000))
   sheet = sheet_after([[full], [:delete(1)], [typing("b")]])
