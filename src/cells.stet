@@ -2,8 +2,7 @@
 // stays in its place, hidden. So an undo or a redo finds exactly the characters that its step
 // touched, whatever has happened around them since.
 import ./changes { Count, Part, steps_of }
-import ./letters { Letter, chars_of, remarked, traced, typed_by }
-import ./runs { Runs }
+import ./letters { Letter, chars_of, traced, typed_by }
 import ./steps { Step, reach }
 import ./terms { Revision, max_length }
 
@@ -73,10 +72,21 @@ pub fn Cell.belongs_in_text(self) -> Bool { @undone_in() is none and @deleted_by
 
 // The cell with its plain deletion listed as that step's.
 pub fn Cell.listing(self, step: Revision, number: Int) -> Cell {
+  claim result.is_listing(self, step)
+
   var past = @past?.value else Past {}
   past.deletions.push(:stands(step))
   past.number = number
   Cell { ..self, past: Frozen.of(past) }
+}
+
+pub spec fn Cell.is_listing(self, was: Cell, step: Revision) -> Bool {
+  earlier = was.past?.value else Past {}
+  (@char, @typed_in, @deleted_in) == (was.char, was.typed_in, was.deleted_in)
+    and @past is some(past)
+    and past.number is not none
+    and past.undone_in == earlier.undone_in
+    and past.deletions == earlier.deletions + [Deletion.stands(step)]
 }
 
 pub fn Cell.shown_again(self) -> Cell {
@@ -220,18 +230,22 @@ fn apply_part(edit out: List<Cell>, part: Part, rest: [Cell], revision: Revision
 
   match part {
     :insert(typed) => {
+      prove is_just_edited(typed.map(char => Cell { char, typed_in: revision }), revision)
+        or revision == 0
       out.append(typed.map(char => Cell { char, typed_in: revision }))
       0
     }
     :keep(count) => {
       end = span(rest, count)
       proof undo_passes_by(rest[..end], revision)
+      proof edit_keeps_dates(rest[..end], revision)
       out.extend(rest[..end])
       end
     }
     :delete(count) => {
       end = span(rest, count)
       proof undo_restores(rest[..end], revision)
+      proof edit_keeps_dates(rest[..end], revision)
       out.append(rest[..end].map(cell => cell.hidden_by(revision)))
       end
     }
@@ -240,6 +254,31 @@ fn apply_part(edit out: List<Cell>, part: Part, rest: [Cell], revision: Revision
 
 fn Cell.hidden_by(self, revision: Revision) -> Cell {
   Cell { ..self, deleted_in: @deleted_in else revision }
+}
+
+proof fn edit_keeps_dates(cells: [Cell], revision: Revision) {
+  claim if all_before(cells, revision) {
+    is_just_edited(cells, revision)
+      and is_just_edited(cells.map(cell => cell.hidden_by(revision)), revision)
+  }
+
+  if all_before(cells, revision) {
+    prove every cell in cells { cell.hidden_by(revision).is_as_of(revision) } by {
+      hidden_is_as_of(cell, revision)
+    }
+  }
+}
+
+proof fn hidden_is_as_of(cell: Cell, revision: Revision) {
+  require revision > 0 and cell.is_as_of(revision - 1)
+
+  claim cell.hidden_by(revision).is_as_of(revision)
+
+  if cell.is_shown() {
+    prove cell.hidden_by(revision).has(:stands(revision))
+  } else {
+    prove cell.hidden_by(revision) == cell
+  }
 }
 
 // Returns how many cells it takes to show `count` characters.
@@ -257,23 +296,6 @@ fn span(cells: [Cell], count: Count) -> Size {
   }
 
   panic("the change reaches past the end")
-}
-
-// Makes all that the edit `revision` has just done part of an earlier step.
-pub fn join_step(edit cells: List<Cell>, revision: Revision, step: Revision) {
-  proved require 0 < step < revision and is_just_edited(cells, revision)
-  claim all_as_of(cells, revision)
-  claim letters_of(cells) == remarked(letters_of(old cells), revision, step)
-
-  var deleted = 0, runs = Runs.new()
-  for edit cell in cells {
-    if cell.typed_in == revision {
-      cell.typed_in = step
-    } else if cell.deleted_in == revision {
-      deleted += 1
-      cell = runs.rewritten(cell, () => cell.listing(step, deleted))
-    }
-  }
 }
 
 // The cells as they were before the edit that has just been made to them.

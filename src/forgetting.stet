@@ -3,7 +3,7 @@
 import ./cells { Cell, Deletion, Past, all_as_of, letters_of }
 import ./pages { PageSize, Pages, are_as_of, cells_of, joined, paginate }
 import ./runs { Runs }
-import ./stories { remembered, stories_of }
+import ./stories { remembered, stories_of, story_of }
 import ./terms { Revision }
 
 // No step that began up to `steps` can be undone, and no undo up to `undos` can be redone.
@@ -47,16 +47,24 @@ pub fn Horizon.applied_to(
   var left = Pages(), at = 0
   left.reserve(all.size)
   while at < all.size {
+    invariant at <= all.size and are_as_of(left, revision)
+    invariant @leaves(joined(all[..at]), joined(left), revision)
+
     count = all[at..].find_where(page => {
       page.stamp.revision < oldest or not page.cells.any(cell => @changes(cell))
     }) else (all.size - at)
 
     if count == 0 {
+      proof pages.cells_are_as_of(all[at..at + 1], revision)
+      proof more_pages(self, all, at, at + 1, left, [all[at]], revision)
       left.push(all[at])
       at += 1
     } else {
-      stretch = @left_of(cells_of(all[at..at + count]))
-      left.append(paginate(stretch, revision, page_size, first_number + left.size))
+      proof pages.cells_are_as_of(all[at..at + count], revision)
+      stretch = @left_of(cells_of(all[at..at + count]), revision)
+      rewritten = paginate(stretch, revision, page_size, first_number + left.size)
+      proof more_pages(self, all, at, at + count, left, rewritten, revision)
+      left.append(rewritten)
       at += count
     }
   }
@@ -64,28 +72,117 @@ pub fn Horizon.applied_to(
   left
 }
 
-fn Horizon.left_of(self, cells: [Cell]) -> List<Cell> {
-  claim every revision: Revision {
-    if all_as_of(cells, revision) {
-      all_as_of(result, revision) and letters_of(result) == letters_of(cells)
-    }
-  }
-
-  claim remembered(stories_of(result), self) == remembered(stories_of(cells), self)
+fn Horizon.left_of(self, cells: [Cell], revision: Revision) -> List<Cell> {
+  proved require all_as_of(cells, revision)
+  claim @leaves(cells, result, revision)
 
   var left = List<Cell>(), runs = Runs.new()
   left.reserve(cells.size)
-  for cell in cells {
-    if not @drops(cell) {
-      left.push(if @changes(cell) { runs.rewritten(cell, () => @trimmed(cell)) } else { cell })
+  for at, cell in cells {
+    invariant @leaves(cells[..at], left, revision)
+    invariant if runs.first is some((was, now)) { @trims(was, now) }
+
+    prove cells[..at + 1] == cells[..at] + [cell]
+    if @drops(cell) {
+      proof one_dropped(self, cell, revision)
+      proof leaves_both(self, cells[..at], left, [cell], [], revision)
+      continue
     }
+
+    next = if @changes(cell) { runs.rewritten(cell, () => @trimmed(cell)) } else { cell }
+    proof one_trimmed(self, cell, next, revision)
+    proof leaves_both(self, cells[..at], left, [cell], [next], revision)
+    left.push(next)
   }
 
   left
 }
 
 fn Horizon.trimmed(self, cell: Cell) -> Cell {
+  claim @trims(cell, result)
+
   var past = cell.past?.value else return cell
   past.deletions.retain(it => not @cancels(it))
   Cell { ..cell, past: if past == Past {} { none } else { Frozen.of(past) } }
+}
+
+// ## Proofs
+
+// Whether the cells have the same text, and the same stories as far as those are remembered.
+spec fn Horizon.leaves(self, was: [Cell], now: [Cell], revision: Revision) -> Bool {
+  opaque
+
+  all_as_of(now, revision)
+    and letters_of(now) == letters_of(was)
+    and remembered(stories_of(now), self) == remembered(stories_of(was), self)
+}
+
+spec fn Horizon.trims(self, was: Cell, now: Cell) -> Bool {
+  (earlier, later) = (was.past?.value else Past {}, now.past?.value else Past {})
+  (now.char, now.typed_in, now.deleted_in) == (was.char, was.typed_in, was.deleted_in)
+    and (later.undone_in, later.number) == (earlier.undone_in, earlier.number)
+    and later.deletions == earlier.deletions.filter(it => not @cancels(it))
+}
+
+proof fn one_dropped(horizon: Horizon, cell: Cell, revision: Revision) {
+  require cell.is_as_of(revision) and horizon.drops(cell)
+
+  claim horizon.leaves([cell], [], revision)
+
+  prove if cell.deleted_by() is some(step) { story_of(cell).deletions.has(:stands(step)) }
+  prove story_of(cell).is_gone_for_good(horizon)
+}
+
+proof fn one_trimmed(horizon: Horizon, was: Cell, now: Cell, revision: Revision) {
+  require was.is_as_of(revision) and (now == was or horizon.trims(was, now))
+
+  claim horizon.leaves([was], [now], revision)
+
+  if now != was {
+    prove story_of(now) == story_of(was).since(horizon)
+    stories.forgetting_again(story_of(was), horizon)
+    stories.belongs_if_there(was)
+    stories.belongs_if_there(now)
+    prove now.is_as_of(revision)
+  }
+}
+
+proof fn leaves_both(
+  horizon: Horizon,
+  was: [Cell],
+  now: [Cell],
+  more_was: [Cell],
+  more_now: [Cell],
+  revision: Revision,
+) {
+  require horizon.leaves(was, now, revision) and horizon.leaves(more_was, more_now, revision)
+
+  claim horizon.leaves(was + more_was, now + more_now, revision)
+}
+
+proof fn more_pages(
+  horizon: Horizon,
+  all: Pages,
+  from: Int,
+  to: Int,
+  left: Pages,
+  more: Pages,
+  revision: Revision,
+) {
+  require 0 <= from <= to <= all.size
+  require horizon.leaves(joined(all[..from]), joined(left), revision)
+  require horizon.leaves(joined(all[from..to]), joined(more), revision)
+
+  claim horizon.leaves(joined(all[..to]), joined(left + more), revision)
+
+  prove joined(all[..to]) == joined(all[..from]) + joined(all[from..to])
+
+  leaves_both(
+    horizon,
+    joined(all[..from]),
+    joined(left),
+    joined(all[from..to]),
+    joined(more),
+    revision,
+  )
 }

@@ -68,6 +68,19 @@ pub proof fn typing_is_marked(steps: [Step], text: [Letter], mark: Revision) {
   }
 }
 
+// Changing a new mark for another is the same as typing with that one.
+pub proof fn remark_typing(steps: [Step], text: [Letter], was: Revision, now: Revision) {
+  require every letter in text { letter.mark != was }
+
+  claim remarked(traced(steps, text, was), was, now) == traced(steps, text, now)
+
+  if steps.size > 0 and steps[0] is :insert(_) {
+    remark_typing(steps[1..], text, was, now)
+  } else if steps.size > 0 and text.size > 0 {
+    remark_typing(steps[1..], text[1..], was, now)
+  }
+}
+
 // ## Tracing a whole run at once
 
 pub proof fn trace_keeps(count: Int, rest: [Step], text: [Letter], mark: Revision) {

@@ -104,10 +104,29 @@ proof fn lengths_add_up(pages: [Frozen<Page>]) {
   }
 }
 
-pub fn Page.is_touched_by(self, reversal: Reversal) -> Bool {
-  claim if all_as_of(@cells, @stamp.revision) {
-    result == any cell in @cells { reversal.touches(cell) }
+// Returns where the pages that it touches start and end.
+pub fn touched_by(pages: [Frozen<Page>], reversal: Reversal) -> (Size, Size) {
+  claim result.0 <= result.1 <= pages.size
+  claim if every page in pages { all_as_of(page.cells, page.stamp.revision) } {
+    reversal.passes_by(joined(pages[..result.0])) and reversal.passes_by(joined(pages[result.1..]))
   }
+
+  last = pages.find_last_where(page => page.is_touched_by(reversal))
+  to = if last is some(index) { index + 1 } else { 0 }
+  from = pages[..to].find_where(page => page.is_touched_by(reversal)) else to
+  proof untouched(pages[..from], reversal)
+  proof untouched(pages[to..], reversal)
+  (from, to)
+}
+
+proof fn untouched(pages: [Frozen<Page>], reversal: Reversal) {
+  claim if every page in pages { reversal.passes_by(page.cells) } {
+    reversal.passes_by(joined(pages))
+  }
+}
+
+fn Page.is_touched_by(self, reversal: Reversal) -> Bool {
+  claim if all_as_of(@cells, @stamp.revision) { result == not reversal.passes_by(@cells) }
 
   @stamp.revision >= reversal.target() and @cells.any(cell => reversal.touches(cell))
 }

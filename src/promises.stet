@@ -61,7 +61,7 @@ spec fn State.is_numbered(self) -> Bool {
   }
 }
 
-// Every undo so far took back an edit of its writer's own, and each writer's next will take back
+// Every undo so far took back a step of its writer's own, and each writer's next will take back
 // their latest that stands.
 spec fn State.is_stacked(self) -> Bool {
   every document: Name {
@@ -141,7 +141,7 @@ spec fn State.has_typed(self, before: State, document: Name, typed: [Char]) -> B
     and next.characters() == applied(steps_of(entry.change), previous.characters())
 }
 
-// Whether the latest revision is an undo that takes back all of one edit of that writer's own, and
+// Whether the latest revision is an undo that takes back all of one step of that writer's own, and
 // spares all other typing, or else leaves the text alone.
 spec fn State.has_undone(self, before: State, seat: Seat) -> Bool {
   (some(previous), some(next), some(entry)) = (
@@ -153,7 +153,7 @@ spec fn State.has_undone(self, before: State, seat: Seat) -> Bool {
   top = before.next_to_undo(seat.document, seat.writer)
   next.characters() == applied(steps_of(entry.change), previous.characters()) and match target {
     some(undone) => top == undone
-      and before.work(seat.document, seat.writer).has_edit(undone)
+      and before.work(seat.document, seat.writer).has_step(undone)
       and next.is_after(previous, :undo(undone))
       and is_within(apart_from(previous.letters(), [undone]), next.letters())
     none => not (top is some(latest) and previous.can_undo(latest))

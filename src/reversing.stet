@@ -1,8 +1,8 @@
 // What an undo or a redo does to the cells.
-import ./cells { Cell, Deletion, Past, all_as_of, all_before }
+import ./cells { Cell, Deletion, Past, all_as_of, all_before, text_of }
 import ./changes { Change, Part, steps_of }
 import ./runs { Runs }
-import ./steps { repeated }
+import ./steps { Step, applied, reach, repeated }
 import ./stories { steps_for, stories_of, story_of }
 import ./terms { Revision }
 
@@ -32,15 +32,23 @@ fn Reversal.has_typed(self, cell: Cell) -> Bool {
 
 pub fn Reversal.touches(self, cell: Cell) -> Bool { @has_typed(cell) or cell.has(@deletion()) }
 
+pub spec fn Reversal.passes_by(self, cells: [Cell]) -> Bool {
+  every cell in cells { not @touches(cell) }
+}
+
+// Whether `revision` makes that of a cell.
+spec fn Reversal.turns(self, was: Cell, now: Cell, revision: Revision) -> Bool {
+  opaque
+
+  story_of(now) == story_of(was).after(self, revision) and now.is_as_of(revision)
+}
+
 // Reverses what the step did to a cell, whose deletion by that step mustn't be plain. If this takes
 // the cell out of the text, it gets that number.
-fn Reversal.applied_to(self, take cell: Cell, revision: Revision, number: Int) -> Cell {
-  claim if @target() > 0
-      and revision > 0
-      and (old cell).is_as_of(revision - 1)
-      and not (self is :undo(step) and (old cell).plain_deletion() == step) {
-    story_of(result) == story_of(old cell).after(self, revision) and result.is_as_of(revision)
-  }
+fn Reversal.applied_to(self, cell: Cell, revision: Revision, number: Int) -> Cell {
+  proved require @target() > 0 and revision > 0 and cell.is_as_of(revision - 1)
+  proved require not (self is :undo(step) and cell.plain_deletion() == step)
+  claim @turns(cell, result, revision)
 
   var typed_in = cell.typed_in, past = cell.past?.value else Past {}
   if @has_typed(cell) {
@@ -50,6 +58,7 @@ fn Reversal.applied_to(self, take cell: Cell, revision: Revision, number: Int) -
 
   turned: Deletion = if self is :undo(_) { :undone(revision) } else { :stands(revision) }
   past.deletions = past.deletions.map(it => if it == @deletion() { turned } else { it })
+  prove every deletion in past.deletions { deletion.revision() <= revision }
   if cell.is_shown() { past.number = number }
 
   hidden = Cell {
@@ -59,6 +68,9 @@ fn Reversal.applied_to(self, take cell: Cell, revision: Revision, number: Int) -
     past: Frozen.of(past),
   }
 
+  prove hidden.plain_deletion() == cell.plain_deletion()
+  prove story_of(hidden).deletions == story_of(cell).after(self, revision).deletions
+  prove story_of(hidden) == story_of(cell).after(self, revision)
   if hidden.belongs_in_text() { hidden.shown_again() } else { hidden }
 }
 
@@ -84,18 +96,24 @@ pub fn reversed(
     invariant stories_of(out) == stories.after(stories_of(cells[..at]), reversal, revision)
     invariant steps_of(change) + repeated(:keep, kept)
       == repeated(:keep, before) + steps_for(stories_of(cells[..at]), reversal, revision)
+    invariant if runs.first is some((was, now)) { reversal.turns(was, now, revision) }
 
     is_plain = reversal is :undo(step) and cell.plain_deletion() == step
     if is_plain { plain += 1 }
 
     var next = cell
     if reversal.touches(cell) {
+      proof turns_alike(runs.first, cell.char, reversal, revision)
       next = runs.rewritten(cell, () => {
         listed = if is_plain { cell.listing(reversal.target(), plain) } else { cell }
+        proof listing_keeps_story(cell, listed, reversal.target(), revision - 1)
         reversal.applied_to(listed, revision, removed + 1)
       })
     }
 
+    proof untouched(cell, reversal, revision)
+    prove reversal.turns(cell, next, revision)
+    proof one_more(cells, at, next, reversal, revision)
     match (cell.is_shown(), next.is_shown()) {
       (true, true) => kept += 1
       (true, false) => {
@@ -120,4 +138,103 @@ fn add_after(edit change: Change, edit kept: Int, take part: Part) {
   if kept > 0 { changes.add(edit change, :keep(kept)) }
   kept = 0
   changes.add(edit change, part)
+}
+
+// ## Proofs
+
+proof fn listing_keeps_story(was: Cell, now: Cell, step: Revision, revision: Revision) {
+  require was.is_as_of(revision)
+  require now == was or (was.plain_deletion() == step and now.is_listing(was, step))
+
+  claim story_of(now) == story_of(was) and now.is_as_of(revision)
+
+  stories.belongs_if_there(was)
+  stories.belongs_if_there(now)
+}
+
+proof fn turns_alike(first: (Cell, Cell)?, char: Char, reversal: Reversal, revision: Revision) {
+  claim if first is some((was, now)) and reversal.turns(was, now, revision) {
+    reversal.turns(Cell { ..was, char }, Cell { ..now, char }, revision)
+  }
+
+  if first is some((_, now)) {
+    stories.belongs_if_there(now)
+    stories.belongs_if_there(Cell { ..now, char })
+  }
+}
+
+proof fn untouched(cell: Cell, reversal: Reversal, revision: Revision) {
+  claim reversal.touches(cell) or story_of(cell).after(reversal, revision) == story_of(cell)
+
+  prove reversal.touches(cell) or not story_of(cell).deletions.has(reversal.deletion())
+}
+
+proof fn one_more(cells: [Cell], at: Int, next: Cell, reversal: Reversal, revision: Revision) {
+  require 0 <= at < cells.size and all_before(cells, revision)
+  require reversal.turns(cells[at], next, revision)
+
+  spec (done, more) = (stories_of(cells[..at]), stories_of(cells[..at + 1]))
+  claim next.is_as_of(revision)
+  claim stories.after(more, reversal, revision)
+    == stories.after(done, reversal, revision) + [story_of(next)]
+  claim steps_for(more, reversal, revision)
+    == steps_for(done, reversal, revision) + step_between(cells[at], next)
+
+  stories.belongs_if_there(cells[at])
+  stories.belongs_if_there(next)
+  prove more == done + [story_of(cells[at])]
+}
+
+spec fn step_between(was: Cell, now: Cell) -> [Step] {
+  if was.is_shown() {
+    return [if now.is_shown() { Step.keep } else { Step.delete }]
+  }
+
+  if now.is_shown() { [Step.insert(was.char)] } else { [] }
+}
+
+proof fn all_untouched(cells: [Cell], reversal: Reversal, revision: Revision) {
+  require reversal.passes_by(cells)
+
+  claim stories.after(stories_of(cells), reversal, revision) == stories_of(cells)
+
+  prove every cell in cells { story_of(cell).after(reversal, revision) == story_of(cell) } by {
+    untouched(cell, reversal, revision)
+  }
+}
+
+// Reversing the stretch that a step touched reverses the whole text.
+pub proof fn reverse_within(
+  before: [Cell],
+  stretch: [Cell],
+  after: [Cell],
+  rewritten: [Cell],
+  reversal: Reversal,
+  revision: Revision,
+  sent: [Step],
+) {
+  spec local = steps_for(stories_of(stretch), reversal, revision)
+  spec all_steps = repeated(:keep, text_of(before).size) + local
+
+  require reversal.passes_by(before) and reversal.passes_by(after)
+  require all_before(stretch, revision) and all_as_of(rewritten, revision)
+  require stories_of(rewritten) == stories.after(stories_of(stretch), reversal, revision)
+  require sent + repeated(:keep, all_steps.size - sent.size) == all_steps
+
+  spec (was, now) = (before + stretch + after, before + rewritten + after)
+  claim stories_of(now) == stories.after(stories_of(was), reversal, revision)
+  claim applied(sent, text_of(was)) == text_of(now) and reach(sent) <= text_of(was).size
+
+  all_untouched(before, reversal, revision)
+  all_untouched(after, reversal, revision)
+  stories.shown_are_there(stretch, revision - 1)
+  stories.shown_are_there(rewritten, revision)
+  stories.steps_reverse(stories_of(stretch), reversal, revision)
+  prove reach(local) == text_of(stretch).size
+    and applied(local, text_of(stretch)) == text_of(rewritten)
+  prove text_of(was) == text_of(before) + text_of(stretch) + text_of(after)
+  steps.apply_within(local, text_of(before), text_of(stretch), text_of(after))
+  prove reach(all_steps) == text_of(before).size + text_of(stretch).size
+  prove reach(all_steps) == reach(sent) + reach(repeated(:keep, all_steps.size - sent.size))
+  steps.apply_last_keeps(sent, all_steps.size - sent.size, text_of(was))
 }

@@ -2,6 +2,7 @@
 import ./anchors { Anchors }
 import ./cells { Cell, all_as_of, before_edit, letters_of, text_of }
 import ./changes { Change, Part, steps_of }
+import ./continuing
 import ./forgetting { Horizon }
 import ./letters { Letter, apart_from, is_within, marked, traced, typed_by }
 import ./origins { Origin }
@@ -167,16 +168,19 @@ pub fn Sheet.edited(
       steps_of(change[..end]),
       count,
       @letters(),
-      Revision.wrap(@revision() + 1),
+      continued else Revision.wrap(@revision() + 1),
     )
   }
 
   var next = @rewritten_by(change[..end], @places_of(anchors), continued)
   if continued is not none { next.heading.has_steps = true }
+  spec (whole, mark) = (next.stories(), continued else next.revision())
   next.forget_oldest(changes.count_deleted(change))
+  proof stories.erase_after_forgetting(whole, mark, next.heading.horizon())
+  proof stories.erase_after_forgetting(next.stories(), mark, next.heading.horizon())
   proof pages.cells_are_as_of(@pages, @revision())
   proof letters.typing_is_marked(steps_of(change), @letters(), next.revision())
-  proof letters.tracing_applies(steps_of(change), @letters(), next.revision())
+  proof letters.tracing_applies(steps_of(change), @letters(), mark)
   next
 }
 
@@ -220,6 +224,7 @@ fn Sheet.rewritten_by(self, change: [Part], places: Places, continued: Revision?
 
   if changes.count_typed(change) > max_length { fail Refusal.too_long }
   revision = @next_revision()
+  spec mark = continued else revision
   (from, local) = skip_kept_pages(@pages, change)
   proof split_at(@pages, from, from)
   reached = from + pages.span(@pages[from..], changes.reach(local))
@@ -232,7 +237,7 @@ fn Sheet.rewritten_by(self, change: [Part], places: Places, continued: Revision?
     letters_of(joined(@pages[..from])),
     letters_of(joined(@pages[from..to])),
     letters_of(joined(@pages[to..])),
-    revision,
+    mark,
   )
   proof pages.cells_are_as_of(@pages[..from], @revision())
   proof pages.cells_are_as_of(@pages[from..to], @revision())
@@ -245,13 +250,25 @@ fn Sheet.rewritten_by(self, change: [Part], places: Places, continued: Revision?
     rewritten = places.applied_to(rewritten, revision, skipped)
   }
 
-  if continued is some(step) { cells.join_step(edit rewritten, revision, step) }
+  prove before_edit(rewritten, revision) == joined(@pages[from..to])
+  proof stories.edit_is_erased(rewritten, revision)
+  proof letters.remark_typing(steps_of(local), letters_of(joined(@pages[from..to])), revision, mark)
+  if continued is some(step) { continuing.join_step(edit rewritten, revision, step) }
 
   // The stretch has the change's letters, and so the whole text does.
-  prove letters_of(rewritten)
-    == traced(steps_of(local), letters_of(joined(@pages[from..to])), revision)
+  prove letters_of(rewritten) == traced(steps_of(local), letters_of(joined(@pages[from..to])), mark)
   prove letters_of(joined(@pages[..from]) + rewritten + joined(@pages[to..]))
-    == traced(steps_of(change), @letters(), revision)
+    == traced(steps_of(change), @letters(), mark)
+  prove erased(stories_of(rewritten), mark) == erased(stories_of(joined(@pages[from..to])), mark)
+  proof stories.erase_within(
+    joined(@pages[..from]),
+    joined(@pages[from..to]),
+    rewritten,
+    joined(@pages[to..]),
+    mark,
+  )
+  prove erased(stories_of(joined(@pages[..from]) + rewritten + joined(@pages[to..])), mark)
+    == erased(@stories(), mark)
   @spliced(from, to, rewritten)
 }
 
@@ -328,19 +345,40 @@ pub fn Sheet.reversed(self, reversal: Reversal) -> (Sheet, Change, List<Origin>)
       and every letter in result.0.letters() { letter.mark != step }
   }
 
-  last = @pages.find_last_where(page => page.is_touched_by(reversal))
-  to = if last is some(index) { index + 1 } else { 0 }
-  from = @pages[..to].find_where(page => page.is_touched_by(reversal)) else to
-  stretch = cells_of(@pages[from..to])
-  (rewritten, change) =
-    reversing.reversed(stretch, reversal, @next_revision(), length_of(@pages[..from]))
+  (from, to) = pages.touched_by(@pages, reversal)
+  (stretch, revision) = (cells_of(@pages[from..to]), @next_revision())
+  proof split_at(@pages, from, to)
+  proof pages.cells_are_as_of(@pages[from..to], @revision())
+  (rewritten, change) = reversing.reversed(stretch, reversal, revision, length_of(@pages[..from]))
   has_steps = @heading.has_steps or reversal is :redo(_)
   skipped = @pages[..from].sum(page => page.cells.size)
   restores = if has_steps { origins.origins_of(@pages, stretch, rewritten, skipped) } else { [] }
   var next = @spliced(from, to, rewritten)
+  proof reversing.reverse_within(
+    joined(@pages[..from]),
+    stretch,
+    joined(@pages[to..]),
+    rewritten,
+    reversal,
+    revision,
+    steps_of(change),
+  )
+  proof shows_its_stories(self)
+  proof shows_its_stories(next)
+  proof stories.undo_spares(@stories(), reversal.target(), revision)
+  prove next.stories() == stories.after(@stories(), reversal, revision)
   next.heading.has_steps = has_steps
   next.forget_oldest(changes.count_deleted(change))
   (next, change, restores)
+}
+
+// A character is in the text just when the step that typed it stands, and none that deleted it
+// does.
+pub proof fn shows_its_stories(sheet: Sheet) {
+  claim sheet.letters() == letters_in(sheet.stories())
+
+  pages.cells_are_as_of(sheet.pages, sheet.revision())
+  stories.shown_are_there(sheet.cells(), sheet.revision())
 }
 
 // ## Forgetting

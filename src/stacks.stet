@@ -1,4 +1,4 @@
-// Which edit a writer's undo should take back, going by the history alone, and why the stack that
+// Which step a writer's undo should take back, going by the history alone, and why the stack that
 // the server keeps gives just that. This is only for proofs.
 import ./history { History }
 import ./terms { Name, Revision }
@@ -6,24 +6,25 @@ import ./terms { Name, Revision }
 // One writer's view of one document's history.
 pub spec data Work { history: History, document: Name, writer: Name }
 
-pub spec fn Work.has_edit(self, revision: Revision) -> Bool {
+// Whether that revision begins a step of theirs. One that's redone begins again, with its redo.
+pub spec fn Work.has_step(self, revision: Revision) -> Bool {
   @history.entry(@document, revision) is some(entry)
     and entry.writer == @writer
-    and entry.action is :edited(_)
+    and entry.action is :edited(_) | :redone(some(_), _)
 }
 
-// The edit that a revision takes back, if it's an undo by this writer.
+// The step that a revision takes back, if it's an undo by this writer.
 pub spec fn Work.target_of(self, revision: Revision) -> Revision? {
   entry = @history.entry(@document, revision) else return none
   if entry.writer == @writer and entry.action is :undone(target) { target } else { none }
 }
 
-// Whether it's an edit of theirs that they haven't taken back.
+// Whether it's a step of theirs that they haven't taken back.
 pub spec fn Work.stands(self, revision: Revision) -> Bool {
-  @has_edit(revision) and every undo: Revision { @target_of(undo) != revision }
+  @has_step(revision) and every undo: Revision { @target_of(undo) != revision }
 }
 
-// Whether `top` is their latest edit that stands, up to that revision, or none does.
+// Whether `top` is their latest step that stands, up to that revision, or none does.
 pub spec fn Work.is_latest(self, top: Revision?, through: Int) -> Bool {
   (if top is some(revision) { revision <= through and @stands(revision) } else { true })
     and every other: Revision {
@@ -31,16 +32,17 @@ pub spec fn Work.is_latest(self, top: Revision?, through: Int) -> Bool {
     }
 }
 
-// The edit that one of theirs names as the next to undo.
+// The step that one of theirs names as the next to undo.
 pub spec fn Work.below(self, revision: Revision) -> Revision? {
-  if @history.entry(@document, revision)?.action is some(:edited(next)) { next } else { none }
+  entry = @history.entry(@document, revision) else return none
+  if entry.action is :edited(next) | :redone(some(_), next) { next } else { none }
 }
 
-// Every undo of theirs took back an earlier edit of their own, and those that stand form a stack.
+// Every undo of theirs took back an earlier step of their own, and those that stand form a stack.
 pub spec fn Work.is_stacked(self, top: Revision?) -> Bool {
   @is_latest(top, Revision.max_value()) and every revision: Revision {
     (if @target_of(revision) is some(target) {
-      target < revision and @has_edit(target)
+      target < revision and @has_step(target)
     } else {
       true
     }) and (not @stands(revision) or @is_latest(@below(revision), revision - 1))
@@ -50,7 +52,7 @@ pub spec fn Work.is_stacked(self, top: Revision?) -> Bool {
 // The top of a writer's stack goes from `was` to `now` when `edited` gets one more revision.
 pub spec fn Work.moves(self, edited: Name, was: Revision?, now: Revision?) -> Bool {
   latest = @history.latest(edited)
-  if @document == edited and @has_edit(latest) { return now == latest and @below(latest) == was }
+  if @document == edited and @has_step(latest) { return now == latest and @below(latest) == was }
   if @document == edited and @target_of(latest) is some(target) {
     return was == target and now == @below(target)
   }
@@ -76,13 +78,13 @@ pub proof fn stays_stacked(
 
   prove every revision: Revision {
     (work.document == edited and revision == latest)
-      or (work.has_edit(revision) == before.has_edit(revision)
+      or (work.has_step(revision) == before.has_step(revision)
         and work.target_of(revision) == before.target_of(revision)
         and work.below(revision) == before.below(revision))
   }
 
-  if work.document == edited and work.has_edit(latest) {
-    // An edit of theirs is one more that stands.
+  if work.document == edited and work.has_step(latest) {
+    // A step of theirs is one more that stands.
     prove every revision: Revision {
       work.stands(revision) == (revision == latest or before.stands(revision))
     }
