@@ -21,6 +21,8 @@ pub spec fn marked(text: [Letter], mark: Revision) -> [Char] {
 
 // The same letters, with one mark changed for another.
 pub spec fn remarked(text: [Letter], was: Revision, now: Revision) -> [Letter] {
+  claim chars_of(result) == chars_of(text)
+
   text.map(letter => if letter.mark == was { Letter { ..letter, mark: now } } else { letter })
 }
 

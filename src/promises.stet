@@ -141,6 +141,17 @@ spec fn State.has_typed(self, before: State, document: Name, typed: [Char]) -> B
     and next.characters() == applied(steps_of(entry.change), previous.characters())
 }
 
+// Whether the latest edit only joined a step if it was asked to, and then the one that its writer
+// would have undone next. Either way they have nothing left to redo.
+spec fn State.has_stepped(self, before: State, seat: Seat, continues: Bool) -> Bool {
+  @next_to_redo(seat.document, seat.writer) is none
+    and if @latest_entry(seat.document)?.action is some(:continued(step)) {
+      continues and before.next_to_undo(seat.document, seat.writer) == step
+    } else {
+      true
+    }
+}
+
 // Whether the latest revision is an undo that takes back all of one step of that writer's own, and
 // spares all other typing, or else leaves the text alone.
 spec fn State.has_undone(self, before: State, seat: Seat) -> Bool {
@@ -156,7 +167,12 @@ spec fn State.has_undone(self, before: State, seat: Seat) -> Bool {
       and before.work(seat.document, seat.writer).has_step(undone)
       and next.is_after(previous, :undo(undone))
       and is_within(apart_from(previous.letters(), [undone]), next.letters())
+      and next.can_redo(next.revision())
+      and @next_to_redo(seat.document, seat.writer) == next.revision()
+      and entry.next_to_redo == before.next_to_redo(seat.document, seat.writer)
     none => not (top is some(latest) and previous.can_undo(latest))
+      and @next_to_redo(seat.document, seat.writer)
+        == before.next_to_redo(seat.document, seat.writer)
       and next.letters() == previous.letters()
   }
 }
@@ -175,9 +191,42 @@ spec fn State.has_redone(self, before: State, seat: Seat) -> Bool {
     some(undo) => top == undo
       and before.work(seat.document, seat.writer).target_of(undo) is not none
       and next.is_after(previous, :redo(undo))
+      and is_within(redoing.not_restored_by(previous.stories(), undo), next.letters())
+      and before.history.entry(seat.document, undo) is some(undone)
+      and @next_to_redo(seat.document, seat.writer) == undone.next_to_redo
     none => not (top is some(latest) and previous.can_redo(latest))
       and next.letters() == previous.letters()
   }
+}
+
+// If a writer undoes a step and redoes it with nothing in between, the text is as it was. What the
+// step typed is marked with the redo, which is that writer's step too, and no other mark changes.
+pub proof fn undo_then_redo(
+  start: State,
+  undone: State,
+  redone: State,
+  seat: Seat,
+  seq: Seq,
+  next_seq: Seq,
+  step: Revision,
+) {
+  require undone.confirms(start, seat, seq) and undone.has_undone(start, seat)
+  require undone.latest_entry(seat.document)?.action == Action.undone(step)
+  require redone.confirms(undone, seat, next_seq) and redone.has_redone(undone, seat)
+
+  claim start.sheet(seat.document) is some(first)
+    and redone.sheet(seat.document) is some(last)
+    and last.characters() == first.characters()
+    and last.letters() == letters.remarked(first.letters(), step, last.revision())
+    and start.work(seat.document, seat.writer).has_step(step)
+    and redone.work(seat.document, seat.writer).has_step(last.revision())
+
+  (some(first), some(middle), some(last)) = (
+    start.sheet(seat.document),
+    undone.sheet(seat.document),
+    redone.sheet(seat.document),
+  ) else return
+  sheet.redo_cancels_undo(first, middle, last, step)
 }
 
 // Whether the latest revision is news in the document's room, and every selection there has stayed

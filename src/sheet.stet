@@ -8,6 +8,7 @@ import ./letters { Letter, apart_from, is_within, marked, traced, typed_by }
 import ./origins { Origin }
 import ./pages { Hidden, PageSize, Pages, are_as_of, cells_of, joined, length_of, paginate }
 import ./placing { Places }
+import ./redoing { not_restored_by }
 import ./reversing { Reversal }
 import ./steps { applied, reach, repeated }
 import ./stories { Story, erased, letters_in, remembered, steps_for, stories_of }
@@ -36,6 +37,7 @@ pub type Sheet {
   kept: Size,  // How many characters can be removed before anything is forgotten.
 }
   claim are_as_of(@pages, @heading.revision)
+  claim @heading.undos_forgotten_through <= @heading.counted_from <= @heading.revision
 
 // By default, even deleting the longest text can be undone, and undoing it can be redone.
 pub fn Sheet.new(
@@ -45,6 +47,7 @@ pub fn Sheet.new(
   kept: Size = max_length,
 ) -> Sheet {
   require are_as_of(pages, heading.revision)
+  require heading.undos_forgotten_through <= heading.counted_from <= heading.revision
 
   Sheet { heading, pages, page_size, kept }
 }
@@ -97,6 +100,9 @@ fn Sheet.spliced(self, from: Size, to: Size, rewritten: [Cell]) -> Sheet {
   }
 
   claim if succeeds { result.revision() == @revision() + 1 }
+  claim if succeeds {
+    result.heading == Heading { ..@heading, revision: result.revision() }
+  }
 
   // It's only refused at a limit.
   claim if @revision() == Revision.max_value() {
@@ -345,6 +351,13 @@ pub fn Sheet.reversed(self, reversal: Reversal) -> (Sheet, Change, List<Origin>)
       and every letter in result.0.letters() { letter.mark != step }
   }
 
+  // A redo leaves every letter that its step hadn't deleted, and an undo can be redone at once.
+  claim if succeeds and reversal is :redo(undo) {
+    is_within(not_restored_by(@stories(), undo), result.0.letters())
+  }
+
+  claim if succeeds { result.0.can_redo(result.0.revision()) }
+
   (from, to) = pages.touched_by(@pages, reversal)
   (stretch, revision) = (cells_of(@pages[from..to]), @next_revision())
   proof split_at(@pages, from, to)
@@ -366,6 +379,7 @@ pub fn Sheet.reversed(self, reversal: Reversal) -> (Sheet, Change, List<Origin>)
   proof shows_its_stories(self)
   proof shows_its_stories(next)
   proof stories.undo_spares(@stories(), reversal.target(), revision)
+  proof redoing.redo_spares(@stories(), reversal.target(), revision)
   prove next.stories() == stories.after(@stories(), reversal, revision)
   next.heading.has_steps = has_steps
   next.forget_oldest(changes.count_deleted(change))
@@ -381,6 +395,25 @@ pub proof fn shows_its_stories(sheet: Sheet) {
   stories.shown_are_there(sheet.cells(), sheet.revision())
 }
 
+pub proof fn redo_cancels_undo(start: Sheet, undone: Sheet, redone: Sheet, step: Revision) {
+  require undone.revision() == start.revision() + 1 and undone.is_after(start, :undo(step))
+  require undone.can_redo(undone.revision()) and redone.is_after(undone, :redo(undone.revision()))
+
+  claim redone.letters() == letters.remarked(start.letters(), step, redone.revision())
+  claim redone.characters() == start.characters()
+
+  pages.cells_are_as_of(start.pages, start.revision())
+  shows_its_stories(start)
+  redoing.redo_cancels_undo(
+    start.cells(),
+    undone.stories(),
+    step,
+    undone.revision(),
+    redone.revision(),
+    undone.heading.horizon(),
+  )
+}
+
 // ## Forgetting
 
 // Forgets what need no longer be kept, now that this revision has removed that many characters.
@@ -388,6 +421,7 @@ fn Sheet.forget_oldest(edit self, removed: Int) {
   claim @letters() == (old self).letters() and @revision() == (old self).revision()
   claim remembered(@stories(), @heading.horizon())
     == remembered((old self).stories(), @heading.horizon())
+  claim @heading.undos_forgotten_through <= old @heading.counted_from
 
   was = @heading.undos_forgotten_through
   last_step = @last_step_to_forget()

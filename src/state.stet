@@ -9,6 +9,7 @@ import ./changes { Change, Part, steps_of }
 import ./history { Action, Entry, History }
 import ./letters { apart_from, is_within, marked, traced, typed_by }
 import ./merging { Backlog, Unseen, all_fit, replayed }
+import ./redoing
 import ./reversing { Reversal }
 import ./room { Room, Seat }
 import ./selections { Selection }
@@ -180,6 +181,8 @@ pub fn State.make_edit(
   claim if succeeds and result is :applied {
     @has_typed(old self, seat.document, typed_by(steps_of(change)))
   }
+
+  claim if succeeds and result is :applied { @has_stepped(old self, seat, continues) }
 
   // An edit that follows the protocol is only ever refused for a limit.
   claim every text: [Char] {

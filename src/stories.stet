@@ -92,7 +92,7 @@ pub spec fn steps_for(stories: [Story], reversal: Reversal, revision: Revision) 
   stories.flat_map(story => step_between(story, story.after(reversal, revision)))
 }
 
-proof fn first_apart(stories: [Story], reversal: Reversal, revision: Revision) {
+pub proof fn first_apart(stories: [Story], reversal: Reversal, revision: Revision) {
   require stories.size > 0
 
   claim letters_in(stories) == letters_in([stories[0]]) + letters_in(stories[1..])
