@@ -1,5 +1,5 @@
 # Joint Text Editor
-A TCP server that lets several people type into one plain-text document at once. It merges their edits by operational transformation, moves cursors and selections with the text, catches up a writer whose connection dropped, and lets each writer undo only their own work.
+A TCP server that lets several people type into one plain-text document at once. It merges their edits by operational transformation, moves cursors and selections with the text, catches up a writer whose connection dropped, and lets each writer undo and redo only their own work, a word or a phrase at a time.
 
     stet build
     tmp/main --listen 127.0.0.1:7000 --data data
@@ -18,8 +18,9 @@ In bash, with a new data folder:
     ask 3 '{"type":"edit","seq":2,"revision":1,"change":[{"delete":9}]}'
     ask 3 '{"type":"undo","seq":3}'
     ask 3 '{"type":"undo","seq":4}'
+    ask 3 '{"type":"redo","seq":5}'
 
-Bob types inside the passage that Ann is deleting, so the text becomes `two `. Her first undo makes it `one two three`. Her second takes back her own words and leaves his, so it's `two ` again.
+Bob types inside the passage that Ann is deleting, so the text becomes `two `. Her first undo makes it `one two three`. Her second takes back her own words and leaves his, so it's `two ` again. Her redo puts them back around his.
 
 ## The protocol
 Each message is a line of UTF-8 JSON, whose `type` is in the first column. Counts and positions are in Unicode code points.
@@ -27,18 +28,20 @@ Each message is a line of UTF-8 JSON, whose `type` is in the first column. Count
 | A client sends | With | To |
 |-|-|-|
 | `join` | `document`, `writer`, `key`, and perhaps `since` | Open a document, which starts empty at revision 0. This is the first line. The first `key` used with a name in a document is that name's from then on, so make it random. A returning writer gives the last revision they received as `since`. |
-| `edit` | `seq`, `revision`, `change` | Change the text. |
-| `undo` | `seq` | Take back this writer's latest edit that still stands. |
+| `edit` | `seq`, `revision`, `change`, and perhaps `continues` | Change the text. |
+| `undo` | `seq` | Take back this writer's latest step that still stands. |
+| `redo` | `seq` | Make the step that this writer most recently undid, and hasn't redone, stand again. Their own new edit discards all that they could have redone. |
 | `select` | `revision`, `anchor`, `head` | Show a selection, or a cursor if both ends are equal. |
 
 - A **change** is a list of `{"keep":n}`, `{"insert":"text"}` and `{"delete":n}`, none of them empty. It reads the text from the start, and keeps what's left over.
 - **`revision`** is the last one that the client has received, and is never less than in its previous edit. A change or a selection refers to the client's own copy, which is that revision and all the edits that it has sent. It needn't wait for confirmations.
-- **`seq`** numbers a writer's edits and undos in a document from 1, across connections. Each becomes exactly one revision.
+- **`seq`** numbers a writer's edits, undos and redos in a document from 1, across connections. Each becomes exactly one revision, whose change is empty if there was nothing to do.
+- A **step** is one or more of a writer's edits, which are undone and redone together. An edit with `"continues":true` joins the step of its writer's previous edit, unless they've sent an undo or a redo since. Any other edit starts one. A character is in the text just when the step that typed it stands, and no step that deleted it stands.
 
 | The server sends | With | Meaning |
 |-|-|-|
 | `joined` | `revision`, `seq`, `text` | The latest revision, and this writer's last applied `seq`. After a `since` there's no `text`, and every revision after `since` follows. |
-| `edited`, `undone` | `revision`, `writer`, `seq`, `change` | The next revision, which is on disk. Everyone gets it, and for its writer it's the confirmation. |
+| `edited`, `undone`, `redone` | `revision`, `writer`, `seq`, `change`, and for the last two perhaps `restores` | The next revision, which is on disk. Everyone gets it, and for its writer it's the confirmation. |
 | `duplicate` | `seq` | That request was applied before, so this copy was ignored. |
 | `present` | `writer`, and perhaps `anchor` and `head` | Another writer is here, or chose a selection. It's in the text of the last revision sent. |
 | `left` | `writer` | They've gone. |
@@ -47,7 +50,7 @@ Each message is a line of UTF-8 JSON, whose `type` is in the first column. Count
 After `too_far_behind`, `full` or `unavailable`, come back as after a dropped connection, since after the last of those the request may have been saved. `replaced` means that the writer joined on another connection. `too_long` means that the text would pass its limit, so join afresh and do without that request. `bad_request`, `wrong_key`, `bad_seq`, `bad_revision` and `out_of_range` are the client's mistakes.
 
 ### What a client does
-Apply each of your own edits at once, send it, and keep it in a list until it's confirmed. Your own `edited` only takes the first request off that list, and your own `undone` takes it off too. Shift every other revision, and your own `undone`, past each edit in the list in turn, while you shift that edit past it. Then apply it. src/client.tests is such a client.
+Apply each of your own edits at once, send it, and keep it in a list until it's confirmed. Your own `edited` only takes the first request off that list, and your own `undone` or `redone` takes it off too. Shift every other revision, and your own `undone` or `redone`, past each edit in the list in turn, while you shift that edit past it. Then apply it. src/client.tests is such a client.
 
 To **shift** an incoming change and an edit of yours past each other, first take the notes below. Then walk both a character at a time, and never reorder their parts:
 1. If yours inserts, it still does, and the incoming one keeps that character. But skip this rule if the incoming one inserts too, and your character has to wait.
@@ -55,11 +58,14 @@ To **shift** an incoming change and an edit of yours past each other, first take
 3. Otherwise both are at the same character. Each does what it did, unless the other deletes it, and then does nothing.
 4. When one ends, the rest of the other stays as it is.
 
-**Notes** remember where you typed in text that's since been deleted. When a revision arrives, number the characters that it deletes from 1. They keep those numbers as it's shifted, even if some drop out. Then, for each unbroken insert in your edit, find the last character before it that the incoming change deletes. If there is one, note the revision and that character's number on the insert's first character. If it's the very character before the insert, also note that your character is *displaced*. Keep an edit's notes until it's confirmed.
+**Notes** remember where you typed in text that's since been deleted. When a revision of any kind arrives, number the characters that it deletes from 1. They keep those numbers as it's shifted, even if some drop out. Then, for each unbroken insert in your edit, find the last character before it that the incoming change deletes. If there is one, note the revision and that character's number on the insert's first character. If it's the very character before the insert, also note that your character is *displaced*. Keep an edit's notes until it's confirmed.
 
 A character of yours has to **wait**:
 - for an `edited`, if it's displaced.
-- for an `undone`, if it has a note for the revision that's being taken back, and the walk has passed fewer of the undo's inserted characters than that note's number. An `undone` takes back its writer's latest `edited` that no other has, so keep a stack of revisions for each writer. If that's empty, nothing waits.
+- for an `undone` or a `redone` that has `restores`, if it's displaced, and the walk has passed fewer of the incoming inserted characters than its *place*, below.
+- for any other `undone`, if it has a note for the revision that's being taken back, and the walk has passed fewer of the undo's inserted characters than that note's number. An `undone` takes back its writer's latest `edited` that no other has, so keep a stack of revisions for each writer. If that's empty, nothing waits. The stack can ignore steps and redos, because once a document has had a step of several edits, or one that's redone, every `undone` or `redone` that inserts anything has `restores`.
+
+**`restores`** says where the inserted characters came from. It's a list of `[revision, first, count]`, in the order of the text. Each says that the next `count` of them are those that `revision` deleted, from number `first` on. A `count` of 0 says that that character belongs at this point, but is still out. To find your character's **place**, take the last item for whose `revision` it has a note with a number of at least `first`. Add up the counts of the items before that one, and add `number - first + 1` or its own `count`, whichever is less. With no such item, the place is 0.
 
 After a **dropped connection**, join with `since`, and resend what's unconfirmed, in order. It's best to send it as it was last sent. You can also send it as it's been shifted since, with the revision that you have now, and after `too_far_behind` you have to catch up and do that. Such an edit counts as newly typed, so wait for `joined`, and drop the notes of each edit whose `seq` is above the one given there.
 
@@ -70,35 +76,40 @@ A **run** is one writer's inserts, each straight after the one before. Of runs t
 
 When a deletion that crosses an insert takes the character just before it, the insert goes behind whatever earlier edits have typed at that place. So another writer's text can come into a run where one of its keys was deleted. It can also come in if it was typed beside the run, was moved there by such a deletion, and is resent as shifted.
 
-An **undo** puts a deleted passage back around what was typed inside it, whichever of the typing, the deletion and the undo arrived first. What was typed there by someone who had received the deletion stays in front, and so does an edit that was resent as shifted past it. The limits are:
-- If an insert stands in an order with another writer's text that the passage doesn't allow, the order stays. The one that arrived first goes back in its place, and the other stays next to it. Text that another undo restored counts as such text.
-- An insert that arrives after the undo is placed by counting characters, which can miss in two cases. It lands too far on if the passage came back shorter, because some of its typing had been undone. It can land too early if the passage was deleted in several edits, and the insert's writer had deleted some of it too.
+An **undo** or a **redo** puts a passage back around what was typed inside it, whether the typing arrived before the passage went, while it was going or gone, or after it came back. What was typed there by someone who had seen it go stays in front, and so does an edit that was resent as shifted past that. The limits are:
+- If an insert stands in an order with another writer's text that the passage doesn't allow, the order stays. The one that arrived first goes back in its place, and the other stays next to it. Text that another undo or redo restored counts as such text.
+- An insert that arrives after the undo or redo is placed by counting characters, which can miss in two cases. It lands too far on if the passage came back shorter, because some of its typing had been undone. It can land too early if the passage was deleted in several edits, and the insert's writer had deleted some of it too.
+- Until a document has had a step of several edits or a redo, an insert that arrives after the undo of the passage that it was typed in stays in front of any deleted text there whose typing stands. A redo then puts back in front of it only what comes before that deleted text.
 
 ### Limits
-A text has up to 1,000,000 characters, a document 256 connected writers, a client's line 16 MiB (4 KiB for a join), a name 200 bytes, and a key 16 to 200 bytes. The server's own lines can be longer. An edit or a selection can be up to 10,000 revisions behind, or fewer if the changes are huge or the edit cuts them into very many pieces. Catching up has no limit. An edit can be undone at least until it and those after it have deleted 1,000,000 characters.
+A text has up to 1,000,000 characters, a document 256 connected writers, a client's line 16 MiB (4 KiB for a join), a name 200 bytes, and a key 16 to 200 bytes. The server's own lines can be longer. An edit or a selection can be up to 10,000 revisions behind, or fewer if the changes are huge or the edit cuts them into very many pieces. Catching up has no limit. A step can be undone at least until it and those after it have deleted 1,000,000 characters. It can be redone at least until its undo and later revisions have removed more than 1,000,000. It's never undone or redone in part.
 
 ## What's proved
-The proofs are about the functions that carry out a request on the stored data, and that choose what to send. They take the store's word for how its tables behave, and say nothing of a call that panics or runs out of memory. Several rely on a *sound history*: revisions have no gaps, each request is one of them, and each writer's edits form their undo stack. A new data folder has one, and every change to the store is proved to keep it. Nothing checks that of data from an earlier version.
+The proofs are about the functions that carry out a request on the stored data, and that choose what to send. They take the store's word for how its tables behave, and say nothing of a call that panics or runs out of memory. Several rely on a *sound history*: revisions have no gaps, each request is one of them, and each writer's steps form their undo stack. A new data folder has one, and every change to the store is proved to keep it. Nothing checks that of data from an earlier version.
 
 - **Copies agree.** If the revisions that have yet to reach a writer turn their copy into the server's text, they still do after any edit that fits that copy, once they're shifted past it. An edit is merged with just the revisions that its writer missed, and each revision's change leads from the server's last text to its next. That a client shifts as the server does is only tested.
 - **Typing survives.** All that an edit types is in the text after it, in order, whatever was deleted around it. The edit removes nothing that its writer hadn't seen. This follows each single character, and not just ones that look alike.
-- **An undo spares other typing.** Each character is marked with the edit that typed it. An undo takes back all of its writer's latest edit that stands, and every character that another edit typed stays, in order. It takes nothing back only if no edit of theirs stands, or that one has been forgotten. When that happens is only tested.
+- **An undo spares other typing.** Each character is marked with the step that typed it, and an edit only joins a step if it has `continues`, and then its own writer's latest. An undo takes back all of its writer's latest step that stands, and every character that another step typed stays, in order. It takes nothing back only if no step of theirs stands, or that one has been forgotten. When that happens, and just when a step ends, are only tested.
+- **A redo cancels an undo.** If a writer undoes a step and their redo is the next revision, the text is as it was. What the step typed is still marked as theirs, and no other mark changes.
+- **A redo removes only what its step deleted.** It reverses all of one undo of its writer's own, and every character stays, in order, unless that undo took back its deletion. An undo of a step goes on top of its writer's redo stack, a redo takes the top one unless it's been forgotten, and their edit empties the stack.
+- **What's in the text.** Each character has a record of the steps that typed and deleted it, and is in the text just when that says that the first stands and none of the others do. An undo or a redo changes just its own step's part of every record. That the records stay right over a whole session, and that nothing is forgotten which can still be undone or redone, is only tested.
 - **A request is applied once.** A writer's next request makes exactly one revision, unless it's refused, and a resent one changes nothing. No revision is ever changed or removed.
 - **Nothing is missed.** A connection's next messages are made from the revisions after the last that it was told of, once each, in order and as they were saved. Each revision is marked as news, even an empty one. Waking the connections and sending the messages are only tested.
-- **A valid request is only refused for a limit.** That's `too_long` or `full`, and for an edit `too_far_behind`. This is about edits and undos. That a request within the limits is accepted is only tested.
-- **Where an insert lands.** It goes straight after the character that it was typed after, in front of any typing there that its writer missed. That leaves out an insert whose character was deleted by a missed revision, or that missed both an edit and its undo. If all that it missed is a plain deletion and the undo that restores it whole, and its writer's earlier edits deleted none of that, it lands just where it was typed. It's also proved what's noted of an insert's place in a deletion, and how far a given place moves it among the deleted characters. Turning those notes into places is only tested.
+- **A valid request is only refused for a limit.** That's `too_long` or `full`, and for an edit `too_far_behind`. This is about edits, undos and redos. That a request within the limits is accepted is only tested.
+- **Where an insert lands.** It goes straight after the character that it was typed after, in front of any typing there that its writer missed. That leaves out an insert whose character was deleted by a missed revision, or that missed both an edit and its undo. If all that it missed is a plain deletion and an undo without `restores` that brings it back whole, and its writer's earlier edits deleted none of that, it lands just where it was typed. It's also proved what's noted of an insert's place in a deletion, and how far a given place moves it among the deleted characters. Turning those notes into places is only tested.
 - **Selections stay with their text.** Through each revision, every character that's left stays on its side of both ends, and typing at an end goes to the side that the protocol gives, unless the character on the other side is deleted. Shifting a new selection past what its writer had missed, and announcing it, are only tested.
 - **A name needs its key.** A join under a known name succeeds only if its key has the hash that was saved, which never changes. Any other key gets `wrong_key` and changes nothing.
 - **Leaving frees one seat.** It takes out that connection and no other, and closes a document that has nobody left. That it's carried out for every connection that ends is only tested.
 - **The wire has the same changes.** A request's parts and a message's parts mean just what the server's own form of them does, and the text that's made for a newcomer is the server's. Reading and writing the JSON is only tested.
 
 ## What's checked as it runs
-- When a document is opened, none of its saved characters may be from a later revision than its page, and no page later than the document. The proof of undo relies on that.
-- On every undo, the edit has to be the writer's own, which also covers data from an earlier version.
+- When a document is opened, none of its saved characters may be from a later revision than its page, and no page later than the document. Each character has to be shown just if its record says so. The proofs of undo and redo rely on that.
+- On every undo and redo, the step has to be the writer's own, which also covers data from an earlier version.
 
 ## What's only tested
-- The whole round trip, from a line that's read to the lines that are sent. Three independent clients go through random delays, drops and power failures, and have to end with the text that they meant.
-- That runs stay whole over many keystrokes, and that an undo puts a passage back around what was typed inside it. Drawn sessions of four writers try both.
+- The whole round trip, from a line that's read to the lines that are sent. Three independent clients go through random delays, drops and power failures, and have to end with the same text, which without steps and redos has to be the one that they meant.
+- That runs stay whole over many keystrokes, and that an undo or a redo puts a passage back around what was typed inside it, with `restores` too. Drawn sessions of four writers try both.
+- That through any mix of steps, undos and redos, the text has the characters that a slow model gives.
 - That a confirmed edit survives a crash, a power failure or a disk fault, and that a document reopens with the same text and the same marks.
 - That nothing anyone else is sent depends on a writer's key, apart from whether a guess is right. How long a reply takes isn't compared.
 - Who is present, the timeouts, and the limits. test/run.stet tries the largest sizes on the built server, and checks that its files are private and hold no key.
