@@ -230,8 +230,6 @@ fn apply_part(edit out: List<Cell>, part: Part, rest: [Cell], revision: Revision
 
   match part {
     :insert(typed) => {
-      prove is_just_edited(typed.map(char => Cell { char, typed_in: revision }), revision)
-        or revision == 0
       out.append(typed.map(char => Cell { char, typed_in: revision }))
       0
     }
@@ -245,7 +243,6 @@ fn apply_part(edit out: List<Cell>, part: Part, rest: [Cell], revision: Revision
     :delete(count) => {
       end = span(rest, count)
       proof undo_restores(rest[..end], revision)
-      proof edit_keeps_dates(rest[..end], revision)
       out.append(rest[..end].map(cell => cell.hidden_by(revision)))
       end
     }
@@ -263,21 +260,7 @@ proof fn edit_keeps_dates(cells: [Cell], revision: Revision) {
   }
 
   if all_before(cells, revision) {
-    prove every cell in cells { cell.hidden_by(revision).is_as_of(revision) } by {
-      hidden_is_as_of(cell, revision)
-    }
-  }
-}
-
-proof fn hidden_is_as_of(cell: Cell, revision: Revision) {
-  require revision > 0 and cell.is_as_of(revision - 1)
-
-  claim cell.hidden_by(revision).is_as_of(revision)
-
-  if cell.is_shown() {
-    prove cell.hidden_by(revision).has(:stands(revision))
-  } else {
-    prove cell.hidden_by(revision) == cell
+    prove every cell in cells { cell.hidden_by(revision).is_as_of(revision) }
   }
 }
 

@@ -50,10 +50,7 @@ pub fn count_typed(change: [Part]) -> Int {
   claim result == typed_by(steps_of(change)).size
 
   var count = 0
-  for index, part in change {
-    invariant count == typed_by(steps_of(change[..index])).size
-
-    prove steps_of(change[..index + 1]) == steps_of(change[..index]) + part.steps()
+  for part in change {
     proof landing.in_one_run(part.steps(), 0)
     if part is :insert(typed) { count += typed.size }
   }

@@ -15,10 +15,7 @@ pub fn join_step(edit cells: List<Cell>, revision: Revision, step: Revision) {
     == erased(stories_of(before_edit(old cells, revision)), step)
 
   var deleted = 0, runs = Runs.new()
-  for at, edit cell in cells {
-    invariant cells.size == (old cells).size
-    invariant every i in at..cells.size { cells[i] == (old cells)[i] }
-    invariant every i in 0..at { is_joined((old cells)[i], cells[i], revision, step) }
+  for edit cell in cells {
     invariant if runs.first is some((was, now)) { now.is_listing(was, step) }
 
     if cell.typed_in == revision {

@@ -47,7 +47,6 @@ pub fn Horizon.applied_to(
   var left = Pages(), at = 0
   left.reserve(all.size)
   while at < all.size {
-    invariant at <= all.size and are_as_of(left, revision)
     invariant @leaves(joined(all[..at]), joined(left), revision)
 
     count = all[at..].find_where(page => {
@@ -55,7 +54,6 @@ pub fn Horizon.applied_to(
     }) else (all.size - at)
 
     if count == 0 {
-      proof pages.cells_are_as_of(all[at..at + 1], revision)
       proof more_pages(self, all, at, at + 1, left, [all[at]], revision)
       left.push(all[at])
       at += 1
@@ -82,9 +80,7 @@ fn Horizon.left_of(self, cells: [Cell], revision: Revision) -> List<Cell> {
     invariant @leaves(cells[..at], left, revision)
     invariant if runs.first is some((was, now)) { @trims(was, now) }
 
-    prove cells[..at + 1] == cells[..at] + [cell]
     if @drops(cell) {
-      proof one_dropped(self, cell, revision)
       proof leaves_both(self, cells[..at], left, [cell], [], revision)
       continue
     }
@@ -122,15 +118,6 @@ spec fn Horizon.trims(self, was: Cell, now: Cell) -> Bool {
   (now.char, now.typed_in, now.deleted_in) == (was.char, was.typed_in, was.deleted_in)
     and (later.undone_in, later.number) == (earlier.undone_in, earlier.number)
     and later.deletions == earlier.deletions.filter(it => not @cancels(it))
-}
-
-proof fn one_dropped(horizon: Horizon, cell: Cell, revision: Revision) {
-  require cell.is_as_of(revision) and horizon.drops(cell)
-
-  claim horizon.leaves([cell], [], revision)
-
-  prove if cell.deleted_by() is some(step) { story_of(cell).deletions.has(:stands(step)) }
-  prove story_of(cell).is_gone_for_good(horizon)
 }
 
 proof fn one_trimmed(horizon: Horizon, was: Cell, now: Cell, revision: Revision) {
@@ -174,8 +161,6 @@ proof fn more_pages(
   require horizon.leaves(joined(all[from..to]), joined(more), revision)
 
   claim horizon.leaves(joined(all[..to]), joined(left + more), revision)
-
-  prove joined(all[..to]) == joined(all[..from]) + joined(all[from..to])
 
   leaves_both(
     horizon,

@@ -242,8 +242,6 @@ pub proof fn spot_in_both(first: [Step], second: [Step], typed: Int) {
     }
 
   if first.size > 0 {
-    prove typed_by(first).size
-      == typed_by(first[1..]).size + if first[0] is :insert(_) { 1 } else { 0 }
     if first[0] is not :insert(_) {
       spot_in_both(first[1..], second, typed)
     } else if typed > 0 {

@@ -114,15 +114,7 @@ pub fn touched_by(pages: [Frozen<Page>], reversal: Reversal) -> (Size, Size) {
   last = pages.find_last_where(page => page.is_touched_by(reversal))
   to = if last is some(index) { index + 1 } else { 0 }
   from = pages[..to].find_where(page => page.is_touched_by(reversal)) else to
-  proof untouched(pages[..from], reversal)
-  proof untouched(pages[to..], reversal)
   (from, to)
-}
-
-proof fn untouched(pages: [Frozen<Page>], reversal: Reversal) {
-  claim if every page in pages { reversal.passes_by(page.cells) } {
-    reversal.passes_by(joined(pages))
-  }
 }
 
 fn Page.is_touched_by(self, reversal: Reversal) -> Bool {

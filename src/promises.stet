@@ -340,12 +340,6 @@ proof fn stays_in_step(
   if before.is_numbered() { prove arriving.filter(it => it.revision > seen) == arriving }
 }
 
-proof fn without_an_edit(before: State, after: State) {
-  require after.has_texts_of(before)
-
-  claim after.may_follow(before)
-}
-
 proof fn with_a_revision(before: State, after: State, seat: Seat, seq: Seq) {
   require after.confirms(before, seat, seq)
     and seq == before.last_seq(seat.document, seat.writer) + 1

@@ -20,7 +20,6 @@ pub proof fn redo_spares(stories: [Story], undo: Revision, revision: Revision) {
     (was, now) = (stories[0], stories[0].after(:redo(undo), revision))
     prove not_restored_by(stories, undo)
       == not_restored_by([was], undo) + not_restored_by(stories[1..], undo)
-    prove now.is_there() or not was.is_there() or was.deletions.has(:undone(undo))
   }
 }
 
@@ -45,7 +44,6 @@ pub proof fn redo_cancels_undo(
   claim letters_in(after(undone, :redo(undo), redo))
     == remarked(letters_in(stories_of(cells)), step, redo)
 
-  prove every cell in cells { is_before(story_of(cell), undo) }
   there_and_back(stories_of(cells), step, undo, redo)
   redo_after_forgetting(undone, undo, redo, horizon)
   redo_after_forgetting(whole, undo, redo, horizon)
@@ -61,7 +59,6 @@ proof fn there_and_back(all: [Story], step: Revision, undo: Revision, redo: Revi
     there_and_back(all[1..], step, undo, redo)
     first_apart(all, :undo(step), undo)
     first_apart(undone, :redo(undo), redo)
-    prove undone[1..] == after(all[1..], :undo(step), undo)
     one_there_and_back(all[0], step, undo, redo)
   }
 }
@@ -71,12 +68,6 @@ proof fn one_there_and_back(story: Story, step: Revision, undo: Revision, redo: 
 
   spec back = story.after(:undo(step), undo).after(:redo(undo), redo)
   claim letters_in([back]) == remarked(letters_in([story]), step, redo)
-
-  prove every i, deletion in story.deletions {
-    (back.deletions[i] is :stands(_)) == (deletion is :stands(_))
-  }
-
-  prove back.is_there() == story.is_there()
 }
 
 proof fn redo_after_forgetting(all: [Story], undo: Revision, redo: Revision, horizon: Horizon) {
@@ -99,6 +90,5 @@ proof fn one_after_forgetting(story: Story, undo: Revision, redo: Revision, hori
   spec redone = story.after(:redo(undo), redo)
   claim letters_in(after(remembered([story], horizon), :redo(undo), redo)) == letters_in([redone])
 
-  prove not (story.is_gone_for_good(horizon) and redone.is_there())
   prove story.since(horizon).after(:redo(undo), redo).is_there() == redone.is_there()
 }

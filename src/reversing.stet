@@ -111,8 +111,6 @@ pub fn reversed(
       })
     }
 
-    proof untouched(cell, reversal, revision)
-    prove reversal.turns(cell, next, revision)
     proof one_more(cells, at, next, reversal, revision)
     match (cell.is_shown(), next.is_shown()) {
       (true, true) => kept += 1
@@ -147,26 +145,12 @@ proof fn listing_keeps_story(was: Cell, now: Cell, step: Revision, revision: Rev
   require now == was or (was.plain_deletion() == step and now.is_listing(was, step))
 
   claim story_of(now) == story_of(was) and now.is_as_of(revision)
-
-  stories.belongs_if_there(was)
-  stories.belongs_if_there(now)
 }
 
 proof fn turns_alike(first: (Cell, Cell)?, char: Char, reversal: Reversal, revision: Revision) {
   claim if first is some((was, now)) and reversal.turns(was, now, revision) {
     reversal.turns(Cell { ..was, char }, Cell { ..now, char }, revision)
   }
-
-  if first is some((_, now)) {
-    stories.belongs_if_there(now)
-    stories.belongs_if_there(Cell { ..now, char })
-  }
-}
-
-proof fn untouched(cell: Cell, reversal: Reversal, revision: Revision) {
-  claim reversal.touches(cell) or story_of(cell).after(reversal, revision) == story_of(cell)
-
-  prove reversal.touches(cell) or not story_of(cell).deletions.has(reversal.deletion())
 }
 
 proof fn one_more(cells: [Cell], at: Int, next: Cell, reversal: Reversal, revision: Revision) {
@@ -181,8 +165,6 @@ proof fn one_more(cells: [Cell], at: Int, next: Cell, reversal: Reversal, revisi
     == steps_for(done, reversal, revision) + step_between(cells[at], next)
 
   stories.belongs_if_there(cells[at])
-  stories.belongs_if_there(next)
-  prove more == done + [story_of(cells[at])]
 }
 
 spec fn step_between(was: Cell, now: Cell) -> [Step] {
@@ -197,10 +179,6 @@ proof fn all_untouched(cells: [Cell], reversal: Reversal, revision: Revision) {
   require reversal.passes_by(cells)
 
   claim stories.after(stories_of(cells), reversal, revision) == stories_of(cells)
-
-  prove every cell in cells { story_of(cell).after(reversal, revision) == story_of(cell) } by {
-    untouched(cell, reversal, revision)
-  }
 }
 
 // Reversing the stretch that a step touched reverses the whole text.

@@ -377,10 +377,8 @@ pub fn Sheet.reversed(self, reversal: Reversal) -> (Sheet, Change, List<Origin>)
     steps_of(change),
   )
   proof shows_its_stories(self)
-  proof shows_its_stories(next)
   proof stories.undo_spares(@stories(), reversal.target(), revision)
   proof redoing.redo_spares(@stories(), reversal.target(), revision)
-  prove next.stories() == stories.after(@stories(), reversal, revision)
   next.heading.has_steps = has_steps
   next.forget_oldest(changes.count_deleted(change))
   (next, change, restores)
@@ -391,7 +389,6 @@ pub fn Sheet.reversed(self, reversal: Reversal) -> (Sheet, Change, List<Origin>)
 pub proof fn shows_its_stories(sheet: Sheet) {
   claim sheet.letters() == letters_in(sheet.stories())
 
-  pages.cells_are_as_of(sheet.pages, sheet.revision())
   stories.shown_are_there(sheet.cells(), sheet.revision())
 }
 

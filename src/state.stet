@@ -93,7 +93,6 @@ pub fn State.join(edit self, seat: Seat, key: Key, since: Revision?) -> (Frozen<
   prove identical(@sheet(seat.document), opened.sheet(seat.document))
   sheet = @room(seat).sheet
   if since is some(seen) and seen > sheet.revision() { fail Refusal.bad_revision }
-  proof without_an_edit(old self, self)
   (sheet, @writer(seat).last_seq)
 }
 
@@ -406,7 +405,6 @@ fn State.backlog(self, seat: Seat, writer: Writer, seen: Revision) -> Backlog {
 
     spec next = (seat.document, Revision.wrap(reached + 1))
     prove @history.entry(seat.document, row.key().1) == row.value() and row.key().1 > reached
-    prove not @history.has_no_gaps(seat.document) or @history.entry(next.0, next.1) is not none
     prove row.key() == next or _rest.rows_left().get(next) is none
     spec reached = row.key().1
     entry = row.value()

@@ -38,8 +38,6 @@ pub spec fn letters_in(stories: [Story]) -> [Letter] {
 
 pub proof fn belongs_if_there(cell: Cell) {
   claim cell.belongs_in_text() == story_of(cell).is_there()
-
-  prove every deletion: Deletion { cell.has(deletion) == story_of(cell).deletions.has(deletion) }
 }
 
 // The cells that are shown are just the characters that should be there.
@@ -125,12 +123,6 @@ pub proof fn undo_spares(stories: [Story], step: Revision, revision: Revision) {
   if stories.size > 0 {
     undo_spares(stories[1..], step, revision)
     first_apart(stories, :undo(step), revision)
-    (was, now) = (stories[0], stories[0].after(:undo(step), revision))
-    prove if was.typed_in == step {
-      not now.is_there()
-    } else {
-      now.is_there() or not was.is_there()
-    }
   }
 }
 
@@ -201,9 +193,6 @@ pub spec fn remembered(stories: [Story], horizon: Horizon) -> [Story] {
 pub proof fn forgetting_again(story: Story, horizon: Horizon) {
   claim story.since(horizon).is_there() == story.is_there()
   claim remembered([story.since(horizon)], horizon) == remembered([story], horizon)
-
-  prove story.since(horizon).is_gone_for_good(horizon) == story.is_gone_for_good(horizon)
-  prove story.since(horizon).since(horizon) == story.since(horizon)
 }
 
 // Forgetting what's older than a step doesn't get in the way of erasing it.
@@ -216,7 +205,6 @@ pub proof fn erase_after_forgetting(stories: [Story], step: Revision, horizon: H
     (first, rest) = ([stories[0]], stories[1..])
     erase_one_after_forgetting(stories[0], step, horizon)
     erase_after_forgetting(rest, step, horizon)
-    prove stories == first + rest
     in_two_parts(first, rest, step, horizon)
     in_two_parts(remembered(first, horizon), remembered(rest, horizon), step, horizon)
     in_two_parts(erased(first, step), erased(rest, step), step, horizon)
@@ -245,7 +233,6 @@ proof fn in_either_order(story: Story, step: Revision, horizon: Horizon) {
   claim story.undeleted_by(step).since(horizon) == story.since(horizon).undeleted_by(step)
 
   if story.deletions.size > 0 {
-    prove story.deletions == [story.deletions[0]] + story.deletions[1..]
     in_either_order(Story { ..story, deletions: story.deletions[1..] }, step, horizon)
   }
 }
