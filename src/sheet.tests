@@ -160,6 +160,14 @@ test "a step that has had any of its deletions forgotten can't be undone" {
   expect not sheet.can_undo(2) and undo(edit sheet, 3) == "bcfgh"
 }
 
+test "what a forgotten step goes on to delete is dropped too" {
+  var sheet = sheet_after([[typing("a".repeat(20))]], kept: 4)
+  for _ in 0..18 {
+    sheet = sheet.edited([:delete(1)], continued: 1)
+    expect cells_of(sheet.pages).size <= sheet.length() + 6
+  }
+}
+
 test "a step can be redone and undone again, even if older ones are forgotten meanwhile" {
   var sheet = sheet_after([[typing("abcdef")], [typing("X"), :delete(1)]], kept: 4)
   sheet = sheet.edited([:keep(1), :delete(5)])
