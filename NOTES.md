@@ -1,13 +1,12 @@
 # Notes
 
 ## Open questions
-- **May a document that has had no step of several edits, and no redo, change to suit a later redo?** It doesn't, since it has to get the same messages as before. So there, typing that arrives after the undo of its passage stays in front of any deleted text that its writer had seen go, and a first redo may not put the passage around it. README.md lists this among the limits.
-- **May an edit continue one that was saved before there were steps?** It may, since a restart doesn't end a step. Saved edits are never joined to each other.
+- **May someone who releases a name, and takes it again with the same key, undo what they did before?** They may not. The next holder's undo mustn't remove the last one's typing (rule 3), and the old key has no more right than any other (rule 14). So every holder starts with nothing to undo, redo or continue.
 
 ## Rules that must always hold
 1. Once all edits are delivered, everyone has exactly the same text, with steps and redos too.
 2. What I type inside a passage that someone else is deleting at that moment survives.
-3. Nobody's undo removes my typing, and a redo removes nothing but what its step had deleted.
+3. Nobody's undo removes my typing, even if they've taken a name that I released, and a redo removes nothing but what its step had deleted.
 4. When I come back after a dropped connection, I get every edit that I missed, once and in order, and an edit that I resend is never applied twice.
 5. An edit that the server has confirmed is never lost, even if the power fails.
 6. My cursor and my selection stay with the text that they were on.
@@ -17,11 +16,15 @@
 10. A character is in the text just when the step that typed it stands, and no step that deleted it stands.
 11. A step is never undone or redone in part.
 12. A document in which nobody uses `continues` or `redo` gets the messages that it got before they existed.
+13. Only someone who has joined with a name's key can free that name.
+14. Once I've received `released`, my old key has no more right to the name than any other, even after a power failure.
 
 ## Other rules
 - No document or revision is ever removed.
 - An undo or a redo with nothing to do still makes a revision, whose change is empty, and still ends its writer's step. An edit whose work someone else had already done makes one too, and still discards what its writer could have redone.
 - A request that's refused or is a `duplicate` neither ends a step nor discards a redo.
+- An edit may continue one that was saved before there were steps. Saved edits are never joined to each other.
+- Whoever takes a released name is a new writer, who inherits only its `seq`. The earlier holders' steps stay as they were left, and their edits count as someone else's.
 - Text that an undo restores is still its first author's, and their undo can remove it. Once they have undone typing it, only their redo brings it back.
 - If two writers delete the same text at once, only the one whose edit arrived first has deleted it. An edit doesn't delete text that went and came back without its writer seeing.
 - When more than 1,500,000 deleted characters are kept, the oldest deletions are forgotten. Neither their steps nor any that began earlier can then be undone. A redone step counts as begun by its redo.
