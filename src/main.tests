@@ -1040,6 +1040,158 @@ test "a selection past the end is refused" {
   })
 }
 
+// ## Releasing a name
+
+const key_a = "the key that Ann has"
+const key_c = "the key that Cy has"
+const key_d = "the key that Dee has"
+const release_line = `{"type":"release"}`
+const released = `{"type":"released"}`
+
+// Ann has joined as "editor", and has written "draft".
+fn with_draft(scenario: fn()) {
+  with_server(() => {
+    _ = send("ann", "{join_line("editor", key_a)}\n{edit_line(1, 0, `{"insert":"draft"}`)}")
+    scenario()
+  })
+}
+
+fn release(connection: Str) { expect send(connection, release_line).last() == released }
+
+fn join_as_editor(connection: Str, key: Str, since: Int? = none) -> List<Text> {
+  line = join_line("editor", key)
+  send(connection, if since is some(seen) { line.replace("}", ",\"since\":{seen}}") } else { line })
+}
+
+fn joined(revision: Int, seq: Int, text: Str) -> Text {
+  "\{\"type\":\"joined\",\"revision\":{revision},\"seq\":{seq},\"text\":\"{text}\"}"
+}
+
+test "a release closes its connection, and the others only hear that the writer has left" {
+  with_draft(() => {
+    join_all(["bob"])
+    _ = receive("ann")
+    reply = write_bytes("ann", "{release_line}\n", 2s)
+    expect reply.bytes() == "{released}\n" and reply.is_closed()
+    expect receive("bob") == [`{"type":"left","writer":"editor"}`]
+    expect send("reader", join_line("reader"))
+      == [joined(1, 0, "draft"), `{"type":"present","writer":"bob"}`]
+  })
+}
+
+test "a released name goes to the next key, and its numbering goes on" {
+  with_draft(() => {
+    release("ann")
+    expect join_as_editor("cy", key_c) == [joined(1, 1, "draft")]
+    change = `{"keep":5},{"insert":" two"}`
+    expect send("cy", edit_line(2, 1, change)) == [edited(2, "editor", 2, change)]
+    expect join_as_editor("ann again", key_a) == [refusal("wrong_key")]
+    expect send("cy", edit_line(2, 1, change)) == [`{"type":"duplicate","seq":2}`]
+    expect saved_text() == "draft two"
+  })
+}
+
+test "a release, and the name's next key, survive a kill or a power failure" {
+  is_killed = each(true, false)
+  with_draft(() => {
+    release("ann")
+    if is_killed { kill() } else { power_loss() }
+    start([])
+    expect join_as_editor("cy", key_c) == [joined(1, 1, "draft")]
+
+    if is_killed { kill() } else { power_loss() }
+    start([])
+    expect join_as_editor("ann again", key_a) == [refusal("wrong_key")]
+    expect join_as_editor("cy again", key_c) == [joined(1, 1, "draft")]
+  })
+}
+
+test "the old key may take a released name again" {
+  with_draft(() => {
+    release("ann")
+    expect join_as_editor("ann again", key_a) == [joined(1, 1, "draft")]
+    expect join_as_editor("cy", key_c) == [refusal("wrong_key")]
+  })
+}
+
+test "a release leaves the same name in another document alone" {
+  with_draft(() => {
+    _ = send("ann in menu", join_line("editor", key_a, "menu"))
+    release("ann")
+    expect send("cy", join_line("editor", key_c, "menu")) == [refusal("wrong_key")]
+    expect send("ann in menu", undo_line(1)) == [undone(1, "editor", 1, "")]
+  })
+}
+
+test "requests before a release are carried out, and those behind it aren't" {
+  with_draft(() => {
+    (before, behind) = (`{"keep":5},{"insert":"!"}`, `{"keep":6},{"insert":"?"}`)
+    expect send("ann", "{edit_line(2, 1, before)}\n{release_line}\n{edit_line(3, 1, behind)}")
+      == [edited(2, "editor", 2, before), released]
+    expect join_as_editor("cy", key_c) == [joined(2, 2, "draft!")]
+  })
+}
+
+test "a join that's refused leaves a name free" {
+  with_draft(() => {
+    release("ann")
+    expect join_as_editor("cy", key_c, since: 99) == [refusal("bad_revision")]
+    expect join_as_editor("dee", key_d) == [joined(1, 1, "draft")]
+    expect join_as_editor("cy again", key_c) == [refusal("wrong_key")]
+  })
+}
+
+test "a release frees nothing if it has another field, or comes without a join that succeeded" {
+  with_draft(() => {
+    expect send("stranger", release_line) == [refusal("bad_request")]
+    expect send("thief", "{join_line("editor", key_c)}\n{release_line}") == [refusal("wrong_key")]
+    expect send("ann", `{"type":"release","seq":2}`) == [refusal("bad_request")]
+    expect join_as_editor("cy", key_c) == [refusal("wrong_key")]
+  })
+}
+
+test "a name's next holder can't undo, redo or continue what the last one did" {
+  key = each(key_a, key_c)
+  (line, seq, text) = each(
+    (undo_line(5), 6, "!draft"),
+    (redo_line(5), 6, "!draft"),
+    (continuing(edit_line(5, 4, `{"insert":"?"}`)), 6, "?!draft"),
+  )
+  with_draft(() => {
+    _ = send("ann", "{edit_line(2, 1, `{"insert":"!"}`)}\n{edit_line(3, 2, `{"delete":6}`)}")
+    _ = send("ann", undo_line(4))
+    release("ann")
+    _ = join_as_editor("next", key)
+    expect_texts([
+      ("next", line, text),
+      ("next", undo_line(seq), "!draft"),
+      ("next", undo_line(seq + 1), "!draft"),
+    ])
+  })
+}
+
+test "a step that's open at a release ends there" {
+  with_draft(() => {
+    release("ann")
+    _ = join_as_editor("cy", key_c)
+    expect_texts([
+      ("cy", continuing(edit_line(2, 1, `{"keep":5},{"insert":" two"}`)), "draft two"),
+      ("cy", undo_line(3), "draft"),
+      ("cy", redo_line(4), "draft two"),
+    ])
+  })
+}
+
+test "a name's next holder is shifted past the last one's edits, as past anyone else's" {
+  (since, change) = each((0, `{"insert":"!"}`), (1, `{"keep":5},{"insert":"!"}`))
+  with_draft(() => {
+    _ = send("ann", edit_line(2, 1, `{"insert":"a "}`))
+    release("ann")
+    expect join_as_editor("cy", key_c, since)[0] == `{"type":"joined","revision":2,"seq":2}`
+    expect_texts([("cy", edit_line(3, since, change), ["!a draft", "a draft!"][since])])
+  })
+}
+
 // ## A crowd on bad connections
 
 // What one edit meant to do. No character is typed twice, so each can be followed.

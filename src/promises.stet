@@ -6,6 +6,12 @@ spec fn State.last_seq(self, document: Name, writer: Name) -> Int {
   @writers.row((document, writer))?.last_seq else 0
 }
 
+// It's none if the name is new or free.
+spec fn State.key_hash(self, document: Name, writer: Name) -> [u8; 32]? {
+  row = @writers.row((document, writer)) else return none
+  row.key_hash
+}
+
 // The text of an open document.
 spec fn State.sheet(self, document: Name) -> Frozen<Sheet>? { @rooms.row(document)?.sheet }
 

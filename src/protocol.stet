@@ -10,7 +10,14 @@ pub type WireCount = Int where 1 <= it <= u32.max_value()
 pub type WireText = Text where it.size >= 1
 pub WirePart is Json
 
-pub type Request = join(Join) | make_edit(Edit) | undo(Numbered) | redo(Numbered) | select(Select)
+pub type Request =
+  | join(Join)
+  | make_edit(Edit)
+  | undo(Numbered)
+  | redo(Numbered)
+  | select(Select)
+  | release
+
 pub data Join { document: Name, writer: Name, key: Key, since: Revision? = none }
 pub data Edit { seq: Seq, revision: Revision, change: List<WirePart>, continues: Bool = false }
 
@@ -31,6 +38,7 @@ pub type Message =
   | duplicate(Duplicate)
   | present(Presence)
   | left(Departure)
+  | released
   | error(Problem)
 
 pub data Welcome { revision: Revision, seq: Int, text: Text? }

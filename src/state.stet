@@ -27,10 +27,10 @@ data LastEdit {
   unseen: List<Unseen> = [],  // Those in between, apart from their own edits.
 }
 
-// What a document remembers of someone who has joined it.
+// What a document remembers of a name that someone has joined it under.
 data Writer {
-  key_hash: [u8; 32],
-  last_seq: Int = 0,  // How many of their requests have been applied.
+  key_hash: [u8; 32]?,  // It's none while the name is free.
+  last_seq: Int = 0,    // How many of their requests have been applied.
   last_edit: LastEdit = LastEdit {},
   next_to_undo: Revision? = none,
   next_to_redo: Revision? = none,  // An undo of theirs.
@@ -71,9 +71,9 @@ pub fn State.join(edit self, seat: Seat, key: Key, since: Revision?) -> (Frozen<
     @writers.row((seat.document, seat.writer))?.key_hash == sha256.sha256(key)
   }
 
-  // All that a wrong guess learns is that it's wrong. The right key, or a new name's, never is.
-  claim if (old @writers).row((seat.document, seat.writer)) is some(writer)
-      and writer.key_hash != sha256.sha256(key) {
+  // All that a wrong guess learns is that it's wrong. The right key, or a free name's, never is.
+  claim if (old self).key_hash(seat.document, seat.writer) is some(saved)
+      and saved != sha256.sha256(key) {
     fails Refusal.wrong_key and identical(self, old self)
   } else {
     never fails Refusal.wrong_key
@@ -96,12 +96,22 @@ pub fn State.join(edit self, seat: Seat, key: Key, since: Revision?) -> (Frozen<
   (sheet, @writer(seat).last_seq)
 }
 
-// The first to join a document under a name chooses that name's key.
+// The first to join a document under a new or a free name chooses that name's key.
 fn State.sign_in(edit self, seat: Seat, key: Key) {
   key_hash = sha256.sha256(key)
-  writer = @writers.get((seat.document, seat.writer))
-    else return @writers.insert((seat.document, seat.writer), Writer { key_hash })
-  if not sha256.constant_time_eq(writer.key_hash, key_hash) { fail Refusal.wrong_key }
+  id = (seat.document, seat.writer)
+  writer = @writers.get(id) else return @writers.insert(id, Writer { key_hash })
+  saved = writer.key_hash else return @writers.put(id, Writer { ..writer, key_hash })
+  if not sha256.constant_time_eq(saved, key_hash) { fail Refusal.wrong_key }
+}
+
+// Frees the writer's name, and their seat. The name's next holder is someone else, with a copy of
+// their own and no right to undo these steps, so only the numbering is passed on.
+pub fn State.release(edit self, seat: Seat) {
+  _ = @room(seat)
+  last_seq = @writer(seat).last_seq
+  @writers.put((seat.document, seat.writer), Writer { key_hash: none, last_seq })
+  @leave(seat)
 }
 
 pub fn State.leave(edit self, seat: Seat) {

@@ -85,6 +85,7 @@ fn Session.deliver(edit self, who: Int) {
     :redo(it) => @state.redo(seat, it.seq)
     :select(it) =>
       return @state.select(seat, it.revision, Selection { anchor: it.anchor, head: it.head })
+    :release => return @state.release(seat)
     :join(_) => panic("these clients have joined")
   }
 }

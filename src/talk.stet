@@ -56,7 +56,9 @@ fn converse(edit connection: listener.Connection) {
     connection.mark_idle()
     news = database.watch(state => feed.has_news(state))
     line = connection.read_line_or(max_line_size, news.key, () => news.is_due()) else continue
-    carry_out(edit connection, visit.seat, protocol.parse(line))
+    request = protocol.parse(line)
+    carry_out(edit connection, visit.seat, request)
+    if request is :release { return }
   }
 }
 
@@ -95,6 +97,10 @@ fn carry_out(edit connection: listener.Connection, seat: Seat, request: Request)
     :select(sent) => {
       selection = Selection { anchor: sent.anchor, head: sent.head }
       database.change(rules.no_caller(), (state, _) => state.select(seat, sent.revision, selection))
+    }
+    :release => {
+      database.change(rules.no_caller(), (state, _) => state.release(seat))
+      send(edit connection, Message.released.line())
     }
   }
 }

@@ -3,7 +3,7 @@
 // A document's or a writer's name.
 pub type Name = Text where 1 <= it.size <= 200
 
-// The secret that a writer chooses on first joining a document.
+// The secret that a writer chooses on taking a name in a document.
 pub type Key = Text where 16 <= it.size <= 200
 
 // The most characters that a text may have.
@@ -18,7 +18,7 @@ pub type Seq = Int where it >= 1
 // Why a request was refused. The client is sent the case's name, and then disconnected.
 pub type Refusal =
   | bad_request     // The line isn't a request, or isn't one that can come at this point.
-  | wrong_key       // That writer first joined with another key.
+  | wrong_key       // That name belongs to another key.
   | bad_seq         // The request skips a number.
   | bad_revision    // The writer can't have seen that revision last.
   | too_far_behind  // Shifting the request would take too long. Catch up, and resend it.
