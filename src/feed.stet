@@ -19,6 +19,8 @@ pub type Feed {
 
 pub fn Feed.new(take seat: Seat, revision: Revision) -> Feed { Feed { seat, revision } }
 
+pub fn Feed.has_told_of(self, revision: Revision) -> Bool { @revision >= revision }
+
 pub fn Feed.has_news(self, state: State) -> Bool {
   room = state.room(@seat) catch _ { return true }  // The news is that the seat has been taken.
   @room_version != room.version

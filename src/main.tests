@@ -1132,6 +1132,19 @@ test "requests before a release are carried out, and those behind it aren't" {
   })
 }
 
+test "a writer who is far behind gets their confirmations before `released`" {
+  with_draft(() => {
+    long = "\{\"insert\":\"{"a".repeat(70_000)}\"}"
+    for i in 1..=5 { _ = send("ann", edit_line(i + 1, i, long)) }
+    rejoin = join_line("editor", key_a).replace("}", `,"since":1}`)
+    lines = "{rejoin}\n{undo_line(7)}\n{release_line}\n"
+    reply = scenarios.write_bytes_until("ann again", lines, 30s, it => it.is_closed())
+    expect reply.bytes().utf8_lossy().lines().map(line => Text(line))[1..]
+      == List.filled_by(5, i => edited(i + 2, "editor", i + 2, long))
+        + [undone(7, "editor", 7, `{"delete":70000}`), released]
+  })
+}
+
 test "a join that's refused leaves a name free" {
   with_draft(() => {
     release("ann")

@@ -49,17 +49,20 @@ fn converse(edit connection: listener.Connection) {
   // A writer may only be reading. TCP keepalive drops a dead one.
   connection.idle_timeout = forever
   loop {
-    (lines, next_feed) = store.read_state(database.state(), state => feed.next(state))
-    feed = next_feed
-    send(edit connection, lines)
-
+    send_news(edit connection, edit feed)
     connection.mark_idle()
     news = database.watch(state => feed.has_news(state))
     line = connection.read_line_or(max_line_size, news.key, () => news.is_due()) else continue
     request = protocol.parse(line)
-    carry_out(edit connection, visit.seat, request)
+    carry_out(edit connection, edit feed, visit.seat, request)
     if request is :release { return }
   }
+}
+
+fn send_news(edit connection: listener.Connection, edit feed: Feed) {
+  (lines, next_feed) = store.read_state(database.state(), state => feed.next(state))
+  feed = next_feed
+  send(edit connection, lines)
 }
 
 // A returning writer is sent the revisions that they missed, and anyone else the text.
@@ -75,7 +78,7 @@ fn welcome(edit connection: listener.Connection, seat: Seat, join: protocol.Join
   Feed.new(seat, join.since else sheet.revision())
 }
 
-fn carry_out(edit connection: listener.Connection, seat: Seat, request: Request) {
+fn carry_out(edit connection: listener.Connection, edit feed: Feed, seat: Seat, request: Request) {
   match request {
     :join(_) => fail Refusal.bad_request
     :make_edit(sent) => {
@@ -98,11 +101,16 @@ fn carry_out(edit connection: listener.Connection, seat: Seat, request: Request)
       selection = Selection { anchor: sent.anchor, head: sent.head }
       database.change(rules.no_caller(), (state, _) => state.select(seat, sent.revision, selection))
     }
-    :release => {
-      database.change(rules.no_caller(), (state, _) => state.release(seat))
-      send(edit connection, Message.released.line())
-    }
+    :release => release(edit connection, edit feed, seat)
   }
+}
+
+// The feed may be several batches behind the writer's confirmations, and it ends with their seat.
+fn release(edit connection: listener.Connection, edit feed: Feed, seat: Seat) {
+  latest = database.state().room(seat).sheet.revision()
+  while not feed.has_told_of(latest) { send_news(edit connection, edit feed) }
+  database.change(rules.no_caller(), (state, _) => state.release(seat))
+  send(edit connection, Message.released.line())
 }
 
 fn reply(edit connection: listener.Connection, seq: Seq, outcome: Outcome) {
