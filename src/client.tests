@@ -26,10 +26,13 @@ pub type Client {
   pub readonly last_seq: Int = 0,
   pending: List<Pending> = [],
   seq_at_join: Int = 0,
+  inherited_seq: Int,                      // Requests up to this one were an earlier holder's.
   standing: Map<Text, List<Int>> = Map(),  // The revisions of each writer's edits that stand.
 }
 
-pub fn Client.new(name: Str) -> Client { Client { name } }
+pub fn Client.new(name: Str, inherited_seq: Int = 0) -> Client {
+  Client { name, last_seq: inherited_seq, inherited_seq }
+}
 
 pub fn Client.is_confirmed(self) -> Bool { @pending.is_empty() }
 
@@ -92,7 +95,7 @@ pub fn Client.receive(edit self, line: Str) {
   edit standing = @standing.get_or_insert(writer, [])
   if kind == "edited" { standing.push(revision) }
   taken_back = if kind == "undone" { standing.pop() } else { none }
-  if writer == @name {
+  if writer == @name and message.at("seq").int() > @inherited_seq {
     expect @pending.remove(0).seq == message.at("seq").int()
     if kind == "edited" { return }
   }

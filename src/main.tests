@@ -1205,6 +1205,64 @@ test "a name's next holder is shifted past the last one's edits, as past anyone 
   })
 }
 
+test "when several ask for a name as it's released, at most one gets it, and keeps it" {
+  keys = [key_c, key_d, "the key that Eve has"]
+  with_draft(() => {
+    (heard, replies) = simulate(only: [], () => {
+      tasks.all(
+        () => send("ann", release_line),
+        () => tasks.map_index(3, i => join_as_editor("client {i}", keys[i])),
+      )
+    })
+
+    expect heard == [released] and replies.count(lines => is_welcome(lines)) <= 1
+    holder = replies.find_where(lines => is_welcome(lines)) else 0
+    for i, key in keys {
+      expect is_welcome(join_as_editor("again {i}", key)) == (i == holder)
+    }
+  })
+}
+
+test "a release that crosses its writer's new connection never frees the name under that" {
+  with_draft(() => {
+    (heard, reply) = simulate(only: [], () => {
+      tasks.all(() => send("ann", release_line), () => join_as_editor("ann again", key_a))
+    })
+
+    expect heard == [released] or heard == [refusal("replaced")]
+    expect reply == [joined(1, 1, "draft")]
+    expect join_as_editor("cy", key_c) == [refusal("wrong_key")]
+    expect send("ann again", edit_line(2, 1, "")) == [edited(2, "editor", 2, "")]
+  })
+}
+
+test "a release that couldn't be saved isn't confirmed, and leaves the name as it was" {
+  with_draft(() => {
+    set_disk_fault(:full)
+    expect send("ann", release_line) == [refusal("full")]
+    set_disk_fault(:ok)
+    expect join_as_editor("cy", key_c) == [refusal("wrong_key")]
+    _ = join_as_editor("ann again", key_a)
+    expect_texts([("ann again", undo_line(2), "")])
+  })
+}
+
+test "whatever fails, a release that was confirmed is kept, and any other can be sent again" {
+  with_draft(() => {
+    lines = "{edit_line(2, 1, `{"keep":5},{"insert":"!"}`)}\n{release_line}"
+    heard = simulate(() => send("ann", lines) + receive("ann"))
+    if not heard.has(released) {
+      expect is_welcome(join_as_editor("ann again", key_a, since: 1))
+      expect send("ann again", lines).last() == released
+    }
+
+    power_loss()
+    start([])
+    expect join_as_editor("cy", key_c) == [joined(2, 2, "draft!")]
+    expect join_as_editor("ann once more", key_a) == [refusal("wrong_key")]
+  })
+}
+
 // ## A crowd on bad connections
 
 // What one edit meant to do. No character is typed twice, so each can be followed.

@@ -347,6 +347,21 @@ fn Session.draw_request(edit self, edit rng: random.Rng, who: Int) {
   }
 }
 
+// Delivers a request, which the ledger counts as that person's. They have to agree on the text.
+fn Session.deliver_as(edit self, who: Int, person: Int, edit ledger: Ledger) {
+  request = protocol.parse(@peers[who].outgoing.first() else return)
+  before = @server_text()
+  @deliver(who)
+  after = @server_text()
+  match request {
+    :make_edit(sent) => ledger.make_edit(person, sent.continues, before, after)
+    :undo(_) => ledger.undo(person)
+    else => ledger.redo(person)
+  }
+
+  expect after.char_list().sorted() == ledger.characters()
+}
+
 test "whatever crosses, the text has just the characters that the steps leave, in one order" (
   seed: u32,
 ) {
@@ -356,19 +371,10 @@ test "whatever crosses, the text has just the characters that the steps leave, i
     who = rng.below(3)
     for _ in 0..rng.below(6) { _ = session.read(who) }
     if rng.below(2) == 0 { session.draw_request(edit rng, who) }
-    request = protocol.parse(session.peers[who].outgoing.first() else continue)
-    if rng.below(3) == 0 { continue }
+    if session.peers[who].outgoing.is_empty() or rng.below(3) == 0 { continue }
 
-    before = session.server_text()
-    session.deliver(who)
+    session.deliver_as(who, who, edit ledger)
     after = session.server_text()
-    match request {
-      :make_edit(sent) => ledger.make_edit(who, sent.continues, before, after)
-      :undo(_) => ledger.undo(who)
-      else => ledger.redo(who)
-    }
-
-    expect after.char_list().sorted() == ledger.characters()
     for earlier in texts { expect_same_order(after.char_list(), earlier) }
     texts.push(after.char_list())
   }
@@ -422,6 +428,61 @@ test "typing keeps its place, however many steps, undos and redos arrive before 
   }
 
   session.expect_order_after_undoing([seen])
+}
+
+// ## Releasing a name
+
+// The writer releases their name, and a new client takes it. Its copy is of the last revision that
+// the old one had received, without any edits that weren't confirmed.
+fn Session.hand_over(edit self, who: Int, key: Key) {
+  (seat, since) = (@peers[who].seat, Revision(@peers[who].client.revision))
+  @state.release(seat)
+  (_, seq) = @state.join(seat, key, since)
+
+  var client = Client.new(seat.writer, inherited_seq: seq)
+  (lines, _) = Feed.new(seat, 0).next(@state)
+  for line in lines.lines()[..since] { client.receive(line) }
+  @peers[who] = Peer { client, seat, feed: Feed.new(seat, since) }
+}
+
+test "as names change hands, each holder's steps are their own, and all end with one text" (
+  seed: u32,
+) {
+  has_steps = each(false, true)
+  var rng = random.new(seed), session = Session.new(["ann", "bob", "cy"])
+  var ledger = Ledger.new(), holders: List<Int> = [0, 1, 2]
+  for turn in 0..120 {
+    who = rng.below(3)
+    for _ in 0..rng.below(3) { _ = session.read(who) }
+    if session.peers[who].outgoing.is_empty() and rng.below(5) == 0 {
+      session.hand_over(who, if rng.below(2) == 0 { secret } else { "{secret} {turn}" })
+      holders[who] = 3 + turn
+    }
+
+    if rng.below(2) == 0 {
+      if has_steps {
+        session.draw_request(edit rng, who)
+      } else if rng.below(2) == 0 {
+        session.draw_edit(edit rng, who, inserts: rng.below(3), deletes: rng.below(5))
+      } else {
+        session.request(who, none)
+      }
+    }
+
+    if rng.below(3) > 0 { session.deliver_as(who, holders[who], edit ledger) }
+  }
+
+  _ = session.settle()
+}
+
+test "a connection that has been replaced can't release its name, and nor can one that has left" {
+  var session = Session.new(["ann", "bob"])
+  (first, second) = (session.peers[ann].seat, Seat { document: "plan", writer: "ann", id: [1] })
+  _ = session.state.join(second, secret, none)
+  expect session.state.release(first) fails Refusal.replaced
+  session.state.leave(second)
+  expect session.state.release(second) fails Refusal.replaced
+  expect session.state.join(second, "not the right key", none) fails Refusal.wrong_key
 }
 
 // ## Selections
