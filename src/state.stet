@@ -105,6 +105,11 @@ fn State.sign_in(edit self, seat: Seat, key: Key) {
   if not sha256.constant_time_eq(saved, key_hash) { fail Refusal.wrong_key }
 }
 
+// Whether the name has been released, and nobody has taken it since.
+pub fn State.is_free(self, seat: Seat) -> Bool {
+  @writers.get((seat.document, seat.writer)) is some(writer) and writer.key_hash is none
+}
+
 // Frees the writer's name, and their seat. The name's next holder is someone else, with a copy of
 // their own and no right to undo these steps, so only the numbering is passed on.
 pub fn State.release(edit self, seat: Seat) {

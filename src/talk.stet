@@ -10,7 +10,7 @@ import ./protocol { Duplicate, Message, Problem, Request, Welcome }
 import ./room { Seat }
 import ./selections { Selection }
 import ./state { database, Outcome }
-import ./terms { Refusal, Seq }
+import ./terms { Refusal, Seq, max_length }
 import ./visits { Visit }
 
 const join_timeout = 60s
@@ -67,9 +67,17 @@ fn send_news(edit connection: listener.Connection, edit feed: Feed) {
 
 // A returning writer is sent the revisions that they missed, and anyone else the text.
 fn welcome(edit connection: listener.Connection, seat: Seat, join: protocol.Join) -> Feed {
-  (sheet, seq) =
-    database.change(rules.no_caller(), (state, _) => { state.join(seat, join.key, join.since) })
-  if join.since is none {
+  // Waiting for memory can end in a refusal, which has to leave a free name free. So that join
+  // waits first, before the text's length is known.
+  if join.since is none and store.read_state(database.state(), state => state.is_free(seat)) {
+    connection.reserve_memory(welcome_bytes_per_char * max_length)
+  }
+
+  (was_free, (sheet, seq)) = database.change(rules.no_caller(), (state, _) => {
+    (state.is_free(seat), state.join(seat, join.key, join.since))
+  })
+
+  if join.since is none and not was_free {
     connection.reserve_memory(welcome_bytes_per_char * sheet.length())
   }
 

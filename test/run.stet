@@ -17,12 +17,12 @@ const key = "a secret that no file has"
 type Writer { socket: net.Conn, connection: listener.Connection, seq: Int = 0, revision: Int = 0 }
 
 // Returns the writer and the document's text.
-fn join(port: net.Port, document: Str, name: Str) -> (Writer, Text) {
+fn join(port: net.Port, document: Str, name: Str, secret: Str = key) -> (Writer, Text) {
   socket = net.connect("127.0.0.1", port)
   connection = listener.wrap_outgoing(socket.id(), 60s)
   var writer = Writer { socket, connection }
   request = json.object().put("type", "join").put("document", document).put("writer", name)
-  writer.send(request.put("key", key).finish())
+  writer.send(request.put("key", secret).finish())
   welcome = json.parse(writer.wait_for("joined"))
   writer.seq = welcome.at("seq").int()
   writer.revision = welcome.at("revision").int()
@@ -127,6 +127,18 @@ fn redo_largest_step(port: net.Port) {
   cy.undo()
   expect_text(port, "steps", "")
   cy.redo()
+  expect_text(port, "steps", "😄".repeat(max_length))
+}
+
+// Cy gives up his name, with the largest step to undo and the longest text.
+fn release_largest_step(port: net.Port) {
+  var cy = join(port, "steps", "cy").0
+  cy.send(`{"type":"release"}`)
+  _ = cy.wait_for("released")
+
+  var next = join(port, "steps", "cy", "the next holder's key").0
+  if next.seq != cy.seq { panic("the numbering didn't go on") }
+  next.undo()
   expect_text(port, "steps", "😄".repeat(max_length))
 }
 
@@ -286,6 +298,7 @@ fn main() {
   second = start_server(port)
   timed("reopening after a kill", () => reopen_longest(port))
   timed("redoing the largest step", () => redo_largest_step(port))
+  timed("releasing after the largest step", () => release_largest_step(port))
   if exec.stop(second, :term, 10s) is not :exited(0) { panic("the server didn't stop cleanly") }
   expect_private("data")
 }
