@@ -142,26 +142,40 @@ pub fn History.add(edit self, document: Name, take entry: Entry, previous: Sheet
 }
 
 // Returns the step to undo after this one, which has to be that writer's own.
-pub fn History.next_to_undo(self, document: Name, writer: Name, step: Revision) -> Revision? {
+pub fn History.next_to_undo(
+  self,
+  document: Name,
+  writer: Name,
+  released_at: Revision,
+  step: Revision,
+) -> Revision? {
   claim @entry(document, step) is some(entry)
     and entry.writer == writer
+    and step > released_at
     and entry.action is :edited(next) | :redone(some(_), next)
     and result == next
 
-  match @own_entry(document, writer, step).action {
+  match @own_entry(document, writer, released_at, step).action {
     :edited(next) | :redone(some(_), next) => next
     else => panic("a writer's undo stack has something other than a step")
   }
 }
 
 // Returns the undo to redo after this one, which has to be that writer's own.
-pub fn History.next_to_redo(self, document: Name, writer: Name, undo: Revision) -> Revision? {
+pub fn History.next_to_redo(
+  self,
+  document: Name,
+  writer: Name,
+  released_at: Revision,
+  undo: Revision,
+) -> Revision? {
   claim @entry(document, undo) is some(entry)
     and entry.writer == writer
+    and undo > released_at
     and entry.action is :undone(some(_))
     and result == entry.next_to_redo
 
-  entry = @own_entry(document, writer, undo)
+  entry = @own_entry(document, writer, released_at, undo)
   if entry.action is not :undone(some(_)) { panic("a writer's redo stack has something else") }
   entry.next_to_redo
 }
@@ -179,9 +193,19 @@ pub fn History.is_request(
   @entries.get((document, revision)) is some(entry) and entry.writer == writer and entry.seq == seq
 }
 
-fn History.own_entry(self, document: Name, writer: Name, revision: Revision) -> Entry {
+// A name's revisions up to `released_at` were made by someone else, who held it then.
+fn History.own_entry(
+  self,
+  document: Name,
+  writer: Name,
+  released_at: Revision,
+  revision: Revision,
+) -> Entry {
   entry = @entries.get((document, revision)) else panic("entries are never removed")
-  if entry.writer != writer { panic("a writer's stack has another writer's revision") }
+  if entry.writer != writer or revision <= released_at {
+    panic("a writer's stack has another writer's revision")
+  }
+
   entry
 }
 

@@ -12,11 +12,15 @@ spec fn State.key_hash(self, document: Name, writer: Name) -> [u8; 32]? {
   row.key_hash
 }
 
+spec fn State.released_at(self, document: Name, writer: Name) -> Revision {
+  @writers.row((document, writer))?.released_at else 0
+}
+
 // The text of an open document.
 spec fn State.sheet(self, document: Name) -> Frozen<Sheet>? { @rooms.row(document)?.sheet }
 
 spec fn State.work(self, document: Name, writer: Name) -> Work {
-  Work { history: @history, document, writer }
+  Work { history: @history, document, writer, released_at: @released_at(document, writer) }
 }
 
 spec fn State.next_to_undo(self, document: Name, writer: Name) -> Revision? {
@@ -47,15 +51,26 @@ spec fn State.may_follow(self, before: State) -> Bool {
     and (not (before.is_numbered() and before.is_stacked()) or @is_stacked())
 }
 
-// A name's key never changes.
+spec fn State.is_present(self, document: Name, writer: Name) -> Bool {
+  @rooms.row(document) is some(room) and room.visitors.has(writer)
+}
+
+// A name's key is never swapped for another, and only goes as its writer leaves the document.
 spec fn State.keeps_keys_of(self, before: State) -> Bool {
-  every id: (Name, Name) {
-    if before.writers.row(id) is some(writer) { @writers.row(id)?.key_hash == writer.key_hash }
+  every document: Name {
+    every writer: Name {
+      if before.key_hash(document, writer) is some(saved) {
+        @key_hash(document, writer) == saved
+          or (@key_hash(document, writer) is none
+            and before.is_present(document, writer)
+            and not @is_present(document, writer))
+      }
+    }
   }
 }
 
 // Revisions have no gaps, an open document is at the latest, and each writer's requests up to
-// `last_seq` are each one revision, in order.
+// `last_seq` are each one revision, in order. No release is later than the latest revision.
 spec fn State.is_numbered(self) -> Bool {
   every document: Name {
     @history.has_no_gaps(document)
@@ -63,6 +78,7 @@ spec fn State.is_numbered(self) -> Bool {
         or @sheet(document)?.heading.revision == @history.latest(document))
       and every writer: Name {
         @history.has_each_once(document, writer, @last_seq(document, writer))
+          and @released_at(document, writer) <= @history.latest(document)
       }
   }
 }
@@ -88,7 +104,11 @@ spec fn State.has_texts_of(self, before: State) -> Bool {
         and @writers.row(id) is some(writer)
         and writer.last_seq == 0
         and writer.last_edit == LastEdit {}
-        and writer.next_to_undo is none)
+        and writer.next_to_undo is none
+        and writer.released_at == 0)
+      or (before.writers.row(id) is some(free)
+        and @writers.row(id) is some(taken)
+        and free == Writer { ..taken, key_hash: none })
   }
 
   sheets_stay = every document: Name {
@@ -104,6 +124,19 @@ spec fn State.has_texts_of(self, before: State) -> Bool {
   identical(@history, before.history) and writers_stay and sheets_stay
 }
 
+// Whether this is `before` with that name free and nobody connected under it. Its numbering stays,
+// as do every text and revision, and every other name and seat.
+spec fn State.has_freed(self, before: State, seat: Seat) -> Bool {
+  @key_hash(seat.document, seat.writer) is none
+    and not @is_present(seat.document, seat.writer)
+    and @last_seq(seat.document, seat.writer) == before.last_seq(seat.document, seat.writer)
+    and @writers.differs_only_at(before.writers, (seat.document, seat.writer))
+    and State { ..self, writers: before.writers }.has_texts_of(before)
+    and every other: Seat {
+      @is_seated(other) == (other != seat and before.is_seated(other))
+    }
+}
+
 // Whether this is `before` with that request made the document's next revision, and no other.
 spec fn State.confirms(self, before: State, seat: Seat, seq: Seq) -> Bool {
   (id, revision) = ((seat.document, seat.writer), @history.latest(seat.document))
@@ -114,7 +147,8 @@ spec fn State.confirms(self, before: State, seat: Seat, seq: Seq) -> Bool {
     and next.revision() == revision
     and @history.seq_of(seat.document, seat.writer, revision) == seq
     and @last_seq(seat.document, seat.writer) == seq
-    and @writers.row(id)?.key_hash == before.writers.row(id)?.key_hash
+    and @key_hash(seat.document, seat.writer) == before.key_hash(seat.document, seat.writer)
+    and @released_at(seat.document, seat.writer) == before.released_at(seat.document, seat.writer)
     and @writers.differs_only_at(before.writers, id)
     and @rooms.differs_only_at(before.rooms, seat.document)
 }
@@ -349,11 +383,12 @@ proof fn stays_in_step(
 proof fn with_a_revision(before: State, after: State, seat: Seat, seq: Seq) {
   require after.confirms(before, seat, seq)
     and seq == before.last_seq(seat.document, seat.writer) + 1
-  require after.work(seat.document, seat.writer).moves(
-    seat.document,
-    before.next_to_undo(seat.document, seat.writer),
-    after.next_to_undo(seat.document, seat.writer),
-  )
+  require not before.is_numbered()
+    or after.work(seat.document, seat.writer).moves(
+      seat.document,
+      before.next_to_undo(seat.document, seat.writer),
+      after.next_to_undo(seat.document, seat.writer),
+    )
 
   claim after.may_follow(before)
 

@@ -3,20 +3,26 @@
 import ./history { History }
 import ./terms { Name, Revision }
 
-// One writer's view of one document's history.
-pub spec data Work { history: History, document: Name, writer: Name }
+// One writer's view of one document's history. Nothing up to `released_at` is theirs, even if it
+// has their name.
+pub spec data Work { history: History, document: Name, writer: Name, released_at: Revision }
 
 // Whether that revision begins a step of theirs. One that's redone begins again, with its redo.
 pub spec fn Work.has_step(self, revision: Revision) -> Bool {
   @history.entry(@document, revision) is some(entry)
     and entry.writer == @writer
+    and revision > @released_at
     and entry.action is :edited(_) | :redone(some(_), _)
 }
 
 // The step that a revision takes back, if it's an undo by this writer.
 pub spec fn Work.target_of(self, revision: Revision) -> Revision? {
   entry = @history.entry(@document, revision) else return none
-  if entry.writer == @writer and entry.action is :undone(target) { target } else { none }
+  if entry.writer == @writer and revision > @released_at and entry.action is :undone(target) {
+    target
+  } else {
+    none
+  }
 }
 
 // Whether it's a step of theirs that they haven't taken back.

@@ -34,6 +34,7 @@ data Writer {
   last_edit: LastEdit = LastEdit {},
   next_to_undo: Revision? = none,
   next_to_redo: Revision? = none,  // An undo of theirs.
+  released_at: Revision = 0,       // Revisions up to this one were made by its earlier holders.
 }
 
 pub type State {
@@ -67,9 +68,7 @@ pub fn State.join(edit self, seat: Seat, key: Key, since: Revision?) -> (Frozen<
   }
 
   // Nobody joins under a name without its key.
-  claim if succeeds {
-    @writers.row((seat.document, seat.writer))?.key_hash == sha256.sha256(key)
-  }
+  claim if succeeds { @key_hash(seat.document, seat.writer) == sha256.sha256(key) }
 
   // All that a wrong guess learns is that it's wrong. The right key, or a free name's, never is.
   claim if (old self).key_hash(seat.document, seat.writer) is some(saved)
@@ -113,10 +112,22 @@ pub fn State.is_free(self, seat: Seat) -> Bool {
 // Frees the writer's name, and their seat. The name's next holder is someone else, with a copy of
 // their own and no right to undo these steps, so only the numbering is passed on.
 pub fn State.release(edit self, seat: Seat) {
-  _ = @room(seat)
+  // Only the connection that holds the name can free it, and that one always can.
+  claim succeeds == (old self).is_seated(seat)
+  claim if succeeds { @has_freed(old self, seat) and @may_follow(old self) }
+
+  // Whoever takes the name has no step to undo or redo, and has made no edit.
+  claim if succeeds and (old self).is_numbered() {
+    @last_edit(seat) == LastEdit {} and every revision: Revision {
+      not @work(seat.document, seat.writer).has_step(revision)
+        and @work(seat.document, seat.writer).target_of(revision) is none
+    }
+  }
+
+  released_at = @room(seat).sheet.revision()
   last_seq = @writer(seat).last_seq
-  @writers.put((seat.document, seat.writer), Writer { key_hash: none, last_seq })
   @leave(seat)
+  @writers.put((seat.document, seat.writer), Writer { key_hash: none, last_seq, released_at })
 }
 
 pub fn State.leave(edit self, seat: Seat) {
@@ -262,6 +273,7 @@ fn State.open_step(self, seat: Seat, writer: Writer) -> Revision? {
 
 // The undos that the writer could redo next. Any more than these are left to be forgotten in time.
 fn State.latest_undos(self, seat: Seat, writer: Writer) -> Set<Revision> {
+  proved require writer.released_at == @released_at(seat.document, seat.writer)
   claim every undo: Revision {
     if result.has(undo) {
       @work(seat.document, seat.writer).target_of(undo) is not none
@@ -271,7 +283,7 @@ fn State.latest_undos(self, seat: Seat, writer: Writer) -> Set<Revision> {
   var undos = Set<Revision>(), next = writer.next_to_redo
   while undos.size < max_discarded {
     undo = next else break
-    next = @history.next_to_redo(seat.document, seat.writer, undo)
+    next = @history.next_to_redo(seat.document, seat.writer, writer.released_at, undo)
     undos.add(undo)
   }
 
@@ -306,7 +318,8 @@ pub fn State.undo(edit self, seat: Seat, seq: Seq) -> Outcome {
     entry.action = :undone(step)
     entry.next_to_redo = writer.next_to_redo
     undone = reverse_step(edit entry, sheet, :undo(step))
-    writer.next_to_undo = @history.next_to_undo(seat.document, seat.writer, step)
+    writer.next_to_undo =
+      @history.next_to_undo(seat.document, seat.writer, writer.released_at, step)
     writer.next_to_redo = undone.revision()
     undone
   } else {
@@ -343,7 +356,8 @@ pub fn State.redo(edit self, seat: Seat, seq: Seq) -> Outcome {
   next = if writer.next_to_redo is some(undo) and sheet.can_redo(undo) {
     entry.action = :redone(undo, writer.next_to_undo)
     redone = reverse_step(edit entry, sheet, :redo(undo))
-    writer.next_to_redo = @history.next_to_redo(seat.document, seat.writer, undo)
+    writer.next_to_redo =
+      @history.next_to_redo(seat.document, seat.writer, writer.released_at, undo)
     writer.next_to_undo = redone.revision()
     redone
   } else {
@@ -437,7 +451,8 @@ fn State.backlog(self, seat: Seat, writer: Writer, seen: Revision) -> Backlog {
 // Makes `next` the document's latest revision.
 fn State.commit(edit self, seat: Seat, writer: Writer, take next: Sheet, take entry: Entry) {
   proved require entry.writer == seat.writer
-  proved require @writers.row((seat.document, seat.writer))?.key_hash == writer.key_hash
+  proved require @writers.row((seat.document, seat.writer)) is some(saved)
+    and (saved.key_hash, saved.released_at) == (writer.key_hash, writer.released_at)
   proved require @sheet(seat.document) is some(previous)
     and next.revision() == previous.revision() + 1
   claim if (old self).is_seated(seat) { succeeds }
