@@ -27,11 +27,12 @@ Each message is a line of UTF-8 JSON, whose `type` is in the first column. Count
 
 | A client sends | With | To |
 |-|-|-|
-| `join` | `document`, `writer`, `key`, and perhaps `since` | Open a document, which starts empty at revision 0. This is the first line. The first `key` used with a name in a document is that name's from then on, so make it random. A returning writer gives the last revision they received as `since`. |
+| `join` | `document`, `writer`, `key`, and perhaps `since` | Open a document, which starts empty at revision 0. This is the first line. The first `key` used with a name in a document is that name's until it's released, so make it random. A returning writer gives the last revision they received as `since`. |
 | `edit` | `seq`, `revision`, `change`, and perhaps `continues` | Change the text. |
 | `undo` | `seq` | Take back this writer's latest step that still stands. |
 | `redo` | `seq` | Make the step that this writer most recently undid, and hasn't redone, stand again. Their own new edit discards all that they could have redone. |
 | `select` | `revision`, `anchor`, `head` | Show a selection, or a cursor if both ends are equal. |
+| `release` | Nothing else | Give up this name in this document, and leave. It makes no revision, and takes no `seq`. |
 
 - A **change** is a list of `{"keep":n}`, `{"insert":"text"}` and `{"delete":n}`, none of them empty. It reads the text from the start, and keeps what's left over.
 - **`revision`** is the last one that the client has received, and is never less than in its previous edit. A change or a selection refers to the client's own copy, which is that revision and all the edits that it has sent. It needn't wait for confirmations.
@@ -45,6 +46,7 @@ Each message is a line of UTF-8 JSON, whose `type` is in the first column. Count
 | `duplicate` | `seq` | That request was applied before, so this copy was ignored. |
 | `present` | `writer`, and perhaps `anchor` and `head` | Another writer is here, or chose a selection. It's in the text of the last revision sent. |
 | `left` | `writer` | They've gone. |
+| `released` | | The name is free, and that's on disk. The connection closes, and no later request on it is carried out. |
 | `error` | `reason` | The connection closes, and no later request on it is carried out. |
 
 After `too_far_behind`, `full` or `unavailable`, come back as after a dropped connection, since after the last of those the request may have been saved. `replaced` means that the writer joined on another connection. `too_long` means that the text would pass its limit, so join afresh and do without that request. `bad_request`, `wrong_key`, `bad_seq`, `bad_revision` and `out_of_range` are the client's mistakes.
@@ -71,6 +73,18 @@ After a **dropped connection**, join with `since`, and resend what's unconfirmed
 
 A **selection** is sent when it's chosen and to whoever joins, and the client moves it with each later revision. An end inside deleted text goes to where that text was. Text inserted exactly at an end goes before it if it's an edit by the selection's owner, or if that's the start of a selection that isn't empty. Otherwise it goes after.
 
+### Giving up a name
+A writer who has joined may send `{"type":"release"}`. Their earlier requests are carried out and confirmed first. Once the release is saved they get `released`, and the others get `left`, as when anyone goes. The text stays as it is, earlier revisions still carry the name, and the same name in other documents isn't affected.
+
+The name is then **free**. The next join under it that succeeds may use any key, the old one included, and that key is the name's from then on. A join that's refused leaves it free, though after `unavailable` or a dropped connection it may have been saved.
+
+Whoever takes it is a new writer, even with the old key:
+- Their `joined` gives the name's last applied `seq`, and their numbering goes on from there.
+- They have nothing to undo or redo, and their first edit starts a step. Nobody can undo or redo an earlier holder's steps.
+- Revisions under the name up to that `seq` are someone else's. So a client that takes a name with `since` applies those as it does any other writer's, and they confirm nothing.
+
+Send nothing after a release. If the connection drops before `released`, come back as usual, and resend what's unconfirmed and then the release. `wrong_key` then means that it was saved, and the name has been taken. To go on writing instead, first wait until all your requests are confirmed, since you may now be the name's next holder.
+
 ### Where typing ends up
 A **run** is one writer's inserts, each straight after the one before. Of runs that are typed at one place at once, the one whose first key arrives last goes first, and each stays whole. Someone who has received part of a run can type inside that part or at its end, and so split it.
 
@@ -85,7 +99,7 @@ An **undo** or a **redo** puts a passage back around what was typed inside it, w
 A text has up to 1,000,000 characters, a document 256 connected writers, a client's line 16 MiB (4 KiB for a join), a name 200 bytes, and a key 16 to 200 bytes. The server's own lines can be longer. An edit or a selection can be up to 10,000 revisions behind, or fewer if the changes are huge or the edit cuts them into very many pieces. Catching up has no limit. A step can be undone at least until it and those after it have deleted 1,000,000 characters. It can be redone at least until its undo and later revisions have removed more than 1,000,000. It's never undone or redone in part.
 
 ## What's proved
-The proofs are about the functions that carry out a request on the stored data, and that choose what to send. They take the store's word for how its tables behave, and say nothing of a call that panics or runs out of memory. Several rely on a *sound history*: revisions have no gaps, each request is one of them, and each writer's steps form their undo stack. A new data folder has one, and every change to the store is proved to keep it. Nothing checks that of data from an earlier version.
+The proofs are about the functions that carry out a request on the stored data, and that choose what to send. They take the store's word for how its tables behave, and say nothing of a call that panics or runs out of memory. Several rely on a *sound history*: revisions have no gaps, each request is one of them, and each writer's steps since their name was last released form their undo stack. A new data folder has one, and every change to the store is proved to keep it. Nothing checks that of data from an earlier version.
 
 - **Copies agree.** If the revisions that have yet to reach a writer turn their copy into the server's text, they still do after any edit that fits that copy, once they're shifted past it. An edit is merged with just the revisions that its writer missed, and each revision's change leads from the server's last text to its next. That a client shifts as the server does is only tested.
 - **Typing survives.** All that an edit types is in the text after it, in order, whatever was deleted around it. The edit removes nothing that its writer hadn't seen. This follows each single character, and not just ones that look alike.
@@ -98,18 +112,20 @@ The proofs are about the functions that carry out a request on the stored data, 
 - **A valid request is only refused for a limit.** That's `too_long` or `full`, and for an edit `too_far_behind`. This is about edits, undos and redos. That a request within the limits is accepted is only tested.
 - **Where an insert lands.** It goes straight after the character that it was typed after, in front of any typing there that its writer missed. That leaves out an insert whose character was deleted by a missed revision, or that missed both an edit and its undo. If all that it missed is a plain deletion and an undo without `restores` that brings it back whole, and its writer's earlier edits deleted none of that, it lands just where it was typed. It's also proved what's noted of an insert's place in a deletion, and how far a given place moves it among the deleted characters. Turning those notes into places is only tested.
 - **Selections stay with their text.** Through each revision, every character that's left stays on its side of both ends, and typing at an end goes to the side that the protocol gives, unless the character on the other side is deleted. Shifting a new selection past what its writer had missed, and announcing it, are only tested.
-- **A name needs its key.** A join under a known name succeeds only if its key has the hash that was saved, which never changes. Any other key gets `wrong_key` and changes nothing.
+- **A name needs its key.** A join under a name that's held succeeds only if its key has the hash that was saved. Any other key gets `wrong_key` and changes nothing. No change to the store swaps that hash for another, or removes it unless it also takes a writer of that name out of the document.
+- **Only its holder frees a name.** A release succeeds just when its connection is the one that's joined under the name. It leaves the name with no key and nobody connected, and changes no text, revision, `seq` or other name. No key gets `wrong_key` for a free name, and a join that succeeds saves its own. Confirming the earlier requests first, sending `released` only once it's saved, and that a refused join leaves the name free, are only tested.
+- **A name's steps aren't passed on.** After a release, none of the name's revisions so far counts as its holder's own step or undo. So the proofs above keep the next holder's undos, redos and continued edits away from them.
 - **Leaving frees one seat.** It takes out that connection and no other, and closes a document that has nobody left. That it's carried out for every connection that ends is only tested.
 - **The wire has the same changes.** A request's parts and a message's parts mean just what the server's own form of them does, and the text that's made for a newcomer is the server's. Reading and writing the JSON is only tested.
 
 ## What's checked as it runs
 - When a document is opened, none of its saved characters may be from a later revision than its page, and no page later than the document. Each character has to be shown just if its record says so. The proofs of undo and redo rely on that.
-- On every undo and redo, the step has to be the writer's own, which also covers data from an earlier version.
+- On every undo and redo, the step has to be the writer's own, and made since their name was last released, which also covers data from an earlier version.
 
 ## What's only tested
 - The whole round trip, from a line that's read to the lines that are sent. Three independent clients go through random delays, drops and power failures, and have to end with the same text, which without steps and redos has to be the one that they meant.
 - That runs stay whole over many keystrokes, and that an undo or a redo puts a passage back around what was typed inside it, with `restores` too. Drawn sessions of four writers try both.
-- That through any mix of steps, undos and redos, the text has the characters that a slow model gives.
-- That a confirmed edit survives a crash, a power failure or a disk fault, and that a document reopens with the same text and the same marks.
+- That through any mix of steps, undos and redos, the text has the characters that a slow model gives, even as names change hands.
+- That a confirmed edit or release survives a crash, a power failure or a disk fault, and that a document reopens with the same text and the same marks.
 - That nothing anyone else is sent depends on a writer's key, apart from whether a guess is right. How long a reply takes isn't compared.
 - Who is present, the timeouts, and the limits. test/run.stet tries the largest sizes on the built server, and checks that its files are private and hold no key.
