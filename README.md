@@ -99,27 +99,39 @@ An **undo** or a **redo** puts a passage back around what was typed inside it, w
 A text has up to 1,000,000 characters, a document 256 connected writers, a client's line 16 MiB (4 KiB for a join), a name 200 bytes, and a key 16 to 200 bytes. The server's own lines can be longer. An edit or a selection can be up to 10,000 revisions behind, or fewer if the changes are huge or the edit cuts them into very many pieces. Catching up has no limit. A step can be undone at least until it and those after it have deleted 1,000,000 characters. It can be redone at least until its undo and later revisions have removed more than 1,000,000. It's never undone or redone in part.
 
 ## What's proved
-The proofs are about the functions that carry out a request on the stored data, and that choose what to send. They take the store's word for how its tables behave, and say nothing of a call that panics or runs out of memory. Several rely on a *sound history*: revisions have no gaps, each request is one of them, and each writer's steps since their name was last released form their undo stack. A new data folder has one, and every change to the store is proved to keep it. Nothing checks that of data from an earlier version.
+The proofs are about the server's functions that carry out a request and choose what to send. They share these gaps:
+- They trust the store, and say nothing of a disk that fails, or of a call that panics or runs out of memory.
+- Those about the text hold while a document is open. It's closed whenever everyone has left, and that it reopens as it was is only tested.
+- Several need a *sound history*: revisions have no gaps, each request is one of them, and each writer's undo stack has just their own steps that stand. A new data folder has one, and every change is proved to keep it. Nothing checks that of data from an earlier version.
 
-- **Copies agree.** If the revisions that have yet to reach a writer turn their copy into the server's text, they still do after any edit that fits that copy, once they're shifted past it. An edit is merged with just the revisions that its writer missed, and each revision's change leads from the server's last text to its next. That a client shifts as the server does is only tested.
-- **Typing survives.** All that an edit types is in the text after it, in order, whatever was deleted around it. The edit removes nothing that its writer hadn't seen. This follows each single character, and not just ones that look alike.
-- **An undo spares other typing.** Each character is marked with the step that typed it, and an edit only joins a step if it has `continues`, and then its own writer's latest. An undo takes back all of its writer's latest step that stands, and every character that another step typed stays, in order. It takes nothing back only if no step of theirs stands, or that one has been forgotten. When that happens, and just when a step ends, are only tested.
-- **A redo cancels an undo.** If a writer undoes a step and their redo is the next revision, the text is as it was. What the step typed is still marked as theirs, and no other mark changes.
-- **A redo removes only what its step deleted.** It reverses all of one undo of its writer's own, and every character stays, in order, unless that undo took back its deletion. An undo of a step goes on top of its writer's redo stack, a redo takes the top one unless it's been forgotten, and their edit empties the stack.
-- **What's in the text.** Each character has a record of the steps that typed and deleted it, and is in the text just when that says that the first stands and none of the others do. An undo or a redo changes just its own step's part of every record. That the records stay right over a whole session, and that nothing is forgotten which can still be undone or redone, is only tested.
-- **A request is applied once.** A writer's next request makes exactly one revision, unless it's refused, and a resent one changes nothing. No revision is ever changed or removed.
-- **Nothing is missed.** A connection's next messages are made from the revisions after the last that it was told of, once each, in order and as they were saved. Each revision is marked as news, even an empty one. Waking the connections and sending the messages are only tested.
-- **A valid request is only refused for a limit.** That's `too_long` or `full`, and for an edit `too_far_behind`. This is about edits, undos and redos. That a request within the limits is accepted is only tested.
-- **Where an insert lands.** It goes straight after the character that it was typed after, in front of any typing there that its writer missed. That leaves out an insert whose character was deleted by a missed revision, or that missed both an edit and its undo. If all that it missed is a plain deletion and an undo without `restores` that brings it back whole, and its writer's earlier edits deleted none of that, it lands just where it was typed. It's also proved what's noted of an insert's place in a deletion, and how far a given place moves it among the deleted characters. Turning those notes into places is only tested.
-- **Selections stay with their text.** Through each revision, every character that's left stays on its side of both ends, and typing at an end goes to the side that the protocol gives, unless the character on the other side is deleted. Shifting a new selection past what its writer had missed, and announcing it, are only tested.
-- **A name needs its key.** A join under a name that's held succeeds only if its key has the hash that was saved. Any other key gets `wrong_key` and changes nothing. No change to the store swaps that hash for another, or removes it unless it also takes a writer of that name out of the document.
-- **Only its holder frees a name.** A release succeeds just when its connection is the one that's joined under the name. It leaves the name with no key and nobody connected, and changes no text, revision, `seq` or other name. No key gets `wrong_key` for a free name, and a join that succeeds saves its own. Confirming the earlier requests first, sending `released` only once it's saved, and that a refused join leaves the name free, are only tested.
-- **A name's steps aren't passed on.** After a release, none of the name's revisions so far counts as its holder's own step or undo. So the proofs above keep the next holder's undos, redos and continued edits away from them.
-- **Leaving frees one seat.** It takes out that connection and no other, and closes a document that has nobody left. That it's carried out for every connection that ends is only tested.
-- **The wire has the same changes.** A request's parts and a message's parts mean just what the server's own form of them does, and the text that's made for a newcomer is the server's. Reading and writing the JSON is only tested.
+Editing:
+- **Copies agree.** If a writer's copy will match the server's text once they've received what they missed, it still will after their next edit. Each revision's change leads from the server's last text to its next. That a client shifts changes as the server does is only tested.
+- **Typing survives.** All that an edit types is in the text after it, in order, whatever was deleted around it. The edit removes nothing that its writer hadn't seen.
+- **An insert lands where it was typed.** It goes straight after the character that it was typed after, in front of any typing there that its writer missed. That isn't proved if a missed revision deleted that character, or if the writer missed both an edit and its undo. Where the insert goes then is only tested, apart from the simplest case of one deletion and its undo.
+- **A request is applied once.** A writer's next edit, undo or redo makes exactly one revision, unless it's refused, and a resent one changes nothing. No revision is ever changed or removed.
+- **A valid edit, undo or redo is only refused for a limit.** It gets `too_long` or `full`, or if it's an edit, `too_far_behind`. That one within the limits is accepted is only tested.
+- **Selections stay with their text, as the server has them.** Through each revision, every character that's left stays on its side of both ends. Typing at an end goes to the side that the protocol gives, unless the character on the other side is deleted. Shifting a new selection past what its writer had missed, and announcing it, are only tested. The writer's own client can end up with it somewhere else, which is a bug in REVIEWS.md.
+
+Undo and redo:
+- **What's in the text.** Each character has a record of the steps that typed and deleted it. It's in the text just when its record says that the first stands and none of the others do. An undo or a redo changes only its own step's part of the records. The next four rules rely on those records. That they stay right over a whole session, and that nothing is forgotten too soon, is only tested.
+- **An edit never joins someone else's step.** It only joins a step if it has `continues`, and then its own writer's latest. Just when a step ends is only tested.
+- **An undo spares other typing.** It takes back all of its writer's latest step that stands, and every character that another step typed stays, in order. It does nothing if they have no such step, or that one has been forgotten.
+- **A redo removes only what its step deleted.** It reverses all of its writer's latest undo that's still to be redone, unless that's been forgotten. Their new edit leaves them nothing to redo. That the undo is their own is checked on every redo.
+- **A redo cancels an undo.** If a writer undoes a step and their redo is the next revision, the text is as it was, and each character is still its author's.
+
+Names:
+- **A name needs its key.** A join under a name that's held gets `wrong_key`, and changes nothing, unless its key has the saved hash. That hash is never swapped for another, and only a release removes it. The right key never gets `wrong_key`, but that its join succeeds is only tested.
+- **Only its holder frees a name.** A release succeeds just when its connection is the one that's joined under the name. It leaves the name with no key and nobody connected, and changes no text, revision, `seq` or other name. Confirming the earlier requests first, and sending `released` only once it's saved, are only tested.
+- **Any key can take a free name.** None gets `wrong_key`, and a join that succeeds saves its own. That the name stays free until then is only tested.
+- **A name's steps aren't passed on.** Its next holder can't undo or continue an earlier holder's step. That they can't redo one is checked on every redo.
+- **Leaving frees one seat.** It takes out that connection and no other, and closes a document that has nobody left. That this happens for every connection that ends is only tested.
+
+Messages:
+- **No revision is skipped.** A connection's next messages are made from the revisions after the last that it was told of, once each, in order and as they were saved. Starting a connection at the right revision, with that revision's text or from its `since`, is only tested. So are waking it and sending the messages.
+- **Changes mean the same on the wire.** Converting a change to or from the protocol's parts doesn't alter what it does. Reading and writing the JSON is only tested.
 
 ## What's checked as it runs
-- When a document is opened, none of its saved characters may be from a later revision than its page, and no page later than the document. Each character has to be shown just if its record says so. The proofs of undo and redo rely on that.
+- When a document is opened, nothing in its saved text may be dated later than the revision that saved it, and each character has to be shown just if its record says so. The proofs of undo and redo rely on that.
 - On every undo and redo, the step has to be the writer's own, and made since their name was last released, which also covers data from an earlier version.
 
 ## What's only tested
