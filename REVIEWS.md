@@ -1,5 +1,48 @@
 # Reviews
 
+## 2027-01-07, of 59f746a
+This looked where the review below didn't. It found two more bugs, which are numbered on from that one's. The code is the same, so those are still open.
+
+### Bugs
+**3. A writer's copy ends up different from everyone else's, if a try at reconnecting that they gave up on arrives late.** The text is `abc`, at revision 1. Bob types `X` after `b`, and his connection drops before that arrives. Ann deletes all three characters, which is revision 2. Then:
+
+1. Bob connects, and sends a join with `since` 1, and his edit as it was last sent. The network holds up both lines, so he gives up on that connection. (The test just wrote them late.)
+
+       {"type":"edit","seq":1,"revision":1,"change":[{"keep":2},{"insert":"X"}]}
+
+2. He joins on another, with `since` 1, and gets `joined` with `seq` 0, and revision 2. He resends the edit as shifted, and so drops its notes, as README.md says.
+
+       {"type":"edit","seq":1,"revision":2,"change":[{"insert":"X"}]}
+
+3. Ann undoes, which is revision 3, and Bob receives it.
+4. The two lines of step 1 arrive, ahead of the edit of step 2.
+5. Bob gets `replaced`, joins again with `since` 3, and gets revision 4, which confirms his `seq` 1.
+
+- Right answer: everyone has the same text (rule 1), whether that's `abXc` or `Xabc`. Bob used only the two ways of resending that README.md gives. If the late lines never arrive, he and the server both have `Xabc`.
+- What it did: the server has `abXc`, and Bob has `Xabc`. Both are at revision 4, with nothing unconfirmed.
+
+**4. After a long passage is deleted, each press of the Delete key at that place is 200 times slower than Backspace, and holds up every other document.** Ann pastes 906,000 characters, and sends `[{"keep":3000},{"delete":900000}]`, which leaves 6,000. She then holds down Delete, which sends `[{"keep":3000},{"delete":1}]` 1,000 times. Each is at the latest revision, and nobody else is in the document.
+
+- Right answer: all are confirmed in about a second. 1,000 presses of Backspace from the same place took 0.8 s, and the server wrote 12 MB.
+- What it did: it took 166 s, and wrote 4,600 MB. Meanwhile a typical edit in another document took 110 ms, up from 0.8 ms. It's as slow for another writer after a restart. After deleting 100,000 characters, a press took 18 ms.
+- Typing with two cursors is as slow, with nothing deleted. In a text of 800,000 characters, each `[{"keep":5},{"insert":"a"},{"keep":799000},{"insert":"a"}]` took 158 ms, and wrote 4.5 MB.
+
+**Bug 1 needs no replacement.** The text is `abc`, and Ann has selected a cursor at 2. Bob types `XYZ` after `a`, and then Ann's Backspace over `b` arrives, both at revision 1. The text is `aXYZc`. README.md's rules put her cursor at 1 in her own copy, and whoever joins is told 4.
+
+### For the owner to decide
+- **A slow reader may never hear that a name changed hands.** Bob stops reading during some long pastes by `editor`, who releases, and Cy takes the name. Bob then gets the revisions and a second `present` for `editor`, but no `left`, though the ticket and README.md say that the others get one.
+- **One long paste can drop most of a full room, if memory is limited.** With `STET_MEMORY=1G`, a paste of 1,000,000 emoji reset 172 of the 255 other connections, with no `error`. All could join again. Without that limit nobody was dropped, and the server took 2.3 GB.
+- **A client that closes its sending side isn't sent all that it missed.** One that joined with `since` 0 and did that got 783 of 3,003 revisions, and no `error`. A script that pipes a join into the server would meet this.
+
+### What else was tried
+All of this was on the built server, and none of it found a fault.
+- Data from the builds at 76fc1e1, 8a6a94f and 7cf87e9, both straight to this one and through each in turn. In 600 documents with crossing edits, copies agreed, undoing everything left an empty text, and every name could be released.
+- Writes that really failed, by a limit on the size of files, 25 times among four writers, with kills. All 6,161 confirmed revisions were kept, and no others. A real power failure still hasn't been tried.
+- Each data file removed, cut in half, or with a bit flipped, after a clean stop. The server refused to start, or ended the connections that needed the damaged part, or was unaffected. It never gave a wrong text. A folder behind a link worked, and one that was replaced while in use got `unavailable`.
+- Forgetting at its real size: 3,400 drawn edits, undos and redos of up to 1,000,000 characters, with kills, against a model that never forgets. The text always matched, and none of the 72 forgotten undos and redos came sooner than README.md allows.
+- The most finely cut steps that could be devised, over other writers' undone ones, and reopening after them. The slowest undo took 8 s, and the server took up to 950 MB.
+- 8,000 idle connections, 255 joins at once to the longest text, filling the memory with open documents, and 12,000 undos in a row followed by an edit.
+
 ## 2027-01-07, of 3d3c555
 Two bugs were found. Neither loses text or makes copies differ.
 
