@@ -255,6 +255,53 @@ fn fill_a_room(port: net.Port) {
   }
 }
 
+// In bytes. It's none on a system that doesn't say.
+fn written_by(server: exec.Child) -> Int? {
+  counts = io.read("/proc/{Exec.pid(server)}/io") catch io.Error { reason: :missing, .. } {
+    return none
+  }
+
+  line = counts.utf8_lossy().lines().first_where(it => it.starts_with("wchar: ")) else return none
+  line.trim_prefix("wchar: ").to_int()
+}
+
+// Sends the edits without waiting. All have to be confirmed in 10 s, with at most that much
+// written.
+fn Writer.type_fast(edit self, server: exec.Child, edits: [Text], megabytes: Int) {
+  (start, before) = (Clock.monotonic(), written_by(server))
+  for change in edits { @send_edit(change) }
+  for _ in edits {
+    @revision = json.parse(@wait_for("edited")).at("revision").int()
+    if Clock.monotonic() - start > 10s { panic("the keys took over 10 s") }
+  }
+
+  if (before, written_by(server)) is (some(was), some(now)) and now - was >= megabytes * 1_000_000 {
+    panic("the keys wrote {now - was} bytes")
+  }
+}
+
+fn press_delete_after_long_deletion(port: net.Port, server: exec.Child) {
+  var ann = join(port, "delete key", "ann").0
+  ann.make_edit(insert("x".repeat(3_000) + "y".repeat(900_000) + "z".repeat(3_000)))
+  ann.make_edit(`{"keep":3000},{"delete":900000}`)
+  ann.type_fast(server, List.filled(1_000, Text(`{"keep":3000},{"delete":1}`)), megabytes: 100)
+  expect_text(port, "delete key", "x".repeat(3_000) + "z".repeat(2_000))
+}
+
+fn undo_delete_key(port: net.Port) {
+  var ann = join(port, "delete key", "ann").0
+  ann.undo()
+  expect_text(port, "delete key", "x".repeat(3_000) + "z".repeat(2_001))
+}
+
+fn type_with_two_cursors(port: net.Port, server: exec.Child) {
+  var ann = join(port, "two cursors", "ann").0
+  ann.make_edit(insert("-".repeat(800_000)))
+  change: Text = `{"keep":5},{"insert":"a"},{"keep":799000},{"insert":"a"}`
+  ann.type_fast(server, List.filled(1_000, change), megabytes: 100)
+  if join(port, "two cursors", "reader").1.size != 802_000 { panic("keystrokes were lost") }
+}
+
 // The machine's other users can't read the documents, and no file has a writer's key.
 fn expect_private(path: Path) {
   details = file_details.metadata(path, follow: false) else panic("{path} is missing")
@@ -293,10 +340,13 @@ fn main() {
   timed("the largest steps", () => write_largest_steps(port))
   timed("typing inside a long step", () => type_inside_long_step(port))
   timed("the fullest room", () => fill_a_room(port))
+  timed("the Delete key after a long deletion", () => press_delete_after_long_deletion(port, first))
+  timed("two cursors far apart", () => type_with_two_cursors(port, first))
   _ = exec.stop(first, :kill, 10s)
 
   second = start_server(port)
   timed("reopening after a kill", () => reopen_longest(port))
+  timed("undoing the Delete key", () => undo_delete_key(port))
   timed("redoing the largest step", () => redo_largest_step(port))
   timed("releasing after the largest step", () => release_largest_step(port))
   if exec.stop(second, :term, 10s) is not :exited(0) { panic("the server didn't stop cleanly") }
