@@ -260,6 +260,35 @@ test "a keystroke and its undo each rewrite one page" {
   expect sheet.reversed(:undo(2)).0.pages.count(page => page.stamp.revision == 3) == 1
 }
 
+// A page may only be replaced if one of its cells changed, or something was typed in it or next to
+// it. No two cells may be alike.
+fn expect_no_needless_pages(previous: Sheet, next: Sheet) {
+  for page in previous.pages {
+    if next.pages.any(it => it.stamp == page.stamp) { continue }
+    (all, size) = (cells_of(next.pages), page.cells.size)
+    at = all.find(page.cells[0]) else continue
+    is_whole = at + size <= all.size and all[at..at + size] == page.cells[..]
+    is_by_typing = [at - 1, at + size].any(i => all.get(i)?.typed_in == next.revision())
+    expect not is_whole or is_by_typing
+  }
+}
+
+test "an edit, an undo or a redo only rewrites the pages on which it changes something" (
+  edits: List<List<Stroke>>,
+) {
+  var sheet = Sheet.new(page_size: each(1, 3)).edited([typing("abcdefghijklmnopqrstuvwxyz")])
+  for index, strokes in edits {
+    first_char = Char.of(u32(0x4e00 + 400 * index)) else panic("not a character")
+    next = sheet.edited(change_for(strokes, sheet.length(), first_char))
+    expect_no_needless_pages(sheet, next)
+
+    undone = next.reversed(:undo(next.revision())).0
+    expect_no_needless_pages(next, undone)
+    sheet = undone.reversed(:redo(undone.revision())).0
+    expect_no_needless_pages(undone, sheet)
+  }
+}
+
 test "pages that are later than their heading, or than their own stamp says, aren't opened" {
   sim.allow_panics(2)
   sheet = sheet_after([[typing("ab")], [:delete(1)]])
