@@ -81,9 +81,13 @@ pub fn add(edit change: Change, take part: Part) {
 
 // How far a change has been read: all the parts before `index`, and `used` characters of that one.
 // Of all that, `typed` characters were inserts.
-data Place { index: Size = 0, used: Int = 0, typed: Int = 0 }
+pub type Place { index: Size = 0, used: Int = 0, typed: Int = 0 }
 
-spec fn Place.is_in(self, change: [Part]) -> Bool {
+pub fn Place.new() -> Place { Place {} }
+
+pub fn Place.has_read(self, change: [Part]) -> Bool { @index == change.size }
+
+pub spec fn Place.is_in(self, change: [Part]) -> Bool {
   if @index < change.size {
     0 <= @used < change[@index].size()
   } else {
@@ -92,7 +96,7 @@ spec fn Place.is_in(self, change: [Part]) -> Bool {
 }
 
 // The steps that haven't been read.
-spec fn Place.rest(self, change: [Part]) -> [Step] {
+pub spec fn Place.rest(self, change: [Part]) -> [Step] {
   if @index >= change.size or not @is_in(change) { return [] }
   change[@index].steps()[@used..] + steps_of(change[@index + 1..])
 }
@@ -126,6 +130,28 @@ fn Place.copy_to(edit self, edit out: Change, change: [Part], count: Count) {
   })
 
   @advance(change, count)
+}
+
+// Reads what a change does to its next `length` characters, with any typing straight after them.
+pub fn Place.read(edit self, change: [Part], length: Size) -> Change {
+  proved require @is_in(change)
+  claim @is_in(change) and steps_of(result) + @rest(change) == (old self).rest(change)
+  claim steps.reach(steps_of(result)) <= length
+  claim @has_read(change) or steps.reach(steps_of(result)) == length
+
+  var out = Change(), left: Int = length
+  while @index < change.size {
+    invariant @is_in(change) and steps_of(out) + @rest(change) == (old self).rest(change)
+    invariant left >= 0 and steps.reach(steps_of(out)) == length - left
+
+    is_inserting = change[@index] is :insert(_)
+    count = if is_inserting { @left(change) } else { min(@left(change), left) }
+    if count == 0 { break }
+    @copy_to(edit out, change, count)
+    if not is_inserting { left -= count }
+  }
+
+  out
 }
 
 // Two changes are inserting at one place, and have typed `mine` and `theirs` characters before it.

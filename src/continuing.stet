@@ -5,8 +5,9 @@ import ./runs { Runs }
 import ./stories { erased, stories_of, story_of }
 import ./terms { Revision }
 
-// Makes all that the edit `revision` has just done part of an earlier step.
-pub fn join_step(edit cells: List<Cell>, revision: Revision, step: Revision) {
+// Makes all that the edit `revision` has just done part of an earlier step. It has deleted
+// `deleted_before` characters ahead of these cells.
+pub fn join_step(edit cells: List<Cell>, revision: Revision, step: Revision, deleted_before: Int) {
   proved require 0 < step < revision and is_just_edited(cells, revision)
   proved require all_before(before_edit(cells, revision), revision)
   claim all_as_of(cells, revision)
@@ -14,7 +15,7 @@ pub fn join_step(edit cells: List<Cell>, revision: Revision, step: Revision) {
   claim erased(stories_of(cells), step)
     == erased(stories_of(before_edit(old cells, revision)), step)
 
-  var deleted = 0, runs = Runs.new()
+  var deleted = deleted_before, runs = Runs.new()
   for edit cell in cells {
     invariant if runs.first is some((was, now)) { now.is_listing(was, step) }
 

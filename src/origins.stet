@@ -1,6 +1,5 @@
 // An undo of a step, or a redo, puts back characters that many revisions took out. This says where
 // each came from, so that an insert that crosses it can find its place by its notes.
-import ./cells { Cell }
 import ./pages { Hidden, Pages }
 import ./terms { Revision }
 
@@ -8,13 +7,17 @@ import ./terms { Revision }
 // `first` on. If there are none, that character belongs at this point but is still out.
 pub data Origin { revision: Revision, first: Int, count: Int }
 
-// `was` are the cells of these pages from the index `skipped` on, and `now` is what they've become.
-pub fn origins_of(all: Pages, was: [Cell], now: [Cell], skipped: Int) -> List<Origin> {
-  var origins = List<Origin>(), position: Int? = none
-  oldest = oldest_restored(was, now) else return origins
-  pages.each_hidden(all, oldest, (_, hidden) => {
-    Hidden { revision, number, .. } = hidden
-    if now.get(hidden.index - skipped) is some(cell) and cell.is_shown() {
+// `now` has the same cells as `was`, and those that are back were taken out by `oldest` or later.
+pub fn origins_of(was: Pages, now: Pages, oldest: Revision) -> List<Origin> {
+  var origins = List<Origin>(), position: Int? = none, page = 0, skipped = 0
+  pages.each_hidden(was, oldest, (_, hidden) => {
+    Hidden { index, revision, number, .. } = hidden
+    while index - skipped >= now[page].cells.size {
+      skipped += now[page].cells.size
+      page += 1
+    }
+
+    if now[page].cells[index - skipped].is_shown() {
       position = hidden.position
       add_restored(edit origins, revision, number)
     } else if position == hidden.position and revision > oldest {
@@ -26,17 +29,6 @@ pub fn origins_of(all: Pages, was: [Cell], now: [Cell], skipped: Int) -> List<Or
   })
 
   origins
-}
-
-fn oldest_restored(was: [Cell], now: [Cell]) -> Revision? {
-  var oldest: Revision? = none
-  for at, cell in was {
-    if cell.deleted_in is some(revision) and now[at].is_shown() {
-      oldest = min(revision, oldest else revision)
-    }
-  }
-
-  oldest
 }
 
 fn add_restored(edit origins: List<Origin>, revision: Revision, number: Int) {

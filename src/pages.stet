@@ -104,40 +104,10 @@ proof fn lengths_add_up(pages: [Frozen<Page>]) {
   }
 }
 
-// Returns where the pages that it touches start and end.
-pub fn touched_by(pages: [Frozen<Page>], reversal: Reversal) -> (Size, Size) {
-  claim result.0 <= result.1 <= pages.size
-  claim if every page in pages { all_as_of(page.cells, page.stamp.revision) } {
-    reversal.passes_by(joined(pages[..result.0])) and reversal.passes_by(joined(pages[result.1..]))
-  }
-
-  last = pages.find_last_where(page => page.is_touched_by(reversal))
-  to = if last is some(index) { index + 1 } else { 0 }
-  from = pages[..to].find_where(page => page.is_touched_by(reversal)) else to
-  (from, to)
-}
-
-fn Page.is_touched_by(self, reversal: Reversal) -> Bool {
+pub fn Page.is_touched_by(self, reversal: Reversal) -> Bool {
   claim if all_as_of(@cells, @stamp.revision) { result == not reversal.passes_by(@cells) }
 
   @stamp.revision >= reversal.target() and @cells.any(cell => reversal.touches(cell))
-}
-
-// Returns how many pages it takes to show `count` characters. That's at least one, if there is one.
-pub fn span(pages: [Frozen<Page>], count: Int) -> Size {
-  claim min(1, pages.size) <= result <= pages.size
-  claim if count <= text_of(joined(pages)).size { count <= text_of(joined(pages[..result])).size }
-  claim if result > 1 { text_of(joined(pages[..result - 1])).size < count }
-
-  var shown = 0
-  for at, page in pages {
-    invariant shown == text_of(joined(pages[..at])).size and (at == 0 or shown < count)
-
-    shown += page.length
-    if shown >= count { return at + 1 }
-  }
-
-  pages.size
 }
 
 // Returns how many pages it takes to hold `count` cells, hidden or not.

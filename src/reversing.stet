@@ -1,6 +1,7 @@
 // What an undo or a redo does to the cells.
 import ./cells { Cell, Deletion, Past, all_as_of, all_before, text_of }
 import ./changes { Change, Part, steps_of }
+import ./pages { PageSize, Pages, are_as_of, joined, paginate }
 import ./runs { Runs }
 import ./steps { Step, applied, reach, repeated }
 import ./stories { steps_for, stories_of, story_of }
@@ -74,68 +75,127 @@ fn Reversal.applied_to(self, cell: Cell, revision: Revision, number: Int) -> Cel
   if hidden.belongs_in_text() { hidden.shown_again() } else { hidden }
 }
 
-// Returns the cells once `revision` has made that reversal, and the change that does so too, which
-// starts by keeping `before` characters.
-pub fn reversed(
+// Returns the pages once `revision` has made that reversal, the change that does so too, and the
+// oldest revision that had taken out anything that's now back. Only the pages that it touches are
+// rewritten.
+pub fn Reversal.applied_to_pages(
+  self,
+  all: Pages,
+  revision: Revision,
+  page_size: PageSize,
+) -> (Pages, Change, Revision?) {
+  proved require @target() > 0 and revision > 0 and are_as_of(all, revision - 1)
+  spec was = joined(all)
+  spec now = joined(result.0)
+  claim are_as_of(result.0, revision)
+  claim stories_of(now) == stories.after(stories_of(was), self, revision)
+  claim applied(steps_of(result.1), text_of(was)) == text_of(now)
+    and reach(steps_of(result.1)) <= text_of(was).size
+
+  var out = Pages(), progress = Progress {}
+  out.reserve(all.size)
+  for at, page in all {
+    invariant are_as_of(out, revision)
+    invariant @leads(joined(all[..at]), joined(out), progress.steps(), revision)
+
+    spec (done, so_far) = (joined(out), progress.steps())
+    if page.is_touched_by(self) {
+      rewritten = reversed(page.cells, self, revision, edit progress)
+      out.append(paginate(rewritten, revision, page_size, out.size))
+    } else {
+      proof all_untouched(page.cells, self, revision)
+      progress.kept += page.length
+      out.push(page)
+    }
+  }
+
+  proof change_is_right(joined(all), joined(out), self, revision, steps_of(progress.change))
+  (out, progress.change, progress.oldest_restored)
+}
+
+// What a reversal has done to the cells so far.
+data Progress {
+  change: Change = [],
+  kept: Size = 0,  // How many characters it has kept since the last part of that.
+  plain: Int = 0,  // How many plain deletions it has taken back.
+  removed: Int = 0,
+  oldest_restored: Revision? = none,
+}
+
+spec fn Progress.steps(self) -> [Step] { steps_of(@change) + repeated(:keep, @kept) }
+
+// Whether `revision` makes that of the cells, by those steps.
+spec fn Reversal.leads(self, was: [Cell], now: [Cell], steps: [Step], revision: Revision) -> Bool {
+  stories_of(now) == stories.after(stories_of(was), self, revision)
+    and steps == steps_for(stories_of(was), self, revision)
+}
+
+fn reversed(
   cells: [Cell],
   reversal: Reversal,
   revision: Revision,
-  before: Size,
-) -> (List<Cell>, Change) {
+  edit progress: Progress,
+) -> List<Cell> {
   proved require reversal.target() > 0 and all_before(cells, revision)
-  claim stories_of(result.0) == stories.after(stories_of(cells), reversal, revision)
-  claim all_as_of(result.0, revision)
-  spec all_steps = repeated(:keep, before) + steps_for(stories_of(cells), reversal, revision)
-  claim steps_of(result.1) + repeated(:keep, all_steps.size - steps_of(result.1).size) == all_steps
+  claim stories_of(result) == stories.after(stories_of(cells), reversal, revision)
+  claim all_as_of(result, revision)
+  claim progress.steps()
+    == (old progress).steps() + steps_for(stories_of(cells), reversal, revision)
 
-  var out = List<Cell>(), change = Change(), kept: Int = before, plain = 0, removed = 0
-  var runs = Runs.new()
+  var out = List<Cell>(), runs = Runs.new()
   out.reserve(cells.size)
   for at, cell in cells {
-    invariant kept >= 0 and all_as_of(out, revision)
+    invariant all_as_of(out, revision)
     invariant stories_of(out) == stories.after(stories_of(cells[..at]), reversal, revision)
-    invariant steps_of(change) + repeated(:keep, kept)
-      == repeated(:keep, before) + steps_for(stories_of(cells[..at]), reversal, revision)
+    invariant progress.steps()
+      == (old progress).steps() + steps_for(stories_of(cells[..at]), reversal, revision)
     invariant if runs.first is some((was, now)) { reversal.turns(was, now, revision) }
 
     is_plain = reversal is :undo(step) and cell.plain_deletion() == step
-    if is_plain { plain += 1 }
+    if is_plain { progress.plain += 1 }
 
     var next = cell
     if reversal.touches(cell) {
       proof turns_alike(runs.first, cell.char, reversal, revision)
       next = runs.rewritten(cell, () => {
-        listed = if is_plain { cell.listing(reversal.target(), plain) } else { cell }
+        listed = if is_plain { cell.listing(reversal.target(), progress.plain) } else { cell }
         proof listing_keeps_story(cell, listed, reversal.target(), revision - 1)
-        reversal.applied_to(listed, revision, removed + 1)
+        reversal.applied_to(listed, revision, progress.removed + 1)
       })
     }
 
     proof one_more(cells, at, next, reversal, revision)
-    match (cell.is_shown(), next.is_shown()) {
-      (true, true) => kept += 1
-      (true, false) => {
-        removed += 1
-        add_after(edit change, edit kept, :delete(1))
-      }
-      (false, true) => add_after(edit change, edit kept, :insert([cell.char]))
-      (false, false) => {}
-    }
-
+    progress.note(cell, next)
     out.push(next)
   }
 
-  (out, change)
+  out
 }
 
-// Adds a part to a change, after the characters that have been kept since its last one.
-fn add_after(edit change: Change, edit kept: Int, take part: Part) {
-  claim kept == 0
-  claim steps_of(change) == steps_of(old change) + repeated(:keep, old kept) + (old part).steps()
+fn Progress.note(edit self, was: Cell, now: Cell) {
+  claim @steps() == (old self).steps() + step_between(was, now)
 
-  if kept > 0 { changes.add(edit change, :keep(kept)) }
-  kept = 0
-  changes.add(edit change, part)
+  match (was.deleted_in, now.is_shown()) {
+    (none, true) => @kept += 1
+    (none, false) => {
+      @removed += 1
+      @add(:delete(1))
+    }
+    (some(revision), true) => {
+      @oldest_restored = min(revision, @oldest_restored else revision)
+      @add(:insert([was.char]))
+    }
+    (some(_), false) => {}
+  }
+}
+
+// Adds a part to the change, after the characters that have been kept since its last one.
+fn Progress.add(edit self, take part: Part) {
+  claim @steps() == (old self).steps() + (old part).steps()
+
+  if @kept > 0 { changes.add(edit @change, :keep(@kept)) }
+  @kept = 0
+  changes.add(edit @change, part)
 }
 
 // ## Proofs
@@ -176,43 +236,37 @@ spec fn step_between(was: Cell, now: Cell) -> [Step] {
 }
 
 proof fn all_untouched(cells: [Cell], reversal: Reversal, revision: Revision) {
-  require reversal.passes_by(cells)
+  require reversal.passes_by(cells) and all_before(cells, revision)
 
-  claim stories.after(stories_of(cells), reversal, revision) == stories_of(cells)
+  claim reversal.leads(cells, cells, repeated(:keep, text_of(cells).size), revision)
+
+  if cells.size > 0 {
+    all_untouched(cells[1..], reversal, revision)
+    stories.belongs_if_there(cells[0])
+    prove story_of(cells[0]).after(reversal, revision) == story_of(cells[0])
+    prove stories_of(cells) == [story_of(cells[0])] + stories_of(cells[1..])
+  }
 }
 
-// Reversing the stretch that a step touched reverses the whole text.
-pub proof fn reverse_within(
-  before: [Cell],
-  stretch: [Cell],
-  after: [Cell],
-  rewritten: [Cell],
+// `sent` are the reversal's steps, without the keeps at their end.
+proof fn change_is_right(
+  was: [Cell],
+  now: [Cell],
   reversal: Reversal,
   revision: Revision,
   sent: [Step],
 ) {
-  spec local = steps_for(stories_of(stretch), reversal, revision)
-  spec all_steps = repeated(:keep, text_of(before).size) + local
+  spec all_steps = steps_for(stories_of(was), reversal, revision)
 
-  require reversal.passes_by(before) and reversal.passes_by(after)
-  require all_before(stretch, revision) and all_as_of(rewritten, revision)
-  require stories_of(rewritten) == stories.after(stories_of(stretch), reversal, revision)
-  require sent + repeated(:keep, all_steps.size - sent.size) == all_steps
+  require all_before(was, revision) and all_as_of(now, revision)
+  require reversal.leads(was, now, sent + repeated(:keep, all_steps.size - sent.size), revision)
 
-  spec (was, now) = (before + stretch + after, before + rewritten + after)
-  claim stories_of(now) == stories.after(stories_of(was), reversal, revision)
   claim applied(sent, text_of(was)) == text_of(now) and reach(sent) <= text_of(was).size
 
-  all_untouched(before, reversal, revision)
-  all_untouched(after, reversal, revision)
-  stories.shown_are_there(stretch, revision - 1)
-  stories.shown_are_there(rewritten, revision)
-  stories.steps_reverse(stories_of(stretch), reversal, revision)
-  prove reach(local) == text_of(stretch).size
-    and applied(local, text_of(stretch)) == text_of(rewritten)
-  prove text_of(was) == text_of(before) + text_of(stretch) + text_of(after)
-  steps.apply_within(local, text_of(before), text_of(stretch), text_of(after))
-  prove reach(all_steps) == text_of(before).size + text_of(stretch).size
+  stories.shown_are_there(was, revision - 1)
+  stories.shown_are_there(now, revision)
+  stories.steps_reverse(stories_of(was), reversal, revision)
+  prove reach(all_steps) == text_of(was).size and applied(all_steps, text_of(was)) == text_of(now)
   prove reach(all_steps) == reach(sent) + reach(repeated(:keep, all_steps.size - sent.size))
   steps.apply_last_keeps(sent, all_steps.size - sent.size, text_of(was))
 }

@@ -2,7 +2,7 @@
 import ./anchors { Anchors }
 import ./cells { Cell, all_as_of, before_edit, letters_of, text_of }
 import ./changes { Change, Part, steps_of }
-import ./continuing
+import ./editing { Rewrite }
 import ./forgetting { Horizon }
 import ./letters { Letter, apart_from, is_within, marked, traced, typed_by }
 import ./origins { Origin }
@@ -88,35 +88,16 @@ fn Sheet.next_revision(self) -> Revision {
   Revision.of(Int(@revision()) + 1) else fail Refusal.full
 }
 
-// Returns the next revision, in which `rewritten` takes the place of the pages from `from` to `to`.
-fn Sheet.spliced(self, from: Size, to: Size, rewritten: [Cell]) -> Sheet {
-  proved require from <= to <= @pages.size
-  proved require every cell in rewritten {
-    @revision() == Revision.max_value() or cell.is_as_of(@revision() + 1)
-  }
-
+// Returns the next revision, which has those pages.
+fn Sheet.followed_by(self, revision: Revision, take all: Pages) -> Sheet {
+  proved require revision > @revision() and are_as_of(all, revision)
   claim if succeeds {
-    joined(result.pages) == joined(@pages[..from]) + rewritten + joined(@pages[to..])
-  }
-
-  claim if succeeds { result.revision() == @revision() + 1 }
-  claim if succeeds {
-    result.heading == Heading { ..@heading, revision: result.revision() }
+    identical(result.pages, old all) and result.heading == Heading { ..@heading, revision }
   }
 
   // It's only refused at a limit.
-  claim if @revision() == Revision.max_value() {
-    fails Refusal.full
-  } else if text_of(joined(@pages[..from]) + rewritten + joined(@pages[to..])).size > max_length {
-    fails Refusal.too_long
-  } else {
-    succeeds
-  }
+  claim if text_of(joined(old all)).size > max_length { fails Refusal.too_long } else { succeeds }
 
-  revision = @next_revision()
-  var all = copy @pages[..from]
-  all.append(paginate(rewritten, revision, @page_size))
-  all.extend(@pages[to..])
   if length_of(all) > max_length { fail Refusal.too_long }
   Sheet {
     heading: Heading { ..@heading, revision },
@@ -165,26 +146,17 @@ pub fn Sheet.edited(
   }
 
   if changes.reach(change) > @length() { fail Refusal.out_of_range }
+  if changes.count_typed(change) > max_length { fail Refusal.too_long }
 
-  // A last part that keeps has no effect, and would make every page up to its end be rewritten.
-  var end = change.size
-  if change.last() is some(:keep(count)) {
-    end -= 1
-    proof letters.trace_last_keeps(
-      steps_of(change[..end]),
-      count,
-      @letters(),
-      continued else Revision.wrap(@revision() + 1),
-    )
-  }
-
-  var next = @rewritten_by(change[..end], @places_of(anchors), continued)
+  proof pages.cells_are_as_of(@pages, @revision())
+  revision = @next_revision()
+  rewrite = Rewrite { revision, step: continued else revision, places: @places_of(anchors) }
+  var next = @followed_by(revision, rewrite.applied_to(@pages, change, @page_size))
   if continued is not none { next.heading.has_steps = true }
   spec (whole, mark) = (next.stories(), continued else next.revision())
   next.forget_oldest(changes.count_deleted(change))
   proof stories.erase_after_forgetting(whole, mark, next.heading.horizon())
   proof stories.erase_after_forgetting(next.stories(), mark, next.heading.horizon())
-  proof pages.cells_are_as_of(@pages, @revision())
   proof letters.typing_is_marked(steps_of(change), @letters(), next.revision())
   proof letters.tracing_applies(steps_of(change), @letters(), mark)
   next
@@ -214,97 +186,6 @@ fn Sheet.places_of(self, anchors: Anchors) -> Places {
   }
 
   places
-}
-
-fn Sheet.rewritten_by(self, change: [Part], places: Places, continued: Revision?) -> Sheet {
-  proved require 0 < (continued else 1) and (continued else 0) <= @revision()
-  proved require reach(steps_of(change)) <= @characters().size
-  claim if succeeds {
-    step = continued else result.revision()
-    result.revision() == @revision() + 1
-      and result.letters() == traced(steps_of(change), @letters(), step)
-      and erased(result.stories(), step) == erased(@stories(), step)
-  }
-
-  claim succeeds or fails Refusal.too_long or fails Refusal.full
-
-  if changes.count_typed(change) > max_length { fail Refusal.too_long }
-  revision = @next_revision()
-  spec mark = continued else revision
-  (from, local) = skip_kept_pages(@pages, change)
-  proof split_at(@pages, from, from)
-  reached = from + pages.span(@pages[from..], changes.reach(local))
-  to = max(reached, pages.holding(@pages, places.furthest))
-  proof split_at(@pages, from, to)
-  prove @pages[from..][..reached - from] == @pages[from..to][..reached - from]
-  proof split_at(@pages[from..to], 0, reached - from)
-  proof letters.trace_within(
-    steps_of(local),
-    letters_of(joined(@pages[..from])),
-    letters_of(joined(@pages[from..to])),
-    letters_of(joined(@pages[to..])),
-    mark,
-  )
-  proof pages.cells_are_as_of(@pages[..from], @revision())
-  proof pages.cells_are_as_of(@pages[from..to], @revision())
-  proof pages.cells_are_as_of(@pages[to..], @revision())
-  proof cells.undo_passes_by(joined(@pages[..from]), revision)
-  proof cells.undo_passes_by(joined(@pages[to..]), revision)
-  var rewritten = cells.edited(cells_of(@pages[from..to]), local, revision)
-  if places.furthest > 0 {
-    skipped = @pages[..from].sum(page => page.cells.size)
-    rewritten = places.applied_to(rewritten, revision, skipped)
-  }
-
-  prove before_edit(rewritten, revision) == joined(@pages[from..to])
-  proof stories.edit_is_erased(rewritten, revision)
-  proof letters.remark_typing(steps_of(local), letters_of(joined(@pages[from..to])), revision, mark)
-  if continued is some(step) { continuing.join_step(edit rewritten, revision, step) }
-
-  // The stretch has the change's letters, and so the whole text does.
-  prove letters_of(rewritten) == traced(steps_of(local), letters_of(joined(@pages[from..to])), mark)
-  prove letters_of(joined(@pages[..from]) + rewritten + joined(@pages[to..]))
-    == traced(steps_of(change), @letters(), mark)
-  prove erased(stories_of(rewritten), mark) == erased(stories_of(joined(@pages[from..to])), mark)
-  proof stories.erase_within(
-    joined(@pages[..from]),
-    joined(@pages[from..to]),
-    rewritten,
-    joined(@pages[to..]),
-    mark,
-  )
-  prove erased(stories_of(joined(@pages[..from]) + rewritten + joined(@pages[to..])), mark)
-    == erased(@stories(), mark)
-  @spliced(from, to, rewritten)
-}
-
-// Returns how many pages a change starts by keeping, and the change to the text after those.
-fn skip_kept_pages(all: Pages, change: [Part]) -> (Size, Change) {
-  proved require reach(steps_of(change)) <= text_of(joined(all)).size
-  claim result.0 <= all.size
-  claim steps_of(change)
-    == repeated(:keep, text_of(joined(all[..result.0])).size) + steps_of(result.1)
-  claim typed_by(steps_of(result.1)) == typed_by(steps_of(change))
-
-  some(:keep(count)) = change.first() else return (0, copy change)
-  prove steps_of(change) == repeated(:keep, count) + steps_of(change[1..])
-  from = pages.span(all, count) - 1
-  skipped = length_of(all[..from])
-  var local: Change = [:keep(count - skipped)]
-  local.extend(change[1..])
-  (from, local)
-}
-
-proof fn split_at(all: Pages, from: Int, to: Int) {
-  require 0 <= from <= to <= all.size
-
-  claim joined(all) == joined(all[..from]) + joined(all[from..to]) + joined(all[to..])
-  claim text_of(joined(all))
-    == text_of(joined(all[..from])) + text_of(joined(all[from..to])) + text_of(joined(all[to..]))
-  claim letters_of(joined(all))
-    == letters_of(joined(all[..from]))
-      + letters_of(joined(all[from..to]))
-      + letters_of(joined(all[to..]))
 }
 
 // ## Undoing and redoing
@@ -358,24 +239,16 @@ pub fn Sheet.reversed(self, reversal: Reversal) -> (Sheet, Change, List<Origin>)
 
   claim if succeeds { result.0.can_redo(result.0.revision()) }
 
-  (from, to) = pages.touched_by(@pages, reversal)
-  (stretch, revision) = (cells_of(@pages[from..to]), @next_revision())
-  proof split_at(@pages, from, to)
-  proof pages.cells_are_as_of(@pages[from..to], @revision())
-  (rewritten, change) = reversing.reversed(stretch, reversal, revision, length_of(@pages[..from]))
+  revision = @next_revision()
+  (all, change, oldest) = reversal.applied_to_pages(@pages, revision, @page_size)
   has_steps = @heading.has_steps or reversal is :redo(_)
-  skipped = @pages[..from].sum(page => page.cells.size)
-  restores = if has_steps { origins.origins_of(@pages, stretch, rewritten, skipped) } else { [] }
-  var next = @spliced(from, to, rewritten)
-  proof reversing.reverse_within(
-    joined(@pages[..from]),
-    stretch,
-    joined(@pages[to..]),
-    rewritten,
-    reversal,
-    revision,
-    steps_of(change),
-  )
+  restores = if has_steps and oldest is some(from) {
+    origins.origins_of(@pages, all, from)
+  } else {
+    []
+  }
+
+  var next = @followed_by(revision, all)
   proof shows_its_stories(self)
   proof stories.undo_spares(@stories(), reversal.target(), revision)
   proof redoing.redo_spares(@stories(), reversal.target(), revision)
