@@ -302,6 +302,21 @@ fn type_with_two_cursors(port: net.Port, server: exec.Child) {
   if join(port, "two cursors", "reader").1.size != 802_000 { panic("keystrokes were lost") }
 }
 
+fn resend_past_long_paste(port: net.Port, server: exec.Child) {
+  var ann = join(port, "resent", "ann").0
+  ann.make_edit(insert("x".repeat(2_000)))
+  var bob = join(port, "resent", "bob").0
+  ann.make_edit("\{\"keep\":2000},{insert("p".repeat(900_000))}")
+  _ = bob.wait_for("edited")  // His revision stays where it was.
+  keys = List.filled_by(2_000, i => "\{\"keep\":{100 + i}},{insert("b")}")
+  bob.type_fast(server, keys, megabytes: 200)
+  expect_text(
+    port,
+    "resent",
+    "x".repeat(100) + "b".repeat(2_000) + "x".repeat(1_900) + "p".repeat(900_000),
+  )
+}
+
 // The machine's other users can't read the documents, and no file has a writer's key.
 fn expect_private(path: Path) {
   details = file_details.metadata(path, follow: false) else panic("{path} is missing")
@@ -342,6 +357,7 @@ fn main() {
   timed("the fullest room", () => fill_a_room(port))
   timed("the Delete key after a long deletion", () => press_delete_after_long_deletion(port, first))
   timed("two cursors far apart", () => type_with_two_cursors(port, first))
+  timed("resending past a long paste", () => resend_past_long_paste(port, first))
   _ = exec.stop(first, :kill, 10s)
 
   second = start_server(port)
