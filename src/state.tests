@@ -166,6 +166,36 @@ test "whatever crosses, and however it's resent, every copy ends with the same t
   _ = session.settle()
 }
 
+// What's saved for the writer with each of their edits, by its size when it's printed.
+fn Session.row_size(self, who: Int) -> Int { "{@state.writer(@peers[who].seat).last_edit}".size }
+
+// The same requests, in which each inserted character is repeated that many times.
+fn stretched_row_size(seed: u32, times: Int) -> Int {
+  var rng = random.new(seed), session = Session.new(["ann", "bob"])
+  for _ in 0..12 {
+    who = rng.below(2)
+    size = session.copy_of(who).size / times
+    at = rng.below(size + 1)
+    match rng.below(5) {
+      0 => session.request(who, none)
+      1 => session.redo(who)
+      2 => session.request(who, List.filled(at * times, Step.delete))
+      else => session.insert(who, at * times, "a".repeat(times))
+    }
+
+    session.deliver(who)
+  }
+
+  session.row_size(0) + session.row_size(1)
+}
+
+// A larger count has more digits.
+test "what's saved with a keystroke doesn't grow with the length of what its writer missed" (
+  seed: u32,
+) {
+  expect stretched_row_size(seed, 400) <= 2 * stretched_row_size(seed, 1)
+}
+
 // ## Runs of typing
 
 // Every order in which writers' requests can arrive, given how many each one has.
