@@ -232,7 +232,7 @@ pub spec fn inserts_of(change: [Part]) -> [Insert] {
   last = change.last() else return []
   before = change[..change.size - 1]
   insert = Insert { typed: typed_by(steps_of(before)).size, at: reach(steps_of(before)) }
-  inserts_of(before) + if last is :insert(_) { [insert] } else { [] }
+  inserts_of(before) + if last.is_typing() { [insert] } else { [] }
 }
 
 // For each insert that has any of the cuts before it, its first character, and one more than the
@@ -297,9 +297,9 @@ pub fn Anchors.note(edit self, change: [Part], revision: Revision, cuts: [Cut]) 
 
     prove steps_of(change[..index + 1]) == steps_of(done) + part.steps()
     prove inserts_of(change[..index + 1])
-      == inserts_of(done) + if part is :insert(_) { [Insert { typed, at }] } else { [] }
+      == inserts_of(done) + if part.is_typing() { [Insert { typed, at }] } else { [] }
     proof landing.in_one_run(part.steps(), 0)
-    if part is not :insert(_) {
+    if not part.is_typing() {
       at += part.size()
       continue
     }

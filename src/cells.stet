@@ -195,20 +195,22 @@ spec fn output_of(part: Part, text: [Letter], mark: Revision) -> [Letter] {
   match part {
     :insert(typed) => typed.map(char => Letter { char, mark })
     :keep(count) => text[..min(count, text.size)]
-    :delete(_) => []
+    :delete(_) | :blank(_) => []
   }
 }
 
 proof fn apply_first_part(part: Part, later_steps: [Step], text: [Letter], mark: Revision) {
   require reach(part.steps()) <= text.size
 
-  claim traced(part.steps() + later_steps, text, mark)
-    == output_of(part, text, mark) + traced(later_steps, text[reach(part.steps())..], mark)
+  claim part is :blank(_)
+    or traced(part.steps() + later_steps, text, mark)
+      == output_of(part, text, mark) + traced(later_steps, text[reach(part.steps())..], mark)
 
   match part {
     :insert(typed) => letters.trace_inserts(typed, later_steps, text, mark)
     :keep(count) => letters.trace_keeps(count, later_steps, text, mark)
     :delete(count) => letters.trace_deletes(count, later_steps, text, mark)
+    :blank(_) => {}
   }
 }
 
@@ -246,6 +248,7 @@ fn apply_part(edit out: List<Cell>, part: Part, rest: [Cell], revision: Revision
       out.append(rest[..end].map(cell => cell.hidden_by(revision)))
       end
     }
+    :blank(_) => panic("an edit has all its characters")
   }
 }
 

@@ -8,7 +8,8 @@ pub type Count = Int where it >= 1
 pub type Typed = List<Char> where it.size >= 1
 
 // A change reads a text from its start, a part at a time, and keeps whatever follows its last part.
-pub type Part = keep(Count) | insert(Typed) | delete(Count)
+// A blank is an insert without its characters, in a change that's only kept to shift others past.
+pub type Part = keep(Count) | insert(Typed) | delete(Count) | blank(Count)
 pub type Change = List<Part>
 
 // Which of two changes the server took first. Where both insert at one place, the later one's text
@@ -26,6 +27,7 @@ pub spec fn Part.steps(self) -> [Step] {
     :keep(count) => repeated(:keep, count)
     :delete(count) => repeated(:delete, count)
     :insert(typed) => typed.map(char => Step.insert(char))
+    :blank(count) => repeated(:insert(' '), count)
   }
 }
 
@@ -33,16 +35,23 @@ pub spec fn steps_of(change: [Part]) -> [Step] { change.flat_map(part => part.st
 
 pub fn Part.size(self) -> Count {
   match self {
-    :keep(count) | :delete(count) => count
+    :keep(count) | :delete(count) | :blank(count) => count
     :insert(typed) => typed.size
   }
+}
+
+pub fn Part.is_typing(self) -> Bool { self is :insert(_) | :blank(_) }
+
+// The same change, with blanks for its inserts.
+pub fn blanked(change: [Part]) -> Change {
+  change.map(part => if part is :insert(typed) { :blank(typed.size) } else { part })
 }
 
 // How many characters of a text a change reads.
 pub fn reach(change: [Part]) -> Int {
   claim result == steps.reach(steps_of(change))
 
-  change.sum(part => if part is :insert(_) { 0 } else { part.size() })
+  change.sum(part => if part.is_typing() { 0 } else { part.size() })
 }
 
 // How many characters a change types.
@@ -52,7 +61,7 @@ pub fn count_typed(change: [Part]) -> Int {
   var count = 0
   for part in change {
     proof landing.in_one_run(part.steps(), 0)
-    if part is :insert(typed) { count += typed.size }
+    if part.is_typing() { count += part.size() }
   }
 
   count
@@ -72,6 +81,7 @@ pub fn add(edit change: Change, take part: Part) {
     (:keep(first), :keep(second)) => change.push(:keep(first + second))
     (:delete(first), :delete(second)) => change.push(:delete(first + second))
     (:insert(first), :insert(second)) => change.push(:insert(first + second))
+    (:blank(first), :blank(second)) => change.push(:blank(first + second))
     (first, second) => {
       change.push(first)
       change.push(second)
@@ -106,9 +116,9 @@ fn Place.left(self, change: [Part]) -> Int { change[@index].size() - @used }
 fn Place.advance(edit self, change: [Part], count: Count) {
   proved require @is_in(change) and @index < change.size and count <= @left(change)
   claim @is_in(change) and @rest(change) == (old self).rest(change)[count..]
-  claim @typed == old @typed + if change[old @index] is :insert(_) { count } else { 0 }
+  claim @typed == old @typed + if change[old @index].is_typing() { count } else { 0 }
 
-  if change[@index] is :insert(_) { @typed += count }
+  if change[@index].is_typing() { @typed += count }
   if count == @left(change) {
     self = Place { index: @index + 1, typed: @typed }
   } else {
@@ -120,13 +130,14 @@ fn Place.advance(edit self, change: [Part], count: Count) {
 fn Place.copy_to(edit self, edit out: Change, change: [Part], count: Count) {
   proved require @is_in(change) and @index < change.size and count <= @left(change)
   claim @is_in(change) and @rest(change) == (old self).rest(change)[count..]
-  claim @typed == old @typed + if change[old @index] is :insert(_) { count } else { 0 }
+  claim @typed == old @typed + if change[old @index].is_typing() { count } else { 0 }
   claim steps_of(out) == steps_of(old out) + (old self).rest(change)[..count]
 
   add(edit out, match change[@index] {
     :keep(_) => :keep(count)
     :delete(_) => :delete(count)
     :insert(typed) => :insert(copy typed[@used..@used + count])
+    :blank(_) => :blank(count)
   })
 
   @advance(change, count)
@@ -144,7 +155,7 @@ pub fn Place.read(edit self, change: [Part], length: Size) -> Change {
     invariant @is_in(change) and steps_of(out) + @rest(change) == (old self).rest(change)
     invariant left >= 0 and steps.reach(steps_of(out)) == length - left
 
-    is_inserting = change[@index] is :insert(_)
+    is_inserting = change[@index].is_typing()
     count = if is_inserting { @left(change) } else { min(@left(change), left) }
     if count == 0 { break }
     @copy_to(edit out, change, count)
@@ -193,11 +204,11 @@ pub fn shift(change: [Part], other: [Part], turn: Turn, waits: Waits = Map()) ->
     spec my_rest = mine.rest(change)
     spec their_rest = theirs.rest(other)
     spec tie = Tie { turn, waits, mine: mine.typed, theirs: theirs.typed }
-    is_inserting = change[mine.index] is :insert(_)
-    if theirs.index == other.size or (is_inserting and other[theirs.index] is not :insert(_)) {
+    is_inserting = change[mine.index].is_typing()
+    if theirs.index == other.size or (is_inserting and not other[theirs.index].is_typing()) {
       proof steps.shift_own_typing(my_rest, their_rest, tie, mine.left(change))
       mine.copy_to(edit shifted, change, mine.left(change))
-    } else if other[theirs.index] is :insert(_) {
+    } else if other[theirs.index].is_typing() {
       count = if is_inserting {
         lead(other_turn, waits, theirs.typed, mine.typed, theirs.left(other))
       } else {

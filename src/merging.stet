@@ -32,13 +32,18 @@ pub data Unseen {
   restores: List<Origin> = [],    // Where its inserts came from, if it says.
 }
 
-// Roughly the bytes that a change takes, and so the work of shifting it.
+// Roughly the bytes that a change takes with all its characters, and so the work of shifting it.
 fn weight(change: [Part]) -> Int {
-  change.sum(part => if part is :insert(typed) { 32 + 4 * typed.size } else { 32 })
+  change.sum(part => if part.is_typing() { 32 + 4 * part.size() } else { 32 })
 }
 
 fn Unseen.weight(self) -> Int {
   weight(@change) + 16 * @also_deleted.size + 24 * @restores.size
+}
+
+// The same revisions without the characters that they type, which shifting past them doesn't need.
+pub fn blanked(revisions: [Unseen]) -> List<Unseen> {
+  revisions.map(it => Unseen { ..it, change: changes.blanked(it.change) })
 }
 
 pub spec fn total_weight(revisions: [Unseen]) -> Int { revisions.sum(it => it.weight()) }

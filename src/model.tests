@@ -9,6 +9,7 @@ pub fn steps_of(change: [Part]) -> List<Step> {
     :keep(count) => List.filled(count, Step.keep)
     :delete(count) => List.filled(count, Step.delete)
     :insert(typed) => typed.map(char => Step.insert(char))
+    :blank(count) => List.filled(count, Step.insert(' '))
   })
 }
 

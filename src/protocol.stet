@@ -104,6 +104,7 @@ fn wire_part(part: Part) -> WirePart {
       :insert(text)
     }
     :delete(count) => :delete(count)
+    :blank(_) => panic("a revision has all its characters")
   }
 }
 

@@ -69,9 +69,9 @@ fn shift_end(end: Int, other_end: Int, part: Part, at: Int, author: Author) -> I
   match part {
     :keep(_) => end
     :delete(count) => if end > at { max(end - count, at) } else { end }
-    :insert(typed) => {
+    :insert(_) | :blank(_) => {
       is_pushed = end > at or (end == at and (author is :owner or end < other_end))
-      if is_pushed { end + typed.size } else { end }
+      if is_pushed { end + part.size() } else { end }
     }
   }
 }
@@ -93,7 +93,7 @@ proof fn end_moves(
   require next == match part {
     :keep(_) => now
     :delete(_) => if now > start { max(now - size, start) } else { now }
-    :insert(_) => if is_pushed { now + size } else { now }
+    :insert(_) | :blank(_) => if is_pushed { now + size } else { now }
   }
 
   spec held = was >= 0

@@ -24,7 +24,7 @@ const max_discarded = 10_000  // Each is read from the disk, so one edit only lo
 data LastEdit {
   seen: Revision = 0,         // The last revision that they had received.
   revision: Revision = 0,     // The revision that the edit became.
-  unseen: List<Unseen> = [],  // Those in between, apart from their own edits.
+  unseen: List<Unseen> = [],  // Those in between, apart from their own edits, with blanks.
 }
 
 // What a document remembers of a name that someone has joined it under.
@@ -255,7 +255,7 @@ pub fn State.make_edit(
     :edited(writer.next_to_undo)
   }
 
-  writer.last_edit = LastEdit { seen, revision: next.revision(), unseen }
+  writer.last_edit = LastEdit { seen, revision: next.revision(), unseen: merging.blanked(unseen) }
   writer.next_to_undo = continued else next.revision()
   writer.next_to_redo = none
   @commit(seat, writer, next, Entry { writer: seat.writer, seq, action, change: shifted })
