@@ -24,8 +24,11 @@ pub type Client {
   pub readonly text: Text = "",
   pub readonly revision: Int = 0,
   pub readonly last_seq: Int = 0,
+  pub readonly unsaved: List<Text> = [],  // The requests that it knows weren't saved.
+  pub readonly has_copy: Bool = true,
   pending: List<Pending> = [],
   seq_at_join: Int = 0,
+  revision_at_join: Int? = none,
   inherited_seq: Int,                      // Requests up to this one were an earlier holder's.
   standing: Map<Text, List<Int>> = Map(),  // The revisions of each writer's edits that stand.
 }
@@ -34,7 +37,20 @@ pub fn Client.new(name: Str, inherited_seq: Int = 0) -> Client {
   Client { name, last_seq: inherited_seq, inherited_seq }
 }
 
+// One that has to be sent the text.
+pub fn Client.without_copy(name: Str) -> Client { Client { ..Client.new(name), has_copy: false } }
+
 pub fn Client.is_confirmed(self) -> Bool { @pending.is_empty() }
+
+// Whether it has received all that there was when it joined.
+pub fn Client.is_caught_up(self) -> Bool { @revision_at_join is some(it) and @revision >= it }
+
+pub fn Client.join_line(edit self, key: Str) -> Text {
+  @revision_at_join = none
+  var fields = "\"document\":\"plan\",\"writer\":\"{@name}\",\"key\":\"{key}\""
+  if @has_copy { fields.add(",\"since\":{@revision}") }
+  "\{\"type\":\"join\",{fields}}"
+}
 
 // Applies an edit at once, or with no steps asks for an undo. Returns the line to send.
 pub fn Client.request(edit self, take steps: List<Step>?, continues: Bool = false) -> Text {
@@ -82,11 +98,21 @@ fn Pending.line_at(edit self, revision: Int) -> Text {
   @last_sent_as
 }
 
+fn Client.take_welcome(edit self, message: json.Node) {
+  @seq_at_join = message.at("seq").int()
+  @revision_at_join = message.at("revision").int()
+  @text = message.at("text").opt_text() else return
+  @has_copy = true
+  @revision = message.at("revision").int()
+  @last_seq = @seq_at_join
+  @standing.clear()
+}
+
 pub fn Client.receive(edit self, line: Str) {
   message = json.parse(line)
   kind = message.at("type").text()
   expect kind != "error"
-  if kind == "joined" { @seq_at_join = message.at("seq").int() }
+  if kind == "joined" { @take_welcome(message.root()) }
   if kind is not "edited" | "undone" | "redone" { return }
 
   expect message.at("revision").int() == @revision + 1

@@ -1385,3 +1385,169 @@ test "through delays, drops and power failures, all end with one text, which is 
     if not has_steps { expect_intents_met(text, intents) }
   })
 }
+
+// ## Devices
+
+// A copy of the document on one device, and its latest connection.
+type Gadget {
+  label: Text,
+  client: Client,
+  connections: Int = 0,
+  is_online: Bool = false,
+  outgoing: List<Text> = [],
+  incoming: List<Text> = [],
+  resend: Resend? = none,  // It sends nothing else until then.
+}
+
+// As last sent, straight behind the join, or else as shifted.
+type Resend = at_once | once_joined | once_caught_up
+
+fn Gadget.new(writer: Str, label: Str) -> Gadget {
+  Gadget { label, client: Client.without_copy(writer) }
+}
+
+fn Gadget.connection(self) -> Text { "{@label} {@connections}" }
+
+// The server isn't told that the old connection is dead.
+fn Gadget.connect(edit self, resend: Resend = :at_once) {
+  @connections += 1
+  @is_online = true
+  @incoming.clear()
+  @outgoing = [@client.join_line(key_a)]
+  if @resend is not some(:once_caught_up) { @resend = resend }
+  if @resend is some(:at_once) { @send_again() }
+}
+
+fn Gadget.send_again(edit self) {
+  @outgoing.append(@client.resend(as_shifted: @resend is not some(:at_once)))
+  @resend = none
+}
+
+fn Gadget.drop(edit self) {
+  @is_online = false
+  @outgoing.clear()
+  @incoming.clear()
+}
+
+fn Gadget.queue(edit self, take line: Text) {
+  if @is_online and @resend is none { @outgoing.push(line) }
+}
+
+fn Gadget.insert(edit self, at: Int, text: Str) {
+  typed = text.char_list().map(char => Step.insert(char))
+  @queue(@client.request(List.filled(at, Step.keep) + typed))
+}
+
+// That many of its lines reach the server.
+fn Gadget.exchange(edit self, count: Int) {
+  if not @is_online or (@incoming.last() else "").starts_with(`{"type":"error"`) { return }
+  if count == 0 and (@outgoing.first() else "").starts_with(`{"type":"join"`) { return }
+  var text = ""
+  for _ in 0..count { text.add("{@outgoing.remove(0)}\n") }
+  @incoming.append(exchange(@connection(), text))
+}
+
+// Receives its next line, if there is one.
+fn Gadget.read(edit self) {
+  if @incoming.is_empty() { return }
+  line = @incoming.remove(0)
+  if line == refusal("replaced") { return @drop() }
+  @client.receive(line)
+  if @resend is some(:once_joined) or (@resend is not none and @client.is_caught_up()) {
+    @send_again()
+  }
+}
+
+// Comes back if it has to, and goes on until there's nothing to send or to read.
+fn Gadget.settle(edit self) {
+  for _ in 0..8 {
+    if not @is_online { @connect() }
+    @exchange(@outgoing.size)
+    while not @incoming.is_empty() { @read() }
+    if @is_online and @outgoing.is_empty() and @client.is_confirmed() { return }
+  }
+
+  panic("{@label} never settles")
+}
+
+fn gadget_online(writer: Str, label: Str) -> Gadget {
+  var gadget = Gadget.new(writer, label)
+  gadget.settle()
+  gadget
+}
+
+// Ann has written "draft" on it.
+fn laptop_with_draft() -> Gadget {
+  var laptop = gadget_online("ann", "laptop")
+  laptop.insert(0, "draft")
+  laptop.settle()
+  laptop
+}
+
+fn type_on_phone(text: Str) -> Gadget {
+  var phone = gadget_online("ann", "phone")
+  phone.insert(0, text)
+  phone.settle()
+  phone
+}
+
+fn release_from_phone() { release(gadget_online("ann", "phone").connection()) }
+
+test "a device whose numbers were used by another is told that its typing wasn't saved" {
+  (keys, resend) = (each("!", "!?"), each(Resend.all))
+  meanwhile = each("typing", "typing and a restart", "another holder")
+  with_server(() => {
+    var laptop = laptop_with_draft()
+    laptop.drop()
+    for i, key in keys.char_list() { laptop.insert(5 + i, "{key}") }
+    if meanwhile == "another holder" {
+      release_from_phone()
+      _ = send("cy", "{join_line("ann", key_c)}\n{edit_line(2, 1, `{"insert":"my "}`)}")
+      release("cy")
+    } else {
+      _ = type_on_phone("my ")
+    }
+
+    if meanwhile == "typing and a restart" {
+      kill()
+      start([])
+    }
+
+    laptop.connect(resend)
+    laptop.settle()
+    expect saved_text() == "my draft" and laptop.client.text == "my draft"
+    expect laptop.client.unsaved.size == keys.size
+  })
+}
+
+test "a device's typing that was saved is confirmed, though another device has typed since" {
+  resend = each(Resend.all)
+  with_server(() => {
+    var laptop = laptop_with_draft()
+    laptop.insert(5, "!")
+    laptop.exchange(1)
+    laptop.drop()
+    _ = type_on_phone("my ")
+
+    laptop.connect(resend)
+    laptop.settle()
+    expect saved_text() == "my draft!" and laptop.client.text == "my draft!"
+    expect laptop.client.unsaved == []
+  })
+}
+
+test "a device can resend the rest of its typing after its name was released from another" {
+  resend = each(Resend.all)
+  with_server(() => {
+    var laptop = laptop_with_draft()
+    laptop.insert(0, "(")
+    laptop.insert(1, "a ")
+    laptop.exchange(1)
+    laptop.drop()
+    release_from_phone()
+
+    laptop.connect(resend)
+    laptop.settle()
+    expect saved_text() == "(a draft" and laptop.client.text == "(a draft"
+  })
+}
