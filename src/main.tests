@@ -1551,3 +1551,62 @@ test "a device can resend the rest of its typing after its name was released fro
     expect saved_text() == "(a draft" and laptop.client.text == "(a draft"
   })
 }
+
+// Types a character that nobody has typed before, perhaps in place of another.
+fn Gadget.draw_edit(edit self, edit rng: random.Rng, edit typed: List<Char>) {
+  char = Char.of(u32(0x4e00 + typed.size)) else panic("not a character")
+  typed.push(char)
+  size = @client.text.char_count()
+  at = rng.below(size + 1)
+  deleted = List.filled(rng.below(min(size - at, 3) + 1), Step.delete)
+  steps = List.filled(at, Step.keep) + deleted + [Step.insert(char)]
+  @queue(@client.request(steps, continues: rng.below(8) == 0))
+}
+
+// Every character was either typed by exactly one revision, or is known not to have been saved.
+fn expect_saved_once_or_reported(typed: [Char], gadgets: [Gadget]) {
+  edits = send("historian", rejoin_line("historian", 0)).filter(line => line.contains("edited"))
+  unsaved = gadgets.flat_map(gadget => gadget.client.unsaved)
+  for char in typed {
+    expect (edits + unsaved).count(line => line.contains("{char}")) == 1
+  }
+}
+
+test "whichever devices are used, all end with one text, and no typing is lost unnoticed or doubled" {
+  set_time_limit(120s)
+  seed = each(0..24)
+  with_server(() => {
+    var rng = random.new(seed), typed = List<Char>()
+    var gadgets = [("ann", "laptop"), ("ann", "phone"), ("bob", "desk")].map(((writer, label)) => {
+      gadget_online(writer, label)
+    })
+
+    for turn in 0..300 {
+      if rng.below(100) == 0 {
+        _ = send("kiosk {turn}", "{join_line("ann", key_a)}\n{release_line}")
+      }
+
+      edit gadget = gadgets[rng.below(gadgets.size)]
+      match rng.below(30) {
+        0..=4 => if gadget.client.has_copy { gadget.draw_edit(edit rng, edit typed) }
+        5 => if gadget.client.has_copy { gadget.queue(gadget.client.request(none)) }
+        6 => if gadget.client.has_copy { gadget.queue(gadget.client.redo()) }
+        7..=14 => gadget.exchange(rng.below(gadget.outgoing.size + 1))
+        15..=22 => for _ in 0..=rng.below(6) { gadget.read() }
+        23..=25 => gadget.settle()
+        else => gadget.connect(Resend.all[rng.below(3)])
+      }
+    }
+
+    for _ in 0..2 {
+      for edit gadget in gadgets {
+        gadget.connect()
+        gadget.settle()
+      }
+    }
+
+    text = saved_text()
+    expect gadgets.all(gadget => gadget.client.text == text)
+    expect_saved_once_or_reported(typed, gadgets)
+  })
+}
