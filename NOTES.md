@@ -1,10 +1,10 @@
 # Notes
 
 ## Open questions
-- **May someone who releases a name, and takes it again with the same key, undo what they did before?** They may not. The next holder's undo mustn't remove the last one's typing (rule 3), and the old key has no more right than any other (rule 14). So every holder starts with nothing to undo, redo or continue.
+None.
 
 ## Rules that must always hold
-1. Once all edits are delivered, everyone has exactly the same text, with steps and redos too.
+1. Once all edits are delivered, everyone has exactly the same text, with steps and redos too, whichever device I use.
 2. What I type inside a passage that someone else is deleting at that moment survives.
 3. Nobody's undo removes my typing, even if they've taken a name that I released, and a redo removes nothing but what its step had deleted.
 4. When I come back after a dropped connection, I get every edit that I missed, once and in order, and an edit that I resend is never applied twice.
@@ -18,13 +18,16 @@
 12. A document in which nobody uses `continues` or `redo` gets the messages that it got before they existed.
 13. Only someone who has joined with a name's key can free that name.
 14. Once I've received `released`, my old key has no more right to the name than any other, even after a power failure.
+15. My typing is never dropped without my client being able to tell.
 
 ## Other rules
-- No document or revision is ever removed.
+- Rules 1 and 15 need a client to follow README.md, and so to name its device. One that doesn't gets the answers that it always got.
+- Two devices that make the very same request have made two, and the later one isn't saved.
+- No document or revision is ever removed, and no device is forgotten.
 - An undo or a redo with nothing to do still makes a revision, whose change is empty, and still ends its writer's step. An edit whose work someone else had already done makes one too, and still discards what its writer could have redone.
 - A request that's refused or is a `duplicate` neither ends a step nor discards a redo.
 - An edit may continue one that was saved before there were steps. Saved edits are never joined to each other.
-- Whoever takes a released name is a new writer, who inherits only its `seq`. The earlier holders' steps stay as they were left, and their edits count as someone else's.
+- Whoever takes a released name is a new writer, even with the old key. They inherit only its `seq`, and have nothing to undo, redo or continue. The earlier holders' steps stay as they were left, and their edits count as someone else's.
 - Text that an undo restores is still its first author's, and their undo can remove it. Once they have undone typing it, only their redo brings it back.
 - If two writers delete the same text at once, only the one whose edit arrived first has deleted it. An edit doesn't delete text that went and came back without its writer seeing.
 - When more than 1,500,000 deleted characters are kept, the oldest deletions are forgotten. Neither their steps nor any that began earlier can then be undone. A redone step counts as begun by its redo.

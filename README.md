@@ -27,7 +27,7 @@ Each message is a line of UTF-8 JSON, whose `type` is in the first column. Count
 
 | A client sends | With | To |
 |-|-|-|
-| `join` | `document`, `writer`, `key`, and perhaps `since` | Open a document, which starts empty at revision 0. This is the first line. The first `key` used with a name in a document is that name's until it's released, so make it random. A returning writer gives the last revision they received as `since`. |
+| `join` | `document`, `writer`, `key`, and perhaps `since` and `device` | Open a document, which starts empty at revision 0. This is the first line. The first `key` used with a name in a document is that name's until it's released, so make it random. A returning writer gives the last revision they received as `since`. Every client should give a `device`, as "Devices" says. |
 | `edit` | `seq`, `revision`, `change`, and perhaps `continues` | Change the text. |
 | `undo` | `seq` | Take back this writer's latest step that still stands. |
 | `redo` | `seq` | Make the step that this writer most recently undid, and hasn't redone, stand again. Their own new edit discards all that they could have redone. |
@@ -42,14 +42,14 @@ Each message is a line of UTF-8 JSON, whose `type` is in the first column. Count
 | The server sends | With | Meaning |
 |-|-|-|
 | `joined` | `revision`, `seq`, `text` | The latest revision, and this writer's last applied `seq`. After a `since` there's no `text`, and every revision after `since` follows. |
-| `edited`, `undone`, `redone` | `revision`, `writer`, `seq`, `change`, and for the last two perhaps `restores` | The next revision, which is on disk. Everyone gets it, and for its writer it's the confirmation. |
+| `edited`, `undone`, `redone` | `revision`, `writer`, `seq`, `change`, perhaps `mine`, and for the last two perhaps `restores` | The next revision, which is on disk. Everyone gets it, and for the client that made it it's the confirmation. |
 | `duplicate` | `seq` | That request was applied before, so this copy was ignored. |
 | `present` | `writer`, and perhaps `anchor` and `head` | Another writer is here, or chose a selection. It's in the text of the last revision sent. |
 | `left` | `writer` | They've gone. |
 | `released` | | The name is free, and that's on disk. The connection closes, and no later request on it is carried out. |
 | `error` | `reason` | The connection closes, and no later request on it is carried out. |
 
-After `too_far_behind`, `full` or `unavailable`, come back as after a dropped connection, since after the last of those the request may have been saved. `replaced` means that the writer joined on another connection. `too_long` means that the text would pass its limit, so join afresh and do without that request. `bad_request`, `wrong_key`, `bad_seq`, `bad_revision` and `out_of_range` are the client's mistakes.
+After `too_far_behind`, `full` or `unavailable`, come back as after a dropped connection, since after the last of those the request may have been saved. `conflict` is under "Devices". `replaced` means that the writer joined on another connection. `too_long` means that the text would pass its limit, so join afresh and do without that request. `bad_request`, `wrong_key`, `bad_seq`, `bad_revision` and `out_of_range` are the client's mistakes.
 
 ### What a client does
 Apply each of your own edits at once, send it, and keep it in a list until it's confirmed. Your own `edited` only takes the first request off that list, and your own `undone` or `redone` takes it off too. Shift every other revision, and your own `undone` or `redone`, past each edit in the list in turn, while you shift that edit past it. Then apply it. src/client.tests is such a client.
@@ -73,6 +73,17 @@ After a **dropped connection**, join with `since`, and resend what's unconfirmed
 
 A **selection** is sent when it's chosen and to whoever joins, and the client moves it with each later revision. An end inside deleted text goes to where that text was. Text inserted exactly at an end goes before it if it's an edit by the selection's owner, or if that's the start of a selection that isn't empty. Otherwise it goes after.
 
+### Devices
+A name may be used from several devices in turn, and they share its numbering. So a `seq` doesn't say which of them made a request, and each join should have `"device":{"id":"…"}`.
+
+- The **`id`** names one copy of the document, with its list of unconfirmed requests. Make it random, keep it for as long as you keep that copy, and never let two copies share one. Nobody else is sent it.
+- **A revision is your own just if it has `"mine":true`.** Treat any other as another writer's, even if it has your name. It still goes on that name's stack of revisions.
+- **Number** each new request one above both your last `seq` and the one in your latest `joined`.
+- **The first request to arrive with a `seq` is the one that's saved.** If a revision has your name and the `seq` of the first request in your list, but isn't `mine`, then nothing in your list was saved, or ever will be. Tell the user, drop the list and your copy, and join without `since`. Then number on from that `joined` alone.
+- **`conflict`** refuses a request whose `seq` another device has used. It also refuses an edit or a selection from a copy that's behind another device's edit, or behind one of its own from before the name was released. Join with `since`, and send nothing until you have the revision that `joined` gives. Then, unless the rule above has emptied your list, resend it as shifted.
+
+A client that gives no `device` is never sent `mine` or `conflict`, and takes any revision under its name as its own. That's only safe if no other copy uses the name while it has one. Start to give a `device` only when nothing is unconfirmed.
+
 ### Giving up a name
 A writer who has joined may send `{"type":"release"}`. Their earlier requests are carried out and confirmed first. Once the release is saved they get `released`, and the others get `left`, as when anyone goes. The text stays as it is, earlier revisions still carry the name, and the same name in other documents isn't affected.
 
@@ -81,7 +92,7 @@ The name is then **free**. The next join under it that succeeds may use any key,
 Whoever takes it is a new writer, even with the old key:
 - Their `joined` gives the name's last applied `seq`, and their numbering goes on from there.
 - They have nothing to undo or redo, and their first edit starts a step. Nobody can undo or redo an earlier holder's steps.
-- Revisions under the name up to that `seq` are someone else's. So a client that takes a name with `since` applies those as it does any other writer's, and they confirm nothing.
+- Revisions under the name up to that `seq` are someone else's. So a client that takes a name with `since` applies those as it does any other writer's, and they confirm nothing. With a `device`, go by `mine` as always.
 
 Send nothing after a release. If the connection drops before `released`, come back as usual, and resend what's unconfirmed and then the release. `wrong_key` then means that it was saved, and the name has been taken. To go on writing instead, first wait until all your requests are confirmed, since you may now be the name's next holder.
 
@@ -96,7 +107,7 @@ An **undo** or a **redo** puts a passage back around what was typed inside it, w
 - Until a document has had a step of several edits or a redo, an insert that arrives after the undo of the passage that it was typed in stays in front of any deleted text there whose typing stands. A redo then puts back in front of it only what comes before that deleted text.
 
 ### Limits
-A text has up to 1,000,000 characters, a document 256 connected writers, a client's line 16 MiB (4 KiB for a join), a name 200 bytes, and a key 16 to 200 bytes. The server's own lines can be longer. An edit or a selection can be up to 10,000 revisions behind, or fewer if the changes are huge or the edit cuts them into very many pieces. Catching up has no limit. A step can be undone at least until it and those after it have deleted 1,000,000 characters. It can be redone at least until its undo and later revisions have removed more than 1,000,000. It's never undone or redone in part.
+A text has up to 1,000,000 characters, a document 256 connected writers, a client's line 16 MiB (4 KiB for a join), a name or a device's `id` 200 bytes, and a key 16 to 200 bytes. The server's own lines can be longer. An edit or a selection can be up to 10,000 revisions behind, or fewer if the changes are huge or the edit cuts them into very many pieces. Catching up has no limit. A step can be undone at least until it and those after it have deleted 1,000,000 characters. It can be redone at least until its undo and later revisions have removed more than 1,000,000. It's never undone or redone in part.
 
 ## What's proved
 The proofs are about the server's functions that carry out a request and choose what to send. They share these gaps:

@@ -26,6 +26,7 @@ pub type Client {
   pub readonly last_seq: Int = 0,
   pub readonly unsaved: List<Text> = [],  // The requests that it knows weren't saved.
   pub readonly has_copy: Bool = true,
+  device: Text? = none,
   pending: List<Pending> = [],
   seq_at_join: Int = 0,
   revision_at_join: Int? = none,
@@ -37,8 +38,10 @@ pub fn Client.new(name: Str, inherited_seq: Int = 0) -> Client {
   Client { name, last_seq: inherited_seq, inherited_seq }
 }
 
-// One that has to be sent the text.
-pub fn Client.without_copy(name: Str) -> Client { Client { ..Client.new(name), has_copy: false } }
+// One that names its device, and has to be sent the text.
+pub fn Client.on_device(name: Str, device: Str) -> Client {
+  Client { ..Client.new(name), device: Text(device), has_copy: false }
+}
 
 pub fn Client.is_confirmed(self) -> Bool { @pending.is_empty() }
 
@@ -49,6 +52,7 @@ pub fn Client.join_line(edit self, key: Str) -> Text {
   @revision_at_join = none
   var fields = "\"document\":\"plan\",\"writer\":\"{@name}\",\"key\":\"{key}\""
   if @has_copy { fields.add(",\"since\":{@revision}") }
+  if @device is some(id) { fields.add(",\"device\":\{\"id\":\"{id}\"}") }
   "\{\"type\":\"join\",{fields}}"
 }
 
@@ -101,6 +105,7 @@ fn Pending.line_at(edit self, revision: Int) -> Text {
 fn Client.take_welcome(edit self, message: json.Node) {
   @seq_at_join = message.at("seq").int()
   @revision_at_join = message.at("revision").int()
+  if @device is not none { @last_seq = max(@last_seq, @seq_at_join) }
   @text = message.at("text").opt_text() else return
   @has_copy = true
   @revision = message.at("revision").int()
@@ -121,9 +126,21 @@ pub fn Client.receive(edit self, line: Str) {
   edit standing = @standing.get_or_insert(writer, [])
   if kind == "edited" { standing.push(revision) }
   taken_back = if kind == "undone" { standing.pop() } else { none }
-  if writer == @name and message.at("seq").int() > @inherited_seq {
-    expect @pending.remove(0).seq == message.at("seq").int()
+  seq = message.at("seq").int()
+  is_own = if @device is none {
+    writer == @name and seq > @inherited_seq
+  } else {
+    message.at("mine").opt_bool() == true
+  }
+
+  if is_own {
+    expect @pending.remove(0).seq == seq
     if kind == "edited" { return }
+  } else if writer == @name and @pending.first()?.seq == seq {
+    @unsaved += @pending.map(pending => pending.last_sent_as)
+    @pending.clear()
+    @has_copy = false
+    return
   }
 
   var incoming = read_steps(message.at("change"))

@@ -29,8 +29,9 @@ pub fn Feed.has_news(self, state: State) -> Bool {
 // Returns the lines to send next, and the feed as it is after them.
 pub fn Feed.next(self, state: State) -> (Text, Feed) {
   // It tells of each revision after the last that it told of, once and in order, as that was saved.
-  claim before message_for(revision, entry) {
-    state.history.entry(@seat.document, revision) == entry
+  claim before message_for(revision, entry, seat) {
+    seat == @seat
+      and state.history.entry(@seat.document, revision) == entry
       and (not state.history.has_no_gaps(@seat.document)
         or revision == @revision + message_for.calls.size + 1)
   }
@@ -70,14 +71,14 @@ pub fn Feed.next(self, state: State) -> (Text, Feed) {
     prove row.key() == next or _rest.rows_left().get(next) is none
     if lines.size >= batch_size { return (lines, feed) }
     feed.revision = row.key().1
-    lines.add(message_for(feed.revision, row.value()).line())
+    lines.add(message_for(feed.revision, row.value(), @seat).line())
   }
 
   feed.tell_visitors(room, edit lines)
   (lines, feed)
 }
 
-fn message_for(revision: Revision, entry: Entry) -> Message {
+fn message_for(revision: Revision, entry: Entry, seat: Seat) -> Message {
   claim result is :edited(sent) | :undone(sent) | :redone(sent)
     and (result is :undone(_)) == (entry.action is :undone(_))
     and (result is :redone(_)) == (entry.action is :redone(_, _))
@@ -85,10 +86,17 @@ fn message_for(revision: Revision, entry: Entry) -> Message {
     and protocol.meaning(sent.change) == steps_of(entry.change)
     and (sent.restores else []) == entry.restores.map(it => (it.revision, it.first, it.count))
 
+  // A device is never sent someone else's revision as its confirmation, and always gets its own.
+  claim result is :edited(sent) | :undone(sent) | :redone(sent)
+    and (sent.mine is not none)
+      == (seat.device is not none and (entry.writer, entry.device) == (seat.writer, seat.device))
+
   change = protocol.to_wire(entry.change)
   origins = entry.restores.map(it => (it.revision, it.first, it.count))
   restores: List<(Revision, Int, Int)>? = if origins.is_empty() { none } else { origins }
-  revised = Revised { revision, writer: entry.writer, seq: entry.seq, change, restores }
+  is_mine = entry.writer == seat.writer and entry.device is some(device) and device == seat.device
+  mine: Bool? = if is_mine { true } else { none }
+  revised = Revised { revision, writer: entry.writer, seq: entry.seq, change, restores, mine }
   match entry.action {
     :edited(_) | :continued(_) => :edited(revised)
     :undone(_) => :undone(revised)

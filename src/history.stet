@@ -4,7 +4,7 @@ import ./changes { Change }
 import ./origins { Origin }
 import ./pages { Page, Pages }
 import ./sheet { Heading, Sheet }
-import ./terms { Name, Revision, Seq }
+import ./terms { DeviceId, Name, Revision, Seq }
 
 // A step's first edit, or its redo, names the step that its writer would undo after it, so their
 // steps form a stack. An undo names the step that it took back, and a redo that step's undo, unless
@@ -24,6 +24,7 @@ pub data Entry {
   change: Change,                  // It turns the revision before into this one.
   next_to_redo: Revision? = none,  // For an undo, the one that would be redone after it.
   restores: List<Origin> = [],     // Where an undo's or a redo's inserts came from.
+  device: DeviceId? = none,        // The one that sent it, if its join said.
 }
 
 // The edit whose deletion it restores, if it's an undo that doesn't say more.

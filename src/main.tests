@@ -1403,7 +1403,7 @@ type Gadget {
 type Resend = at_once | once_joined | once_caught_up
 
 fn Gadget.new(writer: Str, label: Str) -> Gadget {
-  Gadget { label, client: Client.without_copy(writer) }
+  Gadget { label, client: Client.on_device(writer, label) }
 }
 
 fn Gadget.connection(self) -> Text { "{@label} {@connections}" }
@@ -1452,7 +1452,14 @@ fn Gadget.read(edit self) {
   if @incoming.is_empty() { return }
   line = @incoming.remove(0)
   if line == refusal("replaced") { return @drop() }
+  if line == refusal("conflict") {
+    @resend = :once_caught_up
+    return @drop()
+  }
+
+  had_copy = @client.has_copy
   @client.receive(line)
+  if had_copy and not @client.has_copy { return @connect() }
   if @resend is some(:once_joined) or (@resend is not none and @client.is_caught_up()) {
     @send_again()
   }
@@ -1533,6 +1540,21 @@ test "a device's typing that was saved is confirmed, though another device has t
     laptop.settle()
     expect saved_text() == "my draft!" and laptop.client.text == "my draft!"
     expect laptop.client.unsaved == []
+  })
+}
+
+test "only the device that made a revision is told that it's theirs, and nobody learns its id" {
+  with_server(() => {
+    from_laptop = join_line("ann").replace("}", `,"device":{"id":"laptop"}}`)
+    change = `{"insert":"a"}`
+    join_all(["bob"])
+    expect send("laptop", "{from_laptop}\n{edit_line(1, 0, change)}").last()
+      == edited(1, "ann", 1, change).replace("]}", `],"mine":true}`)
+    expect receive("bob").last() == edited(1, "ann", 1, change)
+
+    from_phone = rejoin_line("ann", 0).replace("}", `,"device":{"id":"phone"}}`)
+    expect send("phone", from_phone)[1] == edited(1, "ann", 1, change)
+    expect send("phone", edit_line(1, 0, change)) == [refusal("conflict")]
   })
 }
 

@@ -37,6 +37,19 @@ spec fn State.last_edit(self, seat: Seat) -> LastEdit {
   @writers.row((seat.document, seat.writer))?.last_edit else LastEdit {}
 }
 
+// It's none for a connection that didn't name its device.
+spec fn State.saved_device(self, seat: Seat) -> Device? {
+  id = seat.device else return none
+  @devices.row((seat.document, seat.writer, id)) else Device {}
+}
+
+// Whether the copy on this seat's device has been told of all edits under its name but its own.
+spec fn State.knows_copy(self, seat: Seat, writer: Writer, seen: Revision) -> Bool {
+  device = @saved_device(seat) else return true
+  writer.last_edit.revision == device.edited_in
+    or (writer.last_edit.revision <= seen and device.edited_in <= seen)
+}
+
 spec fn State.is_seated(self, seat: Seat) -> Bool {
   @rooms.row(seat.document) is some(room) and room.has(seat)
 }
@@ -146,6 +159,9 @@ spec fn State.confirms(self, before: State, seat: Seat, seq: Seq) -> Bool {
     and @sheet(seat.document) is some(next)
     and next.revision() == revision
     and @history.seq_of(seat.document, seat.writer, revision) == seq
+    and @history.entry(seat.document, revision) is some(entry)
+    and entry.device == seat.device
+    and (seat.device is none or @saved_device(seat)?.last_seq == seq)
     and @last_seq(seat.document, seat.writer) == seq
     and @key_hash(seat.document, seat.writer) == before.key_hash(seat.document, seat.writer)
     and @released_at(seat.document, seat.writer) == before.released_at(seat.document, seat.writer)
@@ -153,13 +169,20 @@ spec fn State.confirms(self, before: State, seat: Seat, seq: Seq) -> Bool {
     and @rooms.differs_only_at(before.rooms, seat.document)
 }
 
-// Only a writer's next request is applied, and any earlier one changes nothing.
+// Whether that number has been used, and isn't beyond the last that this seat's device used.
+spec fn State.is_resent(self, seat: Seat, seq: Seq) -> Bool {
+  @is_seated(seat)
+    and seq <= @last_seq(seat.document, seat.writer)
+    and if @saved_device(seat) is some(device) { seq <= device.last_seq } else { true }
+}
+
+// Only a writer's next request is applied, and one that's resent changes nothing.
 spec fn State.answers(self, before: State, seat: Seat, seq: Seq, outcome: Outcome) -> Bool {
   last_seq = before.last_seq(seat.document, seat.writer)
   before.is_seated(seat) and match outcome {
     :applied =>
       seq == last_seq + 1 and @confirms(before, seat, seq) and @has_carried(before, seat.document)
-    :duplicate => seq <= last_seq and identical(self, before)
+    :duplicate => before.is_resent(seat, seq) and identical(self, before)
   }
 }
 
@@ -331,6 +354,7 @@ spec fn State.is_valid_edit(
   @is_numbered()
     and @is_next(seat, seq)
     and @writers.row((seat.document, seat.writer)) is some(writer)
+    and @knows_copy(seat, writer, seen)
     and writer.last_edit.seen <= seen <= @history.latest(seat.document)
     and @is_in_step(seat, seen, text)
     and reach(steps_of(change)) <= text.size

@@ -2,7 +2,7 @@
 import json { Json }
 import ./changes { Change, Part, steps_of }
 import ./steps { Step, repeated }
-import ./terms { Key, Name, Refusal, Revision, Seq }
+import ./terms { DeviceId, Key, Name, Refusal, Revision, Seq }
 
 // A part of a change as it's written, such as {"keep":3} or {"insert":"abc"}.
 pub type WirePart = keep(WireCount) | insert(WireText) | delete(WireCount)
@@ -18,7 +18,15 @@ pub type Request =
   | select(Select)
   | release
 
-pub data Join { document: Name, writer: Name, key: Key, since: Revision? = none }
+pub data Join {
+  document: Name,
+  writer: Name,
+  key: Key,
+  since: Revision? = none,
+  device: FromDevice? = none,
+}
+
+pub data FromDevice { id: DeviceId }
 pub data Edit { seq: Seq, revision: Revision, change: List<WirePart>, continues: Bool = false }
 
 pub data Numbered { seq: Seq }
@@ -49,6 +57,7 @@ pub data Revised {
   seq: Seq,
   change: List<WirePart>,
   restores: List<(Revision, Int, Int)>?,  // Each is an Origin, as short as JSON allows.
+  mine: Bool? = none,  // It's true if the device that's being told made it, and otherwise left out.
 }
 
 pub data Duplicate { seq: Seq }

@@ -3,15 +3,16 @@ import ./changes { Part, steps_of }
 import ./selections { Author, Selection }
 import ./sheet { Sheet }
 import ./steps { Step }
-import ./terms { Name, Refusal }
+import ./terms { DeviceId, Name, Refusal }
 
 const max_visitors = 256
 
 // One connection's place in a document. `id` tells it from the same writer's other connections.
-pub data Seat { document: Name, writer: Name, id: List<u8> }
+pub data Seat { document: Name, writer: Name, id: List<u8>, device: DeviceId? = none }
 
 pub data Visitor {
   seat_id: List<u8>,
+  device: DeviceId?,
   announced_in: Int,             // The room's version when they last joined or chose a selection.
   selection: Selection? = none,  // In the room's latest text.
 }
@@ -26,14 +27,16 @@ pub fn Room.new(take sheet: Frozen<Sheet>) -> Room { Room { sheet } }
 
 // False once the writer has left, or joined again on another connection.
 pub fn Room.has(self, seat: Seat) -> Bool {
-  @visitors.get(seat.writer) is some(visitor) and visitor.seat_id == seat.id
+  @visitors.get(seat.writer) is some(visitor)
+    and visitor.seat_id == seat.id
+    and visitor.device == seat.device
 }
 
 // Takes over from the writer's earlier connection, which may be dead without the server knowing.
 pub fn Room.enter(edit self, seat: Seat) {
   if @visitors.size >= max_visitors and not @visitors.has(seat.writer) { fail Refusal.full }
   @version += 1
-  @visitors[seat.writer] = Visitor { seat_id: seat.id, announced_in: @version }
+  @visitors[seat.writer] = Visitor { seat_id: seat.id, device: seat.device, announced_in: @version }
 }
 
 pub fn Room.select(edit self, seat: Seat, selection: Selection) {
@@ -48,7 +51,12 @@ pub fn Room.select(edit self, seat: Seat, selection: Selection) {
 
   if selection.end() > @sheet.length() { fail Refusal.out_of_range }
   @version += 1
-  @visitors[seat.writer] = Visitor { seat_id: seat.id, announced_in: @version, selection }
+  @visitors[seat.writer] = Visitor {
+    seat_id: seat.id,
+    device: seat.device,
+    announced_in: @version,
+    selection,
+  }
 }
 
 // Whether the same writers are here as before those steps, and every selection has stayed with its
@@ -84,7 +92,9 @@ pub fn Room.advance(edit self, take sheet: Frozen<Sheet>, change: [Part], typist
 
 pub fn Room.leave(edit self, seat: Seat) {
   claim every other: Seat {
-    @has(other) == ((old self).has(other) and (other.writer, other.id) != (seat.writer, seat.id))
+    @has(other)
+      == ((old self).has(other)
+        and (other.writer, other.id, other.device) != (seat.writer, seat.id, seat.device))
   }
 
   if not @has(seat) { return }

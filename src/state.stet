@@ -6,6 +6,7 @@ import sha256
 import server/saved_state
 import server/store
 import ./changes { Change, Part, steps_of }
+import ./devices { Device }
 import ./history { Action, Entry, History }
 import ./letters { apart_from, is_within, marked, traced, typed_by }
 import ./merging { Backlog, Unseen, all_fit, replayed }
@@ -16,7 +17,7 @@ import ./selections { Selection }
 import ./sheet { Sheet }
 import ./stacks { Work }
 import ./steps { applied, reach }
-import ./terms { Key, Name, Refusal, Revision, Seq }
+import ./terms { DeviceId, Key, Name, Refusal, Revision, Seq }
 
 const max_discarded = 10_000  // Each is read from the disk, so one edit only looks for this many.
 
@@ -41,6 +42,7 @@ pub type State {
   pub readonly history: History = History.new(),
   // By document and writer.
   writers: store.Table<(Name, Name), Writer, store.OnDisk> = store.Table(),
+  devices: store.Table<(Name, Name, DeviceId), Device, store.OnDisk> = store.Table(),
   rooms: store.Table<Name, Frozen<Room>, store.Unsaved> = store.Table(),
 }
 
@@ -154,7 +156,7 @@ pub fn State.seats(self) -> List<Seat> {
   var seats = List<Seat>()
   for row in @rooms.all() {
     for writer, visitor in row.value().visitors {
-      seats.push(Seat { document: row.key(), writer, id: visitor.seat_id })
+      seats.push(Seat { document: row.key(), writer, id: visitor.seat_id, device: visitor.device })
     }
   }
 
@@ -177,13 +179,28 @@ fn State.writer(self, seat: Seat) -> Writer {
   @writers.get((seat.document, seat.writer)) else panic("a writer signs in before anything else")
 }
 
+// It's none for a connection that didn't name its device.
+fn State.device(self, seat: Seat) -> Device? {
+  id = try seat.device
+  @devices.get((seat.document, seat.writer, id)) else Device {}
+}
+
+fn State.edit_device(edit self, seat: Seat, make_edit: fn(edit Device)) {
+  id = seat.device else return
+  var device = @devices.get((seat.document, seat.writer, id)) else Device {}
+  make_edit(edit device)
+  @devices.put((seat.document, seat.writer, id), device)
+}
+
 // ## Editing
 
 pub type Outcome = applied | duplicate
 
-fn Writer.has_sent(self, seq: Seq) -> Bool {
-  if seq - 1 > @last_seq { fail Refusal.bad_seq }
-  seq <= @last_seq
+fn State.has_sent(self, seat: Seat, writer: Writer, seq: Seq) -> Bool {
+  if seq - 1 > writer.last_seq { fail Refusal.bad_seq }
+  if seq > writer.last_seq { return false }
+  if @device(seat) is some(device) and not device.has_made(seq) { fail Refusal.conflict }
+  true
 }
 
 // `seen` is the last revision that the writer had received when they made the change.
@@ -199,9 +216,7 @@ pub fn State.make_edit(
     @answers(old self, seat, seq, result) and @may_follow(old self)
   }
 
-  claim if (old self).is_seated(seat) and seq <= (old self).last_seq(seat.document, seat.writer) {
-    never fails
-  }
+  claim if (old self).is_resent(seat, seq) { never fails }
 
   claim if succeeds and result is :applied {
     @has_typed(old self, seat.document, typed_by(steps_of(change)))
@@ -242,7 +257,7 @@ pub fn State.make_edit(
 
   sheet = @room(seat).sheet
   var writer = @writer(seat)
-  if writer.has_sent(seq) { return :duplicate }
+  if @has_sent(seat, writer, seq) { return :duplicate }
 
   (shifted, unseen, anchors) = merging.merge(change, @backlog(seat, writer, seen).revisions)
   spec (saved, arriving) = (shifted, unseen)
@@ -258,7 +273,14 @@ pub fn State.make_edit(
   writer.last_edit = LastEdit { seen, revision: next.revision(), unseen: merging.blanked(unseen) }
   writer.next_to_undo = continued else next.revision()
   writer.next_to_redo = none
-  @commit(seat, writer, next, Entry { writer: seat.writer, seq, action, change: shifted })
+  @commit(seat, writer, next, Entry {
+    writer: seat.writer,
+    device: seat.device,
+    seq,
+    action,
+    change: shifted,
+  })
+
   proof with_a_revision(old self, self, seat, seq)
   proof stays_in_step(old self, self, seat, seen, change, saved, arriving)
   :applied
@@ -297,9 +319,7 @@ pub fn State.undo(edit self, seat: Seat, seq: Seq) -> Outcome {
     @answers(old self, seat, seq, result) and @may_follow(old self)
   }
 
-  claim if (old self).is_seated(seat) and seq <= (old self).last_seq(seat.document, seat.writer) {
-    never fails
-  }
+  claim if (old self).is_resent(seat, seq) { never fails }
 
   claim if succeeds and result is :applied { @has_undone(old self, seat) }
   claim if (old self).is_next(seat, seq) {
@@ -311,9 +331,16 @@ pub fn State.undo(edit self, seat: Seat, seq: Seq) -> Outcome {
 
   sheet = @room(seat).sheet
   var writer = @writer(seat)
-  if writer.has_sent(seq) { return :duplicate }
+  if @has_sent(seat, writer, seq) { return :duplicate }
 
-  var entry = Entry { writer: seat.writer, seq, action: :undone(none), change: [] }
+  var entry = Entry {
+    writer: seat.writer,
+    device: seat.device,
+    seq,
+    action: :undone(none),
+    change: [],
+  }
+
   next = if writer.next_to_undo is some(step) and sheet.can_undo(step) {
     entry.action = :undone(step)
     entry.next_to_redo = writer.next_to_redo
@@ -337,9 +364,7 @@ pub fn State.redo(edit self, seat: Seat, seq: Seq) -> Outcome {
     @answers(old self, seat, seq, result) and @may_follow(old self)
   }
 
-  claim if (old self).is_seated(seat) and seq <= (old self).last_seq(seat.document, seat.writer) {
-    never fails
-  }
+  claim if (old self).is_resent(seat, seq) { never fails }
 
   claim if succeeds and result is :applied { @has_redone(old self, seat) }
   claim if (old self).is_next(seat, seq) {
@@ -350,9 +375,16 @@ pub fn State.redo(edit self, seat: Seat, seq: Seq) -> Outcome {
 
   sheet = @room(seat).sheet
   var writer = @writer(seat)
-  if writer.has_sent(seq) { return :duplicate }
+  if @has_sent(seat, writer, seq) { return :duplicate }
 
-  var entry = Entry { writer: seat.writer, seq, action: :redone(none, none), change: [] }
+  var entry = Entry {
+    writer: seat.writer,
+    device: seat.device,
+    seq,
+    action: :redone(none, none),
+    change: [],
+  }
+
   next = if writer.next_to_redo is some(undo) and sheet.can_redo(undo) {
     entry.action = :redone(undo, writer.next_to_undo)
     redone = reverse_step(edit entry, sheet, :redo(undo))
@@ -398,6 +430,7 @@ fn State.backlog(self, seat: Seat, writer: Writer, seen: Revision) -> Backlog {
   }
 
   claim if @is_seated(seat)
+      and @knows_copy(seat, writer, seen)
       and writer.last_edit.seen <= seen
       and @sheet(seat.document) is some(sheet)
       and seen <= sheet.revision() {
@@ -405,6 +438,10 @@ fn State.backlog(self, seat: Seat, writer: Writer, seen: Revision) -> Backlog {
   }
 
   latest = @room(seat).sheet.revision()
+  if @device(seat) is some(device) and not device.is_known(writer.last_edit.revision, seen) {
+    fail Refusal.conflict
+  }
+
   if not (writer.last_edit.seen <= seen <= latest) { fail Refusal.bad_revision }
 
   var backlog = Backlog.new()
@@ -450,7 +487,7 @@ fn State.backlog(self, seat: Seat, writer: Writer, seen: Revision) -> Backlog {
 
 // Makes `next` the document's latest revision.
 fn State.commit(edit self, seat: Seat, writer: Writer, take next: Sheet, take entry: Entry) {
-  proved require entry.writer == seat.writer
+  proved require entry.writer == seat.writer and entry.device == seat.device
   proved require @writers.row((seat.document, seat.writer)) is some(saved)
     and (saved.key_hash, saved.released_at) == (writer.key_hash, writer.released_at)
   proved require @sheet(seat.document) is some(previous)
@@ -473,5 +510,10 @@ fn State.commit(edit self, seat: Seat, writer: Writer, take next: Sheet, take en
   typist: Name? = if entry.action.is_edit() { seat.writer } else { none }
   @edit_room(seat, room => room.advance(sheet, entry.change, typist))
   @writers.put((seat.document, seat.writer), Writer { ..writer, last_seq: entry.seq })
+  @edit_device(seat, device => {
+    device.last_seq = entry.seq
+    if entry.action.is_edit() { device.edited_in = sheet.revision() }
+  })
+
   @history.add(seat.document, entry, previous, sheet)
 }

@@ -43,7 +43,7 @@ fn converse(edit connection: listener.Connection) {
   connection.mark_idle()
   first_line = tasks.limit_waits(join_timeout, () => connection.read_line(max_join_size))
   :join(join) = protocol.parse(first_line) else fail Refusal.bad_request
-  visit = Visit(join.document, join.writer)
+  visit = Visit(join.document, join.writer, join.device?.id)
   var feed = welcome(edit connection, visit.seat, join)
 
   // A writer may only be reading. TCP keepalive drops a dead one.

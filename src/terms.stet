@@ -6,6 +6,9 @@ pub type Name = Text where 1 <= it.size <= 200
 // The secret that a writer chooses on taking a name in a document.
 pub type Key = Text where 16 <= it.size <= 200
 
+// What a client calls its copy of a document, to tell it from the same writer's others.
+pub type DeviceId = Text where 1 <= it.size <= 200
+
 // The most characters that a text may have.
 pub const max_length = 1_000_000
 
@@ -22,6 +25,7 @@ pub type Refusal =
   | bad_seq         // The request skips a number.
   | bad_revision    // The writer can't have seen that revision last.
   | too_far_behind  // Shifting the request would take too long. Catch up, and resend it.
+  | conflict        // The name has been used from another device. Catch up, and see what's left.
   | out_of_range    // The request reaches past the end of the text.
   | too_long        // The text would have too many characters.
   | replaced        // The writer has joined on another connection.

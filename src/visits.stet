@@ -4,7 +4,7 @@ import tasks
 import server/rules
 import ./room { Seat }
 import ./state { database }
-import ./terms { Name }
+import ./terms { DeviceId, Name }
 
 const sweep_interval = 10s
 
@@ -22,8 +22,8 @@ fn SeatIds.has(self, seat: Seat) -> Bool { @ids.has(seat.id) }
 // However a connection ends, even in a panic, its Visit is dropped, and the writer leaves.
 pub unique type Visit { pub readonly seat: Seat } cleanup end_visit(seat)
 
-pub fn Visit.new(document: Name, writer: Name) -> Visit {
-  visit = Visit { seat: Seat { document, writer, id: Random.bytes(16) } }
+pub fn Visit.new(document: Name, writer: Name, device: DeviceId?) -> Visit {
+  visit = Visit { seat: Seat { document, writer, id: Random.bytes(16), device } }
   OpenSeats.add(visit.seat)
   visit
 }
