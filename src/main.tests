@@ -1574,6 +1574,52 @@ test "a device can resend the rest of its typing after its name was released fro
   })
 }
 
+// Gives up on its connection, and returns that with the lines that are held up on their way.
+fn Gadget.abandon(edit self) -> (Text, Text) {
+  held_up = (@connection(), @outgoing.map(line => "{line}\n").join(""))
+  @drop()
+  held_up
+}
+
+test "a try at reconnecting that was abandoned can arrive at any time, or never" {
+  arrival = each("before the next", "before the resent edit", "last", "never")
+  is_restarted = each(false, true)
+  with_server(() => {
+    var ann = gadget_online("ann", "desk"), bob = gadget_online("bob", "laptop")
+    ann.insert(0, "abc")
+    ann.settle()
+    bob.settle()
+    bob.drop()
+    bob.insert(2, "X")
+    ann.queue(ann.client.request(List.filled(3, Step.delete)))
+    ann.settle()
+
+    bob.connect()
+    (abandoned, lines) = bob.abandon()
+    if arrival == "before the next" { _ = exchange(abandoned, lines) }
+    bob.connect(:once_caught_up)
+    bob.exchange(1)
+    while not bob.incoming.is_empty() { bob.read() }
+    ann.queue(ann.client.request(none))
+    ann.settle()
+    bob.exchange(0)
+    while not bob.incoming.is_empty() { bob.read() }
+
+    if is_restarted {
+      power_loss()
+      start([])
+    }
+
+    if arrival == "before the resent edit" { _ = exchange(abandoned, lines) }
+    if is_restarted { bob.connect() }
+    bob.settle()
+    if arrival == "last" { _ = exchange(abandoned, lines) }
+    bob.settle()
+    text = if arrival == "before the next" { "abXc" } else { "Xabc" }
+    expect bob.client.text == saved_text() and bob.client.text == text
+  })
+}
+
 // Types a character that nobody has typed before, perhaps in place of another.
 fn Gadget.draw_edit(edit self, edit rng: random.Rng, edit typed: List<Char>) {
   char = Char.of(u32(0x4e00 + typed.size)) else panic("not a character")
