@@ -1631,6 +1631,16 @@ fn Gadget.draw_edit(edit self, edit rng: random.Rng, edit typed: List<Char>) {
   @queue(@client.request(steps, continues: rng.below(8) == 0))
 }
 
+// An abandoned connection may not disturb its device's next one, once that has joined.
+fn arrive_late(connection: Str, lines: Str, gadgets: [Gadget]) {
+  heard = exchange(connection, lines)
+  for gadget in gadgets {
+    if connection.starts_with(gadget.label) and gadget.is_online and gadget.client.is_caught_up() {
+      expect not heard.any(line => line.starts_with(`{"type":"joined"`))
+    }
+  }
+}
+
 // Every character was either typed by exactly one revision, or is known not to have been saved.
 fn expect_saved_once_or_reported(typed: [Char], gadgets: [Gadget]) {
   edits = send("historian", rejoin_line("historian", 0)).filter(line => line.contains("edited"))
@@ -1640,11 +1650,12 @@ fn expect_saved_once_or_reported(typed: [Char], gadgets: [Gadget]) {
   }
 }
 
+// The lines on a connection that's been abandoned may arrive at any later time.
 test "whichever devices are used, all end with one text, and no typing is lost unnoticed or doubled" {
   set_time_limit(120s)
   seed = each(0..24)
   with_server(() => {
-    var rng = random.new(seed), typed = List<Char>()
+    var rng = random.new(seed), typed = List<Char>(), held_up = List<(Text, Text)>()
     var gadgets = [("ann", "laptop"), ("ann", "phone"), ("bob", "desk")].map(((writer, label)) => {
       gadget_online(writer, label)
     })
@@ -1655,14 +1666,21 @@ test "whichever devices are used, all end with one text, and no typing is lost u
       }
 
       edit gadget = gadgets[rng.below(gadgets.size)]
-      match rng.below(30) {
+      match rng.below(34) {
         0..=4 => if gadget.client.has_copy { gadget.draw_edit(edit rng, edit typed) }
         5 => if gadget.client.has_copy { gadget.queue(gadget.client.request(none)) }
         6 => if gadget.client.has_copy { gadget.queue(gadget.client.redo()) }
         7..=14 => gadget.exchange(rng.below(gadget.outgoing.size + 1))
         15..=22 => for _ in 0..=rng.below(6) { gadget.read() }
         23..=25 => gadget.settle()
-        else => gadget.connect(Resend.all[rng.below(3)])
+        26..=31 => {
+          if not gadget.outgoing.is_empty() { held_up.push(gadget.abandon()) }
+          gadget.connect(Resend.all[rng.below(3)])
+        }
+        else => if not held_up.is_empty() {
+          (connection, lines) = held_up.remove(rng.below(held_up.size))
+          arrive_late(connection, lines, gadgets)
+        }
       }
     }
 
@@ -1673,6 +1691,7 @@ test "whichever devices are used, all end with one text, and no typing is lost u
       }
     }
 
+    for (connection, lines) in held_up { arrive_late(connection, lines, gadgets) }
     text = saved_text()
     expect gadgets.all(gadget => gadget.client.text == text)
     expect_saved_once_or_reported(typed, gadgets)
