@@ -4,7 +4,7 @@
 None.
 
 ## Rules that must always hold
-1. Once all edits are delivered, everyone has exactly the same text, with steps and redos too, whichever device I use.
+1. Once all edits are delivered, everyone has exactly the same text, with steps and redos too, whichever device I use, and however late an old connection's lines arrive.
 2. What I type inside a passage that someone else is deleting at that moment survives.
 3. Nobody's undo removes my typing, even if they've taken a name that I released, and a redo removes nothing but what its step had deleted.
 4. When I come back after a dropped connection, I get every edit that I missed, once and in order, and an edit that I resend is never applied twice.
@@ -22,6 +22,7 @@ None.
 
 ## Other rules
 - Rules 1 and 15 need a client to follow README.md, and so to name its device. One that doesn't gets the answers that it always got.
+- A join that names its device is saved, so it's refused while the disk is full or failing.
 - Two devices that make the very same request have made two, and the later one isn't saved.
 - No document or revision is ever removed, and no device is forgotten.
 - An undo or a redo with nothing to do still makes a revision, whose change is empty, and still ends its writer's step. An edit whose work someone else had already done makes one too, and still discards what its writer could have redone.

@@ -69,20 +69,21 @@ A character of yours has to **wait**:
 
 **`restores`** says where the inserted characters came from. It's a list of `[revision, first, count]`, in the order of the text. Each says that the next `count` of them are those that `revision` deleted, from number `first` on. A `count` of 0 says that that character belongs at this point, but is still out. To find your character's **place**, take the last item for whose `revision` it has a note with a number of at least `first`. Add up the counts of the items before that one, and add `number - first + 1` or its own `count`, whichever is less. With no such item, the place is 0.
 
-After a **dropped connection**, join with `since`, and resend what's unconfirmed, in order. It's best to send it as it was last sent. You can also send it as it's been shifted since, with the revision that you have now, and after `too_far_behind` you have to catch up and do that. Such an edit counts as newly typed, so wait for `joined`, and drop the notes of each edit whose `seq` is above the one given there.
+After a **dropped connection**, join with `since`, and resend what's unconfirmed, in order. It's best to send it as it was last sent, which with a `device` needn't wait for `joined`. You can also send it as it's been shifted since, with the revision that you have now, and after `too_far_behind` you have to catch up and do that. Such an edit counts as newly typed, so wait for `joined`, and drop the notes of each edit whose `seq` is above the one given there.
 
 A **selection** is sent when it's chosen and to whoever joins, and the client moves it with each later revision. An end inside deleted text goes to where that text was. Text inserted exactly at an end goes before it if it's an edit by the selection's owner, or if that's the start of a selection that isn't empty. Otherwise it goes after.
 
 ### Devices
-A name may be used from several devices in turn, and they share its numbering. So a `seq` doesn't say which of them made a request, and each join should have `"device":{"id":"…"}`.
+A name may be used from several devices in turn, and they share its numbering. So a `seq` doesn't say which of them made a request, and each join should have `"device":{"id":"…","attempt":1}`.
 
 - The **`id`** names one copy of the document, with its list of unconfirmed requests. Make it random, keep it for as long as you keep that copy, and never let two copies share one. Nobody else is sent it.
+- The **`attempt`** is at least 1, and higher in each join that you send with that `id` than in the last, whatever became of that. A join gets `replaced`, and changes nothing, if one with as high an `attempt` has succeeded. So once you have `joined`, nothing that you sent on an earlier connection can still be carried out.
 - **A revision is your own just if it has `"mine":true`.** Treat any other as another writer's, even if it has your name. It still goes on that name's stack of revisions.
 - **Number** each new request one above both your last `seq` and the one in your latest `joined`.
 - **The first request to arrive with a `seq` is the one that's saved.** If a revision has your name and the `seq` of the first request in your list, but isn't `mine`, then nothing in your list was saved, or ever will be. Tell the user, drop the list and your copy, and join without `since`. Then number on from that `joined` alone.
 - **`conflict`** refuses a request whose `seq` another device has used. It also refuses an edit or a selection from a copy that's behind another device's edit, or behind one of its own from before the name was released. Join with `since`, and send nothing until you have the revision that `joined` gives. Then, unless the rule above has emptied your list, resend it as shifted.
 
-A client that gives no `device` is never sent `mine` or `conflict`, and takes any revision under its name as its own. That's only safe if no other copy uses the name while it has one. Start to give a `device` only when nothing is unconfirmed.
+A client that gives no `device` is never sent `mine` or `conflict`, and takes any revision under its name as its own. That's only safe if no other copy uses the name while it has one, and if it sends nothing on a connection between its join and `joined`. Start to give a `device` only when nothing is unconfirmed.
 
 ### Giving up a name
 A writer who has joined may send `{"type":"release"}`. Their earlier requests are carried out and confirmed first. Once the release is saved they get `released`, and the others get `left`, as when anyone goes. The text stays as it is, earlier revisions still carry the name, and the same name in other documents isn't affected.

@@ -27,6 +27,7 @@ pub type Client {
   pub readonly unsaved: List<Text> = [],  // The requests that it knows weren't saved.
   pub readonly has_copy: Bool = true,
   device: Text? = none,
+  attempt: Int = 0,
   pending: List<Pending> = [],
   seq_at_join: Int = 0,
   revision_at_join: Int? = none,
@@ -50,9 +51,13 @@ pub fn Client.is_caught_up(self) -> Bool { @revision_at_join is some(it) and @re
 
 pub fn Client.join_line(edit self, key: Str) -> Text {
   @revision_at_join = none
+  @attempt += 1
   var fields = "\"document\":\"plan\",\"writer\":\"{@name}\",\"key\":\"{key}\""
   if @has_copy { fields.add(",\"since\":{@revision}") }
-  if @device is some(id) { fields.add(",\"device\":\{\"id\":\"{id}\"}") }
+  if @device is some(id) {
+    fields.add(",\"device\":\{\"id\":\"{id}\",\"attempt\":{@attempt}}")
+  }
+
   "\{\"type\":\"join\",{fields}}"
 }
 

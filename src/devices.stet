@@ -4,6 +4,7 @@ import ./terms { Revision, Seq }
 
 // What a document remembers of one device that has used a name. It outlasts a release.
 pub data Device {
+  attempt: Int = 0,         // That of its latest join.
   last_seq: Int = 0,        // Its latest request that was applied.
   edited_in: Revision = 0,  // The revision that its latest edit became.
 }

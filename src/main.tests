@@ -109,7 +109,15 @@ test "nothing that others are sent depends on a writer's key, however near a gue
 }
 
 test "a first line that isn't a join closes the connection" {
-  line = each("", "hello", "\{}", join_line(""), join_line("ann", "short"), "x".repeat(5_000))
+  line = each(
+    "",
+    "hello",
+    "\{}",
+    join_line(""),
+    join_line("ann", "short"),
+    "x".repeat(5_000),
+    join_line("ann").replace("}", `,"device":{"id":"laptop"}}`),
+  )
   with_server(() => {
     reply = write_bytes("stranger", "{line}\n{join_line("ann")}\n", 1s)
     expect reply.bytes() == "{refusal("bad_request")}\n"
@@ -1545,14 +1553,14 @@ test "a device's typing that was saved is confirmed, though another device has t
 
 test "only the device that made a revision is told that it's theirs, and nobody learns its id" {
   with_server(() => {
-    from_laptop = join_line("ann").replace("}", `,"device":{"id":"laptop"}}`)
+    from_laptop = join_line("ann").replace("}", `,"device":{"id":"laptop","attempt":1}}`)
     change = `{"insert":"a"}`
     join_all(["bob"])
     expect send("laptop", "{from_laptop}\n{edit_line(1, 0, change)}").last()
       == edited(1, "ann", 1, change).replace("]}", `],"mine":true}`)
     expect receive("bob").last() == edited(1, "ann", 1, change)
 
-    from_phone = rejoin_line("ann", 0).replace("}", `,"device":{"id":"phone"}}`)
+    from_phone = rejoin_line("ann", 0).replace("}", `,"device":{"id":"phone","attempt":1}}`)
     expect send("phone", from_phone)[1] == edited(1, "ann", 1, change)
     expect send("phone", edit_line(1, 0, change)) == [refusal("conflict")]
   })
@@ -1617,6 +1625,23 @@ test "a try at reconnecting that was abandoned can arrive at any time, or never"
     bob.settle()
     text = if arrival == "before the next" { "abXc" } else { "Xabc" }
     expect bob.client.text == saved_text() and bob.client.text == text
+  })
+}
+
+test "a join that's late leaves a released name free, and a wrong key's attempt doesn't count" {
+  with_server(() => {
+    var laptop = Gadget.new("editor", "laptop")
+    laptop.connect()
+    (abandoned, lines) = laptop.abandon()
+    laptop.settle()
+    guess = join_line("editor", key_c).replace("}", `,"device":{"id":"laptop","attempt":99}}`)
+    expect send("thief", guess) == [refusal("wrong_key")]
+    laptop.connect()
+    laptop.settle()
+    release(laptop.connection())
+
+    expect exchange(abandoned, lines) == [refusal("replaced")]
+    expect is_welcome(join_as_editor("cy", key_c))
   })
 }
 

@@ -2,7 +2,7 @@
 import json { Json }
 import ./changes { Change, Part, steps_of }
 import ./steps { Step, repeated }
-import ./terms { DeviceId, Key, Name, Refusal, Revision, Seq }
+import ./terms { Attempt, DeviceId, Key, Name, Refusal, Revision, Seq }
 
 // A part of a change as it's written, such as {"keep":3} or {"insert":"abc"}.
 pub type WirePart = keep(WireCount) | insert(WireText) | delete(WireCount)
@@ -26,7 +26,7 @@ pub data Join {
   device: FromDevice? = none,
 }
 
-pub data FromDevice { id: DeviceId }
+pub data FromDevice { id: DeviceId, attempt: Attempt }
 pub data Edit { seq: Seq, revision: Revision, change: List<WirePart>, continues: Bool = false }
 
 pub data Numbered { seq: Seq }

@@ -17,7 +17,7 @@ import ./selections { Selection }
 import ./sheet { Sheet }
 import ./stacks { Work }
 import ./steps { applied, reach }
-import ./terms { DeviceId, Key, Name, Refusal, Revision, Seq }
+import ./terms { Attempt, DeviceId, Key, Name, Refusal, Revision, Seq }
 
 const max_discarded = 10_000  // Each is read from the disk, so one edit only looks for this many.
 
@@ -62,8 +62,14 @@ pub const database = saved_state.Database<State>.new()
 // ## Joining and leaving
 
 // Returns the document's text, and how many of the writer's requests it has. `since` is the last
-// revision that a returning writer received.
-pub fn State.join(edit self, seat: Seat, key: Key, since: Revision?) -> (Frozen<Sheet>, Int) {
+// revision that a returning writer received, and `attempt` goes with the seat's device.
+pub fn State.join(
+  edit self,
+  seat: Seat,
+  key: Key,
+  since: Revision?,
+  attempt: Attempt? = none,
+) -> (Frozen<Sheet>, Int) {
   claim if succeeds { @has_texts_of(old self) and @may_follow(old self) }
   claim if succeeds {
     @is_seated(seat) and result.1 == (old self).last_seq(seat.document, seat.writer)
@@ -80,7 +86,13 @@ pub fn State.join(edit self, seat: Seat, key: Key, since: Revision?) -> (Frozen<
     never fails Refusal.wrong_key
   }
 
+  // A device's join never succeeds once a later one has.
+  claim if succeeds and (old self).saved_device(seat) is some(was) and attempt is some(number) {
+    number > was.attempt and @saved_device(seat) == Device { ..was, attempt: number }
+  }
+
   @sign_in(seat, key)
+  if attempt is some(number) { @count_attempt(seat, number) }
   if not @rooms.has(seat.document) {
     @rooms.insert(
       seat.document,
@@ -104,6 +116,13 @@ fn State.sign_in(edit self, seat: Seat, key: Key) {
   writer = @writers.get(id) else return @writers.insert(id, Writer { key_hash })
   saved = writer.key_hash else return @writers.put(id, Writer { ..writer, key_hash })
   if not sha256.constant_time_eq(saved, key_hash) { fail Refusal.wrong_key }
+}
+
+// A join that was held up may have requests behind it that its device has since sent in another
+// form.
+fn State.count_attempt(edit self, seat: Seat, attempt: Attempt) {
+  if @device(seat) is some(device) and attempt <= device.attempt { fail Refusal.replaced }
+  @edit_device(seat, device => device.attempt = attempt)
 }
 
 // Whether the name has been released, and nobody has taken it since.

@@ -74,7 +74,7 @@ fn welcome(edit connection: listener.Connection, seat: Seat, join: protocol.Join
   }
 
   (was_free, (sheet, seq)) = database.change(rules.no_caller(), (state, _) => {
-    (state.is_free(seat), state.join(seat, join.key, join.since))
+    (state.is_free(seat), state.join(seat, join.key, join.since, join.device?.attempt))
   })
 
   if join.since is none and not was_free {

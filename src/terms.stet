@@ -9,6 +9,9 @@ pub type Key = Text where 16 <= it.size <= 200
 // What a client calls its copy of a document, to tell it from the same writer's others.
 pub type DeviceId = Text where 1 <= it.size <= 200
 
+// A device numbers its tries at joining, so that one it has given up on can be told from the next.
+pub type Attempt = Int where it >= 1
+
 // The most characters that a text may have.
 pub const max_length = 1_000_000
 
