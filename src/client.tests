@@ -26,6 +26,9 @@ pub type Client {
   pub readonly last_seq: Int = 0,
   pub readonly unsaved: List<Text> = [],  // The requests that it knows weren't saved.
   pub readonly has_copy: Bool = true,
+  pub readonly selection: (Int, Int)? = none,          // In its own copy.
+  pub readonly others: Map<Text, (Int, Int)> = Map(),  // Their selections, at its revision.
+  is_selection_due: Bool = false,
   device: Text? = none,
   attempt: Int = 0,
   pending: List<Pending> = [],
@@ -52,6 +55,8 @@ pub fn Client.is_caught_up(self) -> Bool { @revision_at_join is some(it) and @re
 pub fn Client.join_line(edit self, key: Str) -> Text {
   @revision_at_join = none
   @attempt += 1
+  @others.clear()
+  @is_selection_due = @selection is not none
   var fields = "\"document\":\"plan\",\"writer\":\"{@name}\",\"key\":\"{key}\""
   if @has_copy { fields.add(",\"since\":{@revision}") }
   if @device is some(id) {
@@ -63,9 +68,23 @@ pub fn Client.join_line(edit self, key: Str) -> Text {
 
 // Applies an edit at once, or with no steps asks for an undo. Returns the line to send.
 pub fn Client.request(edit self, take steps: List<Step>?, continues: Bool = false) -> Text {
-  if steps is some(own) { @text = model.apply(own, @text) }
+  if steps is some(own) { @apply(own, is_own: true) }
   kind = if steps is none { "undo" } else { "edit" }
   @add(Pending { seq: @last_seq + 1, kind, steps, continues })
+}
+
+pub fn Client.select(edit self, anchor: Int, head: Int) {
+  @selection = (anchor, head)
+  @is_selection_due = true
+}
+
+// The line that tells the server its selection, if it has to.
+pub fn Client.selection_line(edit self) -> Text? {
+  (anchor, head) = try @selection
+  if not (@is_selection_due and @is_caught_up()) { return none }
+  @is_selection_due = false
+  request = json.object().put("type", "select").put("revision", @revision)
+  request.put("anchor", anchor).put("head", head).finish()
 }
 
 pub fn Client.redo(edit self) -> Text { @add(Pending { seq: @last_seq + 1, kind: "redo" }) }
@@ -123,6 +142,7 @@ pub fn Client.receive(edit self, line: Str) {
   kind = message.at("type").text()
   expect kind != "error"
   if kind == "joined" { @take_welcome(message.root()) }
+  @follow_others(kind, message.root())
   if kind is not "edited" | "undone" | "redone" { return }
 
   expect message.at("revision").int() == @revision + 1
@@ -145,6 +165,7 @@ pub fn Client.receive(edit self, line: Str) {
     @unsaved += @pending.map(pending => pending.last_sent_as)
     @pending.clear()
     @has_copy = false
+    @selection = none
     return
   }
 
@@ -172,7 +193,26 @@ pub fn Client.receive(edit self, line: Str) {
     pending.steps = mine
   }
 
-  @text = model.apply(incoming, @text)
+  @apply(incoming, is_own: false)
+}
+
+fn Client.apply(edit self, steps: [Step], is_own: Bool) {
+  @text = model.apply(steps, @text)
+  @selection = @selection.map(ends => model.move_ends(ends, steps, is_own))
+}
+
+fn Client.follow_others(edit self, kind: Str, message: json.Node) {
+  writer = message.at("writer").opt_text() else return
+  if kind is "present" | "left" {
+    @others.swap_remove(writer)
+    anchor = message.at("anchor").opt_int() else return
+    @others[writer] = (anchor, message.at("head").int())
+  } else {
+    steps = read_steps(message.at("change"))
+    for owner, edit ends in @others {
+      ends = model.move_ends(ends, steps, is_own: owner == writer and kind == "edited")
+    }
+  }
 }
 
 // How many restored characters a displaced one waits for.

@@ -1471,6 +1471,17 @@ fn Gadget.read(edit self) {
   if @resend is some(:once_joined) or (@resend is not none and @client.is_caught_up()) {
     @send_again()
   }
+
+  @show_selection()
+}
+
+fn Gadget.select(edit self, anchor: Int, head: Int) {
+  @client.select(anchor, head)
+  @show_selection()
+}
+
+fn Gadget.show_selection(edit self) {
+  if @is_online and @resend is none and @client.selection_line() is some(line) { @queue(line) }
 }
 
 // Comes back if it has to, and goes on until there's nothing to send or to read.
@@ -1720,5 +1731,53 @@ test "whichever devices are used, all end with one text, and no typing is lost u
     text = saved_text()
     expect gadgets.all(gadget => gadget.client.text == text)
     expect_saved_once_or_reported(typed, gadgets)
+  })
+}
+
+// ## Selections that cross edits
+
+// Once all is delivered, the others and a newcomer have each selection where its owner does.
+fn expect_same_selections(edit gadgets: [Gadget]) {
+  for _ in 0..2 {
+    for edit gadget in gadgets { gadget.settle() }
+  }
+
+  newcomer = gadget_online("newcomer", "tablet")
+  for owner in gadgets {
+    expect owner.client.text == newcomer.client.text
+    expect newcomer.client.others.get(owner.client.name) == owner.client.selection
+    for other in gadgets {
+      if other.label == owner.label { continue }
+      expect other.client.others.get(owner.client.name) == owner.client.selection
+    }
+  }
+}
+
+test "everyone has a cursor where its owner does, though their key crossed an edit beside it" {
+  (start_text, cursor, anns, bobs, text, end) = each(
+    (
+      "a cat sat",
+      5,
+      `[{"keep":5},{"insert":"s"}]`,
+      `[{"keep":2},{"delete":3},{"insert":"dog"}]`,
+      "a dogs sat",
+      6,
+    ),
+    ("abc", 2, `[{"keep":1},{"delete":1}]`, `[{"keep":1},{"insert":"XYZ"}]`, "aXYZc", 1),
+  )
+  first = each(0, 1)
+  with_server(() => {
+    var gadgets = [gadget_online("ann", "laptop"), gadget_online("bob", "desk")]
+    gadgets[0].insert(0, start_text)
+    gadgets[0].select(cursor, cursor)
+    for edit gadget in gadgets { gadget.settle() }
+    for who, change in [anns, bobs] {
+      edit gadget = gadgets[who]
+      gadget.queue(gadget.client.request(client.read_steps(json.parse(change).root())))
+    }
+
+    for who in [first, 1 - first] { gadgets[who].exchange(1) }
+    expect_same_selections(edit gadgets)
+    expect gadgets[0].client.text == text and gadgets[0].client.selection == (end, end)
   })
 }
