@@ -1510,11 +1510,10 @@ fn laptop_with_draft() -> Gadget {
   laptop
 }
 
-fn type_on_phone(text: Str) -> Gadget {
-  var phone = gadget_online("ann", "phone")
+fn type_on_phone(text: Str, label: Str = "phone") {
+  var phone = gadget_online("ann", label)
   phone.insert(0, text)
   phone.settle()
-  phone
 }
 
 fn release_from_phone() { release(gadget_online("ann", "phone").connection()) }
@@ -1531,7 +1530,7 @@ test "a device whose numbers were used by another is told that its typing wasn't
       _ = send("cy", "{join_line("ann", key_c)}\n{edit_line(2, 1, `{"insert":"my "}`)}")
       release("cy")
     } else {
-      _ = type_on_phone("my ")
+      type_on_phone("my ")
     }
 
     if meanwhile == "typing and a restart" {
@@ -1553,7 +1552,7 @@ test "a device's typing that was saved is confirmed, though another device has t
     laptop.insert(5, "!")
     laptop.exchange(1)
     laptop.drop()
-    _ = type_on_phone("my ")
+    type_on_phone("my ")
 
     laptop.connect(resend)
     laptop.settle()
@@ -1742,7 +1741,7 @@ fn expect_same_selections(edit gadgets: [Gadget]) {
     for edit gadget in gadgets { gadget.settle() }
   }
 
-  newcomer = gadget_online("newcomer", "tablet")
+  newcomer = gadget_online("newcomer", "tablet {checkpoint().at}")
   for owner in gadgets {
     expect owner.client.text == newcomer.client.text
     expect newcomer.client.others.get(owner.client.name) == owner.client.selection
@@ -1779,5 +1778,31 @@ test "everyone has a cursor where its owner does, though their key crossed an ed
     for who in [first, 1 - first] { gadgets[who].exchange(1) }
     expect_same_selections(edit gadgets)
     expect gadgets[0].client.text == text and gadgets[0].client.selection == (end, end)
+  })
+}
+
+test "whatever crosses, everyone ends up with each selection where its owner has it" {
+  set_time_limit(120s)
+  seed = each(0..16)
+  with_server(() => {
+    var rng = random.new(seed), typed = List<Char>()
+    var gadgets = ["ann", "bob", "cy"].map(writer => gadget_online(writer, "{writer}'s laptop"))
+    for turn in 1..=300 {
+      if turn % 30 == 0 { expect_same_selections(edit gadgets) }
+      if rng.below(60) == 0 { type_on_phone("my ", "phone {turn}") }
+
+      edit gadget = gadgets[rng.below(gadgets.size)]
+      if not gadget.client.has_copy { continue }
+      size = gadget.client.text.char_count()
+      match rng.below(24) {
+        0..=6 => gadget.draw_edit(edit rng, edit typed)
+        7 => gadget.queue(gadget.client.request(none))
+        8 => gadget.queue(gadget.client.redo())
+        9 | 10 => gadget.select(rng.below(size + 1), rng.below(size + 1))
+        11..=16 => gadget.exchange(rng.below(gadget.outgoing.size + 1))
+        17..=22 => for _ in 0..=rng.below(4) { gadget.read() }
+        else => gadget.connect(Resend.all[rng.below(3)])
+      }
+    }
   })
 }
