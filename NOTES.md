@@ -19,9 +19,10 @@ None.
 13. Only someone who has joined with a name's key can free that name.
 14. Once I've received `released`, my old key has no more right to the name than any other, even after a power failure.
 15. My typing is never dropped without my client being able to tell.
+16. Once all is delivered, everyone sees my cursor and my selection where I have them.
 
 ## Other rules
-- Rules 1 and 15 need a client to follow README.md, and so to name its device. One that doesn't gets the answers that it always got.
+- Rules 1, 15 and 16 need a client to follow README.md, and so to name its device and send its selection again. One that doesn't gets the answers that it always got.
 - A join that names its device is saved, so it's refused while the disk is full or failing.
 - Two devices that make the very same request have made two, and the later one isn't saved.
 - No document or revision is ever removed, and no device is forgotten.

@@ -71,7 +71,11 @@ A character of yours has to **wait**:
 
 After a **dropped connection**, join with `since`, and resend what's unconfirmed, in order. It's best to send it as it was last sent, which with a `device` needn't wait for `joined`. You can also send it as it's been shifted since, with the revision that you have now, and after `too_far_behind` you have to catch up and do that. Such an edit counts as newly typed, so wait for `joined`, and drop the notes of each edit whose `seq` is above the one given there.
 
-A **selection** is sent when it's chosen and to whoever joins, and the client moves it with each later revision. An end inside deleted text goes to where that text was. Text inserted exactly at an end goes before it if it's an edit by the selection's owner, or if that's the start of a selection that isn't empty. Otherwise it goes after.
+A **selection** is sent when it's chosen and to whoever joins, and the client moves it with each later revision. An end inside deleted text goes to where that text was. Text inserted exactly at an end goes before it if it's an edit by the selection's owner, or if that's the start of a selection that isn't empty. Otherwise it goes after. Keep the others' selections in the text of the last revision that you've received, and move them with each revision as it was sent.
+
+Your own selection is in your own copy. Move it with each of your edits as you make it, and with each revision as you apply it, which counts as someone else's edit. The others meet those in another order, and so can end up with it elsewhere. So **send `select` again**, with where you have it now:
+- whenever you've shifted a revision past an edit in your list. One `select` does for all that you've just read, and needn't wait for confirmations.
+- after each join, once you have the revision that `joined` gives, and have resent your list.
 
 ### Devices
 A name may be used from several devices in turn, and they share its numbering. So a `seq` doesn't say which of them made a request, and each join should have `"device":{"id":"…","attempt":1}`.

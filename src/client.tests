@@ -191,6 +191,7 @@ pub fn Client.receive(edit self, line: Str) {
     (theirs, mine) = model.transform(incoming, steps, waits)
     incoming = theirs
     pending.steps = mine
+    @is_selection_due = true
   }
 
   @apply(incoming, is_own: false)
