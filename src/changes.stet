@@ -44,7 +44,20 @@ pub fn Part.is_typing(self) -> Bool { self is :insert(_) | :blank(_) }
 
 // The same change, with blanks for its inserts.
 pub fn blanked(change: [Part]) -> Change {
-  change.map(part => if part is :insert(typed) { :blank(typed.size) } else { part })
+  claim steps.are_alike(steps_of(result), steps_of(change))
+  claim result.size == change.size and every i, part in result {
+    part is not :insert(_)
+      and (part.is_typing(), part.size()) == (change[i].is_typing(), change[i].size())
+  }
+
+  var out = Change()
+  for at, part in change {
+    invariant steps.are_alike(steps_of(out), steps_of(change[..at]))
+
+    out.push(if part is :insert(typed) { :blank(typed.size) } else { part })
+  }
+
+  out
 }
 
 // How many characters of a text a change reads.
@@ -148,6 +161,7 @@ pub fn Place.read(edit self, change: [Part], length: Size) -> Change {
   proved require @is_in(change)
   claim @is_in(change) and steps_of(result) + @rest(change) == (old self).rest(change)
   claim steps.reach(steps_of(result)) <= length
+  claim @has_read(change) or not (old self).has_read(change)
   claim @has_read(change) or steps.reach(steps_of(result)) == length
 
   var out = Change(), left: Int = length

@@ -1,12 +1,12 @@
 // Makes an edit to a text's pages. Only those on which it types or deletes are rewritten, so what
 // it costs doesn't depend on how much it keeps, or how much deleted text it passes.
 import ./cells { Cell, all_as_of, all_before, before_edit, letters_of }
-import ./changes { Part, Place, steps_of }
+import ./changes { Change, Part, Place, steps_of }
 import ./continuing
 import ./letters { traced, typed_by }
-import ./pages { PageSize, Pages, are_as_of, cells_of, joined, length_of, paginate }
+import ./pages { Page, PageSize, Pages, are_as_of, cells_of, joined, length_of, paginate }
 import ./placing { Places }
-import ./steps { reach }
+import ./steps { Step, reach, repeated }
 import ./stories { erased, stories_of }
 import ./terms { Revision, max_length }
 
@@ -14,7 +14,7 @@ import ./terms { Revision, max_length }
 pub data Rewrite { revision: Revision, step: Revision, places: Places }
 
 // Whether `now` are the cells with those steps made to them, and nothing else.
-pub spec fn Rewrite.makes(self, was: [Cell], steps: [steps.Step], now: [Cell]) -> Bool {
+pub spec fn Rewrite.makes(self, was: [Cell], steps: [Step], now: [Cell]) -> Bool {
   reach(steps) <= letters_of(was).size
     and letters_of(now) == traced(steps, letters_of(was), @step)
     and erased(stories_of(now), @step) == erased(stories_of(was), @step)
@@ -26,37 +26,79 @@ pub fn Rewrite.applied_to(self, all: Pages, change: [Part], page_size: PageSize)
   proved require typed_by(steps_of(change)).size <= max_length
   claim are_as_of(result, @revision) and @makes(joined(all), steps_of(change), joined(result))
 
-  // Typing that crossed a deletion may move as far as this page, and can't be parted from it.
   placed_to = pages.holding(all, @places.furthest)
   var out = Pages(), place = Place.new(), at = 0, deleted = 0
   out.reserve(all.size)
+  spec var done: [Step] = []
   while not place.has_read(change) {
-    var to = min(at + 1, all.size)
-    var local = place.read(change, length_of(all[at..to]))
-    if local.all(part => part is :keep(_)) {
+    invariant place.is_in(change) and done + place.rest(change) == steps_of(change)
+    invariant 0 <= at <= all.size and are_as_of(out, @revision)
+    invariant @makes(joined(all[..at]), done, joined(out))
+    invariant place.has_read(change) or reach(done) == letters_of(joined(all[..at])).size
+
+    (to, local) = next_stretch(all, at, placed_to, change, edit place)
+    spec (was, before) = (joined(all[at..to]), joined(out))
+    if only_keeps(local) {
+      proof keeping_makes(self, was, local)
       out.extend(all[at..to])
     } else {
-      if to < placed_to {
-        local.append(place.read(change, length_of(all[to..placed_to])))
-        to = placed_to
-      }
-
+      proof pages.cells_are_as_of(all[at..to], @revision - 1)
       rewritten = @stretch(all[..at], cells_of(all[at..to]), local, deleted, at < placed_to)
       out.append(paginate(rewritten, @revision, page_size, out.size))
       deleted += changes.count_deleted(local)
     }
 
+    prove joined(all[..to]) == joined(all[..at]) + was
+    proof in_turn(
+      self,
+      joined(all[..at]),
+      done,
+      before,
+      was,
+      steps_of(local),
+      joined(out)[before.size..],
+    )
+    spec done = done + steps_of(local)
     at = to
   }
 
+  spec rest = joined(all[at..])
+  prove joined(all) == joined(all[..at]) + rest
+  proof in_turn(self, joined(all[..at]), done, joined(out), rest, [], rest)
   out.extend(all[at..])
   out
+}
+
+fn only_keeps(change: [Part]) -> Bool { change.all(part => part is :keep(_)) }
+
+// Returns where the stretch of pages that starts at `at` ends, and reads what the change does to
+// it. It's one page, but typing that crossed a deletion may have to move as far as `placed_to`.
+fn next_stretch(
+  all: Pages,
+  at: Size,
+  placed_to: Size,
+  change: [Part],
+  edit place: Place,
+) -> (Size, Change) {
+  proved require at <= all.size and placed_to <= all.size and place.is_in(change)
+  spec length = letters_of(joined(all[at..result.0])).size
+  claim at <= result.0 <= all.size and place.is_in(change)
+  claim steps_of(result.1) + place.rest(change) == (old place).rest(change)
+  claim reach(steps_of(result.1)) <= length
+  claim place.has_read(change) or reach(steps_of(result.1)) == length
+
+  to = min(at + 1, all.size)
+  var local = place.read(change, length_of(all[at..to]))
+  if to >= placed_to or only_keeps(local) { return (to, local) }
+  prove joined(all[at..placed_to]) == joined(all[at..to]) + joined(all[to..placed_to])
+  local.append(place.read(change, length_of(all[to..placed_to])))
+  (placed_to, local)
 }
 
 // Edits the cells that come after the pages `before`, in which it has deleted that many characters.
 fn Rewrite.stretch(
   self,
-  before: [Frozen<pages.Page>],
+  before: [Frozen<Page>],
   was: [Cell],
   change: [Part],
   deleted: Int,
@@ -76,4 +118,38 @@ fn Rewrite.stretch(
   proof letters.remark_typing(steps_of(change), letters_of(was), @revision, @step)
   if @step != @revision { continuing.join_step(edit now, @revision, @step, deleted) }
   now
+}
+
+// ## Proofs
+
+proof fn keeping_makes(rewrite: Rewrite, cells: [Cell], change: [Part]) {
+  require every part in change { part is :keep(_) }
+  require reach(steps_of(change)) <= letters_of(cells).size
+
+  claim rewrite.makes(cells, steps_of(change), cells)
+
+  prove every step in steps_of(change) { step is :keep }
+  prove steps_of(change) == repeated(:keep, steps_of(change).size)
+
+  letters.trace_keeps(steps_of(change).size, [], letters_of(cells), rewrite.step)
+}
+
+// Steps that read all of one stretch can be followed by those for the next.
+proof fn in_turn(
+  rewrite: Rewrite,
+  was: [Cell],
+  steps: [Step],
+  now: [Cell],
+  next_was: [Cell],
+  next_steps: [Step],
+  next_now: [Cell],
+) {
+  require rewrite.makes(was, steps, now) and rewrite.makes(next_was, next_steps, next_now)
+  require next_steps.size == 0 or reach(steps) == letters_of(was).size
+
+  claim rewrite.makes(was + next_was, steps + next_steps, now + next_now)
+
+  letters.trace_in_turn(steps, next_steps, letters_of(was), letters_of(next_was), rewrite.step)
+  stories.erase_both(was, next_was, rewrite.step)
+  stories.erase_both(now, next_now, rewrite.step)
 }

@@ -109,48 +109,22 @@ pub proof fn trace_inserts(typed: [Char], rest: [Step], text: [Letter], mark: Re
   if typed.size > 0 { trace_inserts(typed[1..], rest, text, mark) }
 }
 
-// Keeping at the end of a change has no effect.
-pub proof fn trace_last_keeps(steps: [Step], count: Int, text: [Letter], mark: Revision) {
-  require 0 <= count and reach(steps) + count <= text.size
-
-  claim traced(steps + repeated(:keep, count), text, mark) == traced(steps, text, mark)
-
-  if steps.size == 0 {
-    trace_keeps(count, [], text, mark)
-  } else {
-    trace_last_keeps(steps[1..], count, if steps[0] is :insert(_) { text } else { text[1..] }, mark)
-  }
-}
-
-// A change can be traced through just the stretch of a text that it reaches.
-pub proof fn trace_within(
-  steps: [Step],
-  before: [Letter],
+// A change can be traced through a text a stretch at a time.
+pub proof fn trace_in_turn(
+  first: [Step],
+  second: [Step],
   stretch: [Letter],
   after: [Letter],
   mark: Revision,
 ) {
-  require reach(steps) <= stretch.size
+  require reach(first) <= stretch.size and (second.size == 0 or reach(first) == stretch.size)
 
-  claim traced(repeated(:keep, before.size) + steps, before + stretch + after, mark)
-    == before + traced(steps, stretch, mark) + after
+  claim traced(first + second, stretch + after, mark)
+    == traced(first, stretch, mark) + traced(second, after, mark)
 
-  trace_keeps(before.size, steps, before + stretch + after, mark)
-  trace_at_start(steps, stretch, after, mark)
-}
-
-proof fn trace_at_start(steps: [Step], stretch: [Letter], after: [Letter], mark: Revision) {
-  require reach(steps) <= stretch.size
-
-  claim traced(steps, stretch + after, mark) == traced(steps, stretch, mark) + after
-
-  if steps.size > 0 {
-    trace_at_start(
-      steps[1..],
-      if steps[0] is :insert(_) { stretch } else { stretch[1..] },
-      after,
-      mark,
-    )
+  if first.size > 0 {
+    rest = if first[0] is :insert(_) { stretch } else { stretch[1..] }
+    trace_in_turn(first[1..], second, rest, after, mark)
   }
 }
 

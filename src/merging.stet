@@ -15,7 +15,7 @@ import ./terms { Refusal, Revision }
 
 // These keep one request from holding up the server. A writer who meets them catches up and
 // resends, so they never lose an edit.
-const max_unseen_revisions = 10_000
+pub const max_unseen_revisions = 10_000
 const max_unseen_weight = 16 << 20
 const max_weight_shifted = 256 << 20
 
@@ -34,6 +34,8 @@ pub data Unseen {
 
 // Roughly the bytes that a change takes with all its characters, and so the work of shifting it.
 fn weight(change: [Part]) -> Int {
+  claim result == exact_weight(change)
+
   change.sum(part => if part.is_typing() { 32 + 4 * part.size() } else { 32 })
 }
 
@@ -43,13 +45,31 @@ fn Unseen.weight(self) -> Int {
 
 // The same revisions without the characters that they type, which shifting past them doesn't need.
 pub fn blanked(revisions: [Unseen]) -> List<Unseen> {
-  revisions.map(it => Unseen { ..it, change: changes.blanked(it.change) })
+  claim are_alike(result, revisions) and total_weight(result) == total_weight(revisions)
+
+  var out = List<Unseen>()
+  for at, unseen in revisions {
+    invariant are_alike(out, revisions[..at]) and total_weight(out) == total_weight(revisions[..at])
+
+    change = changes.blanked(unseen.change)
+    proof same_weight(change, unseen.change)
+    out.push(Unseen { ..unseen, change })
+  }
+
+  out
 }
 
-pub spec fn total_weight(revisions: [Unseen]) -> Int { revisions.sum(it => it.weight()) }
+spec fn exact_weight(change: [Part]) -> Int {
+  change.sum(part => 32 + if part.is_typing() { 4 * part.size() } else { 0 })
+}
+
+pub spec fn total_weight(revisions: [Unseen]) -> Int {
+  revisions.sum(it => exact_weight(it.change) + 16 * it.also_deleted.size + 24 * it.restores.size)
+}
 
 // The unseen revisions, oldest first, while they're being collected.
 pub type Backlog { pub readonly revisions: List<Unseen> = [], weight: Int = 0 }
+  claim @revisions.size <= max_unseen_revisions
 
 pub fn Backlog.new() -> Backlog { Backlog {} }
 
@@ -62,37 +82,71 @@ pub fn Backlog.add(edit self, take unseen: Unseen) {
   @revisions.push(unseen)
 }
 
+// What the last of these revisions does. `typing` has the change that each one was saved with,
+// whose characters fill in its blanks. If that's empty, they're taken as they are.
+pub spec fn last_steps(revisions: [Unseen], typing: [Change]) -> [Step] {
+  last = revisions.last() else return []
+  saved = typing.get(revisions.size - 1) else return steps_of(last.change)
+  steps.filled(steps_of(last.change), typed_by(steps_of(saved)))
+}
+
+// Whether they're the same revisions, but for which characters they type.
+pub spec fn are_alike(revisions: [Unseen], others: [Unseen]) -> Bool {
+  revisions.size == others.size and every i, it in revisions {
+    it.revision == others[i].revision
+      and steps.are_alike(steps_of(it.change), steps_of(others[i].change))
+  }
+}
+
 // The text after each of these revisions in turn.
-pub spec fn replayed(revisions: [Unseen], text: [Char]) -> [Char] {
-  last = revisions.last() else return text
-  applied(steps_of(last.change), replayed(revisions[..revisions.size - 1], text))
+pub spec fn replayed(revisions: [Unseen], text: [Char], typing: [Change]) -> [Char] {
+  if revisions.size == 0 { return text }
+  applied(last_steps(revisions, typing), replayed(revisions[..revisions.size - 1], text, typing))
 }
 
 // Whether each revision fits the text that those before it leave.
-pub spec fn all_fit(revisions: [Unseen], text: [Char]) -> Bool {
+pub spec fn all_fit(revisions: [Unseen], text: [Char], typing: [Change]) -> Bool {
   last = revisions.last() else return true
   before = revisions[..revisions.size - 1]
-  all_fit(before, text) and reach(steps_of(last.change)) <= replayed(before, text).size
+  all_fit(before, text, typing)
+    and reach(steps_of(last.change)) <= replayed(before, text, typing).size
 }
 
 // The server applies `unseen` and then `shifted`, and the writer applies `change` and then
 // `arriving`. Each of those fits, and both end with the same text.
 pub spec fn agree(
   text: [Char],
+  typing: [Change],
   change: [Part],
   unseen: [Unseen],
   shifted: [Part],
   arriving: [Unseen],
 ) -> Bool {
-  (on_server, on_client) = (replayed(unseen, text), applied(steps_of(change), text))
+  (on_server, on_client) = (replayed(unseen, text, typing), applied(steps_of(change), text))
   reach(steps_of(shifted)) <= on_server.size
-    and all_fit(arriving, on_client)
-    and applied(steps_of(shifted), on_server) == replayed(arriving, on_client)
+    and all_fit(arriving, on_client, typing)
+    and applied(steps_of(shifted), on_server) == replayed(arriving, on_client, typing)
+}
+
+// That's so whatever the text is, and whatever the blanks stand for.
+pub spec fn always_agree(
+  change: [Part],
+  unseen: [Unseen],
+  shifted: [Part],
+  arriving: [Unseen],
+) -> Bool {
+  every text: [Char] {
+    every typing: [Change] {
+      if reach(steps_of(change)) <= text.size and all_fit(unseen, text, typing) {
+        agree(text, typing, change, unseen, shifted, arriving)
+      }
+    }
+  }
 }
 
 // `replayed`, with what each revision types marked by its number.
 pub spec fn retraced(revisions: [Unseen], text: [Letter]) -> [Letter] {
-  claim chars_of(result) == replayed(revisions, chars_of(text))
+  claim chars_of(result) == replayed(revisions, chars_of(text), [])
 
   last = revisions.last() else return text
   before = retraced(revisions[..revisions.size - 1], text)
@@ -185,14 +239,7 @@ fn Unseen.waits_if_restoring(self, noted: Anchors) -> Waits? {
 // Returns the change as it applies after those revisions, those as they apply after the change, and
 // where its inserts were made among what they deleted.
 pub fn merge(change: [Part], unseen: [Unseen]) -> (Change, List<Unseen>, Anchors) {
-  claim if succeeds {
-    every text: [Char] {
-      if reach(steps_of(change)) <= text.size and all_fit(unseen, text) {
-        agree(text, change, unseen, result.0, result.1)
-      }
-    }
-  }
-
+  claim if succeeds { always_agree(change, unseen, result.0, result.1) }
   claim succeeds or fails Refusal.too_far_behind
   claim if succeeds { total_weight(result.1) <= max_arriving_weight }
 
@@ -203,7 +250,7 @@ pub fn merge(change: [Part], unseen: [Unseen]) -> (Change, List<Unseen>, Anchors
   claim if succeeds {
     every text: [Letter] {
       every me: Revision {
-        if reach(steps_of(change)) <= text.size and all_fit(unseen, chars_of(text)) {
+        if reach(steps_of(change)) <= text.size and all_fit(unseen, chars_of(text), []) {
           loses_nothing(text, me, change, unseen, result.0, result.1)
             and typing_survives(text, me, change, unseen, result.0)
         }
@@ -232,17 +279,12 @@ pub fn merge(change: [Part], unseen: [Unseen]) -> (Change, List<Unseen>, Anchors
   var weight_shifted = 0, arriving_weight = 0
   for at, other in unseen {
     invariant arriving_weight == total_weight(arriving) and arriving_weight <= max_arriving_weight
-    invariant every text: [Char] {
-      if reach(steps_of(change)) <= text.size and all_fit(unseen[..at], text) {
-        agree(text, change, unseen[..at], shifted, arriving)
-      }
-    }
-
+    invariant always_agree(change, unseen[..at], shifted, arriving)
     invariant typed_by(steps_of(shifted)) == typed_by(steps_of(change))
     invariant is_shifted_from(arriving, unseen[..at])
     invariant every text: [Letter] {
       every me: Revision {
-        if reach(steps_of(change)) <= text.size and all_fit(unseen[..at], chars_of(text)) {
+        if reach(steps_of(change)) <= text.size and all_fit(unseen[..at], chars_of(text), []) {
           loses_nothing(text, me, change, unseen[..at], shifted, arriving)
         }
       }
@@ -279,12 +321,15 @@ pub fn merge(change: [Part], unseen: [Unseen]) -> (Change, List<Unseen>, Anchors
 
     further = shift(shifted, other.change, :later, waits)
     prove every text: [Char] {
-      if reach(steps_of(change)) <= text.size and all_fit(unseen[..at + 1], text) {
-        agree(text, change, unseen[..at + 1], further, arriving + [on_arrival])
+      every typing: [Change] {
+        if reach(steps_of(change)) <= text.size and all_fit(unseen[..at + 1], text, typing) {
+          agree(text, typing, change, unseen[..at + 1], further, arriving + [on_arrival])
+        }
       }
     } by {
       agree_one_further(
         text,
+        typing,
         change,
         unseen[..at + 1],
         shifted,
@@ -300,7 +345,7 @@ pub fn merge(change: [Part], unseen: [Unseen]) -> (Change, List<Unseen>, Anchors
     proof letters.shifting_keeps_typing(steps_of(other.change), steps_of(shifted), tie.flipped())
     prove every text: [Letter] {
       every me: Revision {
-        if reach(steps_of(change)) <= text.size and all_fit(unseen[..at + 1], chars_of(text)) {
+        if reach(steps_of(change)) <= text.size and all_fit(unseen[..at + 1], chars_of(text), []) {
           loses_nothing(text, me, change, unseen[..at + 1], further, arriving + [on_arrival])
         }
       }
@@ -356,7 +401,7 @@ pub fn merge(change: [Part], unseen: [Unseen]) -> (Change, List<Unseen>, Anchors
 
   prove every text: [Letter] {
     every me: Revision {
-      if reach(steps_of(change)) <= text.size and all_fit(unseen, chars_of(text)) {
+      if reach(steps_of(change)) <= text.size and all_fit(unseen, chars_of(text), []) {
         typing_survives(text, me, change, unseen, shifted)
       }
     }

@@ -331,11 +331,19 @@ spec fn State.missed_by(self, seat: Seat, seen: Revision) -> [Unseen] {
   missed(@history, seat.document, writer.last_edit, seen)
 }
 
+// The change that each of those revisions was saved with, which has the characters that are sent.
+spec fn typing_of(history: History, document: Name, revisions: [Unseen]) -> [Change] {
+  revisions.map(it => history.entry(document, it.revision)?.change else [])
+}
+
 // Whether a writer's copy will be the server's text once they've received all that they missed.
 spec fn State.is_in_step(self, seat: Seat, seen: Revision, text: [Char]) -> Bool {
-  all_fit(@missed_by(seat, seen), text)
+  unseen = @missed_by(seat, seen)
+  typing = typing_of(@history, seat.document, unseen)
+  all_fit(unseen, text, typing)
     and @sheet(seat.document) is some(sheet)
-    and replayed(@missed_by(seat, seen), text) == sheet.characters()
+    and replayed(unseen, text, typing) == sheet.characters()
+    and every it in unseen { @history.entry(seat.document, it.revision) is not none }
 }
 
 spec fn State.is_next(self, seat: Seat, seq: Seq) -> Bool {
@@ -375,6 +383,34 @@ spec fn State.keeps_in_step(
   }
 }
 
+// An edit to a copy that's in step fits the server's text once it has been merged.
+proof fn fits_if_in_step(
+  state: State,
+  seat: Seat,
+  seen: Revision,
+  change: [Part],
+  shifted: [Part],
+  arriving: [Unseen],
+) {
+  spec unseen = state.missed_by(seat, seen)
+
+  require not state.is_numbered()
+    or (merging.always_agree(change, unseen, shifted, arriving)
+      and unseen.size <= merging.max_unseen_revisions)
+
+  claim every text: [Char] {
+    if state.is_numbered()
+        and state.is_in_step(seat, seen, text)
+        and reach(steps_of(change)) <= text.size {
+      state.sheet(seat.document) is some(sheet)
+        and reach(steps_of(shifted)) <= sheet.characters().size
+    }
+  } by {
+    spec typing = typing_of(state.history, seat.document, unseen)
+    merging.agree_on(text, typing, change, unseen, shifted, arriving)
+  }
+}
+
 proof fn stays_in_step(
   before: State,
   after: State,
@@ -385,15 +421,14 @@ proof fn stays_in_step(
   arriving: [Unseen],
 ) {
   spec unseen = before.missed_by(seat, seen)
-  spec is_merged = merging.is_shifted_from(arriving, unseen) and every text: [Char] {
-    if reach(steps_of(change)) <= text.size and all_fit(unseen, text) {
-      merging.agree(text, change, unseen, shifted, arriving)
-    }
-  }
+  spec typing = typing_of(before.history, seat.document, unseen)
+  spec is_merged = merging.is_shifted_from(arriving, unseen)
+    and merging.always_agree(change, unseen, shifted, arriving)
+    and unseen.size <= merging.max_unseen_revisions
 
-  require not before.is_numbered() or is_merged
+  require (not before.is_numbered() or is_merged) and after.history.keeps_all_of(before.history)
   require after.writers.row((seat.document, seat.writer)) is some(writer)
-    and writer.last_edit.unseen == arriving
+    and merging.are_alike(writer.last_edit.unseen, arriving)
     and writer.last_edit.revision == after.history.latest(seat.document)
   require before.sheet(seat.document) is some(previous)
     and after.sheet(seat.document) is some(next)
@@ -401,7 +436,20 @@ proof fn stays_in_step(
 
   claim if before.is_numbered() { after.keeps_in_step(before, seat, seen, change) }
 
-  if before.is_numbered() { prove arriving.filter(it => it.revision > seen) == arriving }
+  if not before.is_numbered() { return }
+  kept = after.last_edit(seat).unseen
+  prove every i, it in kept { it.revision == unseen[i].revision and it.revision > seen }
+  prove kept.filter(it => it.revision > seen) == kept
+  prove after.missed_by(seat, seen) == kept
+  prove every text: [Char] {
+    if before.is_in_step(seat, seen, text) and reach(steps_of(change)) <= text.size {
+      after.is_in_step(seat, seen, applied(steps_of(change), text))
+    }
+  } by {
+    merging.agree_on(text, typing, change, unseen, shifted, arriving)
+    prove typing_of(after.history, seat.document, kept) == typing
+    merging.replay_alike(kept, arriving, applied(steps_of(change), text), typing)
+  }
 }
 
 proof fn with_a_revision(before: State, after: State, seat: Seat, seq: Seq) {

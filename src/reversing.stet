@@ -99,16 +99,32 @@ pub fn Reversal.applied_to_pages(
     invariant @leads(joined(all[..at]), joined(out), progress.steps(), revision)
 
     spec (done, so_far) = (joined(out), progress.steps())
+    proof pages.cells_are_as_of([page], revision - 1)
     if page.is_touched_by(self) {
       rewritten = reversed(page.cells, self, revision, edit progress)
       out.append(paginate(rewritten, revision, page_size, out.size))
     } else {
       proof all_untouched(page.cells, self, revision)
-      progress.kept += page.length
+      prove page.length == text_of(page.cells).size
+      progress.keep(page.length)
       out.push(page)
     }
+
+    prove progress.steps() == so_far + steps_for(stories_of(page.cells), self, revision)
+    prove joined(all[..at + 1]) == joined(all[..at]) + page.cells
+    proof leads_on(
+      self,
+      joined(all[..at]),
+      done,
+      so_far,
+      page.cells,
+      joined(out)[done.size..],
+      revision,
+    )
   }
 
+  proof pages.cells_are_as_of(all, revision - 1)
+  proof pages.cells_are_as_of(out, revision)
   proof change_is_right(joined(all), joined(out), self, revision, steps_of(progress.change))
   (out, progress.change, progress.oldest_restored)
 }
@@ -176,7 +192,7 @@ fn Progress.note(edit self, was: Cell, now: Cell) {
   claim @steps() == (old self).steps() + step_between(was, now)
 
   match (was.deleted_in, now.is_shown()) {
-    (none, true) => @kept += 1
+    (none, true) => @keep(1)
     (none, false) => {
       @removed += 1
       @add(:delete(1))
@@ -187,6 +203,12 @@ fn Progress.note(edit self, was: Cell, now: Cell) {
     }
     (some(_), false) => {}
   }
+}
+
+fn Progress.keep(edit self, count: Size) {
+  claim @steps() == (old self).steps() + repeated(:keep, count)
+
+  @kept += count
 }
 
 // Adds a part to the change, after the characters that have been kept since its last one.
@@ -246,6 +268,23 @@ proof fn all_untouched(cells: [Cell], reversal: Reversal, revision: Revision) {
     prove story_of(cells[0]).after(reversal, revision) == story_of(cells[0])
     prove stories_of(cells) == [story_of(cells[0])] + stories_of(cells[1..])
   }
+}
+
+proof fn leads_on(
+  reversal: Reversal,
+  was: [Cell],
+  now: [Cell],
+  steps: [Step],
+  more_was: [Cell],
+  more_now: [Cell],
+  revision: Revision,
+) {
+  spec more_steps = steps_for(stories_of(more_was), reversal, revision)
+
+  require reversal.leads(was, now, steps, revision)
+  require reversal.leads(more_was, more_now, more_steps, revision)
+
+  claim reversal.leads(was + more_was, now + more_now, steps + more_steps, revision)
 }
 
 // `sent` are the reversal's steps, without the keeps at their end.

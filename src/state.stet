@@ -280,6 +280,7 @@ pub fn State.make_edit(
 
   (shifted, unseen, anchors) = merging.merge(change, @backlog(seat, writer, seen).revisions)
   spec (saved, arriving) = (shifted, unseen)
+  proof fits_if_in_step(self, seat, seen, change, saved, arriving)
   continued = if continues { @open_step(seat, writer) } else { none }
   var next = sheet.edited(shifted, anchors, continued)
   next.discard(@latest_undos(seat, writer))

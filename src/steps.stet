@@ -103,6 +103,54 @@ pub proof fn still_fits(mine: [Step], theirs: [Step], tie: Tie, text: [Char]) {
   }
 }
 
+// ## Blanks
+
+// The same steps, typing those characters in place of their own.
+pub spec fn filled(steps: [Step], typed: [Char]) -> [Step] {
+  claim result.size == steps.size and reach(result) == reach(steps)
+
+  if steps.size == 0 { return [] }
+  if steps[0] is not :insert(_) { return [steps[0]] + filled(steps[1..], typed) }
+  [Step.insert(typed.first() else ' ')] + filled(steps[1..], typed[min(1, typed.size)..])
+}
+
+// Shifting doesn't depend on which characters the other change types.
+pub proof fn shift_filled(mine: [Step], theirs: [Step], tie: Tie, typed: [Char]) {
+  decreases mine.size + theirs.size
+
+  claim shifted(mine, filled(theirs, typed), tie) == shifted(mine, theirs, tie)
+  claim shifted(filled(theirs, typed), mine, tie.flipped())
+    == filled(shifted(theirs, mine, tie.flipped()), typed)
+
+  if mine.size > 0 and theirs.size > 0 {
+    if mine[0] is :insert(_) and (tie.is_mine() or theirs[0] is not :insert(_)) {
+      shift_filled(mine[1..], theirs, tie.after(1, 0), typed)
+    } else if theirs[0] is :insert(_) {
+      shift_filled(mine, theirs[1..], tie.after(0, 1), typed[min(1, typed.size)..])
+    } else {
+      shift_filled(mine[1..], theirs[1..], tie, typed)
+    }
+  }
+}
+
+// Whether they differ only in which characters they type.
+pub spec fn are_alike(steps: [Step], others: [Step]) -> Bool {
+  steps.size == others.size and every i, step in steps {
+    step == others[i] or (step is :insert(_) and others[i] is :insert(_))
+  }
+}
+
+pub proof fn fill_alike(steps: [Step], others: [Step], typed: [Char]) {
+  require are_alike(steps, others)
+
+  claim filled(steps, typed) == filled(others, typed)
+
+  if steps.size > 0 {
+    rest = if steps[0] is :insert(_) { typed[min(1, typed.size)..] } else { typed }
+    fill_alike(steps[1..], others[1..], rest)
+  }
+}
+
 // ## Shifting a whole run at once
 
 pub proof fn shift_own_typing(mine: [Step], theirs: [Step], tie: Tie, count: Int) {
@@ -164,26 +212,5 @@ pub proof fn apply_last_keeps(steps: [Step], count: Int, text: [Char]) {
     apply_keeps(count, [], text)
   } else {
     apply_last_keeps(steps[1..], count, if steps[0] is :insert(_) { text } else { text[1..] })
-  }
-}
-
-// A change can be applied to just the stretch of a text that it reaches.
-pub proof fn apply_within(steps: [Step], before: [Char], stretch: [Char], after: [Char]) {
-  require reach(steps) <= stretch.size
-
-  claim applied(repeated(:keep, before.size) + steps, before + stretch + after)
-    == before + applied(steps, stretch) + after
-
-  apply_keeps(before.size, steps, before + stretch + after)
-  apply_at_start(steps, stretch, after)
-}
-
-proof fn apply_at_start(steps: [Step], stretch: [Char], after: [Char]) {
-  require reach(steps) <= stretch.size
-
-  claim applied(steps, stretch + after) == applied(steps, stretch) + after
-
-  if steps.size > 0 {
-    apply_at_start(steps[1..], if steps[0] is :insert(_) { stretch } else { stretch[1..] }, after)
   }
 }

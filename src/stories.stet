@@ -142,19 +142,6 @@ pub proof fn erase_both(first: [Cell], second: [Cell], step: Revision) {
     == erased(stories_of(first), step) + erased(stories_of(second), step)
 }
 
-pub proof fn erase_within(
-  before: [Cell],
-  was: [Cell],
-  now: [Cell],
-  behind: [Cell],
-  step: Revision,
-) {
-  require erased(stories_of(now), step) == erased(stories_of(was), step)
-
-  claim erased(stories_of(before + now + behind), step)
-    == erased(stories_of(before + was + behind), step)
-}
-
 pub proof fn edit_is_erased(cells: [Cell], revision: Revision) {
   require all_before(before_edit(cells, revision), revision)
 

@@ -47,8 +47,51 @@ proof fn revisions_keep_order(revisions: [Unseen], text: [Letter], marks: [Revis
   }
 }
 
+proof fn same_weight(change: [Part], other: [Part]) {
+  require change.size == other.size and every i, part in change {
+    (part.is_typing(), part.size()) == (other[i].is_typing(), other[i].size())
+  }
+
+  claim exact_weight(change) == exact_weight(other)
+
+  if change.size > 0 { same_weight(change[1..], other[1..]) }
+}
+
+pub proof fn agree_on(
+  text: [Char],
+  typing: [Change],
+  change: [Part],
+  unseen: [Unseen],
+  shifted: [Part],
+  arriving: [Unseen],
+) {
+  require always_agree(change, unseen, shifted, arriving)
+  require typing.size <= max_unseen_revisions
+  require reach(steps_of(change)) <= text.size and all_fit(unseen, text, typing)
+
+  claim agree(text, typing, change, unseen, shifted, arriving)
+}
+
+pub proof fn replay_alike(revisions: [Unseen], others: [Unseen], text: [Char], typing: [Change]) {
+  require are_alike(revisions, others) and revisions.size <= typing.size
+
+  claim replayed(revisions, text, typing) == replayed(others, text, typing)
+  claim all_fit(revisions, text, typing) == all_fit(others, text, typing)
+
+  if revisions.size > 0 {
+    last = revisions.size - 1
+    replay_alike(revisions[..last], others[..last], text, typing)
+    steps.fill_alike(
+      steps_of(revisions[last].change),
+      steps_of(others[last].change),
+      typed_by(steps_of(typing[last])),
+    )
+  }
+}
+
 proof fn agree_one_further(
   text: [Char],
+  typing: [Change],
   change: [Part],
   unseen: [Unseen],
   shifted: [Part],
@@ -66,14 +109,28 @@ proof fn agree_one_further(
   require steps_of(further) == steps.shifted(steps_of(shifted), earlier, tie)
   require steps_of(on_arrival.change) == steps.shifted(earlier, steps_of(shifted), tie.flipped())
 
-  claim if all_fit(unseen, text) and agree(text, change, before, shifted, arriving) {
-    agree(text, change, unseen, further, arriving + [on_arrival])
+  require arriving.size == before.size
+
+  spec held =
+    all_fit(unseen, text, typing) and agree(text, typing, change, before, shifted, arriving)
+  claim if held {
+    agree(text, typing, change, unseen, further, arriving + [on_arrival])
   }
 
-  if all_fit(unseen, text) and agree(text, change, before, shifted, arriving) {
-    steps.converge(steps_of(shifted), earlier, tie, replayed(before, text))
-    steps.still_fits(earlier, steps_of(shifted), tie.flipped(), replayed(before, text))
-    steps.still_fits(steps_of(shifted), earlier, tie, replayed(before, text))
+  if held {
+    (real, base) = (last_steps(unseen, typing), replayed(before, text, typing))
+    steps.shift_filled(
+      steps_of(shifted),
+      earlier,
+      tie,
+      typed_by(steps_of(typing.get(before.size) else [])),
+    )
+    prove steps_of(further) == steps.shifted(steps_of(shifted), real, tie)
+    prove last_steps(arriving + [on_arrival], typing)
+      == steps.shifted(real, steps_of(shifted), tie.flipped())
+    steps.converge(steps_of(shifted), real, tie, base)
+    steps.still_fits(real, steps_of(shifted), tie.flipped(), base)
+    steps.still_fits(steps_of(shifted), real, tie, base)
   }
 }
 
@@ -99,7 +156,7 @@ proof fn letters_one_further(
   require steps_of(further) == steps.shifted(steps_of(shifted), earlier, tie)
   require steps_of(on_arrival.change) == steps.shifted(earlier, steps_of(shifted), tie.flipped())
   require on_arrival.revision == other.revision
-  require all_fit(unseen, chars_of(text)) and reach(steps_of(shifted)) <= base.size
+  require all_fit(unseen, chars_of(text), []) and reach(steps_of(shifted)) <= base.size
   require loses_nothing(text, me, change, before, shifted, arriving)
 
   claim loses_nothing(text, me, change, unseen, further, arriving + [on_arrival])
