@@ -166,6 +166,7 @@ pub fn Place.read(edit self, change: [Part], length: Size) -> Change {
 
   var out = Change(), left: Int = length
   while @index < change.size {
+    // What's been read and what's left make up the change, and `left` is the room for more.
     invariant @is_in(change) and steps_of(out) + @rest(change) == (old self).rest(change)
     invariant left >= 0 and steps.reach(steps_of(out)) == length - left
 

@@ -90,7 +90,6 @@ fn next_stretch(
   to = min(at + 1, all.size)
   var local = place.read(change, length_of(all[at..to]))
   if to >= placed_to or only_keeps(local) { return (to, local) }
-  prove joined(all[at..placed_to]) == joined(all[at..to]) + joined(all[to..placed_to])
   local.append(place.read(change, length_of(all[to..placed_to])))
   (placed_to, local)
 }
@@ -129,7 +128,6 @@ proof fn keeping_makes(rewrite: Rewrite, cells: [Cell], change: [Part]) {
   claim rewrite.makes(cells, steps_of(change), cells)
 
   prove every step in steps_of(change) { step is :keep }
-  prove steps_of(change) == repeated(:keep, steps_of(change).size)
 
   letters.trace_keeps(steps_of(change).size, [], letters_of(cells), rewrite.step)
 }

@@ -52,7 +52,6 @@ pub fn blanked(revisions: [Unseen]) -> List<Unseen> {
     invariant are_alike(out, revisions[..at]) and total_weight(out) == total_weight(revisions[..at])
 
     change = changes.blanked(unseen.change)
-    proof same_weight(change, unseen.change)
     out.push(Unseen { ..unseen, change })
   }
 

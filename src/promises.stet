@@ -405,9 +405,6 @@ proof fn fits_if_in_step(
       state.sheet(seat.document) is some(sheet)
         and reach(steps_of(shifted)) <= sheet.characters().size
     }
-  } by {
-    spec typing = typing_of(state.history, seat.document, unseen)
-    merging.agree_on(text, typing, change, unseen, shifted, arriving)
   }
 }
 
@@ -439,7 +436,6 @@ proof fn stays_in_step(
   if not before.is_numbered() { return }
   kept = after.last_edit(seat).unseen
   prove every i, it in kept { it.revision == unseen[i].revision and it.revision > seen }
-  prove kept.filter(it => it.revision > seen) == kept
   prove after.missed_by(seat, seen) == kept
   prove every text: [Char] {
     if before.is_in_step(seat, seen, text) and reach(steps_of(change)) <= text.size {

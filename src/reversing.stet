@@ -99,7 +99,6 @@ pub fn Reversal.applied_to_pages(
     invariant @leads(joined(all[..at]), joined(out), progress.steps(), revision)
 
     spec (done, so_far) = (joined(out), progress.steps())
-    proof pages.cells_are_as_of([page], revision - 1)
     if page.is_touched_by(self) {
       rewritten = reversed(page.cells, self, revision, edit progress)
       out.append(paginate(rewritten, revision, page_size, out.size))
@@ -110,8 +109,6 @@ pub fn Reversal.applied_to_pages(
       out.push(page)
     }
 
-    prove progress.steps() == so_far + steps_for(stories_of(page.cells), self, revision)
-    prove joined(all[..at + 1]) == joined(all[..at]) + page.cells
     proof leads_on(
       self,
       joined(all[..at]),
@@ -123,8 +120,6 @@ pub fn Reversal.applied_to_pages(
     )
   }
 
-  proof pages.cells_are_as_of(all, revision - 1)
-  proof pages.cells_are_as_of(out, revision)
   proof change_is_right(joined(all), joined(out), self, revision, steps_of(progress.change))
   (out, progress.change, progress.oldest_restored)
 }
@@ -161,7 +156,7 @@ fn reversed(
   var out = List<Cell>(), runs = Runs.new()
   out.reserve(cells.size)
   for at, cell in cells {
-    invariant all_as_of(out, revision)
+    // The cells so far have been reversed, and the change has gained just their steps.
     invariant stories_of(out) == stories.after(stories_of(cells[..at]), reversal, revision)
     invariant progress.steps()
       == (old progress).steps() + steps_for(stories_of(cells[..at]), reversal, revision)
@@ -266,7 +261,6 @@ proof fn all_untouched(cells: [Cell], reversal: Reversal, revision: Revision) {
     all_untouched(cells[1..], reversal, revision)
     stories.belongs_if_there(cells[0])
     prove story_of(cells[0]).after(reversal, revision) == story_of(cells[0])
-    prove stories_of(cells) == [story_of(cells[0])] + stories_of(cells[1..])
   }
 }
 
@@ -302,10 +296,7 @@ proof fn change_is_right(
 
   claim applied(sent, text_of(was)) == text_of(now) and reach(sent) <= text_of(was).size
 
-  stories.shown_are_there(was, revision - 1)
   stories.shown_are_there(now, revision)
   stories.steps_reverse(stories_of(was), reversal, revision)
-  prove reach(all_steps) == text_of(was).size and applied(all_steps, text_of(was)) == text_of(now)
-  prove reach(all_steps) == reach(sent) + reach(repeated(:keep, all_steps.size - sent.size))
   steps.apply_last_keeps(sent, all_steps.size - sent.size, text_of(was))
 }

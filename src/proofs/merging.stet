@@ -47,16 +47,6 @@ proof fn revisions_keep_order(revisions: [Unseen], text: [Letter], marks: [Revis
   }
 }
 
-proof fn same_weight(change: [Part], other: [Part]) {
-  require change.size == other.size and every i, part in change {
-    (part.is_typing(), part.size()) == (other[i].is_typing(), other[i].size())
-  }
-
-  claim exact_weight(change) == exact_weight(other)
-
-  if change.size > 0 { same_weight(change[1..], other[1..]) }
-}
-
 pub proof fn agree_on(
   text: [Char],
   typing: [Change],
@@ -125,9 +115,6 @@ proof fn agree_one_further(
       tie,
       typed_by(steps_of(typing.get(before.size) else [])),
     )
-    prove steps_of(further) == steps.shifted(steps_of(shifted), real, tie)
-    prove last_steps(arriving + [on_arrival], typing)
-      == steps.shifted(real, steps_of(shifted), tie.flipped())
     steps.converge(steps_of(shifted), real, tie, base)
     steps.still_fits(real, steps_of(shifted), tie.flipped(), base)
     steps.still_fits(steps_of(shifted), real, tie, base)
