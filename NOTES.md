@@ -15,7 +15,7 @@ None.
 9. If I undo a step and redo it with nothing in between, the text is exactly as it was, and each character is still its author's.
 10. A character is in the text just when the step that typed it stands, and no step that deleted it stands.
 11. A step is never undone or redone in part.
-12. A document in which nobody uses `continues` or `redo` gets the messages that it got before they existed.
+12. A document in which nobody uses `continues` or `redo` gets the messages that it got before they existed, apart from `mine` and the refusals that a client asks for by naming its device.
 13. Only someone who has joined with a name's key can free that name.
 14. Once I've received `released`, my old key has no more right to the name than any other, even after a power failure.
 15. My typing is never dropped without my client being able to tell.

@@ -52,7 +52,7 @@ Each message is a line of UTF-8 JSON, whose `type` is in the first column. Count
 After `too_far_behind`, `full` or `unavailable`, come back as after a dropped connection, since after the last of those the request may have been saved. `conflict` is under "Devices". `replaced` means that the writer joined on another connection. `too_long` means that the text would pass its limit, so join afresh and do without that request. `bad_request`, `wrong_key`, `bad_seq`, `bad_revision` and `out_of_range` are the client's mistakes.
 
 ### What a client does
-Apply each of your own edits at once, send it, and keep it in a list until it's confirmed. Your own `edited` only takes the first request off that list, and your own `undone` or `redone` takes it off too. Shift every other revision, and your own `undone` or `redone`, past each edit in the list in turn, while you shift that edit past it. Then apply it. src/client.tests is such a client.
+Apply each of your own edits at once, send it, and keep it in a list until it's confirmed. "Devices" says which revisions are your own. Your own `edited` only takes the first request off that list, and your own `undone` or `redone` takes it off too. Shift every other revision, and your own `undone` or `redone`, past each edit in the list in turn, while you shift that edit past it. Then apply it. src/client.tests is such a client, and `Gadget` in src/main.tests looks after its connections.
 
 To **shift** an incoming change and an edit of yours past each other, first take the notes below. Then walk both a character at a time, and never reorder their parts:
 1. If yours inserts, it still does, and the incoming one keeps that character. But skip this rule if the incoming one inserts too, and your character has to wait.
@@ -83,9 +83,10 @@ A name may be used from several devices in turn, and they share its numbering. S
 - The **`id`** names one copy of the document, with its list of unconfirmed requests. Make it random, keep it for as long as you keep that copy, and never let two copies share one. Nobody else is sent it.
 - The **`attempt`** is at least 1, and higher in each join that you send with that `id` than in the last, whatever became of that. A join gets `replaced`, and changes nothing, if one with as high an `attempt` has succeeded. So once you have `joined`, nothing that you sent on an earlier connection can still be carried out.
 - **A revision is your own just if it has `"mine":true`.** Treat any other as another writer's, even if it has your name. It still goes on that name's stack of revisions.
-- **Number** each new request one above both your last `seq` and the one in your latest `joined`.
-- **The first request to arrive with a `seq` is the one that's saved.** If a revision has your name and the `seq` of the first request in your list, but isn't `mine`, then nothing in your list was saved, or ever will be. Tell the user, drop the list and your copy, and join without `since`. Then number on from that `joined` alone.
+- **Number** each new request one above both your last `seq` and the one in your latest `joined`. Whenever you drop your list and join without `since`, go by that `joined` alone.
+- **The first request to arrive with a `seq` is the one that's saved.** If a revision has your name and the `seq` of the first request in your list, but isn't `mine`, then nothing in your list was saved, or ever will be. Tell the user, drop the list and your copy, and join without `since`.
 - **`conflict`** refuses a request whose `seq` another device has used. It also refuses an edit or a selection from a copy that's behind another device's edit, or behind one of its own from before the name was released. Join with `since`, and send nothing until you have the revision that `joined` gives. Then, unless the rule above has emptied your list, resend it as shifted.
+- If the name was released from another device and someone else still holds it, you get `wrong_key`. You then can't find out which requests in your list were saved, so tell the user that they may not have been.
 
 A client that gives no `device` is never sent `mine` or `conflict`, and takes any revision under its name as its own. That's only safe if no other copy uses the name while it has one, and if it sends nothing on a connection between its join and `joined`. Start to give a `device` only when nothing is unconfirmed.
 
@@ -114,6 +115,8 @@ An **undo** or a **redo** puts a passage back around what was typed inside it, w
 ### Limits
 A text has up to 1,000,000 characters, a document 256 connected writers, a client's line 16 MiB (4 KiB for a join), a name or a device's `id` 200 bytes, and a key 16 to 200 bytes. The server's own lines can be longer. An edit or a selection can be up to 10,000 revisions behind, or fewer if the changes are huge or the edit cuts them into very many pieces. Catching up has no limit. A step can be undone at least until it and those after it have deleted 1,000,000 characters. It can be redone at least until its undo and later revisions have removed more than 1,000,000. It's never undone or redone in part.
 
+An edit, an undo or a redo takes time for the places that it changes, and not for the text between them, deleted or not. But an insert whose place was deleted before it arrived takes time for all the text from its edit's first change to that place. Each edit also takes time for every part of the revisions that it missed, though only the first to cross one takes time for its characters.
+
 ## What's proved
 The proofs are about the server's functions that carry out a request and choose what to send. They share these gaps:
 - They trust the store, and say nothing of a disk that fails, or of a call that panics or runs out of memory.
@@ -124,9 +127,9 @@ Editing:
 - **Copies agree.** If a writer's copy will match the server's text once they've received what they missed, it still will after their next edit. Each revision's change leads from the server's last text to its next. That a client shifts changes as the server does is only tested.
 - **Typing survives.** All that an edit types is in the text after it, in order, whatever was deleted around it. The edit removes nothing that its writer hadn't seen.
 - **An insert lands where it was typed.** It goes straight after the character that it was typed after, in front of any typing there that its writer missed. That isn't proved if a missed revision deleted that character, or if the writer missed both an edit and its undo. Where the insert goes then is only tested, apart from the simplest case of one deletion and its undo.
-- **A request is applied once.** A writer's next edit, undo or redo makes exactly one revision, unless it's refused, and a resent one changes nothing. No revision is ever changed or removed.
-- **A valid edit, undo or redo is only refused for a limit.** It gets `too_long` or `full`, or if it's an edit, `too_far_behind`. That one within the limits is accepted is only tested.
-- **Selections stay with their text, as the server has them.** Through each revision, every character that's left stays on its side of both ends. Typing at an end goes to the side that the protocol gives, unless the character on the other side is deleted. Shifting a new selection past what its writer had missed, and announcing it, are only tested. The writer's own client can end up with it somewhere else, which is a bug in REVIEWS.md.
+- **A request is applied once.** A writer's next edit, undo or redo makes exactly one revision, unless it's refused, and a resent one changes nothing. A device only gets `duplicate` for a `seq` that's no later than the last one that's saved for it. No revision is ever changed or removed.
+- **A valid edit, undo or redo is only refused for a limit.** It gets `too_long` or `full`, or if it's an edit, `too_far_behind`. An edit that "Devices" gives `conflict` doesn't count as valid. That one within the limits is accepted is only tested.
+- **Selections stay with their text, as the server has them.** Through each revision, every character that's left stays on its side of both ends. Typing at an end goes to the side that the protocol gives, unless the character on the other side is deleted. Shifting a new selection past what its writer had missed, and announcing it, are only tested. So is that the writer's own client has it in the same place.
 
 Undo and redo:
 - **What's in the text.** Each character has a record of the steps that typed and deleted it. It's in the text just when its record says that the first stands and none of the others do. An undo or a redo changes only its own step's part of the records. The next four rules rely on those records. That they stay right over a whole session, and that nothing is forgotten too soon, is only tested.
@@ -137,6 +140,7 @@ Undo and redo:
 
 Names:
 - **A name needs its key.** A join under a name that's held gets `wrong_key`, and changes nothing, unless its key has the saved hash. That hash is never swapped for another, and only a release removes it. The right key never gets `wrong_key`, but that its join succeeds is only tested.
+- **A device's late join is refused.** A join only succeeds if its `attempt` is above the one that's saved for its device, and it saves its own. That nothing else changes that number is only tested.
 - **Only its holder frees a name.** A release succeeds just when its connection is the one that's joined under the name. It leaves the name with no key and nobody connected, and changes no text, revision, `seq` or other name. Confirming the earlier requests first, and sending `released` only once it's saved, are only tested.
 - **Any key can take a free name.** None gets `wrong_key`, and a join that succeeds saves its own. That the name stays free until then is only tested.
 - **A name's steps aren't passed on.** Its next holder can't undo or continue an earlier holder's step. That they can't redo one is checked on every redo.
@@ -144,6 +148,7 @@ Names:
 
 Messages:
 - **No revision is skipped.** A connection's next messages are made from the revisions after the last that it was told of, once each, in order and as they were saved. Starting a connection at the right revision, with that revision's text or from its `since`, is only tested. So are waking it and sending the messages.
+- **Only your own revisions are `mine`.** Each revision is saved with the device whose connection made it, and is marked `mine` just for a connection with that name and device.
 - **Changes mean the same on the wire.** Converting a change to or from the protocol's parts doesn't alter what it does. Reading and writing the JSON is only tested.
 
 ## What's checked as it runs
@@ -152,6 +157,9 @@ Messages:
 
 ## What's only tested
 - The whole round trip, from a line that's read to the lines that are sent. Three independent clients go through random delays, drops and power failures, and have to end with the same text, which without steps and redos has to be the one that they meant.
+- That with two devices under one name, releases, and abandoned connections whose lines arrive at any later time, every copy ends with the same text, and each key is either saved once or known not to be.
+- That once all is delivered, those who were there and a newcomer have each selection where its owner does.
+- That a revision that crossed no deletion only rewrites the pages that it changes, and that what a keystroke saves doesn't grow with a paste that it missed. test/run.stet times those on the built server.
 - That runs stay whole over many keystrokes, and that an undo or a redo puts a passage back around what was typed inside it, with `restores` too. Drawn sessions of four writers try both.
 - That through any mix of steps, undos and redos, the text has the characters that a slow model gives, even as names change hands.
 - That a confirmed edit or release survives a crash, a power failure or a disk fault, and that a document reopens with the same text and the same marks.

@@ -1,4 +1,5 @@
 # Reviews
+Bugs 1 to 4 below have since been fixed, as has the edit that was lost when one key was used from two devices.
 
 ## 2027-01-07, of 59f746a
 This looked where the review below didn't. It found two more bugs, which are numbered on from that one's. The code is the same, so those are still open.
