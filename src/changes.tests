@@ -1,4 +1,4 @@
-import ./model { Run, Stroke, change_for, typing }
+import ./testing/model { Run, Stroke, change_for, typing }
 
 // Applies both changes in each order, expects the same text, and returns it.
 fn merged(text: Str, earlier: [Part], later: [Part], waits: Waits = Map()) -> Text {

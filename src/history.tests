@@ -1,4 +1,4 @@
-import ./model { Stroke, change_for }
+import ./testing/model { Stroke, change_for }
 
 type Move = type_in(List<Stroke>) | undo
 

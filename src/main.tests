@@ -5,57 +5,22 @@ import tasks
 import server/scenarios {
   checkpoint, close, kill, power_loss, send_sigterm, set_disk_fault, start, wait, write_bytes,
 }
-import ./client { Client }
-import ./model { Step }
+import ./testing/client { Client }
+import ./testing/connections {
+  exchange, expect_texts, join_all, receive, release, restart, saved_text, send, send_and_wait,
+}
+import ./testing/lines {
+  continuing, edit_line, edited, is_welcome, join_line, joined, keystrokes, mine, present,
+  redo_line, redone, refusal, release_line, released, restoring, select_line, undo_line, undone,
+  usual_key, with_field,
+}
+import ./testing/model { Step }
 
 with scenarios
 
 fn with_server(scenario: fn()) {
   scenarios.run(main, settings: ["--listen", "127.0.0.1:8090", "--data", "data"], scenario)
 }
-
-// Sends a line on the named connection, which stays open, and returns the lines that come back.
-fn send(connection: Str, line: Str) -> List<Text> { exchange(connection, "{line}\n") }
-
-fn receive(connection: Str) -> List<Text> { exchange(connection, "") }
-
-fn exchange(connection: Str, text: Str, patience: Duration = 2s) -> List<Text> {
-  write_bytes(connection, text, patience).bytes().utf8_lossy().lines().map(line => Text(line))
-}
-
-fn join_line(writer: Str, key: Str = "0123456789abcdef", document: Str = "plan") -> Text {
-  `{"type":"join","document":"` + "{document}\",\"writer\":\"{writer}\",\"key\":\"{key}\"}"
-}
-
-fn rejoin_line(writer: Str, since: Int) -> Text {
-  join_line(writer).replace("}", ",\"since\":{since}}")
-}
-
-fn edit_line(seq: Int, revision: Int, change: Str) -> Text {
-  "\{\"type\":\"edit\",\"seq\":{seq},\"revision\":{revision},\"change\":[{change}]}"
-}
-
-fn edited(revision: Int, writer: Str, seq: Int, change: Str) -> Text {
-  "\{\"type\":\"edited\",\"revision\":{revision},\"writer\":\"{writer}\",\"seq\":{seq},"
-    + "\"change\":[{change}]}"
-}
-
-// Joins each writer on a connection of the same name, and reads all that they've been sent.
-fn join_all(writers: [Str]) {
-  for writer in writers { expect is_welcome(send(writer, join_line(writer))) }
-  for writer in writers { _ = receive(writer) }
-}
-
-// The text that someone gets who joins now.
-fn saved_text() -> Text {
-  welcome = send("reader", join_line("reader"))[0]
-  close("reader")
-  json.parse(welcome).at("text").text() catch _ { panic("the reader got {welcome}") }
-}
-
-fn refusal(reason: Str) -> Text { "\{\"type\":\"error\",\"reason\":\"{reason}\"}" }
-
-fn is_welcome(lines: [Text]) -> Bool { lines[0].starts_with(`{"type":"joined"`) }
 
 test "a name in a document belongs to the key that it first joined with" {
   with_server(() => {
@@ -83,14 +48,9 @@ fn overheard(document: Str, key: Str) -> List<Text> {
   (ann, bob) = ("ann in {document}", "bob in {document}")
   _ = send(ann, "{join_line("ann", key, document)}\n{edit_line(1, 0, `{"insert":"abc"}`)}")
   var heard = send(bob, join_line("bob", document: document))
-  for i, guess in [
-    "a secret of Ann'", "a secret of Ann's!", "a secret of Ann'S", "0123456789abcdef",
-  ] {
+  for i, guess in ["a secret of Ann'", "a secret of Ann's!", "a secret of Ann'S", usual_key] {
     heard += send("thief {i} in {document}", join_line("ann", guess, document))
-    heard += send(
-      "returning thief {i} in {document}",
-      join_line("ann", guess, document).replace("}", `,"since":9}`),
-    )
+    heard += send("returning thief {i} in {document}", join_line("ann", guess, document, since: 9))
   }
 
   _ = send(ann, "{select_line(1, 0, 2)}\n{undo_line(2)}")
@@ -116,7 +76,7 @@ test "a first line that isn't a join closes the connection" {
     join_line(""),
     join_line("ann", "short"),
     "x".repeat(5_000),
-    join_line("ann").replace("}", `,"device":{"id":"laptop"}}`),
+    with_field(join_line("ann"), "device", `{"id":"laptop"}`),
   )
   with_server(() => {
     reply = write_bytes("stranger", "{line}\n{join_line("ann")}\n", 1s)
@@ -314,14 +274,6 @@ test "a writer can keep typing before anything is confirmed" {
 
 // ## Runs of typing
 
-// An edit for each key of a word that's typed from `at` on.
-fn keystrokes(word: Str, at: Int, revision: Int, first_seq: Int = 1) -> List<Text> {
-  List.filled_by(word.size, i => {
-    keep = if at + i > 0 { "\{\"keep\":{at + i}}," } else { "" }
-    edit_line(first_seq + i, revision, "{keep}\{\"insert\":\"{word[i..i + 1]}\"}")
-  })
-}
-
 // Types at the end of the client's copy, and returns the line to send.
 fn press(edit client: Client, key: Char) -> Text {
   client.request(List.filled(client.text.size, Step.keep) + [Step.insert(key)])
@@ -353,8 +305,8 @@ test "words stay whole when they're resent after a restart, shifted or not" {
     kill()
     start([])
 
-    _ = send("ann again", rejoin_line("ann", 0))
-    for line in send("bob again", rejoin_line("bob", 0)) { bob.receive(line) }
+    _ = send("ann again", join_line("ann", since: 0))
+    for line in send("bob again", join_line("bob", since: 0)) { bob.receive(line) }
     rest = bob.resend(true)
     expect rest.size == 3
     for i, line in hello {
@@ -389,7 +341,7 @@ test "a returning writer gets what they missed, and can resend all that's unconf
     power_loss()
     start([])
 
-    expect send("ann", rejoin_line("ann", 0)) == [
+    expect send("ann", join_line("ann", since: 0)) == [
       `{"type":"joined","revision":2,"seq":1}`,
       edited(1, "bob", 1, `{"insert":"X"}`),
       edited(2, "ann", 1, `{"insert":"ab"}`),
@@ -397,7 +349,7 @@ test "a returning writer gets what they missed, and can resend all that's unconf
     expect send("ann", "{first}\n{second}")
       == [`{"type":"duplicate","seq":1}`, edited(3, "ann", 2, `{"keep":2},{"insert":"c"}`)]
     expect saved_text() == "abcX"
-    expect send("bob", rejoin_line("bob", 4)) == [refusal("bad_revision")]
+    expect send("bob", join_line("bob", since: 4)) == [refusal("bad_revision")]
   })
 }
 
@@ -415,7 +367,7 @@ test "a returning writer may send a lot before reading the lot that they missed"
     join_all(["ann"])
     change = "\{\"insert\":\"{"a".repeat(300_000)}\"}"
     _ = send("ann", edit_line(1, 0, change))
-    missed = send("bob", "{rejoin_line("bob", 0)}\n{edit_line(1, 0, change)}")
+    missed = send("bob", "{join_line("bob", since: 0)}\n{edit_line(1, 0, change)}")
     expect (missed + receive("bob")).size == 4
     expect saved_text().size == 600_000
   })
@@ -483,18 +435,13 @@ test "whatever fails, an edit that anyone heard of is kept, and resending it app
     heard = simulate(() => send("ann", line) + receive("bob"))
     if heard.has(revision) { expect saved_text() == "a" }
 
-    expect send("ann again", "{rejoin_line("ann", 0)}\n{line}").count(it => it == revision) == 1
+    expect send("ann again", "{join_line("ann", since: 0)}\n{line}").count(it => it == revision)
+      == 1
     expect saved_text() == "a"
   })
 }
 
 // ## Undoing
-
-fn undo_line(seq: Int) -> Text { "\{\"type\":\"undo\",\"seq\":{seq}}" }
-
-fn undone(revision: Int, writer: Str, seq: Int, change: Str) -> Text {
-  edited(revision, writer, seq, change).replace("edited", "undone")
-}
 
 test "a writer's undos take back their own edits, latest first, and leave everyone else's" {
   with_server(() => {
@@ -564,14 +511,6 @@ test "who typed what is remembered after a restart, however much came after" {
     _ = send("ann again", "{join_line("ann")}\n{undo_line(2)}")
     expect saved_text() == "X"
   })
-}
-
-// Restarts the server, and has Ann and Bob join again.
-fn restart() {
-  kill()
-  start([])
-  for writer in ["ann", "bob"] { close(writer) }
-  join_all(["ann", "bob"])
 }
 
 test "an undo puts a passage back around words that crossed its deletion" {
@@ -694,9 +633,6 @@ test "a deletion next to a run doesn't let typing from beyond it split the run" 
   })
 }
 
-// For a request that rewrites so many pages that the simulated disk takes seconds.
-fn send_and_wait(connection: Str, line: Str) -> List<Text> { exchange(connection, "{line}\n", 30s) }
-
 test "an edit whose deleted text has been forgotten isn't half undone" {
   set_time_limit(120s)
   is_restarted = each(false, true)
@@ -714,7 +650,7 @@ test "an edit whose deleted text has been forgotten isn't half undone" {
       power_loss()
       start([])
       close("ann")
-      expect is_welcome(send_and_wait("ann", rejoin_line("ann", 3)))
+      expect is_welcome(send_and_wait("ann", join_line("ann", since: 3)))
     }
 
     expect send_and_wait("ann", undo_line(4)).size == 1
@@ -724,24 +660,6 @@ test "an edit whose deleted text has been forgotten isn't half undone" {
 }
 
 // ## Redoing
-
-fn redo_line(seq: Int) -> Text { undo_line(seq).replace("undo", "redo") }
-
-fn redone(revision: Int, writer: Str, seq: Int, change: Str) -> Text {
-  edited(revision, writer, seq, change).replace("edited", "redone")
-}
-
-fn restoring(line: Str, origins: Str) -> Text {
-  "{line[..line.size - 1]},\"restores\":[{origins}]}"
-}
-
-// Sends each line on its writer's connection, and expects that text after it.
-fn expect_texts(requests: [(Str, Text, Str)]) {
-  for (writer, line, text) in requests {
-    _ = send(writer, line)
-    expect saved_text() == text
-  }
-}
 
 test "a character is there when the step that typed it stands, and none that deleted it does" {
   with_server(() => {
@@ -823,16 +741,12 @@ test "whatever fails, a redo that anyone heard of is kept, and resending it appl
     heard = simulate(() => send("ann", redo_line(5)))
     if heard.any(line => line.contains("redone")) { expect saved_text() == "a" }
 
-    expect_texts([("ann again", "{rejoin_line("ann", 4)}\n{redo_line(5)}", "a")])
+    expect_texts([("ann again", "{join_line("ann", since: 4)}\n{redo_line(5)}", "a")])
     expect_texts([("ann again", redo_line(6), "ba")])
   })
 }
 
 // ## Steps
-
-fn continuing(line: Str, value: Str = "true") -> Text {
-  "{line[..line.size - 1]},\"continues\":{value}}"
-}
 
 test "an undo takes back a whole step, and redos go on through the undone steps" {
   with_server(() => {
@@ -885,7 +799,7 @@ test "an edit after an undo starts a step and discards the redo, and a redo is a
     line = restoring(redone(7, "ann", 7, `{"keep":1},{"insert":"c"}`), "[6,1,1]")
     expect send("ann", redo_line(7)).last() == line
 
-    expect send("ann again", rejoin_line("ann", 6))[1..] == [line]
+    expect send("ann again", join_line("ann", since: 6))[1..] == [line]
     expect send("ann again", redo_line(7)) == [`{"type":"duplicate","seq":7}`]
     expect saved_text() == "ac"
   })
@@ -999,14 +913,6 @@ test "typing that crossed an undo keeps its place in a passage that had some of 
 
 // ## Selections
 
-fn select_line(revision: Int, anchor: Int, head: Int) -> Text {
-  "\{\"type\":\"select\",\"revision\":{revision},\"anchor\":{anchor},\"head\":{head}}"
-}
-
-fn present(writer: Str, anchor: Int, head: Int) -> Text {
-  "\{\"type\":\"present\",\"writer\":\"{writer}\",\"anchor\":{anchor},\"head\":{head}}"
-}
-
 test "a selection is shifted past what its writer hadn't seen, and then travels with the text" {
   with_server(() => {
     join_all(["ann", "bob"])
@@ -1053,8 +959,6 @@ test "a selection past the end is refused" {
 const key_a = "the key that Ann has"
 const key_c = "the key that Cy has"
 const key_d = "the key that Dee has"
-const release_line = `{"type":"release"}`
-const released = `{"type":"released"}`
 
 // Ann has joined as "editor", and has written "draft".
 fn with_draft(scenario: fn()) {
@@ -1062,17 +966,6 @@ fn with_draft(scenario: fn()) {
     _ = send("ann", "{join_line("editor", key_a)}\n{edit_line(1, 0, `{"insert":"draft"}`)}")
     scenario()
   })
-}
-
-fn release(connection: Str) { expect send(connection, release_line).last() == released }
-
-fn join_as_editor(connection: Str, key: Str, since: Int? = none) -> List<Text> {
-  line = join_line("editor", key)
-  send(connection, if since is some(seen) { line.replace("}", ",\"since\":{seen}}") } else { line })
-}
-
-fn joined(revision: Int, seq: Int, text: Str) -> Text {
-  "\{\"type\":\"joined\",\"revision\":{revision},\"seq\":{seq},\"text\":\"{text}\"}"
 }
 
 test "a release closes its connection, and the others only hear that the writer has left" {
@@ -1090,10 +983,10 @@ test "a release closes its connection, and the others only hear that the writer 
 test "a released name goes to the next key, and its numbering goes on" {
   with_draft(() => {
     release("ann")
-    expect join_as_editor("cy", key_c) == [joined(1, 1, "draft")]
+    expect send("cy", join_line("editor", key_c)) == [joined(1, 1, "draft")]
     change = `{"keep":5},{"insert":" two"}`
     expect send("cy", edit_line(2, 1, change)) == [edited(2, "editor", 2, change)]
-    expect join_as_editor("ann again", key_a) == [refusal("wrong_key")]
+    expect send("ann again", join_line("editor", key_a)) == [refusal("wrong_key")]
     expect send("cy", edit_line(2, 1, change)) == [`{"type":"duplicate","seq":2}`]
     expect saved_text() == "draft two"
   })
@@ -1105,20 +998,20 @@ test "a release, and the name's next key, survive a kill or a power failure" {
     release("ann")
     if is_killed { kill() } else { power_loss() }
     start([])
-    expect join_as_editor("cy", key_c) == [joined(1, 1, "draft")]
+    expect send("cy", join_line("editor", key_c)) == [joined(1, 1, "draft")]
 
     if is_killed { kill() } else { power_loss() }
     start([])
-    expect join_as_editor("ann again", key_a) == [refusal("wrong_key")]
-    expect join_as_editor("cy again", key_c) == [joined(1, 1, "draft")]
+    expect send("ann again", join_line("editor", key_a)) == [refusal("wrong_key")]
+    expect send("cy again", join_line("editor", key_c)) == [joined(1, 1, "draft")]
   })
 }
 
 test "the old key may take a released name again" {
   with_draft(() => {
     release("ann")
-    expect join_as_editor("ann again", key_a) == [joined(1, 1, "draft")]
-    expect join_as_editor("cy", key_c) == [refusal("wrong_key")]
+    expect send("ann again", join_line("editor", key_a)) == [joined(1, 1, "draft")]
+    expect send("cy", join_line("editor", key_c)) == [refusal("wrong_key")]
   })
 }
 
@@ -1136,7 +1029,7 @@ test "requests before a release are carried out, and those behind it aren't" {
     (before, behind) = (`{"keep":5},{"insert":"!"}`, `{"keep":6},{"insert":"?"}`)
     expect send("ann", "{edit_line(2, 1, before)}\n{release_line}\n{edit_line(3, 1, behind)}")
       == [edited(2, "editor", 2, before), released]
-    expect join_as_editor("cy", key_c) == [joined(2, 2, "draft!")]
+    expect send("cy", join_line("editor", key_c)) == [joined(2, 2, "draft!")]
   })
 }
 
@@ -1144,7 +1037,7 @@ test "a writer who is far behind gets their confirmations before `released`" {
   with_draft(() => {
     long = "\{\"insert\":\"{"a".repeat(70_000)}\"}"
     for i in 1..=5 { _ = send("ann", edit_line(i + 1, i, long)) }
-    rejoin = join_line("editor", key_a).replace("}", `,"since":1}`)
+    rejoin = join_line("editor", key_a, since: 1)
     lines = "{rejoin}\n{undo_line(7)}\n{release_line}\n"
     reply = scenarios.write_bytes_until("ann again", lines, 30s, it => it.is_closed())
     expect reply.bytes().utf8_lossy().lines().map(line => Text(line))[1..]
@@ -1156,9 +1049,9 @@ test "a writer who is far behind gets their confirmations before `released`" {
 test "a join that's refused leaves a name free" {
   with_draft(() => {
     release("ann")
-    expect join_as_editor("cy", key_c, since: 99) == [refusal("bad_revision")]
-    expect join_as_editor("dee", key_d) == [joined(1, 1, "draft")]
-    expect join_as_editor("cy again", key_c) == [refusal("wrong_key")]
+    expect send("cy", join_line("editor", key_c, since: 99)) == [refusal("bad_revision")]
+    expect send("dee", join_line("editor", key_d)) == [joined(1, 1, "draft")]
+    expect send("cy again", join_line("editor", key_c)) == [refusal("wrong_key")]
   })
 }
 
@@ -1167,7 +1060,7 @@ test "a release frees nothing if it has another field, or comes without a join t
     expect send("stranger", release_line) == [refusal("bad_request")]
     expect send("thief", "{join_line("editor", key_c)}\n{release_line}") == [refusal("wrong_key")]
     expect send("ann", `{"type":"release","seq":2}`) == [refusal("bad_request")]
-    expect join_as_editor("cy", key_c) == [refusal("wrong_key")]
+    expect send("cy", join_line("editor", key_c)) == [refusal("wrong_key")]
   })
 }
 
@@ -1182,7 +1075,7 @@ test "a name's next holder can't undo, redo or continue what the last one did" {
     _ = send("ann", "{edit_line(2, 1, `{"insert":"!"}`)}\n{edit_line(3, 2, `{"delete":6}`)}")
     _ = send("ann", undo_line(4))
     release("ann")
-    _ = join_as_editor("next", key)
+    _ = send("next", join_line("editor", key))
     expect_texts([
       ("next", line, text),
       ("next", undo_line(seq), "!draft"),
@@ -1194,7 +1087,7 @@ test "a name's next holder can't undo, redo or continue what the last one did" {
 test "a step that's open at a release ends there" {
   with_draft(() => {
     release("ann")
-    _ = join_as_editor("cy", key_c)
+    _ = send("cy", join_line("editor", key_c))
     expect_texts([
       ("cy", continuing(edit_line(2, 1, `{"keep":5},{"insert":" two"}`)), "draft two"),
       ("cy", undo_line(3), "draft"),
@@ -1208,7 +1101,8 @@ test "a name's next holder is shifted past the last one's edits, as past anyone 
   with_draft(() => {
     _ = send("ann", edit_line(2, 1, `{"insert":"a "}`))
     release("ann")
-    expect join_as_editor("cy", key_c, since)[0] == `{"type":"joined","revision":2,"seq":2}`
+    expect send("cy", join_line("editor", key_c, since: since))[0]
+      == `{"type":"joined","revision":2,"seq":2}`
     expect_texts([("cy", edit_line(3, since, change), ["!a draft", "a draft!"][since])])
   })
 }
@@ -1219,14 +1113,14 @@ test "when several ask for a name as it's released, at most one gets it, and kee
     (heard, replies) = simulate(only: [], () => {
       tasks.all(
         () => send("ann", release_line),
-        () => tasks.map_index(3, i => join_as_editor("client {i}", keys[i])),
+        () => tasks.map_index(3, i => send("client {i}", join_line("editor", keys[i]))),
       )
     })
 
     expect heard == [released] and replies.count(lines => is_welcome(lines)) <= 1
     holder = replies.find_where(lines => is_welcome(lines)) else 0
     for i, key in keys {
-      expect is_welcome(join_as_editor("again {i}", key)) == (i == holder)
+      expect is_welcome(send("again {i}", join_line("editor", key))) == (i == holder)
     }
   })
 }
@@ -1234,12 +1128,15 @@ test "when several ask for a name as it's released, at most one gets it, and kee
 test "a release that crosses its writer's new connection never frees the name under that" {
   with_draft(() => {
     (heard, reply) = simulate(only: [], () => {
-      tasks.all(() => send("ann", release_line), () => join_as_editor("ann again", key_a))
+      tasks.all(
+        () => send("ann", release_line),
+        () => send("ann again", join_line("editor", key_a)),
+      )
     })
 
     expect heard == [released] or heard == [refusal("replaced")]
     expect reply == [joined(1, 1, "draft")]
-    expect join_as_editor("cy", key_c) == [refusal("wrong_key")]
+    expect send("cy", join_line("editor", key_c)) == [refusal("wrong_key")]
     expect send("ann again", edit_line(2, 1, "")) == [edited(2, "editor", 2, "")]
   })
 }
@@ -1249,8 +1146,8 @@ test "a release that couldn't be saved isn't confirmed, and leaves the name as i
     set_disk_fault(:full)
     expect send("ann", release_line) == [refusal("full")]
     set_disk_fault(:ok)
-    expect join_as_editor("cy", key_c) == [refusal("wrong_key")]
-    _ = join_as_editor("ann again", key_a)
+    expect send("cy", join_line("editor", key_c)) == [refusal("wrong_key")]
+    _ = send("ann again", join_line("editor", key_a))
     expect_texts([("ann again", undo_line(2), "")])
   })
 }
@@ -1260,14 +1157,14 @@ test "whatever fails, a release that was confirmed is kept, and any other can be
     lines = "{edit_line(2, 1, `{"keep":5},{"insert":"!"}`)}\n{release_line}"
     heard = simulate(() => send("ann", lines) + receive("ann"))
     if not heard.has(released) {
-      expect is_welcome(join_as_editor("ann again", key_a, since: 1))
+      expect is_welcome(send("ann again", join_line("editor", key_a, since: 1)))
       expect send("ann again", lines).last() == released
     }
 
     power_loss()
     start([])
-    expect join_as_editor("cy", key_c) == [joined(2, 2, "draft!")]
-    expect join_as_editor("ann once more", key_a) == [refusal("wrong_key")]
+    expect send("cy", join_line("editor", key_c)) == [joined(2, 2, "draft!")]
+    expect send("ann once more", join_line("editor", key_a)) == [refusal("wrong_key")]
   })
 }
 
@@ -1299,7 +1196,7 @@ fn Person.read(edit self, count: Int) {
 // The server isn't told that the old connection is dead.
 fn Person.reconnect(edit self, as_shifted: Bool) {
   @connections += 1
-  @incoming = send(@connection(), rejoin_line(@client.name, @client.revision))
+  @incoming = send(@connection(), join_line(@client.name, since: @client.revision))
   if as_shifted { @read(1) }
   @outgoing = @client.resend(as_shifted)
 }
@@ -1421,7 +1318,7 @@ fn Gadget.connect(edit self, resend: Resend = :at_once) {
   @connections += 1
   @is_online = true
   @incoming.clear()
-  @outgoing = [@client.join_line(key_a)]
+  @outgoing = [@client.join(key_a)]
   if @resend is not some(:once_caught_up) { @resend = resend }
   if @resend is some(:at_once) { @send_again() }
 }
@@ -1563,14 +1460,14 @@ test "a device's typing that was saved is confirmed, though another device has t
 
 test "only the device that made a revision is told that it's theirs, and nobody learns its id" {
   with_server(() => {
-    from_laptop = join_line("ann").replace("}", `,"device":{"id":"laptop","attempt":1}}`)
+    from_laptop = join_line("ann", device: ("laptop", 1))
     change = `{"insert":"a"}`
     join_all(["bob"])
     expect send("laptop", "{from_laptop}\n{edit_line(1, 0, change)}").last()
-      == edited(1, "ann", 1, change).replace("]}", `],"mine":true}`)
+      == mine(edited(1, "ann", 1, change))
     expect receive("bob").last() == edited(1, "ann", 1, change)
 
-    from_phone = rejoin_line("ann", 0).replace("}", `,"device":{"id":"phone","attempt":1}}`)
+    from_phone = join_line("ann", since: 0, device: ("phone", 1))
     expect send("phone", from_phone)[1] == edited(1, "ann", 1, change)
     expect send("phone", edit_line(1, 0, change)) == [refusal("conflict")]
   })
@@ -1644,14 +1541,14 @@ test "a join that's late leaves a released name free, and a wrong key's attempt 
     laptop.connect()
     (abandoned, lines) = laptop.abandon()
     laptop.settle()
-    guess = join_line("editor", key_c).replace("}", `,"device":{"id":"laptop","attempt":99}}`)
+    guess = join_line("editor", key_c, device: ("laptop", 99))
     expect send("thief", guess) == [refusal("wrong_key")]
     laptop.connect()
     laptop.settle()
     release(laptop.connection())
 
     expect exchange(abandoned, lines) == [refusal("replaced")]
-    expect is_welcome(join_as_editor("cy", key_c))
+    expect is_welcome(send("cy", join_line("editor", key_c)))
   })
 }
 
@@ -1678,7 +1575,8 @@ fn arrive_late(connection: Str, lines: Str, gadgets: [Gadget]) {
 
 // Every character was either typed by exactly one revision, or is known not to have been saved.
 fn expect_saved_once_or_reported(typed: [Char], gadgets: [Gadget]) {
-  edits = send("historian", rejoin_line("historian", 0)).filter(line => line.contains("edited"))
+  edits =
+    send("historian", join_line("historian", since: 0)).filter(line => line.contains("edited"))
   unsaved = gadgets.flat_map(gadget => gadget.client.unsaved)
   for char in typed {
     expect (edits + unsaved).count(line => line.contains("{char}")) == 1

@@ -1,4 +1,4 @@
-import ./model { typing }
+import ./testing/model { typing }
 
 fn unseen(change: Change) -> Unseen { Unseen { revision: 1, change } }
 

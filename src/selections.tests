@@ -1,4 +1,4 @@
-import ./model { Stroke, change_for, typing }
+import ./testing/model { Stroke, change_for, typing }
 
 fn range(anchor: Int, head: Int) -> Selection { Selection { anchor, head } }
 

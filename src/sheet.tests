@@ -2,7 +2,7 @@ import random
 import sim
 import tasks
 import ./merging { Unseen }
-import ./model { Stroke, change_for, typing }
+import ./testing/model { Stroke, change_for, typing }
 
 // The first change makes revision 1.
 fn sheet_after(edits: [Change], kept: Size = 1_000_000) -> Sheet {

@@ -1,9 +1,9 @@
 // These tests try many orders of arrival, so their clients use the state without a network or disk.
 import json
 import random
-import ./client { Client }
+import ./testing/client { Client }
 import ./feed { Feed }
-import ./model { Ledger, Step }
+import ./testing/model { Ledger, Step }
 import ./pages
 import ./protocol { Message, Welcome }
 

@@ -1,6 +1,6 @@
 // A slow, plain version of changes, a character at a time, written from the protocol's description.
 // The tests' clients use it, so it mustn't call the server's code.
-import ./changes { Change, Part }
+import ../changes { Change, Part }
 
 pub type Step = keep | insert(Char) | delete
 

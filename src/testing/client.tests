@@ -1,6 +1,7 @@
 // A client for the tests. It follows the protocol's description, and uses none of the server's
 // code.
 import json { Json }
+import ./lines { continuing, edit_line, join_line, redo_line, select_line, undo_line }
 import ./model { Step }
 
 // A request that hasn't been confirmed. An undo or a redo has no steps.
@@ -52,18 +53,14 @@ pub fn Client.is_confirmed(self) -> Bool { @pending.is_empty() }
 // Whether it has received all that there was when it joined.
 pub fn Client.is_caught_up(self) -> Bool { @revision_at_join is some(it) and @revision >= it }
 
-pub fn Client.join_line(edit self, key: Str) -> Text {
+// Starts afresh on a new connection, and returns the line to send first.
+pub fn Client.join(edit self, key: Str) -> Text {
   @revision_at_join = none
   @attempt += 1
   @others.clear()
   @is_selection_due = @selection is not none
-  var fields = "\"document\":\"plan\",\"writer\":\"{@name}\",\"key\":\"{key}\""
-  if @has_copy { fields.add(",\"since\":{@revision}") }
-  if @device is some(id) {
-    fields.add(",\"device\":\{\"id\":\"{id}\",\"attempt\":{@attempt}}")
-  }
-
-  "\{\"type\":\"join\",{fields}}"
+  since: Int? = if @has_copy { @revision } else { none }
+  join_line(@name, key, since: since, device: @device.map(id => (id, @attempt)))
 }
 
 // Applies an edit at once, or with no steps asks for an undo. Returns the line to send.
@@ -83,8 +80,7 @@ pub fn Client.selection_line(edit self) -> Text? {
   (anchor, head) = try @selection
   if not (@is_selection_due and @is_caught_up()) { return none }
   @is_selection_due = false
-  request = json.object().put("type", "select").put("revision", @revision)
-  request.put("anchor", anchor).put("head", head).finish()
+  select_line(@revision, anchor, head)
 }
 
 pub fn Client.redo(edit self) -> Text { @add(Pending { seq: @last_seq + 1, kind: "redo" }) }
@@ -99,14 +95,14 @@ fn Client.add(edit self, take pending: Pending) -> Text {
 // The unconfirmed requests, either as they were last sent or as they've been shifted since. For the
 // second, `joined` has to have been received.
 pub fn Client.resend(edit self, as_shifted: Bool) -> List<Text> {
-  var lines = List<Text>()
+  var resent = List<Text>()
   (revision, applied) = (@revision, @seq_at_join)
   for edit pending in @pending {
     if as_shifted and pending.seq > applied { pending.notes.clear() }
-    lines.push(if as_shifted { pending.line_at(revision) } else { pending.last_sent_as })
+    resent.push(if as_shifted { pending.line_at(revision) } else { pending.last_sent_as })
   }
 
-  lines
+  resent
 }
 
 fn Pending.line_at(edit self, revision: Int) -> Text {
@@ -117,10 +113,12 @@ fn Pending.line_at(edit self, revision: Int) -> Text {
       :insert(char) => "\{\"insert\":\"{char}\"}"
     })
 
-    "\{\"type\":\"edit\",\"seq\":{@seq},\"revision\":{revision},\"change\":[{parts.join(",")}]"
-      + if @continues { `,"continues":true}` } else { "}" }
+    line = edit_line(@seq, revision, parts.join(","))
+    if @continues { continuing(line) } else { line }
+  } else if @kind == "undo" {
+    undo_line(@seq)
   } else {
-    "\{\"type\":\"{@kind}\",\"seq\":{@seq}}"
+    redo_line(@seq)
   }
 
   @last_sent_as
