@@ -276,7 +276,7 @@ test "a writer can keep typing before anything is confirmed" {
 
 // Types at the end of the client's copy, and returns the line to send.
 fn press(edit client: Client, key: Char) -> Text {
-  client.request(List.filled(client.text.size, Step.keep) + [Step.insert(key)])
+  client.make_edit(List.filled(client.text.size, Step.keep) + [Step.insert(key)])
 }
 
 test "two words that are typed at one place at once each stay whole" {
@@ -1224,13 +1224,13 @@ fn Person.make_edit(
   }
 
   intents.push(intent)
-  @outgoing.push(@client.request(steps, continues))
+  @outgoing.push(@client.make_edit(steps, continues))
 }
 
 fn Person.undo(edit self, edit intents: List<Intent>) {
   latest = intents.find_last_where(it => it.writer == @client.name and not it.is_undone)
   if latest is some(index) { intents[index].is_undone = true }
-  @outgoing.push(@client.request(none))
+  @outgoing.push(@client.undo())
 }
 
 fn expect_intents_met(text: Str, intents: [Intent]) {
@@ -1340,7 +1340,7 @@ fn Gadget.queue(edit self, take line: Text) {
 
 fn Gadget.insert(edit self, at: Int, text: Str) {
   typed = text.char_list().map(char => Step.insert(char))
-  @queue(@client.request(List.filled(at, Step.keep) + typed))
+  @queue(@client.make_edit(List.filled(at, Step.keep) + typed))
 }
 
 // That many of its lines reach the server.
@@ -1506,7 +1506,7 @@ test "a try at reconnecting that was abandoned can arrive at any time, or never"
     bob.settle()
     bob.drop()
     bob.insert(2, "X")
-    ann.queue(ann.client.request(List.filled(3, Step.delete)))
+    ann.queue(ann.client.make_edit(List.filled(3, Step.delete)))
     ann.settle()
 
     bob.connect()
@@ -1515,7 +1515,7 @@ test "a try at reconnecting that was abandoned can arrive at any time, or never"
     bob.connect(:once_caught_up)
     bob.exchange(1)
     while not bob.incoming.is_empty() { bob.read() }
-    ann.queue(ann.client.request(none))
+    ann.queue(ann.client.undo())
     ann.settle()
     bob.exchange(0)
     while not bob.incoming.is_empty() { bob.read() }
@@ -1560,7 +1560,7 @@ fn Gadget.draw_edit(edit self, edit rng: random.Rng, edit typed: List<Char>) {
   at = rng.below(size + 1)
   deleted = List.filled(rng.below(min(size - at, 3) + 1), Step.delete)
   steps = List.filled(at, Step.keep) + deleted + [Step.insert(char)]
-  @queue(@client.request(steps, continues: rng.below(8) == 0))
+  @queue(@client.make_edit(steps, continues: rng.below(8) == 0))
 }
 
 // An abandoned connection may not disturb its device's next one, once that has joined.
@@ -1601,7 +1601,7 @@ test "whichever devices are used, all end with one text, and no typing is lost u
       edit gadget = gadgets[rng.below(gadgets.size)]
       match rng.below(34) {
         0..=4 => if gadget.client.has_copy { gadget.draw_edit(edit rng, edit typed) }
-        5 => if gadget.client.has_copy { gadget.queue(gadget.client.request(none)) }
+        5 => if gadget.client.has_copy { gadget.queue(gadget.client.undo()) }
         6 => if gadget.client.has_copy { gadget.queue(gadget.client.redo()) }
         7..=14 => gadget.exchange(rng.below(gadget.outgoing.size + 1))
         15..=22 => for _ in 0..=rng.below(6) { gadget.read() }
@@ -1670,7 +1670,7 @@ test "everyone has a cursor where its owner does, though their key crossed an ed
     for edit gadget in gadgets { gadget.settle() }
     for who, change in [anns, bobs] {
       edit gadget = gadgets[who]
-      gadget.queue(gadget.client.request(client.read_steps(json.parse(change).root())))
+      gadget.queue(gadget.client.make_edit(client.read_steps(json.parse(change).root())))
     }
 
     for who in [first, 1 - first] { gadgets[who].exchange(1) }
@@ -1694,7 +1694,7 @@ test "whatever crosses, everyone ends up with each selection where its owner has
       size = gadget.client.text.char_count()
       match rng.below(24) {
         0..=6 => gadget.draw_edit(edit rng, edit typed)
-        7 => gadget.queue(gadget.client.request(none))
+        7 => gadget.queue(gadget.client.undo())
         8 => gadget.queue(gadget.client.redo())
         9 | 10 => gadget.select(rng.below(size + 1), rng.below(size + 1))
         11..=16 => gadget.exchange(rng.below(gadget.outgoing.size + 1))

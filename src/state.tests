@@ -1,13 +1,17 @@
 // These tests try many orders of arrival, so their clients use the state without a network or disk.
-import json
 import random
-import ./testing/client { Client }
 import ./feed { Feed }
-import ./testing/model { Ledger, Step }
 import ./pages
 import ./protocol { Message, Welcome }
+import ./testing/client { Client }
+import ./testing/lines { joined, usual_key }
+import ./testing/model { Ledger, Step }
 
-const secret = "0123456789abcdef"
+// Where each writer is in a session's `peers`.
+const ann = 0
+const bob = 1
+const cy = 2
+const dee = 3
 
 // A client, and the lines that are on their way to and from it.
 type Peer {
@@ -27,13 +31,18 @@ type Session {
 
 fn Session.new(names: [Name]) -> Session {
   var session = Session {}
-  for name in names {
-    seat = Seat { document: "plan", writer: name, id: [] }
-    _ = session.state.join(seat, secret, none)
-    session.peers.push(Peer { client: Client.new(name), seat, feed: Feed.new(seat, 0) })
-  }
-
+  for name in names { _ = session.join(name) }
   session
+}
+
+// Adds a writer, who is sent the text, and returns their index.
+fn Session.join(edit self, name: Name) -> Int {
+  seat = Seat { document: "plan", writer: name, id: [] }
+  (sheet, seq) = @state.join(seat, usual_key, none)
+  var client = Client.new(name)
+  client.receive(joined(sheet.revision(), seq, sheet.text()))
+  @peers.push(Peer { client, seat, feed: Feed.new(seat, sheet.revision()) })
+  @peers.size - 1
 }
 
 // A character that nobody has typed before, so that it can be followed.
@@ -44,10 +53,14 @@ fn Session.new_char(edit self) -> Char {
 
 fn Session.copy_of(self, who: Int) -> List<Char> { @peers[who].client.text.char_list() }
 
-// With no steps it's an undo.
-fn Session.request(edit self, who: Int, take steps: List<Step>?) {
+fn Session.make_edit(edit self, who: Int, take steps: List<Step>) {
   edit peer = @peers[who]
-  peer.outgoing.push(peer.client.request(steps, continues: @is_continuing))
+  peer.outgoing.push(peer.client.make_edit(steps, continues: @is_continuing))
+}
+
+fn Session.undo(edit self, who: Int) {
+  edit peer = @peers[who]
+  peer.outgoing.push(peer.client.undo())
 }
 
 fn Session.redo(edit self, who: Int) {
@@ -55,8 +68,15 @@ fn Session.redo(edit self, who: Int) {
   peer.outgoing.push(peer.client.redo())
 }
 
+// Sends it just this once, so that these tests see where the server alone moves it.
+fn Session.select(edit self, who: Int, anchor: Int, head: Int) {
+  edit peer = @peers[who]
+  peer.client.select(anchor, head)
+  peer.outgoing.push(peer.client.selection_line() else panic("the writer hasn't caught up"))
+}
+
 fn Session.insert(edit self, who: Int, at: Int, text: Str) {
-  @request(who, List.filled(at, Step.keep) + text.char_list().map(char => Step.insert(char)))
+  @make_edit(who, List.filled(at, Step.keep) + text.char_list().map(char => Step.insert(char)))
 }
 
 // Draws a change to the writer's copy. Of every 10 places, about `inserts` get new characters, and
@@ -71,7 +91,7 @@ fn Session.draw_edit(edit self, edit rng: random.Rng, who: Int, inserts: Int, de
     steps.push(if is_deleted { :delete } else { :keep })
   }
 
-  @request(who, steps)
+  @make_edit(who, steps)
 }
 
 // The writer's oldest request that's on its way reaches the server, if there is one.
@@ -93,19 +113,23 @@ fn Session.deliver(edit self, who: Int) {
 // The writer receives their next line, if there is one, and this says whether there was.
 fn Session.read(edit self, who: Int) -> Bool {
   edit peer = @peers[who]
-  (lines, feed) = peer.feed.next(@state)
+  (news, feed) = peer.feed.next(@state)
   peer.feed = feed
-  for line in lines.lines() { peer.incoming.push(line) }
+  for line in news.lines() { peer.incoming.push(line) }
   if peer.incoming.is_empty() { return false }
   peer.client.receive(peer.incoming.remove(0))
   true
+}
+
+fn Session.read_all(edit self, who: Int) {
+  while @read(who) {}
 }
 
 // The writer loses the lines that are on their way, joins again, reads some, and resends.
 // Returns how many of their requests the server already had.
 fn Session.reconnect(edit self, who: Int, lines_read: Int, as_shifted: Bool) -> Int {
   (seat, since) = (@peers[who].seat, Revision(@peers[who].client.revision))
-  (sheet, seq) = @state.join(seat, secret, since)
+  (sheet, seq) = @state.join(seat, usual_key, since)
   edit peer = @peers[who]
   peer.client.receive(
     Message.joined(Welcome { revision: sheet.revision(), seq, text: none }).line()
@@ -140,7 +164,7 @@ fn Session.settle(edit self) -> Text {
 
   text = @server_text()
   for who in 0..@peers.size {
-    while @read(who) {}
+    @read_all(who)
     expect @peers[who].client.is_confirmed() and @peers[who].client.text == text
   }
 
@@ -155,7 +179,7 @@ test "whatever crosses, and however it's resent, every copy ends with the same t
     session.is_continuing = has_steps and rng.below(2) == 0
     match rng.below(if has_steps { 24 } else { 20 }) {
       0..=3 => session.draw_edit(edit rng, who, inserts: rng.below(3), deletes: rng.below(5))
-      4 | 5 | 20 => session.request(who, none)
+      4 | 5 | 20 => session.undo(who)
       21..=23 => session.redo(who)
       6..=12 => session.deliver(who)
       13..=18 => _ = session.read(who)
@@ -177,9 +201,9 @@ fn stretched_row_size(seed: u32, times: Int) -> Int {
     size = session.copy_of(who).size / times
     at = rng.below(size + 1)
     match rng.below(5) {
-      0 => session.request(who, none)
+      0 => session.undo(who)
       1 => session.redo(who)
-      2 => session.request(who, List.filled(at * times, Step.delete))
+      2 => session.make_edit(who, List.filled(at * times, Step.delete))
       else => session.insert(who, at * times, "a".repeat(times))
     }
 
@@ -265,7 +289,7 @@ test "only someone who has seen a key of a run can come between it and the next"
           }
         }
       }
-      20 | 24 => session.request(who, none)
+      20 | 24 => session.undo(who)
       25 => session.redo(who)
       else => {
         before = session.copy_of(who)
@@ -299,11 +323,6 @@ fn expect_same_order(text: [Char], other: [Char]) {
   expect in_common(text, other) == in_common(other, text)
 }
 
-const ann = 0
-const bob = 1
-const cy = 2
-const dee = 3
-
 // Four writers, and a text that Dee wrote.
 fn draw_session(edit rng: random.Rng) -> Session {
   var session = Session.new(["ann", "bob", "cy", "dee"])
@@ -317,7 +336,7 @@ fn draw_session(edit rng: random.Rng) -> Session {
 fn Session.expect_order_after_undoing(edit self, copies: [List<Char>]) {
   _ = @settle()
   for who in [ann, cy] {
-    for _ in 0..@peers[who].client.last_seq { @request(who, none) }
+    for _ in 0..@peers[who].client.last_seq { @undo(who) }
   }
 
   text = @settle().char_list()
@@ -333,7 +352,7 @@ test "once deletions are undone, everything stands in the order that its typist 
     match rng.below(20) {
       0..=3 => session.draw_edit(edit rng, bob, inserts: 1, deletes: rng.below(2))
       4..=6 => session.draw_edit(edit rng, [ann, cy][rng.below(2)], inserts: 0, deletes: 4)
-      7 => session.request(dee, none)
+      7 => session.undo(dee)
       8..=16 => session.deliver(rng.below(4))
       else => _ = session.read(rng.below(4))
     }
@@ -355,7 +374,7 @@ test "typing keeps its place, however many deletions and undos arrive before it"
     who = [ann, cy][rng.below(2)]
     match rng.below(20) {
       0..=3 => session.draw_edit(edit rng, who, inserts: 0, deletes: 1 + rng.below(4))
-      4..=6 => session.request(who, none)
+      4..=6 => session.undo(who)
       7..=13 => session.deliver(who)
       14..=18 => _ = session.read(who)
       else => session.deliver(bob)
@@ -372,7 +391,7 @@ fn Session.draw_request(edit self, edit rng: random.Rng, who: Int) {
   @is_continuing = rng.below(2) == 0
   match rng.below(10) {
     0..=3 => @draw_edit(edit rng, who, inserts: rng.below(3), deletes: rng.below(5))
-    4..=6 => @request(who, none)
+    4..=6 => @undo(who)
     else => @redo(who)
   }
 }
@@ -416,12 +435,12 @@ test "once an edit discards a writer's redos, nothing is kept for them, and othe
   var session = Session.new(["ann", "bob"])
   session.insert(bob, 0, "abc")
   session.insert(bob, 3, "d")
-  session.request(bob, none)
+  session.undo(bob)
   for _ in 0..20 {
     _ = session.settle()
-    session.request(ann, List.filled(3, Step.delete))
+    session.make_edit(ann, List.filled(3, Step.delete))
     session.insert(ann, 0, "xyz")
-    for _ in 0..2 { session.request(ann, none) }
+    for _ in 0..2 { session.undo(ann) }
   }
 
   session.insert(ann, 0, "")
@@ -450,7 +469,7 @@ test "typing keeps its place, however many steps, undos and redos arrive before 
 
     who = [ann, cy][rng.below(2)]
     while not session.peers[who].outgoing.is_empty() { session.deliver(who) }
-    while session.read(who) {}
+    session.read_all(who)
     session.draw_request(edit rng, who)
     session.deliver(who)
     if rng.below(8) == 0 { session.deliver(bob) }
@@ -470,8 +489,8 @@ fn Session.hand_over(edit self, who: Int, key: Key) {
   (_, seq) = @state.join(seat, key, since)
 
   var client = Client.new(seat.writer, inherited_seq: seq)
-  (lines, _) = Feed.new(seat, 0).next(@state)
-  for line in lines.lines()[..since] { client.receive(line) }
+  (news, _) = Feed.new(seat, 0).next(@state)
+  for line in news.lines()[..since] { client.receive(line) }
   @peers[who] = Peer { client, seat, feed: Feed.new(seat, since) }
 }
 
@@ -485,7 +504,7 @@ test "as names change hands, each holder's steps are their own, and all end with
     who = rng.below(3)
     for _ in 0..rng.below(3) { _ = session.read(who) }
     if session.peers[who].outgoing.is_empty() and rng.below(5) == 0 {
-      session.hand_over(who, if rng.below(2) == 0 { secret } else { "{secret} {turn}" })
+      session.hand_over(who, if rng.below(2) == 0 { usual_key } else { "{usual_key} {turn}" })
       holders[who] = 3 + turn
     }
 
@@ -495,7 +514,7 @@ test "as names change hands, each holder's steps are their own, and all end with
       } else if rng.below(2) == 0 {
         session.draw_edit(edit rng, who, inserts: rng.below(3), deletes: rng.below(5))
       } else {
-        session.request(who, none)
+        session.undo(who)
       }
     }
 
@@ -508,7 +527,7 @@ test "as names change hands, each holder's steps are their own, and all end with
 test "a connection that has been replaced can't release its name, and nor can one that has left" {
   var session = Session.new(["ann", "bob"])
   (first, second) = (session.peers[ann].seat, Seat { document: "plan", writer: "ann", id: [1] })
-  _ = session.state.join(second, secret, none)
+  _ = session.state.join(second, usual_key, none)
   expect session.state.release(first) fails Refusal.replaced
   session.state.leave(second)
   expect session.state.release(second) fails Refusal.replaced
@@ -517,35 +536,10 @@ test "a connection that has been replaced can't release its name, and nor can on
 
 // ## Selections
 
-// The writer selects that in their own copy.
-fn Session.select(edit self, who: Int, anchor: Int, head: Int) {
-  edit peer = @peers[who]
-  request = json.object().put("type", "select").put("revision", peer.client.revision)
-  peer.outgoing.push(request.put("anchor", anchor).put("head", head).finish())
-}
-
-// Someone who only reads, and follows Ann's selection as README.md says.
-type Watcher { feed: Feed, ends: (Int, Int)? = none }
-
-fn Session.add_watcher(edit self, name: Name) -> Watcher {
-  seat = Seat { document: "plan", writer: name, id: [] }
-  (sheet, _) = @state.join(seat, secret, none)
-  Watcher { feed: Feed.new(seat, sheet.revision()) }
-}
-
-fn Watcher.read(edit self, state: State) {
-  (lines, feed) = @feed.next(state)
-  @feed = feed
-  for line in lines.lines() {
-    message = json.parse(line)
-    (kind, is_ann) = (message.at("type").text(), message.at("writer").text() == "ann")
-    if kind == "present" and is_ann and message.at("anchor").opt_int() is some(anchor) {
-      @ends = (anchor, message.at("head").int())
-    } else if kind is "edited" | "undone" | "redone" and @ends is some(ends) {
-      @ends =
-        model.move_ends(ends, client.read_steps(message.at("change")), is_ann and kind == "edited")
-    }
-  }
+// Where that writer has Ann's selection, once they've read all that there is.
+fn Session.anns_selection(edit self, who: Int) -> (Int, Int)? {
+  @read_all(who)
+  @peers[who].client.others.get("ann")
 }
 
 test "a cursor stays in front of unseen typing at its place, and moves with an unseen undo" {
@@ -553,15 +547,14 @@ test "a cursor stays in front of unseen typing at its place, and moves with an u
   session.insert(bob, 0, "abcd")
   session.insert(bob, 0, "--")
   _ = session.settle()
-  session.request(bob, none)
+  session.undo(bob)
   session.insert(bob, 4, "XY")
   for _ in 0..2 { session.deliver(bob) }
   session.select(ann, 4, 4)
   expect session.settle() == "abXYcd"
 
-  var watcher = session.add_watcher("eve")
-  watcher.read(session.state)
-  expect watcher.ends == (2, 2)
+  newcomer = session.join("eve")
+  expect session.anns_selection(newcomer) == (2, 2)
 }
 
 test "a selection stays with its text whatever crosses it, and everyone has it in one place" (
@@ -569,8 +562,8 @@ test "a selection stays with its text whatever crosses it, and everyone has it i
 ) {
   var rng = random.new(seed)
   var session = draw_session(edit rng)
-  var watcher = session.add_watcher("eve"), deleted = Set<Char>()
-  var seen = List<Char>(), anchor = 0, head = 0
+  watcher = session.join("eve")
+  var deleted = Set<Char>(), seen = List<Char>(), anchor = 0, head = 0
   has_steps = each(false, true)
   for turn in 0..60 {
     if turn % 20 == 10 {
@@ -588,20 +581,18 @@ test "a selection stays with its text whatever crosses it, and everyone has it i
         after = session.copy_of(who)
         deleted.extend(before.filter(char => not after.has(char)))
       }
-      5 | 6 => session.request(who, none)
+      5 | 6 => session.undo(who)
       20 | 21 => session.redo(who)
       7..=12 => session.deliver(who)
       13..=17 => _ = session.read(who)
-      else => watcher.read(session.state)
+      else => session.read_all(watcher)
     }
   }
 
   text = session.settle().char_list()
-  var newcomer = session.add_watcher("flo")
-  watcher.read(session.state)
-  newcomer.read(session.state)
-  expect watcher.ends == newcomer.ends
-  ends = newcomer.ends else panic("Ann has a selection")
+  newcomer = session.join("flo")
+  ends = session.anns_selection(newcomer) else panic("Ann has a selection")
+  expect session.anns_selection(watcher) == ends
   expect max(ends.0, ends.1) <= text.size
   deleted.extend(session.redone_characters())
   for was, char in seen {

@@ -4,15 +4,10 @@ import json { Json }
 import ./lines { continuing, edit_line, join_line, redo_line, select_line, undo_line }
 import ./model { Step }
 
-// A request that hasn't been confirmed. An undo or a redo has no steps.
-data Pending {
-  seq: Int,
-  kind: Text,
-  steps: List<Step>? = none,
-  continues: Bool = false,
-  last_sent_as: Text = "",
-  notes: List<Note> = [],
-}
+type Request = make_edit(steps: List<Step>, continues: Bool) | undo | redo
+
+// A request that hasn't been confirmed.
+data Pending { seq: Int, request: Request, last_sent_as: Text = "", notes: List<Note> = [] }
 
 // A note on an edit's inserted character number `typed`. `count` is the number of the last
 // character that `revision` deleted before it, which `is_adjacent` if it was just before.
@@ -63,11 +58,22 @@ pub fn Client.join(edit self, key: Str) -> Text {
   join_line(@name, key, since: since, device: @device.map(id => (id, @attempt)))
 }
 
-// Applies an edit at once, or with no steps asks for an undo. Returns the line to send.
-pub fn Client.request(edit self, take steps: List<Step>?, continues: Bool = false) -> Text {
-  if steps is some(own) { @apply(own, is_own: true) }
-  kind = if steps is none { "undo" } else { "edit" }
-  @add(Pending { seq: @last_seq + 1, kind, steps, continues })
+// Each of these three returns the line to send. An edit is applied at once.
+pub fn Client.make_edit(edit self, take steps: List<Step>, continues: Bool = false) -> Text {
+  @apply(steps, is_own: true)
+  @add(:make_edit(steps, continues))
+}
+
+pub fn Client.undo(edit self) -> Text { @add(:undo) }
+
+pub fn Client.redo(edit self) -> Text { @add(:redo) }
+
+fn Client.add(edit self, take request: Request) -> Text {
+  @last_seq += 1
+  var pending = Pending { seq: @last_seq, request }
+  line = pending.line_at(@revision)
+  @pending.push(pending)
+  line
 }
 
 pub fn Client.select(edit self, anchor: Int, head: Int) {
@@ -81,15 +87,6 @@ pub fn Client.selection_line(edit self) -> Text? {
   if not (@is_selection_due and @is_caught_up()) { return none }
   @is_selection_due = false
   select_line(@revision, anchor, head)
-}
-
-pub fn Client.redo(edit self) -> Text { @add(Pending { seq: @last_seq + 1, kind: "redo" }) }
-
-fn Client.add(edit self, take pending: Pending) -> Text {
-  @last_seq = pending.seq
-  line = pending.line_at(@revision)
-  @pending.push(pending)
-  line
 }
 
 // The unconfirmed requests, either as they were last sent or as they've been shifted since. For the
@@ -106,22 +103,24 @@ pub fn Client.resend(edit self, as_shifted: Bool) -> List<Text> {
 }
 
 fn Pending.line_at(edit self, revision: Int) -> Text {
-  @last_sent_as = if @steps is some(steps) {
-    parts = steps.map(step => match step {
-      :keep => Text(`{"keep":1}`)
-      :delete => Text(`{"delete":1}`)
-      :insert(char) => "\{\"insert\":\"{char}\"}"
-    })
-
-    line = edit_line(@seq, revision, parts.join(","))
-    if @continues { continuing(line) } else { line }
-  } else if @kind == "undo" {
-    undo_line(@seq)
-  } else {
-    redo_line(@seq)
+  @last_sent_as = match @request {
+    :make_edit(steps, continues) => {
+      line = edit_line(@seq, revision, steps.map(step => part_for(step)).join(","))
+      if continues { continuing(line) } else { line }
+    }
+    :undo => undo_line(@seq)
+    :redo => redo_line(@seq)
   }
 
   @last_sent_as
+}
+
+fn part_for(step: Step) -> Text {
+  match step {
+    :keep => `{"keep":1}`
+    :delete => `{"delete":1}`
+    :insert(char) => "\{\"insert\":\"{char}\"}"
+  }
 }
 
 fn Client.take_welcome(edit self, message: json.Node) {
@@ -171,7 +170,7 @@ pub fn Client.receive(edit self, line: Str) {
   restores = message.root().decode<Restoring>().restores
   var numbers = List.filled_by(incoming.count(step => step is :delete), i => i + 1)
   for edit pending in @pending {
-    steps = pending.steps else continue
+    :make_edit(steps, continues) = pending.request else continue
     pending.notes += take_notes(steps, incoming, revision, edit numbers)
     var waits = Map<Int, Int>()
     for note in pending.notes {
@@ -188,7 +187,7 @@ pub fn Client.receive(edit self, line: Str) {
 
     (theirs, mine) = model.transform(incoming, steps, waits)
     incoming = theirs
-    pending.steps = mine
+    pending.request = :make_edit(mine, continues)
     @is_selection_due = true
   }
 
