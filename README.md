@@ -52,7 +52,7 @@ Each message is a line of UTF-8 JSON, whose `type` is in the first column. Count
 After `too_far_behind`, `full` or `unavailable`, come back as after a dropped connection, since after the last of those the request may have been saved. `conflict` is under "Devices". `replaced` means that the writer joined on another connection. `too_long` means that the text would pass its limit, so join afresh and do without that request. `bad_request`, `wrong_key`, `bad_seq`, `bad_revision` and `out_of_range` are the client's mistakes.
 
 ### What a client does
-Apply each of your own edits at once, send it, and keep it in a list until it's confirmed. "Devices" says which revisions are your own. Your own `edited` only takes the first request off that list, and your own `undone` or `redone` takes it off too. Shift every other revision, and your own `undone` or `redone`, past each edit in the list in turn, while you shift that edit past it. Then apply it. src/testing/client.tests is such a client, and `Gadget` in src/main.tests looks after its connections.
+Apply each of your own edits at once, send it, and keep it in a list until it's confirmed. "Devices" says which revisions are your own. Your own `edited` only takes the first request off that list, and your own `undone` or `redone` takes it off too. Shift every other revision, and your own `undone` or `redone`, past each edit in the list in turn, while you shift that edit past it. Then apply it. src/testing/client.tests is such a client, and src/testing/client_app.tests looks after its connections.
 
 To **shift** an incoming change and an edit of yours past each other, first take the notes below. Then walk both a character at a time, and never reorder their parts:
 1. If yours inserts, it still does, and the incoming one keeps that character. But skip this rule if the incoming one inserts too, and your character has to wait.

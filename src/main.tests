@@ -5,6 +5,7 @@ import tasks
 import server/scenarios {
   checkpoint, close, kill, power_loss, send_sigterm, set_disk_fault, start, wait, write_bytes,
 }
+import ./testing/client_app { App, Resend }
 import ./testing/client { Client }
 import ./testing/connections {
   exchange, expect_texts, join_all, receive, release, restart, saved_text, send, send_and_wait,
@@ -276,7 +277,7 @@ test "a writer can keep typing before anything is confirmed" {
 
 // Types at the end of the client's copy, and returns the line to send.
 fn press(edit client: Client, key: Char) -> Text {
-  client.make_edit(List.filled(client.text.size, Step.keep) + [Step.insert(key)])
+  client.make_edit(model.insertion(client.text.size, "{key}"))
 }
 
 test "two words that are typed at one place at once each stay whole" {
@@ -1173,46 +1174,24 @@ test "whatever fails, a release that was confirmed is kept, and any other can be
 // What one edit meant to do. No character is typed twice, so each can be followed.
 data Intent { writer: Text, typed: List<Char>, deleted: List<Char>, is_undone: Bool = false }
 
-// A client, and the lines that are on their way to and from it.
-type Person {
-  client: Client,
-  connections: Int = 0,
-  outgoing: List<Text> = [],
-  incoming: List<Text> = [],
+// With no device, it has to wait for the answer to its join before it resends.
+fn reconnect(edit app: App, as_shifted: Bool) {
+  app.connect(if as_shifted { :once_joined } else { :at_once })
+  app.exchange(1)
+  if as_shifted { app.read(1) }
 }
 
-fn Person.connection(self) -> Text { "{@client.name} {@connections}" }
-
-fn Person.exchange(edit self, count: Int) {
-  var text = ""
-  for _ in 0..count { text.add("{@outgoing.remove(0)}\n") }
-  @incoming.append(exchange(@connection(), text))
-}
-
-fn Person.read(edit self, count: Int) {
-  for _ in 0..count { @client.receive(@incoming.remove(0)) }
-}
-
-// The server isn't told that the old connection is dead.
-fn Person.reconnect(edit self, as_shifted: Bool) {
-  @connections += 1
-  @incoming = send(@connection(), join_line(@client.name, since: @client.revision))
-  if as_shifted { @read(1) }
-  @outgoing = @client.resend(as_shifted)
-}
-
-fn Person.make_edit(
-  edit self,
+fn draw_intent(
+  edit app: App,
   edit rng: random.Rng,
   edit intents: List<Intent>,
   continues: Bool = false,
 ) {
-  var intent = Intent { writer: @client.name, typed: [], deleted: [] }, steps = List<Step>()
-  chars = @client.text.char_list()
+  var intent = Intent { writer: app.client.name, typed: [], deleted: [] }, steps = List<Step>()
+  chars = app.client.text.char_list()
   for at in 0..=rng.below(chars.size + 1) {
     while rng.below(chars.size + 2) < 1 {
-      char =
-        Char.of(u32(0x4e00 + 50 * intents.size + intent.typed.size)) else panic("not a character")
+      char = model.numbered_char(50 * intents.size + intent.typed.size)
       intent.typed.push(char)
       steps.push(:insert(char))
     }
@@ -1224,13 +1203,13 @@ fn Person.make_edit(
   }
 
   intents.push(intent)
-  @outgoing.push(@client.make_edit(steps, continues))
+  app.make_edit(steps, continues)
 }
 
-fn Person.undo(edit self, edit intents: List<Intent>) {
-  latest = intents.find_last_where(it => it.writer == @client.name and not it.is_undone)
+fn undo_intent(edit app: App, edit intents: List<Intent>) {
+  latest = intents.find_last_where(it => it.writer == app.client.name and not it.is_undone)
   if latest is some(index) { intents[index].is_undone = true }
-  @outgoing.push(@client.undo())
+  app.undo()
 }
 
 fn expect_intents_met(text: Str, intents: [Intent]) {
@@ -1256,34 +1235,34 @@ test "through delays, drops and power failures, all end with one text, which is 
   has_steps = seed >= 20
   with_server(() => {
     var rng = random.new(seed), intents = List<Intent>()
-    var people = ["ann", "bob", "cy"].map(name => Person { client: Client.new(name) })
-    for edit person in people { person.reconnect(false) }
+    var apps = ["ann", "bob", "cy"].map(name => App.without_device(name))
+    for edit app in apps { reconnect(edit app, false) }
 
     for _ in 0..500 {
       if rng.below(200) == 0 {
         power_loss()
         start([])
-        for edit person in people { person.reconnect(rng.below(2) == 0) }
+        for edit app in apps { reconnect(edit app, rng.below(2) == 0) }
       }
 
-      edit person = people[rng.below(people.size)]
+      edit app = apps[rng.below(apps.size)]
       match rng.below(if has_steps { 26 } else { 20 }) {
-        0..=5 => person.make_edit(edit rng, edit intents)
-        20..=22 => person.make_edit(edit rng, edit intents, continues: true)
-        23..=25 => person.outgoing.push(person.client.redo())
-        6 | 7 => person.undo(edit intents)
-        8..=13 => person.exchange(rng.below(person.outgoing.size + 1))
-        14..=18 => person.read(rng.below(person.incoming.size + 1))
-        else => person.reconnect(rng.below(2) == 0)
+        0..=5 => draw_intent(edit app, edit rng, edit intents)
+        20..=22 => draw_intent(edit app, edit rng, edit intents, continues: true)
+        23..=25 => app.redo()
+        6 | 7 => undo_intent(edit app, edit intents)
+        8..=13 => app.exchange(rng.below(app.outgoing.size + 1))
+        14..=18 => app.read(rng.below(app.incoming.size + 1))
+        else => reconnect(edit app, rng.below(2) == 0)
       }
     }
 
-    _ = tasks.each(edit people, (_, person) => person.exchange(person.outgoing.size))
+    _ = tasks.each(edit apps, (_, app) => app.exchange(app.outgoing.size))
     text = saved_text()
-    for edit person in people {
-      person.exchange(0)
-      person.read(person.incoming.size)
-      expect person.client.is_confirmed() and person.client.text == text
+    for edit app in apps {
+      app.exchange(0)
+      app.read_all()
+      expect app.client.is_confirmed() and app.client.text == text
     }
 
     // With steps, the text depends on the order of arrival, so state.tests has that model.
@@ -1293,127 +1272,21 @@ test "through delays, drops and power failures, all end with one text, which is 
 
 // ## Devices
 
-// A copy of the document on one device, and its latest connection.
-type Gadget {
-  label: Text,
-  client: Client,
-  connections: Int = 0,
-  is_online: Bool = false,
-  outgoing: List<Text> = [],
-  incoming: List<Text> = [],
-  resend: Resend? = none,  // It sends nothing else until then.
-}
-
-// As last sent, straight behind the join, or else as shifted.
-type Resend = at_once | once_joined | once_caught_up
-
-fn Gadget.new(writer: Str, label: Str) -> Gadget {
-  Gadget { label, client: Client.on_device(writer, label) }
-}
-
-fn Gadget.connection(self) -> Text { "{@label} {@connections}" }
-
-// The server isn't told that the old connection is dead.
-fn Gadget.connect(edit self, resend: Resend = :at_once) {
-  @connections += 1
-  @is_online = true
-  @incoming.clear()
-  @outgoing = [@client.join(key_a)]
-  if @resend is not some(:once_caught_up) { @resend = resend }
-  if @resend is some(:at_once) { @send_again() }
-}
-
-fn Gadget.send_again(edit self) {
-  @outgoing.append(@client.resend(as_shifted: @resend is not some(:at_once)))
-  @resend = none
-}
-
-fn Gadget.drop(edit self) {
-  @is_online = false
-  @outgoing.clear()
-  @incoming.clear()
-}
-
-fn Gadget.queue(edit self, take line: Text) {
-  if @is_online and @resend is none { @outgoing.push(line) }
-}
-
-fn Gadget.insert(edit self, at: Int, text: Str) {
-  typed = text.char_list().map(char => Step.insert(char))
-  @queue(@client.make_edit(List.filled(at, Step.keep) + typed))
-}
-
-// That many of its lines reach the server.
-fn Gadget.exchange(edit self, count: Int) {
-  if not @is_online or (@incoming.last() else "").starts_with(`{"type":"error"`) { return }
-  if count == 0 and (@outgoing.first() else "").starts_with(`{"type":"join"`) { return }
-  var text = ""
-  for _ in 0..count { text.add("{@outgoing.remove(0)}\n") }
-  @incoming.append(exchange(@connection(), text))
-}
-
-// Receives its next line, if there is one.
-fn Gadget.read(edit self) {
-  if @incoming.is_empty() { return }
-  line = @incoming.remove(0)
-  if line == refusal("replaced") { return @drop() }
-  if line == refusal("conflict") {
-    @resend = :once_caught_up
-    return @drop()
-  }
-
-  had_copy = @client.has_copy
-  @client.receive(line)
-  if had_copy and not @client.has_copy { return @connect() }
-  if @resend is some(:once_joined) or (@resend is not none and @client.is_caught_up()) {
-    @send_again()
-  }
-
-  @show_selection()
-}
-
-fn Gadget.select(edit self, anchor: Int, head: Int) {
-  @client.select(anchor, head)
-  @show_selection()
-}
-
-fn Gadget.show_selection(edit self) {
-  if @is_online and @resend is none and @client.selection_line() is some(line) { @queue(line) }
-}
-
-// Comes back if it has to, and goes on until there's nothing to send or to read.
-fn Gadget.settle(edit self) {
-  for _ in 0..8 {
-    if not @is_online { @connect() }
-    @exchange(@outgoing.size)
-    while not @incoming.is_empty() { @read() }
-    if @is_online and @outgoing.is_empty() and @client.is_confirmed() { return }
-  }
-
-  panic("{@label} never settles")
-}
-
-fn gadget_online(writer: Str, label: Str) -> Gadget {
-  var gadget = Gadget.new(writer, label)
-  gadget.settle()
-  gadget
-}
-
 // Ann has written "draft" on it.
-fn laptop_with_draft() -> Gadget {
-  var laptop = gadget_online("ann", "laptop")
+fn laptop_with_draft() -> App {
+  var laptop = App.online("ann", "laptop")
   laptop.insert(0, "draft")
   laptop.settle()
   laptop
 }
 
 fn type_on_phone(text: Str, label: Str = "phone") {
-  var phone = gadget_online("ann", label)
+  var phone = App.online("ann", label)
   phone.insert(0, text)
   phone.settle()
 }
 
-fn release_from_phone() { release(gadget_online("ann", "phone").connection()) }
+fn release_from_phone() { release(App.online("ann", "phone").connection()) }
 
 test "a device whose numbers were used by another is told that its typing wasn't saved" {
   (keys, resend) = (each("!", "!?"), each(Resend.all))
@@ -1489,24 +1362,17 @@ test "a device can resend the rest of its typing after its name was released fro
   })
 }
 
-// Gives up on its connection, and returns that with the lines that are held up on their way.
-fn Gadget.abandon(edit self) -> (Text, Text) {
-  held_up = (@connection(), @outgoing.map(line => "{line}\n").join(""))
-  @drop()
-  held_up
-}
-
 test "a try at reconnecting that was abandoned can arrive at any time, or never" {
   arrival = each("before the next", "before the resent edit", "last", "never")
   is_restarted = each(false, true)
   with_server(() => {
-    var ann = gadget_online("ann", "desk"), bob = gadget_online("bob", "laptop")
+    var ann = App.online("ann", "desk"), bob = App.online("bob", "laptop")
     ann.insert(0, "abc")
     ann.settle()
     bob.settle()
     bob.drop()
     bob.insert(2, "X")
-    ann.queue(ann.client.make_edit(List.filled(3, Step.delete)))
+    ann.make_edit(List.filled(3, Step.delete))
     ann.settle()
 
     bob.connect()
@@ -1514,11 +1380,11 @@ test "a try at reconnecting that was abandoned can arrive at any time, or never"
     if arrival == "before the next" { _ = exchange(abandoned, lines) }
     bob.connect(:once_caught_up)
     bob.exchange(1)
-    while not bob.incoming.is_empty() { bob.read() }
-    ann.queue(ann.client.undo())
+    bob.read_all()
+    ann.undo()
     ann.settle()
     bob.exchange(0)
-    while not bob.incoming.is_empty() { bob.read() }
+    bob.read_all()
 
     if is_restarted {
       power_loss()
@@ -1537,7 +1403,7 @@ test "a try at reconnecting that was abandoned can arrive at any time, or never"
 
 test "a join that's late leaves a released name free, and a wrong key's attempt doesn't count" {
   with_server(() => {
-    var laptop = Gadget.new("editor", "laptop")
+    var laptop = App.new("editor", "laptop")
     laptop.connect()
     (abandoned, lines) = laptop.abandon()
     laptop.settle()
@@ -1553,31 +1419,31 @@ test "a join that's late leaves a released name free, and a wrong key's attempt 
 }
 
 // Types a character that nobody has typed before, perhaps in place of another.
-fn Gadget.draw_edit(edit self, edit rng: random.Rng, edit typed: List<Char>) {
-  char = Char.of(u32(0x4e00 + typed.size)) else panic("not a character")
+fn draw_edit(edit app: App, edit rng: random.Rng, edit typed: List<Char>) {
+  char = model.numbered_char(typed.size)
   typed.push(char)
-  size = @client.text.char_count()
+  size = app.client.text.char_count()
   at = rng.below(size + 1)
   deleted = List.filled(rng.below(min(size - at, 3) + 1), Step.delete)
   steps = List.filled(at, Step.keep) + deleted + [Step.insert(char)]
-  @queue(@client.make_edit(steps, continues: rng.below(8) == 0))
+  app.make_edit(steps, continues: rng.below(8) == 0)
 }
 
 // An abandoned connection may not disturb its device's next one, once that has joined.
-fn arrive_late(connection: Str, lines: Str, gadgets: [Gadget]) {
+fn arrive_late(connection: Str, lines: Str, apps: [App]) {
   heard = exchange(connection, lines)
-  for gadget in gadgets {
-    if connection.starts_with(gadget.label) and gadget.is_online and gadget.client.is_caught_up() {
+  for app in apps {
+    if connection.starts_with(app.label) and app.is_online and app.client.is_caught_up() {
       expect not heard.any(line => line.starts_with(`{"type":"joined"`))
     }
   }
 }
 
 // Every character was either typed by exactly one revision, or is known not to have been saved.
-fn expect_saved_once_or_reported(typed: [Char], gadgets: [Gadget]) {
+fn expect_saved_once_or_reported(typed: [Char], apps: [App]) {
   edits =
     send("historian", join_line("historian", since: 0)).filter(line => line.contains("edited"))
-  unsaved = gadgets.flat_map(gadget => gadget.client.unsaved)
+  unsaved = apps.flat_map(app => app.client.unsaved)
   for char in typed {
     expect (edits + unsaved).count(line => line.contains("{char}")) == 1
   }
@@ -1589,61 +1455,61 @@ test "whichever devices are used, all end with one text, and no typing is lost u
   seed = each(0..24)
   with_server(() => {
     var rng = random.new(seed), typed = List<Char>(), held_up = List<(Text, Text)>()
-    var gadgets = [("ann", "laptop"), ("ann", "phone"), ("bob", "desk")].map(((writer, label)) => {
-      gadget_online(writer, label)
+    var apps = [("ann", "laptop"), ("ann", "phone"), ("bob", "desk")].map(((writer, label)) => {
+      App.online(writer, label)
     })
 
     for turn in 0..300 {
       if rng.below(100) == 0 {
-        _ = send("kiosk {turn}", "{join_line("ann", key_a)}\n{release_line}")
+        _ = send("kiosk {turn}", "{join_line("ann")}\n{release_line}")
       }
 
-      edit gadget = gadgets[rng.below(gadgets.size)]
+      edit app = apps[rng.below(apps.size)]
       match rng.below(34) {
-        0..=4 => if gadget.client.has_copy { gadget.draw_edit(edit rng, edit typed) }
-        5 => if gadget.client.has_copy { gadget.queue(gadget.client.undo()) }
-        6 => if gadget.client.has_copy { gadget.queue(gadget.client.redo()) }
-        7..=14 => gadget.exchange(rng.below(gadget.outgoing.size + 1))
-        15..=22 => for _ in 0..=rng.below(6) { gadget.read() }
-        23..=25 => gadget.settle()
+        0..=4 => if app.client.has_copy { draw_edit(edit app, edit rng, edit typed) }
+        5 => if app.client.has_copy { app.undo() }
+        6 => if app.client.has_copy { app.redo() }
+        7..=14 => app.exchange(rng.below(app.outgoing.size + 1))
+        15..=22 => app.read(1 + rng.below(6))
+        23..=25 => app.settle()
         26..=31 => {
-          if not gadget.outgoing.is_empty() { held_up.push(gadget.abandon()) }
-          gadget.connect(Resend.all[rng.below(3)])
+          if not app.outgoing.is_empty() { held_up.push(app.abandon()) }
+          app.connect(Resend.all[rng.below(3)])
         }
         else => if not held_up.is_empty() {
           (connection, lines) = held_up.remove(rng.below(held_up.size))
-          arrive_late(connection, lines, gadgets)
+          arrive_late(connection, lines, apps)
         }
       }
     }
 
     for _ in 0..2 {
-      for edit gadget in gadgets {
-        gadget.connect()
-        gadget.settle()
+      for edit app in apps {
+        app.connect()
+        app.settle()
       }
     }
 
-    for (connection, lines) in held_up { arrive_late(connection, lines, gadgets) }
+    for (connection, lines) in held_up { arrive_late(connection, lines, apps) }
     text = saved_text()
-    expect gadgets.all(gadget => gadget.client.text == text)
-    expect_saved_once_or_reported(typed, gadgets)
+    expect apps.all(app => app.client.text == text)
+    expect_saved_once_or_reported(typed, apps)
   })
 }
 
 // ## Selections that cross edits
 
 // Once all is delivered, the others and a newcomer have each selection where its owner does.
-fn expect_same_selections(edit gadgets: [Gadget]) {
+fn expect_same_selections(edit apps: [App]) {
   for _ in 0..2 {
-    for edit gadget in gadgets { gadget.settle() }
+    for edit app in apps { app.settle() }
   }
 
-  newcomer = gadget_online("newcomer", "tablet {checkpoint().at}")
-  for owner in gadgets {
+  newcomer = App.online("newcomer", "tablet {checkpoint().at}")
+  for owner in apps {
     expect owner.client.text == newcomer.client.text
     expect newcomer.client.others.get(owner.client.name) == owner.client.selection
-    for other in gadgets {
+    for other in apps {
       if other.label == owner.label { continue }
       expect other.client.others.get(owner.client.name) == owner.client.selection
     }
@@ -1664,18 +1530,17 @@ test "everyone has a cursor where its owner does, though their key crossed an ed
   )
   first = each(0, 1)
   with_server(() => {
-    var gadgets = [gadget_online("ann", "laptop"), gadget_online("bob", "desk")]
-    gadgets[0].insert(0, start_text)
-    gadgets[0].select(cursor, cursor)
-    for edit gadget in gadgets { gadget.settle() }
+    var apps = [App.online("ann", "laptop"), App.online("bob", "desk")]
+    apps[0].insert(0, start_text)
+    apps[0].select(cursor, cursor)
+    for edit app in apps { app.settle() }
     for who, change in [anns, bobs] {
-      edit gadget = gadgets[who]
-      gadget.queue(gadget.client.make_edit(client.read_steps(json.parse(change).root())))
+      apps[who].make_edit(client.read_steps(json.parse(change).root()))
     }
 
-    for who in [first, 1 - first] { gadgets[who].exchange(1) }
-    expect_same_selections(edit gadgets)
-    expect gadgets[0].client.text == text and gadgets[0].client.selection == (end, end)
+    for who in [first, 1 - first] { apps[who].exchange(1) }
+    expect_same_selections(edit apps)
+    expect apps[0].client.text == text and apps[0].client.selection == (end, end)
   })
 }
 
@@ -1684,22 +1549,22 @@ test "whatever crosses, everyone ends up with each selection where its owner has
   seed = each(0..16)
   with_server(() => {
     var rng = random.new(seed), typed = List<Char>()
-    var gadgets = ["ann", "bob", "cy"].map(writer => gadget_online(writer, "{writer}'s laptop"))
+    var apps = ["ann", "bob", "cy"].map(writer => App.online(writer, "{writer}'s laptop"))
     for turn in 1..=300 {
-      if turn % 30 == 0 { expect_same_selections(edit gadgets) }
+      if turn % 30 == 0 { expect_same_selections(edit apps) }
       if rng.below(60) == 0 { type_on_phone("my ", "phone {turn}") }
 
-      edit gadget = gadgets[rng.below(gadgets.size)]
-      if not gadget.client.has_copy { continue }
-      size = gadget.client.text.char_count()
+      edit app = apps[rng.below(apps.size)]
+      if not app.client.has_copy { continue }
+      size = app.client.text.char_count()
       match rng.below(24) {
-        0..=6 => gadget.draw_edit(edit rng, edit typed)
-        7 => gadget.queue(gadget.client.undo())
-        8 => gadget.queue(gadget.client.redo())
-        9 | 10 => gadget.select(rng.below(size + 1), rng.below(size + 1))
-        11..=16 => gadget.exchange(rng.below(gadget.outgoing.size + 1))
-        17..=22 => for _ in 0..=rng.below(4) { gadget.read() }
-        else => gadget.connect(Resend.all[rng.below(3)])
+        0..=6 => draw_edit(edit app, edit rng, edit typed)
+        7 => app.undo()
+        8 => app.redo()
+        9 | 10 => app.select(rng.below(size + 1), rng.below(size + 1))
+        11..=16 => app.exchange(rng.below(app.outgoing.size + 1))
+        17..=22 => app.read(1 + rng.below(4))
+        else => app.connect(Resend.all[rng.below(3)])
       }
     }
   })

@@ -278,7 +278,7 @@ test "an edit, an undo or a redo only rewrites the pages on which it changes som
 ) {
   var sheet = Sheet.new(page_size: each(1, 3)).edited([typing("abcdefghijklmnopqrstuvwxyz")])
   for index, strokes in edits {
-    first_char = Char.of(u32(0x4e00 + 4_000 * index)) else panic("not a character")
+    first_char = model.numbered_char(4_000 * index)
     next = sheet.edited(change_for(strokes, sheet.length(), first_char))
     expect_no_needless_pages(sheet, next)
 

@@ -48,7 +48,7 @@ fn Session.join(edit self, name: Name) -> Int {
 // A character that nobody has typed before, so that it can be followed.
 fn Session.new_char(edit self) -> Char {
   @characters_typed += 1
-  Char.of(u32(0x4e00 + @characters_typed)) else panic("not a character")
+  model.numbered_char(@characters_typed)
 }
 
 fn Session.copy_of(self, who: Int) -> List<Char> { @peers[who].client.text.char_list() }
@@ -76,7 +76,7 @@ fn Session.select(edit self, who: Int, anchor: Int, head: Int) {
 }
 
 fn Session.insert(edit self, who: Int, at: Int, text: Str) {
-  @make_edit(who, List.filled(at, Step.keep) + text.char_list().map(char => Step.insert(char)))
+  @make_edit(who, model.insertion(at, text))
 }
 
 // Draws a change to the writer's copy. Of every 10 places, about `inserts` get new characters, and

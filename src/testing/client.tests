@@ -17,6 +17,7 @@ data Restoring is Json { restores: List<(Int, Int, Int)>? }
 
 pub type Client {
   pub readonly name: Text,
+  pub readonly device: Text? = none,
   pub readonly text: Text = "",
   pub readonly revision: Int = 0,
   pub readonly last_seq: Int = 0,
@@ -25,7 +26,6 @@ pub type Client {
   pub readonly selection: (Int, Int)? = none,          // In its own copy.
   pub readonly others: Map<Text, (Int, Int)> = Map(),  // Their selections, at its revision.
   is_selection_due: Bool = false,
-  device: Text? = none,
   attempt: Int = 0,
   pending: List<Pending> = [],
   seq_at_join: Int = 0,

@@ -13,6 +13,10 @@ pub fn steps_of(change: [Part]) -> List<Step> {
   })
 }
 
+pub fn insertion(at: Int, text: Str) -> List<Step> {
+  List.filled(at, Step.keep) + text.char_list().map(char => Step.insert(char))
+}
+
 pub fn apply(steps: [Step], text: Str) -> Text {
   chars = text.char_list()
   var out = "", at = 0
@@ -102,6 +106,9 @@ pub fn change_for(strokes: [Stroke], length: Int, first_char: Char) -> Change {
 
   change
 }
+
+// A different character for each number, so that a test can follow it through a text.
+pub fn numbered_char(number: Int) -> Char { char_at(0x4e00 + number) }
 
 fn char_at(code: Int) -> Char { Char.of(u32(code)) else panic("there's no character {code}") }
 
