@@ -34,6 +34,17 @@ test "a name in a document belongs to the key that it first joined with" {
   })
 }
 
+test "names that look alike, or differ only in case, each have a key of their own" {
+  names = ["\u{e9}", "e\u{301}", "\u{c9}"]
+  with_server(() => {
+    for i, name in names {
+      expect is_welcome(send("client {i}", join_line(name, "a key of my very own {i}")))
+    }
+
+    expect send("thief", join_line(names[0], "a key of my very own 1")) == [refusal("wrong_key")]
+  })
+}
+
 test "when several ask for a name at once, one gets it" {
   with_server(() => {
     replies = simulate(only: [], () => {
@@ -1270,7 +1281,131 @@ test "through delays, drops and power failures, all end with one text, which is 
   })
 }
 
-// ## Devices
+// ## Devices, line by line
+
+// Ann has joined from her laptop, with attempt 1, and has written "draft".
+fn with_laptop(scenario: fn()) {
+  with_server(() => {
+    join = join_line("ann", device: ("laptop", 1))
+    _ = send("laptop 1", "{join}\n{edit_line(1, 0, `{"insert":"draft"}`)}")
+    scenario()
+  })
+}
+
+// Ann joins on a new connection, which is named for the device and the attempt.
+fn join_from(device: Str, attempt: Int, since: Int? = none) -> List<Text> {
+  send("{device} {attempt}", join_line("ann", since: since, device: (Text(device), attempt)))
+}
+
+test "a device's id has 1 to 200 bytes, and its attempt is at least 1" {
+  with_server(() => {
+    for (id, attempt) in [(Text(""), 1), ("é".repeat(101), 1), (Text("laptop"), 0)] {
+      expect join_from(id, attempt) == [refusal("bad_request")]
+    }
+
+    expect join_from("é".repeat(100), 1) == [joined(0, 0, "")]
+  })
+}
+
+test "only the device that made a revision is told that it's theirs, and nobody learns its id" {
+  with_server(() => {
+    from_laptop = join_line("ann", device: ("laptop", 1))
+    change = `{"insert":"a"}`
+    join_all(["bob"])
+    expect send("laptop", "{from_laptop}\n{edit_line(1, 0, change)}").last()
+      == mine(edited(1, "ann", 1, change))
+    expect receive("bob").last() == edited(1, "ann", 1, change)
+
+    from_phone = join_line("ann", since: 0, device: ("phone", 1))
+    expect send("phone", from_phone)[1] == edited(1, "ann", 1, change)
+    expect send("phone", edit_line(1, 0, change)) == [refusal("conflict")]
+  })
+}
+
+test "an attempt is only used up by a join that succeeds" {
+  with_laptop(() => {
+    expect join_from("laptop", 8, since: 9) == [refusal("bad_revision")]
+    expect join_from("laptop", 2) == [joined(1, 1, "draft")]
+    expect send("late", join_line("ann", device: ("laptop", 2))) == [refusal("replaced")]
+
+    change = `{"keep":5},{"insert":"!"}`
+    expect send("laptop 2", edit_line(2, 1, change)) == [mine(edited(2, "ann", 2, change))]
+    expect saved_text() == "draft!"
+  })
+}
+
+test "the same id under another name, or in another document, is another device" {
+  with_laptop(() => {
+    heard = send("bob", join_line("bob", since: 0, device: ("laptop", 1)))
+    expect is_welcome(heard) and heard[1] == edited(1, "ann", 1, `{"insert":"draft"}`)
+    expect send("menu", join_line("ann", document: "menu", device: ("laptop", 1)))
+      == [joined(0, 0, "")]
+  })
+}
+
+test "a copy that's behind another device's edit can't select or edit until it has caught up" {
+  with_laptop(() => {
+    _ = join_from("phone", 1)
+    _ = send("phone 1", edit_line(2, 1, `{"insert":"my "}`))
+
+    _ = join_from("laptop", 2, since: 1)
+    expect send("laptop 2", select_line(1, 5, 5)) == [refusal("conflict")]
+    _ = join_from("laptop", 3, since: 1)
+    expect send("laptop 3", keystrokes("!", 5, 1, 3)[0]) == [refusal("conflict")]
+    _ = join_from("laptop", 4, since: 2)
+    expect_texts([("laptop 4", keystrokes("!", 8, 2, 3)[0], "my draft!")])
+  })
+}
+
+test "a step can be begun on one device, continued and undone on another, and redone on the first" {
+  with_laptop(() => {
+    _ = join_from("phone", 1)
+    _ = send("phone 1", continuing(edit_line(2, 1, `{"insert":"my "}`)))
+    undo = undone(3, "ann", 3, `{"delete":8}`)
+    expect send("phone 1", undo_line(3)) == [mine(undo)]
+    expect saved_text() == ""
+
+    expect join_from("laptop", 2, since: 1)[1..] == [edited(2, "ann", 2, `{"insert":"my "}`), undo]
+    expect send("laptop 2", redo_line(4))
+      == [mine(restoring(redone(4, "ann", 4, `{"insert":"my draft"}`), "[3,1,8]"))]
+    expect saved_text() == "my draft"
+  })
+}
+
+test "a client with no device gets neither `mine` nor `conflict`, and its edit is no device's" {
+  with_laptop(() => {
+    expect send("ann", join_line("ann", since: 0))[1..]
+      == [edited(1, "ann", 1, `{"insert":"draft"}`)]
+    expect send("ann", edit_line(1, 1, `{"insert":"?"}`)) == [`{"type":"duplicate","seq":1}`]
+    line = keystrokes("!", 5, 1, 2)[0]
+    _ = send("ann", line)
+
+    _ = join_from("laptop", 2, since: 1)
+    expect send("laptop 2", line) == [refusal("conflict")]
+    expect saved_text() == "draft!"
+  })
+}
+
+test "a device's attempt, its revisions and what it had missed are all kept through a kill" {
+  with_server(() => {
+    join_all(["ann"])
+    _ = send("ann", edit_line(1, 0, `{"insert":"abcdef"}`))
+    _ = send("ann", edit_line(2, 1, `{"keep":1},{"delete":4},{"insert":"PASTE"}`))
+    _ = send("desk", "{join_line("bob", device: ("desk", 1))}\n{keystrokes("X", 3, 1)[0]}")
+    kill()
+    start([])
+
+    expect send("late", join_line("bob", device: ("desk", 1))) == [refusal("replaced")]
+    expect send("desk again", join_line("bob", since: 1, device: ("desk", 2))).last()
+      == mine(edited(3, "bob", 1, `{"keep":1},{"insert":"X"}`))
+    expect_texts([
+      ("desk again", keystrokes("Y", 4, 1, 2)[0], "aXYPASTEf"),
+      ("ann again", "{join_line("ann")}\n{undo_line(3)}", "abcXYdef"),
+    ])
+  })
+}
+
+// ## Devices, with whole clients
 
 // Ann has written "draft" on it.
 fn laptop_with_draft() -> App {
@@ -1328,21 +1463,6 @@ test "a device's typing that was saved is confirmed, though another device has t
     laptop.settle()
     expect saved_text() == "my draft!" and laptop.client.text == "my draft!"
     expect laptop.client.unsaved == []
-  })
-}
-
-test "only the device that made a revision is told that it's theirs, and nobody learns its id" {
-  with_server(() => {
-    from_laptop = join_line("ann", device: ("laptop", 1))
-    change = `{"insert":"a"}`
-    join_all(["bob"])
-    expect send("laptop", "{from_laptop}\n{edit_line(1, 0, change)}").last()
-      == mine(edited(1, "ann", 1, change))
-    expect receive("bob").last() == edited(1, "ann", 1, change)
-
-    from_phone = join_line("ann", since: 0, device: ("phone", 1))
-    expect send("phone", from_phone)[1] == edited(1, "ann", 1, change)
-    expect send("phone", edit_line(1, 0, change)) == [refusal("conflict")]
   })
 }
 
