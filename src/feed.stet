@@ -89,12 +89,13 @@ fn message_for(revision: Revision, entry: Entry, seat: Seat) -> Message {
   // A device is never sent someone else's revision as its confirmation, and always gets its own.
   claim result is :edited(sent) | :undone(sent) | :redone(sent)
     and (sent.mine is not none)
-      == (seat.device is not none and (entry.writer, entry.device) == (seat.writer, seat.device))
+      == (seat.device is not none
+        and (entry.writer, entry.device) == (seat.writer, seat.device?.id))
 
   change = protocol.to_wire(entry.change)
   origins = entry.restores.map(it => (it.revision, it.first, it.count))
   restores: List<(Revision, Int, Int)>? = if origins.is_empty() { none } else { origins }
-  is_mine = entry.writer == seat.writer and entry.device is some(device) and device == seat.device
+  is_mine = entry.writer == seat.writer and entry.device is some(id) and id == seat.device?.id
   mine: Bool? = if is_mine { true } else { none }
   revised = Revised { revision, writer: entry.writer, seq: entry.seq, change, restores, mine }
   match entry.action {

@@ -39,7 +39,7 @@ spec fn State.last_edit(self, seat: Seat) -> LastEdit {
 
 // It's none for a connection that didn't name its device.
 spec fn State.saved_device(self, seat: Seat) -> Device? {
-  id = seat.device else return none
+  id = seat.device?.id else return none
   @devices.row((seat.document, seat.writer, id)) else Device {}
 }
 
@@ -160,7 +160,7 @@ spec fn State.confirms(self, before: State, seat: Seat, seq: Seq) -> Bool {
     and next.revision() == revision
     and @history.seq_of(seat.document, seat.writer, revision) == seq
     and @history.entry(seat.document, revision) is some(entry)
-    and entry.device == seat.device
+    and entry.device == seat.device?.id
     and (seat.device is none or @saved_device(seat)?.last_seq == seq)
     and @last_seq(seat.document, seat.writer) == seq
     and @key_hash(seat.document, seat.writer) == before.key_hash(seat.document, seat.writer)

@@ -1,8 +1,9 @@
 // What goes over the wire: one JSON object on each line, whose "type" says what it is.
 import json { Json }
 import ./changes { Change, Part, steps_of }
+import ./devices { FromDevice }
 import ./steps { Step, repeated }
-import ./terms { Attempt, DeviceId, Key, Name, Refusal, Revision, Seq }
+import ./terms { Key, Name, Refusal, Revision, Seq }
 
 // A part of a change as it's written, such as {"keep":3} or {"insert":"abc"}.
 pub type WirePart = keep(WireCount) | insert(WireText) | delete(WireCount)
@@ -26,7 +27,6 @@ pub data Join {
   device: FromDevice? = none,
 }
 
-pub data FromDevice { id: DeviceId, attempt: Attempt }
 pub data Edit { seq: Seq, revision: Revision, change: List<WirePart>, continues: Bool = false }
 
 pub data Numbered { seq: Seq }

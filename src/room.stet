@@ -1,18 +1,19 @@
 // A document while anyone is connected to it. None of this is saved.
 import ./changes { Part, steps_of }
+import ./devices { FromDevice }
 import ./selections { Author, Selection }
 import ./sheet { Sheet }
 import ./steps { Step }
-import ./terms { DeviceId, Name, Refusal }
+import ./terms { Name, Refusal }
 
 const max_visitors = 256
 
-// One connection's place in a document. `id` tells it from the same writer's other connections.
-pub data Seat { document: Name, writer: Name, id: List<u8>, device: DeviceId? = none }
+// One connection to a document. `id` tells it from the same writer's others.
+pub data Seat { document: Name, writer: Name, id: List<u8>, device: FromDevice? = none }
 
 pub data Visitor {
   seat_id: List<u8>,
-  device: DeviceId?,
+  device: FromDevice?,
   announced_in: Int,             // The room's version when they last joined or chose a selection.
   selection: Selection? = none,  // In the room's latest text.
 }

@@ -17,7 +17,7 @@ import ./selections { Selection }
 import ./sheet { Sheet }
 import ./stacks { Work }
 import ./steps { applied, reach }
-import ./terms { Attempt, DeviceId, Key, Name, Refusal, Revision, Seq }
+import ./terms { DeviceId, Key, Name, Refusal, Revision, Seq }
 
 const max_discarded = 10_000  // Each is read from the disk, so one edit only looks for this many.
 
@@ -62,14 +62,8 @@ pub const database = saved_state.Database<State>.new()
 // ## Joining and leaving
 
 // Returns the document's text, and how many of the writer's requests it has. `since` is the last
-// revision that a returning writer received, and `attempt` goes with the seat's device.
-pub fn State.join(
-  edit self,
-  seat: Seat,
-  key: Key,
-  since: Revision?,
-  attempt: Attempt? = none,
-) -> (Frozen<Sheet>, Int) {
+// revision that a returning writer received.
+pub fn State.join(edit self, seat: Seat, key: Key, since: Revision?) -> (Frozen<Sheet>, Int) {
   claim if succeeds { @has_texts_of(old self) and @may_follow(old self) }
   claim if succeeds {
     @is_seated(seat) and result.1 == (old self).last_seq(seat.document, seat.writer)
@@ -87,12 +81,15 @@ pub fn State.join(
   }
 
   // A device's join never succeeds once a later one has.
-  claim if succeeds and (old self).saved_device(seat) is some(was) and attempt is some(number) {
-    number > was.attempt and @saved_device(seat) == Device { ..was, attempt: number }
+  claim if succeeds and (old self).saved_device(seat) is some(was) and seat.device is some(from) {
+    from.attempt > was.attempt and @saved_device(seat) == Device { ..was, attempt: from.attempt }
   }
 
   @sign_in(seat, key)
-  if attempt is some(number) { @count_attempt(seat, number) }
+  if (@device(seat), seat.device) is (some(device), some(from)) {
+    @save_device(seat, device.after_join(from.attempt))
+  }
+
   if not @rooms.has(seat.document) {
     @rooms.insert(
       seat.document,
@@ -116,13 +113,6 @@ fn State.sign_in(edit self, seat: Seat, key: Key) {
   writer = @writers.get(id) else return @writers.insert(id, Writer { key_hash })
   saved = writer.key_hash else return @writers.put(id, Writer { ..writer, key_hash })
   if not sha256.constant_time_eq(saved, key_hash) { fail Refusal.wrong_key }
-}
-
-// A join that was held up may have requests behind it that its device has since sent in another
-// form.
-fn State.count_attempt(edit self, seat: Seat, attempt: Attempt) {
-  if @device(seat) is some(device) and attempt <= device.attempt { fail Refusal.replaced }
-  @edit_device(seat, device => device.attempt = attempt)
 }
 
 // Whether the name has been released, and nobody has taken it since.
@@ -170,7 +160,7 @@ pub fn State.leave(edit self, seat: Seat) {
   }
 }
 
-// Everyone's place in every open document.
+// Everyone's seat in every open document.
 pub fn State.seats(self) -> List<Seat> {
   var seats = List<Seat>()
   for row in @rooms.all() {
@@ -198,28 +188,44 @@ fn State.writer(self, seat: Seat) -> Writer {
   @writers.get((seat.document, seat.writer)) else panic("a writer signs in before anything else")
 }
 
-// It's none for a connection that didn't name its device.
-fn State.device(self, seat: Seat) -> Device? {
-  id = try seat.device
-  @devices.get((seat.document, seat.writer, id)) else Device {}
+// Both of these are none for a connection that didn't name its device.
+fn device_key(seat: Seat) -> (Name, Name, DeviceId)? {
+  (seat.document, seat.writer, try seat.device?.id)
 }
 
-fn State.edit_device(edit self, seat: Seat, make_edit: fn(edit Device)) {
-  id = seat.device else return
-  var device = @devices.get((seat.document, seat.writer, id)) else Device {}
-  make_edit(edit device)
-  @devices.put((seat.document, seat.writer, id), device)
+fn State.device(self, seat: Seat) -> Device? { @devices.get(try device_key(seat)) else Device {} }
+
+fn State.save_device(edit self, seat: Seat, take device: Device) {
+  @devices.put(device_key(seat) else panic("only a seat with a device has one to save"), device)
 }
 
 // ## Editing
 
 pub type Outcome = applied | duplicate
 
-fn State.has_sent(self, seat: Seat, writer: Writer, seq: Seq) -> Bool {
+type Numbering = next | resent
+
+// Refuses a request unless it's the writer's next, or is one that was applied and has been resent.
+fn State.check_seq(self, seat: Seat, writer: Writer, seq: Seq) -> Numbering {
   if seq - 1 > writer.last_seq { fail Refusal.bad_seq }
-  if seq > writer.last_seq { return false }
-  if @device(seat) is some(device) and not device.has_made(seq) { fail Refusal.conflict }
-  true
+  if seq > writer.last_seq { return :next }
+  if @device(seat) is some(device) { device.check_resent(seq) }
+  :resent
+}
+
+// Refuses an edit or a selection whose writer can't have a copy that's at the revision `seen`.
+fn State.check_seen(self, seat: Seat, writer: Writer, seen: Revision) {
+  claim if @is_seated(seat)
+      and @knows_copy(seat, writer, seen)
+      and writer.last_edit.seen <= seen
+      and @sheet(seat.document) is some(sheet)
+      and seen <= sheet.revision() {
+    succeeds
+  }
+
+  latest = @room(seat).sheet.revision()
+  if @device(seat) is some(device) { device.check_copy(writer.last_edit.revision, seen) }
+  if not (writer.last_edit.seen <= seen <= latest) { fail Refusal.bad_revision }
 }
 
 // `seen` is the last revision that the writer had received when they made the change.
@@ -276,7 +282,8 @@ pub fn State.make_edit(
 
   sheet = @room(seat).sheet
   var writer = @writer(seat)
-  if @has_sent(seat, writer, seq) { return :duplicate }
+  if @check_seq(seat, writer, seq) is :resent { return :duplicate }
+  @check_seen(seat, writer, seen)
 
   (shifted, unseen, anchors) = merging.merge(change, @backlog(seat, writer, seen).revisions)
   spec (saved, arriving) = (shifted, unseen)
@@ -295,7 +302,7 @@ pub fn State.make_edit(
   writer.next_to_redo = none
   @commit(seat, writer, next, Entry {
     writer: seat.writer,
-    device: seat.device,
+    device: seat.device?.id,
     seq,
     action,
     change: shifted,
@@ -351,11 +358,11 @@ pub fn State.undo(edit self, seat: Seat, seq: Seq) -> Outcome {
 
   sheet = @room(seat).sheet
   var writer = @writer(seat)
-  if @has_sent(seat, writer, seq) { return :duplicate }
+  if @check_seq(seat, writer, seq) is :resent { return :duplicate }
 
   var entry = Entry {
     writer: seat.writer,
-    device: seat.device,
+    device: seat.device?.id,
     seq,
     action: :undone(none),
     change: [],
@@ -395,11 +402,11 @@ pub fn State.redo(edit self, seat: Seat, seq: Seq) -> Outcome {
 
   sheet = @room(seat).sheet
   var writer = @writer(seat)
-  if @has_sent(seat, writer, seq) { return :duplicate }
+  if @check_seq(seat, writer, seq) is :resent { return :duplicate }
 
   var entry = Entry {
     writer: seat.writer,
-    device: seat.device,
+    device: seat.device?.id,
     seq,
     action: :redone(none, none),
     change: [],
@@ -433,8 +440,10 @@ fn reverse_step(edit entry: Entry, sheet: Sheet, reversal: Reversal) -> Sheet {
 pub fn State.select(edit self, seat: Seat, seen: Revision, chosen: Selection) {
   claim if succeeds { @has_texts_of(old self) and @may_follow(old self) }
 
+  writer = @writer(seat)
+  @check_seen(seat, writer, seen)
   var selection = chosen
-  for unseen in @backlog(seat, @writer(seat), seen).revisions {
+  for unseen in @backlog(seat, writer, seen).revisions {
     selection = selection.shifted(unseen.change, :other)
   }
 
@@ -449,20 +458,7 @@ fn State.backlog(self, seat: Seat, writer: Writer, seen: Revision) -> Backlog {
     result.revisions == missed(@history, seat.document, writer.last_edit, seen)
   }
 
-  claim if @is_seated(seat)
-      and @knows_copy(seat, writer, seen)
-      and writer.last_edit.seen <= seen
-      and @sheet(seat.document) is some(sheet)
-      and seen <= sheet.revision() {
-    succeeds or fails Refusal.too_far_behind
-  }
-
-  latest = @room(seat).sheet.revision()
-  if @device(seat) is some(device) and not device.is_known(writer.last_edit.revision, seen) {
-    fail Refusal.conflict
-  }
-
-  if not (writer.last_edit.seen <= seen <= latest) { fail Refusal.bad_revision }
+  claim succeeds or fails Refusal.too_far_behind
 
   var backlog = Backlog.new()
   for at, unseen in writer.last_edit.unseen {
@@ -507,7 +503,7 @@ fn State.backlog(self, seat: Seat, writer: Writer, seen: Revision) -> Backlog {
 
 // Makes `next` the document's latest revision.
 fn State.commit(edit self, seat: Seat, writer: Writer, take next: Sheet, take entry: Entry) {
-  proved require entry.writer == seat.writer and entry.device == seat.device
+  proved require entry.writer == seat.writer and entry.device == seat.device?.id
   proved require @writers.row((seat.document, seat.writer)) is some(saved)
     and (saved.key_hash, saved.released_at) == (writer.key_hash, writer.released_at)
   proved require @sheet(seat.document) is some(previous)
@@ -530,10 +526,9 @@ fn State.commit(edit self, seat: Seat, writer: Writer, take next: Sheet, take en
   typist: Name? = if entry.action.is_edit() { seat.writer } else { none }
   @edit_room(seat, room => room.advance(sheet, entry.change, typist))
   @writers.put((seat.document, seat.writer), Writer { ..writer, last_seq: entry.seq })
-  @edit_device(seat, device => {
-    device.last_seq = entry.seq
-    if entry.action.is_edit() { device.edited_in = sheet.revision() }
-  })
+  if @device(seat) is some(device) {
+    @save_device(seat, device.after_request(entry.seq, sheet.revision(), entry.action.is_edit()))
+  }
 
   @history.add(seat.document, entry, previous, sheet)
 }

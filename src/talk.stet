@@ -43,7 +43,7 @@ fn converse(edit connection: listener.Connection) {
   connection.mark_idle()
   first_line = tasks.limit_waits(join_timeout, () => connection.read_line(max_join_size))
   :join(join) = protocol.parse(first_line) else fail Refusal.bad_request
-  visit = Visit(join.document, join.writer, join.device?.id)
+  visit = Visit(join.document, join.writer, join.device)
   var feed = welcome(edit connection, visit.seat, join)
 
   // A writer may only be reading. TCP keepalive drops a dead one.
@@ -74,7 +74,7 @@ fn welcome(edit connection: listener.Connection, seat: Seat, join: protocol.Join
   }
 
   (was_free, (sheet, seq)) = database.change(rules.no_caller(), (state, _) => {
-    (state.is_free(seat), state.join(seat, join.key, join.since, join.device?.attempt))
+    (state.is_free(seat), state.join(seat, join.key, join.since))
   })
 
   if join.since is none and not was_free {

@@ -2,9 +2,10 @@
 // fail, so which connections are open is kept outside it.
 import tasks
 import server/rules
+import ./devices { FromDevice }
 import ./room { Seat }
 import ./state { database }
-import ./terms { DeviceId, Name }
+import ./terms { Name }
 
 const sweep_interval = 10s
 
@@ -22,7 +23,7 @@ fn SeatIds.has(self, seat: Seat) -> Bool { @ids.has(seat.id) }
 // However a connection ends, even in a panic, its Visit is dropped, and the writer leaves.
 pub unique type Visit { pub readonly seat: Seat } cleanup end_visit(seat)
 
-pub fn Visit.new(document: Name, writer: Name, device: DeviceId?) -> Visit {
+pub fn Visit.new(document: Name, writer: Name, device: FromDevice?) -> Visit {
   visit = Visit { seat: Seat { document, writer, id: Random.bytes(16), device } }
   OpenSeats.add(visit.seat)
   visit
