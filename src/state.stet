@@ -300,13 +300,7 @@ pub fn State.make_edit(
   writer.last_edit = LastEdit { seen, revision: next.revision(), unseen: merging.blanked(unseen) }
   writer.next_to_undo = continued else next.revision()
   writer.next_to_redo = none
-  @commit(seat, writer, next, Entry {
-    writer: seat.writer,
-    device: seat.device?.id,
-    seq,
-    action,
-    change: shifted,
-  })
+  @commit(seat, writer, next, new_entry(seat, seq, action, shifted))
 
   proof with_a_revision(old self, self, seat, seq)
   proof stays_in_step(old self, self, seat, seen, change, saved, arriving)
@@ -339,16 +333,20 @@ fn State.latest_undos(self, seat: Seat, writer: Writer) -> Set<Revision> {
   undos
 }
 
-// Takes back the writer's latest step that stands. With none left this makes an empty
-// revision, so that every request is confirmed in the same way.
-pub fn State.undo(edit self, seat: Seat, seq: Seq) -> Outcome {
+pub type Direction = undo | redo
+
+// An undo takes back the writer's latest step that stands, and a redo makes the one that they last
+// undid stand again. With nothing to do, either makes an empty revision, so that every request is
+// confirmed in the same way.
+pub fn State.reverse(edit self, seat: Seat, seq: Seq, direction: Direction) -> Outcome {
   claim if succeeds {
     @answers(old self, seat, seq, result) and @may_follow(old self)
   }
 
   claim if (old self).is_resent(seat, seq) { never fails }
 
-  claim if succeeds and result is :applied { @has_undone(old self, seat) }
+  claim if succeeds and result is :applied and direction is :undo { @has_undone(old self, seat) }
+  claim if succeeds and result is :applied and direction is :redo { @has_redone(old self, seat) }
   claim if (old self).is_next(seat, seq) {
     succeeds or fails Refusal.too_long or fails Refusal.full
   }
@@ -360,22 +358,14 @@ pub fn State.undo(edit self, seat: Seat, seq: Seq) -> Outcome {
   var writer = @writer(seat)
   if @check_seq(seat, writer, seq) is :resent { return :duplicate }
 
-  var entry = Entry {
-    writer: seat.writer,
-    device: seat.device?.id,
-    seq,
-    action: :undone(none),
-    change: [],
-  }
-
-  next = if writer.next_to_undo is some(step) and sheet.can_undo(step) {
-    entry.action = :undone(step)
-    entry.next_to_redo = writer.next_to_redo
-    undone = reverse_step(edit entry, sheet, :undo(step))
-    writer.next_to_undo =
-      @history.next_to_undo(seat.document, seat.writer, writer.released_at, step)
-    writer.next_to_redo = undone.revision()
-    undone
+  var entry =
+    new_entry(seat, seq, if direction is :undo { :undone(none) } else { :redone(none, none) })
+  next = if writer.next_reversal(direction) is some(reversal) and sheet.can_reverse(reversal) {
+    (reversed, change, restores) = sheet.reversed(reversal)
+    entry.change = change
+    entry.restores = restores
+    @restack(seat, edit writer, edit entry, reversal, reversed.revision())
+    reversed
   } else {
     sheet.edited([])
   }
@@ -385,55 +375,38 @@ pub fn State.undo(edit self, seat: Seat, seq: Seq) -> Outcome {
   :applied
 }
 
-// Makes the step that the writer last undid stand again, or else makes an empty revision.
-pub fn State.redo(edit self, seat: Seat, seq: Seq) -> Outcome {
-  claim if succeeds {
-    @answers(old self, seat, seq, result) and @may_follow(old self)
+fn Writer.next_reversal(self, direction: Direction) -> Reversal? {
+  match direction {
+    :undo => Reversal.undo(try @next_to_undo)
+    :redo => Reversal.redo(try @next_to_redo)
   }
-
-  claim if (old self).is_resent(seat, seq) { never fails }
-
-  claim if succeeds and result is :applied { @has_redone(old self, seat) }
-  claim if (old self).is_next(seat, seq) {
-    succeeds or fails Refusal.too_long or fails Refusal.full
-  }
-
-  claim if succeeds { @last_edit(seat) == (old self).last_edit(seat) }
-
-  sheet = @room(seat).sheet
-  var writer = @writer(seat)
-  if @check_seq(seat, writer, seq) is :resent { return :duplicate }
-
-  var entry = Entry {
-    writer: seat.writer,
-    device: seat.device?.id,
-    seq,
-    action: :redone(none, none),
-    change: [],
-  }
-
-  next = if writer.next_to_redo is some(undo) and sheet.can_redo(undo) {
-    entry.action = :redone(undo, writer.next_to_undo)
-    redone = reverse_step(edit entry, sheet, :redo(undo))
-    writer.next_to_redo =
-      @history.next_to_redo(seat.document, seat.writer, writer.released_at, undo)
-    writer.next_to_undo = redone.revision()
-    redone
-  } else {
-    sheet.edited([])
-  }
-
-  @commit(seat, writer, next, entry)
-  proof with_a_revision(old self, self, seat, seq)
-  :applied
 }
 
-// Returns the next revision, and puts in its entry what everyone has to be told.
-fn reverse_step(edit entry: Entry, sheet: Sheet, reversal: Reversal) -> Sheet {
-  (next, change, restores) = sheet.reversed(reversal)
-  entry.change = change
-  entry.restores = restores
-  next
+// Moves a step from the top of one of the writer's stacks to the top of the other, where it's known
+// by the `revision` that reversed it. That revision's entry links it to the one below.
+fn State.restack(
+  self,
+  seat: Seat,
+  edit writer: Writer,
+  edit entry: Entry,
+  reversal: Reversal,
+  revision: Revision,
+) {
+  match reversal {
+    :undo(step) => {
+      entry.action = :undone(step)
+      entry.next_to_redo = writer.next_to_redo
+      writer.next_to_redo = revision
+      writer.next_to_undo =
+        @history.next_to_undo(seat.document, seat.writer, writer.released_at, step)
+    }
+    :redo(undo) => {
+      entry.action = :redone(undo, writer.next_to_undo)
+      writer.next_to_undo = revision
+      writer.next_to_redo =
+        @history.next_to_redo(seat.document, seat.writer, writer.released_at, undo)
+    }
+  }
 }
 
 // The selection is in the writer's own copy, as an edit would be.
@@ -499,6 +472,10 @@ fn State.backlog(self, seat: Seat, writer: Writer, seen: Revision) -> Backlog {
   }
 
   backlog
+}
+
+fn new_entry(seat: Seat, seq: Seq, action: Action, take change: Change = []) -> Entry {
+  Entry { writer: seat.writer, device: seat.device?.id, seq, action, change }
 }
 
 // Makes `next` the document's latest revision.

@@ -101,8 +101,8 @@ fn Session.deliver(edit self, who: Int) {
   _ = match protocol.parse(@peers[who].outgoing.remove(0)) {
     :make_edit(it) =>
       @state.make_edit(seat, it.seq, it.revision, protocol.from_wire(it.change), it.continues)
-    :undo(it) => @state.undo(seat, it.seq)
-    :redo(it) => @state.redo(seat, it.seq)
+    :undo(it) => @state.reverse(seat, it.seq, :undo)
+    :redo(it) => @state.reverse(seat, it.seq, :redo)
     :select(it) =>
       return @state.select(seat, it.revision, Selection { anchor: it.anchor, head: it.head })
     :release => return @state.release(seat)

@@ -9,7 +9,7 @@ import ./feed { Feed }
 import ./protocol { Duplicate, Message, Problem, Request, Welcome }
 import ./room { Seat }
 import ./selections { Selection }
-import ./state { database, Outcome }
+import ./state { database, Direction, Outcome }
 import ./terms { Refusal, Seq, max_length }
 import ./visits { Visit }
 
@@ -97,12 +97,12 @@ fn carry_out(edit connection: listener.Connection, edit feed: Feed, seat: Seat, 
 
       reply(edit connection, sent.seq, outcome)
     }
-    :undo(sent) => {
-      outcome = database.change(rules.no_caller(), (state, _) => state.undo(seat, sent.seq))
-      reply(edit connection, sent.seq, outcome)
-    }
-    :redo(sent) => {
-      outcome = database.change(rules.no_caller(), (state, _) => state.redo(seat, sent.seq))
+    :undo(sent) | :redo(sent) => {
+      direction: Direction = if request is :undo(_) { :undo } else { :redo }
+      outcome = database.change(rules.no_caller(), (state, _) => {
+        state.reverse(seat, sent.seq, direction)
+      })
+
       reply(edit connection, sent.seq, outcome)
     }
     :select(sent) => {
