@@ -1,11 +1,11 @@
 // Shifting an insert past a deletion loses its place in the deleted passage. This remembers that
 // place, as a count of the characters that the revision deleted before it.
 import ./changes { Count, Part, Waits, steps_of }
-import ./landing { deleted_before, deletes, spot }
-import ./letters { typed_by }
 import ./origins { Origin }
-import ./steps { reach }
 import ./terms { Revision }
+import ./proofs/landing { deleted_before, deletes, spot }
+import ./proofs/letters { typed_by }
+import ./proofs/steps { reach }
 
 // The characters that a revision deleted are numbered from 0, in the order of the text. This is
 // those from `start` up to `end`.

@@ -2,9 +2,9 @@
 // stays in its place, hidden. So an undo or a redo finds exactly the characters that its step
 // touched, whatever has happened around them since.
 import ./changes { Count, Part, steps_of }
-import ./letters { Letter, chars_of, traced, typed_by }
-import ./steps { Step, reach }
 import ./terms { Revision, max_length }
+import ./proofs/letters { Letter, chars_of, traced, typed_by }
+import ./proofs/steps { Step, reach }
 
 // A step is known by the revision of its first edit, or once it has been redone, by that redo's.
 pub data Cell {

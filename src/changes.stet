@@ -1,8 +1,8 @@
 // A change to a text, and how it's shifted past another that was made at the same time. This is the
 // operational transformation, which a client has to do in just the same way.
-import ./landing
-import ./letters { typed_by }
-import ./steps { Step, Tie, repeated }
+import ./proofs/landing
+import ./proofs/letters { typed_by }
+import ./proofs/steps { Step, Tie, repeated }
 
 pub type Count = Int where it >= 1
 pub type Typed = List<Char> where it.size >= 1

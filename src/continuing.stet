@@ -1,9 +1,9 @@
 // An edit that continues a step is made as any other is, and then credited to that step.
 import ./cells { Cell, all_as_of, all_before, before_edit, is_just_edited, letters_of }
-import ./letters { remarked }
 import ./runs { Runs }
-import ./stories { erased, stories_of, story_of }
 import ./terms { Revision }
+import ./proofs/letters { remarked }
+import ./proofs/stories { erased, stories_of, story_of }
 
 // Makes all that the edit `revision` has just done part of an earlier step. It has deleted
 // `deleted_before` characters ahead of these cells.

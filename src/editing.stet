@@ -1,14 +1,14 @@
 // Makes an edit to a text's pages. Only those on which it types or deletes are rewritten, so what
 // it costs doesn't depend on how much it keeps, or how much deleted text it passes.
-import ./cells { Cell, all_as_of, all_before, before_edit, letters_of }
+import ./cells { Cell, all_as_of, all_before, letters_of }
 import ./changes { Change, Part, Place, steps_of }
 import ./continuing
-import ./letters { traced, typed_by }
 import ./pages { Page, PageSize, Pages, are_as_of, cells_of, joined, length_of, paginate }
 import ./placing { Places }
-import ./steps { Step, reach, repeated }
-import ./stories { erased, stories_of }
 import ./terms { Revision, max_length }
+import ./proofs/letters { traced, typed_by }
+import ./proofs/steps { Step, reach }
+import ./proofs/stories { erased, stories_of }
 
 // An edit that becomes that revision, as part of that step.
 pub data Rewrite { revision: Revision, step: Revision, places: Places }

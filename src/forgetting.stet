@@ -3,8 +3,8 @@
 import ./cells { Cell, Deletion, Past, all_as_of, letters_of }
 import ./pages { PageSize, Pages, are_as_of, cells_of, joined, paginate }
 import ./runs { Runs }
-import ./stories { remembered, stories_of, story_of }
 import ./terms { Revision }
+import ./proofs/stories { remembered, stories_of, story_of }
 
 // No step that began up to `steps` can be undone, and no undo up to `undos` can be redone.
 pub data Horizon {

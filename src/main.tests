@@ -5,8 +5,8 @@ import tasks
 import server/scenarios {
   checkpoint, close, kill, power_loss, send_sigterm, set_disk_fault, start, wait, write_bytes,
 }
-import ./testing/client_app { App, Resend }
 import ./testing/client { Client }
+import ./testing/client_app { App, Resend }
 import ./testing/connections {
   exchange, expect_texts, join_all, receive, release, restart, saved_text, send, send_and_wait,
 }

@@ -7,11 +7,11 @@ part proofs/merging
 
 import ./anchors { Anchors, Cut, Span, inserts_of, number_at }
 import ./changes { Change, Part, Waits, shift, steps_of }
-import ./landing { deleted_before, deletes, just_after, spot }
-import ./letters { Letter, apart_from, chars_of, is_within, marked, traced, typed_by }
 import ./origins { Origin }
-import ./steps { Step, Tie, applied, reach }
 import ./terms { Refusal, Revision }
+import ./proofs/landing { deleted_before, deletes, just_after, spot }
+import ./proofs/letters { Letter, apart_from, chars_of, is_within, marked, traced, typed_by }
+import ./proofs/steps { Step, Tie, applied, reach }
 
 // These keep one request from holding up the server. A writer who meets them catches up and
 // resends, so they never lose an edit.

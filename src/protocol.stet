@@ -2,8 +2,8 @@
 import json { Json }
 import ./changes { Change, Part, steps_of }
 import ./devices { FromDevice }
-import ./steps { Step, repeated }
 import ./terms { Key, Name, Refusal, Revision, Seq }
+import ./proofs/steps { Step, repeated }
 
 // A part of a change as it's written, such as {"keep":3} or {"insert":"abc"}.
 pub type WirePart = keep(WireCount) | insert(WireText) | delete(WireCount)

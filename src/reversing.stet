@@ -3,9 +3,9 @@ import ./cells { Cell, Deletion, Past, all_as_of, all_before, text_of }
 import ./changes { Change, Part, steps_of }
 import ./pages { PageSize, Pages, are_as_of, joined, paginate }
 import ./runs { Runs }
-import ./steps { Step, applied, reach, repeated }
-import ./stories { steps_for, stories_of, story_of }
 import ./terms { Revision }
+import ./proofs/steps { Step, applied, reach, repeated }
+import ./proofs/stories { steps_for, stories_of, story_of }
 
 // An undo names the step that it takes back, and a redo names the undo of its step.
 pub type Reversal = undo(Revision) | redo(Revision)

@@ -3,8 +3,8 @@ import ./changes { Part, steps_of }
 import ./devices { FromDevice }
 import ./selections { Author, Selection }
 import ./sheet { Sheet }
-import ./steps { Step }
 import ./terms { Name, Refusal }
+import ./proofs/steps { Step }
 
 const max_visitors = 256
 

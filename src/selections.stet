@@ -1,7 +1,7 @@
 // Cursors and selections, and how they travel with the text.
 import ./changes { Part, steps_of }
-import ./positions { source, written }
-import ./steps { Step, reach }
+import ./proofs/positions { source, written }
+import ./proofs/steps { Step, reach }
 
 // Each end is the number of characters before it. A cursor has both ends at one place.
 pub data Selection { anchor: Size, head: Size }

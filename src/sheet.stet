@@ -1,18 +1,18 @@
 // A document's text at one revision.
 import ./anchors { Anchors }
-import ./cells { Cell, all_as_of, before_edit, letters_of, text_of }
+import ./cells { Cell, letters_of, text_of }
 import ./changes { Change, Part, steps_of }
 import ./editing { Rewrite }
 import ./forgetting { Horizon }
-import ./letters { Letter, apart_from, is_within, marked, traced, typed_by }
 import ./origins { Origin }
-import ./pages { Hidden, PageSize, Pages, are_as_of, cells_of, joined, length_of, paginate }
+import ./pages { Hidden, PageSize, Pages, are_as_of, joined, length_of }
 import ./placing { Places }
-import ./redoing { not_restored_by }
 import ./reversing { Reversal }
-import ./steps { applied, reach, repeated }
-import ./stories { Story, erased, letters_in, remembered, steps_for, stories_of }
 import ./terms { Refusal, Revision, max_length }
+import ./proofs/letters { Letter, apart_from, is_within, marked, traced, typed_by }
+import ./proofs/redoing { not_restored_by }
+import ./proofs/steps { applied, reach }
+import ./proofs/stories { Story, erased, letters_in, remembered, stories_of }
 
 pub data Heading {
   revision: Revision = 0,

@@ -2,6 +2,7 @@ import random
 import sim
 import tasks
 import ./merging { Unseen }
+import ./pages { cells_of, paginate }
 import ./testing/model { Stroke, change_for, typing }
 
 // The first change makes revision 1.

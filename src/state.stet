@@ -1,6 +1,6 @@
 // The stored data, and what each request does to it. A request runs on a draft, which is dropped if
 // the request is refused.
-part promises
+part proofs/promises
 
 import sha256
 import server/saved_state
@@ -8,16 +8,16 @@ import server/store
 import ./changes { Change, Part, steps_of }
 import ./devices { Device }
 import ./history { Action, Entry, History }
-import ./letters { apart_from, is_within, marked, traced, typed_by }
 import ./merging { Backlog, Unseen, all_fit, replayed }
-import ./redoing
 import ./reversing { Reversal }
 import ./room { Room, Seat }
 import ./selections { Selection }
 import ./sheet { Sheet }
-import ./stacks { Work }
-import ./steps { applied, reach }
 import ./terms { DeviceId, Key, Name, Refusal, Revision, Seq }
+import ./proofs/letters { apart_from, is_within, marked, traced, typed_by }
+import ./proofs/redoing
+import ./proofs/stacks { Work }
+import ./proofs/steps { applied, reach }
 
 const max_discarded = 10_000  // Each is read from the disk, so one edit only looks for this many.
 

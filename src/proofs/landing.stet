@@ -1,6 +1,6 @@
 // Where an insert lands when it's shifted past another change. The characters that a change types
 // are numbered from 0. This is only for proofs.
-import ./changes { Waits }
+import ../changes { Waits }
 import ./letters { typed_by }
 import ./positions { source }
 import ./steps { Step, Tie, reach, shifted }

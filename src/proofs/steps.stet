@@ -1,6 +1,6 @@
 // What a change means, a character at a time, and why shifting makes every copy agree. This is only
 // for proofs. changes.stet proves that its code, which works on whole runs, does just this.
-import ./changes { Turn, Waits }
+import ../changes { Turn, Waits }
 
 pub spec type Step = keep | insert(Char) | delete
 

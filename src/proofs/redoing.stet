@@ -1,10 +1,10 @@
 // Why a redo only removes what its step deleted, and cancels the undo before it. This is only for
 // proofs.
-import ./cells { Cell, all_before }
-import ./forgetting { Horizon }
+import ../cells { Cell, all_before }
+import ../forgetting { Horizon }
+import ../terms { Revision }
 import ./letters { Letter, is_within, remarked }
-import ./stories { Story, after, first_apart, letters_in, remembered, stories_of, story_of }
-import ./terms { Revision }
+import ./stories { Story, after, first_apart, letters_in, remembered, stories_of }
 
 // The letters of a text, apart from those whose deletion that undo took back.
 pub spec fn not_restored_by(stories: [Story], undo: Revision) -> [Letter] {

@@ -1,11 +1,11 @@
 // What has happened to each character, however its cell stores that, and what an undo or a redo
 // does to it. This is only for proofs.
-import ./cells { Cell, Deletion, all_as_of, all_before, before_edit, letters_of }
-import ./forgetting { Horizon }
+import ../cells { Cell, Deletion, all_as_of, all_before, before_edit, letters_of }
+import ../forgetting { Horizon }
+import ../reversing { Reversal }
+import ../terms { Revision }
 import ./letters { Letter, apart_from, chars_of, is_within }
-import ./reversing { Reversal }
 import ./steps { Step, applied, reach }
-import ./terms { Revision }
 
 pub spec data Story {
   char: Char,

@@ -1,7 +1,7 @@
 // Which step a writer's undo should take back, going by the history alone, and why the stack that
 // the server keeps gives just that. This is only for proofs.
-import ./history { History }
-import ./terms { Name, Revision }
+import ../history { History }
+import ../terms { Name, Revision }
 
 // One writer's view of one document's history. Nothing up to `released_at` is theirs, even if it
 // has their name.

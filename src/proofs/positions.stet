@@ -1,8 +1,8 @@
 // Where a change moves things. A position is the number of characters before it. This is only for
 // proofs.
+import ../terms { Revision }
 import ./letters { Letter, traced }
 import ./steps { Step, reach }
-import ./terms { Revision }
 
 // How many characters the steps leave in place of those that they read.
 pub spec fn written(steps: [Step]) -> Int { steps.count(step => step is not :delete) }

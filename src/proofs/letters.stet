@@ -1,7 +1,7 @@
 // Follows each character through changes, so that a claim can tell it from another that looks the
 // same. This is only for proofs.
+import ../terms { Revision }
 import ./steps { Step, Tie, applied, reach, repeated, shifted }
-import ./terms { Revision }
 
 // A character, marked with the revision that typed it. A claim about every text also covers those
 // in which no two marks are alike, so it's about each single character.
