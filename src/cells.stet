@@ -1,6 +1,8 @@
 // A stretch of text in which each character remembers which step typed it, and one that's taken out
 // stays in its place, hidden. So an undo or a redo finds exactly the characters that its step
 // touched, whatever has happened around them since.
+part proofs/cells
+
 import ./changes { Count, Part, steps_of }
 import ./terms { Revision, max_length }
 import ./proofs/letters { Letter, chars_of, traced, typed_by }
@@ -190,30 +192,6 @@ pub fn edited(cells: [Cell], change: [Part], revision: Revision) -> List<Cell> {
   out
 }
 
-// What a part leaves of the characters that it reads.
-spec fn output_of(part: Part, text: [Letter], mark: Revision) -> [Letter] {
-  match part {
-    :insert(typed) => typed.map(char => Letter { char, mark })
-    :keep(count) => text[..min(count, text.size)]
-    :delete(_) | :blank(_) => []
-  }
-}
-
-proof fn apply_first_part(part: Part, later_steps: [Step], text: [Letter], mark: Revision) {
-  require reach(part.steps()) <= text.size
-
-  claim part is :blank(_)
-    or traced(part.steps() + later_steps, text, mark)
-      == output_of(part, text, mark) + traced(later_steps, text[reach(part.steps())..], mark)
-
-  match part {
-    :insert(typed) => letters.trace_inserts(typed, later_steps, text, mark)
-    :keep(count) => letters.trace_keeps(count, later_steps, text, mark)
-    :delete(count) => letters.trace_deletes(count, later_steps, text, mark)
-    :blank(_) => {}
-  }
-}
-
 // Adds to `out` what a part makes of the first cells of `rest`, and returns how many it read.
 fn apply_part(edit out: List<Cell>, part: Part, rest: [Cell], revision: Revision) -> Size {
   proved require reach(part.steps()) <= letters_of(rest).size
@@ -256,17 +234,6 @@ fn Cell.hidden_by(self, revision: Revision) -> Cell {
   Cell { ..self, deleted_in: @deleted_in else revision }
 }
 
-proof fn edit_keeps_dates(cells: [Cell], revision: Revision) {
-  claim if all_before(cells, revision) {
-    is_just_edited(cells, revision)
-      and is_just_edited(cells.map(cell => cell.hidden_by(revision)), revision)
-  }
-
-  if all_before(cells, revision) {
-    prove every cell in cells { cell.hidden_by(revision).is_as_of(revision) }
-  }
-}
-
 // Returns how many cells it takes to show `count` characters.
 fn span(cells: [Cell], count: Count) -> Size {
   proved require count <= letters_of(cells).size
@@ -292,24 +259,4 @@ pub spec fn before_edit(cells: [Cell], revision: Revision) -> [Cell] {
 spec fn cell_before_edit(cell: Cell, revision: Revision) -> [Cell] {
   if cell.typed_in == revision { return [] }
   if cell.deleted_in == revision { [Cell { ..cell, deleted_in: none }] } else { [cell] }
-}
-
-pub proof fn undo_passes_by(cells: [Cell], revision: Revision) {
-  claim if all_before(cells, revision) { before_edit(cells, revision) == cells }
-
-  if cells.size > 0 { undo_passes_by(cells[1..], revision) }
-}
-
-pub proof fn undo_removes(cells: [Cell], revision: Revision) {
-  claim if every cell in cells { cell.typed_in == revision } { before_edit(cells, revision) == [] }
-
-  if cells.size > 0 { undo_removes(cells[1..], revision) }
-}
-
-proof fn undo_restores(cells: [Cell], revision: Revision) {
-  claim if all_before(cells, revision) {
-    before_edit(cells.map(cell => cell.hidden_by(revision)), revision) == cells
-  }
-
-  if cells.size > 0 { undo_restores(cells[1..], revision) }
 }

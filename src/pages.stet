@@ -1,5 +1,7 @@
 // A text's cells are kept in pages, so that a keystroke copies and saves only the page that it's
 // on.
+part proofs/pages
+
 import server/store
 import ./cells { Cell, all_as_of, text_of }
 import ./reversing { Reversal }
@@ -30,12 +32,6 @@ pub fn are_as_of(pages: [Frozen<Page>], revision: Revision) -> Bool {
   pages.all(page => {
     page.stamp.revision <= revision and page.cells.all(cell => cell.is_as_of(page.stamp.revision))
   })
-}
-
-pub proof fn cells_are_as_of(pages: [Frozen<Page>], revision: Revision) {
-  require are_as_of(pages, revision)
-
-  claim all_as_of(joined(pages), revision)
 }
 
 // No page from that revision has this number, or a higher one.
@@ -93,15 +89,6 @@ pub fn length_of(pages: [Frozen<Page>]) -> Size {
 
   proof lengths_add_up(pages)
   pages.sum(page => page.length)
-}
-
-proof fn lengths_add_up(pages: [Frozen<Page>]) {
-  claim pages.sum(page => page.length) == text_of(joined(pages)).size
-
-  if pages.size > 0 {
-    lengths_add_up(pages[1..])
-    prove joined(pages) == pages[0].cells + joined(pages[1..])
-  }
 }
 
 pub fn Page.is_touched_by(self, reversal: Reversal) -> Bool {
