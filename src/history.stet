@@ -1,4 +1,6 @@
 // What's on disk of each document: every revision's change, and the pages of its latest text.
+part proofs/history
+
 import server/store
 import ./changes { Change }
 import ./origins { Origin }
@@ -102,30 +104,6 @@ pub spec fn History.adds_one(self, before: History, document: Name) -> Bool {
           or @entry(other, revision) == before.entry(other, revision)
       }
     }
-}
-
-pub proof fn one_more_request(
-  before: History,
-  after: History,
-  edited: Name,
-  document: Name,
-  writer: Name,
-  was: Int,
-  now: Int,
-) {
-  spec latest = after.latest(edited)
-
-  require after.adds_one(before, edited)
-    and before.has_no_gaps(edited)
-    and latest == before.latest(edited) + 1
-  require before.has_each_once(document, writer, was)
-  require if document == edited and after.seq_of(edited, writer, latest) is some(seq) {
-    now == was + 1 and seq == now
-  } else {
-    now == was
-  }
-
-  claim after.has_each_once(document, writer, now)
 }
 
 // Records the entry that made `next` out of `previous`, and the pages that are new or have moved.

@@ -1,4 +1,6 @@
 // What goes over the wire: one JSON object on each line, whose "type" says what it is.
+part proofs/protocol
+
 import json { Json }
 import ./changes { Change, Part, steps_of }
 import ./devices { FromDevice }
@@ -115,19 +117,4 @@ fn wire_part(part: Part) -> WirePart {
     :delete(count) => :delete(count)
     :blank(_) => panic("a revision has all its characters")
   }
-}
-
-proof fn same_characters(text: Str, typed: [Char]) {
-  require utf8_chars(text) == typed.map(char => Int(u32(char)))
-
-  claim text.chars.remaining() == typed
-
-  chars = text.char_list()
-  prove chars.map(char => Int(u32(char))) == utf8_chars(text)
-  prove chars.size == typed.size
-  prove every i in 0..typed.size {
-    Int(u32(chars[i])) == utf8_chars(text)[i] and Int(u32(typed[i])) == utf8_chars(text)[i]
-  }
-
-  prove every i in 0..typed.size { chars[i] == typed[i] }
 }

@@ -1,4 +1,6 @@
 // Cursors and selections, and how they travel with the text.
+part proofs/selections
+
 import ./changes { Part, steps_of }
 import ./proofs/positions { source, written }
 import ./proofs/steps { Step, reach }
@@ -74,63 +76,4 @@ fn shift_end(end: Int, other_end: Int, part: Part, at: Int, author: Author) -> I
       if is_pushed { end + part.size() } else { end }
     }
   }
-}
-
-proof fn end_moves(
-  was: Int,
-  now: Int,
-  other_was: Int,
-  other_now: Int,
-  done: [Step],
-  part: Part,
-  author: Author,
-  next: Int,
-) {
-  spec (start, size) = (written(done), part.size())
-  spec clings = author is :owner or was < other_was
-  spec is_pushed = now > start or (now == start and (author is :owner or now < other_now))
-
-  require next == match part {
-    :keep(_) => now
-    :delete(_) => if now > start { max(now - size, start) } else { now }
-    :insert(_) | :blank(_) => if is_pushed { now + size } else { now }
-  }
-
-  spec held = was >= 0
-    and other_was >= 0
-    and end_stays(was, now, done, clings)
-    and end_stays(other_was, other_now, done, author is :owner or other_was < was)
-    and (was < other_was or now >= other_now)
-
-  claim if held { end_stays(was, next, done + part.steps(), clings) }
-
-  if held {
-    prove every at in 0..=written(done + part.steps()) {
-      side_stays(was, next, done + part.steps(), clings, at)
-    } by {
-      part_acts_at_end(done, part, at)
-    }
-  }
-}
-
-// A part changes the text that those before it leave, just after what they've written.
-proof fn part_acts_at_end(done: [Step], part: Part, at: Int) {
-  spec (steps, start, size) = (done + part.steps(), written(done), part.size())
-
-  require at >= 0
-
-  claim written(steps) == start + if part is :delete(_) { 0 } else { size }
-  claim source(steps, at)
-    == if at < start or part is :keep(_) {
-      source(done, at)
-    } else if part is :delete(_) {
-      source(done, at + size)
-    } else if at < start + size {
-      none
-    } else {
-      source(done, at - size)
-    }
-
-  positions.source_of_both(done, part.steps(), at)
-  if 0 <= at - start < size { positions.source_in_run(part.steps(), at - start) }
 }

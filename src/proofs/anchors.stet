@@ -1,0 +1,89 @@
+// Why the cuts and the notes have the numbers that the protocol gives.
+part of anchors
+
+// Counting has reached `number`, by passing `count` characters and the first `skipped` spans.
+spec fn has_skipped(spans: [Span], skipped: Int, number: Int, count: Int) -> Bool {
+  0 <= skipped <= spans.size
+    and number == count + spans[..skipped].sum(span => span.end - span.start)
+    and every i, span in spans {
+      if i < skipped { span.end <= number } else { number <= span.start }
+    }
+}
+
+proof fn counted_after_skipping(spans: [Span], skipped: Int, number: Int, count: Int) {
+  claim if are_apart(spans)
+      and has_skipped(spans, skipped, number, count)
+      and (skipped == spans.size or number < spans[skipped].start) {
+    is_counted(number, count, spans)
+  }
+}
+
+proof fn deleted_in_part(change: [Part], index: Int, at: Int) {
+  require 0 <= index < change.size and change[index] is :delete(_)
+
+  spec (done, run) = (steps_of(change[..index]), change[index].steps())
+
+  require reach(done) <= at < reach(done) + run.size
+
+  claim deleted_before(steps_of(change), at) == done.count_of(:delete) + at - reach(done)
+
+  prove steps_of(change) == done + run + steps_of(change[index + 1..])
+  landing.deletes_in_both(done + run, steps_of(change[index + 1..]), at)
+  landing.deletes_in_both(done, run, at)
+  landing.in_one_run(run, at - reach(done))
+}
+
+pub proof fn inserts_are_spots(change: [Part]) {
+  claim every insert in inserts_of(change) {
+    0 <= insert.typed < typed_by(steps_of(change)).size
+      and spot(steps_of(change), insert.typed) == insert.at
+      and insert.at <= reach(steps_of(change))
+  }
+
+  if change.last() is some(last) {
+    before = change[..change.size - 1]
+    inserts_are_spots(before)
+    landing.in_one_run(last.steps(), 0)
+    prove every insert in inserts_of(change) {
+      spot(steps_of(change), insert.typed) == insert.at
+    } by {
+      landing.spot_in_both(steps_of(before), last.steps(), insert.typed)
+    }
+  }
+}
+
+// The insert that types that character.
+pub spec fn insert_holding(change: [Part], typed: Int) -> Insert {
+  claim if 0 <= typed < typed_by(steps_of(change)).size {
+    inserts_of(change).has(result)
+      and result.typed <= typed
+      and result.at == spot(steps_of(change), typed)
+  }
+
+  last = change.last() else return Insert { typed, at: 0 }
+  before = steps_of(change[..change.size - 1])
+  prove steps_of(change) == before + last.steps()
+  landing.spot_in_both(before, last.steps(), max(typed, 0))
+  landing.in_one_run(last.steps(), typed - typed_by(before).size)
+  if typed < typed_by(before).size { return insert_holding(change[..change.size - 1], typed) }
+  Insert { typed: typed_by(before).size, at: reach(before) }
+}
+
+// `count` cuts start before that position.
+proof fn last_cut_before(cuts: [Cut], count: Int, at: Int) {
+  require are_in_order(cuts) and 0 <= count <= cuts.size
+  require every i, cut in cuts { (cut.at < at) == (i < count) }
+  decreases max(at, 0)
+
+  claim number_before(cuts, at)
+    == if count > 0 {
+      cuts[count - 1].number + min(at - cuts[count - 1].at, cuts[count - 1].size) - 1
+    } else {
+      none
+    }
+
+  claim (number_at(cuts, at - 1) is not none)
+    == (count > 0 and at <= cuts[count - 1].at + cuts[count - 1].size)
+
+  if at > 0 and number_at(cuts, at - 1) is none { last_cut_before(cuts, count, at - 1) }
+}
