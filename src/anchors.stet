@@ -2,12 +2,12 @@
 // place, as a count of the characters that the revision deleted before it.
 part proofs/anchors
 
-import ./changes { Count, Part, Waits, steps_of }
+import ./changes { Count, Part, Waits, atoms_of }
 import ./origins { Origin }
 import ./terms { Revision }
+import ./proofs/atoms { reach }
 import ./proofs/landing { deleted_before, deletes, spot }
 import ./proofs/letters { typed_by }
-import ./proofs/steps { reach }
 
 // The characters that a revision deleted are numbered from 0, in the order of the text. This is
 // those from `start` up to `end`.
@@ -56,20 +56,20 @@ pub spec fn number_before(cuts: [Cut], at: Int) -> Int? {
 pub fn cuts_of(change: [Part], also_deleted: [Span]) -> List<Cut> {
   claim are_in_order(result)
   claim every position: Int {
-    (number_at(result, position) is not none) == deletes(steps_of(change), position)
+    (number_at(result, position) is not none) == deletes(atoms_of(change), position)
   }
 
   claim if are_apart(also_deleted) {
     every position: Int {
       if number_at(result, position) is some(number) {
-        is_counted(number, deleted_before(steps_of(change), position), also_deleted)
+        is_counted(number, deleted_before(atoms_of(change), position), also_deleted)
       }
     }
   }
 
   var cuts = List<Cut>(), at = 0, number = 0, skipped = 0
   for index, part in change {
-    spec done = steps_of(change[..index])
+    spec done = atoms_of(change[..index])
 
     invariant at == reach(done)
       and are_in_order(cuts)
@@ -84,13 +84,13 @@ pub fn cuts_of(change: [Part], also_deleted: [Span]) -> List<Cut> {
       has_skipped(also_deleted, skipped, number, done.count_of(:delete))
     }
 
-    prove steps_of(change[..index + 1]) == done + part.steps()
+    prove atoms_of(change[..index + 1]) == done + part.atoms()
     prove every position: Int {
-      deletes(done + part.steps(), position)
+      deletes(done + part.atoms(), position)
         == (deletes(done, position) or (part is :delete(_) and at <= position < at + part.size()))
     } by {
-      landing.deletes_in_both(done, part.steps(), position)
-      landing.in_one_run(part.steps(), position - at)
+      landing.deletes_in_both(done, part.atoms(), position)
+      landing.in_one_run(part.atoms(), position - at)
     }
 
     if part is :keep(count) { at += count }
@@ -112,7 +112,7 @@ pub fn cuts_of(change: [Part], also_deleted: [Span]) -> List<Cut> {
       invariant if are_apart(also_deleted) {
         every position: Int {
           if number_at(cuts, position) is some(it) {
-            is_counted(it, deleted_before(steps_of(change), position), also_deleted)
+            is_counted(it, deleted_before(atoms_of(change), position), also_deleted)
           }
         }
       }
@@ -127,7 +127,7 @@ pub fn cuts_of(change: [Part], also_deleted: [Span]) -> List<Cut> {
           not are_apart(also_deleted)
             or is_counted(
               number + position - at,
-              deleted_before(steps_of(change), position),
+              deleted_before(atoms_of(change), position),
               also_deleted,
             )
         } by {
@@ -136,7 +136,7 @@ pub fn cuts_of(change: [Part], also_deleted: [Span]) -> List<Cut> {
             also_deleted,
             skipped,
             number + position - at,
-            deleted_before(steps_of(change), position),
+            deleted_before(atoms_of(change), position),
           )
         }
 
@@ -201,7 +201,7 @@ pub spec data Insert { typed: Int, at: Int }
 pub spec fn inserts_of(change: [Part]) -> [Insert] {
   last = change.last() else return []
   before = change[..change.size - 1]
-  insert = Insert { typed: typed_by(steps_of(before)).size, at: reach(steps_of(before)) }
+  insert = Insert { typed: typed_by(atoms_of(before)).size, at: reach(atoms_of(before)) }
   inserts_of(before) + if last.is_typing() { [insert] } else { [] }
 }
 
@@ -228,8 +228,8 @@ pub spec fn is_displaced(inserts: [Insert], cuts: [Cut], typed: Int) -> Bool {
 // Notes where the inserts of a change are among a revision's cuts in the same text.
 pub fn Anchors.note(edit self, change: [Part], revision: Revision, cuts: [Cut]) {
   proved require are_in_order(cuts)
-  claim reach(steps_of(change)) <= Int.max_value()
-    and typed_by(steps_of(change)).size <= Int.max_value()
+  claim reach(atoms_of(change)) <= Int.max_value()
+    and typed_by(atoms_of(change)).size <= Int.max_value()
   claim @noted_for(revision)
     == (old self).noted_for(revision) + anchors_of(inserts_of(change), cuts)
   claim every other: Revision {
@@ -249,7 +249,7 @@ pub fn Anchors.note(edit self, change: [Part], revision: Revision, cuts: [Cut]) 
   for index, part in change {
     spec done = change[..index]
 
-    invariant at == reach(steps_of(done)) and typed == typed_by(steps_of(done)).size
+    invariant at == reach(atoms_of(done)) and typed == typed_by(atoms_of(done)).size
     invariant @noted_for(revision)
       == (old self).noted_for(revision) + anchors_of(inserts_of(done), cuts)
     invariant every other: Revision {
@@ -265,10 +265,10 @@ pub fn Anchors.note(edit self, change: [Part], revision: Revision, cuts: [Cut]) 
         }
     }
 
-    prove steps_of(change[..index + 1]) == steps_of(done) + part.steps()
+    prove atoms_of(change[..index + 1]) == atoms_of(done) + part.atoms()
     prove inserts_of(change[..index + 1])
       == inserts_of(done) + if part.is_typing() { [Insert { typed, at }] } else { [] }
-    proof landing.in_one_run(part.steps(), 0)
+    proof landing.in_one_run(part.atoms(), 0)
     if not part.is_typing() {
       at += part.size()
       continue

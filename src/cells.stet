@@ -3,10 +3,10 @@
 // touched, whatever has happened around them since.
 part proofs/cells
 
-import ./changes { Count, Part, steps_of }
+import ./changes { Count, Part, atoms_of }
 import ./terms { Revision, max_length }
+import ./proofs/atoms { Atom, reach }
 import ./proofs/letters { Letter, chars_of, traced, typed_by }
-import ./proofs/steps { Step, reach }
 
 // A step is known by the revision of its first edit, or once it has been redone, by that redo's.
 pub data Cell {
@@ -141,14 +141,14 @@ pub spec fn text_of(cells: [Cell]) -> [Char] {
   cells.filter(cell => cell.is_shown()).map(cell => cell.char)
 }
 
-// The same, with the revision that typed each character.
+// The same, with the step that typed each character.
 pub spec fn letters_of(cells: [Cell]) -> [Letter] {
   claim chars_of(result) == text_of(cells)
 
   cells.filter(cell => cell.is_shown()).map(cell => Letter { char: cell.char, mark: cell.typed_in })
 }
 
-// The characters that other revisions typed, deleted or not, each with the revision that typed it.
+// The characters that `revision` didn't type, deleted or not, each with the step that typed it.
 pub spec fn typed_by_others(cells: [Cell], revision: Revision) -> [(Char, Revision)] {
   cells.filter(cell => cell.typed_in != revision).map(cell => (cell.char, cell.typed_in))
 }
@@ -156,11 +156,11 @@ pub spec fn typed_by_others(cells: [Cell], revision: Revision) -> [(Char, Revisi
 // ## Editing
 
 pub fn edited(cells: [Cell], change: [Part], revision: Revision) -> List<Cell> {
-  proved require reach(steps_of(change)) <= letters_of(cells).size
+  proved require reach(atoms_of(change)) <= letters_of(cells).size
 
   // A line can hold far more typing than a request has the memory to make cells for.
-  proved require typed_by(steps_of(change)).size <= max_length
-  claim letters_of(result) == traced(steps_of(change), letters_of(cells), revision)
+  proved require typed_by(atoms_of(change)).size <= max_length
+  claim letters_of(result) == traced(atoms_of(change), letters_of(cells), revision)
 
   // An edit never takes the credit for an earlier character, or gives away the credit for its own.
   claim typed_by_others(result, revision) == typed_by_others(cells, revision)
@@ -176,14 +176,14 @@ pub fn edited(cells: [Cell], change: [Part], revision: Revision) -> List<Cell> {
       before_edit(out, revision) == cells[..at] and is_just_edited(out, revision)
     }
 
-    invariant reach(steps_of(change[index..])) <= letters_of(cells[at..]).size
-    invariant letters_of(out) + traced(steps_of(change[index..]), letters_of(cells[at..]), revision)
-      == traced(steps_of(change), letters_of(cells), revision)
+    invariant reach(atoms_of(change[index..])) <= letters_of(cells[at..]).size
+    invariant letters_of(out) + traced(atoms_of(change[index..]), letters_of(cells[at..]), revision)
+      == traced(atoms_of(change), letters_of(cells), revision)
     invariant typed_by_others(out, revision) == typed_by_others(cells[..at], revision)
 
-    spec later_steps = steps_of(change[index + 1..])
-    prove steps_of(change[index..]) == part.steps() + later_steps
-    proof apply_first_part(part, later_steps, letters_of(cells[at..]), revision)
+    spec later_atoms = atoms_of(change[index + 1..])
+    prove atoms_of(change[index..]) == part.atoms() + later_atoms
+    proof apply_first_part(part, later_atoms, letters_of(cells[at..]), revision)
     at += apply_part(edit out, part, cells[at..], revision)
   }
 
@@ -194,9 +194,9 @@ pub fn edited(cells: [Cell], change: [Part], revision: Revision) -> List<Cell> {
 
 // Adds to `out` what a part makes of the first cells of `rest`, and returns how many it read.
 fn apply_part(edit out: List<Cell>, part: Part, rest: [Cell], revision: Revision) -> Size {
-  proved require reach(part.steps()) <= letters_of(rest).size
+  proved require reach(part.atoms()) <= letters_of(rest).size
   claim result <= rest.size
-    and letters_of(rest[result..]) == letters_of(rest)[reach(part.steps())..]
+    and letters_of(rest[result..]) == letters_of(rest)[reach(part.atoms())..]
   claim letters_of(out) == letters_of(old out) + output_of(part, letters_of(rest), revision)
   claim typed_by_others(out, revision)
     == typed_by_others(old out, revision) + typed_by_others(rest[..result], revision)

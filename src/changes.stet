@@ -1,8 +1,8 @@
 // A change to a text, and how it's shifted past another that was made at the same time. This is the
 // operational transformation, which a client has to do in just the same way.
+import ./proofs/atoms { Atom, Tie, repeated }
 import ./proofs/landing
 import ./proofs/letters { typed_by }
-import ./proofs/steps { Step, Tie, repeated }
 
 pub type Count = Int where it >= 1
 pub type Typed = List<Char> where it.size >= 1
@@ -20,18 +20,18 @@ pub type Turn = earlier | later
 // the later one's, this is how many of the earlier one's it has to let past where they meet.
 pub type Waits = Map<Int, Int>
 
-pub spec fn Part.steps(self) -> [Step] {
-  claim steps.reach(result) == if self is :keep(count) | :delete(count) { count } else { 0 }
+pub spec fn Part.atoms(self) -> [Atom] {
+  claim atoms.reach(result) == if self is :keep(count) | :delete(count) { count } else { 0 }
 
   match self {
     :keep(count) => repeated(:keep, count)
     :delete(count) => repeated(:delete, count)
-    :insert(typed) => typed.map(char => Step.insert(char))
+    :insert(typed) => typed.map(char => Atom.insert(char))
     :blank(count) => repeated(:insert(' '), count)
   }
 }
 
-pub spec fn steps_of(change: [Part]) -> [Step] { change.flat_map(part => part.steps()) }
+pub spec fn atoms_of(change: [Part]) -> [Atom] { change.flat_map(part => part.atoms()) }
 
 pub fn Part.size(self) -> Count {
   match self {
@@ -44,7 +44,7 @@ pub fn Part.is_typing(self) -> Bool { self is :insert(_) | :blank(_) }
 
 // The same change, with blanks for its inserts.
 pub fn blanked(change: [Part]) -> Change {
-  claim steps.are_alike(steps_of(result), steps_of(change))
+  claim atoms.are_alike(atoms_of(result), atoms_of(change))
   claim result.size == change.size and every i, part in result {
     part is not :insert(_)
       and (part.is_typing(), part.size()) == (change[i].is_typing(), change[i].size())
@@ -52,7 +52,7 @@ pub fn blanked(change: [Part]) -> Change {
 
   var out = Change()
   for at, part in change {
-    invariant steps.are_alike(steps_of(out), steps_of(change[..at]))
+    invariant atoms.are_alike(atoms_of(out), atoms_of(change[..at]))
 
     out.push(if part is :insert(typed) { :blank(typed.size) } else { part })
   }
@@ -62,18 +62,18 @@ pub fn blanked(change: [Part]) -> Change {
 
 // How many characters of a text a change reads.
 pub fn reach(change: [Part]) -> Int {
-  claim result == steps.reach(steps_of(change))
+  claim result == atoms.reach(atoms_of(change))
 
   change.sum(part => if part.is_typing() { 0 } else { part.size() })
 }
 
 // How many characters a change types.
 pub fn count_typed(change: [Part]) -> Int {
-  claim result == typed_by(steps_of(change)).size
+  claim result == typed_by(atoms_of(change)).size
 
   var count = 0
   for part in change {
-    proof landing.in_one_run(part.steps(), 0)
+    proof landing.in_one_run(part.atoms(), 0)
     if part.is_typing() { count += part.size() }
   }
 
@@ -87,7 +87,7 @@ pub fn count_deleted(change: [Part]) -> Int {
 // Adds a part to the end of a change, and joins it to the last one if they're of the same kind.
 // Parts are never reordered, since that would alter how later ties fall.
 pub fn add(edit change: Change, take part: Part) {
-  claim steps_of(change) == steps_of(old change) + (old part).steps()
+  claim atoms_of(change) == atoms_of(old change) + (old part).atoms()
 
   last = change.pop() else return change.push(part)
   match take (last, part) {
@@ -118,10 +118,10 @@ pub spec fn Place.is_in(self, change: [Part]) -> Bool {
   }
 }
 
-// The steps that haven't been read.
-pub spec fn Place.rest(self, change: [Part]) -> [Step] {
+// The atoms that haven't been read.
+pub spec fn Place.rest(self, change: [Part]) -> [Atom] {
   if @index >= change.size or not @is_in(change) { return [] }
-  change[@index].steps()[@used..] + steps_of(change[@index + 1..])
+  change[@index].atoms()[@used..] + atoms_of(change[@index + 1..])
 }
 
 fn Place.left(self, change: [Part]) -> Int { change[@index].size() - @used }
@@ -144,7 +144,7 @@ fn Place.copy_to(edit self, edit out: Change, change: [Part], count: Count) {
   proved require @is_in(change) and @index < change.size and count <= @left(change)
   claim @is_in(change) and @rest(change) == (old self).rest(change)[count..]
   claim @typed == old @typed + if change[old @index].is_typing() { count } else { 0 }
-  claim steps_of(out) == steps_of(old out) + (old self).rest(change)[..count]
+  claim atoms_of(out) == atoms_of(old out) + (old self).rest(change)[..count]
 
   add(edit out, match change[@index] {
     :keep(_) => :keep(count)
@@ -159,16 +159,16 @@ fn Place.copy_to(edit self, edit out: Change, change: [Part], count: Count) {
 // Reads what a change does to its next `length` characters, with any typing straight after them.
 pub fn Place.read(edit self, change: [Part], length: Size) -> Change {
   proved require @is_in(change)
-  claim @is_in(change) and steps_of(result) + @rest(change) == (old self).rest(change)
-  claim steps.reach(steps_of(result)) <= length
+  claim @is_in(change) and atoms_of(result) + @rest(change) == (old self).rest(change)
+  claim atoms.reach(atoms_of(result)) <= length
   claim @has_read(change) or not (old self).has_read(change)
-  claim @has_read(change) or steps.reach(steps_of(result)) == length
+  claim @has_read(change) or atoms.reach(atoms_of(result)) == length
 
   var out = Change(), left: Int = length
   while @index < change.size {
     // What's been read and what's left make up the change, and `left` is the room for more.
-    invariant @is_in(change) and steps_of(out) + @rest(change) == (old self).rest(change)
-    invariant left >= 0 and steps.reach(steps_of(out)) == length - left
+    invariant @is_in(change) and atoms_of(out) + @rest(change) == (old self).rest(change)
+    invariant left >= 0 and atoms.reach(atoms_of(out)) == length - left
 
     is_inserting = change[@index].is_typing()
     count = if is_inserting { @left(change) } else { min(@left(change), left) }
@@ -202,14 +202,14 @@ fn lead(turn: Turn, waits: Waits, mine: Int, theirs: Int, count: Count) -> Int {
 // Given two changes to one text, returns what `change` becomes once `other` has been applied.
 // `turn` is that of `change`.
 pub fn shift(change: [Part], other: [Part], turn: Turn, waits: Waits = Map()) -> Change {
-  spec whole = steps.shifted(steps_of(change), steps_of(other), Tie { turn, waits })
-  claim steps_of(result) == whole
+  spec whole = atoms.shifted(atoms_of(change), atoms_of(other), Tie { turn, waits })
+  claim atoms_of(result) == whole
 
   other_turn: Turn = if turn is :earlier { :later } else { :earlier }
   var shifted = Change(), mine = Place {}, theirs = Place {}
   while mine.index < change.size {
     invariant mine.is_in(change) and theirs.is_in(other)
-    invariant steps_of(shifted) + steps.shifted(mine.rest(change), theirs.rest(other), Tie {
+    invariant atoms_of(shifted) + atoms.shifted(mine.rest(change), theirs.rest(other), Tie {
       turn,
       waits,
       mine: mine.typed,
@@ -221,7 +221,7 @@ pub fn shift(change: [Part], other: [Part], turn: Turn, waits: Waits = Map()) ->
     spec tie = Tie { turn, waits, mine: mine.typed, theirs: theirs.typed }
     is_inserting = change[mine.index].is_typing()
     if theirs.index == other.size or (is_inserting and not other[theirs.index].is_typing()) {
-      proof steps.shift_own_typing(my_rest, their_rest, tie, mine.left(change))
+      proof atoms.shift_own_typing(my_rest, their_rest, tie, mine.left(change))
       mine.copy_to(edit shifted, change, mine.left(change))
     } else if other[theirs.index].is_typing() {
       count = if is_inserting {
@@ -231,18 +231,18 @@ pub fn shift(change: [Part], other: [Part], turn: Turn, waits: Waits = Map()) ->
       }
 
       if count > 0 {
-        // Step over their typing, even in the middle of a passage that this change deletes.
-        proof steps.shift_past_typing(my_rest, their_rest, tie, count)
+        // Skip over their typing, even in the middle of a passage that this change deletes.
+        proof atoms.shift_past_typing(my_rest, their_rest, tie, count)
         add(edit shifted, :keep(count))
         theirs.advance(other, count)
       } else {
         ahead = lead(turn, waits, mine.typed, theirs.typed, mine.left(change))
-        proof steps.shift_own_typing(my_rest, their_rest, tie, ahead)
+        proof atoms.shift_own_typing(my_rest, their_rest, tie, ahead)
         mine.copy_to(edit shifted, change, ahead)
       }
     } else {
       count = min(mine.left(change), theirs.left(other))
-      proof steps.shift_past_text(my_rest, their_rest, tie, count, their_rest[0])
+      proof atoms.shift_past_text(my_rest, their_rest, tie, count, their_rest[0])
       if other[theirs.index] is :delete(_) {
         mine.advance(change, count)
       } else {

@@ -7,7 +7,7 @@ fn merged(text: Str, earlier: [Part], later: [Part], waits: Waits = Map()) -> Te
   on_server
 }
 
-fn after(change: [Part], text: Str) -> Text { model.apply(model.steps_of(change), text) }
+fn after(change: [Part], text: Str) -> Text { model.apply(model.atoms_of(change), text) }
 
 test "of two inserts at one place, the later goes first" {
   expect merged("ab", [:keep(1), typing("11")], [:keep(1), typing("22")]) == "a2211b"
@@ -46,12 +46,12 @@ test "any two changes shift as the model says, and lose no typing" (
   text = "abcdefghijkl"
   (earlier, later) = (change_for(first, text.size, '一'), change_for(second, text.size, '가'))
   expect (
-    model.steps_of(shift(earlier, later, :earlier, waits)),
-    model.steps_of(shift(later, earlier, :later, waits)),
-  ) == model.transform(model.steps_of(earlier), model.steps_of(later), waits)
+    model.atoms_of(shift(earlier, later, :earlier, waits)),
+    model.atoms_of(shift(later, earlier, :later, waits)),
+  ) == model.transform(model.atoms_of(earlier), model.atoms_of(later), waits)
 
   result = merged(text, earlier, later, waits).char_list()
-  for step in model.steps_of(earlier + later) {
-    if step is :insert(char) { expect result.has(char) }
+  for atom in model.atoms_of(earlier + later) {
+    if atom is :insert(char) { expect result.has(char) }
   }
 }

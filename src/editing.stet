@@ -3,37 +3,37 @@
 part proofs/editing
 
 import ./cells { Cell, all_as_of, all_before, letters_of }
-import ./changes { Change, Part, Place, steps_of }
+import ./changes { Change, Part, Place, atoms_of }
 import ./continuing
 import ./pages { Page, PageSize, Pages, are_as_of, cells_of, joined, length_of, paginate }
 import ./placing { Places }
 import ./terms { Revision, max_length }
+import ./proofs/atoms { Atom, reach }
 import ./proofs/letters { traced, typed_by }
-import ./proofs/steps { Step, reach }
 import ./proofs/stories { erased, stories_of }
 
 // An edit that becomes that revision, as part of that step.
 pub data Rewrite { revision: Revision, step: Revision, places: Places }
 
-// Whether `now` are the cells with those steps made to them, and nothing else.
-pub spec fn Rewrite.makes(self, was: [Cell], steps: [Step], now: [Cell]) -> Bool {
-  reach(steps) <= letters_of(was).size
-    and letters_of(now) == traced(steps, letters_of(was), @step)
+// Whether `now` are the cells with those atoms made to them, and nothing else.
+pub spec fn Rewrite.makes(self, was: [Cell], atoms: [Atom], now: [Cell]) -> Bool {
+  reach(atoms) <= letters_of(was).size
+    and letters_of(now) == traced(atoms, letters_of(was), @step)
     and erased(stories_of(now), @step) == erased(stories_of(was), @step)
 }
 
 pub fn Rewrite.applied_to(self, all: Pages, change: [Part], page_size: PageSize) -> Pages {
   proved require 0 < @step <= @revision and are_as_of(all, @revision - 1)
-  proved require reach(steps_of(change)) <= letters_of(joined(all)).size
-  proved require typed_by(steps_of(change)).size <= max_length
-  claim are_as_of(result, @revision) and @makes(joined(all), steps_of(change), joined(result))
+  proved require reach(atoms_of(change)) <= letters_of(joined(all)).size
+  proved require typed_by(atoms_of(change)).size <= max_length
+  claim are_as_of(result, @revision) and @makes(joined(all), atoms_of(change), joined(result))
 
   placed_to = pages.holding(all, @places.furthest)
   var out = Pages(), place = Place.new(), at = 0, deleted = 0
   out.reserve(all.size)
-  spec var done: [Step] = []
+  spec var done: [Atom] = []
   while not place.has_read(change) {
-    invariant place.is_in(change) and done + place.rest(change) == steps_of(change)
+    invariant place.is_in(change) and done + place.rest(change) == atoms_of(change)
     invariant 0 <= at <= all.size and are_as_of(out, @revision)
     invariant @makes(joined(all[..at]), done, joined(out))
     invariant place.has_read(change) or reach(done) == letters_of(joined(all[..at])).size
@@ -57,10 +57,10 @@ pub fn Rewrite.applied_to(self, all: Pages, change: [Part], page_size: PageSize)
       done,
       before,
       was,
-      steps_of(local),
+      atoms_of(local),
       joined(out)[before.size..],
     )
-    spec done = done + steps_of(local)
+    spec done = done + atoms_of(local)
     at = to
   }
 
@@ -85,9 +85,9 @@ fn next_stretch(
   proved require at <= all.size and placed_to <= all.size and place.is_in(change)
   spec length = letters_of(joined(all[at..result.0])).size
   claim at <= result.0 <= all.size and place.is_in(change)
-  claim steps_of(result.1) + place.rest(change) == (old place).rest(change)
-  claim reach(steps_of(result.1)) <= length
-  claim place.has_read(change) or reach(steps_of(result.1)) == length
+  claim atoms_of(result.1) + place.rest(change) == (old place).rest(change)
+  claim reach(atoms_of(result.1)) <= length
+  claim place.has_read(change) or reach(atoms_of(result.1)) == length
 
   to = min(at + 1, all.size)
   var local = place.read(change, length_of(all[at..to]))
@@ -106,9 +106,9 @@ fn Rewrite.stretch(
   has_places: Bool,
 ) -> List<Cell> {
   proved require 0 < @step <= @revision and all_before(was, @revision)
-  proved require reach(steps_of(change)) <= letters_of(was).size
-  proved require typed_by(steps_of(change)).size <= max_length
-  claim all_as_of(result, @revision) and @makes(was, steps_of(change), result)
+  proved require reach(atoms_of(change)) <= letters_of(was).size
+  proved require typed_by(atoms_of(change)).size <= max_length
+  claim all_as_of(result, @revision) and @makes(was, atoms_of(change), result)
 
   var now = cells.edited(was, change, @revision)
   if has_places {
@@ -116,7 +116,7 @@ fn Rewrite.stretch(
   }
 
   proof stories.edit_is_erased(now, @revision)
-  proof letters.remark_typing(steps_of(change), letters_of(was), @revision, @step)
+  proof letters.remark_typing(atoms_of(change), letters_of(was), @revision, @step)
   if @step != @revision { continuing.join_step(edit now, @revision, @step, deleted) }
   now
 }

@@ -1,6 +1,6 @@
 // Works out what a connection has yet to be told. Each connection reads this from the saved state
 // at its own pace, so a slow one holds nobody up, and nobody hears of what isn't saved.
-import ./changes { steps_of }
+import ./changes { atoms_of }
 import ./history { Entry }
 import ./protocol { Departure, Message, Presence, Revised }
 import ./room { Room, Seat }
@@ -83,7 +83,7 @@ fn message_for(revision: Revision, entry: Entry, seat: Seat) -> Message {
     and (result is :undone(_)) == (entry.action is :undone(_))
     and (result is :redone(_)) == (entry.action is :redone(_, _))
     and (sent.revision, sent.writer, sent.seq) == (revision, entry.writer, entry.seq)
-    and protocol.meaning(sent.change) == steps_of(entry.change)
+    and protocol.meaning(sent.change) == atoms_of(entry.change)
     and (sent.restores else []) == entry.restores.map(it => (it.revision, it.first, it.count))
 
   // A device is never sent someone else's revision as its confirmation, and always gets its own.

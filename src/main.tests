@@ -15,7 +15,7 @@ import ./testing/lines {
   redo_line, redone, refusal, release_line, released, restoring, select_line, undo_line, undone,
   usual_key, with_field,
 }
-import ./testing/model { Step }
+import ./testing/model { Atom }
 
 with scenarios
 
@@ -1198,23 +1198,23 @@ fn draw_intent(
   edit intents: List<Intent>,
   continues: Bool = false,
 ) {
-  var intent = Intent { writer: app.client.name, typed: [], deleted: [] }, steps = List<Step>()
+  var intent = Intent { writer: app.client.name, typed: [], deleted: [] }, atoms = List<Atom>()
   chars = app.client.text.char_list()
   for at in 0..=rng.below(chars.size + 1) {
     while rng.below(chars.size + 2) < 1 {
       char = model.numbered_char(50 * intents.size + intent.typed.size)
       intent.typed.push(char)
-      steps.push(:insert(char))
+      atoms.push(:insert(char))
     }
 
     if at == chars.size { break }
-    is_deleted = rng.below(if steps.last() == :delete { 2 } else { 2 * chars.size + 4 }) == 0
+    is_deleted = rng.below(if atoms.last() == :delete { 2 } else { 2 * chars.size + 4 }) == 0
     if is_deleted { intent.deleted.push(chars[at]) }
-    steps.push(if is_deleted { :delete } else { :keep })
+    atoms.push(if is_deleted { :delete } else { :keep })
   }
 
   intents.push(intent)
-  app.make_edit(steps, continues)
+  app.make_edit(atoms, continues)
 }
 
 fn undo_intent(edit app: App, edit intents: List<Intent>) {
@@ -1492,7 +1492,7 @@ test "a try at reconnecting that was abandoned can arrive at any time, or never"
     bob.settle()
     bob.drop()
     bob.insert(2, "X")
-    ann.make_edit(List.filled(3, Step.delete))
+    ann.make_edit(List.filled(3, Atom.delete))
     ann.settle()
 
     bob.connect()
@@ -1544,9 +1544,9 @@ fn draw_edit(edit app: App, edit rng: random.Rng, edit typed: List<Char>) {
   typed.push(char)
   size = app.client.text.char_count()
   at = rng.below(size + 1)
-  deleted = List.filled(rng.below(min(size - at, 3) + 1), Step.delete)
-  steps = List.filled(at, Step.keep) + deleted + [Step.insert(char)]
-  app.make_edit(steps, continues: rng.below(8) == 0)
+  deleted = List.filled(rng.below(min(size - at, 3) + 1), Atom.delete)
+  atoms = List.filled(at, Atom.keep) + deleted + [Atom.insert(char)]
+  app.make_edit(atoms, continues: rng.below(8) == 0)
 }
 
 // An abandoned connection may not disturb its device's next one, once that has joined.
@@ -1655,7 +1655,7 @@ test "everyone has a cursor where its owner does, though their key crossed an ed
     apps[0].select(cursor, cursor)
     for edit app in apps { app.settle() }
     for who, change in [anns, bobs] {
-      apps[who].make_edit(client.read_steps(json.parse(change).root()))
+      apps[who].make_edit(client.read_atoms(json.parse(change).root()))
     }
 
     for who in [first, 1 - first] { apps[who].exchange(1) }

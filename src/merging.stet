@@ -6,12 +6,12 @@
 part proofs/merging
 
 import ./anchors { Anchors, Cut, Span, inserts_of, number_at }
-import ./changes { Change, Part, Waits, shift, steps_of }
+import ./changes { Change, Part, Waits, atoms_of, shift }
 import ./origins { Origin }
 import ./terms { Refusal, Revision }
+import ./proofs/atoms { Atom, Tie, applied, reach }
 import ./proofs/landing { deleted_before, deletes, just_after, spot }
 import ./proofs/letters { Letter, apart_from, chars_of, is_within, marked, traced, typed_by }
-import ./proofs/steps { Step, Tie, applied, reach }
 
 // These keep one request from holding up the server. A writer who meets them catches up and
 // resends, so they never lose an edit.
@@ -83,24 +83,24 @@ pub fn Backlog.add(edit self, take unseen: Unseen) {
 
 // What the last of these revisions does. `typing` has the change that each one was saved with,
 // whose characters fill in its blanks. If that's empty, they're taken as they are.
-pub spec fn last_steps(revisions: [Unseen], typing: [Change]) -> [Step] {
+pub spec fn last_atoms(revisions: [Unseen], typing: [Change]) -> [Atom] {
   last = revisions.last() else return []
-  saved = typing.get(revisions.size - 1) else return steps_of(last.change)
-  steps.filled(steps_of(last.change), typed_by(steps_of(saved)))
+  saved = typing.get(revisions.size - 1) else return atoms_of(last.change)
+  atoms.filled(atoms_of(last.change), typed_by(atoms_of(saved)))
 }
 
 // Whether they're the same revisions, but for which characters they type.
 pub spec fn are_alike(revisions: [Unseen], others: [Unseen]) -> Bool {
   revisions.size == others.size and every i, it in revisions {
     it.revision == others[i].revision
-      and steps.are_alike(steps_of(it.change), steps_of(others[i].change))
+      and atoms.are_alike(atoms_of(it.change), atoms_of(others[i].change))
   }
 }
 
 // The text after each of these revisions in turn.
 pub spec fn replayed(revisions: [Unseen], text: [Char], typing: [Change]) -> [Char] {
   if revisions.size == 0 { return text }
-  applied(last_steps(revisions, typing), replayed(revisions[..revisions.size - 1], text, typing))
+  applied(last_atoms(revisions, typing), replayed(revisions[..revisions.size - 1], text, typing))
 }
 
 // Whether each revision fits the text that those before it leave.
@@ -108,7 +108,7 @@ pub spec fn all_fit(revisions: [Unseen], text: [Char], typing: [Change]) -> Bool
   last = revisions.last() else return true
   before = revisions[..revisions.size - 1]
   all_fit(before, text, typing)
-    and reach(steps_of(last.change)) <= replayed(before, text, typing).size
+    and reach(atoms_of(last.change)) <= replayed(before, text, typing).size
 }
 
 // The server applies `unseen` and then `shifted`, and the writer applies `change` and then
@@ -121,10 +121,10 @@ pub spec fn agree(
   shifted: [Part],
   arriving: [Unseen],
 ) -> Bool {
-  (on_server, on_client) = (replayed(unseen, text, typing), applied(steps_of(change), text))
-  reach(steps_of(shifted)) <= on_server.size
+  (on_server, on_client) = (replayed(unseen, text, typing), applied(atoms_of(change), text))
+  reach(atoms_of(shifted)) <= on_server.size
     and all_fit(arriving, on_client, typing)
-    and applied(steps_of(shifted), on_server) == replayed(arriving, on_client, typing)
+    and applied(atoms_of(shifted), on_server) == replayed(arriving, on_client, typing)
 }
 
 // That's so whatever the text is, and whatever the blanks stand for.
@@ -136,7 +136,7 @@ pub spec fn always_agree(
 ) -> Bool {
   every text: [Char] {
     every typing: [Change] {
-      if reach(steps_of(change)) <= text.size and all_fit(unseen, text, typing) {
+      if reach(atoms_of(change)) <= text.size and all_fit(unseen, text, typing) {
         agree(text, typing, change, unseen, shifted, arriving)
       }
     }
@@ -149,8 +149,8 @@ pub spec fn retraced(revisions: [Unseen], text: [Letter]) -> [Letter] {
 
   last = revisions.last() else return text
   before = retraced(revisions[..revisions.size - 1], text)
-  letters.tracing_applies(steps_of(last.change), before, last.revision)
-  traced(steps_of(last.change), before, last.revision)
+  letters.tracing_applies(atoms_of(last.change), before, last.revision)
+  traced(atoms_of(last.change), before, last.revision)
 }
 
 pub spec fn numbers_of(revisions: [Unseen]) -> [Revision] { revisions.map(it => it.revision) }
@@ -160,7 +160,7 @@ pub spec fn is_shifted_from(arriving: [Unseen], unseen: [Unseen]) -> Bool {
   arriving.size == unseen.size and every i, other in unseen {
     arriving[i].revision == other.revision
       and arriving[i].undoes == other.undoes
-      and typed_by(steps_of(arriving[i].change)) == typed_by(steps_of(other.change))
+      and typed_by(atoms_of(arriving[i].change)) == typed_by(atoms_of(other.change))
   }
 }
 
@@ -174,8 +174,8 @@ pub spec fn loses_nothing(
   shifted: [Part],
   arriving: [Unseen],
 ) -> Bool {
-  (on_server, on_client) = (retraced(unseen, text), traced(steps_of(change), text, me))
-  merged = traced(steps_of(shifted), on_server, me)
+  (on_server, on_client) = (retraced(unseen, text), traced(atoms_of(change), text, me))
+  merged = traced(atoms_of(shifted), on_server, me)
   merged == retraced(arriving, on_client) and every letter: Letter {
     merged.count_of(letter)
       >= on_server.count_of(letter) + on_client.count_of(letter) - text.count_of(letter)
@@ -190,12 +190,12 @@ pub spec fn typing_survives(
   unseen: [Unseen],
   shifted: [Part],
 ) -> Bool {
-  (on_server, on_client) = (retraced(unseen, text), traced(steps_of(change), text, me))
-  (merged, theirs) = (traced(steps_of(shifted), on_server, me), numbers_of(unseen))
+  (on_server, on_client) = (retraced(unseen, text), traced(atoms_of(change), text, me))
+  (merged, theirs) = (traced(atoms_of(shifted), on_server, me), numbers_of(unseen))
 
   // All that the writer typed is there, in order, whatever was deleted around it.
   mine_is_whole =
-    on_server.any(letter => letter.mark == me) or marked(merged, me) == typed_by(steps_of(change))
+    on_server.any(letter => letter.mark == me) or marked(merged, me) == typed_by(atoms_of(change))
 
   // The writer deletes nothing that they hadn't seen.
   theirs_is_whole = every letter: Letter {
@@ -216,7 +216,7 @@ pub spec fn followed(revisions: [Unseen], start: Int) -> Int? {
   last = revisions.last() else return start
   at = followed(revisions[..revisions.size - 1], start) else return none
   if last.undoes is some(undone) and numbers_of(revisions).has(undone) { return none }
-  if deletes(steps_of(last.change), at - 1) { none } else { just_after(steps_of(last.change), at) }
+  if deletes(atoms_of(last.change), at - 1) { none } else { just_after(atoms_of(last.change), at) }
 }
 
 // Whether they're just a deletion that the writer hasn't overlapped, and an undo that restores it.
@@ -226,7 +226,7 @@ pub spec fn cancel_out(revisions: [Unseen]) -> Bool {
     and deletion.also_deleted.size == 0
     and undo.revision != deletion.revision
     and undo.undoes == deletion.revision
-    and landing.restores(steps_of(undo.change), steps_of(deletion.change))
+    and landing.restores(atoms_of(undo.change), atoms_of(deletion.change))
 }
 
 // An insert waits for all of an edit or for none, but only for some of the text that's put back.
@@ -243,13 +243,13 @@ pub fn merge(change: [Part], unseen: [Unseen]) -> (Change, List<Unseen>, Anchors
   claim if succeeds { total_weight(result.1) <= max_arriving_weight }
 
   // Each side types just what it did before, in the same order.
-  claim if succeeds { typed_by(steps_of(result.0)) == typed_by(steps_of(change)) }
+  claim if succeeds { typed_by(atoms_of(result.0)) == typed_by(atoms_of(change)) }
   claim if succeeds { is_shifted_from(result.1, unseen) }
 
   claim if succeeds {
     every text: [Letter] {
       every me: Revision {
-        if reach(steps_of(change)) <= text.size and all_fit(unseen, chars_of(text), []) {
+        if reach(atoms_of(change)) <= text.size and all_fit(unseen, chars_of(text), []) {
           loses_nothing(text, me, change, unseen, result.0, result.1)
             and typing_survives(text, me, change, unseen, result.0)
         }
@@ -260,17 +260,17 @@ pub fn merge(change: [Part], unseen: [Unseen]) -> (Change, List<Unseen>, Anchors
   // Each insert lands straight after the character that it was typed after, so long as that's
   // there. So it's in front of all that its writer hadn't seen, and never in the middle of it.
   claim if succeeds {
-    every typed in 0..typed_by(steps_of(change)).size {
-      if followed(unseen, spot(steps_of(change), typed)) is some(at) {
-        spot(steps_of(result.0), typed) == at
+    every typed in 0..typed_by(atoms_of(change)).size {
+      if followed(unseen, spot(atoms_of(change), typed)) is some(at) {
+        spot(atoms_of(result.0), typed) == at
       }
     }
   }
 
   // Typing that arrives after a deletion and its undo lands just where it was typed.
   claim if succeeds and cancel_out(unseen) {
-    every typed in 0..typed_by(steps_of(change)).size {
-      spot(steps_of(result.0), typed) == spot(steps_of(change), typed)
+    every typed in 0..typed_by(atoms_of(change)).size {
+      spot(atoms_of(result.0), typed) == spot(atoms_of(change), typed)
     }
   }
 
@@ -279,11 +279,11 @@ pub fn merge(change: [Part], unseen: [Unseen]) -> (Change, List<Unseen>, Anchors
   for at, other in unseen {
     invariant arriving_weight == total_weight(arriving) and arriving_weight <= max_arriving_weight
     invariant always_agree(change, unseen[..at], shifted, arriving)
-    invariant typed_by(steps_of(shifted)) == typed_by(steps_of(change))
+    invariant typed_by(atoms_of(shifted)) == typed_by(atoms_of(change))
     invariant is_shifted_from(arriving, unseen[..at])
     invariant every text: [Letter] {
       every me: Revision {
-        if reach(steps_of(change)) <= text.size and all_fit(unseen[..at], chars_of(text), []) {
+        if reach(atoms_of(change)) <= text.size and all_fit(unseen[..at], chars_of(text), []) {
           loses_nothing(text, me, change, unseen[..at], shifted, arriving)
         }
       }
@@ -293,9 +293,9 @@ pub fn merge(change: [Part], unseen: [Unseen]) -> (Change, List<Unseen>, Anchors
       numbers_of(unseen[..at]).has(revision) or noted.noted_for(revision).size == 0
     }
 
-    invariant every typed in 0..typed_by(steps_of(change)).size {
-      if followed(unseen[..at], spot(steps_of(change), typed)) is some(position) {
-        goes_first(steps_of(shifted), typed, position, noted.displaced)
+    invariant every typed in 0..typed_by(atoms_of(change)).size {
+      if followed(unseen[..at], spot(atoms_of(change), typed)) is some(position) {
+        goes_first(atoms_of(shifted), typed, position, noted.displaced)
       }
     }
 
@@ -321,7 +321,7 @@ pub fn merge(change: [Part], unseen: [Unseen]) -> (Change, List<Unseen>, Anchors
     further = shift(shifted, other.change, :later, waits)
     prove every text: [Char] {
       every typing: [Change] {
-        if reach(steps_of(change)) <= text.size and all_fit(unseen[..at + 1], text, typing) {
+        if reach(atoms_of(change)) <= text.size and all_fit(unseen[..at + 1], text, typing) {
           agree(text, typing, change, unseen[..at + 1], further, arriving + [on_arrival])
         }
       }
@@ -340,11 +340,11 @@ pub fn merge(change: [Part], unseen: [Unseen]) -> (Change, List<Unseen>, Anchors
     }
 
     spec tie = Tie { turn: :later, waits }
-    proof letters.shifting_keeps_typing(steps_of(shifted), steps_of(other.change), tie)
-    proof letters.shifting_keeps_typing(steps_of(other.change), steps_of(shifted), tie.flipped())
+    proof letters.shifting_keeps_typing(atoms_of(shifted), atoms_of(other.change), tie)
+    proof letters.shifting_keeps_typing(atoms_of(other.change), atoms_of(shifted), tie.flipped())
     prove every text: [Letter] {
       every me: Revision {
-        if reach(steps_of(change)) <= text.size and all_fit(unseen[..at + 1], chars_of(text), []) {
+        if reach(atoms_of(change)) <= text.size and all_fit(unseen[..at + 1], chars_of(text), []) {
           loses_nothing(text, me, change, unseen[..at + 1], further, arriving + [on_arrival])
         }
       }
@@ -363,15 +363,15 @@ pub fn merge(change: [Part], unseen: [Unseen]) -> (Change, List<Unseen>, Anchors
     }
 
     proof only_cuts_displace(shifted, other.change, cuts, had_noted.displaced, noted.displaced)
-    prove every typed in 0..typed_by(steps_of(change)).size {
-      if followed(unseen[..at + 1], spot(steps_of(change), typed)) is some(position) {
-        goes_first(steps_of(further), typed, position, noted.displaced)
+    prove every typed in 0..typed_by(atoms_of(change)).size {
+      if followed(unseen[..at + 1], spot(atoms_of(change), typed)) is some(position) {
+        goes_first(atoms_of(further), typed, position, noted.displaced)
       }
     } by {
-      prove followed(unseen[..at], spot(steps_of(change), typed)) == spot(steps_of(shifted), typed)
+      prove followed(unseen[..at], spot(atoms_of(change), typed)) == spot(atoms_of(shifted), typed)
       goes_first_again(
-        steps_of(shifted),
-        steps_of(other.change),
+        atoms_of(shifted),
+        atoms_of(other.change),
         typed,
         had_noted.displaced,
         noted.displaced,
@@ -384,10 +384,10 @@ pub fn merge(change: [Part], unseen: [Unseen]) -> (Change, List<Unseen>, Anchors
         past_the_deletion(change, other.change, cuts, waits)
       } else {
         past_the_undo(
-          steps_of(change),
-          steps_of(unseen[0].change),
-          steps_of(other.change),
-          steps_of(shifted),
+          atoms_of(change),
+          atoms_of(unseen[0].change),
+          atoms_of(other.change),
+          atoms_of(shifted),
           noted.noted_for(unseen[0].revision),
           waits,
         )
@@ -400,7 +400,7 @@ pub fn merge(change: [Part], unseen: [Unseen]) -> (Change, List<Unseen>, Anchors
 
   prove every text: [Letter] {
     every me: Revision {
-      if reach(steps_of(change)) <= text.size and all_fit(unseen, chars_of(text), []) {
+      if reach(atoms_of(change)) <= text.size and all_fit(unseen, chars_of(text), []) {
         typing_survives(text, me, change, unseen, shifted)
       }
     }

@@ -2,10 +2,10 @@
 part proofs/protocol
 
 import json { Json }
-import ./changes { Change, Part, steps_of }
+import ./changes { Change, Part, atoms_of }
 import ./devices { FromDevice }
 import ./terms { Key, Name, Refusal, Revision, Seq }
-import ./proofs/steps { Step, repeated }
+import ./proofs/atoms { Atom, repeated }
 
 // A part of a change as it's written, such as {"keep":3} or {"insert":"abc"}.
 pub type WirePart = keep(WireCount) | insert(WireText) | delete(WireCount)
@@ -75,16 +75,16 @@ pub fn parse(line: [u8]) -> Request {
 pub fn Message.line(self) -> Text { "{json.encode(self)}\n" }
 
 // What a written change means, a character at a time.
-pub spec fn meaning(parts: [WirePart]) -> [Step] {
+pub spec fn meaning(parts: [WirePart]) -> [Atom] {
   parts.flat_map(part => match part {
     :keep(count) => repeated(:keep, count)
-    :insert(text) => text.chars.remaining().map(char => Step.insert(char))
+    :insert(text) => text.chars.remaining().map(char => Atom.insert(char))
     :delete(count) => repeated(:delete, count)
   })
 }
 
 pub fn from_wire(parts: [WirePart]) -> Change {
-  claim steps_of(result) == meaning(parts)
+  claim atoms_of(result) == meaning(parts)
 
   var change = Change()
   for part in parts {
@@ -99,13 +99,13 @@ pub fn from_wire(parts: [WirePart]) -> Change {
 }
 
 pub fn to_wire(change: [Part]) -> List<WirePart> {
-  claim meaning(result) == steps_of(change)
+  claim meaning(result) == atoms_of(change)
 
   change.map(part => wire_part(part))
 }
 
 fn wire_part(part: Part) -> WirePart {
-  claim meaning([result]) == part.steps()
+  claim meaning([result]) == part.atoms()
 
   match part {
     :keep(count) => :keep(count)

@@ -2,12 +2,12 @@
 part proofs/reversing
 
 import ./cells { Cell, Deletion, Past, all_as_of, all_before, text_of }
-import ./changes { Change, Part, steps_of }
+import ./changes { Change, Part, atoms_of }
 import ./pages { PageSize, Pages, are_as_of, joined, paginate }
 import ./runs { Runs }
 import ./terms { Revision }
-import ./proofs/steps { Step, applied, reach, repeated }
-import ./proofs/stories { steps_for, stories_of, story_of }
+import ./proofs/atoms { Atom, applied, reach, repeated }
+import ./proofs/stories { atoms_for, stories_of, story_of }
 
 // An undo names the step that it takes back, and a redo names the undo of its step.
 pub type Reversal = undo(Revision) | redo(Revision)
@@ -91,16 +91,16 @@ pub fn Reversal.applied_to_pages(
   spec now = joined(result.0)
   claim are_as_of(result.0, revision)
   claim stories_of(now) == stories.after(stories_of(was), self, revision)
-  claim applied(steps_of(result.1), text_of(was)) == text_of(now)
-    and reach(steps_of(result.1)) <= text_of(was).size
+  claim applied(atoms_of(result.1), text_of(was)) == text_of(now)
+    and reach(atoms_of(result.1)) <= text_of(was).size
 
   var out = Pages(), progress = Progress {}
   out.reserve(all.size)
   for at, page in all {
     invariant are_as_of(out, revision)
-    invariant @leads(joined(all[..at]), joined(out), progress.steps(), revision)
+    invariant @leads(joined(all[..at]), joined(out), progress.atoms(), revision)
 
-    spec (done, so_far) = (joined(out), progress.steps())
+    spec (done, so_far) = (joined(out), progress.atoms())
     if page.is_touched_by(self) {
       rewritten = reversed(page.cells, self, revision, edit progress)
       out.append(paginate(rewritten, revision, page_size, out.size))
@@ -122,7 +122,7 @@ pub fn Reversal.applied_to_pages(
     )
   }
 
-  proof change_is_right(joined(all), joined(out), self, revision, steps_of(progress.change))
+  proof change_is_right(joined(all), joined(out), self, revision, atoms_of(progress.change))
   (out, progress.change, progress.oldest_restored)
 }
 
@@ -135,12 +135,12 @@ data Progress {
   oldest_restored: Revision? = none,
 }
 
-spec fn Progress.steps(self) -> [Step] { steps_of(@change) + repeated(:keep, @kept) }
+spec fn Progress.atoms(self) -> [Atom] { atoms_of(@change) + repeated(:keep, @kept) }
 
-// Whether `revision` makes that of the cells, by those steps.
-spec fn Reversal.leads(self, was: [Cell], now: [Cell], steps: [Step], revision: Revision) -> Bool {
+// Whether `revision` makes that of the cells, by those atoms.
+spec fn Reversal.leads(self, was: [Cell], now: [Cell], atoms: [Atom], revision: Revision) -> Bool {
   stories_of(now) == stories.after(stories_of(was), self, revision)
-    and steps == steps_for(stories_of(was), self, revision)
+    and atoms == atoms_for(stories_of(was), self, revision)
 }
 
 fn reversed(
@@ -152,16 +152,16 @@ fn reversed(
   proved require reversal.target() > 0 and all_before(cells, revision)
   claim stories_of(result) == stories.after(stories_of(cells), reversal, revision)
   claim all_as_of(result, revision)
-  claim progress.steps()
-    == (old progress).steps() + steps_for(stories_of(cells), reversal, revision)
+  claim progress.atoms()
+    == (old progress).atoms() + atoms_for(stories_of(cells), reversal, revision)
 
   var out = List<Cell>(), runs = Runs.new()
   out.reserve(cells.size)
   for at, cell in cells {
-    // The cells so far have been reversed, and the change has gained just their steps.
+    // The cells so far have been reversed, and the change has gained just their atoms.
     invariant stories_of(out) == stories.after(stories_of(cells[..at]), reversal, revision)
-    invariant progress.steps()
-      == (old progress).steps() + steps_for(stories_of(cells[..at]), reversal, revision)
+    invariant progress.atoms()
+      == (old progress).atoms() + atoms_for(stories_of(cells[..at]), reversal, revision)
     invariant if runs.first is some((was, now)) { reversal.turns(was, now, revision) }
 
     is_plain = reversal is :undo(step) and cell.plain_deletion() == step
@@ -186,7 +186,7 @@ fn reversed(
 }
 
 fn Progress.note(edit self, was: Cell, now: Cell) {
-  claim @steps() == (old self).steps() + step_between(was, now)
+  claim @atoms() == (old self).atoms() + atom_between(was, now)
 
   match (was.deleted_in, now.is_shown()) {
     (none, true) => @keep(1)
@@ -203,14 +203,14 @@ fn Progress.note(edit self, was: Cell, now: Cell) {
 }
 
 fn Progress.keep(edit self, count: Size) {
-  claim @steps() == (old self).steps() + repeated(:keep, count)
+  claim @atoms() == (old self).atoms() + repeated(:keep, count)
 
   @kept += count
 }
 
 // Adds a part to the change, after the characters that have been kept since its last one.
 fn Progress.add(edit self, take part: Part) {
-  claim @steps() == (old self).steps() + (old part).steps()
+  claim @atoms() == (old self).atoms() + (old part).atoms()
 
   if @kept > 0 { changes.add(edit @change, :keep(@kept)) }
   @kept = 0

@@ -1,10 +1,10 @@
 // A document while anyone is connected to it. None of this is saved.
-import ./changes { Part, steps_of }
+import ./changes { Part, atoms_of }
 import ./devices { FromDevice }
 import ./selections { Author, Selection }
 import ./sheet { Sheet }
 import ./terms { Name, Refusal }
-import ./proofs/steps { Step }
+import ./proofs/atoms { Atom }
 
 const max_visitors = 256
 
@@ -60,14 +60,14 @@ pub fn Room.select(edit self, seat: Seat, selection: Selection) {
   }
 }
 
-// Whether the same writers are here as before those steps, and every selection has stayed with its
+// Whether the same writers are here as before those atoms, and every selection has stayed with its
 // text.
-pub spec fn Room.carries(self, before: Room, steps: [Step], typist: Name?) -> Bool {
+pub spec fn Room.carries(self, before: Room, atoms: [Atom], typist: Name?) -> Bool {
   every writer: Name {
     @visitors.has(writer) == before.visitors.has(writer)
       and match (before.selection_of(writer), @selection_of(writer)) {
         (some(was), some(now)) =>
-          was.stays(now, steps, if typist == writer { Author.owner } else { :other })
+          was.stays(now, atoms, if typist == writer { Author.owner } else { :other })
         (was, now) => was == now
       }
   }
@@ -80,7 +80,7 @@ pub spec fn Room.selection_of(self, writer: Name) -> Selection? {
 
 // Moves on to the next revision. `typist` is its writer, if it's an edit.
 pub fn Room.advance(edit self, take sheet: Frozen<Sheet>, change: [Part], typist: Name?) {
-  claim identical(@sheet, old sheet) and @carries(old self, steps_of(change), typist)
+  claim identical(@sheet, old sheet) and @carries(old self, atoms_of(change), typist)
   claim @version > old @version
 
   @version += 1

@@ -29,7 +29,7 @@ test "each character that's left stays on its side of each end" (
 ) {
   text = "abcdefgh"
   change = change_for(strokes, text.size, '一')
-  chars = model.apply(model.steps_of(change), text).char_list()
+  chars = model.apply(model.atoms_of(change), text).char_list()
   after = range(anchor, head).shifted(change, author)
   expect 0 <= min(after.anchor, after.head) and after.end() <= chars.size
   for old_index, char in text.char_list() {

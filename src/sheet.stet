@@ -3,7 +3,7 @@ part proofs/sheet
 
 import ./anchors { Anchors }
 import ./cells { Cell, letters_of, text_of }
-import ./changes { Change, Part, steps_of }
+import ./changes { Change, Part, atoms_of }
 import ./editing { Rewrite }
 import ./forgetting { Horizon }
 import ./origins { Origin }
@@ -11,9 +11,9 @@ import ./pages { Hidden, PageSize, Pages, are_as_of, joined, length_of }
 import ./placing { Places }
 import ./reversing { Reversal }
 import ./terms { Refusal, Revision, max_length }
+import ./proofs/atoms { applied, reach }
 import ./proofs/letters { Letter, apart_from, is_within, marked, traced, typed_by }
 import ./proofs/redoing { not_restored_by }
-import ./proofs/steps { applied, reach }
 import ./proofs/stories { Story, erased, letters_in, remembered, stories_of }
 
 pub data Heading {
@@ -60,7 +60,7 @@ pub spec fn Sheet.cells(self) -> [Cell] { joined(@pages) }
 
 pub spec fn Sheet.characters(self) -> [Char] { text_of(joined(@pages)) }
 
-// Each character with the revision that typed it.
+// Each character with the step that typed it.
 pub spec fn Sheet.letters(self) -> [Letter] { letters_of(joined(@pages)) }
 
 pub spec fn Sheet.stories(self) -> [Story] { stories_of(joined(@pages)) }
@@ -122,22 +122,22 @@ pub fn Sheet.edited(
 ) -> Sheet {
   require 0 < (continued else 1) and (continued else 0) <= @revision()
   claim if succeeds {
-    result.characters() == applied(steps_of(change), @characters())
+    result.characters() == applied(atoms_of(change), @characters())
   }
 
-  claim if reach(steps_of(change)) <= @characters().size {
+  claim if reach(atoms_of(change)) <= @characters().size {
     succeeds or fails Refusal.too_long or fails Refusal.full
   }
 
   // What it types is marked with its step, and all that it keeps has the mark that it had.
   claim if succeeds {
     result.revision() == @revision() + 1
-      and reach(steps_of(change)) <= @letters().size
-      and result.letters() == traced(steps_of(change), @letters(), continued else result.revision())
+      and reach(atoms_of(change)) <= @letters().size
+      and result.letters() == traced(atoms_of(change), @letters(), continued else result.revision())
   }
 
   claim if succeeds and continued is none {
-    marked(result.letters(), result.revision()) == typed_by(steps_of(change))
+    marked(result.letters(), result.revision()) == typed_by(atoms_of(change))
   }
 
   // Apart from what its step has done, each character has the story that it had, unless forgotten.
@@ -159,8 +159,8 @@ pub fn Sheet.edited(
   next.forget_oldest(changes.count_deleted(change))
   proof stories.erase_after_forgetting(whole, mark, next.heading.horizon())
   proof stories.erase_after_forgetting(next.stories(), mark, next.heading.horizon())
-  proof letters.typing_is_marked(steps_of(change), @letters(), next.revision())
-  proof letters.tracing_applies(steps_of(change), @letters(), mark)
+  proof letters.typing_is_marked(atoms_of(change), @letters(), next.revision())
+  proof letters.tracing_applies(atoms_of(change), @letters(), mark)
   next
 }
 
@@ -217,10 +217,10 @@ pub fn Sheet.reversed(self, reversal: Reversal) -> (Sheet, Change, List<Origin>)
 
   // The change that everyone is sent gives them the server's new text.
   claim if succeeds {
-    result.0.characters() == applied(steps_of(result.1), @characters())
+    result.0.characters() == applied(atoms_of(result.1), @characters())
   }
 
-  claim if succeeds { reach(steps_of(result.1)) <= @characters().size }
+  claim if succeeds { reach(atoms_of(result.1)) <= @characters().size }
   claim succeeds or fails Refusal.too_long or fails Refusal.full
 
   // The whole step is reversed, on every page.

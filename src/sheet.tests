@@ -15,7 +15,7 @@ fn sheet_after(edits: [Change], kept: Size = 1_000_000) -> Sheet {
 // Returns the text, which the reported change has to lead to as well.
 fn reverse_step(edit sheet: Sheet, reversal: Reversal) -> Text {
   (next, change, _) = sheet.reversed(reversal)
-  expect model.apply(model.steps_of(change), sheet.text()) == next.text()
+  expect model.apply(model.atoms_of(change), sheet.text()) == next.text()
   sheet = next
   sheet.text()
 }
@@ -95,7 +95,7 @@ test "edits give the model's text, and undoing and redoing them in turn gives ea
     texts.push(sheet.text())
     change = change_for(strokes, sheet.length(), '一')
     sheet = sheet.edited(change)
-    expect sheet.text() == model.apply(model.steps_of(change), texts[index])
+    expect sheet.text() == model.apply(model.atoms_of(change), texts[index])
   }
 
   last = sheet.text()
@@ -118,7 +118,7 @@ test "undoing a deletion leaves just the typing that crossed it, wherever the pa
   (shifted, _, anchors) = merging.merge(insertion, [Unseen { revision: 2, change: deletion }])
   var sheet = Sheet.new(page_size: each(1, 3, 1_024))
   sheet = sheet.edited([typing(text)]).edited(deletion).edited(shifted, anchors)
-  expect undo(edit sheet, 2) == model.apply(model.steps_of(insertion), text)
+  expect undo(edit sheet, 2) == model.apply(model.atoms_of(insertion), text)
 }
 
 // Earlier versions dropped a deleted cell when its typing was undone.
@@ -201,7 +201,7 @@ test "undoing again and again takes bounded room, and the last time can be redon
   }
 
   expect not sheet.can_redo(3)
-  expect redo(edit sheet, sheet.revision()) == model.apply(model.steps_of(change), "abcd")
+  expect redo(edit sheet, sheet.revision()) == model.apply(model.atoms_of(change), "abcd")
 }
 
 test "discarding an undo only rewrites its own pages, and no two have the same stamp" {

@@ -5,7 +5,7 @@ part proofs/promises
 import sha256
 import server/saved_state
 import server/store
-import ./changes { Change, Part, steps_of }
+import ./changes { Change, Part, atoms_of }
 import ./devices { Device }
 import ./history { Action, Entry, History }
 import ./merging { Backlog, Unseen, all_fit, replayed }
@@ -14,10 +14,10 @@ import ./room { Room, Seat }
 import ./selections { Selection }
 import ./sheet { Sheet }
 import ./terms { DeviceId, Key, Name, Refusal, Revision, Seq }
+import ./proofs/atoms { applied, reach }
 import ./proofs/letters { apart_from, is_within, marked, traced, typed_by }
 import ./proofs/redoing
 import ./proofs/stacks { Work }
-import ./proofs/steps { applied, reach }
 
 const max_discarded = 10_000  // Each is read from the disk, so one edit only looks for this many.
 
@@ -244,7 +244,7 @@ pub fn State.make_edit(
   claim if (old self).is_resent(seat, seq) { never fails }
 
   claim if succeeds and result is :applied {
-    @has_typed(old self, seat.document, typed_by(steps_of(change)))
+    @has_typed(old self, seat.document, typed_by(atoms_of(change)))
   }
 
   claim if succeeds and result is :applied { @has_stepped(old self, seat, continues) }
@@ -275,9 +275,9 @@ pub fn State.make_edit(
     merging.total_weight(@last_edit(seat).unseen) <= merging.max_arriving_weight
   }
 
-  // A copy that was in step with the server still is, with this edit made to it.
+  // A copy that was in sync with the server still is, with this edit made to it.
   claim if succeeds and result is :applied and (old self).is_numbered() {
-    @keeps_in_step(old self, seat, seen, change)
+    @keeps_in_sync(old self, seat, seen, change)
   }
 
   sheet = @room(seat).sheet
@@ -287,7 +287,7 @@ pub fn State.make_edit(
 
   (shifted, unseen, anchors) = merging.merge(change, @backlog(seat, writer, seen).revisions)
   spec (saved, arriving) = (shifted, unseen)
-  proof fits_if_in_step(self, seat, seen, change, saved, arriving)
+  proof fits_if_in_sync(self, seat, seen, change, saved, arriving)
   continued = if continues { @open_step(seat, writer) } else { none }
   var next = sheet.edited(shifted, anchors, continued)
   next.discard(@latest_undos(seat, writer))
@@ -303,7 +303,7 @@ pub fn State.make_edit(
   @commit(seat, writer, next, new_entry(seat, seq, action, shifted))
 
   proof with_a_revision(old self, self, seat, seq)
-  proof stays_in_step(old self, self, seat, seen, change, saved, arriving)
+  proof stays_in_sync(old self, self, seat, seen, change, saved, arriving)
   :applied
 }
 

@@ -5,7 +5,7 @@ import ./pages
 import ./protocol { Message, Welcome }
 import ./testing/client { Client }
 import ./testing/lines { joined, usual_key }
-import ./testing/model { Ledger, Step }
+import ./testing/model { Atom, Ledger }
 
 // Where each writer is in a session's `peers`.
 const ann = 0
@@ -53,9 +53,9 @@ fn Session.new_char(edit self) -> Char {
 
 fn Session.copy_of(self, who: Int) -> List<Char> { @peers[who].client.text.char_list() }
 
-fn Session.make_edit(edit self, who: Int, take steps: List<Step>) {
+fn Session.make_edit(edit self, who: Int, take atoms: List<Atom>) {
   edit peer = @peers[who]
-  peer.outgoing.push(peer.client.make_edit(steps, continues: @is_continuing))
+  peer.outgoing.push(peer.client.make_edit(atoms, continues: @is_continuing))
 }
 
 fn Session.undo(edit self, who: Int) {
@@ -82,16 +82,16 @@ fn Session.insert(edit self, who: Int, at: Int, text: Str) {
 // Draws a change to the writer's copy. Of every 10 places, about `inserts` get new characters, and
 // about `deletes` start a deletion.
 fn Session.draw_edit(edit self, edit rng: random.Rng, who: Int, inserts: Int, deletes: Int) {
-  var steps = List<Step>()
+  var atoms = List<Atom>()
   size = @copy_of(who).size
   for at in 0..=size {
-    while rng.below(10) < inserts { steps.push(:insert(@new_char())) }
+    while rng.below(10) < inserts { atoms.push(:insert(@new_char())) }
     if at == size { break }
-    is_deleted = rng.below(10) < if steps.last() == :delete { 2 * deletes } else { deletes }
-    steps.push(if is_deleted { :delete } else { :keep })
+    is_deleted = rng.below(10) < if atoms.last() == :delete { 2 * deletes } else { deletes }
+    atoms.push(if is_deleted { :delete } else { :keep })
   }
 
-  @make_edit(who, steps)
+  @make_edit(who, atoms)
 }
 
 // The writer's oldest request that's on its way reaches the server, if there is one.
@@ -203,7 +203,7 @@ fn stretched_row_size(seed: u32, times: Int) -> Int {
     match rng.below(5) {
       0 => session.undo(who)
       1 => session.redo(who)
-      2 => session.make_edit(who, List.filled(at * times, Step.delete))
+      2 => session.make_edit(who, List.filled(at * times, Atom.delete))
       else => session.insert(who, at * times, "a".repeat(times))
     }
 
@@ -438,7 +438,7 @@ test "once an edit discards a writer's redos, nothing is kept for them, and othe
   session.undo(bob)
   for _ in 0..20 {
     _ = session.settle()
-    session.make_edit(ann, List.filled(3, Step.delete))
+    session.make_edit(ann, List.filled(3, Atom.delete))
     session.insert(ann, 0, "xyz")
     for _ in 0..2 { session.undo(ann) }
   }

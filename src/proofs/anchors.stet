@@ -21,50 +21,50 @@ proof fn counted_after_skipping(spans: [Span], skipped: Int, number: Int, count:
 proof fn deleted_in_part(change: [Part], index: Int, at: Int) {
   require 0 <= index < change.size and change[index] is :delete(_)
 
-  spec (done, run) = (steps_of(change[..index]), change[index].steps())
+  spec (done, run) = (atoms_of(change[..index]), change[index].atoms())
 
   require reach(done) <= at < reach(done) + run.size
 
-  claim deleted_before(steps_of(change), at) == done.count_of(:delete) + at - reach(done)
+  claim deleted_before(atoms_of(change), at) == done.count_of(:delete) + at - reach(done)
 
-  prove steps_of(change) == done + run + steps_of(change[index + 1..])
-  landing.deletes_in_both(done + run, steps_of(change[index + 1..]), at)
+  prove atoms_of(change) == done + run + atoms_of(change[index + 1..])
+  landing.deletes_in_both(done + run, atoms_of(change[index + 1..]), at)
   landing.deletes_in_both(done, run, at)
   landing.in_one_run(run, at - reach(done))
 }
 
 pub proof fn inserts_are_spots(change: [Part]) {
   claim every insert in inserts_of(change) {
-    0 <= insert.typed < typed_by(steps_of(change)).size
-      and spot(steps_of(change), insert.typed) == insert.at
-      and insert.at <= reach(steps_of(change))
+    0 <= insert.typed < typed_by(atoms_of(change)).size
+      and spot(atoms_of(change), insert.typed) == insert.at
+      and insert.at <= reach(atoms_of(change))
   }
 
   if change.last() is some(last) {
     before = change[..change.size - 1]
     inserts_are_spots(before)
-    landing.in_one_run(last.steps(), 0)
+    landing.in_one_run(last.atoms(), 0)
     prove every insert in inserts_of(change) {
-      spot(steps_of(change), insert.typed) == insert.at
+      spot(atoms_of(change), insert.typed) == insert.at
     } by {
-      landing.spot_in_both(steps_of(before), last.steps(), insert.typed)
+      landing.spot_in_both(atoms_of(before), last.atoms(), insert.typed)
     }
   }
 }
 
 // The insert that types that character.
 pub spec fn insert_holding(change: [Part], typed: Int) -> Insert {
-  claim if 0 <= typed < typed_by(steps_of(change)).size {
+  claim if 0 <= typed < typed_by(atoms_of(change)).size {
     inserts_of(change).has(result)
       and result.typed <= typed
-      and result.at == spot(steps_of(change), typed)
+      and result.at == spot(atoms_of(change), typed)
   }
 
   last = change.last() else return Insert { typed, at: 0 }
-  before = steps_of(change[..change.size - 1])
-  prove steps_of(change) == before + last.steps()
-  landing.spot_in_both(before, last.steps(), max(typed, 0))
-  landing.in_one_run(last.steps(), typed - typed_by(before).size)
+  before = atoms_of(change[..change.size - 1])
+  prove atoms_of(change) == before + last.atoms()
+  landing.spot_in_both(before, last.atoms(), max(typed, 0))
+  landing.in_one_run(last.atoms(), typed - typed_by(before).size)
   if typed < typed_by(before).size { return insert_holding(change[..change.size - 1], typed) }
   Insert { typed: typed_by(before).size, at: reach(before) }
 }

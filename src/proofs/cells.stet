@@ -10,17 +10,17 @@ spec fn output_of(part: Part, text: [Letter], mark: Revision) -> [Letter] {
   }
 }
 
-proof fn apply_first_part(part: Part, later_steps: [Step], text: [Letter], mark: Revision) {
-  require reach(part.steps()) <= text.size
+proof fn apply_first_part(part: Part, later_atoms: [Atom], text: [Letter], mark: Revision) {
+  require reach(part.atoms()) <= text.size
 
   claim part is :blank(_)
-    or traced(part.steps() + later_steps, text, mark)
-      == output_of(part, text, mark) + traced(later_steps, text[reach(part.steps())..], mark)
+    or traced(part.atoms() + later_atoms, text, mark)
+      == output_of(part, text, mark) + traced(later_atoms, text[reach(part.atoms())..], mark)
 
   match part {
-    :insert(typed) => letters.trace_inserts(typed, later_steps, text, mark)
-    :keep(count) => letters.trace_keeps(count, later_steps, text, mark)
-    :delete(count) => letters.trace_deletes(count, later_steps, text, mark)
+    :insert(typed) => letters.trace_inserts(typed, later_atoms, text, mark)
+    :keep(count) => letters.trace_keeps(count, later_atoms, text, mark)
+    :delete(count) => letters.trace_deletes(count, later_atoms, text, mark)
     :blank(_) => {}
   }
 }

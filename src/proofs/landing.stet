@@ -1,84 +1,84 @@
 // Where an insert lands when it's shifted past another change. The characters that a change types
 // are numbered from 0. This is only for proofs.
 import ../changes { Waits }
+import ./atoms { Atom, Tie, reach, shifted }
 import ./letters { typed_by }
 import ./positions { source }
-import ./steps { Step, Tie, reach, shifted }
 
-// The position in the old text at which the steps type that character.
-pub spec fn spot(steps: [Step], typed: Int) -> Int {
+// The position in the old text at which the atoms type that character.
+pub spec fn spot(atoms: [Atom], typed: Int) -> Int {
   claim result >= 0
 
-  if steps.size == 0 { return 0 }
-  if steps[0] is not :insert(_) { return 1 + spot(steps[1..], typed) }
-  if typed <= 0 { 0 } else { spot(steps[1..], typed - 1) }
+  if atoms.size == 0 { return 0 }
+  if atoms[0] is not :insert(_) { return 1 + spot(atoms[1..], typed) }
+  if typed <= 0 { 0 } else { spot(atoms[1..], typed - 1) }
 }
 
-// Whether the steps delete the character at that position.
-pub spec fn deletes(steps: [Step], at: Int) -> Bool {
-  claim if result { 0 <= at < reach(steps) }
+// Whether the atoms delete the character at that position.
+pub spec fn deletes(atoms: [Atom], at: Int) -> Bool {
+  claim if result { 0 <= at < reach(atoms) }
 
-  if steps.size == 0 or at < 0 { return false }
-  if steps[0] is :insert(_) { return deletes(steps[1..], at) }
-  if at == 0 { steps[0] is :delete } else { deletes(steps[1..], at - 1) }
+  if atoms.size == 0 or at < 0 { return false }
+  if atoms[0] is :insert(_) { return deletes(atoms[1..], at) }
+  if at == 0 { atoms[0] is :delete } else { deletes(atoms[1..], at - 1) }
 }
 
 // How many characters they delete before it.
-pub spec fn deleted_before(steps: [Step], at: Int) -> Int {
+pub spec fn deleted_before(atoms: [Atom], at: Int) -> Int {
   claim 0 <= result <= max(at, 0)
 
-  if steps.size == 0 or at <= 0 { return 0 }
-  if steps[0] is :insert(_) { return deleted_before(steps[1..], at) }
-  deleted_before(steps[1..], at - 1) + if steps[0] is :delete { 1 } else { 0 }
+  if atoms.size == 0 or at <= 0 { return 0 }
+  if atoms[0] is :insert(_) { return deleted_before(atoms[1..], at) }
+  deleted_before(atoms[1..], at - 1) + if atoms[0] is :delete { 1 } else { 0 }
 }
 
 // The position in the new text that's straight after what's left of the first `count` characters,
-// and in front of anything that the steps type there.
-pub spec fn just_after(steps: [Step], count: Int) -> Int {
+// and in front of anything that the atoms type there.
+pub spec fn just_after(atoms: [Atom], count: Int) -> Int {
   claim result >= 0
 
   if count <= 0 { return 0 }
-  if steps.size == 0 { return count }
-  if steps[0] is :insert(_) { return 1 + just_after(steps[1..], count) }
-  just_after(steps[1..], count - 1) + if steps[0] is :keep { 1 } else { 0 }
+  if atoms.size == 0 { return count }
+  if atoms[0] is :insert(_) { return 1 + just_after(atoms[1..], count) }
+  just_after(atoms[1..], count - 1) + if atoms[0] is :keep { 1 } else { 0 }
 }
 
-// How many characters the steps type before that position of the old text.
-pub spec fn typed_before(steps: [Step], at: Int) -> Int {
+// How many characters the atoms type before that position of the old text.
+pub spec fn typed_before(atoms: [Atom], at: Int) -> Int {
   claim result >= 0
 
-  if steps.size == 0 or at <= 0 { return 0 }
-  if steps[0] is :insert(_) {
-    1 + typed_before(steps[1..], at)
+  if atoms.size == 0 or at <= 0 { return 0 }
+  if atoms[0] is :insert(_) {
+    1 + typed_before(atoms[1..], at)
   } else {
-    typed_before(steps[1..], at - 1)
+    typed_before(atoms[1..], at - 1)
   }
 }
 
 // How many they type at it.
-pub spec fn typed_at(steps: [Step], at: Int) -> Int {
+pub spec fn typed_at(atoms: [Atom], at: Int) -> Int {
   claim result >= 0
 
-  if steps.size == 0 or at < 0 { return 0 }
-  if steps[0] is not :insert(_) { return typed_at(steps[1..], at - 1) }
-  typed_at(steps[1..], at) + if at == 0 { 1 } else { 0 }
+  if atoms.size == 0 or at < 0 { return 0 }
+  if atoms[0] is not :insert(_) { return typed_at(atoms[1..], at - 1) }
+  typed_at(atoms[1..], at) + if at == 0 { 1 } else { 0 }
 }
 
-// A character waits as long as any that's before it in the same unbroken insert. The steps' first
+// A character waits as long as any that's before it in the same unbroken insert. The atoms' first
 // character has the number `first` in `waits`.
-pub spec fn wait_of(steps: [Step], typed: Int, waits: Waits, first: Int) -> Int {
-  if steps.size == 0 { return 0 }
-  if steps[0] is not :insert(_) { return wait_of(steps[1..], typed, waits, first) }
+pub spec fn wait_of(atoms: [Atom], typed: Int, waits: Waits, first: Int) -> Int {
+  if atoms.size == 0 { return 0 }
+  if atoms[0] is not :insert(_) { return wait_of(atoms[1..], typed, waits, first) }
   own = waits.get(first) else 0
   if typed <= 0 { return own }
-  later = wait_of(steps[1..], typed - 1, waits, first + 1)
-  if spot(steps, typed) == 0 { max(own, later) } else { later }
+  later = wait_of(atoms[1..], typed - 1, waits, first + 1)
+  if spot(atoms, typed) == 0 { max(own, later) } else { later }
 }
 
 // A character of the later change lands straight after the one that it was typed after, or where
 // that was. If the earlier change types there too, it goes behind just as much as it has to wait
 // for.
-pub proof fn lands(mine: [Step], theirs: [Step], tie: Tie, typed: Int) {
+pub proof fn lands(mine: [Atom], theirs: [Atom], tie: Tie, typed: Int) {
   require tie.turn is :later and 0 <= typed < typed_by(mine).size
   decreases mine.size + theirs.size
 
@@ -99,103 +99,103 @@ pub proof fn lands(mine: [Step], theirs: [Step], tie: Tie, typed: Int) {
 }
 
 // `just_after` really is just after that character, unless it was deleted.
-pub proof fn just_after_is_right(steps: [Step], count: Int) {
-  claim if count > 0 and not deletes(steps, count - 1) {
-    just_after(steps, count) > 0 and source(steps, just_after(steps, count) - 1) == count - 1
+pub proof fn just_after_is_right(atoms: [Atom], count: Int) {
+  claim if count > 0 and not deletes(atoms, count - 1) {
+    just_after(atoms, count) > 0 and source(atoms, just_after(atoms, count) - 1) == count - 1
   }
 
-  if count > 0 and steps.size > 0 {
-    just_after_is_right(steps[1..], if steps[0] is :insert(_) { count } else { count - 1 })
+  if count > 0 and atoms.size > 0 {
+    just_after_is_right(atoms[1..], if atoms[0] is :insert(_) { count } else { count - 1 })
   }
 }
 
 // Typing from before a character that's kept stays before it.
-pub proof fn kept_character_divides(steps: [Step], earlier: Int, later: Int) {
-  require 0 <= earlier < later and not deletes(steps, later - 1)
+pub proof fn kept_character_divides(atoms: [Atom], earlier: Int, later: Int) {
+  require 0 <= earlier < later and not deletes(atoms, later - 1)
 
-  claim just_after(steps, earlier) + typed_at(steps, earlier) < just_after(steps, later)
+  claim just_after(atoms, earlier) + typed_at(atoms, earlier) < just_after(atoms, later)
 
-  if steps.size > 0 and steps[0] is :insert(_) {
-    kept_character_divides(steps[1..], earlier, later)
-  } else if steps.size > 0 and earlier > 0 {
-    kept_character_divides(steps[1..], earlier - 1, later - 1)
+  if atoms.size > 0 and atoms[0] is :insert(_) {
+    kept_character_divides(atoms[1..], earlier, later)
+  } else if atoms.size > 0 and earlier > 0 {
+    kept_character_divides(atoms[1..], earlier - 1, later - 1)
   }
 }
 
-pub proof fn spots_are_in_order(steps: [Step], earlier: Int, later: Int) {
+pub proof fn spots_are_in_order(atoms: [Atom], earlier: Int, later: Int) {
   require earlier <= later
 
-  claim spot(steps, earlier) <= spot(steps, later)
+  claim spot(atoms, earlier) <= spot(atoms, later)
 
-  if steps.size > 0 and steps[0] is :insert(_) {
-    spots_are_in_order(steps[1..], earlier - 1, later - 1)
-  } else if steps.size > 0 {
-    spots_are_in_order(steps[1..], earlier, later)
+  if atoms.size > 0 and atoms[0] is :insert(_) {
+    spots_are_in_order(atoms[1..], earlier - 1, later - 1)
+  } else if atoms.size > 0 {
+    spots_are_in_order(atoms[1..], earlier, later)
   }
 }
 
 // Returns the character whose wait `wait_of` gives.
-pub spec fn longest_waiting(steps: [Step], typed: Int, waits: Waits, first: Int) -> Int {
-  claim if 0 <= typed < typed_by(steps).size {
+pub spec fn longest_waiting(atoms: [Atom], typed: Int, waits: Waits, first: Int) -> Int {
+  claim if 0 <= typed < typed_by(atoms).size {
     0 <= result <= typed
-      and spot(steps, result) == spot(steps, typed)
-      and wait_of(steps, typed, waits, first) == (waits.get(first + result) else 0)
+      and spot(atoms, result) == spot(atoms, typed)
+      and wait_of(atoms, typed, waits, first) == (waits.get(first + result) else 0)
   }
 
-  if steps.size == 0 { return 0 }
-  prove typed_by(steps).size
-    == typed_by(steps[1..]).size + if steps[0] is :insert(_) { 1 } else { 0 }
-  if steps[0] is not :insert(_) { return longest_waiting(steps[1..], typed, waits, first) }
+  if atoms.size == 0 { return 0 }
+  prove typed_by(atoms).size
+    == typed_by(atoms[1..]).size + if atoms[0] is :insert(_) { 1 } else { 0 }
+  if atoms[0] is not :insert(_) { return longest_waiting(atoms[1..], typed, waits, first) }
   if typed <= 0 { return 0 }
-  later = 1 + longest_waiting(steps[1..], typed - 1, waits, first + 1)
-  if spot(steps, typed) == 0 and wait_of(steps, typed, waits, first) == (waits.get(first) else 0) {
+  later = 1 + longest_waiting(atoms[1..], typed - 1, waits, first + 1)
+  if spot(atoms, typed) == 0 and wait_of(atoms, typed, waits, first) == (waits.get(first) else 0) {
     0
   } else {
     later
   }
 }
 
-pub proof fn waits_for_earlier(steps: [Step], earlier: Int, typed: Int, waits: Waits, first: Int) {
-  require 0 <= earlier <= typed < typed_by(steps).size
-    and spot(steps, earlier) == spot(steps, typed)
+pub proof fn waits_for_earlier(atoms: [Atom], earlier: Int, typed: Int, waits: Waits, first: Int) {
+  require 0 <= earlier <= typed < typed_by(atoms).size
+    and spot(atoms, earlier) == spot(atoms, typed)
 
-  claim wait_of(steps, typed, waits, first) >= (waits.get(first + earlier) else 0)
+  claim wait_of(atoms, typed, waits, first) >= (waits.get(first + earlier) else 0)
 
-  if steps[0] is not :insert(_) {
-    waits_for_earlier(steps[1..], earlier, typed, waits, first)
+  if atoms[0] is not :insert(_) {
+    waits_for_earlier(atoms[1..], earlier, typed, waits, first)
   } else if earlier > 0 {
-    waits_for_earlier(steps[1..], earlier - 1, typed - 1, waits, first + 1)
+    waits_for_earlier(atoms[1..], earlier - 1, typed - 1, waits, first + 1)
   }
 }
 
 // ## Deletions and their undos
 
 // Whether `deletion` only deletes, and `undo` only types a character in place of each of those.
-pub spec fn restores(undo: [Step], deletion: [Step]) -> Bool {
+pub spec fn restores(undo: [Atom], deletion: [Atom]) -> Bool {
   claim if result {
-    every step in deletion { step is not :insert(_) }
+    every atom in deletion { atom is not :insert(_) }
   }
 
   if deletion.size == 0 or undo.size == 0 {
-    return every step in undo + deletion { step is :keep }
+    return every atom in undo + deletion { atom is :keep }
   }
 
   (undo[0], deletion[0]) is (:keep, :keep) | (:insert(_), :delete)
     and restores(undo[1..], deletion[1..])
 }
 
-pub proof fn only_deleting(steps: [Step], at: Int) {
-  require at >= 0 and every step in steps { step is not :insert(_) }
+pub proof fn only_deleting(atoms: [Atom], at: Int) {
+  require at >= 0 and every atom in atoms { atom is not :insert(_) }
 
-  claim just_after(steps, at) == at - deleted_before(steps, at)
-  claim typed_at(steps, at) == 0 and typed_before(steps, at) == 0
-  claim if every step in steps { step is :keep } { deleted_before(steps, at) == 0 }
+  claim just_after(atoms, at) == at - deleted_before(atoms, at)
+  claim typed_at(atoms, at) == 0 and typed_before(atoms, at) == 0
+  claim if every atom in atoms { atom is :keep } { deleted_before(atoms, at) == 0 }
 
-  if steps.size > 0 and at > 0 { only_deleting(steps[1..], at - 1) }
+  if atoms.size > 0 and at > 0 { only_deleting(atoms[1..], at - 1) }
 }
 
 // Whatever position of the old text is taken, the undo types its way back past it.
-pub proof fn restoring_makes_room(undo: [Step], deletion: [Step], at: Int) {
+pub proof fn restoring_makes_room(undo: [Atom], deletion: [Atom], at: Int) {
   require at >= 0 and restores(undo, deletion)
 
   spec deleted = deleted_before(deletion, at)
@@ -208,30 +208,30 @@ pub proof fn restoring_makes_room(undo: [Step], deletion: [Step], at: Int) {
   }
 }
 
-pub proof fn one_more_deleted(steps: [Step], at: Int) {
-  claim deleted_before(steps, at + 1)
-    == deleted_before(steps, at) + if deletes(steps, at) { 1 } else { 0 }
+pub proof fn one_more_deleted(atoms: [Atom], at: Int) {
+  claim deleted_before(atoms, at + 1)
+    == deleted_before(atoms, at) + if deletes(atoms, at) { 1 } else { 0 }
 
-  if steps.size > 0 {
-    one_more_deleted(steps[1..], if steps[0] is :insert(_) { at } else { at - 1 })
+  if atoms.size > 0 {
+    one_more_deleted(atoms[1..], if atoms[0] is :insert(_) { at } else { at - 1 })
   }
 }
 
-pub proof fn deleted_is_in_order(steps: [Step], earlier: Int, later: Int) {
+pub proof fn deleted_is_in_order(atoms: [Atom], earlier: Int, later: Int) {
   require earlier <= later
   decreases later - earlier
 
-  claim deleted_before(steps, earlier) <= deleted_before(steps, later)
+  claim deleted_before(atoms, earlier) <= deleted_before(atoms, later)
 
   if earlier < later {
-    one_more_deleted(steps, earlier)
-    deleted_is_in_order(steps, earlier + 1, later)
+    one_more_deleted(atoms, earlier)
+    deleted_is_in_order(atoms, earlier + 1, later)
   }
 }
 
-// ## Joining steps
+// ## Joining atoms
 
-pub proof fn spot_in_both(first: [Step], second: [Step], typed: Int) {
+pub proof fn spot_in_both(first: [Atom], second: [Atom], typed: Int) {
   require typed >= 0
 
   claim spot(first + second, typed)
@@ -250,7 +250,7 @@ pub proof fn spot_in_both(first: [Step], second: [Step], typed: Int) {
   }
 }
 
-pub proof fn deletes_in_both(first: [Step], second: [Step], at: Int) {
+pub proof fn deletes_in_both(first: [Atom], second: [Atom], at: Int) {
   claim deletes(first + second, at) == (deletes(first, at) or deletes(second, at - reach(first)))
   claim deleted_before(first + second, at)
     == deleted_before(first, at) + deleted_before(second, at - reach(first))
@@ -261,19 +261,19 @@ pub proof fn deletes_in_both(first: [Step], second: [Step], at: Int) {
   }
 }
 
-// For steps that are all of one kind.
-pub proof fn in_one_run(run: [Step], at: Int) {
-  claim if every step in run { step is :delete } {
+// For atoms that are all of one kind.
+pub proof fn in_one_run(run: [Atom], at: Int) {
+  claim if every atom in run { atom is :delete } {
     deletes(run, at) == (0 <= at < run.size)
       and deleted_before(run, at) == min(max(at, 0), run.size)
   }
 
-  claim if every step in run { step is not :delete } { not deletes(run, at) }
-  claim if every step in run { step is :insert(_) } {
+  claim if every atom in run { atom is not :delete } { not deletes(run, at) }
+  claim if every atom in run { atom is :insert(_) } {
     spot(run, at) == 0 and typed_by(run).size == run.size
   }
 
-  claim if every step in run { step is not :insert(_) } { typed_by(run).size == 0 }
+  claim if every atom in run { atom is not :insert(_) } { typed_by(run).size == 0 }
 
   if run.size > 0 {
     in_one_run(run[1..], at)

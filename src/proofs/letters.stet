@@ -1,20 +1,20 @@
 // Follows each character through changes, so that a claim can tell it from another that looks the
 // same. This is only for proofs.
 import ../terms { Revision }
-import ./steps { Step, Tie, applied, reach, repeated, shifted }
+import ./atoms { Atom, Tie, applied, reach, repeated, shifted }
 
-// A character, marked with the revision that typed it. A claim about every text also covers those
+// A character, marked with the step that typed it. A claim about every text also covers those
 // in which no two marks are alike, so it's about each single character.
 pub data Letter { char: Char, mark: Revision }
 
 pub spec fn chars_of(text: [Letter]) -> [Char] { text.map(letter => letter.char) }
 
-// What the steps type, in order.
-pub spec fn typed_by(steps: [Step]) -> [Char] {
-  steps.flat_map(step => if step is :insert(char) { [char] } else { [] })
+// What the atoms type, in order.
+pub spec fn typed_by(atoms: [Atom]) -> [Char] {
+  atoms.flat_map(atom => if atom is :insert(char) { [char] } else { [] })
 }
 
-// What a revision typed of a text, in order.
+// The characters of a text that have that mark, in order.
 pub spec fn marked(text: [Letter], mark: Revision) -> [Char] {
   chars_of(text.filter(letter => letter.mark == mark))
 }
@@ -26,66 +26,66 @@ pub spec fn remarked(text: [Letter], was: Revision, now: Revision) -> [Letter] {
   text.map(letter => if letter.mark == was { Letter { ..letter, mark: now } } else { letter })
 }
 
-// `applied`, for steps whose typing gets that mark.
-pub spec fn traced(steps: [Step], text: [Letter], mark: Revision) -> [Letter] {
-  if steps.size == 0 { return text }
-  if steps[0] is :insert(char) {
-    return [Letter { char, mark }] + traced(steps[1..], text, mark)
+// `applied`, for atoms whose typing gets that mark.
+pub spec fn traced(atoms: [Atom], text: [Letter], mark: Revision) -> [Letter] {
+  if atoms.size == 0 { return text }
+  if atoms[0] is :insert(char) {
+    return [Letter { char, mark }] + traced(atoms[1..], text, mark)
   }
 
   if text.size == 0 { return [] }
-  if steps[0] is :keep {
-    [text[0]] + traced(steps[1..], text[1..], mark)
+  if atoms[0] is :keep {
+    [text[0]] + traced(atoms[1..], text[1..], mark)
   } else {
-    traced(steps[1..], text[1..], mark)
+    traced(atoms[1..], text[1..], mark)
   }
 }
 
 // ## One change
 
-pub proof fn tracing_applies(steps: [Step], text: [Letter], mark: Revision) {
-  claim chars_of(traced(steps, text, mark)) == applied(steps, chars_of(text))
+pub proof fn tracing_applies(atoms: [Atom], text: [Letter], mark: Revision) {
+  claim chars_of(traced(atoms, text, mark)) == applied(atoms, chars_of(text))
 
-  if steps.size > 0 and steps[0] is :insert(_) {
-    tracing_applies(steps[1..], text, mark)
-  } else if steps.size > 0 and text.size > 0 {
-    tracing_applies(steps[1..], text[1..], mark)
+  if atoms.size > 0 and atoms[0] is :insert(_) {
+    tracing_applies(atoms[1..], text, mark)
+  } else if atoms.size > 0 and text.size > 0 {
+    tracing_applies(atoms[1..], text[1..], mark)
   }
 }
 
-// A new mark is on just what the steps typed.
-pub proof fn typing_is_marked(steps: [Step], text: [Letter], mark: Revision) {
-  require reach(steps) <= text.size and every letter in text { letter.mark != mark }
+// A new mark is on just what the atoms typed.
+pub proof fn typing_is_marked(atoms: [Atom], text: [Letter], mark: Revision) {
+  require reach(atoms) <= text.size and every letter in text { letter.mark != mark }
 
-  claim marked(traced(steps, text, mark), mark) == typed_by(steps)
+  claim marked(traced(atoms, text, mark), mark) == typed_by(atoms)
 
-  if steps.size == 0 {
+  if atoms.size == 0 {
     prove marked(text, mark) == []
-  } else if steps[0] is :insert(_) {
-    typing_is_marked(steps[1..], text, mark)
+  } else if atoms[0] is :insert(_) {
+    typing_is_marked(atoms[1..], text, mark)
   } else {
-    prove text.size > 0 and reach(steps[1..]) == reach(steps) - 1
-    typing_is_marked(steps[1..], text[1..], mark)
-    prove typed_by(steps) == typed_by(steps[1..])
+    prove text.size > 0 and reach(atoms[1..]) == reach(atoms) - 1
+    typing_is_marked(atoms[1..], text[1..], mark)
+    prove typed_by(atoms) == typed_by(atoms[1..])
   }
 }
 
 // Changing a new mark for another is the same as typing with that one.
-pub proof fn remark_typing(steps: [Step], text: [Letter], was: Revision, now: Revision) {
+pub proof fn remark_typing(atoms: [Atom], text: [Letter], was: Revision, now: Revision) {
   require every letter in text { letter.mark != was }
 
-  claim remarked(traced(steps, text, was), was, now) == traced(steps, text, now)
+  claim remarked(traced(atoms, text, was), was, now) == traced(atoms, text, now)
 
-  if steps.size > 0 and steps[0] is :insert(_) {
-    remark_typing(steps[1..], text, was, now)
-  } else if steps.size > 0 and text.size > 0 {
-    remark_typing(steps[1..], text[1..], was, now)
+  if atoms.size > 0 and atoms[0] is :insert(_) {
+    remark_typing(atoms[1..], text, was, now)
+  } else if atoms.size > 0 and text.size > 0 {
+    remark_typing(atoms[1..], text[1..], was, now)
   }
 }
 
 // ## Tracing a whole run at once
 
-pub proof fn trace_keeps(count: Int, rest: [Step], text: [Letter], mark: Revision) {
+pub proof fn trace_keeps(count: Int, rest: [Atom], text: [Letter], mark: Revision) {
   require 0 <= count <= text.size
 
   claim traced(repeated(:keep, count) + rest, text, mark)
@@ -94,7 +94,7 @@ pub proof fn trace_keeps(count: Int, rest: [Step], text: [Letter], mark: Revisio
   if count > 0 { trace_keeps(count - 1, rest, text[1..], mark) }
 }
 
-pub proof fn trace_deletes(count: Int, rest: [Step], text: [Letter], mark: Revision) {
+pub proof fn trace_deletes(count: Int, rest: [Atom], text: [Letter], mark: Revision) {
   require 0 <= count <= text.size
 
   claim traced(repeated(:delete, count) + rest, text, mark) == traced(rest, text[count..], mark)
@@ -102,8 +102,8 @@ pub proof fn trace_deletes(count: Int, rest: [Step], text: [Letter], mark: Revis
   if count > 0 { trace_deletes(count - 1, rest, text[1..], mark) }
 }
 
-pub proof fn trace_inserts(typed: [Char], rest: [Step], text: [Letter], mark: Revision) {
-  claim traced(typed.map(char => Step.insert(char)) + rest, text, mark)
+pub proof fn trace_inserts(typed: [Char], rest: [Atom], text: [Letter], mark: Revision) {
+  claim traced(typed.map(char => Atom.insert(char)) + rest, text, mark)
     == typed.map(char => Letter { char, mark }) + traced(rest, text, mark)
 
   if typed.size > 0 { trace_inserts(typed[1..], rest, text, mark) }
@@ -111,8 +111,8 @@ pub proof fn trace_inserts(typed: [Char], rest: [Step], text: [Letter], mark: Re
 
 // A change can be traced through a text a stretch at a time.
 pub proof fn trace_in_turn(
-  first: [Step],
-  second: [Step],
+  first: [Atom],
+  second: [Atom],
   stretch: [Letter],
   after: [Letter],
   mark: Revision,
@@ -131,7 +131,7 @@ pub proof fn trace_in_turn(
 // ## Two changes that cross
 
 // Shifting never adds to a change's typing, drops any or reorders it.
-pub proof fn shifting_keeps_typing(mine: [Step], theirs: [Step], tie: Tie) {
+pub proof fn shifting_keeps_typing(mine: [Atom], theirs: [Atom], tie: Tie) {
   decreases mine.size + theirs.size
 
   claim typed_by(shifted(mine, theirs, tie)) == typed_by(mine)
@@ -149,8 +149,8 @@ pub proof fn shifting_keeps_typing(mine: [Step], theirs: [Step], tie: Tie) {
 
 // The two copies have the very same characters, and not just ones that look alike.
 pub proof fn letters_converge(
-  mine: [Step],
-  theirs: [Step],
+  mine: [Atom],
+  theirs: [Atom],
   tie: Tie,
   text: [Letter],
   me: Revision,
@@ -175,8 +175,8 @@ pub proof fn letters_converge(
 
 // The merged text has a letter that either change typed, and one that both kept.
 pub proof fn nothing_is_lost(
-  mine: [Step],
-  theirs: [Step],
+  mine: [Atom],
+  theirs: [Atom],
   tie: Tie,
   text: [Letter],
   me: Revision,
@@ -234,16 +234,16 @@ pub proof fn within_both(part: [Letter], middle: [Letter], whole: [Letter]) {
 }
 
 // Apart from its own typing, a change only leaves letters out.
-pub proof fn order_is_kept(steps: [Step], text: [Letter], mark: Revision, marks: [Revision]) {
+pub proof fn order_is_kept(atoms: [Atom], text: [Letter], mark: Revision, marks: [Revision]) {
   require marks.has(mark)
 
-  claim is_within(apart_from(traced(steps, text, mark), marks), apart_from(text, marks))
+  claim is_within(apart_from(traced(atoms, text, mark), marks), apart_from(text, marks))
 
-  if steps.size == 0 {
+  if atoms.size == 0 {
     within_itself(apart_from(text, marks))
-  } else if steps[0] is :insert(_) {
-    order_is_kept(steps[1..], text, mark, marks)
+  } else if atoms[0] is :insert(_) {
+    order_is_kept(atoms[1..], text, mark, marks)
   } else if text.size > 0 {
-    order_is_kept(steps[1..], text[1..], mark, marks)
+    order_is_kept(atoms[1..], text[1..], mark, marks)
   }
 }

@@ -11,20 +11,20 @@ proof fn typing_follows(
   shifted: [Part],
   arriving: [Unseen],
 ) {
-  spec (on_server, on_client) = (retraced(unseen, text), traced(steps_of(change), text, me))
+  spec (on_server, on_client) = (retraced(unseen, text), traced(atoms_of(change), text, me))
 
-  require reach(steps_of(shifted)) <= on_server.size
-  require typed_by(steps_of(shifted)) == typed_by(steps_of(change))
+  require reach(atoms_of(shifted)) <= on_server.size
+  require typed_by(atoms_of(shifted)) == typed_by(atoms_of(change))
   require is_shifted_from(arriving, unseen)
   require loses_nothing(text, me, change, unseen, shifted, arriving)
 
   claim typing_survives(text, me, change, unseen, shifted)
 
   if every letter in on_server { letter.mark != me } {
-    letters.typing_is_marked(steps_of(shifted), on_server, me)
+    letters.typing_is_marked(atoms_of(shifted), on_server, me)
   }
 
-  letters.order_is_kept(steps_of(shifted), on_server, me, [me])
+  letters.order_is_kept(atoms_of(shifted), on_server, me, [me])
   revisions_keep_order(arriving, on_client, numbers_of(unseen))
 }
 
@@ -36,7 +36,7 @@ proof fn revisions_keep_order(revisions: [Unseen], text: [Letter], marks: [Revis
   if revisions.last() is some(last) {
     before = retraced(revisions[..revisions.size - 1], text)
     revisions_keep_order(revisions[..revisions.size - 1], text, marks)
-    letters.order_is_kept(steps_of(last.change), before, last.revision, marks)
+    letters.order_is_kept(atoms_of(last.change), before, last.revision, marks)
     letters.within_both(
       apart_from(retraced(revisions, text), marks),
       apart_from(before, marks),
@@ -57,7 +57,7 @@ pub proof fn agree_on(
 ) {
   require always_agree(change, unseen, shifted, arriving)
   require typing.size <= max_unseen_revisions
-  require reach(steps_of(change)) <= text.size and all_fit(unseen, text, typing)
+  require reach(atoms_of(change)) <= text.size and all_fit(unseen, text, typing)
 
   claim agree(text, typing, change, unseen, shifted, arriving)
 }
@@ -71,10 +71,10 @@ pub proof fn replay_alike(revisions: [Unseen], others: [Unseen], text: [Char], t
   if revisions.size > 0 {
     last = revisions.size - 1
     replay_alike(revisions[..last], others[..last], text, typing)
-    steps.fill_alike(
-      steps_of(revisions[last].change),
-      steps_of(others[last].change),
-      typed_by(steps_of(typing[last])),
+    atoms.fill_alike(
+      atoms_of(revisions[last].change),
+      atoms_of(others[last].change),
+      typed_by(atoms_of(typing[last])),
     )
   }
 }
@@ -92,12 +92,12 @@ proof fn agree_one_further(
 ) {
   require unseen.size > 0
 
-  spec earlier = steps_of(unseen[unseen.size - 1].change)
+  spec earlier = atoms_of(unseen[unseen.size - 1].change)
   spec before = unseen[..unseen.size - 1]
   spec tie = Tie { turn: :later, waits }
 
-  require steps_of(further) == steps.shifted(steps_of(shifted), earlier, tie)
-  require steps_of(on_arrival.change) == steps.shifted(earlier, steps_of(shifted), tie.flipped())
+  require atoms_of(further) == atoms.shifted(atoms_of(shifted), earlier, tie)
+  require atoms_of(on_arrival.change) == atoms.shifted(earlier, atoms_of(shifted), tie.flipped())
 
   require arriving.size == before.size
 
@@ -108,16 +108,16 @@ proof fn agree_one_further(
   }
 
   if held {
-    (real, base) = (last_steps(unseen, typing), replayed(before, text, typing))
-    steps.shift_filled(
-      steps_of(shifted),
+    (real, base) = (last_atoms(unseen, typing), replayed(before, text, typing))
+    atoms.shift_filled(
+      atoms_of(shifted),
       earlier,
       tie,
-      typed_by(steps_of(typing.get(before.size) else [])),
+      typed_by(atoms_of(typing.get(before.size) else [])),
     )
-    steps.converge(steps_of(shifted), real, tie, base)
-    steps.still_fits(real, steps_of(shifted), tie.flipped(), base)
-    steps.still_fits(steps_of(shifted), real, tie, base)
+    atoms.converge(atoms_of(shifted), real, tie, base)
+    atoms.still_fits(real, atoms_of(shifted), tie.flipped(), base)
+    atoms.still_fits(atoms_of(shifted), real, tie, base)
   }
 }
 
@@ -135,39 +135,39 @@ proof fn letters_one_further(
   require unseen.size > 0
 
   spec other = unseen[unseen.size - 1]
-  spec earlier = steps_of(other.change)
+  spec earlier = atoms_of(other.change)
   spec before = unseen[..unseen.size - 1]
   spec tie = Tie { turn: :later, waits }
   spec base = retraced(before, text)
 
-  require steps_of(further) == steps.shifted(steps_of(shifted), earlier, tie)
-  require steps_of(on_arrival.change) == steps.shifted(earlier, steps_of(shifted), tie.flipped())
+  require atoms_of(further) == atoms.shifted(atoms_of(shifted), earlier, tie)
+  require atoms_of(on_arrival.change) == atoms.shifted(earlier, atoms_of(shifted), tie.flipped())
   require on_arrival.revision == other.revision
-  require all_fit(unseen, chars_of(text), []) and reach(steps_of(shifted)) <= base.size
+  require all_fit(unseen, chars_of(text), []) and reach(atoms_of(shifted)) <= base.size
   require loses_nothing(text, me, change, before, shifted, arriving)
 
   claim loses_nothing(text, me, change, unseen, further, arriving + [on_arrival])
 
-  letters.letters_converge(steps_of(shifted), earlier, tie, base, me, other.revision)
+  letters.letters_converge(atoms_of(shifted), earlier, tie, base, me, other.revision)
   prove every letter: Letter {
-    traced(steps_of(further), retraced(unseen, text), me).count_of(letter)
-      >= traced(steps_of(shifted), base, me).count_of(letter)
+    traced(atoms_of(further), retraced(unseen, text), me).count_of(letter)
+      >= traced(atoms_of(shifted), base, me).count_of(letter)
         + retraced(unseen, text).count_of(letter)
         - base.count_of(letter)
   } by {
-    letters.nothing_is_lost(steps_of(shifted), earlier, tie, base, me, other.revision, letter)
+    letters.nothing_is_lost(atoms_of(shifted), earlier, tie, base, me, other.revision, letter)
   }
 }
 
 // ## Runs of typing
 
 // Whether that character is at that position, and its insert wouldn't wait for an edit there.
-spec fn goes_first(steps: [Step], typed: Int, at: Int, displaced: Waits) -> Bool {
-  spot(steps, typed) == at
-    and every earlier in 0..=typed { spot(steps, earlier) != at or displaced.get(earlier) is none }
+spec fn goes_first(atoms: [Atom], typed: Int, at: Int, displaced: Waits) -> Bool {
+  spot(atoms, typed) == at
+    and every earlier in 0..=typed { spot(atoms, earlier) != at or displaced.get(earlier) is none }
 }
 
-spec fn displaces_fairly(mine: [Step], theirs: [Step], was: Waits, now: Waits) -> Bool {
+spec fn displaces_fairly(mine: [Atom], theirs: [Atom], was: Waits, now: Waits) -> Bool {
   every typed: Int {
     now.get(typed) == was.get(typed) or deletes(theirs, spot(mine, typed) - 1)
   }
@@ -175,29 +175,29 @@ spec fn displaces_fairly(mine: [Step], theirs: [Step], was: Waits, now: Waits) -
 
 proof fn only_cuts_displace(change: [Part], other: [Part], cuts: [Cut], was: Waits, now: Waits) {
   require every at: Int {
-    (number_at(cuts, at) is not none) == deletes(steps_of(other), at)
+    (number_at(cuts, at) is not none) == deletes(atoms_of(other), at)
   }
 
-  require reach(steps_of(change)) <= Int.max_value()
+  require reach(atoms_of(change)) <= Int.max_value()
   require every typed: Int {
     anchors.is_displaced(inserts_of(change), cuts, typed) or now.get(typed) == was.get(typed)
   }
 
-  claim displaces_fairly(steps_of(change), steps_of(other), was, now)
+  claim displaces_fairly(atoms_of(change), atoms_of(other), was, now)
 
   anchors.inserts_are_spots(change)
 }
 
 proof fn goes_first_again(
-  mine: [Step],
-  theirs: [Step],
+  mine: [Atom],
+  theirs: [Atom],
   typed: Int,
   was: Waits,
   now: Waits,
   waits: Waits,
 ) {
   spec (at, tie) = (spot(mine, typed), Tie { turn: :later, waits })
-  spec further = steps.shifted(mine, theirs, tie)
+  spec further = atoms.shifted(mine, theirs, tie)
 
   require 0 <= typed < typed_by(mine).size and typed <= Int.max_value()
   require goes_first(mine, typed, at, was) and not deletes(theirs, at - 1)
@@ -232,17 +232,17 @@ spec fn is_on_way_back(
   noted: Anchors,
 ) -> Bool {
   deletion = unseen.first() else return false
-  (mine, now) = (steps_of(change), steps_of(shifted))
+  (mine, now) = (atoms_of(change), atoms_of(shifted))
   if count == 0 { return shifted == change }
   if count == 1 {
-    return knows_its_place(mine, steps_of(deletion.change), now, noted.noted_for(deletion.revision))
+    return knows_its_place(mine, atoms_of(deletion.change), now, noted.noted_for(deletion.revision))
   }
 
   every typed in 0..typed_by(mine).size { spot(now, typed) == spot(mine, typed) }
 }
 
 // Each character has moved back by what was deleted before it, and the notes say how much that was.
-spec fn knows_its_place(mine: [Step], deletion: [Step], now: [Step], notes: [(Int, Int)]) -> Bool {
+spec fn knows_its_place(mine: [Atom], deletion: [Atom], now: [Atom], notes: [(Int, Int)]) -> Bool {
   notes_are_right = every note in notes { note.1 == deleted_before(deletion, spot(mine, note.0)) }
   notes_are_right and every typed in 0..typed_by(mine).size {
     (at, deleted) = (spot(mine, typed), deleted_before(deletion, spot(mine, typed)))
@@ -252,16 +252,16 @@ spec fn knows_its_place(mine: [Step], deletion: [Step], now: [Step], notes: [(In
 }
 
 proof fn past_the_deletion(change: [Part], deletion: [Part], cuts: [Cut], waits: Waits) {
-  spec (mine, theirs, tie) = (steps_of(change), steps_of(deletion), Tie { turn: :later, waits })
+  spec (mine, theirs, tie) = (atoms_of(change), atoms_of(deletion), Tie { turn: :later, waits })
   spec notes = anchors.anchors_of(inserts_of(change), cuts)
 
-  require every step in theirs { step is not :insert(_) }
+  require every atom in theirs { atom is not :insert(_) }
   require reach(mine) <= Int.max_value()
   require every at: Int {
     number_at(cuts, at) == if deletes(theirs, at) { deleted_before(theirs, at) } else { none }
   }
 
-  claim knows_its_place(mine, theirs, steps.shifted(mine, theirs, tie), notes)
+  claim knows_its_place(mine, theirs, atoms.shifted(mine, theirs, tie), notes)
 
   anchors.inserts_are_spots(change)
   prove every insert in inserts_of(change) {
@@ -277,7 +277,7 @@ proof fn past_the_deletion(change: [Part], deletion: [Part], cuts: [Cut], waits:
 
   prove every note in notes { note.1 == deleted_before(theirs, spot(mine, note.0)) }
   prove every typed in 0..typed_by(mine).size {
-    spot(steps.shifted(mine, theirs, tie), typed)
+    spot(atoms.shifted(mine, theirs, tie), typed)
       == spot(mine, typed) - deleted_before(theirs, spot(mine, typed))
   } by {
     landing.lands(mine, theirs, tie, typed)
@@ -295,7 +295,7 @@ proof fn past_the_deletion(change: [Part], deletion: [Part], cuts: [Cut], waits:
   }
 }
 
-proof fn numbers_count(cuts: [Cut], theirs: [Step], at: Int) {
+proof fn numbers_count(cuts: [Cut], theirs: [Atom], at: Int) {
   require at <= Int.max_value()
   require every position: Int {
     number_at(cuts, position)
@@ -314,10 +314,10 @@ proof fn numbers_count(cuts: [Cut], theirs: [Step], at: Int) {
 }
 
 proof fn past_the_undo(
-  mine: [Step],
-  deletion: [Step],
-  undo: [Step],
-  now: [Step],
+  mine: [Atom],
+  deletion: [Atom],
+  undo: [Atom],
+  now: [Atom],
   notes: [(Int, Int)],
   waits: Waits,
 ) {
@@ -329,7 +329,7 @@ proof fn past_the_undo(
   require every note in notes { waits.has(note.0) }
 
   claim every typed in 0..typed_by(mine).size {
-    spot(steps.shifted(now, undo, tie), typed) == spot(mine, typed)
+    spot(atoms.shifted(now, undo, tie), typed) == spot(mine, typed)
   } by {
     spec waiting = landing.longest_waiting(now, typed, waits, 0)
     landing.spots_are_in_order(mine, waiting, typed)

@@ -1,53 +1,53 @@
 // Where a change moves things. A position is the number of characters before it. This is only for
 // proofs.
 import ../terms { Revision }
+import ./atoms { Atom, reach }
 import ./letters { Letter, traced }
-import ./steps { Step, reach }
 
-// How many characters the steps leave in place of those that they read.
-pub spec fn written(steps: [Step]) -> Int { steps.count(step => step is not :delete) }
+// How many characters the atoms leave in place of those that they read.
+pub spec fn written(atoms: [Atom]) -> Int { atoms.count(atom => atom is not :delete) }
 
-// Where the character at that position of the new text was in the old, unless the steps typed it.
-pub spec fn source(steps: [Step], at: Int) -> Int? {
+// Where the character at that position of the new text was in the old, unless the atoms typed it.
+pub spec fn source(atoms: [Atom], at: Int) -> Int? {
   claim if at >= 0 and result is some(from) {
-    from >= 0 and (from < reach(steps)) == (at < written(steps))
+    from >= 0 and (from < reach(atoms)) == (at < written(atoms))
   }
 
-  claim if at >= written(steps) { result == at - written(steps) + reach(steps) }
+  claim if at >= written(atoms) { result == at - written(atoms) + reach(atoms) }
 
-  if steps.size == 0 { return at }
-  if steps[0] is :insert(_) {
-    return if at <= 0 { none } else { source(steps[1..], at - 1) }
+  if atoms.size == 0 { return at }
+  if atoms[0] is :insert(_) {
+    return if at <= 0 { none } else { source(atoms[1..], at - 1) }
   }
 
-  if steps[0] is :keep and at <= 0 { return 0 }
-  from = source(steps[1..], if steps[0] is :keep { at - 1 } else { at }) else return none
+  if atoms[0] is :keep and at <= 0 { return 0 }
+  from = source(atoms[1..], if atoms[0] is :keep { at - 1 } else { at }) else return none
   from + 1
 }
 
 // `source` really says where each letter came from.
-pub proof fn source_is_right(steps: [Step], text: [Letter], mark: Revision, at: Int) {
-  spec after = traced(steps, text, mark)
+pub proof fn source_is_right(atoms: [Atom], text: [Letter], mark: Revision, at: Int) {
+  spec after = traced(atoms, text, mark)
 
-  require reach(steps) <= text.size
+  require reach(atoms) <= text.size
 
-  claim after.size == text.size - reach(steps) + written(steps)
+  claim after.size == text.size - reach(atoms) + written(atoms)
   claim if 0 <= at < after.size {
-    if source(steps, at) is some(from) {
+    if source(atoms, at) is some(from) {
       from < text.size and after[at] == text[from]
     } else {
       after[at].mark == mark
     }
   }
 
-  if steps.size > 0 and steps[0] is :insert(_) {
-    source_is_right(steps[1..], text, mark, at - 1)
-  } else if steps.size > 0 {
-    source_is_right(steps[1..], text[1..], mark, if steps[0] is :keep { at - 1 } else { at })
+  if atoms.size > 0 and atoms[0] is :insert(_) {
+    source_is_right(atoms[1..], text, mark, at - 1)
+  } else if atoms.size > 0 {
+    source_is_right(atoms[1..], text[1..], mark, if atoms[0] is :keep { at - 1 } else { at })
   }
 }
 
-pub proof fn source_of_both(first: [Step], second: [Step], at: Int) {
+pub proof fn source_of_both(first: [Atom], second: [Atom], at: Int) {
   require at >= 0
 
   claim source(first + second, at)
@@ -64,12 +64,12 @@ pub proof fn source_of_both(first: [Step], second: [Step], at: Int) {
   }
 }
 
-// For steps that are all of one kind.
-pub proof fn source_in_run(run: [Step], at: Int) {
+// For atoms that are all of one kind.
+pub proof fn source_in_run(run: [Atom], at: Int) {
   require 0 <= at < run.size
 
-  claim if every step in run { step is :keep } { source(run, at) == at }
-  claim if every step in run { step is :insert(_) } { source(run, at) is none }
+  claim if every atom in run { atom is :keep } { source(run, at) == at }
+  claim if every atom in run { atom is :insert(_) } { source(run, at) is none }
 
   if at > 0 { source_in_run(run[1..], at - 1) }
 }

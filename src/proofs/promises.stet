@@ -198,10 +198,10 @@ spec fn State.has_typed(self, before: State, document: Name, typed: [Char]) -> B
   step = if entry.action is :continued(first) { first } else { next.revision() }
   (entry.action is :continued(_)
       or (entry.action is :edited(_) and marked(next.letters(), step) == typed))
-    and typed_by(steps_of(entry.change)) == typed
-    and reach(steps_of(entry.change)) <= previous.letters().size
-    and next.letters() == traced(steps_of(entry.change), previous.letters(), step)
-    and next.characters() == applied(steps_of(entry.change), previous.characters())
+    and typed_by(atoms_of(entry.change)) == typed
+    and reach(atoms_of(entry.change)) <= previous.letters().size
+    and next.letters() == traced(atoms_of(entry.change), previous.letters(), step)
+    and next.characters() == applied(atoms_of(entry.change), previous.characters())
 }
 
 // Whether the latest edit only joined a step if it was asked to, and then the one that its writer
@@ -225,7 +225,7 @@ spec fn State.has_undone(self, before: State, seat: Seat) -> Bool {
   ) else return false
   :undone(target) = entry.action else return false
   top = before.next_to_undo(seat.document, seat.writer)
-  next.characters() == applied(steps_of(entry.change), previous.characters()) and match target {
+  next.characters() == applied(atoms_of(entry.change), previous.characters()) and match target {
     some(undone) => top == undone
       and before.work(seat.document, seat.writer).has_step(undone)
       and next.is_after(previous, :undo(undone))
@@ -250,7 +250,7 @@ spec fn State.has_redone(self, before: State, seat: Seat) -> Bool {
   ) else return false
   :redone(target, _) = entry.action else return false
   top = before.next_to_redo(seat.document, seat.writer)
-  next.characters() == applied(steps_of(entry.change), previous.characters()) and match target {
+  next.characters() == applied(atoms_of(entry.change), previous.characters()) and match target {
     some(undo) => top == undo
       and before.work(seat.document, seat.writer).target_of(undo) is not none
       and next.is_after(previous, :redo(undo))
@@ -300,7 +300,7 @@ spec fn State.has_carried(self, before: State, document: Name) -> Bool {
   next.version > previous.version
     and next.carries(
       previous,
-      steps_of(entry.change),
+      atoms_of(entry.change),
       if entry.action is :edited(_) | :continued(_) { entry.writer } else { none },
     )
 }
@@ -337,7 +337,7 @@ spec fn typing_of(history: History, document: Name, revisions: [Unseen]) -> [Cha
 }
 
 // Whether a writer's copy will be the server's text once they've received all that they missed.
-spec fn State.is_in_step(self, seat: Seat, seen: Revision, text: [Char]) -> Bool {
+spec fn State.is_in_sync(self, seat: Seat, seen: Revision, text: [Char]) -> Bool {
   unseen = @missed_by(seat, seen)
   typing = typing_of(@history, seat.document, unseen)
   all_fit(unseen, text, typing)
@@ -364,12 +364,12 @@ spec fn State.is_valid_edit(
     and @writers.row((seat.document, seat.writer)) is some(writer)
     and @knows_copy(seat, writer, seen)
     and writer.last_edit.seen <= seen <= @history.latest(seat.document)
-    and @is_in_step(seat, seen, text)
-    and reach(steps_of(change)) <= text.size
+    and @is_in_sync(seat, seen, text)
+    and reach(atoms_of(change)) <= text.size
 }
 
-// Whether a copy that was in step before still is, once that change has been made to it.
-spec fn State.keeps_in_step(
+// Whether a copy that was in sync before still is, once that change has been made to it.
+spec fn State.keeps_in_sync(
   self,
   before: State,
   seat: Seat,
@@ -377,14 +377,14 @@ spec fn State.keeps_in_step(
   change: [Part],
 ) -> Bool {
   every text: [Char] {
-    if before.is_in_step(seat, seen, text) and reach(steps_of(change)) <= text.size {
-      @is_in_step(seat, seen, applied(steps_of(change), text))
+    if before.is_in_sync(seat, seen, text) and reach(atoms_of(change)) <= text.size {
+      @is_in_sync(seat, seen, applied(atoms_of(change), text))
     }
   }
 }
 
-// An edit to a copy that's in step fits the server's text once it has been merged.
-proof fn fits_if_in_step(
+// An edit to a copy that's in sync fits the server's text once it has been merged.
+proof fn fits_if_in_sync(
   state: State,
   seat: Seat,
   seen: Revision,
@@ -400,15 +400,15 @@ proof fn fits_if_in_step(
 
   claim every text: [Char] {
     if state.is_numbered()
-        and state.is_in_step(seat, seen, text)
-        and reach(steps_of(change)) <= text.size {
+        and state.is_in_sync(seat, seen, text)
+        and reach(atoms_of(change)) <= text.size {
       state.sheet(seat.document) is some(sheet)
-        and reach(steps_of(shifted)) <= sheet.characters().size
+        and reach(atoms_of(shifted)) <= sheet.characters().size
     }
   }
 }
 
-proof fn stays_in_step(
+proof fn stays_in_sync(
   before: State,
   after: State,
   seat: Seat,
@@ -429,22 +429,22 @@ proof fn stays_in_step(
     and writer.last_edit.revision == after.history.latest(seat.document)
   require before.sheet(seat.document) is some(previous)
     and after.sheet(seat.document) is some(next)
-    and next.characters() == applied(steps_of(shifted), previous.characters())
+    and next.characters() == applied(atoms_of(shifted), previous.characters())
 
-  claim if before.is_numbered() { after.keeps_in_step(before, seat, seen, change) }
+  claim if before.is_numbered() { after.keeps_in_sync(before, seat, seen, change) }
 
   if not before.is_numbered() { return }
   kept = after.last_edit(seat).unseen
   prove every i, it in kept { it.revision == unseen[i].revision and it.revision > seen }
   prove after.missed_by(seat, seen) == kept
   prove every text: [Char] {
-    if before.is_in_step(seat, seen, text) and reach(steps_of(change)) <= text.size {
-      after.is_in_step(seat, seen, applied(steps_of(change), text))
+    if before.is_in_sync(seat, seen, text) and reach(atoms_of(change)) <= text.size {
+      after.is_in_sync(seat, seen, applied(atoms_of(change), text))
     }
   } by {
     merging.agree_on(text, typing, change, unseen, shifted, arriving)
     prove typing_of(after.history, seat.document, kept) == typing
-    merging.replay_alike(kept, arriving, applied(steps_of(change), text), typing)
+    merging.replay_alike(kept, arriving, applied(atoms_of(change), text), typing)
   }
 }
 

@@ -22,18 +22,18 @@ proof fn one_more(cells: [Cell], at: Int, next: Cell, reversal: Reversal, revisi
   claim next.is_as_of(revision)
   claim stories.after(more, reversal, revision)
     == stories.after(done, reversal, revision) + [story_of(next)]
-  claim steps_for(more, reversal, revision)
-    == steps_for(done, reversal, revision) + step_between(cells[at], next)
+  claim atoms_for(more, reversal, revision)
+    == atoms_for(done, reversal, revision) + atom_between(cells[at], next)
 
   stories.belongs_if_there(cells[at])
 }
 
-spec fn step_between(was: Cell, now: Cell) -> [Step] {
+spec fn atom_between(was: Cell, now: Cell) -> [Atom] {
   if was.is_shown() {
-    return [if now.is_shown() { Step.keep } else { Step.delete }]
+    return [if now.is_shown() { Atom.keep } else { Atom.delete }]
   }
 
-  if now.is_shown() { [Step.insert(was.char)] } else { [] }
+  if now.is_shown() { [Atom.insert(was.char)] } else { [] }
 }
 
 proof fn all_untouched(cells: [Cell], reversal: Reversal, revision: Revision) {
@@ -52,35 +52,35 @@ proof fn leads_on(
   reversal: Reversal,
   was: [Cell],
   now: [Cell],
-  steps: [Step],
+  atoms: [Atom],
   more_was: [Cell],
   more_now: [Cell],
   revision: Revision,
 ) {
-  spec more_steps = steps_for(stories_of(more_was), reversal, revision)
+  spec more_atoms = atoms_for(stories_of(more_was), reversal, revision)
 
-  require reversal.leads(was, now, steps, revision)
-  require reversal.leads(more_was, more_now, more_steps, revision)
+  require reversal.leads(was, now, atoms, revision)
+  require reversal.leads(more_was, more_now, more_atoms, revision)
 
-  claim reversal.leads(was + more_was, now + more_now, steps + more_steps, revision)
+  claim reversal.leads(was + more_was, now + more_now, atoms + more_atoms, revision)
 }
 
-// `sent` are the reversal's steps, without the keeps at their end.
+// `sent` are the reversal's atoms, without the keeps at their end.
 proof fn change_is_right(
   was: [Cell],
   now: [Cell],
   reversal: Reversal,
   revision: Revision,
-  sent: [Step],
+  sent: [Atom],
 ) {
-  spec all_steps = steps_for(stories_of(was), reversal, revision)
+  spec all_atoms = atoms_for(stories_of(was), reversal, revision)
 
   require all_before(was, revision) and all_as_of(now, revision)
-  require reversal.leads(was, now, sent + repeated(:keep, all_steps.size - sent.size), revision)
+  require reversal.leads(was, now, sent + repeated(:keep, all_atoms.size - sent.size), revision)
 
   claim applied(sent, text_of(was)) == text_of(now) and reach(sent) <= text_of(was).size
 
   stories.shown_are_there(now, revision)
-  stories.steps_reverse(stories_of(was), reversal, revision)
-  steps.apply_last_keeps(sent, all_steps.size - sent.size, text_of(was))
+  stories.atoms_reverse(stories_of(was), reversal, revision)
+  atoms.apply_last_keeps(sent, all_atoms.size - sent.size, text_of(was))
 }

@@ -6,7 +6,7 @@ proof fn end_moves(
   now: Int,
   other_was: Int,
   other_now: Int,
-  done: [Step],
+  done: [Atom],
   part: Part,
   author: Author,
   next: Int,
@@ -27,11 +27,11 @@ proof fn end_moves(
     and end_stays(other_was, other_now, done, author is :owner or other_was < was)
     and (was < other_was or now >= other_now)
 
-  claim if held { end_stays(was, next, done + part.steps(), clings) }
+  claim if held { end_stays(was, next, done + part.atoms(), clings) }
 
   if held {
-    prove every at in 0..=written(done + part.steps()) {
-      side_stays(was, next, done + part.steps(), clings, at)
+    prove every at in 0..=written(done + part.atoms()) {
+      side_stays(was, next, done + part.atoms(), clings, at)
     } by {
       part_acts_at_end(done, part, at)
     }
@@ -39,13 +39,13 @@ proof fn end_moves(
 }
 
 // A part changes the text that those before it leave, just after what they've written.
-proof fn part_acts_at_end(done: [Step], part: Part, at: Int) {
-  spec (steps, start, size) = (done + part.steps(), written(done), part.size())
+proof fn part_acts_at_end(done: [Atom], part: Part, at: Int) {
+  spec (atoms, start, size) = (done + part.atoms(), written(done), part.size())
 
   require at >= 0
 
-  claim written(steps) == start + if part is :delete(_) { 0 } else { size }
-  claim source(steps, at)
+  claim written(atoms) == start + if part is :delete(_) { 0 } else { size }
+  claim source(atoms, at)
     == if at < start or part is :keep(_) {
       source(done, at)
     } else if part is :delete(_) {
@@ -56,6 +56,6 @@ proof fn part_acts_at_end(done: [Step], part: Part, at: Int) {
       source(done, at - size)
     }
 
-  positions.source_of_both(done, part.steps(), at)
-  if 0 <= at - start < size { positions.source_in_run(part.steps(), at - start) }
+  positions.source_of_both(done, part.atoms(), at)
+  if 0 <= at - start < size { positions.source_in_run(part.atoms(), at - start) }
 }

@@ -4,8 +4,8 @@ import ../cells { Cell, Deletion, all_as_of, all_before, before_edit, letters_of
 import ../forgetting { Horizon }
 import ../reversing { Reversal }
 import ../terms { Revision }
+import ./atoms { Atom, applied, reach }
 import ./letters { Letter, apart_from, chars_of, is_within }
-import ./steps { Step, applied, reach }
 
 pub spec data Story {
   char: Char,
@@ -77,17 +77,17 @@ pub spec fn after(stories: [Story], reversal: Reversal, revision: Revision) -> [
   stories.map(story => story.after(reversal, revision))
 }
 
-pub spec fn step_between(was: Story, now: Story) -> [Step] {
+pub spec fn atom_between(was: Story, now: Story) -> [Atom] {
   if was.is_there() {
-    return [if now.is_there() { Step.keep } else { Step.delete }]
+    return [if now.is_there() { Atom.keep } else { Atom.delete }]
   }
 
-  if now.is_there() { [Step.insert(now.char)] } else { [] }
+  if now.is_there() { [Atom.insert(now.char)] } else { [] }
 }
 
 // What it does to the text.
-pub spec fn steps_for(stories: [Story], reversal: Reversal, revision: Revision) -> [Step] {
-  stories.flat_map(story => step_between(story, story.after(reversal, revision)))
+pub spec fn atoms_for(stories: [Story], reversal: Reversal, revision: Revision) -> [Atom] {
+  stories.flat_map(story => atom_between(story, story.after(reversal, revision)))
 }
 
 pub proof fn first_apart(stories: [Story], reversal: Reversal, revision: Revision) {
@@ -99,17 +99,17 @@ pub proof fn first_apart(stories: [Story], reversal: Reversal, revision: Revisio
       + letters_in(after(stories[1..], reversal, revision))
 }
 
-pub proof fn steps_reverse(stories: [Story], reversal: Reversal, revision: Revision) {
-  spec (steps, text) = (steps_for(stories, reversal, revision), chars_of(letters_in(stories)))
-  claim reach(steps) == text.size
-  claim applied(steps, text) == chars_of(letters_in(after(stories, reversal, revision)))
+pub proof fn atoms_reverse(stories: [Story], reversal: Reversal, revision: Revision) {
+  spec (atoms, text) = (atoms_for(stories, reversal, revision), chars_of(letters_in(stories)))
+  claim reach(atoms) == text.size
+  claim applied(atoms, text) == chars_of(letters_in(after(stories, reversal, revision)))
 
   if stories.size > 0 {
-    steps_reverse(stories[1..], reversal, revision)
+    atoms_reverse(stories[1..], reversal, revision)
     first_apart(stories, reversal, revision)
-    prove steps
-      == step_between(stories[0], stories[0].after(reversal, revision))
-        + steps_for(stories[1..], reversal, revision)
+    prove atoms
+      == atom_between(stories[0], stories[0].after(reversal, revision))
+        + atoms_for(stories[1..], reversal, revision)
   }
 }
 

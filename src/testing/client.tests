@@ -2,9 +2,9 @@
 // code.
 import json { Json }
 import ./lines { continuing, edit_line, join_line, redo_line, select_line, undo_line }
-import ./model { Step }
+import ./model { Atom }
 
-type Request = make_edit(steps: List<Step>, continues: Bool) | undo | redo
+type Request = make_edit(atoms: List<Atom>, continues: Bool) | undo | redo
 
 // A request that hasn't been confirmed.
 data Pending { seq: Int, request: Request, last_sent_as: Text = "", notes: List<Note> = [] }
@@ -59,9 +59,9 @@ pub fn Client.join(edit self, key: Str) -> Text {
 }
 
 // Each of these three returns the line to send. An edit is applied at once.
-pub fn Client.make_edit(edit self, take steps: List<Step>, continues: Bool = false) -> Text {
-  @apply(steps, is_own: true)
-  @add(:make_edit(steps, continues))
+pub fn Client.make_edit(edit self, take atoms: List<Atom>, continues: Bool = false) -> Text {
+  @apply(atoms, is_own: true)
+  @add(:make_edit(atoms, continues))
 }
 
 pub fn Client.undo(edit self) -> Text { @add(:undo) }
@@ -104,8 +104,8 @@ pub fn Client.resend(edit self, as_shifted: Bool) -> List<Text> {
 
 fn Pending.line_at(edit self, revision: Int) -> Text {
   @last_sent_as = match @request {
-    :make_edit(steps, continues) => {
-      line = edit_line(@seq, revision, steps.map(step => part_for(step)).join(","))
+    :make_edit(atoms, continues) => {
+      line = edit_line(@seq, revision, atoms.map(atom => part_for(atom)).join(","))
       if continues { continuing(line) } else { line }
     }
     :undo => undo_line(@seq)
@@ -115,8 +115,8 @@ fn Pending.line_at(edit self, revision: Int) -> Text {
   @last_sent_as
 }
 
-fn part_for(step: Step) -> Text {
-  match step {
+fn part_for(atom: Atom) -> Text {
+  match atom {
     :keep => `{"keep":1}`
     :delete => `{"delete":1}`
     :insert(char) => "\{\"insert\":\"{char}\"}"
@@ -166,12 +166,12 @@ pub fn Client.receive(edit self, line: Str) {
     return
   }
 
-  var incoming = read_steps(message.at("change"))
+  var incoming = read_atoms(message.at("change"))
   restores = message.root().decode<Restoring>().restores
-  var numbers = List.filled_by(incoming.count(step => step is :delete), i => i + 1)
+  var numbers = List.filled_by(incoming.count(atom => atom is :delete), i => i + 1)
   for edit pending in @pending {
-    :make_edit(steps, continues) = pending.request else continue
-    pending.notes += take_notes(steps, incoming, revision, edit numbers)
+    :make_edit(atoms, continues) = pending.request else continue
+    pending.notes += take_notes(atoms, incoming, revision, edit numbers)
     var waits = Map<Int, Int>()
     for note in pending.notes {
       if restores is some(triples) {
@@ -185,7 +185,7 @@ pub fn Client.receive(edit self, line: Str) {
       }
     }
 
-    (theirs, mine) = model.transform(incoming, steps, waits)
+    (theirs, mine) = model.transform(incoming, atoms, waits)
     incoming = theirs
     pending.request = :make_edit(mine, continues)
     @is_selection_due = true
@@ -194,9 +194,9 @@ pub fn Client.receive(edit self, line: Str) {
   @apply(incoming, is_own: false)
 }
 
-fn Client.apply(edit self, steps: [Step], is_own: Bool) {
-  @text = model.apply(steps, @text)
-  @selection = @selection.map(ends => model.move_ends(ends, steps, is_own))
+fn Client.apply(edit self, atoms: [Atom], is_own: Bool) {
+  @text = model.apply(atoms, @text)
+  @selection = @selection.map(ends => model.move_ends(ends, atoms, is_own))
 }
 
 fn Client.follow_others(edit self, kind: Str, message: json.Node) {
@@ -206,9 +206,9 @@ fn Client.follow_others(edit self, kind: Str, message: json.Node) {
     anchor = message.at("anchor").opt_int() else return
     @others[writer] = (anchor, message.at("head").int())
   } else {
-    steps = read_steps(message.at("change"))
+    atoms = read_atoms(message.at("change"))
     for owner, edit ends in @others {
-      ends = model.move_ends(ends, steps, is_own: owner == writer and kind == "edited")
+      ends = model.move_ends(ends, atoms, is_own: owner == writer and kind == "edited")
     }
   }
 }
@@ -227,16 +227,16 @@ fn wait_by(triples: [(Int, Int, Int)], notes: [Note], typed: Int) -> Int {
 
 // `numbers` has one for each character that `incoming` deletes, and loses those that both delete.
 fn take_notes(
-  steps: [Step],
-  incoming: [Step],
+  atoms: [Atom],
+  incoming: [Atom],
   revision: Int,
   edit numbers: List<Int>,
 ) -> List<Note> {
-  theirs = incoming.filter(step => step is not :insert(_))
+  theirs = incoming.filter(atom => atom is not :insert(_))
   var notes = List<Note>(), shared = List<Int>(), at = 0, typed = 0, passed = 0
-  for index, step in steps {
-    if step is :insert(_) {
-      if passed > 0 and steps[index - 1] is not :insert(_) {
+  for index, atom in atoms {
+    if atom is :insert(_) {
+      if passed > 0 and atoms[index - 1] is not :insert(_) {
         is_adjacent = theirs.get(at - 1) == :delete
         notes.push(Note { typed, revision, count: numbers[passed - 1], is_adjacent })
       }
@@ -244,7 +244,7 @@ fn take_notes(
       typed += 1
     } else {
       if theirs.get(at) == :delete {
-        if step is :delete { shared.push(numbers[passed]) }
+        if atom is :delete { shared.push(numbers[passed]) }
         passed += 1
       }
 
@@ -256,15 +256,15 @@ fn take_notes(
   notes
 }
 
-pub fn read_steps(change: json.Node) -> List<Step> {
-  var steps = List<Step>()
+pub fn read_atoms(change: json.Node) -> List<Atom> {
+  var atoms = List<Atom>()
   for part in change.items() {
-    if part.at("keep").opt_int() is some(count) { steps.grow_by(count, :keep) }
-    if part.at("delete").opt_int() is some(count) { steps.grow_by(count, :delete) }
+    if part.at("keep").opt_int() is some(count) { atoms.grow_by(count, :keep) }
+    if part.at("delete").opt_int() is some(count) { atoms.grow_by(count, :delete) }
     if part.at("insert").opt_text() is some(typed) {
-      for char in typed.chars { steps.push(:insert(char)) }
+      for char in typed.chars { atoms.push(:insert(char)) }
     }
   }
 
-  steps
+  atoms
 }

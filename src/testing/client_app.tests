@@ -3,7 +3,7 @@
 import ./client { Client }
 import ./connections
 import ./lines { refusal, usual_key }
-import ./model { Step }
+import ./model { Atom }
 
 pub type App {
   pub readonly label: Text,
@@ -34,8 +34,8 @@ pub fn App.without_device(writer: Str) -> App { App { label: writer, client: Cli
 
 // ## What its user does
 
-pub fn App.make_edit(edit self, take steps: List<Step>, continues: Bool = false) {
-  @queue(@client.make_edit(steps, continues))
+pub fn App.make_edit(edit self, take atoms: List<Atom>, continues: Bool = false) {
+  @queue(@client.make_edit(atoms, continues))
 }
 
 pub fn App.insert(edit self, at: Int, text: Str) { @make_edit(model.insertion(at, text)) }

@@ -2,32 +2,33 @@
 // The tests' clients use it, so it mustn't call the server's code.
 import ../changes { Change, Part }
 
-pub type Step = keep | insert(Char) | delete
+// What a change does to one character.
+pub type Atom = keep | insert(Char) | delete
 
-pub fn steps_of(change: [Part]) -> List<Step> {
+pub fn atoms_of(change: [Part]) -> List<Atom> {
   change.flat_map(part => match part {
-    :keep(count) => List.filled(count, Step.keep)
-    :delete(count) => List.filled(count, Step.delete)
-    :insert(typed) => typed.map(char => Step.insert(char))
-    :blank(count) => List.filled(count, Step.insert(' '))
+    :keep(count) => List.filled(count, Atom.keep)
+    :delete(count) => List.filled(count, Atom.delete)
+    :insert(typed) => typed.map(char => Atom.insert(char))
+    :blank(count) => List.filled(count, Atom.insert(' '))
   })
 }
 
-pub fn insertion(at: Int, text: Str) -> List<Step> {
-  List.filled(at, Step.keep) + text.char_list().map(char => Step.insert(char))
+pub fn insertion(at: Int, text: Str) -> List<Atom> {
+  List.filled(at, Atom.keep) + text.char_list().map(char => Atom.insert(char))
 }
 
-pub fn apply(steps: [Step], text: Str) -> Text {
+pub fn apply(atoms: [Atom], text: Str) -> Text {
   chars = text.char_list()
   var out = "", at = 0
-  for step in steps {
-    match step {
+  for atom in atoms {
+    match atom {
       :insert(char) => out.push_char(char)
       :keep => out.push_char(chars[at])
       :delete => {}
     }
 
-    if step is not :insert(_) { at += 1 }
+    if atom is not :insert(_) { at += 1 }
   }
 
   out + Text.from_chars(chars[at..])
@@ -35,8 +36,8 @@ pub fn apply(steps: [Step], text: Str) -> Text {
 
 // Returns each change as it is after the other. For some of the characters that `later` types,
 // `waits` has how many of those that `earlier` types go first.
-pub fn transform(earlier: [Step], later: [Step], waits: Map<Int, Int>) -> (List<Step>, List<Step>) {
-  var new_earlier = List<Step>(), new_later = List<Step>(), i = 0, j = 0
+pub fn transform(earlier: [Atom], later: [Atom], waits: Map<Int, Int>) -> (List<Atom>, List<Atom>) {
+  var new_earlier = List<Atom>(), new_later = List<Atom>(), i = 0, j = 0
   var earlier_typed = 0, later_typed = 0
   while i < earlier.size and j < later.size {
     is_waiting = earlier[i] is :insert(_) and earlier_typed < (waits.get(later_typed) else 0)
@@ -63,17 +64,17 @@ pub fn transform(earlier: [Step], later: [Step], waits: Map<Int, Int>) -> (List<
   (new_earlier, new_later)
 }
 
-// Moves a selection's anchor and head. `is_own` if the steps are an edit by its owner.
-pub fn move_ends(ends: (Int, Int), steps: [Step], is_own: Bool) -> (Int, Int) {
+// Moves a selection's anchor and head. `is_own` if the atoms are an edit by its owner.
+pub fn move_ends(ends: (Int, Int), atoms: [Atom], is_own: Bool) -> (Int, Int) {
   var low = min(ends.0, ends.1), high = max(ends.0, ends.1), at = 0
-  for step in steps {
-    if step is :delete {
+  for atom in atoms {
+    if atom is :delete {
       if low > at { low -= 1 }
       if high > at { high -= 1 }
       continue
     }
 
-    if step is :insert(_) {
+    if atom is :insert(_) {
       if low > at or (low == at and (is_own or low < high)) { low += 1 }
       if high > at or (high == at and is_own) { high += 1 }
     }

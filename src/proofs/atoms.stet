@@ -2,27 +2,28 @@
 // for proofs. changes.stet proves that its code, which works on whole runs, does just this.
 import ../changes { Turn, Waits }
 
-pub spec type Step = keep | insert(Char) | delete
+// What a change does to one character.
+pub spec type Atom = keep | insert(Char) | delete
 
-pub spec fn repeated(step: Step, count: Int) -> [Step] {
+pub spec fn repeated(atom: Atom, count: Int) -> [Atom] {
   claim result.size == max(count, 0)
-  claim every i in 0..result.size { result[i] == step }
-  claim reach(result) == if step is :insert(_) { 0 } else { result.size }
+  claim every i in 0..result.size { result[i] == atom }
+  claim reach(result) == if atom is :insert(_) { 0 } else { result.size }
 
-  if count <= 0 { [] } else { [step] + repeated(step, count - 1) }
+  if count <= 0 { [] } else { [atom] + repeated(atom, count - 1) }
 }
 
-// How many characters of a text the steps read. They fit any text that's at least that long.
-pub spec fn reach(steps: [Step]) -> Int { steps.count(step => step is not :insert(_)) }
+// How many characters of a text the atoms read. They fit any text that's at least that long.
+pub spec fn reach(atoms: [Atom]) -> Int { atoms.count(atom => atom is not :insert(_)) }
 
-pub spec fn applied(steps: [Step], text: [Char]) -> [Char] {
-  if steps.size == 0 { return text }
-  if steps[0] is :insert(char) { return [char] + applied(steps[1..], text) }
+pub spec fn applied(atoms: [Atom], text: [Char]) -> [Char] {
+  if atoms.size == 0 { return text }
+  if atoms[0] is :insert(char) { return [char] + applied(atoms[1..], text) }
   if text.size == 0 { return [] }
-  if steps[0] is :keep {
-    [text[0]] + applied(steps[1..], text[1..])
+  if atoms[0] is :keep {
+    [text[0]] + applied(atoms[1..], text[1..])
   } else {
-    applied(steps[1..], text[1..])
+    applied(atoms[1..], text[1..])
   }
 }
 
@@ -48,7 +49,7 @@ pub spec fn Tie.flipped(self) -> Tie {
 }
 
 // What `mine` becomes after `theirs`.
-pub spec fn shifted(mine: [Step], theirs: [Step], tie: Tie) -> [Step] {
+pub spec fn shifted(mine: [Atom], theirs: [Atom], tie: Tie) -> [Atom] {
   decreases mine.size + theirs.size
 
   if mine.size == 0 or theirs.size == 0 { return mine }
@@ -57,7 +58,7 @@ pub spec fn shifted(mine: [Step], theirs: [Step], tie: Tie) -> [Step] {
   }
 
   match theirs[0] {
-    :insert(_) => [Step.keep] + shifted(mine, theirs[1..], tie.after(0, 1))
+    :insert(_) => [Atom.keep] + shifted(mine, theirs[1..], tie.after(0, 1))
     :keep => [mine[0]] + shifted(mine[1..], theirs[1..], tie)
     :delete => shifted(mine[1..], theirs[1..], tie)
   }
@@ -66,7 +67,7 @@ pub spec fn shifted(mine: [Step], theirs: [Step], tie: Tie) -> [Step] {
 // ## The rules
 
 // Whichever of two changes a copy gets first, it ends with the same text.
-pub proof fn converge(mine: [Step], theirs: [Step], tie: Tie, text: [Char]) {
+pub proof fn converge(mine: [Atom], theirs: [Atom], tie: Tie, text: [Char]) {
   require reach(mine) <= text.size and reach(theirs) <= text.size
   decreases mine.size + theirs.size
 
@@ -86,7 +87,7 @@ pub proof fn converge(mine: [Step], theirs: [Step], tie: Tie, text: [Char]) {
 
 // A change that fitted the text still fits once it has been shifted, so it's never refused for
 // that.
-pub proof fn still_fits(mine: [Step], theirs: [Step], tie: Tie, text: [Char]) {
+pub proof fn still_fits(mine: [Atom], theirs: [Atom], tie: Tie, text: [Char]) {
   require reach(mine) <= text.size and reach(theirs) <= text.size
   decreases mine.size + theirs.size
 
@@ -105,17 +106,17 @@ pub proof fn still_fits(mine: [Step], theirs: [Step], tie: Tie, text: [Char]) {
 
 // ## Blanks
 
-// The same steps, typing those characters in place of their own.
-pub spec fn filled(steps: [Step], typed: [Char]) -> [Step] {
-  claim result.size == steps.size and reach(result) == reach(steps)
+// The same atoms, typing those characters in place of their own.
+pub spec fn filled(atoms: [Atom], typed: [Char]) -> [Atom] {
+  claim result.size == atoms.size and reach(result) == reach(atoms)
 
-  if steps.size == 0 { return [] }
-  if steps[0] is not :insert(_) { return [steps[0]] + filled(steps[1..], typed) }
-  [Step.insert(typed.first() else ' ')] + filled(steps[1..], typed[min(1, typed.size)..])
+  if atoms.size == 0 { return [] }
+  if atoms[0] is not :insert(_) { return [atoms[0]] + filled(atoms[1..], typed) }
+  [Atom.insert(typed.first() else ' ')] + filled(atoms[1..], typed[min(1, typed.size)..])
 }
 
 // Shifting doesn't depend on which characters the other change types.
-pub proof fn shift_filled(mine: [Step], theirs: [Step], tie: Tie, typed: [Char]) {
+pub proof fn shift_filled(mine: [Atom], theirs: [Atom], tie: Tie, typed: [Char]) {
   decreases mine.size + theirs.size
 
   claim shifted(mine, filled(theirs, typed), tie) == shifted(mine, theirs, tie)
@@ -134,26 +135,26 @@ pub proof fn shift_filled(mine: [Step], theirs: [Step], tie: Tie, typed: [Char])
 }
 
 // Whether they differ only in which characters they type.
-pub spec fn are_alike(steps: [Step], others: [Step]) -> Bool {
-  steps.size == others.size and every i, step in steps {
-    step == others[i] or (step is :insert(_) and others[i] is :insert(_))
+pub spec fn are_alike(atoms: [Atom], others: [Atom]) -> Bool {
+  atoms.size == others.size and every i, atom in atoms {
+    atom == others[i] or (atom is :insert(_) and others[i] is :insert(_))
   }
 }
 
-pub proof fn fill_alike(steps: [Step], others: [Step], typed: [Char]) {
-  require are_alike(steps, others)
+pub proof fn fill_alike(atoms: [Atom], others: [Atom], typed: [Char]) {
+  require are_alike(atoms, others)
 
-  claim filled(steps, typed) == filled(others, typed)
+  claim filled(atoms, typed) == filled(others, typed)
 
-  if steps.size > 0 {
-    rest = if steps[0] is :insert(_) { typed[min(1, typed.size)..] } else { typed }
-    fill_alike(steps[1..], others[1..], rest)
+  if atoms.size > 0 {
+    rest = if atoms[0] is :insert(_) { typed[min(1, typed.size)..] } else { typed }
+    fill_alike(atoms[1..], others[1..], rest)
   }
 }
 
 // ## Shifting a whole run at once
 
-pub proof fn shift_own_typing(mine: [Step], theirs: [Step], tie: Tie, count: Int) {
+pub proof fn shift_own_typing(mine: [Atom], theirs: [Atom], tie: Tie, count: Int) {
   require 0 <= count <= mine.size
   require theirs.size == 0 or every i in 0..count {
     mine[i] is :insert(_) and (tie.after(i, 0).is_mine() or theirs[0] is not :insert(_))
@@ -167,7 +168,7 @@ pub proof fn shift_own_typing(mine: [Step], theirs: [Step], tie: Tie, count: Int
   }
 }
 
-pub proof fn shift_past_typing(mine: [Step], theirs: [Step], tie: Tie, count: Int) {
+pub proof fn shift_past_typing(mine: [Atom], theirs: [Atom], tie: Tie, count: Int) {
   require 0 <= count <= theirs.size and every i in 0..count { theirs[i] is :insert(_) }
   require mine.size > 0
   require mine[0] is not :insert(_) or every i in 0..count { tie.flipped().after(i, 0).is_mine() }
@@ -180,21 +181,21 @@ pub proof fn shift_past_typing(mine: [Step], theirs: [Step], tie: Tie, count: In
   }
 }
 
-pub proof fn shift_past_text(mine: [Step], theirs: [Step], tie: Tie, count: Int, step: Step) {
-  require 0 <= count <= mine.size and count <= theirs.size and step is not :insert(_)
-  require every i in 0..count { mine[i] is not :insert(_) and theirs[i] == step }
+pub proof fn shift_past_text(mine: [Atom], theirs: [Atom], tie: Tie, count: Int, atom: Atom) {
+  require 0 <= count <= mine.size and count <= theirs.size and atom is not :insert(_)
+  require every i in 0..count { mine[i] is not :insert(_) and theirs[i] == atom }
 
   claim shifted(mine, theirs, tie)
-    == mine[..if step is :keep { count } else { 0 }] + shifted(mine[count..], theirs[count..], tie)
+    == mine[..if atom is :keep { count } else { 0 }] + shifted(mine[count..], theirs[count..], tie)
 
   if count > 0 {
-    shift_past_text(mine[1..], theirs[1..], tie, count - 1, step)
+    shift_past_text(mine[1..], theirs[1..], tie, count - 1, atom)
   }
 }
 
 // ## Applying a whole run at once
 
-proof fn apply_keeps(count: Int, rest: [Step], text: [Char]) {
+proof fn apply_keeps(count: Int, rest: [Atom], text: [Char]) {
   require 0 <= count <= text.size
 
   claim applied(repeated(:keep, count) + rest, text) == text[..count] + applied(rest, text[count..])
@@ -203,14 +204,14 @@ proof fn apply_keeps(count: Int, rest: [Step], text: [Char]) {
 }
 
 // Keeping at the end of a change has no effect.
-pub proof fn apply_last_keeps(steps: [Step], count: Int, text: [Char]) {
-  require 0 <= count and reach(steps) + count <= text.size
+pub proof fn apply_last_keeps(atoms: [Atom], count: Int, text: [Char]) {
+  require 0 <= count and reach(atoms) + count <= text.size
 
-  claim applied(steps + repeated(:keep, count), text) == applied(steps, text)
+  claim applied(atoms + repeated(:keep, count), text) == applied(atoms, text)
 
-  if steps.size == 0 {
+  if atoms.size == 0 {
     apply_keeps(count, [], text)
   } else {
-    apply_last_keeps(steps[1..], count, if steps[0] is :insert(_) { text } else { text[1..] })
+    apply_last_keeps(atoms[1..], count, if atoms[0] is :insert(_) { text } else { text[1..] })
   }
 }
