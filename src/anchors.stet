@@ -90,7 +90,7 @@ pub fn cuts_of(change: [Part], also_deleted: [Span]) -> List<Cut> {
         == (deletes(done, position) or (part is :delete(_) and at <= position < at + part.size()))
     } by {
       landing.deletes_in_both(done, part.atoms(), position)
-      landing.in_one_run(part.atoms(), position - at)
+      landing.in_one_part(part.atoms(), position - at)
     }
 
     if part is :keep(count) { at += count }
@@ -268,7 +268,7 @@ pub fn Anchors.note(edit self, change: [Part], revision: Revision, cuts: [Cut]) 
     prove atoms_of(change[..index + 1]) == atoms_of(done) + part.atoms()
     prove inserts_of(change[..index + 1])
       == inserts_of(done) + if part.is_typing() { [Insert { typed, at }] } else { [] }
-    proof landing.in_one_run(part.atoms(), 0)
+    proof landing.in_one_part(part.atoms(), 0)
     if not part.is_typing() {
       at += part.size()
       continue

@@ -19,7 +19,7 @@ pub data Cell {
 pub data Past {
   undone_in: Revision? = none,     // The undo that has taken back its typing.
   deletions: List<Deletion> = [],  // Apart from a plain one.
-  number: Int? = none,             // Its run's first, among those that `deleted_in` took out.
+  number: Int? = none,             // Its group's first, among those that `deleted_in` took out.
 }
 
 // A step that deleted a character, or the undo that has taken that step back.

@@ -73,7 +73,7 @@ pub fn count_typed(change: [Part]) -> Int {
 
   var count = 0
   for part in change {
-    proof landing.in_one_run(part.atoms(), 0)
+    proof landing.in_one_part(part.atoms(), 0)
     if part.is_typing() { count += part.size() }
   }
 
@@ -104,13 +104,13 @@ pub fn add(edit change: Change, take part: Part) {
 
 // How far a change has been read: all the parts before `index`, and `used` characters of that one.
 // Of all that, `typed` characters were inserts.
-pub type Place { index: Size = 0, used: Int = 0, typed: Int = 0 }
+pub type Bookmark { index: Size = 0, used: Int = 0, typed: Int = 0 }
 
-pub fn Place.new() -> Place { Place {} }
+pub fn Bookmark.new() -> Bookmark { Bookmark {} }
 
-pub fn Place.has_read(self, change: [Part]) -> Bool { @index == change.size }
+pub fn Bookmark.has_read(self, change: [Part]) -> Bool { @index == change.size }
 
-pub spec fn Place.is_in(self, change: [Part]) -> Bool {
+pub spec fn Bookmark.is_in(self, change: [Part]) -> Bool {
   if @index < change.size {
     0 <= @used < change[@index].size()
   } else {
@@ -119,28 +119,28 @@ pub spec fn Place.is_in(self, change: [Part]) -> Bool {
 }
 
 // The atoms that haven't been read.
-pub spec fn Place.rest(self, change: [Part]) -> [Atom] {
+pub spec fn Bookmark.rest(self, change: [Part]) -> [Atom] {
   if @index >= change.size or not @is_in(change) { return [] }
   change[@index].atoms()[@used..] + atoms_of(change[@index + 1..])
 }
 
-fn Place.left(self, change: [Part]) -> Int { change[@index].size() - @used }
+fn Bookmark.left(self, change: [Part]) -> Int { change[@index].size() - @used }
 
-fn Place.advance(edit self, change: [Part], count: Count) {
+fn Bookmark.advance(edit self, change: [Part], count: Count) {
   proved require @is_in(change) and @index < change.size and count <= @left(change)
   claim @is_in(change) and @rest(change) == (old self).rest(change)[count..]
   claim @typed == old @typed + if change[old @index].is_typing() { count } else { 0 }
 
   if change[@index].is_typing() { @typed += count }
   if count == @left(change) {
-    self = Place { index: @index + 1, typed: @typed }
+    self = Bookmark { index: @index + 1, typed: @typed }
   } else {
     @used += count
   }
 }
 
 // Adds the next `count` characters' worth of a change to `out`.
-fn Place.copy_to(edit self, edit out: Change, change: [Part], count: Count) {
+fn Bookmark.copy_to(edit self, edit out: Change, change: [Part], count: Count) {
   proved require @is_in(change) and @index < change.size and count <= @left(change)
   claim @is_in(change) and @rest(change) == (old self).rest(change)[count..]
   claim @typed == old @typed + if change[old @index].is_typing() { count } else { 0 }
@@ -157,7 +157,7 @@ fn Place.copy_to(edit self, edit out: Change, change: [Part], count: Count) {
 }
 
 // Reads what a change does to its next `length` characters, with any typing straight after them.
-pub fn Place.read(edit self, change: [Part], length: Size) -> Change {
+pub fn Bookmark.read(edit self, change: [Part], length: Size) -> Change {
   proved require @is_in(change)
   claim @is_in(change) and atoms_of(result) + @rest(change) == (old self).rest(change)
   claim atoms.reach(atoms_of(result)) <= length
@@ -206,7 +206,7 @@ pub fn shift(change: [Part], other: [Part], turn: Turn, waits: Waits = Map()) ->
   claim atoms_of(result) == whole
 
   other_turn: Turn = if turn is :earlier { :later } else { :earlier }
-  var shifted = Change(), mine = Place {}, theirs = Place {}
+  var shifted = Change(), mine = Bookmark {}, theirs = Bookmark {}
   while mine.index < change.size {
     invariant mine.is_in(change) and theirs.is_in(other)
     invariant atoms_of(shifted) + atoms.shifted(mine.rest(change), theirs.rest(other), Tie {

@@ -1,4 +1,4 @@
-import ./testing/model { Run, Stroke, change_for, typing }
+import ./testing/model { Length, Stroke, change_for, typing }
 
 // Applies both changes in each order, expects the same text, and returns it.
 fn merged(text: Str, earlier: [Part], later: [Part], waits: Waits = Map()) -> Text {
@@ -40,7 +40,7 @@ test "shifting leaves a change in as few parts as it can" {
 test "any two changes shift as the model says, and lose no typing" (
   first: List<Stroke>,
   second: List<Stroke>,
-  pairs: List<(Run, Run)>,
+  pairs: List<(Length, Length)>,
 ) {
   waits = Map.of(pairs, ((typed, count)) => (typed - 1, Int(count)))
   text = "abcdefghijkl"

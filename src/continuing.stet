@@ -2,7 +2,7 @@
 part proofs/continuing
 
 import ./cells { Cell, all_as_of, all_before, before_edit, is_just_edited, letters_of }
-import ./runs { Runs }
+import ./pasts { PastCache }
 import ./terms { Revision }
 import ./proofs/letters { remarked }
 import ./proofs/stories { erased, stories_of, story_of }
@@ -17,15 +17,15 @@ pub fn join_step(edit cells: List<Cell>, revision: Revision, step: Revision, del
   claim erased(stories_of(cells), step)
     == erased(stories_of(before_edit(old cells, revision)), step)
 
-  var deleted = deleted_before, runs = Runs.new()
+  var deleted = deleted_before, cache = PastCache.new()
   for edit cell in cells {
-    invariant if runs.first is some((was, now)) { now.is_listing(was, step) }
+    invariant if cache.first is some((was, now)) { now.is_listing(was, step) }
 
     if cell.typed_in == revision {
       cell.typed_in = step
     } else if cell.deleted_in == revision {
       deleted += 1
-      cell = runs.rewritten(cell, () => cell.listing(step, deleted))
+      cell = cache.rewritten(cell, () => cell.listing(step, deleted))
     }
   }
 

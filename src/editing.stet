@@ -3,17 +3,17 @@
 part proofs/editing
 
 import ./cells { Cell, all_as_of, all_before, letters_of }
-import ./changes { Change, Part, Place, atoms_of }
+import ./changes { Bookmark, Change, Part, atoms_of }
 import ./continuing
 import ./pages { Page, PageSize, Pages, are_as_of, cells_of, joined, length_of, paginate }
-import ./placing { Places }
+import ./placing { Destinations }
 import ./terms { Revision, max_length }
 import ./proofs/atoms { Atom, reach }
 import ./proofs/letters { traced, typed_by }
 import ./proofs/stories { erased, stories_of }
 
 // An edit that becomes that revision, as part of that step.
-pub data Rewrite { revision: Revision, step: Revision, places: Places }
+pub data Rewrite { revision: Revision, step: Revision, destinations: Destinations }
 
 // Whether `now` are the cells with those atoms made to them, and nothing else.
 pub spec fn Rewrite.makes(self, was: [Cell], atoms: [Atom], now: [Cell]) -> Bool {
@@ -22,30 +22,30 @@ pub spec fn Rewrite.makes(self, was: [Cell], atoms: [Atom], now: [Cell]) -> Bool
     and erased(stories_of(now), @step) == erased(stories_of(was), @step)
 }
 
-pub fn Rewrite.applied_to(self, all: Pages, change: [Part], page_size: PageSize) -> Pages {
+pub fn Rewrite.edit_pages(self, all: Pages, change: [Part], page_size: PageSize) -> Pages {
   proved require 0 < @step <= @revision and are_as_of(all, @revision - 1)
   proved require reach(atoms_of(change)) <= letters_of(joined(all)).size
   proved require typed_by(atoms_of(change)).size <= max_length
   claim are_as_of(result, @revision) and @makes(joined(all), atoms_of(change), joined(result))
 
-  placed_to = pages.holding(all, @places.furthest)
-  var out = Pages(), place = Place.new(), at = 0, deleted = 0
+  placed_to = pages.holding(all, @destinations.furthest)
+  var out = Pages(), bookmark = Bookmark.new(), at = 0, deleted = 0
   out.reserve(all.size)
   spec var done: [Atom] = []
-  while not place.has_read(change) {
-    invariant place.is_in(change) and done + place.rest(change) == atoms_of(change)
+  while not bookmark.has_read(change) {
+    invariant bookmark.is_in(change) and done + bookmark.rest(change) == atoms_of(change)
     invariant 0 <= at <= all.size and are_as_of(out, @revision)
     invariant @makes(joined(all[..at]), done, joined(out))
-    invariant place.has_read(change) or reach(done) == letters_of(joined(all[..at])).size
+    invariant bookmark.has_read(change) or reach(done) == letters_of(joined(all[..at])).size
 
-    (to, local) = next_stretch(all, at, placed_to, change, edit place)
+    (to, local) = next_stretch(all, at, placed_to, change, edit bookmark)
     spec (was, before) = (joined(all[at..to]), joined(out))
     if only_keeps(local) {
       proof keeping_makes(self, was, local)
       out.extend(all[at..to])
     } else {
       proof pages.cells_are_as_of(all[at..to], @revision - 1)
-      rewritten = @stretch(all[..at], cells_of(all[at..to]), local, deleted, at < placed_to)
+      rewritten = @edit_stretch(all[..at], cells_of(all[at..to]), local, deleted, at < placed_to)
       out.append(paginate(rewritten, @revision, page_size, out.size))
       deleted += changes.count_deleted(local)
     }
@@ -80,30 +80,30 @@ fn next_stretch(
   at: Size,
   placed_to: Size,
   change: [Part],
-  edit place: Place,
+  edit bookmark: Bookmark,
 ) -> (Size, Change) {
-  proved require at <= all.size and placed_to <= all.size and place.is_in(change)
+  proved require at <= all.size and placed_to <= all.size and bookmark.is_in(change)
   spec length = letters_of(joined(all[at..result.0])).size
-  claim at <= result.0 <= all.size and place.is_in(change)
-  claim atoms_of(result.1) + place.rest(change) == (old place).rest(change)
+  claim at <= result.0 <= all.size and bookmark.is_in(change)
+  claim atoms_of(result.1) + bookmark.rest(change) == (old bookmark).rest(change)
   claim reach(atoms_of(result.1)) <= length
-  claim place.has_read(change) or reach(atoms_of(result.1)) == length
+  claim bookmark.has_read(change) or reach(atoms_of(result.1)) == length
 
   to = min(at + 1, all.size)
-  var local = place.read(change, length_of(all[at..to]))
+  var local = bookmark.read(change, length_of(all[at..to]))
   if to >= placed_to or only_keeps(local) { return (to, local) }
-  local.append(place.read(change, length_of(all[to..placed_to])))
+  local.append(bookmark.read(change, length_of(all[to..placed_to])))
   (placed_to, local)
 }
 
 // Edits the cells that come after the pages `before`, in which it has deleted that many characters.
-fn Rewrite.stretch(
+fn Rewrite.edit_stretch(
   self,
   before: [Frozen<Page>],
   was: [Cell],
   change: [Part],
   deleted: Int,
-  has_places: Bool,
+  has_destinations: Bool,
 ) -> List<Cell> {
   proved require 0 < @step <= @revision and all_before(was, @revision)
   proved require reach(atoms_of(change)) <= letters_of(was).size
@@ -111,8 +111,8 @@ fn Rewrite.stretch(
   claim all_as_of(result, @revision) and @makes(was, atoms_of(change), result)
 
   var now = cells.edited(was, change, @revision)
-  if has_places {
-    now = @places.applied_to(now, @revision, before.sum(page => page.cells.size))
+  if has_destinations {
+    now = @destinations.move_typing(now, @revision, before.sum(page => page.cells.size))
   }
 
   proof stories.edit_is_erased(now, @revision)

@@ -4,7 +4,7 @@ part proofs/forgetting
 
 import ./cells { Cell, Deletion, Past, all_as_of, letters_of }
 import ./pages { PageSize, Pages, are_as_of, cells_of, joined, paginate }
-import ./runs { Runs }
+import ./pasts { PastCache }
 import ./terms { Revision }
 import ./proofs/stories { remembered, stories_of, story_of }
 
@@ -34,7 +34,7 @@ fn Horizon.changes(self, cell: Cell) -> Bool {
 }
 
 // Returns a revision's pages with those dropped. Any from before `oldest` are left as they are.
-pub fn Horizon.applied_to(
+pub fn Horizon.trim_pages(
   self,
   all: Pages,
   oldest: Revision,
@@ -76,18 +76,18 @@ fn Horizon.left_of(self, cells: [Cell], revision: Revision) -> List<Cell> {
   proved require all_as_of(cells, revision)
   claim @leaves(cells, result, revision)
 
-  var left = List<Cell>(), runs = Runs.new()
+  var left = List<Cell>(), cache = PastCache.new()
   left.reserve(cells.size)
   for at, cell in cells {
     invariant @leaves(cells[..at], left, revision)
-    invariant if runs.first is some((was, now)) { @trims(was, now) }
+    invariant if cache.first is some((was, now)) { @trims(was, now) }
 
     if @drops(cell) {
       proof leaves_both(self, cells[..at], left, [cell], [], revision)
       continue
     }
 
-    next = if @changes(cell) { runs.rewritten(cell, () => @trimmed(cell)) } else { cell }
+    next = if @changes(cell) { cache.rewritten(cell, () => @trimmed(cell)) } else { cell }
     proof one_trimmed(self, cell, next, revision)
     proof leaves_both(self, cells[..at], left, [cell], [next], revision)
     left.push(next)

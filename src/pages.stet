@@ -4,8 +4,8 @@ part proofs/pages
 
 import server/store
 import ./cells { Cell, all_as_of, text_of }
+import ./pasts
 import ./reversing { Reversal }
-import ./runs
 import ./terms { Revision }
 
 // A page never changes. An edit replaces it with one or more new ones, each with a new stamp.
@@ -72,7 +72,7 @@ pub fn paginate(
 pub fn Page.sharing_pasts(self) -> Page {
   claim result == self
 
-  Page { ..self, cells: runs.sharing_pasts(@cells) }
+  Page { ..self, cells: pasts.sharing_pasts(@cells) }
 }
 
 pub fn cells_of(pages: [Frozen<Page>]) -> List<Cell> {

@@ -5,7 +5,7 @@ import ./cells { Cell, before_edit, is_just_edited, letters_of, typed_by_others,
 import ./terms { Revision }
 
 // For each displaced insert, by the number of its first character, how many cells belong before it.
-pub data Places {
+pub data Destinations {
   past_any: Map<Int, Int> = Map(),
 
   // The same, for an insert that may only pass text whose typing is undone. If it passed deleted
@@ -14,13 +14,18 @@ pub data Places {
   furthest: Int = 0,
 }
 
-pub fn Places.add(edit self, typed: Int, place: Int, passes_deleted: Bool) {
-  edit places = if passes_deleted { @past_any } else { @past_undone }
-  places[typed] = max(place, places.get(typed) else 0)
-  @furthest = max(@furthest, place)
+pub fn Destinations.add(edit self, typed: Int, destination: Int, passes_deleted: Bool) {
+  edit destinations = if passes_deleted { @past_any } else { @past_undone }
+  destinations[typed] = max(destination, destinations.get(typed) else 0)
+  @furthest = max(@furthest, destination)
 }
 
-pub fn Places.applied_to(self, cells: [Cell], revision: Revision, skipped: Size) -> List<Cell> {
+pub fn Destinations.move_typing(
+  self,
+  cells: [Cell],
+  revision: Revision,
+  skipped: Size,
+) -> List<Cell> {
   claim letters_of(result) == letters_of(cells)
   claim if is_just_edited(cells, revision) {
     is_just_edited(result, revision)
@@ -32,11 +37,11 @@ pub fn Places.applied_to(self, cells: [Cell], revision: Revision, skipped: Size)
   placed(moved, revision, within_undone(moved, revision, @past_undone, skipped), skipped)
 }
 
-// Cuts each place short at the first older cell after its character whose typing stands.
+// Cuts each destination short at the first older cell after its character whose typing stands.
 fn within_undone(
   cells: [Cell],
   revision: Revision,
-  take places: Map<Int, Int>,
+  take destinations: Map<Int, Int>,
   skipped: Size,
 ) -> Map<Int, Int> {
   var typed = 0, done = 0
@@ -45,14 +50,16 @@ fn within_undone(
       typed += 1
     } else if cell.undone_in() is none {
       for number in done..typed {
-        if edit places.get(number) is some(place) { place = min(place, skipped + at - typed) }
+        if edit destinations.get(number) is some(destination) {
+          destination = min(destination, skipped + at - typed)
+        }
       }
 
       done = typed
     }
   }
 
-  places
+  destinations
 }
 
 pub spec fn older_than(cells: [Cell], revision: Revision) -> [Cell] {
@@ -70,11 +77,12 @@ pub spec fn depths(cells: [Cell], revision: Revision) -> [Int] {
     + if last.typed_in == revision { [older_than(before, revision).size] } else { [] }
 }
 
-// Whether the older cell at that index is hidden, and belongs before a character with that place.
-pub spec fn goes_ahead(older: [Cell], index: Int, place: Int?, skipped: Int) -> Bool {
+// Whether the older cell at that index is hidden, and belongs before a character with that
+// destination.
+pub spec fn goes_ahead(older: [Cell], index: Int, destination: Int?, skipped: Int) -> Bool {
   older.get(index) is some(cell)
     and not cell.is_shown()
-    and place is some(it)
+    and destination is some(it)
     and skipped + index < it
 }
 
@@ -85,24 +93,24 @@ pub spec fn is_placed(
   was: [Int],
   now: [Int],
   older: [Cell],
-  place: Int?,
+  destination: Int?,
   skipped: Int,
 ) -> Bool {
   (some(from), some(to)) = (was.get(typed), now.get(typed)) else return false
   start = max(from, now.get(typed - 1) else 0)
   start <= to
-    and not goes_ahead(older, to, place, skipped)
-    and every index in start..to { goes_ahead(older, index, place, skipped) }
+    and not goes_ahead(older, to, destination, skipped)
+    and every index in start..to { goes_ahead(older, index, destination, skipped) }
 }
 
 // `cells.edited` leaves typing in front of the hidden cells at its place. This moves it along
 // until, for each character that `revision` typed, the number of older cells before it has reached
-// the one that `places` gives. That counts the `skipped` cells that come before these. It never
-// passes a cell that's shown, or its own earlier characters.
+// the one that `destinations` gives. That counts the `skipped` cells that come before these. It
+// never passes a cell that's shown, or its own earlier characters.
 pub fn placed(
   cells: [Cell],
   revision: Revision,
-  places: Map<Int, Int>,
+  destinations: Map<Int, Int>,
   skipped: Size,
 ) -> List<Cell> {
   claim letters_of(result) == letters_of(cells)
@@ -116,7 +124,7 @@ pub fn placed(
   spec was = depths(cells, revision)
   claim older_than(result, revision) == all_older and result.size == cells.size
   claim every number in 0..was.size {
-    is_placed(number, was, depths(result, revision), all_older, places.get(number), skipped)
+    is_placed(number, was, depths(result, revision), all_older, destinations.get(number), skipped)
   }
 
   var out = List<Cell>(), typed = List<Cell>(), done = 0
@@ -127,12 +135,12 @@ pub fn placed(
     invariant older_than(out, revision) == older_than(cells[..at], revision)
     invariant now.size == done and depths(cells[..at], revision).size == typed.size
     invariant every number in 0..done {
-      is_placed(number, was, now, all_older, places.get(number), skipped)
+      is_placed(number, was, now, all_older, destinations.get(number), skipped)
     }
 
     invariant done == typed.size
       or every index in max(was.get(done) else 0, now.last() else 0)..passed {
-        goes_ahead(all_older, index, places.get(done), skipped)
+        goes_ahead(all_older, index, destinations.get(done), skipped)
       }
 
     invariant done <= typed.size and every it in typed { it.typed_in == revision }
@@ -159,9 +167,10 @@ pub fn placed(
     prove all_older.get(passed) == cell
     var ready = done
     while ready < typed.size
-        and (cell.is_shown() or not (places.get(ready) is some(place) and older < place)) {
+        and (cell.is_shown()
+          or not (destinations.get(ready) is some(destination) and older < destination)) {
       invariant done <= ready <= typed.size and every number in done..ready {
-        not goes_ahead(all_older, passed, places.get(number), skipped)
+        not goes_ahead(all_older, passed, destinations.get(number), skipped)
       }
 
       ready += 1
@@ -169,14 +178,14 @@ pub fn placed(
 
     proof pass_one(out, typed[done..ready], typed[ready..], cell, revision)
     prove typed[done..] == typed[done..ready] + typed[ready..]
-    proof place_some(out, typed[done..ready], revision, was, all_older, places, skipped)
+    proof place_some(out, typed[done..ready], revision, was, all_older, destinations, skipped)
     out.extend(typed[done..ready])
     out.push(cell)
     done = ready
   }
 
   proof undo_removes(typed[done..], revision)
-  proof place_some(out, typed[done..], revision, was, all_older, places, skipped)
+  proof place_some(out, typed[done..], revision, was, all_older, destinations, skipped)
   out.extend(typed[done..])
   out
 }

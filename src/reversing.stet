@@ -4,7 +4,7 @@ part proofs/reversing
 import ./cells { Cell, Deletion, Past, all_as_of, all_before, text_of }
 import ./changes { Change, Part, atoms_of }
 import ./pages { PageSize, Pages, are_as_of, joined, paginate }
-import ./runs { Runs }
+import ./pasts { PastCache }
 import ./terms { Revision }
 import ./proofs/atoms { Atom, applied, reach, repeated }
 import ./proofs/stories { atoms_for, stories_of, story_of }
@@ -48,7 +48,7 @@ spec fn Reversal.turns(self, was: Cell, now: Cell, revision: Revision) -> Bool {
 
 // Reverses what the step did to a cell, whose deletion by that step mustn't be plain. If this takes
 // the cell out of the text, it gets that number.
-fn Reversal.applied_to(self, cell: Cell, revision: Revision, number: Int) -> Cell {
+fn Reversal.reverse_cell(self, cell: Cell, revision: Revision, number: Int) -> Cell {
   proved require @target() > 0 and revision > 0 and cell.is_as_of(revision - 1)
   proved require not (self is :undo(step) and cell.plain_deletion() == step)
   claim @turns(cell, result, revision)
@@ -80,7 +80,7 @@ fn Reversal.applied_to(self, cell: Cell, revision: Revision, number: Int) -> Cel
 // Returns the pages once `revision` has made that reversal, the change that does so too, and the
 // oldest revision that had taken out anything that's now back. Only the pages that it touches are
 // rewritten.
-pub fn Reversal.applied_to_pages(
+pub fn Reversal.reverse_pages(
   self,
   all: Pages,
   revision: Revision,
@@ -155,25 +155,25 @@ fn reversed(
   claim progress.atoms()
     == (old progress).atoms() + atoms_for(stories_of(cells), reversal, revision)
 
-  var out = List<Cell>(), runs = Runs.new()
+  var out = List<Cell>(), cache = PastCache.new()
   out.reserve(cells.size)
   for at, cell in cells {
     // The cells so far have been reversed, and the change has gained just their atoms.
     invariant stories_of(out) == stories.after(stories_of(cells[..at]), reversal, revision)
     invariant progress.atoms()
       == (old progress).atoms() + atoms_for(stories_of(cells[..at]), reversal, revision)
-    invariant if runs.first is some((was, now)) { reversal.turns(was, now, revision) }
+    invariant if cache.first is some((was, now)) { reversal.turns(was, now, revision) }
 
     is_plain = reversal is :undo(step) and cell.plain_deletion() == step
     if is_plain { progress.plain += 1 }
 
     var next = cell
     if reversal.touches(cell) {
-      proof turns_alike(runs.first, cell.char, reversal, revision)
-      next = runs.rewritten(cell, () => {
+      proof turns_alike(cache.first, cell.char, reversal, revision)
+      next = cache.rewritten(cell, () => {
         listed = if is_plain { cell.listing(reversal.target(), progress.plain) } else { cell }
         proof listing_keeps_story(cell, listed, reversal.target(), revision - 1)
-        reversal.applied_to(listed, revision, progress.removed + 1)
+        reversal.reverse_cell(listed, revision, progress.removed + 1)
       })
     }
 

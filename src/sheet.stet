@@ -8,7 +8,7 @@ import ./editing { Rewrite }
 import ./forgetting { Horizon }
 import ./origins { Origin }
 import ./pages { Hidden, PageSize, Pages, are_as_of, joined, length_of }
-import ./placing { Places }
+import ./placing { Destinations }
 import ./reversing { Reversal }
 import ./terms { Refusal, Revision, max_length }
 import ./proofs/atoms { applied, reach }
@@ -152,8 +152,13 @@ pub fn Sheet.edited(
 
   proof pages.cells_are_as_of(@pages, @revision())
   revision = @next_revision()
-  rewrite = Rewrite { revision, step: continued else revision, places: @places_of(anchors) }
-  var next = @followed_by(revision, rewrite.applied_to(@pages, change, @page_size))
+  rewrite = Rewrite {
+    revision,
+    step: continued else revision,
+    destinations: @destinations_of(anchors),
+  }
+
+  var next = @followed_by(revision, rewrite.edit_pages(@pages, change, @page_size))
   if continued is not none { next.heading.has_steps = true }
   spec (whole, mark) = (next.stories(), continued else next.revision())
   next.forget_oldest(changes.count_deleted(change))
@@ -164,10 +169,10 @@ pub fn Sheet.edited(
   next
 }
 
-fn Sheet.places_of(self, anchors: Anchors) -> Places {
-  var places = Places {}
-  if anchors.displaced.is_empty() { return places }
-  oldest = anchors.by_revision.keys().min() else return places
+fn Sheet.destinations_of(self, anchors: Anchors) -> Destinations {
+  var destinations = Destinations {}
+  if anchors.displaced.is_empty() { return destinations }
+  oldest = anchors.by_revision.keys().min() else return destinations
   var found = Map<Revision, List<(Hidden, Bool)>>()
   pages.each_hidden(@pages, oldest, (cell, hidden) => {
     if anchors.by_revision.has(hidden.revision) {
@@ -183,11 +188,11 @@ fn Sheet.places_of(self, anchors: Anchors) -> Places {
       // The character that it was typed after may be back in the text, or have been forgotten.
       count = removed.partition_point(it => it.0.number <= anchor.deleted)
       (hidden, passes_deleted) = removed[..count].last() else continue
-      places.add(anchor.typed, hidden.index + 1, passes_deleted)
+      destinations.add(anchor.typed, hidden.index + 1, passes_deleted)
     }
   }
 
-  places
+  destinations
 }
 
 // ## Undoing and redoing
@@ -242,7 +247,7 @@ pub fn Sheet.reversed(self, reversal: Reversal) -> (Sheet, Change, List<Origin>)
   claim if succeeds { result.0.can_redo(result.0.revision()) }
 
   revision = @next_revision()
-  (all, change, oldest) = reversal.applied_to_pages(@pages, revision, @page_size)
+  (all, change, oldest) = reversal.reverse_pages(@pages, revision, @page_size)
   has_steps = @heading.has_steps or reversal is :redo(_)
   restores = if has_steps and oldest is some(from) {
     origins.origins_of(@pages, all, from)
@@ -273,7 +278,7 @@ fn Sheet.forget_oldest(edit self, removed: Int) {
   @heading.count(removed, @kept)
   @heading.forgotten_through = max(@heading.forgotten_through, last_step)
   if last_step > 0 or @heading.undos_forgotten_through != was {
-    @pages = @heading.horizon().applied_to(@pages, 0, @revision(), @page_size)
+    @pages = @heading.horizon().trim_pages(@pages, 0, @revision(), @page_size)
   }
 }
 
@@ -284,7 +289,7 @@ pub fn Sheet.discard(edit self, undos: Set<Revision>) {
   claim remembered(@stories(), horizon) == remembered((old self).stories(), horizon)
 
   oldest = undos.keys().min() else return
-  @pages = Horizon { discarded: undos }.applied_to(@pages, oldest, @revision(), @page_size)
+  @pages = Horizon { discarded: undos }.trim_pages(@pages, oldest, @revision(), @page_size)
 }
 
 // Once the count passes `kept`, the undos up to where it began are forgotten, and it begins again.

@@ -21,16 +21,16 @@ proof fn counted_after_skipping(spans: [Span], skipped: Int, number: Int, count:
 proof fn deleted_in_part(change: [Part], index: Int, at: Int) {
   require 0 <= index < change.size and change[index] is :delete(_)
 
-  spec (done, run) = (atoms_of(change[..index]), change[index].atoms())
+  spec (done, part) = (atoms_of(change[..index]), change[index].atoms())
 
-  require reach(done) <= at < reach(done) + run.size
+  require reach(done) <= at < reach(done) + part.size
 
   claim deleted_before(atoms_of(change), at) == done.count_of(:delete) + at - reach(done)
 
-  prove atoms_of(change) == done + run + atoms_of(change[index + 1..])
-  landing.deletes_in_both(done + run, atoms_of(change[index + 1..]), at)
-  landing.deletes_in_both(done, run, at)
-  landing.in_one_run(run, at - reach(done))
+  prove atoms_of(change) == done + part + atoms_of(change[index + 1..])
+  landing.deletes_in_both(done + part, atoms_of(change[index + 1..]), at)
+  landing.deletes_in_both(done, part, at)
+  landing.in_one_part(part, at - reach(done))
 }
 
 pub proof fn inserts_are_spots(change: [Part]) {
@@ -43,7 +43,7 @@ pub proof fn inserts_are_spots(change: [Part]) {
   if change.last() is some(last) {
     before = change[..change.size - 1]
     inserts_are_spots(before)
-    landing.in_one_run(last.atoms(), 0)
+    landing.in_one_part(last.atoms(), 0)
     prove every insert in inserts_of(change) {
       spot(atoms_of(change), insert.typed) == insert.at
     } by {
@@ -64,7 +64,7 @@ pub spec fn insert_holding(change: [Part], typed: Int) -> Insert {
   before = atoms_of(change[..change.size - 1])
   prove atoms_of(change) == before + last.atoms()
   landing.spot_in_both(before, last.atoms(), max(typed, 0))
-  landing.in_one_run(last.atoms(), typed - typed_by(before).size)
+  landing.in_one_part(last.atoms(), typed - typed_by(before).size)
   if typed < typed_by(before).size { return insert_holding(change[..change.size - 1], typed) }
   Insert { typed: typed_by(before).size, at: reach(before) }
 }

@@ -1,5 +1,5 @@
 // What a change means, a character at a time, and why shifting makes every copy agree. This is only
-// for proofs. changes.stet proves that its code, which works on whole runs, does just this.
+// for proofs. changes.stet proves that its code, which works on whole parts, does just this.
 import ../changes { Turn, Waits }
 
 // What a change does to one character.
@@ -152,7 +152,7 @@ pub proof fn fill_alike(atoms: [Atom], others: [Atom], typed: [Char]) {
   }
 }
 
-// ## Shifting a whole run at once
+// ## Shifting a whole part at once
 
 pub proof fn shift_own_typing(mine: [Atom], theirs: [Atom], tie: Tie, count: Int) {
   require 0 <= count <= mine.size
@@ -193,7 +193,7 @@ pub proof fn shift_past_text(mine: [Atom], theirs: [Atom], tie: Tie, count: Int,
   }
 }
 
-// ## Applying a whole run at once
+// ## Applying a whole part at once
 
 proof fn apply_keeps(count: Int, rest: [Atom], text: [Char]) {
   require 0 <= count <= text.size

@@ -262,21 +262,21 @@ pub proof fn deletes_in_both(first: [Atom], second: [Atom], at: Int) {
 }
 
 // For atoms that are all of one kind.
-pub proof fn in_one_run(run: [Atom], at: Int) {
-  claim if every atom in run { atom is :delete } {
-    deletes(run, at) == (0 <= at < run.size)
-      and deleted_before(run, at) == min(max(at, 0), run.size)
+pub proof fn in_one_part(part: [Atom], at: Int) {
+  claim if every atom in part { atom is :delete } {
+    deletes(part, at) == (0 <= at < part.size)
+      and deleted_before(part, at) == min(max(at, 0), part.size)
   }
 
-  claim if every atom in run { atom is not :delete } { not deletes(run, at) }
-  claim if every atom in run { atom is :insert(_) } {
-    spot(run, at) == 0 and typed_by(run).size == run.size
+  claim if every atom in part { atom is not :delete } { not deletes(part, at) }
+  claim if every atom in part { atom is :insert(_) } {
+    spot(part, at) == 0 and typed_by(part).size == part.size
   }
 
-  claim if every atom in run { atom is not :insert(_) } { typed_by(run).size == 0 }
+  claim if every atom in part { atom is not :insert(_) } { typed_by(part).size == 0 }
 
-  if run.size > 0 {
-    in_one_run(run[1..], at)
-    in_one_run(run[1..], at - 1)
+  if part.size > 0 {
+    in_one_part(part[1..], at)
+    in_one_part(part[1..], at - 1)
   }
 }

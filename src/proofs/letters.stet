@@ -83,7 +83,7 @@ pub proof fn remark_typing(atoms: [Atom], text: [Letter], was: Revision, now: Re
   }
 }
 
-// ## Tracing a whole run at once
+// ## Tracing a whole part at once
 
 pub proof fn trace_keeps(count: Int, rest: [Atom], text: [Letter], mark: Revision) {
   require 0 <= count <= text.size

@@ -16,7 +16,7 @@ proof fn place_some(
   revision: Revision,
   was: [Int],
   older: [Cell],
-  places: Map<Int, Int>,
+  destinations: Map<Int, Int>,
   skipped: Int,
 ) {
   spec (now, passed) = (depths(out, revision), older_than(out, revision).size)
@@ -25,22 +25,22 @@ proof fn place_some(
   require every cell in typed { cell.typed_in == revision }
   require ready <= was.size <= Int.max_value()
   require every number in 0..done {
-    is_placed(number, was, now, older, places.get(number), skipped)
+    is_placed(number, was, now, older, destinations.get(number), skipped)
   }
 
   require every number in done..ready {
-    was[number] <= passed and not goes_ahead(older, passed, places.get(number), skipped)
+    was[number] <= passed and not goes_ahead(older, passed, destinations.get(number), skipped)
   }
 
   require done == ready or every index in max(was[done], now.last() else 0)..passed {
-    goes_ahead(older, index, places.get(done), skipped)
+    goes_ahead(older, index, destinations.get(done), skipped)
   }
 
   spec next = depths(out + typed, revision)
   claim next == now + typed.map(_ => passed)
     and older_than(out + typed, revision) == older_than(out, revision)
   claim every number in 0..ready {
-    is_placed(number, was, next, older, places.get(number), skipped)
+    is_placed(number, was, next, older, destinations.get(number), skipped)
   }
 }
 

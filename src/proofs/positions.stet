@@ -65,11 +65,11 @@ pub proof fn source_of_both(first: [Atom], second: [Atom], at: Int) {
 }
 
 // For atoms that are all of one kind.
-pub proof fn source_in_run(run: [Atom], at: Int) {
-  require 0 <= at < run.size
+pub proof fn source_in_part(part: [Atom], at: Int) {
+  require 0 <= at < part.size
 
-  claim if every atom in run { atom is :keep } { source(run, at) == at }
-  claim if every atom in run { atom is :insert(_) } { source(run, at) is none }
+  claim if every atom in part { atom is :keep } { source(part, at) == at }
+  claim if every atom in part { atom is :insert(_) } { source(part, at) is none }
 
-  if at > 0 { source_in_run(run[1..], at - 1) }
+  if at > 0 { source_in_part(part[1..], at - 1) }
 }

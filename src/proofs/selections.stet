@@ -57,5 +57,5 @@ proof fn part_acts_at_end(done: [Atom], part: Part, at: Int) {
     }
 
   positions.source_of_both(done, part.atoms(), at)
-  if 0 <= at - start < size { positions.source_in_run(part.atoms(), at - start) }
+  if 0 <= at - start < size { positions.source_in_part(part.atoms(), at - start) }
 }

@@ -86,8 +86,8 @@ pub fn move_ends(ends: (Int, Int), atoms: [Atom], is_own: Bool) -> (Int, Int) {
 }
 
 // A generated part, which `change_for` fits to a text.
-pub type Run = Int where 1 <= it <= 4
-pub type Stroke = keep(Run) | insert(Run) | delete(Run)
+pub type Length = Int where 1 <= it <= 4
+pub type Stroke = keep(Length) | insert(Length) | delete(Length)
 
 // Returns a change that fits a text of that length, and types characters from `first_char` on.
 pub fn change_for(strokes: [Stroke], length: Int, first_char: Char) -> Change {
