@@ -5,8 +5,8 @@
 // that writer's own edits. The next edit is then shifted past those.
 part proofs/merging
 
-import ./anchors { Anchors, Cut, Span, inserts_of, number_at }
 import ./changes { Change, Part, Waits, atoms_of, shift }
+import ./notes { Cut, Notes, Span, inserts_of, notes_on, number_at }
 import ./origins { Origin }
 import ./terms { Refusal, Revision }
 import ./proofs/atoms { Atom, Tie, applied, reach }
@@ -230,14 +230,14 @@ pub spec fn cancel_out(revisions: [Unseen]) -> Bool {
 }
 
 // An insert waits for all of an edit or for none, but only for some of the text that's put back.
-fn Unseen.waits_if_restoring(self, noted: Anchors) -> Waits? {
+fn Unseen.waits_if_restoring(self, noted: Notes) -> Waits? {
   if @undoes is some(undone) { return noted.waits_for_undo(undone) }
   if @restores.is_empty() { none } else { noted.waits_for_origins(@restores) }
 }
 
 // Returns the change as it applies after those revisions, those as they apply after the change, and
 // where its inserts were made among what they deleted.
-pub fn merge(change: [Part], unseen: [Unseen]) -> (Change, List<Unseen>, Anchors) {
+pub fn merge(change: [Part], unseen: [Unseen]) -> (Change, List<Unseen>, Notes) {
   claim if succeeds { always_agree(change, unseen, result.0, result.1) }
   claim succeeds or fails Refusal.too_far_behind
   claim if succeeds { total_weight(result.1) <= max_arriving_weight }
@@ -274,7 +274,7 @@ pub fn merge(change: [Part], unseen: [Unseen]) -> (Change, List<Unseen>, Anchors
     }
   }
 
-  var shifted = copy change, arriving = List<Unseen>(), noted = Anchors.new()
+  var shifted = copy change, arriving = List<Unseen>(), noted = Notes.new()
   var weight_shifted = 0, arriving_weight = 0
   for at, other in unseen {
     invariant arriving_weight == total_weight(arriving) and arriving_weight <= max_arriving_weight
@@ -304,15 +304,15 @@ pub fn merge(change: [Part], unseen: [Unseen]) -> (Change, List<Unseen>, Anchors
     weight_shifted += weight(shifted) + 8 * shifted.size * other.restores.size
     if weight_shifted > max_weight_shifted { fail Refusal.too_far_behind }
 
-    cuts = anchors.cuts_of(other.change, other.also_deleted)
+    cuts = notes.cuts_of(other.change, other.also_deleted)
     spec had_noted = noted
-    noted.note(shifted, other.revision, cuts)
+    noted.record(shifted, other.revision, cuts)
     restoring = other.waits_if_restoring(noted)
     waits = restoring else noted.displaced
     on_arrival = Unseen {
       ..other,
       change: shift(other.change, shifted, :earlier, waits),
-      also_deleted: anchors.with_overlap(other.also_deleted, shifted, cuts),
+      also_deleted: notes.with_overlap(other.also_deleted, shifted, cuts),
     }
 
     arriving_weight += on_arrival.weight()

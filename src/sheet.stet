@@ -1,11 +1,11 @@
 // A document's text at one revision.
 part proofs/sheet
 
-import ./anchors { Anchors }
 import ./cells { Cell, letters_of, text_of }
 import ./changes { Change, Part, atoms_of }
 import ./editing { Rewrite }
 import ./forgetting { Horizon }
+import ./notes { Notes }
 import ./origins { Origin }
 import ./pages { Hidden, PageSize, Pages, are_as_of, joined, length_of }
 import ./placing { Destinations }
@@ -112,12 +112,12 @@ fn Sheet.followed_by(self, revision: Revision, take all: Pages) -> Sheet {
 // ## Editing
 
 // Returns the next revision, which has this change. Its inserts go in front of any deleted text at
-// their places, except as far as `anchors` says that they were made inside it. It starts a step,
+// their places, except as far as `notes` says that they were made inside it. It starts a step,
 // unless one is `continued`.
 pub fn Sheet.edited(
   self,
   change: [Part],
-  anchors: Anchors = Anchors.new(),
+  notes: Notes = Notes.new(),
   continued: Revision? = none,
 ) -> Sheet {
   require 0 < (continued else 1) and (continued else 0) <= @revision()
@@ -155,7 +155,7 @@ pub fn Sheet.edited(
   rewrite = Rewrite {
     revision,
     step: continued else revision,
-    destinations: @destinations_of(anchors),
+    destinations: @destinations_of(notes),
   }
 
   var next = @followed_by(revision, rewrite.edit_pages(@pages, change, @page_size))
@@ -169,26 +169,26 @@ pub fn Sheet.edited(
   next
 }
 
-fn Sheet.destinations_of(self, anchors: Anchors) -> Destinations {
+fn Sheet.destinations_of(self, notes: Notes) -> Destinations {
   var destinations = Destinations {}
-  if anchors.displaced.is_empty() { return destinations }
-  oldest = anchors.by_revision.keys().min() else return destinations
+  if notes.displaced.is_empty() { return destinations }
+  oldest = notes.by_revision.keys().min() else return destinations
   var found = Map<Revision, List<(Hidden, Bool)>>()
   pages.each_hidden(@pages, oldest, (cell, hidden) => {
-    if anchors.by_revision.has(hidden.revision) {
+    if notes.by_revision.has(hidden.revision) {
       passes_deleted = @heading.has_steps or cell.deleted_by() is not none
       found.get_or_insert(hidden.revision, []).push((hidden, passes_deleted))
     }
   })
 
   for revision, removed in found {
-    for anchor in anchors.by_revision.get(revision) else panic("only these were looked for") {
-      if not anchors.displaced.has(anchor.typed) { continue }
+    for note in notes.by_revision.get(revision) else panic("only these were looked for") {
+      if not notes.displaced.has(note.typed) { continue }
 
       // The character that it was typed after may be back in the text, or have been forgotten.
-      count = removed.partition_point(it => it.0.number <= anchor.deleted)
+      count = removed.partition_point(it => it.0.number <= note.deleted)
       (hidden, passes_deleted) = removed[..count].last() else continue
-      destinations.add(anchor.typed, hidden.index + 1, passes_deleted)
+      destinations.add(note.typed, hidden.index + 1, passes_deleted)
     }
   }
 

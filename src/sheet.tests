@@ -115,17 +115,17 @@ test "undoing a deletion leaves just the typing that crossed it, wherever the pa
   text = "abcdefghijklmnop"
   deletion = change_for(deleting.filter(it => it is not :insert(_)), text.size, '一')
   insertion = change_for(inserting.filter(it => it is not :delete(_)), text.size, '가')
-  (shifted, _, anchors) = merging.merge(insertion, [Unseen { revision: 2, change: deletion }])
+  (shifted, _, notes) = merging.merge(insertion, [Unseen { revision: 2, change: deletion }])
   var sheet = Sheet.new(page_size: each(1, 3, 1_024))
-  sheet = sheet.edited([typing(text)]).edited(deletion).edited(shifted, anchors)
+  sheet = sheet.edited([typing(text)]).edited(deletion).edited(shifted, notes)
   expect undo(edit sheet, 2) == model.apply(model.atoms_of(insertion), text)
 }
 
 // Earlier versions dropped a deleted cell when its typing was undone.
 test "typing still finds a place in a deletion that was saved with too few cells" {
   deletion = Unseen { revision: 2, change: [:keep(1), :delete(4)] }
-  (shifted, _, anchors) = merging.merge([:keep(4), typing("X")], [deletion])
-  var sheet = sheet_after([[typing("abcf")], [:keep(1), :delete(2)]]).edited(shifted, anchors)
+  (shifted, _, notes) = merging.merge([:keep(4), typing("X")], [deletion])
+  var sheet = sheet_after([[typing("abcf")], [:keep(1), :delete(2)]]).edited(shifted, notes)
   expect undo(edit sheet, 2) == "abcXf"
 }
 

@@ -285,11 +285,11 @@ pub fn State.make_edit(
   if @check_seq(seat, writer, seq) is :resent { return :duplicate }
   @check_seen(seat, writer, seen)
 
-  (shifted, unseen, anchors) = merging.merge(change, @backlog(seat, writer, seen).revisions)
+  (shifted, unseen, notes) = merging.merge(change, @backlog(seat, writer, seen).revisions)
   spec (saved, arriving) = (shifted, unseen)
   proof fits_if_in_sync(self, seat, seen, change, saved, arriving)
   continued = if continues { @open_step(seat, writer) } else { none }
-  var next = sheet.edited(shifted, anchors, continued)
+  var next = sheet.edited(shifted, notes, continued)
   next.discard(@latest_undos(seat, writer))
   action: Action = if continued is some(step) {
     :continued(step)

@@ -180,12 +180,12 @@ proof fn only_cuts_displace(change: [Part], other: [Part], cuts: [Cut], was: Wai
 
   require reach(atoms_of(change)) <= Int.max_value()
   require every typed: Int {
-    anchors.is_displaced(inserts_of(change), cuts, typed) or now.get(typed) == was.get(typed)
+    notes.is_displaced(inserts_of(change), cuts, typed) or now.get(typed) == was.get(typed)
   }
 
   claim displaces_fairly(atoms_of(change), atoms_of(other), was, now)
 
-  anchors.inserts_are_spots(change)
+  notes.inserts_are_spots(change)
 }
 
 proof fn goes_first_again(
@@ -229,7 +229,7 @@ spec fn is_on_way_back(
   unseen: [Unseen],
   count: Int,
   shifted: [Part],
-  noted: Anchors,
+  noted: Notes,
 ) -> Bool {
   deletion = unseen.first() else return false
   (mine, now) = (atoms_of(change), atoms_of(shifted))
@@ -253,7 +253,7 @@ spec fn knows_its_place(mine: [Atom], deletion: [Atom], now: [Atom], notes: [(In
 
 proof fn past_the_deletion(change: [Part], deletion: [Part], cuts: [Cut], waits: Waits) {
   spec (mine, theirs, tie) = (atoms_of(change), atoms_of(deletion), Tie { turn: :later, waits })
-  spec notes = anchors.anchors_of(inserts_of(change), cuts)
+  spec taken = notes_on(inserts_of(change), cuts)
 
   require every atom in theirs { atom is not :insert(_) }
   require reach(mine) <= Int.max_value()
@@ -261,11 +261,11 @@ proof fn past_the_deletion(change: [Part], deletion: [Part], cuts: [Cut], waits:
     number_at(cuts, at) == if deletes(theirs, at) { deleted_before(theirs, at) } else { none }
   }
 
-  claim knows_its_place(mine, theirs, atoms.shifted(mine, theirs, tie), notes)
+  claim knows_its_place(mine, theirs, atoms.shifted(mine, theirs, tie), taken)
 
-  anchors.inserts_are_spots(change)
+  notes.inserts_are_spots(change)
   prove every insert in inserts_of(change) {
-    anchors.number_before(cuts, insert.at)
+    notes.number_before(cuts, insert.at)
       == if deleted_before(theirs, insert.at) > 0 {
         deleted_before(theirs, insert.at) - 1
       } else {
@@ -275,7 +275,7 @@ proof fn past_the_deletion(change: [Part], deletion: [Part], cuts: [Cut], waits:
     numbers_count(cuts, theirs, insert.at)
   }
 
-  prove every note in notes { note.1 == deleted_before(theirs, spot(mine, note.0)) }
+  prove every note in taken { note.1 == deleted_before(theirs, spot(mine, note.0)) }
   prove every typed in 0..typed_by(mine).size {
     spot(atoms.shifted(mine, theirs, tie), typed)
       == spot(mine, typed) - deleted_before(theirs, spot(mine, typed))
@@ -285,13 +285,13 @@ proof fn past_the_deletion(change: [Part], deletion: [Part], cuts: [Cut], waits:
   }
 
   prove every typed in 0..typed_by(mine).size {
-    deleted_before(theirs, spot(mine, typed)) == 0 or any note in notes {
+    deleted_before(theirs, spot(mine, typed)) == 0 or any note in taken {
       0 <= note.0 <= typed and spot(mine, note.0) == spot(mine, typed)
     }
   } by {
-    spec insert = anchors.insert_holding(change, typed)
+    spec insert = notes.insert_holding(change, typed)
     prove deleted_before(theirs, insert.at) == 0
-      or notes.has((insert.typed, deleted_before(theirs, insert.at)))
+      or taken.has((insert.typed, deleted_before(theirs, insert.at)))
   }
 }
 
@@ -304,7 +304,7 @@ proof fn numbers_count(cuts: [Cut], theirs: [Atom], at: Int) {
 
   decreases max(at, 0)
 
-  claim anchors.number_before(cuts, at)
+  claim notes.number_before(cuts, at)
     == if deleted_before(theirs, at) > 0 { deleted_before(theirs, at) - 1 } else { none }
 
   if at > 0 {

@@ -1,5 +1,5 @@
 // Why the cuts and the notes have the numbers that the protocol gives.
-part of anchors
+part of notes
 
 // Counting has reached `number`, by passing `count` characters and the first `skipped` spans.
 spec fn has_skipped(spans: [Span], skipped: Int, number: Int, count: Int) -> Bool {

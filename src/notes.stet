@@ -1,6 +1,6 @@
-// Shifting an insert past a deletion loses its place in the deleted passage. This remembers that
-// place, as a count of the characters that the revision deleted before it.
-part proofs/anchors
+// Shifting an insert past a deletion loses its place in the deleted passage. A note remembers that
+// place, as a client's notes do.
+part proofs/notes
 
 import ./changes { Count, Part, Waits, atoms_of }
 import ./origins { Origin }
@@ -181,11 +181,11 @@ pub fn with_overlap(also_deleted: [Span], change: [Part], cuts: [Cut]) -> List<S
 
 // An insert, which starts at the character numbered `typed` of all that its edit types, was made
 // after the first `deleted` characters that some revision deleted.
-pub data Anchor { typed: Int, deleted: Int }
+pub data Note { typed: Int, deleted: Int }
 
 // Where an edit's inserts were made, among what's been deleted since.
-pub type Anchors {
-  pub readonly by_revision: Map<Revision, List<Anchor>> = Map(),
+pub type Notes {
+  pub readonly by_revision: Map<Revision, List<Note>> = Map(),
 
   // The inserts that have lost the character just before them. Such an insert was made beyond the
   // start of some deleted text, and new typing belongs in front of that. So these are the waits for
@@ -193,7 +193,7 @@ pub type Anchors {
   pub readonly displaced: Waits = Map(),
 }
 
-pub fn Anchors.new() -> Anchors { Anchors {} }
+pub fn Notes.new() -> Notes { Notes {} }
 
 // One insert of a change: the number of its first character, and its position in the old text.
 pub spec data Insert { typed: Int, at: Int }
@@ -207,7 +207,7 @@ pub spec fn inserts_of(change: [Part]) -> [Insert] {
 
 // For each insert that has any of the cuts before it, its first character, and one more than the
 // number of the last character that's cut before it.
-pub spec fn anchors_of(inserts: [Insert], cuts: [Cut]) -> [(Int, Int)] {
+pub spec fn notes_on(inserts: [Insert], cuts: [Cut]) -> [(Int, Int)] {
   inserts.flat_map(insert => if number_before(cuts, insert.at) is some(number) {
     [(insert.typed, number + 1)]
   } else {
@@ -215,9 +215,9 @@ pub spec fn anchors_of(inserts: [Insert], cuts: [Cut]) -> [(Int, Int)] {
   })
 }
 
-pub spec fn Anchors.noted_for(self, revision: Revision) -> [(Int, Int)] {
-  anchors = @by_revision.get(revision) else return []
-  anchors.map(anchor => (anchor.typed, anchor.deleted))
+pub spec fn Notes.noted_for(self, revision: Revision) -> [(Int, Int)] {
+  notes = @by_revision.get(revision) else return []
+  notes.map(note => (note.typed, note.deleted))
 }
 
 // Whether one of the inserts starts with that character, straight after one that's cut.
@@ -226,12 +226,11 @@ pub spec fn is_displaced(inserts: [Insert], cuts: [Cut], typed: Int) -> Bool {
 }
 
 // Notes where the inserts of a change are among a revision's cuts in the same text.
-pub fn Anchors.note(edit self, change: [Part], revision: Revision, cuts: [Cut]) {
+pub fn Notes.record(edit self, change: [Part], revision: Revision, cuts: [Cut]) {
   proved require are_in_order(cuts)
   claim reach(atoms_of(change)) <= Int.max_value()
     and typed_by(atoms_of(change)).size <= Int.max_value()
-  claim @noted_for(revision)
-    == (old self).noted_for(revision) + anchors_of(inserts_of(change), cuts)
+  claim @noted_for(revision) == (old self).noted_for(revision) + notes_on(inserts_of(change), cuts)
   claim every other: Revision {
     other == revision or @noted_for(other) == (old self).noted_for(other)
   }
@@ -251,7 +250,7 @@ pub fn Anchors.note(edit self, change: [Part], revision: Revision, cuts: [Cut]) 
 
     invariant at == reach(atoms_of(done)) and typed == typed_by(atoms_of(done)).size
     invariant @noted_for(revision)
-      == (old self).noted_for(revision) + anchors_of(inserts_of(done), cuts)
+      == (old self).noted_for(revision) + notes_on(inserts_of(done), cuts)
     invariant every other: Revision {
       other == revision or @noted_for(other) == (old self).noted_for(other)
     }
@@ -278,7 +277,7 @@ pub fn Anchors.note(edit self, change: [Part], revision: Revision, cuts: [Cut]) 
     proof last_cut_before(cuts, before, at)
     if cuts[..before].last() is some(cut) {
       deleted = cut.number + min(at - cut.at, cut.size)
-      @by_revision.get_or_insert(revision, []).push(Anchor { typed, deleted })
+      @by_revision.get_or_insert(revision, []).push(Note { typed, deleted })
       if at <= cut.at + cut.size { @displaced[typed] = Int.max_value() }
     }
 
@@ -288,27 +287,27 @@ pub fn Anchors.note(edit self, change: [Part], revision: Revision, cuts: [Cut]) 
 
 // The waits for shifting past the undo of a revision, which restores what that deleted, in order.
 // Each insert lets past the characters that it was made after.
-pub fn Anchors.waits_for_undo(self, undone: Revision) -> Waits {
+pub fn Notes.waits_for_undo(self, undone: Revision) -> Waits {
   claim every typed, count in result { @noted_for(undone).has((typed, count)) }
   claim every noted in @noted_for(undone) { result.has(noted.0) }
 
-  anchors = @by_revision.get(undone) else return Map()
-  Map.of(anchors, anchor => (anchor.typed, anchor.deleted))
+  notes = @by_revision.get(undone) else return Map()
+  Map.of(notes, note => (note.typed, note.deleted))
 }
 
 // The same, for a revision that says where its inserts came from. Only a displaced insert waits,
 // since any other is still straight after the character that it was typed after.
-pub fn Anchors.waits_for_origins(self, origins: [Origin]) -> Waits {
+pub fn Notes.waits_for_origins(self, origins: [Origin]) -> Waits {
   claim every typed: Int {
     result.get(typed) is none or @displaced.get(typed) is not none
   }
 
   var waits = Waits(), before = 0
   for origin in origins {
-    if @by_revision.get(origin.revision) is some(anchors) {
-      for anchor in anchors {
-        if anchor.deleted >= origin.first and @displaced.has(anchor.typed) {
-          waits[anchor.typed] = before + min(anchor.deleted - origin.first + 1, origin.count)
+    if @by_revision.get(origin.revision) is some(notes) {
+      for note in notes {
+        if note.deleted >= origin.first and @displaced.has(note.typed) {
+          waits[note.typed] = before + min(note.deleted - origin.first + 1, origin.count)
         }
       }
     }
