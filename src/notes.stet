@@ -2,6 +2,7 @@
 // place, as a client's notes do.
 part proofs/notes
 
+import server/store
 import ./changes { Count, Part, Waits, atoms_of }
 import ./origins { Origin }
 import ./terms { Revision }
@@ -9,25 +10,32 @@ import ./proofs/atoms { reach }
 import ./proofs/landing { deleted_before, deletes, spot }
 import ./proofs/letters { typed_by }
 
-// The characters that a revision deleted are numbered from 0, in the order of the text. This is
-// those from `start` up to `end`.
-pub data Span { start: Int, end: Int }
+// The characters that a revision deleted are numbered from 1, in the order of the text. This is
+// those numbered above `after`, up to and including `through`.
+pub data Span { after: Int, through: Int }
+
+pub Span is store.Row {
+  after as "start"
+  through as "end"
+}
 
 pub spec fn are_apart(spans: [Span]) -> Bool {
   every later, span in spans {
-    0 <= span.start < span.end and every earlier in 0..later { spans[earlier].end <= span.start }
+    0 <= span.after < span.through
+      and every earlier in 0..later { spans[earlier].through <= span.after }
   }
 }
 
 // Whether `number` is outside the spans, and has `count` such numbers below it.
 pub spec fn is_counted(number: Int, count: Int, spans: [Span]) -> Bool {
-  number == count + spans.sum(span => if span.end <= number { span.end - span.start } else { 0 })
-    and every span in spans { number < span.start or span.end <= number }
+  skipped = spans.sum(span => if span.through < number { span.through - span.after } else { 0 })
+  number == count + skipped + 1
+    and every span in spans { number <= span.after or span.through < number }
 }
 
 // `size` characters that a revision deletes from a writer's copy. The first is at the position
-// `at`, and has that `number`.
-pub data Cut { at: Size, size: Count, number: Int }
+// `at`, and they're numbered from `after` + 1.
+pub data Cut { at: Size, size: Count, after: Int }
 
 pub spec fn are_in_order(cuts: [Cut]) -> Bool {
   every later in 0..cuts.size {
@@ -39,7 +47,7 @@ pub spec fn are_in_order(cuts: [Cut]) -> Bool {
 pub spec fn number_at(cuts: [Cut], at: Int) -> Int? {
   cut = cuts.last() else return none
   if cut.at <= at < cut.at + cut.size {
-    cut.number + at - cut.at
+    cut.after + 1 + at - cut.at
   } else {
     number_at(cuts[..cuts.size - 1], at)
   }
@@ -67,7 +75,7 @@ pub fn cuts_of(change: [Part], also_deleted: [Span]) -> List<Cut> {
     }
   }
 
-  var cuts = List<Cut>(), at = 0, number = 0, skipped = 0
+  var cuts = List<Cut>(), at = 0, last_number = 0, skipped = 0
   for index, part in change {
     spec done = atoms_of(change[..index])
 
@@ -81,7 +89,7 @@ pub fn cuts_of(change: [Part], also_deleted: [Span]) -> List<Cut> {
     }
 
     invariant if are_apart(also_deleted) {
-      has_skipped(also_deleted, skipped, number, done.count_of(:delete))
+      has_skipped(also_deleted, skipped, last_number, done.count_of(:delete))
     }
 
     prove atoms_of(change[..index + 1]) == done + part.atoms()
@@ -106,7 +114,7 @@ pub fn cuts_of(change: [Part], also_deleted: [Span]) -> List<Cut> {
       }
 
       invariant if are_apart(also_deleted) {
-        has_skipped(also_deleted, skipped, number, done.count_of(:delete) + at - reach(done))
+        has_skipped(also_deleted, skipped, last_number, done.count_of(:delete) + at - reach(done))
       }
 
       invariant if are_apart(also_deleted) {
@@ -118,15 +126,15 @@ pub fn cuts_of(change: [Part], also_deleted: [Span]) -> List<Cut> {
       }
 
       next = also_deleted.get(skipped)
-      if next is some(span) and span.start == number {
-        number = span.end
+      if next is some(span) and span.after == last_number {
+        last_number = span.through
         skipped += 1
       } else {
-        size = if next is some(span) { min(end - at, span.start - number) } else { end - at }
+        size = if next is some(span) { min(end - at, span.after - last_number) } else { end - at }
         prove every position in at..at + size {
           not are_apart(also_deleted)
             or is_counted(
-              number + position - at,
+              last_number + 1 + position - at,
               deleted_before(atoms_of(change), position),
               also_deleted,
             )
@@ -135,14 +143,14 @@ pub fn cuts_of(change: [Part], also_deleted: [Span]) -> List<Cut> {
           counted_after_skipping(
             also_deleted,
             skipped,
-            number + position - at,
+            last_number + position - at,
             deleted_before(atoms_of(change), position),
           )
         }
 
-        cuts.push(Cut { at, size, number })
+        cuts.push(Cut { at, size, after: last_number })
         at += size
-        number += size
+        last_number += size
       }
     }
   }
@@ -159,18 +167,18 @@ pub fn with_overlap(also_deleted: [Span], change: [Part], cuts: [Cut]) -> List<S
     :delete(count) = part else continue
     for cut in cuts[cuts.partition_point(it => it.at + it.size <= at)..] {
       if cut.at >= at + count { break }
-      start = cut.number + max(at - cut.at, 0)
-      spans.push(Span { start, end: cut.number + min(at + count - cut.at, cut.size) })
+      after = cut.after + max(at - cut.at, 0)
+      spans.push(Span { after, through: cut.after + min(at + count - cut.at, cut.size) })
     }
 
     at += count
   }
 
-  spans.sort_by_int(span => span.start)
+  spans.sort_by_int(span => span.after)
   var joined = List<Span>()
   for span in spans {
-    if edit joined.last() is some(last) and last.end == span.start {
-      last.end = span.end
+    if edit joined.last() is some(last) and last.through == span.after {
+      last.through = span.through
     } else {
       joined.push(span)
     }
@@ -180,8 +188,8 @@ pub fn with_overlap(also_deleted: [Span], change: [Part], cuts: [Cut]) -> List<S
 }
 
 // An insert, which starts at the character numbered `typed` of all that its edit types, was made
-// after the first `deleted` characters that some revision deleted.
-pub data Note { typed: Int, deleted: Int }
+// after the character with that `number` among those that some revision deleted.
+pub data Note { typed: Int, number: Int }
 
 // Where an edit's inserts were made, among what's been deleted since.
 pub type Notes {
@@ -205,11 +213,11 @@ pub spec fn inserts_of(change: [Part]) -> [Insert] {
   inserts_of(before) + if last.is_typing() { [insert] } else { [] }
 }
 
-// For each insert that has any of the cuts before it, its first character, and one more than the
-// number of the last character that's cut before it.
+// For each insert that has any of the cuts before it, its first character, and the number of the
+// last character that's cut before it.
 pub spec fn notes_on(inserts: [Insert], cuts: [Cut]) -> [(Int, Int)] {
   inserts.flat_map(insert => if number_before(cuts, insert.at) is some(number) {
-    [(insert.typed, number + 1)]
+    [(insert.typed, number)]
   } else {
     []
   })
@@ -217,7 +225,7 @@ pub spec fn notes_on(inserts: [Insert], cuts: [Cut]) -> [(Int, Int)] {
 
 pub spec fn Notes.noted_for(self, revision: Revision) -> [(Int, Int)] {
   notes = @by_revision.get(revision) else return []
-  notes.map(note => (note.typed, note.deleted))
+  notes.map(note => (note.typed, note.number))
 }
 
 // Whether one of the inserts starts with that character, straight after one that's cut.
@@ -276,8 +284,8 @@ pub fn Notes.record(edit self, change: [Part], revision: Revision, cuts: [Cut]) 
     before = cuts.partition_point(it => it.at < at)
     proof last_cut_before(cuts, before, at)
     if cuts[..before].last() is some(cut) {
-      deleted = cut.number + min(at - cut.at, cut.size)
-      @by_revision.get_or_insert(revision, []).push(Note { typed, deleted })
+      number = cut.after + min(at - cut.at, cut.size)
+      @by_revision.get_or_insert(revision, []).push(Note { typed, number })
       if at <= cut.at + cut.size { @displaced[typed] = Int.max_value() }
     }
 
@@ -292,7 +300,7 @@ pub fn Notes.waits_for_undo(self, undone: Revision) -> Waits {
   claim every noted in @noted_for(undone) { result.has(noted.0) }
 
   notes = @by_revision.get(undone) else return Map()
-  Map.of(notes, note => (note.typed, note.deleted))
+  Map.of(notes, note => (note.typed, note.number))
 }
 
 // The same, for a revision that says where its inserts came from. Only a displaced insert waits,
@@ -306,8 +314,8 @@ pub fn Notes.waits_for_origins(self, origins: [Origin]) -> Waits {
   for origin in origins {
     if @by_revision.get(origin.revision) is some(notes) {
       for note in notes {
-        if note.deleted >= origin.first and @displaced.has(note.typed) {
-          waits[note.typed] = before + min(note.deleted - origin.first + 1, origin.count)
+        if note.number >= origin.first and @displaced.has(note.typed) {
+          waits[note.typed] = before + min(note.number - origin.first + 1, origin.count)
         }
       }
     }

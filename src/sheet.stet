@@ -186,7 +186,7 @@ fn Sheet.destinations_of(self, notes: Notes) -> Destinations {
       if not notes.displaced.has(note.typed) { continue }
 
       // The character that it was typed after may be back in the text, or have been forgotten.
-      count = removed.partition_point(it => it.0.number <= note.deleted)
+      count = removed.partition_point(it => it.0.number <= note.number)
       (hidden, passes_deleted) = removed[..count].last() else continue
       destinations.add(note.typed, hidden.index + 1, passes_deleted)
     }

@@ -258,7 +258,7 @@ proof fn past_the_deletion(change: [Part], deletion: [Part], cuts: [Cut], waits:
   require every atom in theirs { atom is not :insert(_) }
   require reach(mine) <= Int.max_value()
   require every at: Int {
-    number_at(cuts, at) == if deletes(theirs, at) { deleted_before(theirs, at) } else { none }
+    number_at(cuts, at) == if deletes(theirs, at) { deleted_before(theirs, at) + 1 } else { none }
   }
 
   claim knows_its_place(mine, theirs, atoms.shifted(mine, theirs, tie), taken)
@@ -267,7 +267,7 @@ proof fn past_the_deletion(change: [Part], deletion: [Part], cuts: [Cut], waits:
   prove every insert in inserts_of(change) {
     notes.number_before(cuts, insert.at)
       == if deleted_before(theirs, insert.at) > 0 {
-        deleted_before(theirs, insert.at) - 1
+        deleted_before(theirs, insert.at)
       } else {
         none
       }
@@ -299,13 +299,13 @@ proof fn numbers_count(cuts: [Cut], theirs: [Atom], at: Int) {
   require at <= Int.max_value()
   require every position: Int {
     number_at(cuts, position)
-      == if deletes(theirs, position) { deleted_before(theirs, position) } else { none }
+      == if deletes(theirs, position) { deleted_before(theirs, position) + 1 } else { none }
   }
 
   decreases max(at, 0)
 
   claim notes.number_before(cuts, at)
-    == if deleted_before(theirs, at) > 0 { deleted_before(theirs, at) - 1 } else { none }
+    == if deleted_before(theirs, at) > 0 { deleted_before(theirs, at) } else { none }
 
   if at > 0 {
     numbers_count(cuts, theirs, at - 1)

@@ -4,17 +4,17 @@ part of notes
 // Counting has reached `number`, by passing `count` characters and the first `skipped` spans.
 spec fn has_skipped(spans: [Span], skipped: Int, number: Int, count: Int) -> Bool {
   0 <= skipped <= spans.size
-    and number == count + spans[..skipped].sum(span => span.end - span.start)
+    and number == count + spans[..skipped].sum(span => span.through - span.after)
     and every i, span in spans {
-      if i < skipped { span.end <= number } else { number <= span.start }
+      if i < skipped { span.through <= number } else { number <= span.after }
     }
 }
 
 proof fn counted_after_skipping(spans: [Span], skipped: Int, number: Int, count: Int) {
   claim if are_apart(spans)
       and has_skipped(spans, skipped, number, count)
-      and (skipped == spans.size or number < spans[skipped].start) {
-    is_counted(number, count, spans)
+      and (skipped == spans.size or number < spans[skipped].after) {
+    is_counted(number + 1, count, spans)
   }
 }
 
@@ -77,7 +77,7 @@ proof fn last_cut_before(cuts: [Cut], count: Int, at: Int) {
 
   claim number_before(cuts, at)
     == if count > 0 {
-      cuts[count - 1].number + min(at - cuts[count - 1].at, cuts[count - 1].size) - 1
+      cuts[count - 1].after + min(at - cuts[count - 1].at, cuts[count - 1].size)
     } else {
       none
     }

@@ -9,9 +9,9 @@ type Request = make_edit(atoms: List<Atom>, continues: Bool) | undo | redo
 // A request that hasn't been confirmed.
 data Pending { seq: Int, request: Request, last_sent_as: Text = "", notes: List<Note> = [] }
 
-// A note on an edit's inserted character number `typed`. `count` is the number of the last
+// A note on an edit's inserted character number `typed`. `number` is that of the last
 // character that `revision` deleted before it, which `is_adjacent` if it was just before.
-data Note { typed: Int, revision: Int, count: Int, is_adjacent: Bool }
+data Note { typed: Int, revision: Int, number: Int, is_adjacent: Bool }
 
 data Restoring is Json { restores: List<(Int, Int, Int)>? }
 
@@ -181,7 +181,7 @@ pub fn Client.receive(edit self, line: Str) {
       } else if kind == "edited" {
         if note.is_adjacent { waits[note.typed] = incoming.size }
       } else if note.revision == taken_back {
-        waits[note.typed] = note.count
+        waits[note.typed] = note.number
       }
     }
 
@@ -217,8 +217,8 @@ fn Client.follow_others(edit self, kind: Str, message: json.Node) {
 fn wait_by(triples: [(Int, Int, Int)], notes: [Note], typed: Int) -> Int {
   for index, (revision, first, count) in reverse triples {
     note = notes.first_where(it => it.typed == typed and it.revision == revision) else continue
-    if note.count >= first {
-      return triples[..index].sum(it => it.2) + min(note.count - first + 1, count)
+    if note.number >= first {
+      return triples[..index].sum(it => it.2) + min(note.number - first + 1, count)
     }
   }
 
@@ -238,7 +238,7 @@ fn take_notes(
     if atom is :insert(_) {
       if passed > 0 and atoms[index - 1] is not :insert(_) {
         is_adjacent = theirs.get(at - 1) == :delete
-        notes.push(Note { typed, revision, count: numbers[passed - 1], is_adjacent })
+        notes.push(Note { typed, revision, number: numbers[passed - 1], is_adjacent })
       }
 
       typed += 1
