@@ -2,6 +2,8 @@
 part proofs/placing
 
 import ./cells { Cell, before_edit, is_just_edited, letters_of, typed_by_others, undo_removes }
+import ./notes { Notes }
+import ./pages { Hidden, Pages }
 import ./terms { Revision }
 
 // For each displaced insert, by the number of its first character, how many cells belong before it.
@@ -14,7 +16,35 @@ pub data Destinations {
   furthest: Int = 0,
 }
 
-pub fn Destinations.add(edit self, typed: Int, destination: Int, passes_deleted: Bool) {
+// Looks up the hidden cell that each displaced insert was typed after. `has_steps` is the
+// heading's.
+pub fn find_destinations(all: Pages, notes: Notes, has_steps: Bool) -> Destinations {
+  var destinations = Destinations {}
+  if notes.displaced.is_empty() { return destinations }
+  oldest = notes.by_revision.keys().min() else return destinations
+  var found = Map<Revision, List<(Hidden, Bool)>>()
+  pages.each_hidden(all, oldest, (cell, hidden) => {
+    if notes.by_revision.has(hidden.revision) {
+      passes_deleted = has_steps or cell.deleted_by() is not none
+      found.get_or_insert(hidden.revision, []).push((hidden, passes_deleted))
+    }
+  })
+
+  for revision, removed in found {
+    for note in notes.by_revision.get(revision) else panic("only these were looked for") {
+      if not notes.displaced.has(note.typed) { continue }
+
+      // The character that it was typed after may be back in the text, or have been forgotten.
+      count = removed.partition_point(it => it.0.number <= note.number)
+      (hidden, passes_deleted) = removed[..count].last() else continue
+      destinations.add(note.typed, hidden.index + 1, passes_deleted)
+    }
+  }
+
+  destinations
+}
+
+fn Destinations.add(edit self, typed: Int, destination: Int, passes_deleted: Bool) {
   edit destinations = if passes_deleted { @past_any } else { @past_undone }
   destinations[typed] = max(destination, destinations.get(typed) else 0)
   @furthest = max(@furthest, destination)

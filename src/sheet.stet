@@ -7,8 +7,8 @@ import ./editing { Rewrite }
 import ./forgetting { Horizon }
 import ./notes { Notes }
 import ./origins { Origin }
-import ./pages { Hidden, PageSize, Pages, are_as_of, joined, length_of }
-import ./placing { Destinations }
+import ./pages { PageSize, Pages, are_as_of, joined, length_of }
+import ./placing
 import ./reversing { Reversal }
 import ./terms { Refusal, Revision, max_length }
 import ./proofs/atoms { applied, reach }
@@ -152,12 +152,8 @@ pub fn Sheet.edited(
 
   proof pages.cells_are_as_of(@pages, @revision())
   revision = @next_revision()
-  rewrite = Rewrite {
-    revision,
-    step: continued else revision,
-    destinations: @destinations_of(notes),
-  }
-
+  destinations = placing.find_destinations(@pages, notes, @heading.has_steps)
+  rewrite = Rewrite { revision, step: continued else revision, destinations }
   var next = @followed_by(revision, rewrite.edit_pages(@pages, change, @page_size))
   if continued is not none { next.heading.has_steps = true }
   spec (whole, mark) = (next.stories(), continued else next.revision())
@@ -167,32 +163,6 @@ pub fn Sheet.edited(
   proof letters.typing_is_marked(atoms_of(change), @letters(), next.revision())
   proof letters.tracing_applies(atoms_of(change), @letters(), mark)
   next
-}
-
-fn Sheet.destinations_of(self, notes: Notes) -> Destinations {
-  var destinations = Destinations {}
-  if notes.displaced.is_empty() { return destinations }
-  oldest = notes.by_revision.keys().min() else return destinations
-  var found = Map<Revision, List<(Hidden, Bool)>>()
-  pages.each_hidden(@pages, oldest, (cell, hidden) => {
-    if notes.by_revision.has(hidden.revision) {
-      passes_deleted = @heading.has_steps or cell.deleted_by() is not none
-      found.get_or_insert(hidden.revision, []).push((hidden, passes_deleted))
-    }
-  })
-
-  for revision, removed in found {
-    for note in notes.by_revision.get(revision) else panic("only these were looked for") {
-      if not notes.displaced.has(note.typed) { continue }
-
-      // The character that it was typed after may be back in the text, or have been forgotten.
-      count = removed.partition_point(it => it.0.number <= note.number)
-      (hidden, passes_deleted) = removed[..count].last() else continue
-      destinations.add(note.typed, hidden.index + 1, passes_deleted)
-    }
-  }
-
-  destinations
 }
 
 // ## Undoing and redoing
