@@ -1,4 +1,5 @@
-// A document's text at one revision.
+// A document's text at one revision, and the next one that an edit, an undo or a redo makes of it.
+// The work on its pages is in editing.stet, reversing.stet and forgetting.stet.
 part proofs/sheet
 
 import ./cells { Cell, letters_of, text_of }
@@ -157,7 +158,8 @@ pub fn Sheet.edited(
   var next = @followed_by(revision, rewrite.edit_pages(@pages, change, @page_size))
   if continued is not none { next.heading.has_steps = true }
   spec (whole, mark) = (next.stories(), continued else next.revision())
-  next.forget_oldest(changes.count_deleted(change))
+  removed = changes.count_deleted(change)
+  forgetting.forget_oldest(edit next.heading, edit next.pages, removed, @kept, @page_size)
   proof stories.erase_after_forgetting(whole, mark, next.heading.horizon())
   proof stories.erase_after_forgetting(next.stories(), mark, next.heading.horizon())
   proof letters.typing_is_marked(atoms_of(change), @letters(), next.revision())
@@ -230,26 +232,9 @@ pub fn Sheet.reversed(self, reversal: Reversal) -> (Sheet, Change, List<Origin>)
   proof stories.undo_spares(@stories(), reversal.target(), revision)
   proof redoing.redo_spares(@stories(), reversal.target(), revision)
   next.heading.has_steps = has_steps
-  next.forget_oldest(changes.count_deleted(change))
+  removed = changes.count_deleted(change)
+  forgetting.forget_oldest(edit next.heading, edit next.pages, removed, @kept, @page_size)
   (next, change, restores)
-}
-
-// ## Forgetting
-
-// Forgets what need no longer be kept, now that this revision has removed that many characters.
-fn Sheet.forget_oldest(edit self, removed: Int) {
-  claim @letters() == (old self).letters() and @revision() == (old self).revision()
-  claim remembered(@stories(), @heading.horizon())
-    == remembered((old self).stories(), @heading.horizon())
-  claim @heading.undos_forgotten_through <= old @heading.counted_from
-
-  was = @heading.undos_forgotten_through
-  last_step = @last_step_to_forget()
-  @heading.count(removed, @kept)
-  @heading.forgotten_through = max(@heading.forgotten_through, last_step)
-  if last_step > 0 or @heading.undos_forgotten_through != was {
-    @pages = @heading.horizon().trim_pages(@pages, 0, @revision(), @page_size)
-  }
 }
 
 // Drops what was only kept for redoing those undos.
@@ -258,26 +243,5 @@ pub fn Sheet.discard(edit self, undos: Set<Revision>) {
   claim @letters() == (old self).letters() and @heading == old @heading
   claim remembered(@stories(), horizon) == remembered((old self).stories(), horizon)
 
-  oldest = undos.keys().min() else return
-  @pages = Horizon { discarded: undos }.trim_pages(@pages, oldest, @revision(), @page_size)
-}
-
-// Once the count passes `kept`, the undos up to where it began are forgotten, and it begins again.
-// So the undos that are remembered have removed no more than twice that.
-fn Heading.count(edit self, removed: Int, kept: Size) {
-  @removed += removed
-  if @removed <= kept { return }
-  @undos_forgotten_through = @counted_from
-  @counted_from = @revision
-  @removed = removed
-}
-
-// Once half as many again as `kept` characters are deleted, whole steps' deletions are forgotten,
-// oldest first, until at most `kept` are left.
-fn Sheet.last_step_to_forget(self) -> Revision {
-  deleted = @pages.sum(page => page.cells.size - page.length - page.undone)
-  if deleted <= @kept + @kept / 2 { return 0 }
-  var deleters = @pages.flat_map(page => page.cells.filter_map(cell => cell.deleted_by()))
-  deleters.sort_by_int(step => -Int(step))
-  deleters[@kept]
+  forgetting.discard(edit @pages, undos, @heading.revision, @page_size)
 }
