@@ -278,28 +278,7 @@ pub fn merge(change: [Part], unseen: [Unseen]) -> (Change, List<Unseen>, Notes) 
   var weight_shifted = 0, arriving_weight = 0
   for at, other in unseen {
     invariant arriving_weight == total_weight(arriving) and arriving_weight <= max_arriving_weight
-    invariant always_agree(change, unseen[..at], shifted, arriving)
-    invariant typed_by(atoms_of(shifted)) == typed_by(atoms_of(change))
-    invariant is_shifted_from(arriving, unseen[..at])
-    invariant every text: [Letter] {
-      every me: Revision {
-        if reach(atoms_of(change)) <= text.size and all_fit(unseen[..at], chars_of(text), []) {
-          loses_nothing(text, me, change, unseen[..at], shifted, arriving)
-        }
-      }
-    }
-
-    invariant every revision: Revision {
-      numbers_of(unseen[..at]).has(revision) or noted.noted_for(revision).size == 0
-    }
-
-    invariant every typed in 0..typed_by(atoms_of(change)).size {
-      if followed(unseen[..at], spot(atoms_of(change), typed)) is some(position) {
-        goes_first(atoms_of(shifted), typed, position, noted.displaced)
-      }
-    }
-
-    invariant if cancel_out(unseen) { is_on_way_back(change, unseen, at, shifted, noted) }
+    invariant has_passed(change, unseen, at, shifted, arriving, noted)
 
     weight_shifted += weight(shifted) + 8 * shifted.size * other.restores.size
     if weight_shifted > max_weight_shifted { fail Refusal.too_far_behind }
@@ -319,94 +298,12 @@ pub fn merge(change: [Part], unseen: [Unseen]) -> (Change, List<Unseen>, Notes) 
     if arriving_weight > max_arriving_weight { fail Refusal.too_far_behind }
 
     further = shift(shifted, other.change, :later, waits)
-    prove every text: [Char] {
-      every typing: [Change] {
-        if reach(atoms_of(change)) <= text.size and all_fit(unseen[..at + 1], text, typing) {
-          agree(text, typing, change, unseen[..at + 1], further, arriving + [on_arrival])
-        }
-      }
-    } by {
-      agree_one_further(
-        text,
-        typing,
-        change,
-        unseen[..at + 1],
-        shifted,
-        arriving,
-        further,
-        on_arrival,
-        waits,
-      )
-    }
-
-    spec tie = Tie { turn: :later, waits }
-    proof letters.shifting_keeps_typing(atoms_of(shifted), atoms_of(other.change), tie)
-    proof letters.shifting_keeps_typing(atoms_of(other.change), atoms_of(shifted), tie.flipped())
-    prove every text: [Letter] {
-      every me: Revision {
-        if reach(atoms_of(change)) <= text.size and all_fit(unseen[..at + 1], chars_of(text), []) {
-          loses_nothing(text, me, change, unseen[..at + 1], further, arriving + [on_arrival])
-        }
-      }
-    } by {
-      letters_one_further(
-        text,
-        me,
-        change,
-        unseen[..at + 1],
-        shifted,
-        arriving,
-        further,
-        on_arrival,
-        waits,
-      )
-    }
-
-    proof only_cuts_displace(shifted, other.change, cuts, had_noted.displaced, noted.displaced)
-    prove every typed in 0..typed_by(atoms_of(change)).size {
-      if followed(unseen[..at + 1], spot(atoms_of(change), typed)) is some(position) {
-        goes_first(atoms_of(further), typed, position, noted.displaced)
-      }
-    } by {
-      prove followed(unseen[..at], spot(atoms_of(change), typed)) == spot(atoms_of(shifted), typed)
-      goes_first_again(
-        atoms_of(shifted),
-        atoms_of(other.change),
-        typed,
-        had_noted.displaced,
-        noted.displaced,
-        waits,
-      )
-    }
-
-    prove if cancel_out(unseen) { is_on_way_back(change, unseen, at + 1, further, noted) } by {
-      if at == 0 {
-        past_the_deletion(change, other.change, cuts, waits)
-      } else {
-        past_the_undo(
-          atoms_of(change),
-          atoms_of(unseen[0].change),
-          atoms_of(other.change),
-          atoms_of(shifted),
-          noted.noted_for(unseen[0].revision),
-          waits,
-        )
-      }
-    }
-
+    spec pass = Pass { shifted, other, cuts, had_noted, noted, waits, further, on_arrival }
+    proof one_more_passed(change, unseen, at, arriving, pass)
     arriving.push(on_arrival)
     shifted = further
   }
 
-  prove every text: [Letter] {
-    every me: Revision {
-      if reach(atoms_of(change)) <= text.size and all_fit(unseen, chars_of(text), []) {
-        typing_survives(text, me, change, unseen, shifted)
-      }
-    }
-  } by {
-    typing_follows(text, me, change, unseen, shifted, arriving)
-  }
-
+  proof all_passed(change, unseen, shifted, arriving, noted)
   (shifted, arriving, noted)
 }

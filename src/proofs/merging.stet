@@ -1,7 +1,192 @@
 // Why `merge` keeps its claims, one revision at a time.
 part of merging
 
+// ## The loop
+
+// What's known once `change` has been shifted past the first `count` revisions.
+spec fn has_passed(
+  change: [Part],
+  unseen: [Unseen],
+  count: Int,
+  shifted: [Part],
+  arriving: [Unseen],
+  noted: Notes,
+) -> Bool {
+  if not (0 <= count <= unseen.size) { return false }
+  passed = unseen[..count]
+  always_agree(change, passed, shifted, arriving)
+    and typed_by(atoms_of(shifted)) == typed_by(atoms_of(change))
+    and is_shifted_from(arriving, passed)
+    and never_loses(change, passed, shifted, arriving)
+    and all_go_first(change, passed, shifted, noted.displaced)
+    and (not cancel_out(unseen) or is_on_way_back(change, unseen, count, shifted, noted))
+    and every revision: Revision {
+      numbers_of(passed).has(revision) or noted.noted_for(revision).size == 0
+    }
+}
+
+// One turn of the loop, which takes `shifted` past `other`, and `other` past `shifted`.
+spec data Pass {
+  shifted: Change,
+  other: Unseen,
+  cuts: List<Cut>,
+  had_noted: Notes,
+  noted: Notes,
+  waits: Waits,
+  further: Change,
+  on_arrival: Unseen,
+}
+
+// These four say what the loop's calls claim.
+spec fn Pass.has_cuts(self) -> Bool {
+  theirs = atoms_of(@other.change)
+  every at: Int {
+    (number_at(@cuts, at) is not none) == deletes(theirs, at)
+      and if @other.also_deleted.size == 0 and number_at(@cuts, at) is some(number) {
+        number == deleted_before(theirs, at) + 1
+      } else {
+        true
+      }
+  }
+}
+
+spec fn Pass.has_notes(self) -> Bool {
+  (inserts, revision) = (inserts_of(@shifted), @other.revision)
+  others_stay = every it: Revision {
+    it == revision or @noted.noted_for(it) == @had_noted.noted_for(it)
+  }
+
+  rest_stay = every typed: Int {
+    notes.is_displaced(inserts, @cuts, typed)
+      or @noted.displaced.get(typed) == @had_noted.displaced.get(typed)
+  }
+
+  reach(atoms_of(@shifted)) <= Int.max_value()
+    and typed_by(atoms_of(@shifted)).size <= Int.max_value()
+    and @noted.noted_for(revision) == @had_noted.noted_for(revision) + notes_on(inserts, @cuts)
+    and others_stay
+    and rest_stay
+}
+
+spec fn Pass.has_waits(self) -> Bool {
+  undone = @other.undoes else return every typed: Int {
+    @waits.get(typed) is none or @noted.displaced.get(typed) is not none
+  }
+
+  taken = @noted.noted_for(undone)
+  (every typed, count in @waits { taken.has((typed, count)) })
+    and every note in taken { @waits.has(note.0) }
+}
+
+spec fn Pass.has_shifted(self) -> Bool {
+  (mine, theirs) = (atoms_of(@shifted), atoms_of(@other.change))
+  tie = Tie { turn: :later, waits: @waits }
+  atoms_of(@further) == atoms.shifted(mine, theirs, tie)
+    and atoms_of(@on_arrival.change) == atoms.shifted(theirs, mine, tie.flipped())
+    and (@on_arrival.revision, @on_arrival.undoes) == (@other.revision, @other.undoes)
+}
+
+proof fn one_more_passed(
+  change: [Part],
+  unseen: [Unseen],
+  at: Int,
+  arriving: [Unseen],
+  pass: Pass,
+) {
+  require 0 <= at < unseen.size and pass.other == unseen[at]
+  require has_passed(change, unseen, at, pass.shifted, arriving, pass.had_noted)
+  require pass.has_cuts() and pass.has_notes() and pass.has_waits() and pass.has_shifted()
+
+  claim has_passed(change, unseen, at + 1, pass.further, arriving + [pass.on_arrival], pass.noted)
+
+  Pass { shifted, other, cuts, had_noted, noted, waits, further, on_arrival } = pass
+  (passed, tie) = (unseen[..at + 1], Tie { turn: :later, waits })
+  prove every text: [Char] {
+    every typing: [Change] {
+      if reach(atoms_of(change)) <= text.size and all_fit(passed, text, typing) {
+        agree(text, typing, change, passed, further, arriving + [on_arrival])
+      }
+    }
+  } by {
+    agree_one_further(text, typing, change, passed, shifted, arriving, further, on_arrival, waits)
+  }
+
+  letters.shifting_keeps_typing(atoms_of(shifted), atoms_of(other.change), tie)
+  letters.shifting_keeps_typing(atoms_of(other.change), atoms_of(shifted), tie.flipped())
+  prove every text: [Letter] {
+    every me: Revision {
+      if reach(atoms_of(change)) <= text.size and all_fit(passed, chars_of(text), []) {
+        loses_nothing(text, me, change, passed, further, arriving + [on_arrival])
+      }
+    }
+  } by {
+    letters_one_further(text, me, change, passed, shifted, arriving, further, on_arrival, waits)
+  }
+
+  only_cuts_displace(shifted, other.change, cuts, had_noted.displaced, noted.displaced)
+  prove every typed in 0..typed_by(atoms_of(change)).size {
+    if followed(passed, spot(atoms_of(change), typed)) is some(position) {
+      goes_first(atoms_of(further), typed, position, noted.displaced)
+    }
+  } by {
+    prove followed(unseen[..at], spot(atoms_of(change), typed)) == spot(atoms_of(shifted), typed)
+    goes_first_again(
+      atoms_of(shifted),
+      atoms_of(other.change),
+      typed,
+      had_noted.displaced,
+      noted.displaced,
+      waits,
+    )
+  }
+
+  prove if cancel_out(unseen) { is_on_way_back(change, unseen, at + 1, further, noted) } by {
+    if at == 0 {
+      past_the_deletion(change, other.change, cuts, waits)
+    } else {
+      past_the_undo(
+        atoms_of(change),
+        atoms_of(unseen[0].change),
+        atoms_of(other.change),
+        atoms_of(shifted),
+        noted.noted_for(unseen[0].revision),
+        waits,
+      )
+    }
+  }
+}
+
+proof fn all_passed(
+  change: [Part],
+  unseen: [Unseen],
+  shifted: [Part],
+  arriving: [Unseen],
+  noted: Notes,
+) {
+  require has_passed(change, unseen, unseen.size, shifted, arriving, noted)
+
+  claim every text: [Letter] {
+    every me: Revision {
+      if reach(atoms_of(change)) <= text.size and all_fit(unseen, chars_of(text), []) {
+        typing_survives(text, me, change, unseen, shifted)
+      }
+    }
+  } by {
+    typing_follows(text, me, change, unseen, shifted, arriving)
+  }
+}
+
 // ## Copies agree, and typing survives
+
+spec fn never_loses(change: [Part], unseen: [Unseen], shifted: [Part], arriving: [Unseen]) -> Bool {
+  every text: [Letter] {
+    every me: Revision {
+      if reach(atoms_of(change)) <= text.size and all_fit(unseen, chars_of(text), []) {
+        loses_nothing(text, me, change, unseen, shifted, arriving)
+      }
+    }
+  }
+}
 
 proof fn typing_follows(
   text: [Letter],
@@ -165,6 +350,14 @@ proof fn letters_one_further(
 spec fn goes_first(atoms: [Atom], typed: Int, at: Int, displaced: Waits) -> Bool {
   spot(atoms, typed) == at
     and every earlier in 0..=typed { spot(atoms, earlier) != at or displaced.get(earlier) is none }
+}
+
+spec fn all_go_first(change: [Part], unseen: [Unseen], shifted: [Part], displaced: Waits) -> Bool {
+  every typed in 0..typed_by(atoms_of(change)).size {
+    if followed(unseen, spot(atoms_of(change), typed)) is some(position) {
+      goes_first(atoms_of(shifted), typed, position, displaced)
+    }
+  }
 }
 
 spec fn displaces_fairly(mine: [Atom], theirs: [Atom], was: Waits, now: Waits) -> Bool {
