@@ -226,7 +226,9 @@ fn apply_part(edit out: List<Cell>, part: Part, rest: [Cell], revision: Revision
       out.append(rest[..end].map(cell => cell.hidden_by(revision)))
       end
     }
-    :blank(_) => panic("an edit has all its characters")
+
+    // An edit is made by `protocol.from_wire`, which gives no blanks, and shifting it adds none.
+    :blank(_) => panic("a blank got out of a writer's missed revisions, and into an edit")
   }
 }
 

@@ -8,7 +8,10 @@ pub type Count = Int where it >= 1
 pub type Typed = List<Char> where it.size >= 1
 
 // A change reads a text from its start, a part at a time, and keeps whatever follows its last part.
-// A blank is an insert without its characters, in a change that's only kept to shift others past.
+//
+// A blank is an insert without its characters. Only `blanked` makes one, for the copies of missed
+// revisions that are kept for a writer, and those are only used to shift that writer's requests.
+// `shift` takes no part from the change that it passes, so a blank never gets into an edit.
 pub type Part = keep(Count) | insert(Typed) | delete(Count) | blank(Count)
 pub type Change = List<Part>
 

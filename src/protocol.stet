@@ -115,6 +115,9 @@ fn wire_part(part: Part) -> WirePart {
       :insert(text)
     }
     :delete(count) => :delete(count)
-    :blank(_) => panic("a revision has all its characters")
+
+    // What's sent is from the history, never from the blanked copies that are kept for a writer.
+    // An edit is saved there once it has been applied, and an undo or a redo is made from cells.
+    :blank(_) => panic("a blank got out of a writer's missed revisions, and into the history")
   }
 }
