@@ -4,7 +4,7 @@
 None.
 
 ## Rules that must always hold
-Rules 1, 5 and 6 need a client to follow README.md, and so to name its device and send its selection again.
+Rules 1, 5 and 6 need a client to follow PROTOCOL.md, and so to name its device and send its selection again.
 
 1. Once all edits are delivered, everyone has exactly the same text, with steps and redos too, whichever device I use, and however late an old connection's lines arrive.
 2. What I type inside a passage that someone else is deleting at that moment survives.
@@ -13,7 +13,7 @@ Rules 1, 5 and 6 need a client to follow README.md, and so to name its device an
 5. My typing is never dropped without my client being able to tell. Once the server has confirmed an edit, whatever the client, it's never lost, even if the power fails.
 6. My cursor and my selection stay with the text that they were on, and once all is delivered, everyone sees them where I have them.
 7. Someone who hasn't seen my run of typing never splits it by typing at the same place, so long as nothing is being deleted there.
-8. When my undo or redo puts text back, what another writer was typing inside it is back in its place, whichever of us reached the server first. This has the limits that README.md gives under "Where typing ends up".
+8. When my undo or redo puts text back, what another writer was typing inside it is back in its place, whichever of us reached the server first. This has the limits that PROTOCOL.md gives under "Where typing ends up".
 9. A character is in the text just when the step that typed it stands, and no step that deleted it stands. A step is never undone or redone in part.
 10. If I undo a step and redo it with nothing in between, the text is exactly as it was, and each character is still its author's.
 11. Only someone who has joined with a name's key can free that name. Once they've received `released`, that key has no more right to the name than any other, even after a power failure.

@@ -1,6 +1,6 @@
 // editor --listen HOST:PORT --data FOLDER
 //
-// A server for editing plain text together. README.md describes its protocol.
+// A server for editing plain text together. PROTOCOL.md describes its protocol.
 import cli
 import net
 import system
