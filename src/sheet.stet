@@ -232,6 +232,8 @@ pub fn Sheet.reversed(self, reversal: Reversal) -> (Sheet, Change, List<Origin>)
   proof stories.undo_spares(@stories(), reversal.target(), revision)
   proof redoing.redo_spares(@stories(), reversal.target(), revision)
   next.heading.has_steps = has_steps
+  prove next.stories() == stories.after(@stories(), reversal, revision)
+  proof shows_its_stories(next)
   removed = changes.count_deleted(change)
   forgetting.forget_oldest(edit next.heading, edit next.pages, removed, @kept, @page_size)
   (next, change, restores)
