@@ -161,7 +161,6 @@ pub fn Sheet.edited(
   removed = changes.count_deleted(change)
   forgetting.forget_oldest(edit next.heading, edit next.pages, removed, @kept, @page_size)
   proof stories.erase_after_forgetting(whole, mark, next.heading.horizon())
-  proof stories.erase_after_forgetting(next.stories(), mark, next.heading.horizon())
   proof letters.typing_is_marked(atoms_of(change), @letters(), next.revision())
   proof letters.tracing_applies(atoms_of(change), @letters(), mark)
   next
@@ -228,11 +227,9 @@ pub fn Sheet.reversed(self, reversal: Reversal) -> (Sheet, Change, List<Origin>)
   }
 
   var next = @followed_by(revision, all)
-  proof shows_its_stories(self)
   proof stories.undo_spares(@stories(), reversal.target(), revision)
   proof redoing.redo_spares(@stories(), reversal.target(), revision)
   next.heading.has_steps = has_steps
-  prove next.stories() == stories.after(@stories(), reversal, revision)
   proof shows_its_stories(next)
   removed = changes.count_deleted(change)
   forgetting.forget_oldest(edit next.heading, edit next.pages, removed, @kept, @page_size)

@@ -459,7 +459,6 @@ fn State.backlog(self, seat: Seat, writer: Writer, seen: Revision) -> Backlog {
     }
 
     spec next = (seat.document, Revision.wrap(reached + 1))
-    prove @history.entry(seat.document, row.key().1) == row.value() and row.key().1 > reached
     prove row.key() == next or _rest.rows_left().get(next) is none
     spec reached = row.key().1
     entry = row.value()

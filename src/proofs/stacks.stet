@@ -100,6 +100,7 @@ pub proof fn stays_stacked(
       work.stands(revision) == (revision != target and before.stands(revision))
     }
   } else {
+    // Any other revision leaves the same ones standing.
     prove every revision: Revision { work.stands(revision) == before.stands(revision) }
   }
 }
